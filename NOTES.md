@@ -1,0 +1,49 @@
+# Notes
+
+## Open questions
+The brief is silent on these, so each has an answer that the owner may want to change.
+
+- **What if the last hole is tied?** Its skins stay carried, and nobody wins them. There's no playoff, and they don't roll into another round.
+- **Who is a playing partner?** Any other golfer in the round. There are no foursomes within a round.
+- **Who is the organizer?** Whoever sets up a round organizes that one, and anyone with an account can.
+- **Is a handicap halved for nine holes, or played off the lowest?** Neither. It's the number of strokes to deduct in this round, from 0 to 54. There are no plus handicaps.
+
+## Rules that always hold
+
+### Who may see and do what
+- A visitor can only sign in or create an account.
+- Only a round's organizer and golfers see its golfers, handicaps, scores and skins.
+- Someone with a round's link sees its course's name, its date and its organizer, and can ask to play.
+- Only the organizer changes the course, lets golfers in, sets handicaps, and starts or finishes the round. They needn't play.
+- Only the organizer can take someone else out of a round.
+- Staff and admins look after accounts, and get no more of a round than anyone else.
+
+### Scores
+- Only you enter, change or erase your score. The one exception is that the organizer can mark your blank holes as picked up, in case you've gone home.
+- Nobody vouches for their own score.
+- Only a golfer in the round vouches, and only in their own name.
+- Editing a score removes its approval.
+- Scores are only entered or vouched for while the round is in play.
+
+### Skins
+- A golfer's deductions add up to their handicap. They go to the hardest holes first, and no hole gets a second before every hole has one.
+- A hole is awarded only when everyone's scores through that hole are approved.
+- A hole's skin goes to the sole lowest score after deductions. A tied hole carries its skins to the next.
+- Skins won, carried and still to play always add up to the number of holes.
+
+### Fair terms
+- The course, the golfers and the handicaps only change while a round is being set up.
+- Taking a round back to setup removes every approval, so no skin changes hands unnoticed.
+- A round in play has at least two golfers.
+- No score is lost by removing its golfer, its hole or its round. Each is refused while it has a score.
+
+## Other rules
+- A course is a run of holes numbered within 1 to 18, such as 10 to 18, and is played in order of number. Par is only for show.
+- A score is 1 to 20 strokes, or "picked up". A pick-up needs vouching too, and never wins. If everyone picks up, the hole is tied.
+- A score after deductions can be zero or less.
+- Entering the same score again keeps its approval. Editing an earlier hole reopens it and every hole after it, until it's vouched for again.
+- Whoever vouched for a score can take that back.
+- An organizer can add someone who has asked to play, or who has been in a round with them. A golfer can drop out during setup.
+- The organizer can finish a round early, as for rain, and its undecided skins go to nobody. A finished round can be reopened.
+- A round's date is a label. It may be in the past, and nothing opens or closes by it.
+- Your season is the finished rounds of one calendar year that you played in or organized, so two people's tables can differ.
