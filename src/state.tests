@@ -1,5 +1,6 @@
 // These tests break each rule in rules.stet on purpose. The mutations never do, so nothing else
 // would notice if a rule were weakened or removed.
+import ../share/course { Hole }
 
 // Olga organizes the round "r".
 fn sample_state(stage: Stage) -> State {
@@ -9,7 +10,11 @@ fn sample_state(stage: Stage) -> State {
 }
 
 fn sample_round(stage: Stage) -> Round {
-  course = Course { name: "Heath" }
+  course = Course {
+    name: "Heath",
+    hardest_first: [Hole { number: 2, par: 4 }, Hole { number: 1, par: 3 }],
+  }
+
   Round { organizer_id: "olga", day: time.date(Moment.epoch()), course, stage }
 }
 
