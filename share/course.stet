@@ -8,6 +8,8 @@ pub type CourseName = Text
 pub type HoleNumber = Int where 1 <= it <= max_holes, "Holes are numbered from 1 to 18."
 pub type Par = Int where 3 <= it <= 6, "A par is from 3 to 6."
 
+pub const usual_par: Par = 4
+
 pub data Hole { key number: HoleNumber, par: Par }
 
 pub data Course { name: CourseName, hardest_first: List<Hole> }

@@ -2,11 +2,13 @@
 // import that file here.
 import calls { CallError }
 import site
-import ./layout { VisitorLayout }
 import ./account_screen
+import ./course_screens
 import ./home_screen
+import ./layout { VisitorLayout }
 import ./people_screen
 import ./reset_screens
+import ./round_screen
 import ./sign_in { SignInForm }
 
 // The page's settings, which an ordinary app leaves as they are.

@@ -6,7 +6,7 @@ import ./layout { Shell }
 view HomeScreen() at "/" in Shell {
   live rounds = await Server.home.rounds()
 
-  <header><h1>"Your rounds"</h1></header>
+  <header><h1>"Your rounds"</h1><a class="button primary" href="/new">"New round"</a></header>
   if @rounds.is_empty() {
     <div class="empty">
       <h2>"No rounds yet"</h2>
@@ -15,7 +15,9 @@ view HomeScreen() at "/" in Shell {
   }
   <ul class="list">
     for round in @rounds {
-      <li>{round.course_name}<small>{locale.date(round.day)}</small></li>
+      <li>
+        <a href="/rounds/{round.id}">{round.course_name}</a><small>{locale.date(round.day)}</small>
+      </li>
     }
   </ul>
 }

@@ -1,0 +1,63 @@
+// Setting a round up, and moving it from stage to stage.
+import calls { Edit }
+import time
+import server/backend { Tx, User }
+import ../share/course {
+  Course, CourseName, Hole, Par, max_holes, read_order, usual_par, write_order,
+}
+import ../share/stage { Stage }
+import ./access
+import ./account
+import ./state { Round, State }
+
+// What an organizer fills in. `order` has the holes' numbers, hardest first. `pars` has a par for
+// each hole from 1 to 18, whether or not it's played.
+pub data Details { course_name: CourseName, day: time.Date, order: Text, pars: List<Par> }
+
+fn details_of(round: Round) -> Details {
+  holes = round.course.hardest_first
+  var pars = List.filled(max_holes, usual_par)
+  for hole in holes { pars[hole.number - 1] = hole.par }
+  order = write_order(holes.map(hole => hole.number))
+  Details { course_name: round.course.name, day: round.day, order, pars }
+}
+
+fn course_of(details: Details) -> Course {
+  numbers = read_order(details.order) catch bad { fail calls.invalid(bad.reason, field: "order") }
+  if details.pars.size != max_holes { fail calls.invalid("Give a par for each of the 18 holes.") }
+  hardest_first = numbers.map(number => Hole { number, par: details.pars[number - 1] })
+  Course { name: details.course_name, hardest_first }
+}
+
+pub data Overview { id: Text, details: Details, stage: Stage, organizer: Text, is_organizer: Bool }
+
+export query overview(user: User, db: State, id: Text) -> Overview {
+  viewer = access.viewer_of(db, user, id)
+  Overview {
+    id,
+    details: details_of(viewer.round),
+    stage: viewer.round.stage,
+    organizer: account.name_of(db, viewer.round.organizer_id),
+    is_organizer: viewer.is_organizer(),
+  }
+}
+
+// Returns the new round's id.
+export mutation create(user: User, edit db: State, edit tx: Tx, details: Details) -> Text {
+  id = tx.new_id()
+  db.rounds.insert(id, Round {
+    organizer_id: user.id,
+    day: details.day,
+    course: course_of(details),
+  })
+
+  id
+}
+
+export mutation update(user: User, edit db: State, id: Text, change: Edit<Details>) -> Details {
+  organizer = access.permit(db, user, id, :set_terms)
+  details = change.over(details_of(organizer.round))
+  round = Round { ..organizer.round, day: details.day, course: course_of(details) }
+  db.rounds.put(id, round)
+  details_of(round)
+}
