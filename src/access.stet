@@ -1,17 +1,34 @@
 // Who may see and do what. Queries and mutations get their rows from these functions, and don't
 // test the user themselves.
 import calls
+import time
+import unicode
 import server/backend { User }
+import server/private_rows { Private, Reader }
+import ../share/handicap { Handicap }
 import ../share/stage { Stage }
-import ./state { Round, State }
+import ./account
+import ./state { Entry, Round, State }
 
 // Someone who belongs in a round. Only this module can make one, so no export can skip the test.
-pub check Viewer { pub readonly id: Text, pub readonly round_id: Text, pub readonly round: Round }
+pub check Viewer {
+  pub readonly id: Text,
+  pub readonly round_id: Text,
+  pub readonly round: Round,
+  pub readonly is_golfer: Bool,
+  reader: Reader,
+}
 
-fn find_viewer(db: State, user: User, round_id: Str) -> Viewer? {
+pub fn find_viewer(db: State, user: User, round_id: Str) -> Viewer? {
+  claim (result is not none)
+    == (db.rounds.row(round_id) is some(saved)
+      and (saved.organizer_id == user.id or db.golfers.has((round_id, user.id))))
+  claim if result is some(viewer) { viewer.reader.owner == round_id }
+
   round = try db.rounds.get(round_id)
-  if round.organizer_id != user.id { return none }
-  Viewer { id: user.id, round_id, round }
+  is_golfer = db.golfers.has((round_id, user.id))
+  if not is_golfer and round.organizer_id != user.id { return none }
+  Viewer { id: user.id, round_id, round, is_golfer, reader: private_rows.read_as(round_id) }
 }
 
 // A stranger gets the same answer whether or not the round exists.
@@ -22,7 +39,9 @@ pub fn viewer_of(db: State, user: User, round_id: Str) -> Viewer {
 
 // The rounds that the user belongs in, with the latest date first.
 pub fn own_rounds(db: State, user: User) -> List<Viewer> {
-  ids = db.rounds.all_with_key(it => it.organizer, user.id).keys()
+  organized = db.rounds.all_with_key(it => it.organizer, user.id).keys()
+  played = db.golfers.all_with_key(it => it.person, user.id).keys().map(key => key.0)
+  ids = organized + played.filter(id => db.rounds.get(id)?.organizer_id != user.id)
   var viewers = ids.filter_map(id => find_viewer(db, user, id))
   viewers.sort_by(it => (it.round.day, it.round_id[..]))
   viewers.reverse()
@@ -31,25 +50,105 @@ pub fn own_rounds(db: State, user: User) -> List<Viewer> {
 
 pub fn Viewer.is_organizer(self) -> Bool { @round.organizer_id == @id }
 
+// ## What a viewer may see
+
+pub data Entrant { key id: Text, name: Text, handicap: Handicap, is_me: Bool }
+
+fn Viewer.entrant(self, db: State, person_id: Str, stored: Private<Entry>) -> Entrant {
+  entry = stored.read(@reader) else panic("a round owns the rows under its id")
+  name = account.name_of(db, person_id)
+  Entrant { id: person_id, name, handicap: entry.handicap, is_me: person_id == @id }
+}
+
+// In order of name.
+pub fn Viewer.golfers(self, db: State) -> List<Entrant> {
+  rows = db.golfers.all().under(@round_id)
+  rows.map(row => @entrant(db, row.key().1, row.value())).sorted_by(it => unicode.lower(it.name))
+}
+
+pub fn Viewer.golfer(self, db: State, golfer_id: Str) -> Entrant {
+  stored = db.golfers.get((@round_id, golfer_id))
+    else fail calls.not_found("That golfer isn't in this round.")
+  @entrant(db, golfer_id, stored)
+}
+
+// Those who have asked to play. Only the organizer sees them.
+pub fn Viewer.requests(self, db: State) -> List<Entrant> {
+  if not @is_organizer() { return [] }
+  db.requests.all().under(@round_id).map(row => @entrant(db, row.key().1, row.value()))
+}
+
+// Those whom the organizer has been in another round with, each with their latest handicap there.
+// It leaves out anyone who is already in this round, or has asked to be.
+pub fn regulars(db: State, user: User, viewer: Viewer) -> List<Entrant> {
+  if not viewer.is_organizer() { return [] }
+  var latest = Map<Text, Entrant>()
+  for other_round in own_rounds(db, user) {
+    for golfer in other_round.golfers(db) {
+      key = (viewer.round_id, golfer.id)
+      if db.golfers.has(key) or db.requests.has(key) or latest.has(golfer.id) { continue }
+      latest[golfer.id] = golfer
+    }
+  }
+
+  latest.values().sorted_by(it => unicode.lower(it.name))
+}
+
+// ## What a round's link shows
+
+pub type InvitationStatus = may_ask | asked | belongs | too_late
+pub data Invitation { course_name: Text, day: time.Date, organizer: Text, status: InvitationStatus }
+
+pub fn invitation(db: State, user: User, round_id: Str) -> Invitation {
+  round = db.rounds.get(round_id)
+    else fail calls.not_found("That link is wrong, or its round has been deleted.")
+  status: InvitationStatus = if find_viewer(db, user, round_id) is not none {
+    :belongs
+  } else if round.stage != :setup {
+    :too_late
+  } else if db.requests.has((round_id, user.id)) {
+    :asked
+  } else {
+    :may_ask
+  }
+
+  organizer = account.name_of(db, round.organizer_id)
+  Invitation { course_name: round.course.name, day: round.day, organizer, status }
+}
+
 // ## What a viewer may do
 
-pub type Action = set_terms
+pub type Action = set_terms | drop_out
 
 // Returns the user as a viewer if they may do this now. Otherwise the page shows why they may not.
 pub fn permit(db: State, user: User, round_id: Str, action: Action) -> Viewer {
   viewer = viewer_of(db, user, round_id)
-  if wrong_person(action, viewer.is_organizer()) is some(reason) { fail calls.forbidden(reason) }
+  if wrong_person(action, viewer.is_organizer(), viewer.is_golfer) is some(reason) {
+    fail calls.forbidden(reason)
+  }
+
   if wrong_time(action, viewer.round.stage) is some(reason) { fail calls.invalid(reason) }
   viewer
 }
 
-table wrong_person(action: Action, is_organizer: Bool) -> Str? {
-  :set_terms | true  => none
-  :set_terms | false => "Only the round's organizer can do that."
+// In these two tables, the first row that matches wins.
+table wrong_person(action: Action, is_organizer: Bool, is_golfer: Bool) -> Str? {
+  :set_terms | true  | _     => none
+  :set_terms | false | _     => "Only the round's organizer can do that."
+  :drop_out  | _     | true  => none
+  :drop_out  | _     | false => "Only a golfer in this round can do that."
 }
 
 table wrong_time(action: Action, stage: Stage) -> Str? {
-  :set_terms | :setup    => none
-  _          | :in_play  => "Play has started. The organizer has to take the round back to setup first."
-  _          | :finished => "This round is finished. The organizer has to reopen it first."
+  :set_terms or :drop_out | :setup    => none
+  _                       | :in_play  => "Play has started. The organizer has to take the round back to setup first."
+  _                       | :finished => "This round is finished. The organizer has to reopen it first."
+}
+
+// An organizer can't put a stranger in their round.
+pub fn check_may_add(db: State, user: User, organizer: Viewer, person_id: Str) {
+  known = organizer.requests(db) + regulars(db, user, organizer)
+  if person_id != user.id and not known.any(person => person.id == person_id) {
+    fail calls.forbidden("They haven't asked to play. Send them the round's link.")
+  }
 }

@@ -2,10 +2,11 @@ import server/access_test { Customer }
 import server/scenarios { anonymous }
 import server/two_worlds
 import ./account { joined, signed_in }
-import ./fixtures { heath }
+import ./fixtures { heath, let_in }
 import ./main { play }
 import ./people { invited }
 import ./rounds { Details }
+import ./invitations
 
 // This fails if a user can see or change what's another's, or use what's only for staff. It finds
 // each export by itself, so keep it when you replace the example. If the app is meant to share
@@ -15,6 +16,9 @@ test "each route keeps users apart" with scenarios {
   access_test.run(play, set_up_users, [
     :shared("/_calls/account/join"),
     :shared("/_calls/reset/*"),
+    // A round's link works for whoever has it.
+    :shared_input("/_calls/invitations/open", "id"),
+    :shared_input("/_calls/invitations/ask", "id"),
   ])
 }
 
@@ -49,9 +53,13 @@ fn set_up_users(name: Str) -> Customer {
   expect signed_out.post("/_calls/sign_out", "").status() == 204
   ((clerk, _), (leaver, leaver_id)) =
     (invited("clerk-{name}", :staff), invited("left-{name}", :staff))
-  _ = user.send(Server.rounds.create(Details { ..heath(), course_name: "{name} links" }))
+  (partner, hopeful) = (joined("partner-{name}"), joined("hopeful-{name}"))
+  details = Details { ..heath(), course_name: "{name} links" }
+  planned = user.send(Server.rounds.create(details))
+  _ = let_in(user, planned, partner, 9)
+  hopeful.send(Server.invitations.ask(planned, 20))
   Customer {
-    people: [user],
+    people: [user, partner, hopeful],
     staff: [copy admin, copy clerk],  // They may see every user's data.
     staff_only: ["/_calls/people/*"],
     refused: [(signed_out, "/_calls/account/my_name"), (clerk, only_for_admins)],

@@ -4,9 +4,11 @@ part rules
 
 import time
 import server/members
+import server/private_rows { Private }
 import server/saved_state
 import server/store
 import ../share/course { Course }
+import ../share/handicap { Handicap }
 import ../share/stage { Stage }
 import ./roles { Role }
 
@@ -22,10 +24,23 @@ pub RoundIndexes is store.Indexes<Text, Round> {
   fn add_keys(edit self, _id: Text, round: Round) { @organizer.add(round.organizer_id) }
 }
 
+// A place in a round, which someone has or has asked for. Its key is the round's id and theirs.
+pub data Entry { handicap: Handicap }
+
+pub data GolferIndexes { person: store.Index<Text> }
+
+pub GolferIndexes is store.Indexes<(Text, Text), Private<Entry>> {
+  fn add_keys(edit self, key: (Text, Text), _entry: Private<Entry>) { @person.add(key.1) }
+}
+
+// The owner of each private row is its round.
 pub type State {
   // By user id. Show these to others, and not email addresses.
   pub names: store.Table<Text, UserName> = store.Table(),
   pub rounds: store.Table<Text, Round, store.InMemory, RoundIndexes> = store.Table(),
+  pub golfers: store.Table<(Text, Text), Private<Entry>, store.InMemory, GolferIndexes> =
+    store.Table(),
+  pub requests: store.Table<(Text, Text), Private<Entry>> = store.Table(),
 }
 
 pub State is store.Tables

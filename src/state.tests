@@ -2,12 +2,16 @@
 // would notice if a rule were weakened or removed.
 import ../share/course { Hole }
 
-// Olga organizes the round "r".
+// Olga organizes the round "r", in which Ann, Bo and Cy play. Di has asked to.
 fn sample_state(stage: Stage) -> State {
   var sample = State {}
   sample.rounds.insert("r", sample_round(stage))
+  for id in ["ann", "bo", "cy"] { sample.golfers.insert(("r", id), entry(9)) }
+  sample.requests.insert(("r", "di"), entry(9))
   sample
 }
+
+fn entry(handicap: Handicap) -> Private<Entry> { Private("r", Entry { handicap }) }
 
 fn sample_round(stage: Stage) -> Round {
   course = Course {
@@ -42,4 +46,25 @@ test "only its organizer changes a round" {
   expect verdict("ann", :setup, db => db.rounds.put("r", seized)) == rule
   expect verdict("ann", :setup, db => db.rounds.remove("r")) == rule
   expect verdict("ann", :in_play, db => db.rounds.put("r", sample_round(:finished))) == rule
+}
+
+test "only the organizer picks golfers and handicaps, and only in setup" {
+  rule = "only the organizer picks golfers and handicaps, and only in setup"
+  expect verdict("olga", :setup, db => db.golfers.put(("r", "ann"), entry(20))) == "allowed"
+  expect verdict("cy", :setup, db => db.golfers.remove(("r", "cy"))) == "allowed"
+  expect verdict("ann", :setup, db => db.golfers.put(("r", "ann"), entry(20))) == rule
+  expect verdict("ann", :setup, db => db.golfers.remove(("r", "cy"))) == rule
+  expect verdict("di", :setup, db => db.golfers.put(("r", "di"), entry(9))) == rule
+
+  later = each(Stage.in_play, Stage.finished)
+  expect verdict("olga", later, db => db.golfers.put(("r", "ann"), entry(20))) == rule
+  expect verdict("cy", later, db => db.golfers.remove(("r", "cy"))) == rule
+}
+
+test "you ask for yourself, and the organizer answers" {
+  rule = "you ask for yourself, and the organizer answers"
+  expect verdict("ed", :setup, db => db.requests.put(("r", "ed"), entry(9))) == "allowed"
+  expect verdict("olga", :setup, db => db.requests.remove(("r", "di"))) == "allowed"
+  expect verdict("olga", :setup, db => db.requests.put(("r", "ed"), entry(9))) == rule
+  expect verdict("ann", :setup, db => db.requests.remove(("r", "di"))) == rule
 }

@@ -1,0 +1,54 @@
+// Who plays in a round, and off what handicap.
+import calls { Edit }
+import server/backend { User }
+import server/private_rows { Private }
+import ../share/handicap { Handicap }
+import ./access { Entrant, Viewer }
+import ./state { Entry, State }
+
+// Only the organizer is sent `requests` and `regulars`, who are the people that they can add.
+pub data Roster { golfers: List<Entrant>, requests: List<Entrant>, regulars: List<Entrant> }
+
+export query roster(user: User, db: State, id: Text) -> Roster {
+  viewer = access.viewer_of(db, user, id)
+  Roster {
+    golfers: viewer.golfers(db),
+    requests: viewer.requests(db),
+    regulars: access.regulars(db, user, viewer),
+  }
+}
+
+export mutation add(user: User, edit db: State, id: Text, golfer_id: Text, handicap: Handicap) {
+  organizer = access.permit(db, user, id, :set_terms)
+  if db.golfers.has((id, golfer_id)) { fail calls.invalid("They're already in this round.") }
+  access.check_may_add(db, user, organizer, golfer_id)
+  db.requests.remove((id, golfer_id))
+  db.golfers.insert((id, golfer_id), Private(id, Entry { handicap }))
+}
+
+export mutation set_handicap(
+  user: User,
+  edit db: State,
+  id: Text,
+  golfer_id: Text,
+  change: Edit<Handicap>,
+) -> Handicap {
+  organizer = access.permit(db, user, id, :set_terms)
+  handicap = change.over(organizer.golfer(db, golfer_id).handicap)
+  db.golfers.put((id, golfer_id), Private(id, Entry { handicap }))
+  handicap
+}
+
+export mutation remove(user: User, edit db: State, id: Text, golfer_id: Text) {
+  _ = access.permit(db, user, id, :set_terms)
+  take_out(edit db, id, golfer_id)
+}
+
+export mutation drop_out(user: User, edit db: State, id: Text) {
+  _ = access.permit(db, user, id, :drop_out)
+  take_out(edit db, id, user.id)
+}
+
+fn take_out(edit db: State, round_id: Str, golfer_id: Str) {
+  db.golfers.remove((round_id, golfer_id))
+}

@@ -1,0 +1,61 @@
+import server/scenarios
+import ./account { joined }
+import ./fixtures { answer, heath, let_in, not_in_round, only_organizer }
+import ./main { play }
+import ./rounds
+import ./invitations
+import ./home
+
+test "asking to play doesn't let anyone in, and only the organizer can" with scenarios {
+  play(() => {
+    (olga, ann, bo) = (joined("olga"), joined("ann"), joined("bo"))
+    id = olga.send(Server.rounds.create(heath()))
+    ann_id = let_in(olga, id, ann, 9)
+    bo.send(Server.invitations.ask(id, 30))
+    bo_id = copy olga.send(Server.golfers.roster(id)).requests[0].id
+
+    expect answer(bo, Server.golfers.roster(id)) == not_in_round
+    expect answer(bo, Server.golfers.add(id, bo_id, 30)) == not_in_round
+    expect ann.send(Server.golfers.roster(id)).requests.is_empty()
+    expect answer(ann, Server.golfers.add(id, bo_id, 30)) == only_organizer
+    expect answer(ann, Server.invitations.decline(id, bo_id)) == only_organizer
+    expect answer(ann, Server.golfers.set_handicap(id, ann_id, Edit.of(9, 20))) == only_organizer
+    expect answer(ann, Server.rounds.update(id, Edit.of(heath(), heath()))) == only_organizer
+
+    olga.send(Server.golfers.add(id, bo_id, 24))
+    expect answer(olga, Server.golfers.add(id, bo_id, 30)) == "They're already in this round."
+    expect answer(bo, Server.invitations.ask(id, 30)) == "You're already in this round."
+    expect answer(ann, Server.golfers.remove(id, bo_id)) == only_organizer
+    expect bo.send(Server.golfers.roster(id)).golfers.map(it => it.handicap) == [9, 24]
+  })
+}
+
+test "an organizer can add a regular, at their latest handicap, but not a stranger" with scenarios {
+  play(() => {
+    (olga, ann, mal) = (joined("olga"), joined("ann"), joined("mal"))
+    ann_id = let_in(olga, olga.send(Server.rounds.create(heath(day: "2027-02-27"))), ann, 11)
+    _ = let_in(olga, olga.send(Server.rounds.create(heath(day: "2027-02-20"))), ann, 14)
+
+    id = olga.send(Server.rounds.create(heath()))
+    expect olga.send(Server.golfers.roster(id)).regulars.map(it => "{it.name} {it.handicap}")
+      == ["ann 11"]
+    olga.send(Server.golfers.add(id, ann_id, 11))
+    expect olga.send(Server.golfers.roster(id)).regulars.is_empty()
+
+    elsewhere = mal.send(Server.rounds.create(heath()))
+    expect answer(mal, Server.golfers.add(elsewhere, ann_id, 0))
+      == "They haven't asked to play. Send them the round's link."
+  })
+}
+
+test "a golfer who is removed loses sight of the round" with scenarios {
+  play(() => {
+    (olga, ann) = (joined("olga"), joined("ann"))
+    id = olga.send(Server.rounds.create(heath()))
+    ann_id = let_in(olga, id, ann, 9)
+    expect ann.send(Server.home.rounds()).size == 1
+    olga.send(Server.golfers.remove(id, ann_id))
+    expect answer(ann, Server.golfers.roster(id)) == not_in_round
+    expect ann.send(Server.home.rounds()).is_empty()
+  })
+}
