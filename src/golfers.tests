@@ -1,10 +1,11 @@
-import server/scenarios
+import test_tabs { css }
+import server/scenarios { wait }
 import ./account { joined }
 import ./fixtures { answer, heath, let_in, not_in_round, only_organizer }
+import ./home
+import ./invitations
 import ./main { play }
 import ./rounds
-import ./invitations
-import ./home
 
 test "asking to play doesn't let anyone in, and only the organizer can" with scenarios {
   play(() => {
@@ -57,5 +58,58 @@ test "a golfer who is removed loses sight of the round" with scenarios {
     olga.send(Server.golfers.remove(id, ann_id))
     expect answer(ann, Server.golfers.roster(id)) == not_in_round
     expect ann.send(Server.home.rounds()).is_empty()
+  })
+}
+
+// ## Through the page
+
+test "a golfer follows the link, is let in, and drops out" with scenarios, test_tabs {
+  play(() => {
+    olga = joined("olga")
+    id = olga.send(Server.rounds.create(heath()))
+    desk = olga.open_tab("/rounds/{id}")
+    desk.click("Copy link")
+    expect desk.copied() is some(link) and link.starts_with("http") and link.ends_with("/join/{id}")
+
+    phone = joined("ann").open_tab("/join/{id}")
+    phone.type("Your handicap", "55")
+    phone.click("Ask to play")
+    expect phone.is_visible("Enter a handicap from 0 to 54.")
+    phone.type("Your handicap", "12")
+    phone.click("Ask to play")
+    wait(2s)
+    desk.click("Add ann")
+    desk.type("olga's handicap", "7")
+    desk.click("Add olga")
+    wait(2s)
+
+    phone.click("Go to the round")
+    expect phone.texts(css(".golfers small")) == ["Handicap 12", "Handicap 7"]
+    expect phone.texts(css(".hole-order li")) == ["2", "3", "1"]
+    expect not phone.is_visible("Edit course") and not phone.is_visible("Remove olga")
+    phone.click("Drop out")
+    phone.click("Yes, drop out")
+    expect phone.is_visible("No rounds yet")
+  })
+}
+
+test "an organizer corrects a handicap, removes a golfer and declines another"
+    with scenarios, test_tabs {
+  play(() => {
+    (olga, bo) = (joined("olga"), joined("bo"))
+    id = olga.send(Server.rounds.create(heath()))
+    _ = let_in(olga, id, joined("ann"), 9)
+    bo.send(Server.invitations.ask(id, 30))
+
+    tab = olga.open_tab("/rounds/{id}")
+    tab.click("Change ann's handicap")
+    tab.type("Handicap", "19")
+    tab.click("Save")
+    expect tab.texts(css(".golfers small")) == ["Handicap 19"]
+    tab.click("Remove ann")
+    tab.click("Remove")
+    expect tab.count(css(".golfers li")) == 0
+    tab.click("Decline bo")
+    expect bo.send(Server.invitations.open(id)).status is :may_ask
   })
 }

@@ -29,7 +29,14 @@ fn course_of(details: Details) -> Course {
   Course { name: details.course_name, hardest_first }
 }
 
-pub data Overview { id: Text, details: Details, stage: Stage, organizer: Text, is_organizer: Bool }
+pub data Overview {
+  id: Text,
+  details: Details,
+  stage: Stage,
+  organizer: Text,
+  my_id: Text,
+  is_organizer: Bool,
+}
 
 export query overview(user: User, db: State, id: Text) -> Overview {
   viewer = access.viewer_of(db, user, id)
@@ -38,6 +45,7 @@ export query overview(user: User, db: State, id: Text) -> Overview {
     details: details_of(viewer.round),
     stage: viewer.round.stage,
     organizer: account.name_of(db, viewer.round.organizer_id),
+    my_id: viewer.id,
     is_organizer: viewer.is_organizer(),
   }
 }

@@ -5,6 +5,7 @@ import site
 import ./account_screen
 import ./course_screens
 import ./home_screen
+import ./invitation_screen
 import ./layout { VisitorLayout }
 import ./people_screen
 import ./reset_screens

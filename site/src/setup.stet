@@ -1,0 +1,216 @@
+// A round before it tees off: who is playing, who would like to, and the course.
+import avatar { Avatar }
+import browser { window }
+import editing { Draft }
+import icons { Icon }
+import router
+import widgets/dialog
+import widgets/toasts
+import ../../src/access { Entrant }
+import ../../src/golfers { Roster }
+import ../../src/invitations
+import ../../src/rounds { Overview }
+
+pub view Setup(round: Overview, roster: Roster) {
+  <div class="with-sidebar">
+    <div class="stack">
+      <div class="card stack">
+        <h2>"Golfers"</h2>
+        if roster.golfers.is_empty() {
+          <p class="muted">"Nobody yet. It takes two to play for skins."</p>
+        }
+        <ul class="list golfers">
+          for golfer in roster.golfers { <GolferRow round={round} golfer={golfer}/> }
+        </ul>
+      </div>
+      if round.is_organizer { <Candidates round={round} roster={roster}/> }
+    </div>
+    <div class="stack">
+      <ShareLink round_id={round.id}/>
+      <div class="card stack">
+        <div class="row">
+          <h2>"Hardest to easiest"</h2>
+          if round.is_organizer {
+            <a class="button small end" href="/rounds/{round.id}/course">"Edit course"</a>
+          }
+        </div>
+        <ol class="hole-order">
+          for number in round.details.order.split(' ').list() key number { <li>{number}</li> }
+        </ol>
+        <small class="muted">"Handicap strokes are dealt out to the holes in this order."</small>
+      </div>
+    </div>
+  </div>
+}
+
+view GolferRow(round: Overview, golfer: Entrant) {
+  var is_editing = false
+
+  <li tabindex="-1">
+    <Avatar name={golfer.name}/>
+    <div>{golfer.name} <small>"Handicap {golfer.handicap}"</small></div>
+    if @is_editing {
+      <HandicapEditor round_id={round.id} golfer={golfer} on.close={@is_editing = false}/>
+    } else if round.is_organizer {
+      <button
+        class="ghost icon"
+        aria-label="Change {golfer.name}'s handicap"
+        on.click={@is_editing = true}
+      >
+        <Icon name={icons.pencil}/>
+      </button>
+      <button
+        class="ghost icon"
+        aria-label="Remove {golfer.name}"
+        on.click={
+          if await dialog.confirm(
+            "Remove {golfer.name} from this round?",
+            accept: "Remove",
+            is_destructive: true,
+          ) {
+            await Server.golfers.remove(round.id, golfer.id)
+          }
+        }
+      >
+        <Icon name={icons.x}/>
+      </button>
+    } else if golfer.is_me {
+      <button
+        class="ghost small"
+        on.click={
+          if await dialog.confirm(
+            "Drop out of this round?",
+            accept: "Yes, drop out",
+            is_destructive: true,
+          ) {
+            await Server.golfers.drop_out(round.id)
+            router.push("/")
+          }
+        }
+      >
+        "Drop out"
+      </button>
+    }
+  </li>
+}
+
+view HandicapEditor(round_id: Text, golfer: Entrant, on.close) {
+  var draft = Draft.of(golfer.handicap)
+
+  <form
+    class="row"
+    edits={edit @draft}
+    key={golfer.id}
+    on.submit={
+      await Server.golfers.set_handicap(round_id, golfer.id, form)
+      on.close()
+    }
+  >
+    <input
+      class="handicap"
+      aria-label="Handicap"
+      inputmode="numeric"
+      value={edit @draft}
+      required
+      autofocus
+    />
+    <button>"Save"</button>
+    <button type="button" class="ghost" on.click={on.close()}>"Cancel"</button>
+  </form>
+}
+
+// The people that the organizer can add.
+view Candidates(round: Overview, roster: Roster) {
+  live is_listed = (roster.golfers + roster.regulars).any(person => person.is_me)
+
+  <div class="card stack">
+    <h2>"Add golfers"</h2>
+    <ul class="list">
+      for person in roster.requests {
+        <Candidate
+          round_id={round.id}
+          id={person.id}
+          name={person.name}
+          handicap={person.handicap}
+          note="Asked to play"
+        >
+          <button
+            type="button"
+            class="ghost icon"
+            aria-label="Decline {person.name}"
+            on.click={await Server.invitations.decline(round.id, person.id)}
+          >
+            <Icon name={icons.x}/>
+          </button>
+        </Candidate>
+      }
+      if not @is_listed {
+        <Candidate
+          round_id={round.id}
+          id={round.my_id}
+          name={round.organizer}
+          handicap={none}
+          note="Are you playing too?"
+        />
+      }
+      for person in roster.regulars {
+        <Candidate
+          round_id={round.id}
+          id={person.id}
+          name={person.name}
+          handicap={person.handicap}
+          note="From your other rounds"
+        />
+      }
+    </ul>
+    <small class="muted">"Anyone who asks to play through the link shows up here."</small>
+  </div>
+}
+
+view Candidate(
+  round_id: Text,
+  id: Text,
+  name: Text,
+  handicap: Int?,
+  note: Str,
+  children: view() = view() {},
+) {
+  <li tabindex="-1">
+    <Avatar name={name}/>
+    <div>{name} <small>{note}</small></div>
+    <form class="row" on.submit={await Server.golfers.add(round_id, id, form)}>
+      <input
+        class="handicap"
+        name="handicap"
+        aria-label="{name}'s handicap"
+        placeholder="Handicap"
+        inputmode="numeric"
+        value={handicap}
+        required
+      />
+      <button aria-label="Add {name}">"Add"</button>
+      children()
+    </form>
+  </li>
+}
+
+view ShareLink(round_id: Text) {
+  var link: Text = "{window.origin}/join/{round_id}"
+
+  <div class="card stack">
+    <h2>"Invite your group"</h2>
+    <p class="muted">"Anyone with this link can ask to play. The organizer lets them in."</p>
+    <input aria-label="The round's link" readonly value={@link}/>
+    <button
+      on.click={
+        if await Clipboard.write(@link) {
+          toasts.show("Link copied", kind: :success)
+        } else {
+          toasts.show("Select the link and copy it by hand.", kind: :warning)
+        }
+      }
+    >
+      <Icon name={icons.link}/>"Copy link"
+    </button>
+  </div>
+}
