@@ -1,4 +1,5 @@
 // One golfer's score on one hole.
+import ./course { HoleNumber }
 
 pub const max_strokes = 20
 
@@ -9,3 +10,5 @@ pub type Mark = holed(Strokes) | picked_up
 
 // `voucher_id` is the playing partner who has approved it.
 pub data Score { mark: Mark, voucher_id: Text? = none }
+
+pub data HoleMark { key hole: HoleNumber, mark: Mark }

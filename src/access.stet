@@ -6,6 +6,7 @@ import unicode
 import server/backend { User }
 import server/private_rows { Private, Reader }
 import ../share/handicap { Handicap }
+import ../share/score { Score }
 import ../share/stage { Stage }
 import ./account
 import ./state { Entry, Round, State }
@@ -72,6 +73,11 @@ pub fn Viewer.golfer(self, db: State, golfer_id: Str) -> Entrant {
   @entrant(db, golfer_id, stored)
 }
 
+pub fn Viewer.score(self, db: State, golfer_id: Str, hole: Int) -> Score? {
+  stored = try db.scores.get((@round_id, golfer_id, hole))
+  stored.read(@reader)
+}
+
 // Those who have asked to play. Only the organizer sees them.
 pub fn Viewer.requests(self, db: State) -> List<Entrant> {
   if not @is_organizer() { return [] }
@@ -118,7 +124,7 @@ pub fn invitation(db: State, user: User, round_id: Str) -> Invitation {
 
 // ## What a viewer may do
 
-pub type Action = set_terms | drop_out
+pub type Action = set_terms | drop_out | keep_score
 
 // Returns the user as a viewer if they may do this now. Otherwise the page shows why they may not.
 pub fn permit(db: State, user: User, round_id: Str, action: Action) -> Viewer {
@@ -133,16 +139,38 @@ pub fn permit(db: State, user: User, round_id: Str, action: Action) -> Viewer {
 
 // In these two tables, the first row that matches wins.
 table wrong_person(action: Action, is_organizer: Bool, is_golfer: Bool) -> Str? {
-  :set_terms | true  | _     => none
-  :set_terms | false | _     => "Only the round's organizer can do that."
-  :drop_out  | _     | true  => none
-  :drop_out  | _     | false => "Only a golfer in this round can do that."
+  :set_terms               | true  | _     => none
+  :set_terms               | false | _     => "Only the round's organizer can do that."
+  :drop_out or :keep_score | _     | true  => none
+  :drop_out or :keep_score | _     | false => "Only a golfer in this round can do that."
 }
 
 table wrong_time(action: Action, stage: Stage) -> Str? {
   :set_terms or :drop_out | :setup    => none
-  _                       | :in_play  => "Play has started. The organizer has to take the round back to setup first."
-  _                       | :finished => "This round is finished. The organizer has to reopen it first."
+  :keep_score             | :in_play  => none
+  _                       | :setup    => "This round hasn't teed off yet."
+  _                       | :in_play  => "That can't be done while the round is in play."
+  _                       | :finished => "This round is finished."
+}
+
+// Returns the user as a viewer if they may vouch for this golfer.
+pub fn partner_of(db: State, user: User, round_id: Str, golfer_id: Str) -> Viewer {
+  partner = permit(db, user, round_id, :keep_score)
+  if golfer_id == user.id {
+    fail calls.forbidden("You can't vouch for your own score. Ask a partner.")
+  }
+
+  partner
+}
+
+// Returns a score whose approval the user may take back.
+pub fn score_vouched_by(db: State, user: User, round_id: Str, golfer_id: Str, hole: Int) -> Score {
+  partner = permit(db, user, round_id, :keep_score)
+  if partner.score(db, golfer_id, hole) is some(score) and score.voucher_id == user.id {
+    return score
+  }
+
+  fail calls.forbidden("That score doesn't have your approval.")
 }
 
 // An organizer can't put a stranger in their round.

@@ -1,12 +1,16 @@
+import calls { Seen }
 import server/access_test { Customer }
-import server/scenarios { anonymous }
+import server/scenarios { TestClient, anonymous }
 import server/two_worlds
+import ../share/score { HoleMark, Mark }
 import ./account { joined, signed_in }
 import ./fixtures { heath, let_in }
+import ./invitations
 import ./main { play }
 import ./people { invited }
 import ./rounds { Details }
-import ./invitations
+import ./golfers
+import ./scores
 
 // This fails if a user can see or change what's another's, or use what's only for staff. It finds
 // each export by itself, so keep it when you replace the example. If the app is meant to share
@@ -36,6 +40,7 @@ test "only staff can tell what a member's email address is" with scenarios {
       () => admin.post_call(Server.people.invite("Ann", "amy@example.com", :member)),
     )
 
+    start_playing(admin, bo, admin.send(Server.rounds.create(heath())))
     _ = bo.send(Server.rounds.create(heath()))
   })
 }
@@ -57,6 +62,7 @@ fn set_up_users(name: Str) -> Customer {
   details = Details { ..heath(), course_name: "{name} links" }
   planned = user.send(Server.rounds.create(details))
   _ = let_in(user, planned, partner, 9)
+  start_playing(user, partner, user.send(Server.rounds.create(details)))
   hopeful.send(Server.invitations.ask(planned, 20))
   Customer {
     people: [user, partner, hopeful],
@@ -65,4 +71,22 @@ fn set_up_users(name: Str) -> Customer {
     refused: [(signed_out, "/_calls/account/my_name"), (clerk, only_for_admins)],
     leavers: [(leaver, admin.new_call(Server.people.set_disabled(leaver_id, true)))],
   }
+}
+
+// The test copies these calls, which only work in this order.
+fn start_playing(organizer: TestClient, partner: TestClient, id: Str) {
+  organizer.send(Server.golfers.add(id, organizer.send(Server.rounds.overview(id)).my_id, 3))
+  partner_id = let_in(organizer, id, partner, 9)
+  organizer.send(Server.rounds.tee_off(id))
+
+  marks: List<HoleMark> = [
+    HoleMark { hole: 1, mark: :holed(4) },
+    HoleMark { hole: 2, mark: :holed(5) },
+  ]
+  for it in marks {
+    partner.send(Server.scores.enter(id, it.hole, Seen.of(none), it.mark))
+  }
+
+  organizer.send(Server.scores.vouch(id, partner_id, Seen.of(marks)))
+  organizer.send(Server.scores.take_back_vouch(id, partner_id, 2))
 }

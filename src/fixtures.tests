@@ -1,11 +1,15 @@
 // What the scenes share.
-import calls { ExportCall }
+import calls { ExportCall, Seen }
 import time
 import server/scenarios { TestClient }
+import ../share/course { HoleNumber }
 import ../share/handicap { Handicap }
+import ../share/score { HoleMark, Mark, Strokes }
+import ./account { joined }
 import ./golfers
 import ./invitations
 import ./rounds { Details }
+import ./scores
 
 // A course with the given holes, hardest first. Its pars begin 4, 3, 5.
 pub fn heath(order: Str = "2 3 1", day: Str = "2027-03-06") -> Details {
@@ -34,3 +38,47 @@ pub fn let_in(organizer: TestClient, id: Str, person: TestClient, handicap: Hand
 }
 
 pub const only_organizer = "Only the round's organizer can do that."
+
+pub data Player { client: TestClient, id: Text }
+pub data Game { id: Text, olga: TestClient, ann: Player, bo: Player, cy: Player }
+
+// Olga organizes four holes, and doesn't play. From the hardest, they're 2, 4, 1 and 3. So:
+//
+//     Strokes on hole    1  2  3  4
+//     Ann, off 0         0  0  0  0
+//     Bo, off 2          0  1  0  1
+//     Cy, off 5          1  2  1  1
+pub fn teed_off() -> Game {
+  olga = joined("olga")
+  id = olga.send(Server.rounds.create(heath("2 4 1 3")))
+  (cy, ann, bo) = (player(olga, id, "cy", 5), player(olga, id, "ann", 0), player(olga, id, "bo", 2))
+  olga.send(Server.rounds.tee_off(id))
+  Game { id, olga, ann, bo, cy }
+}
+
+pub fn player(organizer: TestClient, round_id: Str, name: Str, handicap: Handicap) -> Player {
+  client = joined(name)
+  Player { id: let_in(organizer, round_id, client, handicap), client }
+}
+
+pub fn Game.entering(
+  self,
+  hole: HoleNumber,
+  strokes: Strokes,
+  over: Strokes? = none,
+) -> ExportCall<()> {
+  Server.scores.enter(@id, hole, Seen.of(over.map(it => Mark.holed(it))), Mark.holed(strokes))
+}
+
+pub fn Game.vouching(self, golfer: Player, hole: HoleNumber, strokes: Strokes) -> ExportCall<()> {
+  marks: List<HoleMark> = [HoleMark { hole, mark: :holed(strokes) }]
+  Server.scores.vouch(@id, golfer.id, Seen.of(marks))
+}
+
+// Enters everyone's score on a hole, and has the next golfer vouch for each.
+pub fn Game.play_hole(self, hole: HoleNumber, ann: Strokes, bo: Strokes, cy: Strokes) {
+  for (golfer, strokes, partner) in [(@ann, ann, @bo), (@bo, bo, @cy), (@cy, cy, @ann)] {
+    golfer.client.send(@entering(hole, strokes))
+    partner.client.send(@vouching(golfer, hole, strokes))
+  }
+}

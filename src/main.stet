@@ -17,8 +17,8 @@ import ./people
 import ./routes
 import ./state { database }
 
-// Only someone who belongs in a round can look inside its private rows.
-claim never uses private_rows.read_as except [access.find_viewer]
+// Only the rules, and someone who belongs in a round, can look inside its private rows.
+claim never uses private_rows.read_as except [access.find_viewer, state.State.rules]
 
 fn main() {
   system.private_file_modes()  // so that this machine's other users can't read what it saves

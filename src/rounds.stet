@@ -69,3 +69,9 @@ export mutation update(user: User, edit db: State, id: Text, change: Edit<Detail
   db.rounds.put(id, round)
   details_of(round)
 }
+
+export mutation tee_off(user: User, edit db: State, id: Text) {
+  organizer = access.permit(db, user, id, :set_terms)
+  if db.golfers.count_under(id) < 2 { fail calls.invalid("Add at least two golfers first.") }
+  db.rounds.put(id, Round { ..organizer.round, stage: :in_play })
+}

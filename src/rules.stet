@@ -9,7 +9,7 @@ pub State is saved_state.Stored {
 
   fn rules(before: State, after: State, edit tx: saved_state.Tx) {
     // A new table won't compile until it's listed here.
-    State { names, rounds: _, golfers: _, requests: _ } = after
+    State { names, rounds: _, golfers: _, requests: _, scores: _ } = after
 
     only_own_name = names.all_changes(before.names, (member_id, _, _) => member_id == tx.user_id)
     tx.guard_rule(
@@ -34,6 +34,33 @@ pub State is saved_state.Stored {
       requests_are_genuine(before, after, tx.user_id),
     )
     proved require kept_requests
+
+    kept_courses = tx.keeps_rule("a course only changes in setup", courses_are_fixed(before, after))
+    proved require kept_courses
+
+    kept_field = tx.keeps_rule("a round tees off with two golfers", starts_with_two(before, after))
+    proved require kept_field
+
+    kept_marks =
+      tx.keeps_rule("only you enter your score", only_own_marks(before, after, tx.user_id))
+    proved require kept_marks
+
+    kept_partners =
+      tx.keeps_rule("nobody vouches for their own score", never_own_vouch(before, after))
+    proved require kept_partners
+
+    kept_vouches = tx.keeps_rule(
+      "only a golfer vouches, and in their own name",
+      vouches_are_genuine(before, after, tx.user_id),
+    )
+    proved require kept_vouches
+
+    kept_edits =
+      tx.keeps_rule("editing a score removes its approval", edits_lose_approval(before, after))
+    proved require kept_edits
+
+    kept_timing = tx.keeps_rule("scores only change in play", scores_change_in_play(before, after))
+    proved require kept_timing
   }
 }
 
@@ -56,4 +83,74 @@ fn requests_are_genuine(before: State, after: State, user_id: Str) -> Bool {
     person_id == user_id
       or (request is none and before.rounds.get(round_id)?.organizer_id == user_id)
   })
+}
+
+fn courses_are_fixed(before: State, after: State) -> Bool {
+  after.rounds.all_changes(before.rounds, (_, was, now) => {
+    was is none or was?.stage == :setup or was?.course == now?.course
+  })
+}
+
+fn starts_with_two(before: State, after: State) -> Bool {
+  after.rounds.all_changes(before.rounds, (id, was, now) => {
+    is_starting = (was?.stage else :setup) == :setup and (now?.stage else :setup) != :setup
+    not is_starting or after.golfers.count_under(id) >= 2
+  })
+}
+
+// ## Scores
+
+fn opened(stored: Private<Score>?) -> Score? {
+  row = try stored
+  row.read(private_rows.read_as(row.owner))
+}
+
+fn only_own_marks(before: State, after: State, user_id: Str) -> Bool {
+  after.scores.all_changes(before.scores, ((_, golfer_id, _), was, now) => {
+    golfer_id == user_id or opened(was)?.mark == opened(now)?.mark
+  })
+}
+
+fn never_own_vouch(before: State, after: State) -> Bool {
+  after.scores.all_changes(before.scores, ((_, golfer_id, _), _, now) => {
+    opened(now)?.voucher_id != golfer_id
+  })
+}
+
+fn vouches_are_genuine(before: State, after: State, user_id: Str) -> Bool {
+  after.scores.all_changes(before.scores, ((round_id, _, _), was, now) => {
+    voucher_id = opened(now)?.voucher_id else return true
+    opened(was)?.voucher_id == voucher_id
+      or (voucher_id == user_id and after.golfers.has((round_id, user_id)))
+  })
+}
+
+fn edits_lose_approval(before: State, after: State) -> Bool {
+  after.scores.all_changes(before.scores, (_, was, now) => {
+    opened(was)?.mark == opened(now)?.mark or opened(now)?.voucher_id is none
+  })
+}
+
+fn scores_change_in_play(before: State, after: State) -> Bool {
+  after.scores.all_changes(before.scores, ((round_id, _, _), _, _) => {
+    before.rounds.get(round_id)?.stage == :in_play
+  })
+}
+
+// Whether all that differs is that `voucher_id` has approved some scores on one golfer's card.
+pub spec fn only_approves(
+  before: State,
+  after: State,
+  round_id: Str,
+  golfer_id: Str,
+  voucher_id: Str,
+) -> Bool {
+  every key: (Text, Text, Int) {
+    (was, now) = (before.scores.row(key), after.scores.row(key))
+    identical(was, now)
+      or (key.0 == round_id
+        and key.1 == golfer_id
+        and opened(now)?.mark == opened(was)?.mark
+        and opened(now)?.voucher_id == voucher_id)
+  }
 }

@@ -9,6 +9,7 @@ import server/saved_state
 import server/store
 import ../share/course { Course }
 import ../share/handicap { Handicap }
+import ../share/score { Score }
 import ../share/stage { Stage }
 import ./roles { Role }
 
@@ -41,6 +42,9 @@ pub type State {
   pub golfers: store.Table<(Text, Text), Private<Entry>, store.InMemory, GolferIndexes> =
     store.Table(),
   pub requests: store.Table<(Text, Text), Private<Entry>> = store.Table(),
+
+  // By round, golfer and hole number.
+  pub scores: store.Table<(Text, Text, Int), Private<Score>> = store.Table(),
 }
 
 pub State is store.Tables

@@ -1,14 +1,22 @@
 // These tests break each rule in rules.stet on purpose. The mutations never do, so nothing else
 // would notice if a rule were weakened or removed.
 import ../share/course { Hole }
+import ../share/score { Strokes }
 
-// Olga organizes the round "r", in which Ann, Bo and Cy play. Di has asked to.
+// Olga organizes the round "r", in which Ann, Bo and Cy play. Di has asked to. Ann has a 4 on
+// each hole, and once play has begun, Bo has vouched for the first.
 fn sample_state(stage: Stage) -> State {
   var sample = State {}
   sample.rounds.insert("r", sample_round(stage))
   for id in ["ann", "bo", "cy"] { sample.golfers.insert(("r", id), entry(9)) }
   sample.requests.insert(("r", "di"), entry(9))
+  sample.scores.insert(("r", "ann", 1), scored(4, if stage == :setup { none } else { "bo" }))
+  sample.scores.insert(("r", "ann", 2), scored(4))
   sample
+}
+
+fn scored(strokes: Strokes, voucher_id: Text? = none) -> Private<Score> {
+  Private("r", Score { mark: :holed(strokes), voucher_id })
 }
 
 fn entry(handicap: Handicap) -> Private<Entry> { Private("r", Entry { handicap }) }
@@ -67,4 +75,56 @@ test "you ask for yourself, and the organizer answers" {
   expect verdict("olga", :setup, db => db.requests.remove(("r", "di"))) == "allowed"
   expect verdict("olga", :setup, db => db.requests.put(("r", "ed"), entry(9))) == rule
   expect verdict("ann", :setup, db => db.requests.remove(("r", "di"))) == rule
+}
+
+test "a course only changes in setup" {
+  stage = each(Stage.all)
+  var reordered = sample_round(stage)
+  reordered.course.hardest_first.reverse()
+  expected = if stage == :setup { "allowed" } else { "a course only changes in setup" }
+  expect verdict("olga", stage, db => db.rounds.put("r", reordered)) == expected
+}
+
+test "a round tees off with two golfers" {
+  expect verdict("olga", :setup, db => db.rounds.put("r", sample_round(:in_play))) == "allowed"
+  alone = verdict("olga", :setup, db => {
+    for id in ["bo", "cy"] { db.golfers.remove(("r", id)) }
+    db.rounds.put("r", sample_round(:in_play))
+  })
+
+  expect alone == "a round tees off with two golfers"
+}
+
+// The verdict on someone's saving this as Ann's score.
+fn on_anns_card(user_id: Str, hole: Int, row: Private<Score>, stage: Stage = :in_play) -> Text {
+  verdict(user_id, stage, db => db.scores.put(("r", "ann", hole), row))
+}
+
+test "only you enter your score" {
+  (rule, other) = ("only you enter your score", each("bo", "olga"))
+  expect on_anns_card("ann", 2, scored(3)) == "allowed"
+  expect on_anns_card(other, 2, scored(3)) == rule
+  expect verdict(other, :in_play, db => db.scores.remove(("r", "ann", 2))) == rule
+}
+
+test "nobody vouches for their own score" {
+  expect on_anns_card("bo", 2, scored(4, "bo")) == "allowed"
+  expect on_anns_card("ann", 2, scored(4, "ann")) == "nobody vouches for their own score"
+}
+
+test "only a golfer vouches, and in their own name" {
+  rule = "only a golfer vouches, and in their own name"
+  expect on_anns_card(each("ann", "cy"), 2, scored(4, "bo")) == rule
+  expect on_anns_card("olga", 2, scored(4, "olga")) == rule
+}
+
+test "editing a score removes its approval" {
+  expect on_anns_card("ann", 1, scored(3)) == "allowed"
+  expect on_anns_card("ann", 1, scored(3, "bo")) == "editing a score removes its approval"
+}
+
+test "scores only change in play" {
+  stage = each(Stage.setup, Stage.finished)
+  expect on_anns_card("ann", 2, scored(3), stage) == "scores only change in play"
+  expect on_anns_card("bo", 2, scored(4, "bo"), stage) == "scores only change in play"
 }

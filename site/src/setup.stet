@@ -178,6 +178,7 @@ view Candidate(
   <li tabindex="-1">
     <Avatar name={name}/>
     <div>{name} <small>{note}</small></div>
+    // allow(unchecked-edit): The handicap is only a suggestion, and adding replaces nothing.
     <form class="row" on.submit={await Server.golfers.add(round_id, id, form)}>
       <input
         class="handicap"
@@ -195,7 +196,9 @@ view Candidate(
 }
 
 view ShareLink(round_id: Text) {
-  var link: Text = "{window.origin}/join/{round_id}"
+  var link = ""
+
+  task find_link { @link = "{window.origin}/join/{round_id}" }
 
   <div class="card stack">
     <h2>"Invite your group"</h2>
