@@ -4,12 +4,12 @@ import server/scenarios { TestClient, anonymous }
 import server/two_worlds
 import ../share/score { HoleMark, Mark }
 import ./account { joined, signed_in }
-import ./fixtures { heath, let_in }
+import ./fixtures { heath, let_in, teed_off }
+import ./golfers
 import ./invitations
 import ./main { play }
 import ./people { invited }
 import ./rounds { Details }
-import ./golfers
 import ./scores
 
 // This fails if a user can see or change what's another's, or use what's only for staff. It finds
@@ -42,6 +42,22 @@ test "only staff can tell what a member's email address is" with scenarios {
 
     start_playing(admin, bo, admin.send(Server.rounds.create(heath())))
     _ = bo.send(Server.rounds.create(heath()))
+  })
+}
+
+test "nobody outside a round can tell what was scored in it" with scenarios {
+  set_time_limit(5m)
+  two_worlds.run(play, worlds => {
+    (game, mal, admin) = (teed_off(), joined("mal"), signed_in("admin"))
+    _ = worlds.secretly_either(
+      owner: game.ann.client,
+      outsiders: [mal, admin, anonymous()],
+      () => game.ann.client.post_call(game.entering(1, 4)),
+      () => game.ann.client.post_call(game.entering(1, 9)),
+    )
+
+    start_playing(admin, mal, admin.send(Server.rounds.create(heath())))
+    start_playing(mal, admin, mal.send(Server.rounds.create(heath())))
   })
 }
 

@@ -5,10 +5,12 @@ import server/scenarios { TestClient }
 import ../share/course { HoleNumber }
 import ../share/handicap { Handicap }
 import ../share/score { HoleMark, Mark, Strokes }
+import ../share/scorecard { Scorecard }
 import ./account { joined }
 import ./golfers
 import ./invitations
 import ./rounds { Details }
+import ./scorecards
 import ./scores
 
 // A course with the given holes, hardest first. Its pars begin 4, 3, 5.
@@ -81,4 +83,13 @@ pub fn Game.play_hole(self, hole: HoleNumber, ann: Strokes, bo: Strokes, cy: Str
     golfer.client.send(@entering(hole, strokes))
     partner.client.send(@vouching(golfer, hole, strokes))
   }
+}
+
+pub fn Game.scorecard(self) -> Scorecard { @olga.send(Server.scorecards.get(@id)) }
+
+// Ann's, Bo's and Cy's skins, and then the rest.
+pub fn Game.skins(self) -> Text {
+  shown = @scorecard()
+  won = shown.cards.map(card => "{card.skins}").join(" ")
+  "{won}, {shown.carried} carried, {shown.to_play} to play"
 }

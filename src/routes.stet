@@ -9,6 +9,7 @@ import ./invitations
 import ./people
 import ./reset
 import ./rounds
+import ./scorecards
 import ./scores
 import ./state { database }
 
@@ -28,6 +29,7 @@ pub fn add(edit router: backend.Router) {
   people.add_routes(edit router)
   reset.add_routes(edit router)
   rounds.add_routes(edit router)
+  scorecards.add_routes(edit router)
   scores.add_routes(edit router)
   backend.add_sign_out(edit router, database)
   router.background(() => account_mail.send_codes(database))

@@ -1,0 +1,63 @@
+// A round's scores and skins, as they're shown. src/scorecards.stet fills one in.
+import ./course { HoleNumber, Par }
+import ./score { HoleMark, Mark }
+
+pub type HoleResult = won(winner: Text, skins: Int) | tied | undecided
+
+// The hardest hole's `difficulty` is 1.
+pub data PlayedHole { key number: HoleNumber, par: Par, difficulty: Int, result: HoleResult }
+
+// One golfer's square on one hole. `voucher` is a name, and `skins` is how many they won there.
+pub data Square {
+  key hole: HoleNumber,
+  deduction: Int,
+  mark: Mark?,
+  net: Int?,
+  voucher: Text?,
+  is_my_vouch: Bool,
+  skins: Int,
+}
+
+pub data Card {
+  key id: Text,
+  name: Text,
+  handicap: Int,
+  is_me: Bool,
+  skins: Int,
+  squares: List<Square>,
+}
+
+// The holes, and each card's squares, are in the order that they're played.
+pub data Scorecard { holes: List<PlayedHole>, cards: List<Card>, carried: Int, to_play: Int }
+
+pub fn Square.strokes(self) -> Int? {
+  if @mark is some(:holed(strokes)) { strokes } else { none }
+}
+
+// The scores that have been entered, and still need a partner.
+pub fn Card.unvouched(self) -> List<HoleMark> {
+  waiting = @squares.filter(square => square.voucher is none)
+  waiting.filter_map(square => some(HoleMark { hole: square.hole, mark: try square.mark }))
+}
+
+pub fn Scorecard.won(self) -> Int { @cards.sum(card => card.skins) }
+
+// It's none for an organizer who isn't playing.
+pub fn Scorecard.my_card(self) -> Card? { @cards.first_where(card => card.is_me) }
+
+// The cards that have a score for the reader to vouch for.
+pub fn Scorecard.to_vouch_for(self) -> List<Card> {
+  if @my_card() is none { return [] }
+  @cards.filter(card => not card.is_me and not card.unvouched().is_empty())
+}
+
+// The position of the next hole to be decided.
+pub fn Scorecard.next_to_decide(self) -> Size? {
+  @holes.find_where(hole => hole.result is :undecided)
+}
+
+// Those with the most skins. Nobody leads until a skin has been won.
+pub fn Scorecard.leaders(self) -> List<Card> {
+  most = @cards.map(card => card.skins).max()
+  @cards.filter(card => card.skins > 0 and card.skins == most)
+}

@@ -1,0 +1,87 @@
+import tasks
+import server/scenarios { kill, start }
+import ./account { joined }
+import ./fixtures { Game, heath, player, teed_off }
+import ./main { play }
+import ./rounds
+
+test "strokes go to the hardest holes, which are listed in playing order" with scenarios {
+  play(() => {
+    shown = teed_off().scorecard()
+    expect shown.holes.map(it => "{it.number}: par {it.par}, #{it.difficulty}")
+      == ["1: par 4, #3", "2: par 3, #1", "3: par 5, #4", "4: par 4, #2"]
+    expect shown.cards.map(deductions) == ["ann 0 0 0 0", "bo 0 1 0 1", "cy 1 2 1 1"]
+  })
+}
+
+test "a back nine keeps its hole numbers, and takes the whole handicap" with scenarios {
+  play(() => {
+    olga = joined("olga")
+    id = olga.send(Server.rounds.create(heath("14 10 18 12 16 11 17 13 15")))
+    _ = player(olga, id, "ann", 21)
+    expect olga.send(Server.scorecards.get(id)).cards.map(deductions) == ["ann 3 2 2 2 3 2 2 2 3"]
+  })
+}
+
+fn deductions(card: Card) -> Text {
+  "{card.name} {card.squares.map(it => "{it.deduction}").join(" ")}"
+}
+
+test "editing a score reopens its hole and the later ones, until it's vouched for" with scenarios {
+  play(() => {
+    game = teed_off()
+    game.play_hole(1, 4, 5, 5)  // net 4, 5, 4
+    game.play_hole(2, 3, 3, 5)  // net 3, 2, 3
+    game.play_hole(3, 5, 5, 7)  // net 5, 5, 6
+    expect game.skins() == "0 2 0, 1 carried, 1 to play"
+
+    game.ann.client.send(game.entering(2, 3, over: 3))
+    expect game.skins() == "0 2 0, 1 carried, 1 to play"
+    game.ann.client.send(game.entering(2, 1, over: 3))
+    expect game.skins() == "0 0 0, 1 carried, 3 to play"
+    game.cy.client.send(game.vouching(game.ann, 2, 1))
+    expect game.skins() == "2 0 0, 1 carried, 1 to play"
+  })
+}
+
+test "changing a score back doesn't bring its approval back" with scenarios {
+  play(() => {
+    game = teed_off()
+    game.play_hole(1, 3, 5, 5)
+    game.ann.client.send(game.entering(1, 2, over: 3))
+    game.ann.client.send(game.entering(1, 3, over: 2))
+    expect game.skins() == "0 0 0, 0 carried, 4 to play"
+  })
+}
+
+test "an edit that races two partners' vouches is never left approved" with scenarios {
+  play(() => {
+    game = teed_off()
+    game.ann.client.send(game.entering(1, 5))
+    simulate(only: [], () => {
+      _ = tasks.map_index(3, i => match i {
+        0 => game.bo.client.post_call(game.vouching(game.ann, 1, 5))
+        1 => game.ann.client.post_call(game.entering(1, 2, over: 5))
+        else => game.cy.client.post_call(game.vouching(game.ann, 1, 5))
+      })
+    })
+
+    anns = copy game.scorecard().cards[0].squares[0]
+    expect anns.strokes() == 2 and anns.voucher is none
+  })
+}
+
+test "a skin is awarded once and kept, even if the server crashes or its disk fails"
+    with scenarios {
+  play(() => {
+    game = teed_off()
+    game.play_hole(1, 4, 5, 5)
+    game.ann.client.send(game.entering(1, 3, over: 4))
+    same_call = game.bo.client.with_header("idempotency-key", "last-vouch")
+    _ = simulate(() => same_call.post_call(game.vouching(game.ann, 1, 3)))
+    same_call.send(game.vouching(game.ann, 1, 3))
+    kill()
+    start([])
+    expect game.skins() == "1 0 0, 0 carried, 3 to play"
+  })
+}
