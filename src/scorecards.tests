@@ -1,5 +1,6 @@
 import tasks
-import server/scenarios { kill, start }
+import test_tabs { css }
+import server/scenarios { kill, start, wait }
 import ./account { joined }
 import ./fixtures { Game, heath, player, teed_off }
 import ./main { play }
@@ -83,5 +84,44 @@ test "a skin is awarded once and kept, even if the server crashes or its disk fa
     kill()
     start([])
     expect game.skins() == "1 0 0, 0 carried, 3 to play"
+  })
+}
+
+// ## Through the page
+
+test "the banner follows the skins, and says who is holding a hole up" with scenarios, test_tabs {
+  play(() => {
+    game = teed_off()
+    tab = game.olga.open_tab("/rounds/{game.id}")
+    (news, purse) = (css(".news > *"), css(".purse dd"))
+    expect tab.texts(news) == ["Hole 1 is worth 1 skin", "Waiting for everyone's scores."]
+    expect tab.texts(purse) == ["0", "0", "4"]
+
+    game.play_hole(1, 4, 5, 5)  // net 4, 5, 4
+    game.bo.client.send(game.entering(2, 3))
+    wait(2s)
+    expect tab.texts(news) == ["Hole 2 is worth 2 skins", "Waiting for a score from ann and cy."]
+    expect tab.texts(purse) == ["0", "1", "3"]
+
+    game.play_hole(2, 3, 3, 5)  // net 3, 2, 3
+    game.play_hole(3, 5, 5, 5)  // net 5, 5, 4
+    game.play_hole(4, 4, 5, 6)  // net 4, 4, 5
+    wait(2s)
+    expect tab.texts(news)
+      == ["bo wins with 2 skins", "The last hole was tied, so what it carried goes to nobody."]
+    expect tab.texts(purse) == ["3", "1", "0"]
+    expect tab.texts(css(".coins .won")) == ["2", "1"]
+    expect tab.texts(css(".coins .tied + small")) == ["1", "4"]
+    expect tab.texts(css(".coins .taken + small")) == ["1"]
+    expect tab.texts(css(".leaderboard .name")) == ["bo", "cy", "ann"]
+    expect tab.texts(css(".leaderboard .coin")) == ["2", "1", "0"]
+    expect tab.texts(css(".leaderboard small")) == ["Won hole 2", "Won hole 3", "No holes won"]
+
+    game.cy.client.send(game.entering(4, 4, over: 6))
+    wait(2s)
+    expect tab.texts(news) == ["Hole 4 is worth 1 skin", "Waiting for a partner to vouch for cy."]
+    game.bo.client.send(game.vouching(game.cy, 4, 4))
+    wait(2s)
+    expect tab.texts(news) == ["bo and cy tie with 2 skins each", "Every hole is decided."]
   })
 }

@@ -1,20 +1,35 @@
 // One round. What it shows depends on the round's stage.
 import locale
+import ../../share/scorecard { Scorecard }
 import ../../src/golfers
-import ../../src/rounds
+import ../../src/rounds { Overview }
+import ../../src/scorecards
 import ./layout { Shell }
 import ./setup { Setup }
+import ./standings { Leaderboard, SkinsBanner }
 
 view RoundScreen(id: Text) at "/rounds/{id}" in Shell {
   live round = await Server.rounds.overview(id)
   live roster = await Server.golfers.roster(id)
+  live scorecard = await Server.scorecards.get(id)
 
   <title>{@round.details.course_name}</title>
   <header>
     <hgroup>
       <h1>{@round.details.course_name}</h1>
-      <p>"{locale.date(@round.details.day, :full)} · Organized by {@round.organizer}"</p>
+      <p>"{locale.date(@round.details.day)} · Organized by {@round.organizer}"</p>
     </hgroup>
+    if @round.is_organizer and @round.stage == :setup {
+      <button class="primary" on.click={await Server.rounds.tee_off(id)}>"Tee off"</button>
+    }
   </header>
-  <Setup round={@round} roster={@roster}/>
+  if @round.stage == :setup { <Setup round={@round} roster={@roster}/> } else { <Match round={@round} scorecard={@scorecard}/> }
+}
+
+// A round that has teed off.
+view Match(round: Overview, scorecard: Scorecard) {
+  live is_finished = round.stage == :finished
+
+  <SkinsBanner scorecard={scorecard} is_finished={@is_finished}/>
+  <Leaderboard scorecard={scorecard}/>
 }
