@@ -1,5 +1,6 @@
 // What the scenes share.
 import calls { ExportCall, Seen }
+import test_tabs { BrowserTab }
 import time
 import server/scenarios { TestClient }
 import ../share/course { HoleNumber }
@@ -93,3 +94,5 @@ pub fn Game.skins(self) -> Text {
   won = shown.cards.map(card => "{card.skins}").join(" ")
   "{won}, {shown.carried} carried, {shown.to_play} to play"
 }
+
+pub fn Game.open(self, golfer: Player) -> BrowserTab { golfer.client.open_tab("/rounds/{@id}") }

@@ -1,4 +1,5 @@
-import server/scenarios { anonymous }
+import test_tabs { css }
+import server/scenarios { anonymous, wait }
 import ./account { joined, signed_in }
 import ./fixtures { answer, not_in_round, teed_off }
 import ./main { play }
@@ -42,5 +43,90 @@ test "a score needs a golfer and a hole that are in the round" with scenarios {
     expect answer(game.ann.client, game.entering(5, 4)) == "Hole 5 isn't part of this round."
     expect answer(game.olga, game.entering(1, 4)) == "Only a golfer in this round can do that."
     expect answer(joined("mal"), game.entering(1, 4)) == not_in_round
+  })
+}
+
+// ## Through the page
+
+test "a score is entered, vouched for, and edited, which removes its approval"
+    with scenarios, test_tabs {
+  play(() => {
+    game = teed_off()
+    (bo, cy) = (game.open(game.bo), game.open(game.cy))
+    cys_status = css(".hole-scores li:nth-child(3) small")
+    cy.click("Next hole")
+    expect cy.is_visible("Par 3 · The hardest") and cy.is_visible("We'll take off 2 strokes")
+    cy.click("Score 6")
+    expect cy.texts(cys_status) == ["Net 4 · Not vouched"]
+    expect cy.texts(css(".picker b")) == ["·", "6", "·", "·"]
+    expect not cy.is_visible("Vouch for cy") and not cy.is_visible("Waiting for your word")
+
+    bo.click("Go to hole 2")
+    wait(2s)
+    expect bo.texts(css(".gross")) == ["–", "–", "6"]
+    bo.click("Vouch for cy")
+    wait(2s)
+    expect cy.texts(cys_status) == ["Net 4 · Vouched by bo"]
+
+    cy.click("Score 3")
+    cy.click("Change it")
+    expect cy.texts(cys_status) == ["Net 1 · Not vouched"]
+  })
+}
+
+test "a golfer starts at their first blank hole, and can pick up, go over ten or erase"
+    with scenarios, test_tabs {
+  play(() => {
+    game = teed_off()
+    game.ann.client.send(game.entering(1, 4))
+    (tab, own_scores) = (game.open(game.ann), css(".picker b"))
+    tab.click("I picked up")
+    tab.click("Next hole")
+    tab.click("Over 10")
+    tab.click("Score 20")
+    expect tab.texts(own_scores) == ["4", "X", "20", "·"]
+    tab.click("Erase")
+    expect tab.texts(own_scores) == ["4", "X", "·", "·"]
+  })
+}
+
+test "a partner vouches for several holes at once, and takes one back" with scenarios, test_tabs {
+  play(() => {
+    game = teed_off()
+    for hole in 1..=3 { game.ann.client.send(game.entering(hole, hole + 3)) }
+    game.cy.client.send(game.vouching(game.ann, 2, 5))
+    expect not game.olga.open_tab("/rounds/{game.id}").screen().contains("Vouch for")
+
+    tab = game.open(game.bo)
+    expect tab.texts(css(".marks li")) == ["Hole 1: 4", "Hole 3: 6"]
+    tab.click("Vouch for 2 scores from ann")
+    tab.click("Undo your vouch for ann")
+    expect game.scorecard().cards[0].squares.map(it => it.voucher else "") == ["", "cy", "bo", ""]
+  })
+}
+
+test "a score that changes under a partner's thumb isn't vouched for" with scenarios, test_tabs {
+  play(() => {
+    game = teed_off()
+    game.ann.client.send(game.entering(1, 6))
+    (tab, button) = (game.open(game.bo), each("Vouch for ann", "Vouch for 1 score from ann"))
+    game.ann.client.send(game.entering(1, 3, over: 6))
+    wait(2s)
+    tab.click(button)
+    expect tab.has_text(css("body"), "has changed since") and tab.is_visible("Net 3 · Not vouched")
+    tab.click(button)
+    expect tab.is_visible("Net 3 · Vouched by bo")
+  })
+}
+
+test "on a poor signal, each tap lands on its own hole and the last one stands"
+    with scenarios, test_tabs {
+  play(() => {
+    game = teed_off()
+    tab = game.open(game.ann)
+    tab.set_network(each(:lost_request(1), :lost_reply(1), :late_request(3s), :repeat(5s)))
+    for button in ["Score 5", "Score 4", "Next hole", "Score 3"] { tab.click(button) }
+    wait(45s)
+    expect game.scorecard().cards[0].squares.map(it => it.strokes() else 0) == [4, 3, 0, 0]
   })
 }

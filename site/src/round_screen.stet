@@ -4,9 +4,11 @@ import ../../share/scorecard { Scorecard }
 import ../../src/golfers
 import ../../src/rounds { Overview }
 import ../../src/scorecards
+import ./hole_panel { HolePanel }
 import ./layout { Shell }
 import ./setup { Setup }
 import ./standings { Leaderboard, SkinsBanner }
+import ./vouching { VouchList }
 
 view RoundScreen(id: Text) at "/rounds/{id}" in Shell {
   live round = await Server.rounds.overview(id)
@@ -23,7 +25,11 @@ view RoundScreen(id: Text) at "/rounds/{id}" in Shell {
       <button class="primary" on.click={await Server.rounds.tee_off(id)}>"Tee off"</button>
     }
   </header>
-  if @round.stage == :setup { <Setup round={@round} roster={@roster}/> } else { <Match round={@round} scorecard={@scorecard}/> }
+  if @round.stage == :setup {
+    <Setup round={@round} roster={@roster}/>
+  } else {
+    <Match round={@round} scorecard={@scorecard}/>
+  }
 }
 
 // A round that has teed off.
@@ -31,5 +37,13 @@ view Match(round: Overview, scorecard: Scorecard) {
   live is_finished = round.stage == :finished
 
   <SkinsBanner scorecard={scorecard} is_finished={@is_finished}/>
-  <Leaderboard scorecard={scorecard}/>
+  <div class="with-sidebar">
+    <HolePanel round_id={round.id} scorecard={scorecard} is_finished={@is_finished}/>
+    <div class="stack">
+      if not @is_finished {
+        <VouchList round_id={round.id} cards={scorecard.to_vouch_for()}/>
+      }
+      <Leaderboard scorecard={scorecard}/>
+    </div>
+  </div>
 }

@@ -18,7 +18,12 @@ pub view SkinsBanner(scorecard: Scorecard, is_finished: Bool) {
     <dl class="purse">
       <div><dt class="won">"Won"</dt><dd>{scorecard.won()}</dd></div>
       <div><dt class="carried">"Carried"</dt><dd>{scorecard.carried}</dd></div>
-      <div><dt>if is_finished { "Unplayed" } else { "To play" }</dt><dd>{scorecard.to_play}</dd></div>
+      <div>
+        <dt>
+          if is_finished { "Unplayed" } else { "To play" }
+        </dt>
+        <dd>{scorecard.to_play}</dd>
+      </div>
     </dl>
     <ol class="coins" aria-label="Each hole's skin">
       // A win takes all the skins before it, so those that have been won always come first.
@@ -30,8 +35,23 @@ pub view SkinsBanner(scorecard: Scorecard, is_finished: Bool) {
 view Coin(hole: PlayedHole, is_taken: Bool) {
   <li>
     match hole.result {
-      :won(winner, skins) => <span class="coin won" role="img" aria-label="{winner} won {skins}" data-tip="{winner} won {skins_text(skins)}">{skins}</span>
-      :tied => <span class="coin tied" class.taken={is_taken} role="img" aria-label="Tied" data-tip="Tied"><Icon name={icons.arrow_right}/></span>
+      :won(winner, skins) => <span
+        class="coin won"
+        role="img"
+        aria-label="{winner} won {skins}"
+        data-tip="{winner} won {skins_text(skins)}"
+      >
+        {skins}
+      </span>
+      :tied => <span
+        class="coin tied"
+        class.taken={is_taken}
+        role="img"
+        aria-label="Tied"
+        data-tip="Tied"
+      >
+        <Icon name={icons.arrow_right}/>
+      </span>
       :undecided => <span class="coin" role="img" aria-label="Undecided"></span>
     }
     <small>{hole.number}</small>
@@ -56,8 +76,14 @@ fn winners_text(scorecard: Scorecard) -> Text {
 }
 
 fn ending_text(scorecard: Scorecard) -> Text {
-  if scorecard.to_play > 0 { return "The round ended early, and its undecided skins go to nobody." }
-  if scorecard.carried > 0 { return "The last hole was tied, so what it carried goes to nobody." }
+  if scorecard.to_play > 0 {
+    return "The round ended early, and its undecided skins go to nobody."
+  }
+
+  if scorecard.carried > 0 {
+    return "The last hole was tied, so what it carried goes to nobody."
+  }
+
   "Every hole is decided."
 }
 
@@ -79,7 +105,9 @@ pub view Leaderboard(scorecard: Scorecard) {
               }
             </small>
           </div>
-          <b class="coin" class.won={card.skins > 0} role="img" aria-label={skins_text(card.skins)}>{card.skins}</b>
+          <b class="coin" class.won={card.skins > 0} role="img" aria-label={skins_text(card.skins)}>
+            {card.skins}
+          </b>
         </li>
       }
     </ol>

@@ -1,0 +1,83 @@
+// Where a golfer enters their own score, with one tap.
+import calls { Seen }
+import widgets/dialog
+import ../../share/score { Mark, max_strokes }
+import ../../share/scorecard { Square }
+import ../../src/scores
+
+const usual_most = 10
+
+pub view ScorePad(round_id: Text, par: Int, square: Square) {
+  // The signal on a course is often poor, so a tap shows at once, and is saved in the background.
+  live saving = Server.scores.enter.pending.last_where(
+    call => call.args.id == round_id and call.args.hole == square.hole
+  )
+  live shown = if @saving is some(call) { call.args.mark } else { square.mark }
+
+  var is_expanded = false
+  live shows_all = @is_expanded or (@shown is some(:holed(strokes)) and strokes > usual_most)
+  live most = if @shows_all { max_strokes } else { usual_most }
+
+  action enter(mark: Mark?) {
+    skip if running
+
+    if mark == @shown { return }
+    if @saving is none and square.voucher is some(voucher) {
+      question = "Change your score on hole {square.hole}?"
+      detail = "{voucher} has vouched for it. A new score needs vouching for again."
+      if not await dialog.confirm(question, detail: detail, accept: "Change it") { return }
+    }
+
+    // allow(unchecked-edit): Only the golfer changes this score, and a tap means to replace it.
+    Server.scores.enter(round_id, square.hole, Seen.of(@shown), mark)
+  }
+
+  <div class="pad" role="group" aria-label="Your score">
+    <p>
+      <b>
+        if @saving is none { "Your score" } else { "Saving…" }
+      </b>
+      <span class="muted allowance">
+        if square.deduction == 0 {
+          "No handicap strokes here"
+        } else {
+          "We'll take off {square.deduction.with_noun("stroke", "strokes")}"
+        }
+      </span>
+    </p>
+    <div class="keys">
+      for strokes in 1..=@most {
+        <button
+          aria-label="Score {strokes}"
+          aria-pressed={@shown == :holed(strokes)}
+          on.click={enter(:holed(strokes))}
+        >
+          <b>{strokes}</b>
+          <small>
+            {if strokes == 1 { "Ace" } else { nickname(strokes - par) }}
+          </small>
+        </button>
+      }
+    </div>
+    <div class="row">
+      <button class="small" aria-pressed={@shown == :picked_up} on.click={enter(:picked_up)}>
+        "I picked up"
+      </button>
+      if not @shows_all {
+        <button class="small" on.click={@is_expanded = true}>"Over {usual_most}"</button>
+      }
+      if @shown is not none {
+        <button class="ghost small end" on.click={enter(none)}>"Erase"</button>
+      }
+    </div>
+  </div>
+}
+
+table nickname(over_par: Int) -> Str {
+  -2   => "Eagle"
+  -1   => "Birdie"
+  0    => "Par"
+  1    => "Bogey"
+  2    => "Double"
+  else => ""
+}

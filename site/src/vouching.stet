@@ -1,0 +1,80 @@
+// Partners' scores, and the buttons that vouch for them.
+import avatar { Avatar }
+import calls
+import icons { Icon }
+import ../../share/scorecard { Card, Square }
+import ../../src/scores
+import ./words { mark_text }
+
+// One golfer's score on one hole.
+pub view ScoreRow(round_id: Text, card: Card, square: Square, is_partner: Bool) {
+  live waiting = card.unvouched().filter(it => it.hole == square.hole)
+  live decision = calls.deciding_on(@waiting)
+
+  <li tabindex="-1">
+    <b class="gross" class.vouched={square.voucher is not none} class.winner={square.skins > 0}>
+      {square.mark.map(mark_text) else "–"}
+    </b>
+    <div class="who">
+      {card.name}
+      <small>{status_text(square)}</small>
+    </div>
+    if is_partner and not @waiting.is_empty() {
+      <button
+        class="primary"
+        aria-label="Vouch for {card.name}"
+        on.click={await Server.scores.vouch(round_id, card.id, @decision.seen)}
+      >
+        <Icon name={icons.check}/>"Vouch"
+      </button>
+    } else if is_partner and square.is_my_vouch {
+      <button
+        class="ghost small"
+        aria-label="Undo your vouch for {card.name}"
+        on.click={await Server.scores.take_back_vouch(round_id, card.id, square.hole)}
+      >
+        "Undo"
+      </button>
+    }
+  </li>
+}
+
+fn status_text(square: Square) -> Text {
+  if square.mark is none {
+    if square.deduction == 0 { return "No score yet" }
+    return "No score yet · Gets {square.deduction.with_noun("stroke", "strokes")}"
+  }
+
+  net = if square.net is some(strokes) { "Net {strokes}" } else { "Picked up" }
+  if square.voucher is some(name) { "{net} · Vouched by {name}" } else { "{net} · Not vouched" }
+}
+
+// Everything that the reader could vouch for, on any hole.
+pub view VouchList(round_id: Text, cards: List<Card>) {
+  if cards.is_empty() { return }
+  <div class="card stack to-vouch">
+    <h2>"Waiting for your word"</h2>
+    for card in cards { <WaitingCard round_id={round_id} card={card}/> }
+  </div>
+}
+
+view WaitingCard(round_id: Text, card: Card) {
+  live waiting = card.unvouched()
+  live decision = calls.deciding_on(@waiting)
+  live label = "Vouch for {@waiting.size.with_noun("score", "scores")}"
+
+  <div class="waiting">
+    <div class="row"><Avatar name={card.name}/><b>{card.name}</b></div>
+    <ul class="marks">
+      for it in @waiting {
+        <li><span class="muted">"Hole {it.hole}: "</span><b>{mark_text(it.mark)}</b></li>
+      }
+    </ul>
+    <button
+      aria-label="{@label} from {card.name}"
+      on.click={await Server.scores.vouch(round_id, card.id, @decision.seen)}
+    >
+      <Icon name={icons.check}/>{@label}
+    </button>
+  </div>
+}
