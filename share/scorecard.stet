@@ -1,4 +1,5 @@
 // A round's scores and skins, as they're shown. src/scorecards.stet fills one in.
+import fields
 import ./course { HoleNumber, Par }
 import ./score { HoleMark, Mark }
 
@@ -26,6 +27,8 @@ pub data Card {
   skins: Int,
   squares: List<Square>,
 }
+
+pub Card is fields.Fields
 
 // The holes, and each card's squares, are in the order that they're played.
 pub data Scorecard { holes: List<PlayedHole>, cards: List<Card>, carried: Int, to_play: Int }

@@ -1,3 +1,4 @@
+import calls { Seen }
 import tasks
 import test_tabs { css }
 import server/scenarios { kill, start, wait }
@@ -5,6 +6,7 @@ import ./account { joined }
 import ./fixtures { Game, heath, player, teed_off }
 import ./main { play }
 import ./rounds
+import ./scores
 
 test "strokes go to the hardest holes, which are listed in playing order" with scenarios {
   play(() => {
@@ -123,5 +125,30 @@ test "the banner follows the skins, and says who is holding a hole up" with scen
     game.bo.client.send(game.vouching(game.cy, 4, 4))
     wait(2s)
     expect tab.texts(news) == ["bo and cy tie with 2 skins each", "Every hole is decided."]
+  })
+}
+
+test "the card has each score, stroke, win and total" with scenarios, test_tabs {
+  play(() => {
+    game = teed_off()
+    game.play_hole(1, 4, 6, 5)  // net 4, 6, 4
+    game.play_hole(2, 4, 3, 7)  // net 4, 2, 5
+    game.ann.client.send(game.entering(4, 8))
+    game.cy.client.send(Server.scores.enter(game.id, 3, Seen.of(none), :picked_up))
+
+    tab = game.open(game.bo)
+    expect tab.texts(css("th.hole small")).join(" ") == "Par 4 #3 Par 3 #1 Par 5 #4 Par 4 #2"
+    expect tab.texts(css("td .square")).chunks(4).map(row => row.join(","))
+      == ["4,4,,8", "6,3,,", "5,7,X,"]
+    expect tab.texts(css("td .dots")).chunks(4).map(row => row.join(","))
+      == [",,,", ",•,,•", "•,••,•,•"]
+    expect tab.texts(css("td .winner")) == ["3"]
+    expect tab.texts(css("td .unvouched")) == ["8", "X"]
+    expect tab.texts(css("td .total")) == ["16", "0", "9", "2", "12+", "0"]
+
+    tab.click("Previous hole")
+    expect tab.texts(css(".verdict")) == ["bo wins 2 skins"]
+    tab.click("Previous hole")
+    expect tab.texts(css(".verdict")) == ["Tied, so the skins carry"]
   })
 }

@@ -6,6 +6,7 @@ import ../../src/rounds { Overview }
 import ../../src/scorecards
 import ./hole_panel { HolePanel }
 import ./layout { Shell }
+import ./scorecard_table { ScorecardTable }
 import ./setup { Setup }
 import ./standings { Leaderboard, SkinsBanner }
 import ./vouching { VouchList }
@@ -46,4 +47,5 @@ view Match(round: Overview, scorecard: Scorecard) {
       <Leaderboard scorecard={scorecard}/>
     </div>
   </div>
+  <ScorecardTable scorecard={scorecard}/>
 }

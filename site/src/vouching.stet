@@ -4,7 +4,7 @@ import calls
 import icons { Icon }
 import ../../share/scorecard { Card, Square }
 import ../../src/scores
-import ./words { mark_text }
+import ./words { mark_text, status_text }
 
 // One golfer's score on one hole.
 pub view ScoreRow(round_id: Text, card: Card, square: Square, is_partner: Bool) {
@@ -37,16 +37,6 @@ pub view ScoreRow(round_id: Text, card: Card, square: Square, is_partner: Bool) 
       </button>
     }
   </li>
-}
-
-fn status_text(square: Square) -> Text {
-  if square.mark is none {
-    if square.deduction == 0 { return "No score yet" }
-    return "No score yet · Gets {square.deduction.with_noun("stroke", "strokes")}"
-  }
-
-  net = if square.net is some(strokes) { "Net {strokes}" } else { "Picked up" }
-  if square.voucher is some(name) { "{net} · Vouched by {name}" } else { "{net} · Not vouched" }
 }
 
 // Everything that the reader could vouch for, on any hole.

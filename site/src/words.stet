@@ -1,7 +1,7 @@
 // Wording that several screens share.
 import locale
 import ../../share/score { Mark }
-import ../../share/scorecard { Card }
+import ../../share/scorecard { Card, Square }
 
 pub fn skins_text(count: Int) -> Text { count.with_noun("skin", "skins") }
 
@@ -14,3 +14,13 @@ pub fn mark_text(mark: Mark) -> Text {
 }
 
 pub fn names_text(cards: [Card]) -> Text { locale.list(cards.map(card => card.name)) }
+
+pub fn status_text(square: Square) -> Text {
+  if square.mark is none {
+    if square.deduction == 0 { return "No score yet" }
+    return "No score yet · Gets {square.deduction.with_noun("stroke", "strokes")}"
+  }
+
+  net = if square.net is some(strokes) { "Net {strokes}" } else { "Picked up" }
+  if square.voucher is some(name) { "{net} · Vouched by {name}" } else { "{net} · Not vouched" }
+}

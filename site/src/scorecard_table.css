@@ -1,0 +1,14 @@
+.scorecard :global(.hole) { position: relative; min-width: 2.3rem; padding: .3rem 0; border-inline-start: 1px solid var(--border); text-align: center }
+th.hole b { color: var(--foreground) }
+th.hole small { display: block; font-size: .65rem; font-weight: 400; line-height: 1.3 }
+
+.golfer { display: block; max-width: min(11rem, 28vw); overflow: hidden; text-overflow: ellipsis; font-weight: 600 }
+.golfer small { display: block; font-weight: 400 }
+
+.dots { display: block; height: .7rem; color: var(--primary-text); font-size: .8rem; line-height: .7rem }
+.square { display: grid; place-items: center; width: 1.75rem; height: 1.75rem; margin-inline: auto; border-radius: 50%; font-weight: 500 }
+.square.unvouched { border: 1.5px dashed var(--input); border-radius: .35rem; color: var(--muted-foreground) }
+.square.winner { background: var(--gold); color: var(--on-gold); font-weight: 700; print-color-adjust: exact }
+
+.legend { display: flex; flex-wrap: wrap; gap: .25rem 1.25rem; max-width: none; font-size: .8rem }
+.legend span { display: flex; align-items: center; gap: .4rem }
