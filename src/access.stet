@@ -124,7 +124,12 @@ pub fn invitation(db: State, user: User, round_id: Str) -> Invitation {
 
 // ## What a viewer may do
 
-pub type Action = set_terms | drop_out | keep_score
+pub type Action =
+  | set_terms  // Change the course, the golfers or their handicaps, or tee off.
+  | run_play   // Finish the round, take it back to setup, or pick up for someone.
+  | reopen
+  | drop_out
+  | keep_score  // Enter a score, or vouch for one.
 
 // Returns the user as a viewer if they may do this now. Otherwise the page shows why they may not.
 pub fn permit(db: State, user: User, round_id: Str, action: Action) -> Viewer {
@@ -139,18 +144,19 @@ pub fn permit(db: State, user: User, round_id: Str, action: Action) -> Viewer {
 
 // In these two tables, the first row that matches wins.
 table wrong_person(action: Action, is_organizer: Bool, is_golfer: Bool) -> Str? {
-  :set_terms               | true  | _     => none
-  :set_terms               | false | _     => "Only the round's organizer can do that."
   :drop_out or :keep_score | _     | true  => none
   :drop_out or :keep_score | _     | false => "Only a golfer in this round can do that."
+  _                        | true  | _     => none
+  _                        | false | _     => "Only the round's organizer can do that."
 }
 
 table wrong_time(action: Action, stage: Stage) -> Str? {
-  :set_terms or :drop_out | :setup    => none
-  :keep_score             | :in_play  => none
-  _                       | :setup    => "This round hasn't teed off yet."
-  _                       | :in_play  => "That can't be done while the round is in play."
-  _                       | :finished => "This round is finished."
+  :set_terms or :drop_out  | :setup    => none
+  :keep_score or :run_play | :in_play  => none
+  :reopen                  | :finished => none
+  _                        | :setup    => "That can't be done while the round is being set up."
+  _                        | :in_play  => "That can't be done while the round is in play."
+  _                        | :finished => "This round is finished."
 }
 
 // Returns the user as a viewer if they may vouch for this golfer.

@@ -1,4 +1,4 @@
-import calls { Seen }
+import calls { Edit, Seen }
 import server/access_test { Customer }
 import server/scenarios { TestClient, anonymous }
 import server/two_worlds
@@ -11,6 +11,7 @@ import ./main { play }
 import ./people { invited }
 import ./rounds { Details }
 import ./scores
+import ./scorecards
 
 // This fails if a user can see or change what's another's, or use what's only for staff. It finds
 // each export by itself, so keep it when you replace the example. If the app is meant to share
@@ -93,6 +94,7 @@ fn set_up_users(name: Str) -> Customer {
 fn start_playing(organizer: TestClient, partner: TestClient, id: Str) {
   organizer.send(Server.golfers.add(id, organizer.send(Server.rounds.overview(id)).my_id, 3))
   partner_id = let_in(organizer, id, partner, 9)
+  _ = organizer.send(Server.golfers.set_handicap(id, partner_id, Edit.of(9, 8)))
   organizer.send(Server.rounds.tee_off(id))
 
   marks: List<HoleMark> = [
@@ -105,4 +107,6 @@ fn start_playing(organizer: TestClient, partner: TestClient, id: Str) {
 
   organizer.send(Server.scores.vouch(id, partner_id, Seen.of(marks)))
   organizer.send(Server.scores.take_back_vouch(id, partner_id, 2))
+  organizer.send(Server.rounds.finish(id, Seen.of(organizer.send(Server.scorecards.get(id)).holes)))
+  organizer.send(Server.rounds.reopen(id))
 }

@@ -96,3 +96,7 @@ pub fn Game.skins(self) -> Text {
 }
 
 pub fn Game.open(self, golfer: Player) -> BrowserTab { golfer.client.open_tab("/rounds/{@id}") }
+
+pub fn Game.finishing(self) -> ExportCall<()> {
+  Server.rounds.finish(@id, Seen.of(@scorecard().holes))
+}

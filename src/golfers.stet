@@ -50,5 +50,9 @@ export mutation drop_out(user: User, edit db: State, id: Text) {
 }
 
 fn take_out(edit db: State, round_id: Str, golfer_id: Str) {
+  if db.scores.count_under((round_id, golfer_id)) > 0 {
+    fail calls.invalid("A golfer can't leave the round until they've erased their scores.")
+  }
+
   db.golfers.remove((round_id, golfer_id))
 }

@@ -1,13 +1,17 @@
 // Setting a round up, and moving it from stage to stage.
-import calls { Edit }
+import calls { Edit, Seen }
 import time
 import server/backend { Tx, User }
+import server/private_rows { Private }
 import ../share/course {
   Course, CourseName, Hole, Par, max_holes, read_order, usual_par, write_order,
 }
+import ../share/score { Score }
+import ../share/scorecard { PlayedHole }
 import ../share/stage { Stage }
 import ./access
 import ./account
+import ./scorecards { scorecard_for }
 import ./state { Round, State }
 
 // What an organizer fills in. `order` has the holes' numbers, hardest first. `pars` has a par for
@@ -66,6 +70,12 @@ export mutation update(user: User, edit db: State, id: Text, change: Edit<Detail
   organizer = access.permit(db, user, id, :set_terms)
   details = change.over(details_of(organizer.round))
   round = Round { ..organizer.round, day: details.day, course: course_of(details) }
+  for (_, _, hole) in db.scores.all().under(id).keys() {
+    if not round.course.has_hole(hole) {
+      fail calls.invalid("Hole {hole} has scores, so it can't be left out.", field: "order")
+    }
+  }
+
   db.rounds.put(id, round)
   details_of(round)
 }
@@ -74,4 +84,43 @@ export mutation tee_off(user: User, edit db: State, id: Text) {
   organizer = access.permit(db, user, id, :set_terms)
   if db.golfers.count_under(id) < 2 { fail calls.invalid("Add at least two golfers first.") }
   db.rounds.put(id, Round { ..organizer.round, stage: :in_play })
+}
+
+// The scores stay, but they were vouched for under terms that may now change.
+export mutation back_to_setup(user: User, edit db: State, id: Text) {
+  organizer = access.permit(db, user, id, :run_play)
+  for (_, golfer_id, hole) in db.scores.all().under(id).keys() {
+    invariant state.only_unapproves(old db, db, id)
+
+    saved = organizer.score(db, golfer_id, hole) else continue
+    db.scores.put((id, golfer_id, hole), Private(id, Score { mark: saved.mark }))
+  }
+
+  db.rounds.put(id, Round { ..organizer.round, stage: :setup })
+}
+
+// `seen` has the results that the organizer means to make final.
+export mutation finish(user: User, edit db: State, id: Text, seen: Seen<List<PlayedHole>>) {
+  organizer = access.permit(db, user, id, :run_play)
+  seen.check_unchanged(
+    scorecard_for(db, organizer).holes,
+    message: "The skins have just changed. Check them before you finish.",
+  )
+  db.rounds.put(id, Round { ..organizer.round, stage: :finished })
+}
+
+export mutation reopen(user: User, edit db: State, id: Text) {
+  organizer = access.permit(db, user, id, :reopen)
+  db.rounds.put(id, Round { ..organizer.round, stage: :in_play })
+}
+
+export mutation delete(user: User, edit db: State, id: Text) {
+  _ = access.permit(db, user, id, :set_terms)
+  if db.scores.count_under(id) > 0 {
+    fail calls.invalid("This round has scores, so it can't be deleted.")
+  }
+
+  for (_, golfer_id) in db.golfers.all().under(id).keys() { db.golfers.remove((id, golfer_id)) }
+  for (_, person_id) in db.requests.all().under(id).keys() { db.requests.remove((id, person_id)) }
+  db.rounds.remove(id)
 }

@@ -1,9 +1,12 @@
 import test_tabs { css }
 import server/scenarios
 import ./account { joined }
-import ./fixtures { answer, heath, not_in_round }
-import ./main { play }
+import ./fixtures { answer, heath, not_in_round, only_organizer, player, teed_off }
 import ./home
+import ./main { play }
+import ./golfers
+import ./invitations
+import ./scores
 
 test "an organizer sets up a course, and is told of a slip in it" with scenarios, test_tabs {
   play(() => {
@@ -55,5 +58,77 @@ test "a course isn't changed by a stranger, from an old screen, or to nonsense" 
     expect answer(olga, Server.rounds.update(id, Edit.of(saved, heath("1 2 3")))) == "accepted"
     expect olga.send(Server.rounds.update(id, Edit.of(saved, heath("3 2 1")))) fails e
       and e.code == "changed_elsewhere"
+  })
+}
+
+test "it takes two golfers to tee off, even on a date that has passed" with scenarios {
+  play(() => {
+    olga = joined("olga")
+    id = olga.send(Server.rounds.create(heath(day: "2026-05-02")))
+    ann = player(olga, id, "ann", 0)
+    expect answer(olga, Server.rounds.tee_off(id)) == "Add at least two golfers first."
+    _ = player(olga, id, "bo", 0)
+    expect answer(ann.client, Server.rounds.tee_off(id)) == only_organizer
+    expect answer(ann.client, Server.rounds.delete(id)) == only_organizer
+    expect answer(olga, Server.rounds.tee_off(id)) == "accepted"
+  })
+}
+
+test "the terms are fixed while a round is in play" with scenarios {
+  play(() => {
+    game = teed_off()
+    (id, in_play) = (game.id, "That can't be done while the round is in play.")
+    expect answer(game.olga, Server.golfers.set_handicap(id, game.ann.id, Edit.of(0, 9))) == in_play
+    expect answer(game.olga, Server.golfers.remove(id, game.ann.id)) == in_play
+    expect answer(game.olga, Server.rounds.update(id, Edit.of(heath(), heath()))) == in_play
+    expect answer(game.olga, Server.rounds.delete(id)) == in_play
+    expect answer(game.ann.client, Server.golfers.drop_out(id)) == in_play
+    expect answer(joined("di"), Server.invitations.ask(id, 9)) == "This round has already teed off."
+  })
+}
+
+test "going back to setup keeps every score, and removes every approval" with scenarios {
+  play(() => {
+    game = teed_off()
+    (id, olga) = (game.id, game.olga)
+    game.play_hole(1, 4, 5, 6)
+    expect answer(game.bo.client, Server.rounds.back_to_setup(id)) == only_organizer
+    olga.send(Server.rounds.back_to_setup(id))
+    expect answer(game.bo.client, game.vouching(game.ann, 1, 4))
+      == "That can't be done while the round is being set up."
+
+    shortened = Edit.of(olga.send(Server.rounds.overview(id)).details, heath("2 3 4"))
+    expect answer(olga, Server.rounds.update(id, shortened))
+      == "Hole 1 has scores, so it can't be left out."
+    expect answer(olga, Server.rounds.delete(id))
+      == "This round has scores, so it can't be deleted."
+    expect answer(olga, Server.golfers.remove(id, game.ann.id))
+      == "A golfer can't leave the round until they've erased their scores."
+
+    _ = olga.send(Server.golfers.set_handicap(id, game.bo.id, Edit.of(2, 8)))
+    olga.send(Server.rounds.tee_off(id))
+    expect game.scorecard().cards.all(card => card.unvouched().size == 1)
+    game.play_hole(1, 4, 5, 6)  // net 4, 3, 5
+    expect game.skins() == "0 1 0, 0 carried, 3 to play"
+  })
+}
+
+test "a round is finished as the organizer saw it, and is then locked until reopened"
+    with scenarios {
+  play(() => {
+    game = teed_off()
+    stale = game.finishing()
+    game.play_hole(1, 4, 5, 6)
+    expect answer(game.olga, stale) == "The skins have just changed. Check them before you finish."
+    expect answer(game.ann.client, game.finishing()) == only_organizer
+    game.olga.send(game.finishing())
+
+    take_back = Server.scores.take_back_vouch(game.id, game.ann.id, 1)
+    expect answer(game.bo.client, take_back) == "This round is finished."
+    expect answer(game.bo.client, game.entering(1, 2, over: 5)) == "This round is finished."
+    expect answer(game.bo.client, Server.rounds.reopen(game.id)) == only_organizer
+    game.olga.send(Server.rounds.reopen(game.id))
+    expect game.skins() == "1 0 0, 0 carried, 3 to play"
+    expect answer(game.bo.client, take_back) == "accepted"
   })
 }

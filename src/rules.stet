@@ -61,6 +61,9 @@ pub State is saved_state.Stored {
 
     kept_timing = tx.keeps_rule("scores only change in play", scores_change_in_play(before, after))
     proved require kept_timing
+
+    tx.guard_rule("a round in setup has no approvals", setup_has_no_approvals(before, after))
+    tx.guard_rule("a score keeps its golfer, hole and round", no_score_is_stranded(before, after))
   }
 }
 
@@ -137,6 +140,34 @@ fn scores_change_in_play(before: State, after: State) -> Bool {
   })
 }
 
+fn setup_has_no_approvals(before: State, after: State) -> Bool {
+  after.rounds.all_changes(before.rounds, (id, _, now) => {
+    now?.stage != :setup
+      or after.scores.all().under(id).values().all(stored => opened(stored)?.voucher_id is none)
+  })
+}
+
+fn no_score_is_stranded(before: State, after: State) -> Bool {
+  after.scores.all_changes(before.scores, (key, _, now) => now is none or after.has_place_for(key))
+    and after.golfers.all_changes(
+      before.golfers,
+      (key, _, now) => now is not none or after.scores.count_under(key) == 0,
+    )
+    and after.rounds.all_changes(before.rounds, (id, _, _) => {
+      after.scores.all().under(id).keys().all(key => after.has_place_for(key))
+    })
+}
+
+fn State.has_place_for(self, score_key: (Text, Text, Int)) -> Bool {
+  (round_id, golfer_id, hole) = score_key
+  @golfers.has((round_id, golfer_id))
+    and @rounds.get(round_id) is some(round)
+    and round.course.has_hole(hole)
+}
+
+// ## For the proofs
+// A loop that edits scores says what it has done so far with one of these.
+
 // Whether all that differs is that `voucher_id` has approved some scores on one golfer's card.
 pub spec fn only_approves(
   before: State,
@@ -152,5 +183,16 @@ pub spec fn only_approves(
         and key.1 == golfer_id
         and opened(now)?.mark == opened(was)?.mark
         and opened(now)?.voucher_id == voucher_id)
+  }
+}
+
+// Whether all that differs is that some of a round's scores have lost their approval.
+pub spec fn only_unapproves(before: State, after: State, round_id: Str) -> Bool {
+  every key: (Text, Text, Int) {
+    (was, now) = (before.scores.row(key), after.scores.row(key))
+    identical(was, now)
+      or (key.0 == round_id
+        and opened(now)?.mark == opened(was)?.mark
+        and opened(now)?.voucher_id is none)
   }
 }

@@ -128,3 +128,19 @@ test "scores only change in play" {
   expect on_anns_card("ann", 2, scored(3), stage) == "scores only change in play"
   expect on_anns_card("bo", 2, scored(4, "bo"), stage) == "scores only change in play"
 }
+
+test "a round in setup has no approvals" {
+  expect verdict("olga", :in_play, db => db.rounds.put("r", sample_round(:setup)))
+    == "a round in setup has no approvals"
+}
+
+test "a score keeps its golfer, hole and round" {
+  rule = "a score keeps its golfer, hole and round"
+  var shortened = sample_round(:setup)
+  shortened.course = Course { name: "Heath", hardest_first: [Hole { number: 1, par: 3 }] }
+  expect verdict("olga", :setup, db => db.rounds.put("r", shortened)) == rule
+  expect verdict("olga", :setup, db => db.rounds.remove("r")) == rule
+  expect verdict("olga", :setup, db => db.golfers.remove(("r", "ann"))) == rule
+  expect verdict("di", :in_play, db => db.scores.put(("r", "di", 1), scored(4))) == rule
+  expect on_anns_card("ann", 3, scored(4)) == rule
+}
