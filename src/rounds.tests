@@ -1,11 +1,11 @@
 import test_tabs { css }
-import server/scenarios
+import server/scenarios { wait }
 import ./account { joined }
 import ./fixtures { answer, heath, not_in_round, only_organizer, player, teed_off }
-import ./home
-import ./main { play }
 import ./golfers
+import ./home
 import ./invitations
+import ./main { play }
 import ./scores
 
 test "an organizer sets up a course, and is told of a slip in it" with scenarios, test_tabs {
@@ -130,5 +130,78 @@ test "a round is finished as the organizer saw it, and is then locked until reop
     game.olga.send(Server.rounds.reopen(game.id))
     expect game.skins() == "1 0 0, 0 carried, 3 to play"
     expect answer(game.bo.client, take_back) == "accepted"
+  })
+}
+
+test "play goes on without a golfer who has gone home, once that's vouched for"
+    with scenarios, test_tabs {
+  play(() => {
+    game = teed_off()
+    game.play_hole(1, 5, 5, 4)
+    game.ann.client.send(game.entering(2, 3))
+    game.bo.client.send(game.entering(2, 5))
+    game.bo.client.send(game.vouching(game.ann, 2, 3))
+    game.ann.client.send(game.vouching(game.bo, 2, 5))
+    expect answer(game.bo.client, Server.scores.pick_up_rest(game.id, game.cy.id)) == only_organizer
+    expect answer(game.olga, Server.scores.pick_up_rest(game.id, "nobody"))
+      == "That golfer isn't in this round."
+
+    desk = game.olga.open_tab("/rounds/{game.id}")
+    for button in ["More", "cy has gone home", "Mark as picked up"] { desk.click(button) }
+    expect game.skins() == "0 0 1, 0 carried, 3 to play"
+    game.open(game.bo).click("Vouch for 3 scores from cy")
+    expect game.skins() == "1 0 1, 0 carried, 2 to play"
+  })
+}
+
+test "a golfer's screen follows the organizer through every stage" with scenarios, test_tabs {
+  play(() => {
+    game = teed_off()
+    game.play_hole(1, 3, 5, 5)
+    game.play_hole(2, 3, 4, 5)
+    (desk, phone) = (game.olga.open_tab("/rounds/{game.id}"), game.open(game.ann))
+    expect phone.is_visible("Score 4") and not phone.is_visible("Finish round")
+
+    desk.click("Finish round")
+    expect desk.is_visible("It isn't over. 3 skins would go to nobody.")
+    desk.click("Finish")
+    wait(2s)
+    expect phone.is_visible("ann wins with 1 skin") and not phone.is_visible("Score 4")
+    expect phone.texts(css(".purse div > *")) == ["Won", "1", "Carried", "1", "Unplayed", "2"]
+
+    for button in ["Reopen", "More", "Back to setup", "Go back"] { desk.click(button) }
+    wait(2s)
+    expect phone.is_visible("Invite your group")
+    desk.click("Tee off")
+    wait(2s)
+    expect phone.texts(css(".purse dd")) == ["0", "0", "4"]
+  })
+}
+
+test "a round isn't finished if its skins change while the question is open"
+    with scenarios, test_tabs {
+  play(() => {
+    game = teed_off()
+    game.play_hole(1, 3, 5, 5)
+    desk = game.olga.open_tab("/rounds/{game.id}")
+    desk.click("Finish round")
+    game.bo.client.send(game.entering(1, 6, over: 5))
+    wait(2s)
+    desk.click("Finish")
+    expect desk.has_text(css("body"), "The skins have just changed.")
+  })
+}
+
+test "a deleted round goes for its golfers too" with scenarios, test_tabs {
+  play(() => {
+    (olga, bo) = (joined("olga"), joined("bo"))
+    id = olga.send(Server.rounds.create(heath()))
+    ann = player(olga, id, "ann", 0)
+    bo.send(Server.invitations.ask(id, 9))
+    tab = olga.open_tab("/rounds/{id}")
+    for button in ["Delete round", "Delete"] { tab.click(button) }
+    expect tab.is_visible("No rounds yet") and ann.client.send(Server.home.rounds()).is_empty()
+    expect answer(bo, Server.invitations.open(id))
+      == "That link is wrong, or its round has been deleted."
   })
 }

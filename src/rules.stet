@@ -108,9 +108,13 @@ fn opened(stored: Private<Score>?) -> Score? {
   row.read(private_rows.read_as(row.owner))
 }
 
+// The organizer may also mark a blank hole as picked up.
 fn only_own_marks(before: State, after: State, user_id: Str) -> Bool {
-  after.scores.all_changes(before.scores, ((_, golfer_id, _), was, now) => {
-    golfer_id == user_id or opened(was)?.mark == opened(now)?.mark
+  after.scores.all_changes(before.scores, ((round_id, golfer_id, _), was, now) => {
+    is_organizer = before.rounds.get(round_id)?.organizer_id == user_id
+    golfer_id == user_id
+      or opened(was)?.mark == opened(now)?.mark
+      or (is_organizer and was is none and opened(now)?.mark == :picked_up)
   })
 }
 
@@ -194,5 +198,14 @@ pub spec fn only_unapproves(before: State, after: State, round_id: Str) -> Bool 
       or (key.0 == round_id
         and opened(now)?.mark == opened(was)?.mark
         and opened(now)?.voucher_id is none)
+  }
+}
+
+// Whether all that differs is that some of a round's blanks are now unapproved pick-ups.
+pub spec fn only_picks_up(before: State, after: State, round_id: Str) -> Bool {
+  every key: (Text, Text, Int) {
+    (was, now) = (before.scores.row(key), after.scores.row(key))
+    identical(was, now)
+      or (key.0 == round_id and was is none and opened(now) == Score { mark: :picked_up })
   }
 }

@@ -69,3 +69,17 @@ export mutation take_back_vouch(
   saved = access.score_vouched_by(db, user, id, golfer_id, hole)
   db.scores.put((id, golfer_id, hole), Private(id, Score { mark: saved.mark }))
 }
+
+// Fills the blanks of a golfer who has gone home, which would otherwise hold up every later hole.
+export mutation pick_up_rest(user: User, edit db: State, id: Text, golfer_id: Text) {
+  organizer = access.permit(db, user, id, :run_play)
+  _ = organizer.golfer(db, golfer_id)
+  for hole in organizer.round.course.hardest_first {
+    invariant state.only_picks_up(old db, db, id)
+
+    key = (id, golfer_id, Int(hole.number))
+    if not db.scores.has(key) {
+      db.scores.insert(key, Private(id, Score { mark: :picked_up }))
+    }
+  }
+}

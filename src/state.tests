@@ -107,6 +107,14 @@ test "only you enter your score" {
   expect verdict(other, :in_play, db => db.scores.remove(("r", "ann", 2))) == rule
 }
 
+test "all that an organizer can write on someone's card is a pick-up, in a blank" {
+  (rule, pick_up) = ("only you enter your score", Private("r", Score { mark: :picked_up }))
+  expect verdict("olga", :in_play, db => db.scores.put(("r", "cy", 1), pick_up)) == "allowed"
+  expect verdict("bo", :in_play, db => db.scores.put(("r", "cy", 1), pick_up)) == rule
+  expect verdict("olga", :in_play, db => db.scores.put(("r", "cy", 1), scored(9))) == rule
+  expect on_anns_card("olga", 2, pick_up) == rule
+}
+
 test "nobody vouches for their own score" {
   expect on_anns_card("bo", 2, scored(4, "bo")) == "allowed"
   expect on_anns_card("ann", 2, scored(4, "ann")) == "nobody vouches for their own score"

@@ -6,6 +6,7 @@ import ../../src/rounds { Overview }
 import ../../src/scorecards
 import ./hole_panel { HolePanel }
 import ./layout { Shell }
+import ./round_controls { RoundControls }
 import ./scorecard_table { ScorecardTable }
 import ./setup { Setup }
 import ./standings { Leaderboard, SkinsBanner }
@@ -22,9 +23,9 @@ view RoundScreen(id: Text) at "/rounds/{id}" in Shell {
       <h1>{@round.details.course_name}</h1>
       <p>"{locale.date(@round.details.day)} · Organized by {@round.organizer}"</p>
     </hgroup>
-    if @round.is_organizer and @round.stage == :setup {
-      <button class="primary" on.click={await Server.rounds.tee_off(id)}>"Tee off"</button>
-    }
+    <div class="row">
+      if @round.is_organizer { <RoundControls round={@round} scorecard={@scorecard}/> }
+    </div>
   </header>
   if @round.stage == :setup {
     <Setup round={@round} roster={@roster}/>

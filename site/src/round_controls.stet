@@ -1,0 +1,86 @@
+// The organizer's buttons, which move a round from stage to stage.
+import calls
+import icons { Icon }
+import router
+import widgets/dialog
+import widgets/menus
+import ../../share/scorecard { Card, Scorecard }
+import ../../src/rounds { Overview }
+import ../../src/scores
+import ./words { skins_text }
+
+pub view RoundControls(round: Overview, scorecard: Scorecard) {
+  match round.stage {
+    :setup => {
+      <button class="ghost" on.click={await delete_round(round.id)}>"Delete round"</button>
+      <button class="primary" on.click={await Server.rounds.tee_off(round.id)}>
+        <Icon name={icons.flag}/>"Tee off"
+      </button>
+    }
+    :in_play => <PlayControls id={round.id} scorecard={scorecard}/>
+    :finished => <button class="ghost" on.click={await Server.rounds.reopen(round.id)}>
+      "Reopen"
+    </button>
+  }
+}
+
+view PlayControls(id: Text, scorecard: Scorecard) {
+  // The results keep changing during play, so they're taken as they stand when it asks.
+  action finish(shown: Scorecard) {
+    skip if running
+
+    detail = if shown.to_play == 0 {
+      "Its scores will be locked, and count toward the season."
+    } else {
+      "It isn't over. {skins_text(shown.to_play + shown.carried)} would go to nobody."
+    }
+
+    if await dialog.confirm("Finish this round?", detail: detail, accept: "Finish") {
+      // allow(unchecked-edit): The question has just described these results.
+      await Server.rounds.finish(id, calls.Seen.of(shown.holes))
+    }
+  }
+
+  <button class.primary={scorecard.to_play == 0} on.click={finish(scorecard)}>
+    "Finish round"
+  </button>
+  <menus.Menu aria-label="More" class="icon">
+    view label() { <Icon name={icons.ellipsis}/> }
+    <menus.MenuItem on.click={await return_to_setup(id)}>"Back to setup"</menus.MenuItem>
+    for card in scorecard.cards if card.squares.any(square => square.mark is none) {
+      <menus.MenuItem on.click={await pick_up_for(id, card)}>
+        "{card.name} has gone home"
+      </menus.MenuItem>
+    }
+  </menus.Menu>
+}
+
+fn delete_round(id: Text) {
+  if await dialog.confirm("Delete this round?", accept: "Delete", is_destructive: true) {
+    await Server.rounds.delete(id)
+    router.push("/")
+  }
+}
+
+fn return_to_setup(id: Text) {
+  detail = "You can then change the course, golfers and handicaps. Scores are kept, but each will need vouching for again."
+  if await dialog.confirm(
+    "Go back to setup?",
+    detail: detail,
+    accept: "Go back",
+    is_destructive: true,
+  ) {
+    await Server.rounds.back_to_setup(id)
+  }
+}
+
+fn pick_up_for(id: Text, card: Card) {
+  detail = "Their blank holes will be marked as picked up. Once a partner vouches for those, play goes on without them."
+  if await dialog.confirm(
+    "Has {card.name} gone home?",
+    detail: detail,
+    accept: "Mark as picked up",
+  ) {
+    await Server.scores.pick_up_rest(id, card.id)
+  }
+}
