@@ -100,3 +100,13 @@ pub fn Game.open(self, golfer: Player) -> BrowserTab { golfer.client.open_tab("/
 pub fn Game.finishing(self) -> ExportCall<()> {
   Server.rounds.finish(@id, Seen.of(@scorecard().holes))
 }
+
+// Sets up the same game for another day, and leaves it in setup.
+pub fn Game.rematch(self, day: Str) -> Game {
+  id = @olga.send(Server.rounds.create(heath("2 4 1 3", day)))
+  for regular in @olga.send(Server.golfers.roster(id)).regulars {
+    @olga.send(Server.golfers.add(id, regular.id, regular.handicap))
+  }
+
+  Game { ..self, id }
+}
