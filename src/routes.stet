@@ -11,6 +11,7 @@ import ./reset
 import ./rounds
 import ./scorecards
 import ./scores
+import ./season
 import ./state { database }
 
 // To keep one user from filling the server, add `calls_per_tenant` (`stet doc OVERLOAD`).
@@ -31,6 +32,7 @@ pub fn add(edit router: backend.Router) {
   rounds.add_routes(edit router)
   scorecards.add_routes(edit router)
   scores.add_routes(edit router)
+  season.add_routes(edit router)
   backend.add_sign_out(edit router, database)
   router.background(() => account_mail.send_codes(database))
   router.background(() => account_mail.send_links(database))

@@ -10,6 +10,7 @@ import ./layout { VisitorLayout }
 import ./people_screen
 import ./reset_screens
 import ./round_screen
+import ./season_screen
 import ./sign_in { SignInForm }
 
 // The page's settings, which an ordinary app leaves as they are.

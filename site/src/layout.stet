@@ -39,6 +39,9 @@ pub view Shell(children: view()) in Layout {
         <a href="/" aria-current={if @section == "rounds" { "page" }}>
           <Icon name={icons.flag}/>"Rounds"
         </a>
+        <a href="/season" aria-current={if @section == "season" { "page" }}>
+          <Icon name={icons.trophy}/>"Season"
+        </a>
         <a href="/account" aria-current={if @section == "account" { "page" }}>
           <Icon name={icons.user}/>"Account"
         </a>
