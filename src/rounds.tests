@@ -205,3 +205,16 @@ test "a deleted round goes for its golfers too" with scenarios, test_tabs {
       == "That link is wrong, or its round has been deleted."
   })
 }
+
+test "playing again copies the course, and offers the same golfers" with scenarios, test_tabs {
+  play(() => {
+    game = teed_off()
+    game.olga.send(game.finishing())
+    tab = game.open(game.bo)
+    tab.click("Play again")
+    expect tab.value("Course") == "Heath" and tab.value("Par for hole 3") == "5"
+    for button in ["Create round", "Add bo", "Add cy"] { tab.click(button) }
+    expect tab.texts(css(".hole-order li")) == ["2", "4", "1", "3"]
+    expect tab.texts(css(".golfers small")) == ["Handicap 2", "Handicap 5"]
+  })
+}

@@ -8,11 +8,21 @@ import ../../share/course { HoleNumber, max_holes, read_order, usual_par, write_
 import ../../src/rounds { Details }
 import ./layout { Field, Shell }
 
-view NewRoundScreen() at "/new" in Shell {
+view NewRoundScreen() at "/new" in Shell { <NewRoundForm earlier={none}/> }
+
+view PlayAgainScreen(id: Text) at "/rounds/{id}/again" in Shell {
+  live round = await Server.rounds.overview(id)
+
+  <NewRoundForm earlier={@round.details}/>
+}
+
+// It starts with an earlier round's course, if there is one.
+view NewRoundForm(earlier: Details?) {
   var day = coming_saturday()
   var draft = Draft<Details>.blank().preset((edit new) => {
-    new.day.set(@day)
     new.pars.set(List.filled(max_holes, usual_par))
+    if earlier is some(details) { new.set(details) }
+    new.day.set(@day)
   })
 
   <title>"New round"</title>
@@ -36,7 +46,7 @@ view NewRoundScreen() at "/new" in Shell {
 }
 
 // That's today, if today is a Saturday.
-pub fn coming_saturday() -> time.Date {
+fn coming_saturday() -> time.Date {
   now = Clock.now()
   today = locale.local_date(now) else time.date(now)
   today.plus_days((6 - today.weekday()).floor_mod(7)) else today
@@ -48,6 +58,10 @@ view CourseScreen(id: Text) at "/rounds/{id}/course" in Shell {
 
   <title>"Edit the course"</title>
   <header><h1>"Edit the course"</h1></header>
+  if not @round.is_organizer or @round.stage != :setup {
+    <p>"Only the organizer can change the course, and only while the round is being set up."</p>
+    return
+  }
   <form
     class="card"
     edits={edit @draft}

@@ -25,6 +25,9 @@ view RoundScreen(id: Text) at "/rounds/{id}" in Shell {
     </hgroup>
     <div class="row">
       if @round.is_organizer { <RoundControls round={@round} scorecard={@scorecard}/> }
+      if @round.stage == :finished {
+        <a class="button primary" href="/rounds/{id}/again">"Play again"</a>
+      }
     </div>
   </header>
   if @round.stage == :setup {
