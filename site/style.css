@@ -22,6 +22,7 @@ h1, h2, h3 { overflow-wrap: anywhere }
   .with-sidebar { grid-template-columns: minmax(0, 1fr) 23rem }
 }
 
+.short-form { max-width: 28rem }
 .invitation { width: 100%; max-width: 30rem; margin-inline: auto }
 .emblem { width: 2.5rem; height: 2.5rem; color: var(--primary-text) }
 
