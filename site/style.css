@@ -13,7 +13,7 @@
   --on-carry: light-dark(#123a57, #dcedfa);
 }
 
-body { background: light-dark(#f7f5ee, var(--background)) }
+html, body { background: light-dark(#f7f5ee, var(--background)) }
 h1, h2, h3 { overflow-wrap: anywhere }
 .list:empty { display: none }
 
@@ -27,6 +27,7 @@ h1, h2, h3 { overflow-wrap: anywhere }
 .emblem { width: 2.5rem; height: 2.5rem; color: var(--primary-text) }
 
 /* Signing in */
+.visitor { max-width: 56rem; margin-inline: auto; padding: 1.5rem 1rem }
 .sign-in { width: 100%; max-width: 24rem; margin-inline: auto }
 .signed-out { visibility: hidden }
 .sign-in-again { width: 26rem; border: 0; background: none; box-shadow: none }

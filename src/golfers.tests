@@ -113,3 +113,13 @@ test "an organizer corrects a handicap, removes a golfer and declines another"
     expect bo.send(Server.invitations.open(id)).status is :may_ask
   })
 }
+
+test "an outsider who is sent the round's own address can ask to play" with scenarios, test_tabs {
+  play(() => {
+    id = joined("olga").send(Server.rounds.create(heath()))
+    tab = joined("ann").open_tab("/rounds/{id}")
+    expect tab.is_visible(not_in_round)
+    tab.click("Ask to play in it")
+    expect tab.is_visible("Skins at Heath")
+  })
+}

@@ -1,6 +1,7 @@
 // The page. Each screen is a view with an address. To add one, write it in a file of its own and
 // import that file here.
 import calls { CallError }
+import router
 import site
 import ./account_screen
 import ./course_screens
@@ -11,7 +12,7 @@ import ./people_screen
 import ./reset_screens
 import ./round_screen
 import ./season_screen
-import ./sign_in { SignInForm }
+import ./welcome { Welcome }
 
 // The page's settings, which an ordinary app leaves as they are.
 const config = site.Config {}
@@ -21,9 +22,13 @@ const config = site.Config {}
 view ErrorPage(error: CallError) at else in VisitorLayout {
   // If a session has just ended, the layout is already offering a sign-in.
   if error.kind is :signed_out and not Server.session_ended {
-    <SignInForm/>
+    <Welcome/>
   } else {
     <h1>{error.message}</h1>
+    // People share the address of their own screen as often as the round's link.
+    if error.kind is :not_found and router.segments() is ["rounds", id] {
+      <p><a class="button primary" href="/join/{id}">"Ask to play in it"</a></p>
+    }
     <a href="/">"Go to your rounds"</a>
   }
 }

@@ -6,7 +6,7 @@
 .picker .unvouched { font-weight: 400; font-style: italic }
 
 .tee-sign { display: flex; align-items: center; justify-content: space-between; text-align: center }
-.tee-sign h2 { font-size: 1.75rem }
+.tee-sign h2 { margin: 0; font-family: var(--font-heading); font-size: 1.75rem }
 .tee-sign p { margin: 0 }
 .tee-sign button { width: 2.9rem; height: 2.9rem; border-radius: 50% }
 

@@ -1,4 +1,4 @@
-.rounds { display: grid; grid-template-columns: repeat(auto-fill, minmax(min(100%, 21rem), 1fr)); gap: 1rem; padding: 0; list-style: none }
+.rounds { display: grid; grid-template-columns: repeat(auto-fit, minmax(min(100%, 21rem), 1fr)); gap: 1rem; padding: 0; list-style: none }
 .rounds li { display: grid; margin: 0 }
 
 .tile { display: flex; align-items: start; gap: 1rem; color: inherit; text-decoration: none }

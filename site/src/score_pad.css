@@ -1,5 +1,6 @@
 .pad { display: grid; gap: .6rem; padding: .75rem; border-radius: var(--radius); background: var(--muted) }
 .pad p { display: flex; flex-wrap: wrap; justify-content: space-between; gap: 0 1rem; max-width: none; margin: 0 }
+.pad button:not(.ghost) { border: 1px solid var(--border); background: var(--card) }
 .pad button[aria-pressed=true] { border-color: var(--primary); background: var(--primary); color: var(--primary-foreground) }
 
 .keys { display: grid; grid-template-columns: repeat(5, minmax(0, 1fr)); gap: .35rem }

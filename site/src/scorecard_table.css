@@ -5,7 +5,7 @@ th.hole small { display: block; font-size: .65rem; font-weight: 400; line-height
 .golfer { display: block; max-width: min(11rem, 28vw); overflow: hidden; text-overflow: ellipsis; font-weight: 600 }
 .golfer small { display: block; font-weight: 400 }
 
-.dots { display: block; height: .7rem; color: var(--primary-text); font-size: .8rem; line-height: .7rem }
+.dots { display: block; margin-bottom: 2px; height: .7rem; color: var(--primary-text); font-size: .8rem; line-height: .7rem }
 .square { display: grid; place-items: center; width: 1.75rem; height: 1.75rem; margin-inline: auto; border-radius: 50%; font-weight: 500 }
 .square.unvouched { border: 1.5px dashed var(--input); border-radius: .35rem; color: var(--muted-foreground) }
 .square.winner { background: var(--gold); color: var(--on-gold); font-weight: 700; print-color-adjust: exact }

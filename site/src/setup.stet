@@ -136,11 +136,11 @@ view Candidates(round: Overview, roster: Roster) {
         >
           <button
             type="button"
-            class="ghost icon"
+            class="ghost"
             aria-label="Decline {person.name}"
             on.click={await Server.invitations.decline(round.id, person.id)}
           >
-            <Icon name={icons.x}/>
+            "Decline"
           </button>
         </Candidate>
       }
@@ -163,7 +163,9 @@ view Candidates(round: Overview, roster: Roster) {
         />
       }
     </ul>
-    <small class="muted">"Anyone who asks to play through the link shows up here."</small>
+    <small class="muted">
+      "Check each handicap before you add them. Anyone who asks to play shows up here."
+    </small>
   </div>
 }
 
@@ -180,6 +182,7 @@ view Candidate(
     <div>{name} <small>{note}</small></div>
     // allow(unchecked-edit): The handicap is only a suggestion, and adding replaces nothing.
     <form class="row" on.submit={await Server.golfers.add(round_id, id, form)}>
+      children()
       <input
         class="handicap"
         name="handicap"
@@ -190,7 +193,6 @@ view Candidate(
         required
       />
       <button aria-label="Add {name}">"Add"</button>
-      children()
     </form>
   </li>
 }

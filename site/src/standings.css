@@ -6,7 +6,7 @@
   print-color-adjust: exact;
 }
 .news { flex: 1 1 16rem }
-.news h2 { font-size: 1.6rem; color: inherit }
+.news h2 { margin: 0; font-family: var(--font-heading); font-size: 1.6rem; color: inherit }
 .news p { margin: .25rem 0 0; opacity: .85 }
 
 .purse { display: flex; gap: 1.75rem; margin: 0 }

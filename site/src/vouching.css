@@ -1,3 +1,4 @@
+li { align-items: center; column-gap: .75rem }
 .gross { flex: none; display: grid; place-items: center; width: 2.6rem; height: 2.6rem; border: 1.5px dashed var(--input); border-radius: .5rem; font-size: 1.25rem }
 .gross.vouched { border: 0; background: color-mix(in srgb, var(--primary) 16%, transparent) }
 .gross.winner { background: var(--gold); color: var(--on-gold) }
