@@ -87,7 +87,7 @@ pub fn Viewer.requests(self, db: State) -> List<Entrant> {
 // Those whom the organizer has been in another round with, each with their latest handicap there.
 // It leaves out anyone who is already in this round, or has asked to be.
 pub fn regulars(db: State, user: User, viewer: Viewer) -> List<Entrant> {
-  if not viewer.is_organizer() { return [] }
+  if not viewer.is_organizer() or viewer.round.stage != :setup { return [] }
   var latest = Map<Text, Entrant>()
   for other_round in own_rounds(db, user) {
     for golfer in other_round.golfers(db) {
