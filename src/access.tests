@@ -1,5 +1,6 @@
 import calls { Edit, Seen }
 import server/access_test { Customer }
+import server/request_search
 import server/scenarios { TestClient, anonymous }
 import server/two_worlds
 import ../share/score { HoleMark, Mark }
@@ -10,12 +11,11 @@ import ./invitations
 import ./main { play }
 import ./people { invited }
 import ./rounds { Details }
-import ./scores
 import ./scorecards
+import ./scores
 
 // This fails if a user can see or change what's another's, or use what's only for staff. It finds
-// each export by itself, so keep it when you replace the example. If the app is meant to share
-// something, list that here.
+// each export by itself. Whatever is meant to be shared is listed here.
 test "each route keeps users apart" with scenarios {
   set_time_limit(5m)
   access_test.run(play, set_up_users, [
@@ -28,8 +28,7 @@ test "each route keeps users apart" with scenarios {
 }
 
 // The test above lets a `:shared` route send anything. This one plays a scene twice, changing only
-// a secret, and fails if any route then sends an outsider something different. Copy it for each
-// thing that your app hides, such as a private title or a bid.
+// a secret, and fails if any route then sends an outsider something different.
 test "only staff can tell what a member's email address is" with scenarios {
   set_time_limit(5m)
   two_worlds.run(play, worlds => {
@@ -49,7 +48,7 @@ test "only staff can tell what a member's email address is" with scenarios {
 test "nobody outside a round can tell what was scored in it" with scenarios {
   set_time_limit(5m)
   two_worlds.run(play, worlds => {
-    (game, mal, admin) = (teed_off(), joined("mal"), signed_in("admin"))
+    (game, (mal, _), admin) = (teed_off(), invited("mal"), signed_in("admin"))
     _ = worlds.secretly_either(
       owner: game.ann.client,
       outsiders: [mal, admin, anonymous()],
@@ -60,6 +59,12 @@ test "nobody outside a round can tell what was scored in it" with scenarios {
     start_playing(admin, mal, admin.send(Server.rounds.create(heath())))
     start_playing(mal, admin, mal.send(Server.rounds.create(heath())))
   })
+}
+
+// This sends thousands of generated requests. A panic or a 500 means that a refusal is missing.
+test "no request breaks a rule" (seed: request_search.Seed) with scenarios {
+  set_time_limit(5m)
+  request_search.run(play, seed, set_up_users, requests: 250)
 }
 
 // List what a lower role may use after `except`, so that a route that's added later is refused too.
@@ -80,10 +85,15 @@ fn set_up_users(name: Str) -> Customer {
   planned = user.send(Server.rounds.create(details))
   _ = let_in(user, planned, partner, 9)
   start_playing(user, partner, user.send(Server.rounds.create(details)))
+  saved = user.send(Server.rounds.overview(planned)).details
+  _ = user.send(Server.rounds.update(planned, Edit.of(saved, Details { ..saved, order: "2 3" })))
+  hopeful.send(Server.invitations.ask(planned, 30))
+  hopeful_id = copy user.send(Server.golfers.roster(planned)).requests[0].id
+  user.send(Server.invitations.decline(planned, hopeful_id))
   hopeful.send(Server.invitations.ask(planned, 20))
   Customer {
     people: [user, partner, hopeful],
-    staff: [copy admin, copy clerk],  // They may see every user's data.
+    staff: [copy admin, copy clerk],  // They may see every user's account.
     staff_only: ["/_calls/people/*"],
     refused: [(signed_out, "/_calls/account/my_name"), (clerk, only_for_admins)],
     leavers: [(leaver, admin.new_call(Server.people.set_disabled(leaver_id, true)))],

@@ -130,3 +130,17 @@ test "on a poor signal, each tap lands on its own hole and the last one stands"
     expect game.scorecard().cards[0].squares.map(it => it.strokes() else 0) == [4, 3, 0, 0]
   })
 }
+
+test "with no signal at all, a golfer is told that their score wasn't saved"
+    with scenarios, test_tabs {
+  play(() => {
+    game = teed_off()
+    tab = game.open(game.ann)
+    tab.set_network(:offline)
+    tab.click("Score 5")
+    expect tab.is_visible("Saving…") and tab.attribute("Score 5", "aria-pressed") == "true"
+    wait(1m)
+    expect tab.attribute("Score 5", "aria-pressed") == "false"
+    expect tab.has_text(css("body"), "The server can't be reached")
+  })
+}
