@@ -23,11 +23,10 @@ h1, h2, h3 { overflow-wrap: anywhere }
 }
 
 .short-form { max-width: 28rem }
-.invitation { width: 100%; max-width: 30rem; margin-inline: auto }
+.lone-card { width: 100%; max-width: 30rem; margin: 2rem auto }
 .emblem { width: 2.5rem; height: 2.5rem; color: var(--primary-text) }
 
 /* Signing in */
-.visitor { max-width: 56rem; margin-inline: auto; padding: 1.5rem 1rem }
 .sign-in { width: 100%; max-width: 24rem; margin-inline: auto }
 .signed-out { visibility: hidden }
 .sign-in-again { width: 26rem; border: 0; background: none; box-shadow: none }

@@ -24,11 +24,13 @@ view ErrorPage(error: CallError) at else in VisitorLayout {
   if error.kind is :signed_out and not Server.session_ended {
     <Welcome/>
   } else {
-    <h1>{error.message}</h1>
-    // People share the address of their own screen as often as the round's link.
-    if error.kind is :not_found and router.segments() is ["rounds", id] {
-      <p><a class="button primary" href="/join/{id}">"Ask to play in it"</a></p>
-    }
-    <a href="/">"Go to your rounds"</a>
+    <div class="card stack lone-card">
+      <h1>{error.message}</h1>
+      // People share the address of their own screen as often as the round's link.
+      if error.kind is :not_found and router.segments() is ["rounds", id] {
+        <p><a class="button primary" href="/join/{id}">"Ask to play in it"</a></p>
+      }
+      <a href="/">"Go to your rounds"</a>
+    </div>
   }
 }

@@ -8,7 +8,7 @@ view InvitationScreen(id: Text) at "/join/{id}" in Shell {
   live invitation = await Server.invitations.open(id)
 
   <title>"Skins at {@invitation.course_name}"</title>
-  <div class="card stack invitation">
+  <div class="card stack lone-card">
     <Icon name={icons.land_plot} class="emblem"/>
     <hgroup>
       <h1>"Skins at {@invitation.course_name}"</h1>

@@ -22,7 +22,7 @@ pub view Layout(children: view()) {
 
 // Goes around the screens that a visitor can see.
 pub view VisitorLayout(children: view()) in Layout {
-  <main class="stack visitor">children()</main>
+  <main class="flow narrow">children()</main>
 }
 
 // Goes around the screens that need an account.
