@@ -11,7 +11,7 @@ The brief is silent on these, so each has an answer that the owner may want to c
 ## Rules that always hold
 
 ### Who may see and do what
-- A visitor can only sign in or create an account.
+- A visitor can only sign in, create an account or reset a password.
 - Only a round's organizer and golfers see its golfers, handicaps, scores and skins.
 - Someone with a round's link sees its course's name, its date and its organizer, and can ask to play.
 - Only the organizer changes the course, lets golfers in, sets handicaps, and starts or finishes the round. They needn't play.
@@ -45,5 +45,7 @@ The brief is silent on these, so each has an answer that the owner may want to c
 - Whoever vouched for a score can take that back.
 - An organizer can add someone who has asked to play, or who has been in a round with them. A golfer can drop out during setup.
 - The organizer can finish a round early, as for rain, and its undecided skins go to nobody. A finished round can be reopened.
+- People can change their own name, and it changes on their earlier scorecards too. Names needn't be unique.
+- The first screen lists every unfinished round, and the six latest finished ones.
 - A round's date is a label. It may be in the past, and nothing opens or closes by it.
 - Your season is the finished rounds of one calendar year that you played in or organized, so two people's tables can differ.
