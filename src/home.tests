@@ -4,6 +4,7 @@ import ./account { join_by_form, joined }
 import ./fixtures { heath, teed_off }
 import ./invitations
 import ./main { play }
+import ./rounds
 
 test "a newcomer has no rounds, and signing out clears every tab" with scenarios, test_tabs {
   play(() => {
@@ -36,5 +37,21 @@ test "each round's tile says how it stands, and what's waiting for the reader"
     game.olga.send(game.finishing())
     wait(2s)
     expect ann.is_visible("bo won with 2 skins") and ann.texts(css(".badge")) == ["You won 1"]
+  })
+}
+
+test "the soonest round comes first, and then the six latest results" with scenarios, test_tabs {
+  play(() => {
+    game = teed_off()
+    for day in ["2027-03-20", "2027-03-13", "2027-03-27"] { _ = game.rematch(day) }
+    for day in [3, 1, 7, 5, 2, 6, 4] {
+      past = game.rematch("2027-02-0{day}")
+      game.olga.send(Server.rounds.tee_off(past.id))
+      game.olga.send(past.finishing())
+    }
+
+    tab = game.bo.client.open_tab("/")
+    expect tab.texts(css(".date b")).join(" ") == "6 13 20 27 7 6 5 4 3 2"
+    expect tab.texts(css(".progress-text"))[0] == "No skins won"
   })
 }

@@ -56,6 +56,8 @@ test "a score is entered, vouched for, and edited, which removes its approval"
     cys_status = css(".hole-scores li:nth-child(3) small")
     cy.click("Next hole")
     expect cy.is_visible("Par 3 · The hardest") and cy.is_visible("We'll take off 2 strokes")
+    expect cy.texts(css(".keys small"))[..6].join(",") == "Ace,Birdie,Par,Bogey,Double,"
+    expect cy.texts(cys_status) == ["No score yet · Gets 2 strokes"]
     cy.click("Score 6")
     expect cy.texts(cys_status) == ["Net 4 · Not vouched"]
     expect cy.texts(css(".picker b")) == ["·", "6", "·", "·"]
