@@ -23,6 +23,7 @@ The brief is silent on these, so each has an answer that the owner may want to c
 - Nobody vouches for their own score.
 - Only a golfer in the round vouches, and only in their own name.
 - Editing a score removes its approval.
+- Otherwise an approval only goes when whoever gave it takes it back, or the organizer takes the round back to setup. One partner's approval never replaces another's.
 - Scores are only entered or vouched for while the round is in play.
 
 ### Skins
@@ -42,7 +43,6 @@ The brief is silent on these, so each has an answer that the owner may want to c
 - A score is 1 to 20 strokes, or "picked up". A pick-up needs vouching too, and never wins. If everyone picks up, the hole is tied.
 - A score after deductions can be zero or less.
 - Entering the same score again keeps its approval. Editing an earlier hole reopens it and every hole after it, until it's vouched for again.
-- Whoever vouched for a score can take that back.
 - An organizer can add someone who has asked to play, or who has been in a round with them. A golfer can drop out during setup.
 - The organizer can finish a round early, as for rain, and its undecided skins go to nobody. A finished round can be reopened.
 - People can change their own name, and it changes on their earlier scorecards too. Names needn't be unique.

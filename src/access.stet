@@ -75,7 +75,7 @@ pub fn Viewer.golfer(self, db: State, golfer_id: Str) -> Entrant {
 
 pub fn Viewer.score(self, db: State, golfer_id: Str, hole: Int) -> Score? {
   stored = try db.scores.get((@round_id, golfer_id, hole))
-  stored.read(@reader)
+  stored.read(@reader) else panic("a round owns the rows under its id")
 }
 
 // Those who have asked to play. Only the organizer sees them.

@@ -59,6 +59,12 @@ pub State is saved_state.Stored {
       tx.keeps_rule("editing a score removes its approval", edits_lose_approval(before, after))
     proved require kept_edits
 
+    kept_approvals = tx.keeps_rule(
+      "an approval stays until it's taken back, edited away or reset",
+      approvals_stand(before, after, tx.user_id),
+    )
+    proved require kept_approvals
+
     kept_timing = tx.keeps_rule("scores only change in play", scores_change_in_play(before, after))
     proved require kept_timing
 
@@ -138,6 +144,21 @@ fn edits_lose_approval(before: State, after: State) -> Bool {
   })
 }
 
+// An approval is never replaced by another. It has to be removed first, in one of these three ways.
+fn approvals_stand(before: State, after: State, user_id: Str) -> Bool {
+  after.scores.all_changes(before.scores, ((round_id, golfer_id, _), was, now) => {
+    voucher_id = opened(was)?.voucher_id else return true
+    if opened(now)?.voucher_id is some(latest_id) { return latest_id == voucher_id }
+
+    is_taken_back = voucher_id == user_id
+    is_edited_away = golfer_id == user_id and opened(was)?.mark != opened(now)?.mark
+    is_reset = after.rounds.get(round_id) is some(round)
+      and round.organizer_id == user_id
+      and round.stage == :setup
+    is_taken_back or is_edited_away or is_reset
+  })
+}
+
 fn scores_change_in_play(before: State, after: State) -> Bool {
   after.scores.all_changes(before.scores, ((round_id, _, _), _, _) => {
     before.rounds.get(round_id)?.stage == :in_play
@@ -172,7 +193,8 @@ fn State.has_place_for(self, score_key: (Text, Text, Int)) -> Bool {
 // ## For the proofs
 // A loop that edits scores says what it has done so far with one of these.
 
-// Whether all that differs is that `voucher_id` has approved some scores on one golfer's card.
+// Whether all that differs is that `voucher_id` has approved some of one golfer's unapproved
+// scores.
 pub spec fn only_approves(
   before: State,
   after: State,
@@ -186,6 +208,7 @@ pub spec fn only_approves(
       or (key.0 == round_id
         and key.1 == golfer_id
         and opened(now)?.mark == opened(was)?.mark
+        and opened(was)?.voucher_id is none
         and opened(now)?.voucher_id == voucher_id)
   }
 }

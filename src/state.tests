@@ -131,6 +131,27 @@ test "editing a score removes its approval" {
   expect on_anns_card("ann", 1, scored(3, "bo")) == "editing a score removes its approval"
 }
 
+const approval_stays = "an approval stays until it's taken back, edited away or reset"
+
+test "only its voucher takes an approval off a score that hasn't changed" {
+  expect on_anns_card("bo", 1, scored(4)) == "allowed"
+  expect on_anns_card(each("ann", "cy", "olga", "mal"), 1, scored(4)) == approval_stays
+}
+
+test "one partner can't overwrite another's approval" {
+  expect on_anns_card("cy", 1, scored(4, "cy")) == approval_stays
+}
+
+test "an approval goes when its score is erased, or its round goes back to setup" {
+  expect verdict("ann", :in_play, db => db.scores.remove(("r", "ann", 1))) == "allowed"
+  reset = verdict("olga", :in_play, db => {
+    db.scores.put(("r", "ann", 1), scored(4))
+    db.rounds.put("r", sample_round(:setup))
+  })
+
+  expect reset == "allowed"
+}
+
 test "scores only change in play" {
   stage = each(Stage.setup, Stage.finished)
   expect on_anns_card("ann", 2, scored(3), stage) == "scores only change in play"
