@@ -33,6 +33,7 @@ The brief is silent on these, so each has an answer that the owner may want to c
 - Skins won, carried and still to play always add up to the number of holes.
 
 ### Fair terms
+- A round begins in setup, and moves one stage at a time between setup, play and finished, in either direction. It's only deleted in setup.
 - The course, the golfers and the handicaps only change while a round is being set up.
 - Taking a round back to setup removes every approval, so no skin changes hands unnoticed.
 - A round in play has at least two golfers.

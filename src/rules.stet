@@ -23,6 +23,9 @@ pub State is saved_state.Stored {
     )
     proved require kept_rounds
 
+    kept_stages = tx.keeps_rule("a round moves one stage at a time", stages_follow(before, after))
+    proved require kept_stages
+
     kept_golfers = tx.keeps_rule(
       "only the organizer picks golfers and handicaps, and only in setup",
       golfers_follow_setup(before, after, tx.user_id),
@@ -76,6 +79,21 @@ pub State is saved_state.Stored {
 fn only_own_rounds(before: State, after: State, user_id: Str) -> Bool {
   after.rounds.all_old_rows(before.rounds, round => round.organizer_id == user_id)
     and after.rounds.all_new_values(before.rounds, round => round.organizer_id, id => id == user_id)
+}
+
+fn stages_follow(before: State, after: State) -> Bool {
+  after.rounds.all_changes(before.rounds, (_, was, now) => {
+    was?.stage == now?.stage or may_move(was?.stage, now?.stage)
+  })
+}
+
+// A round has no stage before it's created, or after it's deleted.
+table may_move(was: Stage?, now: Stage?) -> Bool {
+  none            | some(:setup)                    => true
+  some(:setup)    | some(:in_play) or none          => true
+  some(:in_play)  | some(:setup) or some(:finished) => true
+  some(:finished) | some(:in_play)                  => true
+  _               | _                               => false
 }
 
 // A golfer may also take themselves out.

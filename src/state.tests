@@ -56,6 +56,33 @@ test "only its organizer changes a round" {
   expect verdict("ann", :in_play, db => db.rounds.put("r", sample_round(:finished))) == rule
 }
 
+test "a round moves one stage at a time" {
+  stages: List<Stage?> = [none, :setup, :in_play, :finished]
+  var refused = List<Text>()
+  for was in stages {
+    for now in stages {
+      id = if was is none { "new" } else { "r" }
+      answer = verdict("olga", was else :setup, db => match now {
+        some(stage) => db.rounds.put(id, sample_round(stage))
+        none => db.rounds.remove(id)
+      })
+
+      if answer == "a round moves one stage at a time" {
+        refused.push("{was?.name else "nothing"} to {now?.name else "nothing"}")
+      }
+    }
+  }
+
+  expect refused == [
+    "nothing to in_play",
+    "nothing to finished",
+    "setup to finished",
+    "in_play to nothing",
+    "finished to nothing",
+    "finished to setup",
+  ]
+}
+
 test "only the organizer picks golfers and handicaps, and only in setup" {
   rule = "only the organizer picks golfers and handicaps, and only in setup"
   expect verdict("olga", :setup, db => db.golfers.put(("r", "ann"), entry(20))) == "allowed"
