@@ -16,6 +16,7 @@ The brief is silent on these, so each has an answer that the owner may want to c
 - Someone with a round's link sees its course's name, its date and its organizer, and can ask to play.
 - Only the organizer changes the course, lets golfers in, sets handicaps, and starts or finishes the round. They needn't play.
 - Only the organizer can take someone else out of a round.
+- Each score, handicap and request belongs to the round that it's filed under. Deleting a round deletes its golfers' places and its requests.
 - Staff and admins look after accounts, and get no more of a round than anyone else.
 
 ### Scores

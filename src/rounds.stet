@@ -89,8 +89,10 @@ export mutation tee_off(user: User, edit db: State, id: Text) {
 // The scores stay, but they were vouched for under terms that may now change.
 export mutation back_to_setup(user: User, edit db: State, id: Text) {
   organizer = access.permit(db, user, id, :run_play)
-  for (_, golfer_id, hole) in db.scores.all().under(id).keys() {
+  keys = db.scores.all().under(id).keys()
+  for done, (_, golfer_id, hole) in keys {
     invariant state.only_unapproves(old db, db, id)
+    invariant every i in 0..done { db.score_at(keys[i])?.voucher_id is none }
 
     saved = organizer.score(db, golfer_id, hole) else continue
     db.scores.put((id, golfer_id, hole), Private(id, Score { mark: saved.mark }))
@@ -120,7 +122,7 @@ export mutation delete(user: User, edit db: State, id: Text) {
     fail calls.invalid("This round has scores, so it can't be deleted.")
   }
 
-  for (_, golfer_id) in db.golfers.all().under(id).keys() { db.golfers.remove((id, golfer_id)) }
-  for (_, person_id) in db.requests.all().under(id).keys() { db.requests.remove((id, person_id)) }
+  _ = db.golfers.remove_range(:under(id))
+  _ = db.requests.remove_range(:under(id))
   db.rounds.remove(id)
 }

@@ -71,8 +71,25 @@ pub State is saved_state.Stored {
     kept_timing = tx.keeps_rule("scores only change in play", scores_change_in_play(before, after))
     proved require kept_timing
 
-    tx.guard_rule("a round in setup has no approvals", setup_has_no_approvals(before, after))
-    tx.guard_rule("a score keeps its golfer, hole and round", no_score_is_stranded(before, after))
+    // No mutation leaves rows that the invariants would have to refuse.
+    if not tx.skips_proof {
+      proved require if before.is_valid() { after.is_valid() }
+    }
+  }
+
+  // These are tested after each change, and on all the rows that a new release starts with.
+  fn invariants(before: State, after: State, edit checks: saved_state.Checks) {
+    is_owned = rounds_own_their_rows(before, after)
+    checks.guard_rule("a private row belongs to its round", is_owned)
+    has_rounds = no_entry_is_stranded(before, after)
+    checks.guard_rule("no golfer or request outlives its round", has_rounds)
+    is_placed = no_score_is_stranded(before, after)
+    checks.guard_rule("a score keeps its golfer, hole and round", is_placed)
+    is_unapproved = setup_has_no_approvals(before, after)
+    checks.guard_rule("a round in setup has no approvals", is_unapproved)
+
+    prove if checks.have_passed() { is_owned and has_rounds and is_placed and is_unapproved }
+    proved require if before.is_valid() and checks.have_passed() { after.is_valid() }
   }
 }
 
@@ -181,31 +198,6 @@ fn scores_change_in_play(before: State, after: State) -> Bool {
   after.scores.all_changes(before.scores, ((round_id, _, _), _, _) => {
     before.rounds.get(round_id)?.stage == :in_play
   })
-}
-
-fn setup_has_no_approvals(before: State, after: State) -> Bool {
-  after.rounds.all_changes(before.rounds, (id, _, now) => {
-    now?.stage != :setup
-      or after.scores.all().under(id).values().all(stored => opened(stored)?.voucher_id is none)
-  })
-}
-
-fn no_score_is_stranded(before: State, after: State) -> Bool {
-  after.scores.all_changes(before.scores, (key, _, now) => now is none or after.has_place_for(key))
-    and after.golfers.all_changes(
-      before.golfers,
-      (key, _, now) => now is not none or after.scores.count_under(key) == 0,
-    )
-    and after.rounds.all_changes(before.rounds, (id, _, _) => {
-      after.scores.all().under(id).keys().all(key => after.has_place_for(key))
-    })
-}
-
-fn State.has_place_for(self, score_key: (Text, Text, Int)) -> Bool {
-  (round_id, golfer_id, hole) = score_key
-  @golfers.has((round_id, golfer_id))
-    and @rounds.get(round_id) is some(round)
-    and round.course.has_hole(hole)
 }
 
 // ## For the proofs

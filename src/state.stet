@@ -1,5 +1,7 @@
 // What the server saves. Rows are held in memory, and each change is synced to a log on disk before
-// the reply is sent. rules.stet has the rules that every change follows.
+// the reply is sent. rules.stet has the rules that every change follows, and invariants.stet says
+// what's true of all the rows.
+part invariants
 part rules
 
 import time

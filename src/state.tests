@@ -19,7 +19,9 @@ fn scored(strokes: Strokes, voucher_id: Text? = none) -> Private<Score> {
   Private("r", Score { mark: :holed(strokes), voucher_id })
 }
 
-fn entry(handicap: Handicap) -> Private<Entry> { Private("r", Entry { handicap }) }
+fn entry(handicap: Handicap, owner: Str = "r") -> Private<Entry> {
+  Private(owner, Entry { handicap })
+}
 
 fn sample_round(stage: Stage) -> Round {
   course = Course {
@@ -195,8 +197,43 @@ test "a score keeps its golfer, hole and round" {
   var shortened = sample_round(:setup)
   shortened.course = Course { name: "Heath", hardest_first: [Hole { number: 1, par: 3 }] }
   expect verdict("olga", :setup, db => db.rounds.put("r", shortened)) == rule
-  expect verdict("olga", :setup, db => db.rounds.remove("r")) == rule
+  expect verdict("olga", :setup, db => delete_round(edit db)) == rule
   expect verdict("olga", :setup, db => db.golfers.remove(("r", "ann"))) == rule
   expect verdict("di", :in_play, db => db.scores.put(("r", "di", 1), scored(4))) == rule
   expect on_anns_card("ann", 3, scored(4)) == rule
+}
+
+// This leaves the scores.
+fn delete_round(edit db: State) {
+  for id in ["ann", "bo", "cy"] { db.golfers.remove(("r", id)) }
+  db.requests.remove(("r", "di"))
+  db.rounds.remove("r")
+}
+
+test "no golfer or request outlives its round" {
+  rule = "no golfer or request outlives its round"
+  expect verdict("olga", :setup, db => db.rounds.remove("r")) == rule
+  expect verdict("ed", :setup, db => db.requests.put(("gone", "ed"), entry(9, "gone"))) == rule
+
+  leaves_golfer = each(true, false)
+  one_left = verdict("olga", :setup, db => {
+    delete_round(edit db)
+    if leaves_golfer {
+      db.golfers.put(("r", "cy"), entry(9))
+    } else {
+      db.requests.put(("r", "di"), entry(9))
+    }
+  })
+
+  expect one_left == rule
+}
+
+test "a private row belongs to its round" {
+  rule = "a private row belongs to its round"
+  expect verdict("olga", :setup, db => db.golfers.put(("r", "ann"), entry(9, "other"))) == rule
+  expect verdict("di", :setup, db => db.requests.put(("r", "di"), entry(9, "di"))) == rule
+  expect on_anns_card("ann", 2, Private("ann", Score { mark: :holed(3) })) == rule
+
+  // To the other rules, a score that has only changed its owner hasn't changed.
+  expect on_anns_card("mal", 2, Private("other", Score { mark: :holed(4) })) == rule
 }

@@ -1,0 +1,112 @@
+// What's true of all the saved rows, at any time. `is_valid` says it, and the functions after it
+// test it by looking at just what has changed.
+part of state
+
+pub spec fn State.is_valid(self) -> Bool {
+  @has_right_owners()
+    and @has_round_for_each_entry()
+    and @has_place_for_each_score()
+    and @has_no_approval_in_setup()
+}
+
+pub proof fn new_state_is_valid() { claim State {}.is_valid() }
+
+pub spec fn State.has_right_owners(self) -> Bool {
+  (every key: (Text, Text) {
+    if @golfers.row(key) is some(row) { row.owner == key.0 }
+  })
+    and (every key: (Text, Text) {
+      if @requests.row(key) is some(row) { row.owner == key.0 }
+    })
+    and (every key: (Text, Text, Int) {
+      if @scores.row(key) is some(row) { row.owner == key.0 }
+    })
+}
+
+spec fn State.has_round_for_each_entry(self) -> Bool {
+  every key: (Text, Text) {
+    if @rounds.row(key.0) is none { @golfers.row(key) is none and @requests.row(key) is none }
+  }
+}
+
+spec fn State.has_place_for_each_score(self) -> Bool {
+  every key: (Text, Text, Int) {
+    if @scores.row(key) is not none {
+      @golfers.row((key.0, key.1)) is not none
+        and @rounds.row(key.0) is some(round)
+        and round.course.has_hole(key.2)
+    }
+  }
+}
+
+spec fn State.has_no_approval_in_setup(self) -> Bool {
+  every key: (Text, Text, Int) {
+    if @rounds.row(key.0)?.stage == :setup { @score_at(key)?.voucher_id is none }
+  }
+}
+
+// The score that's saved under a round, a golfer and a hole.
+pub spec fn State.score_at(self, key: (Text, Text, Int)) -> Score? { opened(@scores.row(key)) }
+
+// ## The tests of a change
+
+fn rounds_own_their_rows(before: State, after: State) -> Bool {
+  after.golfers.all_changes(before.golfers, (key, _, now) => now is none or now?.owner == key.0)
+    and after.requests.all_changes(
+      before.requests,
+      (key, _, now) => now is none or now?.owner == key.0,
+    )
+    and after.scores.all_changes(before.scores, (key, _, now) => now is none or now?.owner == key.0)
+}
+
+fn no_entry_is_stranded(before: State, after: State) -> Bool {
+  after.golfers.all_changes(before.golfers, (key, _, now) => now is none or after.rounds.has(key.0))
+    and after.requests.all_changes(
+      before.requests,
+      (key, _, now) => now is none or after.rounds.has(key.0),
+    )
+    and after.rounds.all_changes(before.rounds, (id, _, now) => {
+      now is not none
+        or (after.golfers.count_under(id) == 0 and after.requests.count_under(id) == 0)
+    })
+}
+
+fn no_score_is_stranded(before: State, after: State) -> Bool {
+  after.scores.all_changes(before.scores, (key, _, now) => now is none or after.has_place_for(key))
+    and after.golfers.all_changes(
+      before.golfers,
+      (key, _, now) => now is not none or after.scores.count_under(key) == 0,
+    )
+    and after.rounds.all_changes(before.rounds, (id, _, _) => {
+      after.scores.all().under(id).keys().all(key => after.has_place_for(key))
+    })
+}
+
+fn State.has_place_for(self, score_key: (Text, Text, Int)) -> Bool {
+  (round_id, golfer_id, hole) = score_key
+  @golfers.has((round_id, golfer_id))
+    and @rounds.get(round_id) is some(round)
+    and round.course.has_hole(hole)
+}
+
+fn setup_has_no_approvals(before: State, after: State) -> Bool {
+  // At a start every score is new, and the proof can only follow a plain walk of them.
+  if before.scores.size() == 0 { return after.finds_no_approval_in_setup() }
+
+  after.scores.all_changes(before.scores, (key, _, _) => not after.is_approved_in_setup(key))
+    and after.rounds.all_changes(before.rounds, (id, _, now) => {
+      now?.stage != :setup
+        or after.scores.all().under(id).keys().all(key => not after.is_approved_in_setup(key))
+    })
+}
+
+fn State.finds_no_approval_in_setup(self) -> Bool {
+  claim if result { @has_no_approval_in_setup() }
+
+  @scores.all().keys().all(key => not @is_approved_in_setup(key))
+}
+
+fn State.is_approved_in_setup(self, score_key: (Text, Text, Int)) -> Bool {
+  @rounds.get(score_key.0)?.stage == :setup
+    and opened(@scores.get(score_key))?.voucher_id is not none
+}
