@@ -24,7 +24,13 @@ pub fn find_viewer(db: State, user: User, round_id: Str) -> Viewer? {
   claim (result is not none)
     == (db.rounds.row(round_id) is some(saved)
       and (saved.organizer_id == user.id or db.golfers.has((round_id, user.id))))
-  claim if result is some(viewer) { viewer.reader.owner == round_id }
+  claim if result is some(viewer) {
+    viewer.id == user.id
+      and viewer.round_id == round_id
+      and db.rounds.row(round_id) == viewer.round
+      and viewer.is_golfer == db.golfers.has((round_id, user.id))
+      and viewer.reader.owner == round_id
+  }
 
   round = try db.rounds.get(round_id)
   is_golfer = db.golfers.has((round_id, user.id))
@@ -63,8 +69,23 @@ fn Viewer.entrant(self, db: State, person_id: Str, stored: Private<Entry>) -> En
 
 // In order of name.
 pub fn Viewer.golfers(self, db: State) -> List<Entrant> {
-  rows = db.golfers.all().under(@round_id)
-  rows.map(row => @entrant(db, row.key().1, row.value())).sorted_by(it => unicode.lower(it.name))
+  claim every golfer in result {
+    db.handicap_of(@round_id, golfer.id) == golfer.handicap
+      and golfer.name == (db.names.row(golfer.id) else "")
+      and golfer.is_me == (golfer.id == @id)
+  }
+
+  claim every id: Text {
+    if db.golfers.row((@round_id, id)) is not none {
+      any golfer in result { golfer.id == id }
+    }
+  }
+
+  claim result.all_distinct(golfer => golfer.id)
+
+  rows = db.golfers.all().under(@round_id).to_list()
+  entrants = rows.map(((key, stored)) => @entrant(db, key.1, stored))
+  entrants.sorted_by(it => unicode.lower(it.name))
 }
 
 pub fn Viewer.golfer(self, db: State, golfer_id: Str) -> Entrant {
@@ -74,6 +95,8 @@ pub fn Viewer.golfer(self, db: State, golfer_id: Str) -> Entrant {
 }
 
 pub fn Viewer.score(self, db: State, golfer_id: Str, hole: Int) -> Score? {
+  claim result == db.score_at((@round_id, golfer_id, hole))
+
   stored = try db.scores.get((@round_id, golfer_id, hole))
   stored.read(@reader) else panic("a round owns the rows under its id")
 }

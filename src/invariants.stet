@@ -48,6 +48,11 @@ spec fn State.has_no_approval_in_setup(self) -> Bool {
 // The score that's saved under a round, a golfer and a hole.
 pub spec fn State.score_at(self, key: (Text, Text, Int)) -> Score? { opened(@scores.row(key)) }
 
+// It's none for someone who isn't a golfer in that round.
+pub spec fn State.handicap_of(self, round_id: Str, golfer_id: Str) -> Handicap? {
+  opened(@golfers.row((round_id, golfer_id)))?.handicap
+}
+
 // ## The tests of a change
 
 fn rounds_own_their_rows(before: State, after: State) -> Bool {

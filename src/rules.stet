@@ -144,7 +144,7 @@ fn starts_with_two(before: State, after: State) -> Bool {
 
 // ## Scores
 
-fn opened(stored: Private<Score>?) -> Score? {
+fn opened<T: Copy>(stored: Private<T>?) -> T? {
   row = try stored
   row.read(private_rows.read_as(row.owner))
 }

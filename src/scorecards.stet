@@ -1,7 +1,10 @@
 // Works out a round's scorecard from its saved scores.
+part scorecard_claims
+
 import server/backend { User }
 import ../share/course { Course, Hole }
-import ../share/handicap { spread }
+import ../share/handicap { Handicap, spread }
+import ../share/score { Score }
 import ../share/scorecard { Card, HoleResult, PlayedHole, Scorecard, Square }
 import ./access { Entrant, Viewer }
 import ./account
@@ -13,29 +16,27 @@ export query get(user: User, db: State, id: Text) -> Scorecard {
 }
 
 pub fn scorecard_for(db: State, viewer: Viewer) -> Scorecard {
+  claim has_each_golfer(result.cards, db, viewer.round_id, viewer.id)
+  claim has_each_hole_in_order(result.holes, viewer.round.course)
+  claim every card in result.cards {
+    has_the_saved_scores(card, result.holes, db, viewer.round_id, viewer.id)
+      and gives_strokes_by_difficulty(card, result.holes)
+  }
+
   golfers = viewer.golfers(db)
   route = in_playing_order(viewer.round.course)
-  plays = route.map(stop => golfers.map(golfer => Play {
-    score: viewer.score(db, golfer.id, stop.hole.number),
-    deduction: spread(golfer.handicap, route.size)[stop.rank],
-  }))
-
-  totals = tally(plays, golfers.size)
-  var holes = List<PlayedHole>()
-  var cards = List.filled_by(golfers.size, i => blank_card(golfers[i], totals.won[i]))
-  for at, RankedHole { hole, rank } in route {
-    outcome = totals.outcomes[at]
-    holes.push(PlayedHole {
-      number: hole.number,
-      par: hole.par,
-      difficulty: rank + 1,
-      result: with_name(outcome, golfers),
-    })
-
-    for golfer, play in plays[at] {
-      prize = if outcome is :won(winner, count) and winner == golfer { count } else { 0 }
-      cards[golfer].squares.push(square(db, viewer, hole, play, prize))
+  plays = golfers.map(golfer => plays_of(db, viewer, golfer, route))
+  totals = tally(List.filled_by(route.size, at => plays.map(own => own[at])), golfers.size)
+  holes = played_holes(route, totals.outcomes, golfers)
+  var cards = List<Card>()
+  for golfer, Entrant { id, name, handicap, is_me } in golfers {
+    invariant every card in cards {
+      has_the_saved_scores(card, holes, db, viewer.round_id, viewer.id)
+        and gives_strokes_by_difficulty(card, holes)
     }
+
+    squares = squares_of(db, viewer, golfer, route, plays[golfer], totals.outcomes)
+    cards.push(Card { id, name, handicap, is_me, skins: totals.won[golfer], squares })
   }
 
   Scorecard { holes, cards, carried: totals.carried, to_play: totals.to_play }
@@ -45,9 +46,57 @@ pub fn scorecard_for(db: State, viewer: Viewer) -> Scorecard {
 data RankedHole { hole: Hole, rank: Size }
 
 fn in_playing_order(course: Course) -> List<RankedHole> {
+  claim result.size == course.hardest_first.size
+  claim has_each_rank(result)
+  claim every stop in result { course.hardest_first.get(stop.rank) == stop.hole }
+  claim every at in 1..result.size { result[at - 1].hole.number < result[at].hole.number }
+
   holes = course.hardest_first
   ranked = List.filled_by(holes.size, rank => RankedHole { hole: holes[rank], rank })
   ranked.sorted_by(it => it.hole.number)
+}
+
+// One golfer's play on each hole of the route.
+fn plays_of(db: State, viewer: Viewer, golfer: Entrant, route: [RankedHole]) -> List<Play> {
+  claim result.size == route.size
+  claim every at in 0..route.size {
+    result[at].score == db.score_at((viewer.round_id, golfer.id, route[at].hole.number))
+  }
+
+  claim if has_each_rank(route) { result.sum(play => Int(play.deduction)) == golfer.handicap }
+  claim every harder in 0..route.size {
+    every easier in 0..route.size {
+      if route[harder].rank < route[easier].rank {
+        0 <= result[harder].deduction - result[easier].deduction <= 1
+      }
+    }
+  }
+
+  by_rank = spread(golfer.handicap, route.size)
+  plays = route.map(stop => Play {
+    score: viewer.score(db, golfer.id, stop.hole.number),
+    deduction: by_rank[stop.rank],
+  })
+
+  prove if has_each_rank(route) { plays.sum(play => Int(play.deduction)) == golfer.handicap } by {
+    deductions_add_up(plays, route, by_rank)
+  }
+
+  plays
+}
+
+fn played_holes(route: [RankedHole], outcomes: [Outcome], golfers: [Entrant]) -> List<PlayedHole> {
+  var holes = List<PlayedHole>()
+  for at, RankedHole { hole, rank } in route {
+    holes.push(PlayedHole {
+      number: hole.number,
+      par: hole.par,
+      difficulty: rank + 1,
+      result: with_name(outcomes[at], golfers),
+    })
+  }
+
+  holes
 }
 
 fn with_name(outcome: Outcome, golfers: [Entrant]) -> HoleResult {
@@ -58,9 +107,30 @@ fn with_name(outcome: Outcome, golfers: [Entrant]) -> HoleResult {
   }
 }
 
-fn blank_card(golfer: Entrant, skins_won: Int) -> Card {
-  Entrant { id, name, handicap, is_me } = golfer
-  Card { id, name, handicap, is_me, skins: skins_won, squares: [] }
+fn squares_of(
+  db: State,
+  viewer: Viewer,
+  golfer: Int,
+  route: [RankedHole],
+  plays: [Play],
+  outcomes: [Outcome],
+) -> List<Square> {
+  claim result.size == plays.size
+  claim result.sum(it => it.deduction) == plays.sum(play => Int(play.deduction))
+  claim every at in 0..plays.size {
+    at < route.size
+      and result[at].hole == route[at].hole.number
+      and result[at].deduction == plays[at].deduction
+      and shows_score(result[at], plays[at].score, db, viewer.id)
+  }
+
+  var squares = List<Square>()
+  for at, play in plays {
+    prize = if outcomes[at] is :won(winner, count) and winner == golfer { count } else { 0 }
+    squares.push(square(db, viewer, route[at].hole, play, prize))
+  }
+
+  squares
 }
 
 fn square(db: State, viewer: Viewer, hole: Hole, play: Play, prize: Int) -> Square {
