@@ -72,19 +72,59 @@ spec fn gives_strokes_by_difficulty(card: Card, holes: [PlayedHole]) -> Bool {
     }
 }
 
-// ## Lemmas
-
-spec fn has_each_rank(route: [RankedHole]) -> Bool {
-  is_permutation(route.map(stop => Int(stop.rank)), range_list(0, route.size))
+// A hole is decided just when there are golfers, and each has a partner's word through that hole.
+spec fn waits_for_approvals(holes: [PlayedHole], cards: [Card]) -> Bool {
+  every at in 0..holes.size {
+    (holes[at].result is not :undecided) == (cards.size > 0 and is_vouched_through(cards, at))
+  }
 }
 
-// Putting a golfer's strokes in playing order doesn't change their total.
-proof fn deductions_add_up(plays: [Play], route: [RankedHole], by_rank: [Handicap]) {
-  require plays.size == route.size and by_rank.size == route.size and has_each_rank(route)
-  require every at in 0..route.size { plays[at].deduction == (by_rank.get(route[at].rank) else 0) }
-  claim plays.sum(play => Int(play.deduction)) == by_rank.sum(strokes => Int(strokes))
+spec fn is_vouched_through(cards: [Card], last: Int) -> Bool {
+  every card in cards {
+    every at in 0..card.squares.size {
+      if at <= last { card.squares[at].voucher is not none }
+    }
+  }
+}
 
-  ranks = route.map(stop => Int(stop.rank))
-  permutation_sum(ranks, range_list(0, route.size), rank => Int(by_rank.get(rank) else 0))
-  prove plays.sum(play => Int(play.deduction)) == ranks.sum(rank => Int(by_rank.get(rank) else 0))
+// Whoever is alone in having the lowest net score is named, and only their square has the skins.
+spec fn goes_to_the_lowest(shown: HoleResult, cards: [Card], at: Int) -> Bool {
+  (every card in cards { 0 <= at < card.squares.size }) and match shown {
+    :won(name, count) => any winner in 0..cards.size {
+      is_sole_lowest(cards, winner, at)
+        and cards[winner].name == name
+        and every golfer in 0..cards.size {
+          cards[golfer].squares[at].skins == if golfer == winner { count } else { 0 }
+        }
+    }
+    :tied => every golfer in 0..cards.size {
+      not is_sole_lowest(cards, golfer, at) and cards[golfer].squares[at].skins == 0
+    }
+    :undecided => every card in cards { card.squares[at].skins == 0 }
+  }
+}
+
+spec fn is_sole_lowest(cards: [Card], golfer: Int, at: Int) -> Bool {
+  net_of(cards, golfer, at) is some(net) and every other in 0..cards.size {
+    if other != golfer and net_of(cards, other, at) is some(other_net) { net < other_net }
+  }
+}
+
+spec fn net_of(cards: [Card], golfer: Int, at: Int) -> Int? {
+  if 0 <= golfer < cards.size and 0 <= at < cards[golfer].squares.size {
+    cards[golfer].squares[at].net
+  } else {
+    none
+  }
+}
+
+// A win is worth one skin, and one more for each hole in the run of ties just before it.
+spec fn ties_carry(holes: [PlayedHole]) -> Bool {
+  every at in 0..holes.size {
+    if holes[at].result is :won(_, count) {
+      1 <= count <= at + 1
+        and (count == at + 1 or holes[at - count].result is not :tied)
+        and every earlier in at + 1 - count..at { holes[earlier].result is :tied }
+    }
+  }
 }

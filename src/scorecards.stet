@@ -1,5 +1,6 @@
 // Works out a round's scorecard from its saved scores.
 part scorecard_claims
+part scorecard_lemmas
 
 import server/backend { User }
 import ../share/course { Course, Hole }
@@ -12,10 +13,17 @@ import ./skins { Outcome, Play, tally }
 import ./state { State }
 
 export query get(user: User, db: State, id: Text) -> Scorecard {
+  claim if access.find_viewer(db, user, id) is some(viewer) {
+    succeeds and result == scorecard_for(db, viewer)
+  } else {
+    fails
+  }
+
   scorecard_for(db, access.viewer_of(db, user, id))
 }
 
 pub fn scorecard_for(db: State, viewer: Viewer) -> Scorecard {
+  // The card shows what's saved.
   claim has_each_golfer(result.cards, db, viewer.round_id, viewer.id)
   claim has_each_hole_in_order(result.holes, viewer.round.course)
   claim every card in result.cards {
@@ -23,10 +31,24 @@ pub fn scorecard_for(db: State, viewer: Viewer) -> Scorecard {
       and gives_strokes_by_difficulty(card, result.holes)
   }
 
+  // The skins that are shown as won, carried and still to play add up to the number of holes.
+  claim result.cards.sum(card => card.skins) + result.carried + result.to_play == result.holes.size
+  claim result.to_play == result.holes.count(hole => hole.result is :undecided)
+  claim every card in result.cards { card.skins == card.squares.sum(it => it.skins) }
+
+  // Each hole is awarded by the scores that the card itself shows.
+  claim waits_for_approvals(result.holes, result.cards)
+  claim every at in 0..result.holes.size {
+    goes_to_the_lowest(result.holes[at].result, result.cards, at)
+  }
+
+  claim ties_carry(result.holes)
+
   golfers = viewer.golfers(db)
   route = in_playing_order(viewer.round.course)
   plays = golfers.map(golfer => plays_of(db, viewer, golfer, route))
-  totals = tally(List.filled_by(route.size, at => plays.map(own => own[at])), golfers.size)
+  by_hole = List.filled_by(route.size, at => plays.map(own => own[at]))
+  totals = tally(by_hole, golfers.size)
   holes = played_holes(route, totals.outcomes, golfers)
   var cards = List<Card>()
   for golfer, Entrant { id, name, handicap, is_me } in golfers {
@@ -35,10 +57,23 @@ pub fn scorecard_for(db: State, viewer: Viewer) -> Scorecard {
         and gives_strokes_by_difficulty(card, holes)
     }
 
+    invariant cards.size == golfer
+    invariant every i in 0..golfer {
+      cards[i].name == golfers[i].name
+        and cards[i].skins == totals.won[i]
+        and shows_plays(cards[i].squares, i, by_hole, totals.outcomes)
+    }
+
+    invariant every card in cards { card.skins == card.squares.sum(it => it.skins) }
+
     squares = squares_of(db, viewer, golfer, route, plays[golfer], totals.outcomes)
     cards.push(Card { id, name, handicap, is_me, skins: totals.won[golfer], squares })
   }
 
+  proof approvals_are_shown(holes, cards, by_hole, totals.outcomes)
+  proof winners_are_shown(holes, cards, by_hole, totals.outcomes)
+  proof carries_are_shown(holes, cards, totals.outcomes)
+  prove cards.sum(card => card.skins) == totals.won.sum()
   Scorecard { holes, cards, carried: totals.carried, to_play: totals.to_play }
 }
 
@@ -115,12 +150,14 @@ fn squares_of(
   plays: [Play],
   outcomes: [Outcome],
 ) -> List<Square> {
+  require route.size == plays.size and outcomes.size == plays.size
   claim result.size == plays.size
+  claim result.sum(it => it.skins) == outcomes.sum(it => skins.skins_for(golfer, it))
   claim result.sum(it => it.deduction) == plays.sum(play => Int(play.deduction))
   claim every at in 0..plays.size {
-    at < route.size
-      and result[at].hole == route[at].hole.number
+    result[at].hole == route[at].hole.number
       and result[at].deduction == plays[at].deduction
+      and result[at].skins == skins.skins_for(golfer, outcomes[at])
       and shows_score(result[at], plays[at].score, db, viewer.id)
   }
 

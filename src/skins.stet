@@ -109,7 +109,7 @@ fn sole_lowest(plays: [Play]) -> Size? {
 
 // ## What the claims mean
 
-spec fn is_approved_through(holes: [List<Play>], last: Int) -> Bool {
+pub spec fn is_approved_through(holes: [List<Play>], last: Int) -> Bool {
   every at in 0..holes.size {
     if at <= last {
       every play in holes[at] { play.is_approved() }
@@ -123,7 +123,7 @@ spec fn beats_the_rest(plays: [Play], golfer: Int) -> Bool {
   }
 }
 
-spec fn is_fair(outcome: Outcome, plays: [Play]) -> Bool {
+pub spec fn is_fair(outcome: Outcome, plays: [Play]) -> Bool {
   match outcome {
     :won(golfer, _) => beats_the_rest(plays, golfer)
     :tied => every golfer in 0..plays.size { not beats_the_rest(plays, golfer) }
@@ -131,11 +131,11 @@ spec fn is_fair(outcome: Outcome, plays: [Play]) -> Bool {
   }
 }
 
-spec fn skins_for(golfer: Int, outcome: Outcome) -> Int {
+pub spec fn skins_for(golfer: Int, outcome: Outcome) -> Int {
   if outcome is :won(winner, skins) and winner == golfer { skins } else { 0 }
 }
 
-spec fn wins_take_the_carry(outcomes: [Outcome]) -> Bool {
+pub spec fn wins_take_the_carry(outcomes: [Outcome]) -> Bool {
   every at in 0..outcomes.size {
     if outcomes[at] is :won(_, skins) { follows_ties(outcomes, at, skins - 1) }
   }

@@ -1,0 +1,89 @@
+// Carries what's proved of `spread` and `tally` over to the card that shows their answers.
+part of scorecards
+
+spec fn has_each_rank(route: [RankedHole]) -> Bool {
+  is_permutation(route.map(stop => Int(stop.rank)), range_list(0, route.size))
+}
+
+// Putting a golfer's strokes in playing order doesn't change their total.
+proof fn deductions_add_up(plays: [Play], route: [RankedHole], by_rank: [Handicap]) {
+  require plays.size == route.size and by_rank.size == route.size and has_each_rank(route)
+  require every at in 0..route.size { plays[at].deduction == (by_rank.get(route[at].rank) else 0) }
+  claim plays.sum(play => Int(play.deduction)) == by_rank.sum(strokes => Int(strokes))
+
+  ranks = route.map(stop => Int(stop.rank))
+  permutation_sum(ranks, range_list(0, route.size), rank => Int(by_rank.get(rank) else 0))
+  prove plays.sum(play => Int(play.deduction)) == ranks.sum(rank => Int(by_rank.get(rank) else 0))
+}
+
+spec fn shows_plays(
+  squares: [Square],
+  golfer: Int,
+  by_hole: [List<Play>],
+  outcomes: [Outcome],
+) -> Bool {
+  squares.size == by_hole.size and squares.size == outcomes.size and every at in 0..squares.size {
+    0 <= golfer < by_hole[at].size
+      and squares[at].net == by_hole[at][golfer].net()
+      and (squares[at].voucher is not none) == by_hole[at][golfer].is_approved()
+      and squares[at].skins == skins.skins_for(golfer, outcomes[at])
+  }
+}
+
+spec fn shows_outcomes(holes: [PlayedHole], cards: [Card], outcomes: [Outcome]) -> Bool {
+  holes.size == outcomes.size and every at in 0..holes.size {
+    match outcomes[at] {
+      :won(golfer, count) => golfer < cards.size
+        and holes[at].result is :won(name, shown)
+        and name == cards[golfer].name
+        and shown == count
+      :tied => holes[at].result is :tied
+      :undecided => holes[at].result is :undecided
+    }
+  }
+}
+
+spec fn shows_tally(
+  holes: [PlayedHole],
+  cards: [Card],
+  by_hole: [List<Play>],
+  outcomes: [Outcome],
+) -> Bool {
+  shows_outcomes(holes, cards, outcomes)
+    and by_hole.size == holes.size
+    and (every plays in by_hole { plays.size == cards.size })
+    and every golfer in 0..cards.size {
+      shows_plays(cards[golfer].squares, golfer, by_hole, outcomes)
+    }
+}
+
+proof fn approvals_are_shown(
+  holes: [PlayedHole],
+  cards: [Card],
+  by_hole: [List<Play>],
+  outcomes: [Outcome],
+) {
+  require shows_tally(holes, cards, by_hole, outcomes)
+  require every at in 0..outcomes.size {
+    (outcomes[at] is not :undecided) == (cards.size > 0 and skins.is_approved_through(by_hole, at))
+  }
+
+  claim waits_for_approvals(holes, cards)
+}
+
+proof fn winners_are_shown(
+  holes: [PlayedHole],
+  cards: [Card],
+  by_hole: [List<Play>],
+  outcomes: [Outcome],
+) {
+  require shows_tally(holes, cards, by_hole, outcomes)
+  require every at in 0..outcomes.size { skins.is_fair(outcomes[at], by_hole[at]) }
+  claim every at in 0..holes.size { goes_to_the_lowest(holes[at].result, cards, at) }
+}
+
+proof fn carries_are_shown(holes: [PlayedHole], cards: [Card], outcomes: [Outcome]) {
+  require shows_outcomes(holes, cards, outcomes) and skins.wins_take_the_carry(outcomes)
+  claim ties_carry(holes)
+  claim holes.count(hole => hole.result is :undecided) == outcomes.count(it => it is :undecided)
+}
