@@ -61,6 +61,8 @@ pub fn Scorecard.next_to_decide(self) -> Size? {
 
 // Those with the most skins. Nobody leads until a skin has been won.
 pub fn Scorecard.leaders(self) -> List<Card> {
+  claim result == @cards.filter(card => card.skins > 0 and @cards.all(it => it.skins <= card.skins))
+
   most = @cards.map(card => card.skins).max()
   @cards.filter(card => card.skins > 0 and card.skins == most)
 }

@@ -20,10 +20,13 @@ pub check Viewer {
   reader: Reader,
 }
 
+pub spec fn belongs_in(db: State, user_id: Str, round_id: Str) -> Bool {
+  db.rounds.row(round_id) is some(saved)
+    and (saved.organizer_id == user_id or db.golfers.has((round_id, user_id)))
+}
+
 pub fn find_viewer(db: State, user: User, round_id: Str) -> Viewer? {
-  claim (result is not none)
-    == (db.rounds.row(round_id) is some(saved)
-      and (saved.organizer_id == user.id or db.golfers.has((round_id, user.id))))
+  claim (result is not none) == belongs_in(db, user.id, round_id)
   claim if result is some(viewer) {
     viewer.id == user.id
       and viewer.round_id == round_id
@@ -46,13 +49,46 @@ pub fn viewer_of(db: State, user: User, round_id: Str) -> Viewer {
 
 // The rounds that the user belongs in, with the latest date first.
 pub fn own_rounds(db: State, user: User) -> List<Viewer> {
-  organized = db.rounds.all_with_key(it => it.organizer, user.id).keys()
-  played = db.golfers.all_with_key(it => it.person, user.id).keys().map(key => key.0)
-  ids = organized + played.filter(id => db.rounds.get(id)?.organizer_id != user.id)
-  var viewers = ids.filter_map(id => find_viewer(db, user, id))
+  claim every viewer in result {
+    identical(find_viewer(db, user, viewer.round_id), some(viewer))
+  }
+
+  claim every id: Text {
+    if belongs_in(db, user.id, id) {
+      any viewer in result { viewer.round_id == id }
+    }
+  }
+
+  claim result.all_distinct(viewer => viewer.round_id)
+
+  var viewers = own_round_ids(db, user.id).filter_map(id => find_viewer(db, user, id))
   viewers.sort_by(it => (it.round.day, it.round_id[..]))
   viewers.reverse()
   viewers
+}
+
+fn own_round_ids(db: State, user_id: Str) -> List<Text> {
+  claim every id: Text {
+    if belongs_in(db, user_id, id) { result.has(id) }
+  }
+
+  claim result.all_distinct(id => id)
+
+  organized = db.rounds.all_with_key(it => it.organizer, user_id).keys()
+  places = db.golfers.all_with_key(it => it.person, user_id).keys()
+  prove every id: Text {
+    organized.has(id) == (db.rounds.row(id)?.organizer_id == user_id)
+  }
+
+  prove every key in places { key.1 == user_id }
+  prove every id: Text {
+    if db.golfers.row((id, user_id)) is not none { places.has((id, user_id)) }
+  }
+
+  played = places.map(key => key.0)
+  prove organized.all_distinct(id => id)
+  prove played.all_distinct(id => id)
+  organized + played.filter(id => db.rounds.get(id)?.organizer_id != user_id)
 }
 
 pub fn Viewer.is_organizer(self) -> Bool { @round.organizer_id == @id }
