@@ -1,14 +1,18 @@
 // Who may see and do what. Queries and mutations get their rows from these functions, and don't
 // test the user themselves.
+part access_lemmas
+
 import calls
 import time
 import unicode
 import server/backend { User }
 import server/private_rows { Private, Reader }
+import server/store
 import ../share/handicap { Handicap }
 import ../share/score { Score }
 import ../share/stage { Stage }
 import ./account
+import ./privacy { differ_only_in_secrets }
 import ./state { Entry, Round, State }
 
 // Someone who belongs in a round. Only this module can make one, so no export can skip the test.
@@ -61,34 +65,63 @@ pub fn own_rounds(db: State, user: User) -> List<Viewer> {
 
   claim result.all_distinct(viewer => viewer.round_id)
 
-  var viewers = own_round_ids(db, user.id).filter_map(id => find_viewer(db, user, id))
+  places = places_of(db, user.id)
+  ids = own_round_ids(db, user.id, places)
+  prove every id: Text {
+    if belongs_in(db, user.id, id) { ids.has(id) }
+  } by {
+    prove places.has((id, user.id)) == db.golfers.has((id, user.id))
+  }
+
+  latest_first(find_viewers(db, user, ids))
+}
+
+fn find_viewers(db: State, user: User, ids: [Text]) -> List<Viewer> {
+  claim every viewer in result {
+    identical(find_viewer(db, user, viewer.round_id), some(viewer))
+  }
+
+  claim result.map(viewer => viewer.round_id) == ids.filter(id => belongs_in(db, user.id, id))
+
+  ids.map(id => find_viewer(db, user, id)).filter_map(found => found)
+}
+
+fn latest_first(take viewers: List<Viewer>) -> List<Viewer> {
+  claim is_permutation(result, old viewers)
+
   viewers.sort_by(it => (it.round.day, it.round_id[..]))
   viewers.reverse()
   viewers
 }
 
-fn own_round_ids(db: State, user_id: Str) -> List<Text> {
+// The rounds that someone organizes, and then the others in which they have a place.
+fn own_round_ids(db: State, user_id: Str, places: [(Text, Text)]) -> List<Text> {
+  proved require places.all_distinct(key => key.0)
   claim every id: Text {
-    if belongs_in(db, user_id, id) { result.has(id) }
+    if db.rounds.row(id)?.organizer_id == user_id { result.has(id) }
   }
 
+  claim every key in places { result.has(key.0) }
   claim result.all_distinct(id => id)
 
   organized = db.rounds.all_with_key(it => it.organizer, user_id).keys()
-  places = db.golfers.all_with_key(it => it.person, user_id).keys()
   prove every id: Text {
     organized.has(id) == (db.rounds.row(id)?.organizer_id == user_id)
   }
 
-  prove every key in places { key.1 == user_id }
-  prove every id: Text {
-    if db.golfers.row((id, user_id)) is not none { places.has((id, user_id)) }
-  }
-
   played = places.map(key => key.0)
-  prove organized.all_distinct(id => id)
   prove played.all_distinct(id => id)
   organized + played.filter(id => db.rounds.get(id)?.organizer_id != user_id)
+}
+
+fn places_of(db: State, user_id: Str) -> List<(Text, Text)> {
+  claim every key: (Text, Text) {
+    result.has(key) == (key.1 == user_id and db.golfers.row(key) is not none)
+  }
+
+  claim result.strictly_sorted((x, y) => x < y)
+
+  db.golfers.all_with_key(it => it.person, user_id).keys()
 }
 
 pub fn Viewer.is_organizer(self) -> Bool { @round.organizer_id == @id }
@@ -119,9 +152,32 @@ pub fn Viewer.golfers(self, db: State) -> List<Entrant> {
 
   claim result.all_distinct(golfer => golfer.id)
 
-  rows = db.golfers.all().under(@round_id).to_list()
-  entrants = rows.map(((key, stored)) => @entrant(db, key.1, stored))
-  entrants.sorted_by(it => unicode.lower(it.name))
+  by_name(@entrants(db, rows_under(db.golfers, @round_id)))
+}
+
+fn Viewer.entrants(self, db: State, rows: [((Text, Text), Private<Entry>)]) -> List<Entrant> {
+  rows.map(((key, stored)) => @entrant(db, key.1, stored))
+}
+
+fn by_name(people: [Entrant]) -> List<Entrant> { people.sorted_by(it => unicode.lower(it.name)) }
+
+fn rows_under<By: store.Indexes<(Text, Text), Private<Entry>>>(
+  entries: store.Table<(Text, Text), Private<Entry>, store.InMemory, By>,
+  round_id: Str,
+) -> List<((Text, Text), Private<Entry>)> {
+  claim every (key, stored) in result {
+    key.0 == round_id and identical(entries.row(key), some(stored))
+  }
+
+  claim every id: Text {
+    if entries.row((round_id, id)) is not none {
+      any row in result { row.0.1 == id }
+    }
+  }
+
+  claim result.strictly_sorted((x, y) => x.0 < y.0)
+
+  entries.all().under(round_id).to_list()
 }
 
 pub fn Viewer.golfer(self, db: State, golfer_id: Str) -> Entrant {
@@ -140,23 +196,32 @@ pub fn Viewer.score(self, db: State, golfer_id: Str, hole: Int) -> Score? {
 // Those who have asked to play. Only the organizer sees them.
 pub fn Viewer.requests(self, db: State) -> List<Entrant> {
   if not @is_organizer() { return [] }
-  db.requests.all().under(@round_id).map(row => @entrant(db, row.key().1, row.value()))
+  @entrants(db, rows_under(db.requests, @round_id))
 }
 
 // Those whom the organizer has been in another round with, each with their latest handicap there.
 // It leaves out anyone who is already in this round, or has asked to be.
 pub fn regulars(db: State, user: User, viewer: Viewer) -> List<Entrant> {
   if not viewer.is_organizer() or viewer.round.stage != :setup { return [] }
+  latest_of(golfers_in(db, own_rounds(db, user)), viewer.golfers(db) + viewer.requests(db))
+}
+
+fn golfers_in(db: State, viewers: [Viewer]) -> List<List<Entrant>> {
+  viewers.map(it => it.golfers(db))
+}
+
+// `rosters` has each round's golfers, with the latest round first.
+fn latest_of(rosters: [List<Entrant>], left_out: [Entrant]) -> List<Entrant> {
   var latest = Map<Text, Entrant>()
-  for other_round in own_rounds(db, user) {
-    for golfer in other_round.golfers(db) {
-      key = (viewer.round_id, golfer.id)
-      if db.golfers.has(key) or db.requests.has(key) or latest.has(golfer.id) { continue }
+  left_out_ids = Set.of(left_out.map(it => it.id))
+  for roster in rosters {
+    for golfer in roster {
+      if left_out_ids.has(golfer.id) or latest.has(golfer.id) { continue }
       latest[golfer.id] = golfer
     }
   }
 
-  latest.values().sorted_by(it => unicode.lower(it.name))
+  by_name(latest.values())
 }
 
 // ## What a round's link shows

@@ -1,6 +1,7 @@
 // The list of a person's rounds.
 import time
 import server/backend { User }
+import ../share/scorecard { Scorecard }
 import ../share/stage { Stage }
 import ./access { Viewer }
 import ./scorecards { scorecard_for }
@@ -24,15 +25,21 @@ const recent_results = 6
 
 // Every unfinished round, and then the latest finished ones.
 export query rounds(user: User, db: State) -> List<Summary> {
-  own = access.own_rounds(db, user)
+  summarize(db, current(access.own_rounds(db, user)))
+}
+
+pub fn current(own: [Viewer]) -> List<Viewer> {
   unfinished = own.filter(it => it.round.stage != :finished)
   var finished = own.filter(it => it.round.stage == :finished)
   finished.truncate(recent_results)
-  (unfinished + finished).map(viewer => summarize(db, viewer))
+  unfinished + finished
 }
 
-pub fn summarize(db: State, viewer: Viewer) -> Summary {
-  scorecard = scorecard_for(db, viewer)
+pub fn summarize(db: State, viewers: [Viewer]) -> List<Summary> {
+  viewers.map(viewer => summary_of(viewer, scorecard_for(db, viewer), viewer.requests(db).size))
+}
+
+fn summary_of(viewer: Viewer, scorecard: Scorecard, requests: Int) -> Summary {
   leaders = scorecard.leaders()
   Summary {
     id: viewer.round_id,
@@ -44,6 +51,6 @@ pub fn summarize(db: State, viewer: Viewer) -> Summary {
     leading_skins: leaders.first()?.skins else 0,
     my_skins: scorecard.my_card()?.skins,
     scores_to_vouch: scorecard.to_vouch_for().sum(card => card.unvouched().size),
-    requests: viewer.requests(db).size,
+    requests,
   }
 }

@@ -72,6 +72,23 @@ spec fn gives_strokes_by_difficulty(card: Card, holes: [PlayedHole]) -> Bool {
     }
 }
 
+// Each hole is awarded by the scores that the card itself shows.
+spec fn awards_by_the_rules(shown: Scorecard) -> Bool {
+  accounts_for_each_skin(shown)
+    and waits_for_approvals(shown.holes, shown.cards)
+    and ties_carry(shown.holes)
+    and every at in 0..shown.holes.size {
+      goes_to_the_lowest(shown.holes[at].result, shown.cards, at)
+    }
+}
+
+// Skins won, carried and still to play add up to the number of holes.
+spec fn accounts_for_each_skin(shown: Scorecard) -> Bool {
+  shown.cards.sum(card => card.skins) + shown.carried + shown.to_play == shown.holes.size
+    and shown.to_play == shown.holes.count(hole => hole.result is :undecided)
+    and every card in shown.cards { card.skins == card.squares.sum(it => it.skins) }
+}
+
 // A hole is decided just when there are golfers, and each has a partner's word through that hole.
 spec fn waits_for_approvals(holes: [PlayedHole], cards: [Card]) -> Bool {
   every at in 0..holes.size {

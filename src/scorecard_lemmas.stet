@@ -16,6 +16,34 @@ proof fn deductions_add_up(plays: [Play], route: [RankedHole], by_rank: [Handica
   prove plays.sum(play => Int(play.deduction)) == ranks.sum(rank => Int(by_rank.get(rank) else 0))
 }
 
+spec fn shows_route(holes: [PlayedHole], route: [RankedHole]) -> Bool {
+  holes.size == route.size and every at in 0..route.size {
+    holes[at].number == route[at].hole.number
+      and holes[at].par == route[at].hole.par
+      and holes[at].difficulty == route[at].rank + 1
+  }
+}
+
+spec fn shows_golfer(
+  card: Card,
+  golfer: Entrant,
+  scores: [Score?],
+  holes: [PlayedHole],
+  db: State,
+  reader_id: Str,
+) -> Bool {
+  card.id == golfer.id
+    and card.name == golfer.name
+    and card.handicap == golfer.handicap
+    and card.is_me == golfer.is_me
+    and gives_strokes_by_difficulty(card, holes)
+    and scores.size == holes.size
+    and every at in 0..holes.size {
+      card.squares[at].hole == holes[at].number
+        and shows_score(card.squares[at], scores[at], db, reader_id)
+    }
+}
+
 spec fn shows_plays(
   squares: [Square],
   golfer: Int,
@@ -86,4 +114,23 @@ proof fn carries_are_shown(holes: [PlayedHole], cards: [Card], outcomes: [Outcom
   require shows_outcomes(holes, cards, outcomes) and skins.wins_take_the_carry(outcomes)
   claim ties_carry(holes)
   claim holes.count(hole => hole.result is :undecided) == outcomes.count(it => it is :undecided)
+}
+
+// ## For privacy.stet
+
+pub proof fn same_scorecard(a: State, b: State, viewer: Viewer) {
+  require differ_only_in_secrets(a, b, viewer.id)
+    and access.belongs_in(a, viewer.id, viewer.round_id)
+  claim if scorecard_for(a, viewer) returns first and scorecard_for(b, viewer) returns second {
+    first == second
+  }
+
+  unfold scorecard_for
+  access.same_entrants(a, b, viewer)
+  if viewer.golfers(a) returns golfers and in_playing_order(viewer.round.course) returns route {
+    prove if saved_scores(a, viewer, golfers, route) returns first
+        and saved_scores(b, viewer, golfers, route) returns second {
+      first == second
+    }
+  }
 }

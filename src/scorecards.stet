@@ -9,6 +9,7 @@ import ../share/score { Score }
 import ../share/scorecard { Card, HoleResult, PlayedHole, Scorecard, Square }
 import ./access { Entrant, Viewer }
 import ./account
+import ./privacy { differ_only_in_secrets }
 import ./skins { Outcome, Play, tally }
 import ./state { State }
 
@@ -23,7 +24,6 @@ export query get(user: User, db: State, id: Text) -> Scorecard {
 }
 
 pub fn scorecard_for(db: State, viewer: Viewer) -> Scorecard {
-  // The card shows what's saved.
   claim has_each_golfer(result.cards, db, viewer.round_id, viewer.id)
   claim has_each_hole_in_order(result.holes, viewer.round.course)
   claim every card in result.cards {
@@ -31,30 +31,52 @@ pub fn scorecard_for(db: State, viewer: Viewer) -> Scorecard {
       and gives_strokes_by_difficulty(card, result.holes)
   }
 
-  // The skins that are shown as won, carried and still to play add up to the number of holes.
-  claim result.cards.sum(card => card.skins) + result.carried + result.to_play == result.holes.size
-  claim result.to_play == result.holes.count(hole => hole.result is :undecided)
-  claim every card in result.cards { card.skins == card.squares.sum(it => it.skins) }
-
-  // Each hole is awarded by the scores that the card itself shows.
-  claim waits_for_approvals(result.holes, result.cards)
-  claim every at in 0..result.holes.size {
-    goes_to_the_lowest(result.holes[at].result, result.cards, at)
-  }
-
-  claim ties_carry(result.holes)
+  claim awards_by_the_rules(result)
 
   golfers = viewer.golfers(db)
   route = in_playing_order(viewer.round.course)
-  plays = golfers.map(golfer => plays_of(db, viewer, golfer, route))
+  fill_in(db, viewer, golfers, route, saved_scores(db, viewer, golfers, route))
+}
+
+// By golfer, and then by hole.
+fn saved_scores(
+  db: State,
+  viewer: Viewer,
+  golfers: [Entrant],
+  route: [RankedHole],
+) -> List<List<Score?>> {
+  claim result == golfers.map(golfer => {
+    route.map(stop => db.score_at((viewer.round_id, golfer.id, stop.hole.number)))
+  })
+
+  golfers.map(golfer => route.map(stop => viewer.score(db, golfer.id, stop.hole.number)))
+}
+
+// All that this reads from `db` is the vouchers' names.
+fn fill_in(
+  db: State,
+  viewer: Viewer,
+  golfers: [Entrant],
+  route: [RankedHole],
+  scores: [List<Score?>],
+) -> Scorecard {
+  proved require has_each_rank(route) and scores.size == golfers.size
+  proved require every own in scores { own.size == route.size }
+  claim shows_route(result.holes, route) and result.cards.size == golfers.size
+  claim every i in 0..golfers.size {
+    shows_golfer(result.cards[i], golfers[i], scores[i], result.holes, db, viewer.id)
+  }
+
+  claim awards_by_the_rules(result)
+
+  plays = List.filled_by(golfers.size, i => plays_of(scores[i], golfers[i].handicap, route))
   by_hole = List.filled_by(route.size, at => plays.map(own => own[at]))
   totals = tally(by_hole, golfers.size)
   holes = played_holes(route, totals.outcomes, golfers)
   var cards = List<Card>()
   for golfer, Entrant { id, name, handicap, is_me } in golfers {
-    invariant every card in cards {
-      has_the_saved_scores(card, holes, db, viewer.round_id, viewer.id)
-        and gives_strokes_by_difficulty(card, holes)
+    invariant every i in 0..cards.size {
+      i < golfer and shows_golfer(cards[i], golfers[i], scores[i], holes, db, viewer.id)
     }
 
     invariant cards.size == golfer
@@ -92,13 +114,11 @@ fn in_playing_order(course: Course) -> List<RankedHole> {
 }
 
 // One golfer's play on each hole of the route.
-fn plays_of(db: State, viewer: Viewer, golfer: Entrant, route: [RankedHole]) -> List<Play> {
+fn plays_of(scores: [Score?], handicap: Handicap, route: [RankedHole]) -> List<Play> {
+  require scores.size == route.size
   claim result.size == route.size
-  claim every at in 0..route.size {
-    result[at].score == db.score_at((viewer.round_id, golfer.id, route[at].hole.number))
-  }
-
-  claim if has_each_rank(route) { result.sum(play => Int(play.deduction)) == golfer.handicap }
+  claim every at in 0..route.size { result[at].score == scores[at] }
+  claim if has_each_rank(route) { result.sum(play => Int(play.deduction)) == handicap }
   claim every harder in 0..route.size {
     every easier in 0..route.size {
       if route[harder].rank < route[easier].rank {
@@ -107,13 +127,10 @@ fn plays_of(db: State, viewer: Viewer, golfer: Entrant, route: [RankedHole]) -> 
     }
   }
 
-  by_rank = spread(golfer.handicap, route.size)
-  plays = route.map(stop => Play {
-    score: viewer.score(db, golfer.id, stop.hole.number),
-    deduction: by_rank[stop.rank],
-  })
-
-  prove if has_each_rank(route) { plays.sum(play => Int(play.deduction)) == golfer.handicap } by {
+  by_rank = spread(handicap, route.size)
+  plays =
+    List.filled_by(route.size, at => Play { score: scores[at], deduction: by_rank[route[at].rank] })
+  prove if has_each_rank(route) { plays.sum(play => Int(play.deduction)) == handicap } by {
     deductions_add_up(plays, route, by_rank)
   }
 

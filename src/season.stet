@@ -40,12 +40,11 @@ export query get(user: User, db: State, asked: Int?) -> Season? {
   years = without_repeats(finished.map(it => Int(it.round.day.year)))
   year = if asked is some(wanted) and years.has(wanted) { wanted } else { try years.first() }
   counted = finished.filter(it => it.round.day.year == year)
-  Season {
-    year,
-    years,
-    standings: add_up(counted.map(viewer => scorecard_for(db, viewer))),
-    rounds: counted.map(viewer => summarize(db, viewer)),
-  }
+  Season { year, years, standings: add_up(results_of(db, counted)), rounds: summarize(db, counted) }
+}
+
+pub fn results_of(db: State, viewers: [access.Viewer]) -> List<Scorecard> {
+  viewers.map(viewer => scorecard_for(db, viewer))
 }
 
 fn without_repeats(all: [Int]) -> List<Int> {

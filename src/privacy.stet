@@ -1,0 +1,178 @@
+// Proves that no query tells anyone about the golfers, handicaps or scores of a round that they
+// aren't in. Nothing calls this code. A new query that reads a round needs a function here.
+import server/backend { User }
+import server/private_rows { Private }
+import ../share/score { Score }
+import ./access { belongs_in }
+import ./golfers
+import ./home
+import ./invitations
+import ./rounds
+import ./scorecards { scorecard_for }
+import ./season
+import ./state { Entry, State }
+
+// `a` and `b` may differ in any way in the golfers, handicaps, scores and other people's requests
+// of the rounds that the user doesn't belong in.
+pub spec fn differ_only_in_secrets(a: State, b: State, user_id: Str) -> Bool {
+  identical(a.names, b.names)
+    and identical(a.rounds, b.rounds)
+    and (every key: (Text, Text) {
+      if key.1 == user_id or belongs_in(a, user_id, key.0) {
+        identical(a.golfers.row(key), b.golfers.row(key))
+          and identical(a.requests.row(key), b.requests.row(key))
+      }
+    })
+    and every key: (Text, Text, Int) {
+      if belongs_in(a, user_id, key.0) { identical(a.scores.row(key), b.scores.row(key)) }
+    }
+}
+
+// The proofs below would be empty if the definition above let nothing differ.
+pub fn an_outsiders_round_is_secret(
+  db: State,
+  user: User,
+  key: (Text, Text, Int),
+  entry: Entry,
+  score: Score,
+) -> ProofOnly<Bool> {
+  claim result
+
+  (round_id, golfer_id, _) = key
+  if golfer_id == user.id or access.find_viewer(db, user, round_id) is not none {
+    return proof_only(true)
+  }
+
+  var changed = copy db
+  // allow(lost-edit): only the claim reads this copy
+  changed.golfers.put((round_id, golfer_id), Private(round_id, entry))
+  changed.scores.put(key, Private(round_id, score))
+  proof_only(differ_only_in_secrets(db, changed, user.id))
+}
+
+// A refusal could give a secret away too, so it's compared like any other reply.
+type Reply<T, E> = sent(T) | refused(E)
+
+fn reply<T, E>(query: fn() -> T fails E) -> Reply<T, E> {
+  :sent(query() catch refusal { return :refused(refusal) })
+}
+
+pub fn scorecard_keeps_secrets(a: State, b: State, user: User, id: Text) -> ProofOnly<Bool>
+    fails nothing {
+  proved require differ_only_in_secrets(a, b, user.id)
+  claim result
+
+  first = reply(() => scorecards.get(user, a, id))
+  second = reply(() => scorecards.get(user, b, id))
+  proof {
+    unfold scorecards.get
+    access.same_viewer(a, b, user, id)
+    if access.find_viewer(a, user, id) is some(viewer) { scorecards.same_scorecard(a, b, viewer) }
+  }
+
+  proof_only(identical(first, second))
+}
+
+pub fn overview_keeps_secrets(a: State, b: State, user: User, id: Text) -> ProofOnly<Bool>
+    fails nothing {
+  proved require differ_only_in_secrets(a, b, user.id)
+  claim result
+
+  first = reply(() => rounds.overview(user, a, id))
+  second = reply(() => rounds.overview(user, b, id))
+  proof { access.same_viewer(a, b, user, id) }
+  proof_only(identical(first, second))
+}
+
+pub fn invitation_keeps_secrets(a: State, b: State, user: User, id: Text) -> ProofOnly<Bool>
+    fails nothing {
+  proved require differ_only_in_secrets(a, b, user.id)
+  claim result
+
+  first = reply(() => invitations.open(user, a, id))
+  second = reply(() => invitations.open(user, b, id))
+  proof { access.same_viewer(a, b, user, id) }
+  proof_only(identical(first, second))
+}
+
+pub fn roster_keeps_secrets(a: State, b: State, user: User, id: Text) -> ProofOnly<Bool>
+    fails nothing {
+  proved require differ_only_in_secrets(a, b, user.id)
+  claim result
+
+  first = reply(() => golfers.roster(user, a, id))
+  second = reply(() => golfers.roster(user, b, id))
+  proof {
+    access.same_viewer(a, b, user, id)
+    if access.find_viewer(a, user, id) is some(viewer) {
+      access.same_entrants(a, b, viewer)
+      access.same_regulars(a, b, user, viewer)
+    }
+  }
+
+  proof_only(identical(first, second))
+}
+
+pub fn home_keeps_secrets(a: State, b: State, user: User) -> ProofOnly<Bool> fails nothing {
+  proved require differ_only_in_secrets(a, b, user.id)
+  claim result
+
+  first = reply(() => home.rounds(user, a))
+  second = reply(() => home.rounds(user, b))
+  proof {
+    access.same_rounds(a, b, user)
+    if access.own_rounds(a, user) returns own and home.current(own) returns listed {
+      same_results(a, b, user.id, listed)
+    }
+  }
+
+  proof_only(identical(first, second))
+}
+
+pub fn season_keeps_secrets(a: State, b: State, user: User, year: Int?) -> ProofOnly<Bool>
+    fails nothing {
+  proved require differ_only_in_secrets(a, b, user.id)
+  claim result
+
+  first = reply(() => season.get(user, a, year))
+  second = reply(() => season.get(user, b, year))
+  proof {
+    unfold season.get
+    access.same_rounds(a, b, user)
+    if access.own_rounds(a, user) returns own and first is :sent(some(shown)) {
+      finished = own.filter(it => it.round.stage == :finished)
+      same_results(a, b, user.id, finished.filter(it => it.round.day.year == shown.year))
+    }
+  }
+
+  proof_only(identical(first, second))
+}
+
+proof fn same_results(a: State, b: State, user_id: Str, own: [access.Viewer]) {
+  require differ_only_in_secrets(a, b, user_id)
+  require every viewer in own {
+    viewer.id == user_id and belongs_in(a, user_id, viewer.round_id)
+  }
+
+  claim if season.results_of(a, own) returns first and season.results_of(b, own) returns second {
+    first == second
+  }
+
+  claim if home.summarize(a, own) returns first and home.summarize(b, own) returns second {
+    first == second
+  }
+
+  prove every viewer in own {
+    if scorecard_for(a, viewer) returns first and scorecard_for(b, viewer) returns second {
+      first == second
+    }
+  } by {
+    scorecards.same_scorecard(a, b, viewer)
+  }
+
+  prove every viewer in own {
+    if viewer.requests(a) returns first and viewer.requests(b) returns second { first == second }
+  } by {
+    access.same_entrants(a, b, viewer)
+  }
+}
