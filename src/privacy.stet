@@ -1,14 +1,20 @@
-// Proves that no query tells anyone about the golfers, handicaps or scores of a round that they
-// aren't in. Nothing calls this code. A new query that reads a round needs a function here.
+// Proves that no reply tells anyone about the golfers, handicaps or scores of a round that they
+// aren't in. Nothing calls this code. A new query that reads a round needs a function here, and a
+// new mutation needs a case of `Write`.
+import calls { Edit, Seen }
 import server/backend { User }
 import server/private_rows { Private }
-import ../share/score { Score }
+import ../share/course { HoleNumber }
+import ../share/handicap { Handicap }
+import ../share/score { HoleMark, Mark, Score }
+import ../share/scorecard { PlayedHole }
 import ./access { belongs_in }
 import ./golfers
 import ./home
 import ./invitations
-import ./rounds
+import ./rounds { Details }
 import ./scorecards { scorecard_for }
+import ./scores
 import ./season
 import ./state { Entry, State }
 
@@ -44,6 +50,7 @@ pub fn an_outsiders_round_is_secret(
   }
 
   var changed = copy db
+
   // allow(lost-edit): only the claim reads this copy
   changed.golfers.put((round_id, golfer_id), Private(round_id, entry))
   changed.scores.put(key, Private(round_id, score))
@@ -175,4 +182,66 @@ proof fn same_results(a: State, b: State, user_id: Str, own: [access.Viewer]) {
   } by {
     access.same_entrants(a, b, viewer)
   }
+}
+
+// ## Mutations
+
+// Every mutation that takes a round's id, apart from asking to play.
+pub type Write =
+  | update(Edit<Details>)
+  | tee_off
+  | back_to_setup
+  | finish(Seen<List<PlayedHole>>)
+  | reopen
+  | delete
+  | add(Text, Handicap)
+  | set_handicap(Text, Edit<Handicap>)
+  | remove(Text)
+  | drop_out
+  | decline(Text)
+  | enter(HoleNumber, Seen<Mark?>, Mark?)
+  | vouch(Text, Seen<List<HoleMark>>)
+  | take_back_vouch(Text, HoleNumber)
+  | pick_up_rest(Text)
+
+fn send(user: User, edit db: State, id: Text, write: Write) {
+  match write {
+    :update(change) => { _ = rounds.update(user, edit db, id, change) }
+    :tee_off => rounds.tee_off(user, edit db, id)
+    :back_to_setup => rounds.back_to_setup(user, edit db, id)
+    :finish(seen) => rounds.finish(user, edit db, id, seen)
+    :reopen => rounds.reopen(user, edit db, id)
+    :delete => rounds.delete(user, edit db, id)
+    :add(who, handicap) => golfers.add(user, edit db, id, who, handicap)
+    :set_handicap(who, change) => { _ = golfers.set_handicap(user, edit db, id, who, change) }
+    :remove(who) => golfers.remove(user, edit db, id, who)
+    :drop_out => golfers.drop_out(user, edit db, id)
+    :decline(who) => invitations.decline(user, edit db, id, who)
+    :enter(hole, seen, mark) => scores.enter(user, edit db, id, hole, seen, mark)
+    :vouch(who, seen) => scores.vouch(user, edit db, id, who, seen)
+    :take_back_vouch(who, hole) => scores.take_back_vouch(user, edit db, id, who, hole)
+    :pick_up_rest(who) => scores.pick_up_rest(user, edit db, id, who)
+  }
+}
+
+// An outsider's write gets the refusal that it would if there were no rounds at all.
+pub fn writes_keep_secrets(edit db: State, user: User, id: Text, write: Write) -> ProofOnly<Bool>
+    fails nothing {
+  proved require not belongs_in(db, user.id, id)
+  claim result
+
+  var empty = State {}
+
+  // allow(lost-edit): only the reply matters
+  expected = reply(() => send(user, edit empty, id, write))
+  answer = reply(() => send(user, edit db, id, write))
+  proof {
+    unfold scores.vouch
+    unfold scores.enter
+    unfold scores.take_back_vouch
+  }
+
+  prove answer is :refused(_) by { cases write }
+  prove identical(answer, expected) by { cases write }
+  proof_only(answer is :refused(_) and identical(answer, expected))
 }

@@ -17,6 +17,20 @@ export mutation enter(
   seen: Seen<Mark?>,
   mark: Mark?,
 ) {
+  claim if succeeds { db.score_at((id, user.id, hole))?.mark == mark }
+  claim every key: (Text, Text, Int) {
+    (key.0 == id and key.1 == user.id and key.2 == hole)
+      or db.score_at(key) == (old db).score_at(key)
+  }
+
+  // A golfer whose screen is up to date isn't refused.
+  claim if is_playing(old db, id, user.id)
+      and (old db).rounds.row(id) is some(round)
+      and round.course.has_hole(hole)
+      and seen.value == (old db).score_at((id, user.id, hole))?.mark {
+    succeeds
+  }
+
   golfer = access.permit(db, user, id, :keep_score)
   if not golfer.round.course.has_hole(hole) {
     fail calls.invalid("Hole {hole} isn't part of this round.")
@@ -42,9 +56,18 @@ export mutation vouch(
   golfer_id: Text,
   seen: Seen<List<HoleMark>>,
 ) {
+  claim succeeds
+    == (is_playing(old db, id, user.id)
+      and golfer_id != user.id
+      and are_saved(old db, id, golfer_id, seen.value))
+  claim if succeeds { approves_just(old db, db, id, golfer_id, seen.value) }
+  claim state.only_approves(old db, db, id, golfer_id, user.id)
+
   partner = access.partner_of(db, user, id, golfer_id)
-  for shown in seen.value {
+  for done, shown in seen.value {
     invariant state.only_approves(old db, db, id, golfer_id, user.id)
+    invariant are_saved(old db, id, golfer_id, seen.value[..done])
+    invariant approves_just(old db, db, id, golfer_id, seen.value[..done])
 
     saved = partner.score(db, golfer_id, shown.hole)
     if saved?.mark != shown.mark {
@@ -66,6 +89,11 @@ export mutation take_back_vouch(
   golfer_id: Text,
   hole: HoleNumber,
 ) {
+  spec key = (id, golfer_id, Int(hole))
+  claim succeeds
+    == (is_playing(old db, id, user.id) and (old db).score_at(key)?.voucher_id == user.id)
+  claim if succeeds { db.score_at(key)?.voucher_id is none }
+
   saved = access.score_vouched_by(db, user, id, golfer_id, hole)
   db.scores.put((id, golfer_id, hole), Private(id, Score { mark: saved.mark }))
 }
@@ -80,6 +108,34 @@ export mutation pick_up_rest(user: User, edit db: State, id: Text, golfer_id: Te
     key = (id, golfer_id, Int(hole.number))
     if not db.scores.has(key) {
       db.scores.insert(key, Private(id, Score { mark: :picked_up }))
+    }
+  }
+}
+
+// ## What the claims mean
+
+spec fn is_playing(db: State, round_id: Str, user_id: Str) -> Bool {
+  db.rounds.row(round_id)?.stage == :in_play and db.golfers.row((round_id, user_id)) is not none
+}
+
+spec fn are_saved(db: State, round_id: Str, golfer_id: Str, marks: [HoleMark]) -> Bool {
+  every it in marks { db.score_at((round_id, golfer_id, it.hole))?.mark == it.mark }
+}
+
+// Whether each of `marks` is approved, and the rest of that golfer's card is as it was.
+spec fn approves_just(
+  before: State,
+  after: State,
+  round_id: Str,
+  golfer_id: Str,
+  marks: [HoleMark],
+) -> Bool {
+  every hole: Int {
+    key = (round_id, golfer_id, hole)
+    if any it in marks { it.hole == hole } {
+      after.score_at(key)?.voucher_id is not none
+    } else {
+      after.score_at(key) == before.score_at(key)
     }
   }
 }
