@@ -1,0 +1,322 @@
+// Four people make random requests in three rounds. Each goes to the real mutation and to a plain
+// model that's written from NOTES.md, and the two have to agree on what's accepted and what's
+// shown.
+import calls { Edit, Seen }
+import random
+import server/backend { User, fake_user }
+import server/saved_state
+import ../share/course { HoleNumber }
+import ../share/handicap { Handicap }
+import ../share/score { HoleMark, Mark }
+import ../share/stage { Stage }
+import ./fixtures { heath }
+import ./golfers
+import ./invitations
+import ./rounds
+import ./scorecards
+import ./scores
+import ./season
+import ./state { State }
+
+type Person = ann | bo | cy | di
+
+type Request =
+  | ask
+  | decline(Person)
+  | add(Person, Handicap)
+  | set_handicap(Person, Handicap)
+  | remove(Person)
+  | drop_out
+  | set_course(List<HoleNumber>)
+  | tee_off
+  | back_to_setup
+  | finish
+  | reopen
+  | delete
+  | enter(HoleNumber, Mark?)
+  | vouch(Person, HoleNumber)
+  | take_back(Person, HoleNumber)
+  | pick_up_rest(Person)
+
+// ## The model
+
+data PlainRound {
+  id: Text,
+  organizer: Person,
+  year: Int,
+  hardest_first: List<HoleNumber> = [2, 3, 1],
+  stage: Stage? = :setup,  // none once it's deleted
+  handicaps: Map<Person, Handicap> = Map(),
+  asking: Set<Person> = Set(),
+  marks: Map<(Person, HoleNumber), Mark> = Map(),
+  vouchers: Map<(Person, HoleNumber), Person> = Map(),
+}
+
+fn PlainRound.has(self, person: Person) -> Bool {
+  @stage is not none and (person == @organizer or @handicaps.has(person))
+}
+
+fn PlainRound.allows(self, who: Person, request: Request, club: [PlainRound]) -> Bool {
+  (sets_up, runs) =
+    (who == @organizer and @stage == :setup, who == @organizer and @stage == :in_play)
+  plays = @handicaps.has(who) and @stage == :in_play
+  match request {
+    :ask => @stage == :setup and not @has(who)
+    :decline(_) => sets_up
+    :add(person, _) => {
+      is_regular = club.any(other => other.has(who) and other.handicaps.has(person))
+      sets_up
+        and not @handicaps.has(person)
+        and (person == who or @asking.has(person) or is_regular)
+    }
+    :set_handicap(person, _) => sets_up and @handicaps.has(person)
+    :remove(person) => sets_up and @marks.all((key, _) => key.0 != person)
+    :drop_out => @stage == :setup and @handicaps.has(who) and @marks.all((key, _) => key.0 != who)
+    :set_course(holes) => sets_up and @marks.all((key, _) => holes.has(key.1))
+    :tee_off => sets_up and @handicaps.size >= 2
+    :back_to_setup | :finish => runs
+    :reopen => who == @organizer and @stage == :finished
+    :delete => sets_up and @marks.size == 0
+    :enter(hole, _) => plays and @hardest_first.has(hole)
+    :vouch(golfer, hole) => plays and golfer != who and @marks.has((golfer, hole))
+    :take_back(golfer, hole) => plays and @vouchers.get((golfer, hole)) == who
+    :pick_up_rest(golfer) => runs and @handicaps.has(golfer)
+  }
+}
+
+fn PlainRound.apply(edit self, who: Person, request: Request) {
+  match request {
+    :ask => @asking.add(who)
+    :decline(person) => { _ = @asking.swap_remove(person) }
+    :add(person, handicap) | :set_handicap(person, handicap) => {
+      _ = @asking.swap_remove(person)
+      @handicaps[person] = handicap
+    }
+    :remove(person) => { _ = @handicaps.swap_remove(person) }
+    :drop_out => { _ = @handicaps.swap_remove(who) }
+    :set_course(holes) => @hardest_first = holes
+    :tee_off | :reopen => @stage = :in_play
+    :back_to_setup => {
+      @stage = :setup
+      @vouchers.clear()
+    }
+    :finish => @stage = :finished
+    :delete => @stage = none
+    :enter(hole, mark) => {
+      if mark != @marks.get((who, hole)) { _ = @vouchers.swap_remove((who, hole)) }
+      if mark is some(entered) {
+        @marks[(who, hole)] = entered
+      } else {
+        _ = @marks.swap_remove((who, hole))
+      }
+    }
+    :vouch(golfer, hole) => if not @vouchers.has((golfer, hole)) { @vouchers[(golfer, hole)] = who }
+    :take_back(golfer, hole) => { _ = @vouchers.swap_remove((golfer, hole)) }
+    :pick_up_rest(golfer) => for hole in @hardest_first {
+      if not @marks.has((golfer, hole)) { @marks[(golfer, hole)] = :picked_up }
+    }
+  }
+}
+
+fn PlainRound.field(self) -> List<Person> { Person.all.filter(it => @handicaps.has(it)) }
+
+// Deals the handicap out a stroke at a time, starting at the hardest hole.
+fn PlainRound.net(self, golfer: Person, hole: HoleNumber) -> Int? {
+  some(:holed(strokes)) = @marks.get((golfer, hole)) else return none
+  var net: Int = strokes
+  for dealt in 0..@handicaps[golfer] {
+    if @hardest_first[dealt % @hardest_first.size] == hole { net -= 1 }
+  }
+
+  net
+}
+
+data Win { golfer: Person, skins: Int }
+data Result { wins: List<Win> = [], carried: Int = 0, to_play: Int }
+
+fn PlainRound.result(self) -> Result {
+  var so_far = Result { to_play: @hardest_first.size }
+  field = @field()
+  for hole in @hardest_first.sorted() {
+    if field.is_empty() or field.any(it => not @vouchers.has((it, hole))) { break }
+    so_far.to_play -= 1
+    so_far.carried += 1
+    best = field.filter_map(it => @net(it, hole)).min() else continue
+    if field.filter(it => @net(it, hole) == best) is [golfer] {
+      so_far.wins.push(Win { golfer, skins: so_far.carried })
+      so_far.carried = 0
+    }
+  }
+
+  so_far
+}
+
+fn Result.prizes(self, golfer: Person) -> List<Int> {
+  @wins.filter(it => it.golfer == golfer).map(it => it.skins)
+}
+
+fn PlainRound.card_for(self, reader: Person) -> Text {
+  if not @has(reader) { return "refused" }
+  ending = @result()
+  won = @field().map(it => "{it.name} {ending.prizes(it).sum()}").join(", ")
+  "{won}; {ending.carried} carried, {ending.to_play} to play"
+}
+
+fn plain_season(club: [PlainRound], reader: Person, year: Int) -> List<Text> {
+  counted = club.filter(it => it.has(reader) and it.stage == :finished and it.year == year)
+  Person.all.filter_map(golfer => {
+    played = counted.filter(it => it.handicaps.has(golfer)).map(it => it.result())
+    if played.is_empty() { return none }
+    prizes = played.flat_map(it => it.prizes(golfer))
+    rounds_won = played.count(it => {
+      own = it.prizes(golfer).sum()
+      own > 0 and Person.all.all(other => it.prizes(other).sum() <= own)
+    })
+
+    some("{golfer.name} {prizes.sum()} {played.size} {rounds_won} {prizes.max() else 0}")
+  })
+}
+
+// ## The real thing
+
+// It's sent as if from a screen that's up to date.
+fn send(user: User, edit db: State, round: PlainRound, who: Person, request: Request) {
+  id = round.id
+  match request {
+    :ask => invitations.ask(user, edit db, id, 9)
+    :decline(person) => invitations.decline(user, edit db, id, person.name)
+    :add(person, handicap) => golfers.add(user, edit db, id, person.name, handicap)
+    :set_handicap(person, handicap) => {
+      change: Edit<Handicap> = Edit.of(round.handicaps.get(person) else 0, handicap)
+      _ = golfers.set_handicap(user, edit db, id, person.name, change)
+    }
+    :remove(person) => golfers.remove(user, edit db, id, person.name)
+    :drop_out => golfers.drop_out(user, edit db, id)
+    :set_course(holes) => {
+      saved = rounds.overview(user, db, id).details
+      order = holes.map(it => "{it}").join(" ")
+      _ = rounds.update(user, edit db, id, Edit.of(saved, rounds.Details { ..saved, order }))
+    }
+    :tee_off => rounds.tee_off(user, edit db, id)
+    :back_to_setup => rounds.back_to_setup(user, edit db, id)
+    :finish => {
+      seen = Seen.of(scorecards.get(user, db, id).holes)
+      rounds.finish(user, edit db, id, seen)
+    }
+    :reopen => rounds.reopen(user, edit db, id)
+    :delete => rounds.delete(user, edit db, id)
+    :enter(hole, mark) =>
+      scores.enter(user, edit db, id, hole, Seen.of(round.marks.get((who, hole))), mark)
+    :vouch(golfer, hole) => {
+      shown: List<HoleMark> = [
+        HoleMark { hole, mark: round.marks.get((golfer, hole)) else :picked_up },
+      ]
+      scores.vouch(user, edit db, id, golfer.name, Seen.of(shown))
+    }
+    :take_back(golfer, hole) => scores.take_back_vouch(user, edit db, id, golfer.name, hole)
+    :pick_up_rest(golfer) => scores.pick_up_rest(user, edit db, id, golfer.name)
+  }
+}
+
+// Like the server, this keeps nothing of a request that's refused.
+fn is_accepted(edit db: State, round: PlainRound, who: Person, request: Request) -> Bool {
+  var draft = copy db
+  send(fake_user(who.name), edit draft, round, who, request) catch _ { return false }
+  db = draft
+  true
+}
+
+fn real_card(db: State, id: Text, reader: Person) -> Text {
+  shown = scorecards.get(fake_user(reader.name), db, id) catch _ { return "refused" }
+  won = shown.cards.map(it => "{it.name} {it.skins}").join(", ")
+  "{won}; {shown.carried} carried, {shown.to_play} to play"
+}
+
+fn real_season(db: State, reader: Person, year: Int) -> List<Text> {
+  shown = season.get(fake_user(reader.name), db, year) else return []
+  if shown.year != year { return [] }
+  shown.standings
+    .map(it => "{it.name} {it.skins} {it.rounds} {it.rounds_won} {it.best_hole}")
+    .sorted()
+}
+
+// ## Comparing them
+
+data Club { db: State = State {}, model: List<PlainRound> = [] }
+
+fn new_club() -> Club {
+  var club = Club {}, tx = saved_state.fake_tx("", Moment.epoch())
+  for person in Person.all { club.db.names.put(person.name, person.name) }
+  for (organizer, year) in [(Person.ann, 2027), (Person.bo, 2027), (Person.ann, 2026)] {
+    details = heath(day: "{year}-12-31")
+    id = rounds.create(fake_user(organizer.name), edit club.db, edit tx, details)
+    club.model.push(PlainRound { id, organizer, year })
+  }
+
+  club
+}
+
+fn Club.ask_both(edit self, at: Int, who: Person, request: Request) {
+  is_allowed = @model[at].allows(who, request, @model)
+  was_accepted = is_accepted(edit @db, @model[at], who, request)
+  expect (who, request, was_accepted) == (who, request, is_allowed)
+  if is_allowed { @model[at].apply(who, request) }
+}
+
+fn pick<T: Copy>(edit rng: random.Rng, choices: [T]) -> T { choices[rng.below(choices.size)] }
+
+fn any_mark(edit rng: random.Rng) -> Mark {
+  pick(edit rng, [Mark.holed(3), :holed(4), :holed(4), :picked_up])
+}
+
+fn any_request(edit rng: random.Rng) -> Request {
+  courses: List<List<HoleNumber>> = [[1], [3, 2], [1, 3, 2], [3, 4, 1, 2]]
+  person = pick(edit rng, Person.all)
+  (hole, handicap) = (HoleNumber(1 + rng.below(4)), Handicap(rng.below(6)))
+  match rng.below(24) {
+    0..=2 => :ask
+    3..=8 => :add(person, handicap)
+    9 => :decline(person)
+    10 => :set_handicap(person, handicap)
+    11 => :remove(person)
+    12 => :drop_out
+    13 => :set_course(pick(edit rng, courses))
+    14 => :tee_off
+    15 => :back_to_setup
+    16 | 17 => :finish
+    18 => if rng.below(8) == 0 { :delete } else { :reopen }
+    19 => :enter(hole, any_mark(edit rng))
+    20 => :enter(hole, none)
+    21 => :vouch(person, hole)
+    22 => :take_back(person, hole)
+    else => :pick_up_rest(person)
+  }
+}
+
+// Single requests would seldom get a hole decided, so this has everyone play the next one.
+fn Club.play_on(edit self, edit rng: random.Rng, at: Int) {
+  (field, holes) = (@model[at].field(), @model[at].hardest_first.sorted())
+  hole = holes.get(holes.size - @model[at].result().to_play) else return
+  for i, golfer in field {
+    @ask_both(at, golfer, :enter(hole, any_mark(edit rng)))
+    @ask_both(at, field[(i + 1) % field.size], :vouch(golfer, hole))
+  }
+}
+
+test "requests, skins and seasons agree with a plain model" (seed: u32) {
+  set_time_limit(2m)
+  var club = new_club(), rng = random.new(seed)
+  for _ in 0..400 {
+    (at, anyone) = (rng.below(club.model.size), pick(edit rng, Person.all))
+    if rng.below(4) == 0 {
+      club.play_on(edit rng, at)
+    } else {
+      who = pick(edit rng, [anyone, club.model[at].organizer])
+      club.ask_both(at, who, any_request(edit rng))
+    }
+
+    (round, reader) = (club.model[at], pick(edit rng, Person.all))
+    expect real_card(club.db, round.id, reader) == round.card_for(reader)
+    expect real_season(club.db, reader, round.year) == plain_season(club.model, reader, round.year)
+  }
+}
