@@ -61,6 +61,25 @@ test "nobody outside a round can tell what was scored in it" with scenarios {
   })
 }
 
+// privacy.stet only covers the exports that it names, but this test and the one above find new ones
+// too.
+test "someone who has only asked to play can't tell who else is in a round" with scenarios {
+  set_time_limit(5m)
+  two_worlds.run(play, worlds => {
+    (game, (mal, _), admin) = (teed_off(), invited("mal"), signed_in("admin"))
+    id = game.olga.send(Server.rounds.create(heath()))
+    mal.send(Server.invitations.ask(id, 9))
+    _ = worlds.secretly(
+      owner: game.olga,
+      outsiders: [mal, admin, anonymous()],
+      () => game.olga.post_call(Server.golfers.add(id, game.ann.id, 17)),
+    )
+
+    start_playing(admin, mal, admin.send(Server.rounds.create(heath())))
+    start_playing(mal, admin, mal.send(Server.rounds.create(heath())))
+  })
+}
+
 // This sends thousands of generated requests. A panic or a 500 means that a refusal is missing.
 test "no request breaks a rule" (seed: request_search.Seed) with scenarios {
   set_time_limit(5m)
@@ -105,6 +124,7 @@ fn start_playing(organizer: TestClient, partner: TestClient, id: Str) {
   organizer.send(Server.golfers.add(id, organizer.send(Server.rounds.overview(id)).my_id, 3))
   partner_id = let_in(organizer, id, partner, 9)
   _ = organizer.send(Server.golfers.set_handicap(id, partner_id, Edit.of(9, 8)))
+  organizer.send(Server.invitations.decline(id, partner_id))
   organizer.send(Server.rounds.tee_off(id))
 
   marks: List<HoleMark> = [
