@@ -114,6 +114,7 @@ fn own_round_ids(db: State, user_id: Str, places: [(Text, Text)]) -> List<Text> 
   organized + played.filter(id => db.rounds.get(id)?.organizer_id != user_id)
 }
 
+// The keys of someone's rows in `db.golfers`.
 fn places_of(db: State, user_id: Str) -> List<(Text, Text)> {
   claim every key: (Text, Text) {
     result.has(key) == (key.1 == user_id and db.golfers.row(key) is not none)

@@ -88,6 +88,7 @@ pub State is saved_state.Stored {
     is_unapproved = setup_has_no_approvals(before, after)
     checks.guard_rule("a round in setup has no approvals", is_unapproved)
 
+    // Those tests are enough, so rows that pass them at a start are valid.
     prove if checks.have_passed() { is_owned and has_rounds and is_placed and is_unapproved }
     proved require if before.is_valid() and checks.have_passed() { after.is_valid() }
   }

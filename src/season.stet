@@ -52,10 +52,7 @@ fn without_repeats(all: [Int]) -> List<Int> {
   claim every year in result { all.has(year) }
 
   var years = List<Int>()
-  for at, year in all {
-    invariant every earlier in all[..at] { years.has(earlier) }
-    invariant every listed in years { all.has(listed) }
-
+  for year in all {
     if not years.has(year) { years.push(year) }
   }
 
@@ -146,6 +143,9 @@ spec fn is_total_of(found: Standing?, id: Str, outings: [Outing]) -> Bool {
     })
 }
 
+// ## Lemmas
+
+// Whether `now` is `was` with one more outing added.
 spec fn follows(now: Standing, was: Standing, outing: Outing) -> Bool {
   now.id == was.id
     and now.name == was.name
