@@ -7,6 +7,7 @@ The brief is silent on these, so each has an answer that the owner may want to c
 - **Who is a playing partner?** Any other golfer in the round. There are no foursomes within a round.
 - **Who is the organizer?** Whoever sets up a round organizes that one, and anyone with an account can.
 - **Is a handicap halved for nine holes, or played off the lowest?** Neither. It's the number of strokes to deduct in this round, from 0 to 54. There are no plus handicaps.
+- **Should the organizer be able to undo a result?** They can, by reopening a round and taking it back to setup, which removes every approval. They can't remove just one approval, unless they gave it.
 
 ## Rules that always hold
 
@@ -45,7 +46,7 @@ The brief is silent on these, so each has an answer that the owner may want to c
 - A score is 1 to 20 strokes, or "picked up". A pick-up needs vouching too, and never wins. If everyone picks up, the hole is tied.
 - A score after deductions can be zero or less.
 - Entering the same score again keeps its approval. Editing an earlier hole reopens it and every hole after it, until it's vouched for again.
-- An organizer can add someone who has asked to play, or who has been in a round with them. A golfer can drop out during setup.
+- An organizer can add someone who has asked to play, or who is a golfer in another round that the organizer is in. A golfer can drop out during setup.
 - The organizer can finish a round early, as for rain, and its undecided skins go to nobody. A finished round can be reopened.
 - People can change their own name, and it changes on their earlier scorecards too. Names needn't be unique.
 - The first screen lists every unfinished round, and the six latest finished ones.

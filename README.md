@@ -13,29 +13,52 @@ It starts with no settings and no data. Its tests and `stet run --watch` need No
 Anyone can join, with a code that's mailed to them, unless share/joining.stet says otherwise. Staff can invite members and disable them. Admins give roles, and can demote or disable each other. There's no offline mode: a score that can't be sent for 30 seconds isn't saved, and the page says so.
 
 ## What's proved
-For every mutation (src/rules.stet):
+These are about the server, for calls that don't panic. They take Stet's store and its sign-in on trust.
+
+Of every mutation (src/rules.stet):
 - Nobody vouches for their own score, and editing a score removes its approval.
 - Only a golfer in the round vouches, and in their own name.
+- An approval only goes when its voucher takes it back, its golfer edits or erases the score, or the organizer takes the round back to setup. It's never replaced by another partner's.
 - Only you enter or erase your score, except that the organizer can mark a blank as picked up.
 - Scores only change in play. The course, golfers and handicaps only change in setup.
+- A round begins in setup, moves one stage at a time, and is only deleted in setup.
 - Only the organizer changes a round, its golfers or their handicaps, except that a golfer can drop out.
 - It takes two golfers to tee off, and nobody asks to play in another's name.
 
-For the two functions that do the arithmetic (src/skins.stet and share/handicap.stet):
-- Skins won, carried and still to play add up to the number of holes.
-- A hole is decided exactly when there are golfers, and all their scores through that hole are approved.
-- The sole lowest net score wins the hole's skin and those of the ties just before it. Otherwise it's tied.
-- Deductions add up to the handicap. A harder hole gets as many as an easier one, or one more.
+Of all the saved rows (src/invariants.stet). No mutation can break these, and a release won't start on older data that does:
+- A round in setup has no approvals.
+- No score loses its golfer, hole or round, and no golfer or request outlives its round.
+- Each private row's owner is the round in its key.
 
-Handing those two functions the right scores and order of holes, and showing their answers, is only tested.
+Of keeping score (src/scores.stet):
+- A golfer in play whose screen is up to date can enter or erase their score on any hole of the course. Just that score changes, to what they sent.
+- Another golfer's vouch is accepted in play exactly when the scores that they saw are still the saved ones. It approves those and no others. Whoever vouched can take that back in play.
+
+Of the scorecard that's sent (src/scorecard_claims.stet):
+- It has each of the round's golfers once, with their saved handicap, scores and approvals, and the course's holes in order of number.
+- Deductions add up to the handicap. A harder hole gets as many as an easier one, or one more.
+- A hole is decided exactly when there are golfers, and all their scores through that hole are approved.
+- The golfer with the sole lowest net score is named as its winner, and gets its skin and those of the ties just before it. Otherwise it's tied.
+- Skins won, carried and still to play add up to the number of holes.
+
+Of the season's table (src/season.stet):
+- It counts each finished round of its year that you played in or organized, once, and no other.
+- Each golfer in those rounds has one row, whose skins, rounds, wins and best hole agree with the rounds' scorecards.
+
+Of outsiders, including staff and admins (src/privacy.stet):
+- The golfers, handicaps and scores of a round that you aren't in make no difference to any reply or refusal from the six queries that read rounds.
+- Each of the fifteen mutations that change an existing round refuses you just as if it didn't exist.
+- This covers only the exports that privacy.stet names. It leaves out creating a round, asking to play, the accounts' exports, and how long a reply takes.
 
 ## What's checked or tested
-- Checked on every save: a round that goes back to setup keeps no approval, and no score loses its golfer, hole or round.
-- Scores and handicaps are private rows. Apart from the rules, only `access.find_viewer` can give access to them, and it's proved to do so just for a round's organizer and golfers. That no reply shows them to an outsider is tested.
-- Only tested: every screen, the season's totals, who may take back an approval, whom an organizer may add, and accounts. So are stale screens, races, lost replies and crashes.
+- Checked by the compiler: apart from the rules, only `access.find_viewer` can open a private row, and no change skips its proof.
+- Checked on every save, and not proved: only staff can set someone else's name.
+- Only tested: every screen, the summaries in the lists of rounds, which year the season opens on, reading a typed order of holes, and accounts. So are stale screens, races, lost replies and crashes.
+- Also only tested: whom an organizer may add, and that a round's other mutations accept a fair request and save what it asks. src/model.tests compares those with a plain model.
+- src/access.tests looks for leaks in every export, including any that's added later.
 
 ## Finding your way
-Start at src/state.stet for the data, src/rules.stet for its rules, and src/access.stet for who may see and do what. The other files in src/ export what the screens in site/src/ call, and share/ has what both sides use. The .tests files open the real page for several people at once.
+Start at src/state.stet for the data, src/rules.stet and src/invariants.stet for its rules, and src/access.stet for who may see and do what. Most other files in src/ export what the screens in site/src/ call, and share/ has what both sides use. You can skip the two files of lemmas. The .tests files open the real page for several people at once.
 
 The page uses Stet's look, data_table, sortable, dialog, menus, tabs, toasts, tooltips, avatar and icons. It leaves out combobox for adding golfers, since each needs a handicap beside their name. It leaves out data_table's grid for entering scores, since that's done with a thumb, one hole at a time.
 
