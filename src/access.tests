@@ -99,6 +99,7 @@ fn set_up_users(name: Str) -> Customer {
   expect signed_out.post("/_calls/sign_out", "").status() == 204
   ((clerk, _), (leaver, leaver_id)) =
     (invited("clerk-{name}", :staff), invited("left-{name}", :staff))
+  admin.send(Server.people.set_role(invited("promoted-{name}").1, :staff))
   (partner, hopeful) = (joined("partner-{name}"), joined("hopeful-{name}"))
   details = Details { ..heath(), course_name: "{name} links" }
   planned = user.send(Server.rounds.create(details))
