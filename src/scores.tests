@@ -1,8 +1,10 @@
 import test_tabs { css }
 import server/scenarios { anonymous, wait }
 import ./account { joined, signed_in }
-import ./fixtures { answer, not_in_round, teed_off }
+import ./fixtures { Game, answer, heath, not_in_round, teed_off }
+import ./golfers
 import ./main { play }
+import ./rounds
 
 test "only another golfer in the round can vouch, and only they can take it back" with scenarios {
   play(() => {
@@ -43,6 +45,39 @@ test "a score needs a golfer and a hole that are in the round" with scenarios {
     expect answer(game.ann.client, game.entering(5, 4)) == "Hole 5 isn't part of this round."
     expect answer(game.olga, game.entering(1, 4)) == "Only a golfer in this round can do that."
     expect answer(joined("mal"), game.entering(1, 4)) == not_in_round
+  })
+}
+
+// Ann organizes this round as well as playing in it, and everyone is off 0.
+fn organized_by_ann() -> Game {
+  earlier = teed_off()
+  ann = earlier.ann.client
+  id = ann.send(Server.rounds.create(heath()))
+  for golfer in [earlier.ann, earlier.bo, earlier.cy] {
+    ann.send(Server.golfers.add(id, golfer.id, 0))
+  }
+
+  ann.send(Server.rounds.tee_off(id))
+  Game { ..earlier, id, olga: ann }
+}
+
+test "an organizer who plays can't both pick up for a rival and vouch for that" with scenarios {
+  play(() => {
+    game = organized_by_ann()
+    (ann, bo) = (game.ann.client, game.bo.client)
+    ann.send(game.entering(1, 8))
+    bo.send(game.entering(1, 9))
+    ann.send(game.vouching(game.bo, 1, 9))
+    bo.send(game.vouching(game.ann, 1, 8))
+
+    ann.send(Server.scores.pick_up_rest(game.id, game.cy.id))
+    pick_up: List<HoleMark> = [HoleMark { hole: 1, mark: :picked_up }]
+    vouch = Server.scores.vouch(game.id, game.cy.id, Seen.of(pick_up))
+    refusal = answer(ann, vouch)
+    expect game.skins() == "0 0 0, 0 carried, 3 to play"
+    expect refusal == "You marked hole 1 as picked up, so another partner has to vouch for it."
+    bo.send(vouch)
+    expect game.skins() == "1 0 0, 0 carried, 2 to play"
   })
 }
 
