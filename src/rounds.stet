@@ -95,7 +95,7 @@ export mutation back_to_setup(user: User, edit db: State, id: Text) {
     invariant every i in 0..done { db.score_at(keys[i])?.voucher_id is none }
 
     saved = organizer.score(db, golfer_id, hole) else continue
-    db.scores.put((id, golfer_id, hole), Private(id, Score { mark: saved.mark }))
+    db.scores.put((id, golfer_id, hole), Private(id, Score { ..saved, voucher_id: none }))
   }
 
   db.rounds.put(id, Round { ..organizer.round, stage: :setup })

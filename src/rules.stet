@@ -52,6 +52,16 @@ pub State is saved_state.Stored {
       tx.keeps_rule("nobody vouches for their own score", never_own_vouch(before, after))
     proved require kept_partners
 
+    kept_writers =
+      tx.keeps_rule("a score says who wrote it", writers_are_recorded(before, after, tx.user_id))
+    proved require kept_writers
+
+    kept_witnesses = tx.keeps_rule(
+      "nobody vouches for a score that they wrote",
+      never_writers_vouch(before, after),
+    )
+    proved require kept_witnesses
+
     kept_vouches = tx.keeps_rule(
       "only a golfer vouches, and in their own name",
       vouches_are_genuine(before, after, tx.user_id),
@@ -166,6 +176,21 @@ fn never_own_vouch(before: State, after: State) -> Bool {
   })
 }
 
+fn writers_are_recorded(before: State, after: State, user_id: Str) -> Bool {
+  after.scores.all_changes(before.scores, ((_, golfer_id, _), was, now) => {
+    score = opened(now) else return true
+    if opened(was)?.mark == score.mark { return opened(was)?.writer_id == score.writer_id }
+    (score.writer_id else golfer_id) == user_id
+  })
+}
+
+fn never_writers_vouch(before: State, after: State) -> Bool {
+  after.scores.all_changes(before.scores, (_, _, now) => {
+    voucher_id = opened(now)?.voucher_id else return true
+    opened(now)?.writer_id != voucher_id
+  })
+}
+
 fn vouches_are_genuine(before: State, after: State, user_id: Str) -> Bool {
   after.scores.all_changes(before.scores, ((round_id, _, _), was, now) => {
     voucher_id = opened(now)?.voucher_id else return true
@@ -219,6 +244,7 @@ pub spec fn only_approves(
       or (key.0 == round_id
         and key.1 == golfer_id
         and opened(now)?.mark == opened(was)?.mark
+        and opened(now)?.writer_id == opened(was)?.writer_id
         and opened(was)?.voucher_id is none
         and opened(now)?.voucher_id == voucher_id)
   }
@@ -231,15 +257,18 @@ pub spec fn only_unapproves(before: State, after: State, round_id: Str) -> Bool 
     identical(was, now)
       or (key.0 == round_id
         and opened(now)?.mark == opened(was)?.mark
+        and opened(now)?.writer_id == opened(was)?.writer_id
         and opened(now)?.voucher_id is none)
   }
 }
 
 // Whether all that differs is that some of a round's blanks are now unapproved pick-ups.
-pub spec fn only_picks_up(before: State, after: State, round_id: Str) -> Bool {
+pub spec fn only_picks_up(before: State, after: State, round_id: Str, writer_id: Str) -> Bool {
   every key: (Text, Text, Int) {
     (was, now) = (before.scores.row(key), after.scores.row(key))
     identical(was, now)
-      or (key.0 == round_id and was is none and opened(now) == Score { mark: :picked_up })
+      or (key.0 == round_id
+        and was is none
+        and opened(now) == Score { mark: :picked_up, writer_id })
   }
 }

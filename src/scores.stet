@@ -77,7 +77,7 @@ export mutation vouch(
     }
 
     if saved?.voucher_id is not none { continue }  // Another partner got there first.
-    approved = Score { mark: shown.mark, voucher_id: user.id }
+    approved = Score { mark: shown.mark, voucher_id: user.id, writer_id: saved?.writer_id }
     db.scores.put((id, golfer_id, shown.hole), Private(id, approved))
   }
 }
@@ -95,7 +95,7 @@ export mutation take_back_vouch(
   claim if succeeds { db.score_at(key)?.voucher_id is none }
 
   saved = access.score_vouched_by(db, user, id, golfer_id, hole)
-  db.scores.put((id, golfer_id, hole), Private(id, Score { mark: saved.mark }))
+  db.scores.put((id, golfer_id, hole), Private(id, Score { ..saved, voucher_id: none }))
 }
 
 // Fills the blanks of a golfer who has gone home, which would otherwise hold up every later hole.
@@ -103,11 +103,11 @@ export mutation pick_up_rest(user: User, edit db: State, id: Text, golfer_id: Te
   organizer = access.permit(db, user, id, :run_play)
   _ = organizer.golfer(db, golfer_id)
   for hole in organizer.round.course.hardest_first {
-    invariant state.only_picks_up(old db, db, id)
+    invariant state.only_picks_up(old db, db, id, user.id)
 
     key = (id, golfer_id, Int(hole.number))
     if not db.scores.has(key) {
-      db.scores.insert(key, Private(id, Score { mark: :picked_up }))
+      db.scores.insert(key, Private(id, Score { mark: :picked_up, writer_id: user.id }))
     }
   }
 }

@@ -19,6 +19,10 @@ fn scored(strokes: Strokes, voucher_id: Text? = none) -> Private<Score> {
   Private("r", Score { mark: :holed(strokes), voucher_id })
 }
 
+fn picked_up_by(writer_id: Text?, voucher_id: Text? = none) -> Private<Score> {
+  Private("r", Score { mark: :picked_up, voucher_id, writer_id })
+}
+
 fn entry(handicap: Handicap, owner: Str = "r") -> Private<Entry> {
   Private(owner, Entry { handicap })
 }
@@ -34,7 +38,15 @@ fn sample_round(stage: Stage) -> Round {
 
 // Returns the name of the first rule that the edit breaks, or else "allowed".
 fn verdict(user_id: Str, stage: Stage, role: Role = :member, make_edit: fn(edit State)) -> Text {
-  before = sample_state(stage)
+  verdict_from(sample_state(stage), user_id, role, make_edit)
+}
+
+fn verdict_from(
+  before: State,
+  user_id: Str,
+  role: Role = :member,
+  make_edit: fn(edit State),
+) -> Text {
   var after = copy before, tx = saved_state.fake_tx(user_id, Moment.epoch(), role.rank())
   make_edit(edit after)
   saved_state.run_rules(before, after, edit tx)
@@ -137,7 +149,7 @@ test "only you enter your score" {
 }
 
 test "all that an organizer can write on someone's card is a pick-up, in a blank" {
-  (rule, pick_up) = ("only you enter your score", Private("r", Score { mark: :picked_up }))
+  (rule, pick_up) = ("only you enter your score", picked_up_by("olga"))
   expect verdict("olga", :in_play, db => db.scores.put(("r", "cy", 1), pick_up)) == "allowed"
   expect verdict("bo", :in_play, db => db.scores.put(("r", "cy", 1), pick_up)) == rule
   expect verdict("olga", :in_play, db => db.scores.put(("r", "cy", 1), scored(9))) == rule
@@ -147,6 +159,29 @@ test "all that an organizer can write on someone's card is a pick-up, in a blank
 test "nobody vouches for their own score" {
   expect on_anns_card("bo", 2, scored(4, "bo")) == "allowed"
   expect on_anns_card("ann", 2, scored(4, "ann")) == "nobody vouches for their own score"
+}
+
+test "a score says who wrote it" {
+  rule = "a score says who wrote it"
+  key = ("r", "cy", 1)
+  expect verdict("cy", :in_play, db => db.scores.put(key, picked_up_by(none))) == "allowed"
+  expect verdict("cy", :in_play, db => db.scores.put(key, picked_up_by("olga"))) == rule
+  expect verdict("olga", :in_play, db => db.scores.put(key, picked_up_by(none))) == rule
+  expect over_olgas_pick_up("olga", picked_up_by(none)) == rule
+}
+
+test "nobody vouches for a score that they wrote" {
+  expect over_olgas_pick_up("bo", picked_up_by("olga", voucher_id: "bo")) == "allowed"
+  expect over_olgas_pick_up("olga", picked_up_by("olga", voucher_id: "olga"))
+    == "nobody vouches for a score that they wrote"
+}
+
+// The verdict on someone's saving this, when Olga plays too and has picked up for Cy.
+fn over_olgas_pick_up(user_id: Str, row: Private<Score>) -> Text {
+  var before = sample_state(:in_play)
+  before.golfers.insert(("r", "olga"), entry(9))
+  before.scores.insert(("r", "cy", 1), picked_up_by("olga"))
+  verdict_from(before, user_id, db => db.scores.put(("r", "cy", 1), row))
 }
 
 test "only a golfer vouches, and in their own name" {
