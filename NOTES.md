@@ -22,7 +22,7 @@ The brief is silent on these, so each has an answer that the owner may want to c
 
 ### Scores
 - Only you enter, change or erase your score. The one exception is that the organizer can mark your blank holes as picked up, in case you've gone home.
-- Nobody vouches for their own score.
+- Nobody vouches for their own score, or for a pick-up that they marked on another card.
 - Only a golfer in the round vouches, and only in their own name.
 - Editing a score removes its approval.
 - Otherwise an approval only goes when whoever gave it takes it back, or the organizer takes the round back to setup. One partner's approval never replaces another's.
@@ -44,6 +44,7 @@ The brief is silent on these, so each has an answer that the owner may want to c
 ## Other rules
 - A course is a run of holes numbered within 1 to 18, such as 10 to 18, and is played in order of number. Par is only for show.
 - A score is 1 to 20 strokes, or "picked up". A pick-up needs vouching too, and never wins. If everyone picks up, the hole is tied.
+- The organizer can only mark someone as gone home if another golfer is there to vouch for it.
 - A score after deductions can be zero or less.
 - Entering the same score again keeps its approval. Editing an earlier hole reopens it and every hole after it, until it's vouched for again.
 - An organizer can add someone who has asked to play, or who is a golfer in another round that the organizer is in. A golfer can drop out during setup.

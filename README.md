@@ -17,6 +17,7 @@ These are about the server, for calls that don't panic. They take Stet's store a
 
 Of every mutation (src/rules.stet):
 - Nobody vouches for their own score, and editing a score removes its approval.
+- Each score records who wrote it, and they never vouch for it. One with no such record counts as its golfer's.
 - Only a golfer in the round vouches, and in their own name.
 - An approval only goes when its voucher takes it back, its golfer edits or erases the score, or the organizer takes the round back to setup. It's never replaced by another partner's.
 - Only you enter or erase your score, except that the organizer can mark a blank as picked up.
@@ -32,7 +33,7 @@ Of all the saved rows (src/invariants.stet). No mutation can break these, and a 
 
 Of keeping score (src/scores.stet):
 - A golfer in play whose screen is up to date can enter or erase their score on any hole of the course. Just that score changes, to what they sent.
-- Another golfer's vouch is accepted in play exactly when the scores that they saw are still the saved ones. It approves those and no others. Whoever vouched can take that back in play.
+- Another golfer's vouch is accepted in play exactly when the scores that they saw are still the saved ones, and they wrote none of them. It approves those and no others. Whoever vouched can take that back in play.
 
 Of the scorecard that's sent (src/scorecard_claims.stet):
 - It has each of the round's golfers once, with their saved handicap, scores and approvals, and the course's holes in order of number.

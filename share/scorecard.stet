@@ -16,6 +16,7 @@ pub data Square {
   net: Int?,
   voucher: Text?,
   is_my_vouch: Bool,
+  is_filled_in_by_me: Bool,  // as the organizer, for a golfer who has gone home
   skins: Int,
 }
 
@@ -37,9 +38,10 @@ pub fn Square.strokes(self) -> Int? {
   if @mark is some(:holed(strokes)) { strokes } else { none }
 }
 
-// The scores that have been entered, and still need a partner.
+// The scores that have been entered, and still need a partner, but for any that the reader filled
+// in.
 pub fn Card.unvouched(self) -> List<HoleMark> {
-  waiting = @squares.filter(square => square.voucher is none)
+  waiting = @squares.filter(square => square.voucher is none and not square.is_filled_in_by_me)
   waiting.filter_map(square => some(HoleMark { hole: square.hole, mark: try square.mark }))
 }
 

@@ -294,6 +294,15 @@ pub fn partner_of(db: State, user: User, round_id: Str, golfer_id: Str) -> Viewe
   partner
 }
 
+// It takes two people to make a score count, even one that the organizer wrote for someone else.
+pub fn Viewer.check_not_writer(self, score: Score?, hole: Int) {
+  if score?.writer_id == @id {
+    fail calls.forbidden(
+      "You marked hole {hole} as picked up, so another partner has to vouch for it."
+    )
+  }
+}
+
 // Returns a score whose approval the user may take back.
 pub fn score_vouched_by(db: State, user: User, round_id: Str, golfer_id: Str, hole: Int) -> Score {
   partner = permit(db, user, round_id, :keep_score)

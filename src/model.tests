@@ -49,6 +49,7 @@ data PlainRound {
   handicaps: Map<Person, Handicap> = Map(),
   asking: Set<Person> = Set(),
   marks: Map<(Person, HoleNumber), Mark> = Map(),
+  writers: Map<(Person, HoleNumber), Person> = Map(),
   vouchers: Map<(Person, HoleNumber), Person> = Map(),
 }
 
@@ -78,9 +79,11 @@ fn PlainRound.allows(self, who: Person, request: Request, club: [PlainRound]) ->
     :reopen => who == @organizer and @stage == :finished
     :delete => sets_up and @marks.size == 0
     :enter(hole, _) => plays and @hardest_first.has(hole)
-    :vouch(golfer, hole) => plays and golfer != who and @marks.has((golfer, hole))
+    :vouch(golfer, hole) =>
+      plays and golfer != who and @marks.has((golfer, hole)) and @writers[(golfer, hole)] != who
     :take_back(golfer, hole) => plays and @vouchers.get((golfer, hole)) == who
-    :pick_up_rest(golfer) => runs and @handicaps.has(golfer)
+    :pick_up_rest(golfer) =>
+      runs and @handicaps.has(golfer) and @field().any(it => it != who and it != golfer)
   }
 }
 
@@ -103,7 +106,11 @@ fn PlainRound.apply(edit self, who: Person, request: Request) {
     :finish => @stage = :finished
     :delete => @stage = none
     :enter(hole, mark) => {
-      if mark != @marks.get((who, hole)) { _ = @vouchers.swap_remove((who, hole)) }
+      if mark != @marks.get((who, hole)) {
+        _ = @vouchers.swap_remove((who, hole))
+        @writers[(who, hole)] = who
+      }
+
       if mark is some(entered) {
         @marks[(who, hole)] = entered
       } else {
@@ -113,7 +120,9 @@ fn PlainRound.apply(edit self, who: Person, request: Request) {
     :vouch(golfer, hole) => if not @vouchers.has((golfer, hole)) { @vouchers[(golfer, hole)] = who }
     :take_back(golfer, hole) => { _ = @vouchers.swap_remove((golfer, hole)) }
     :pick_up_rest(golfer) => for hole in @hardest_first {
-      if not @marks.has((golfer, hole)) { @marks[(golfer, hole)] = :picked_up }
+      if @marks.has((golfer, hole)) { continue }
+      @marks[(golfer, hole)] = :picked_up
+      @writers[(golfer, hole)] = who
     }
   }
 }

@@ -57,6 +57,7 @@ spec fn shows_score(shown: Square, saved: Score?, db: State, reader_id: Str) -> 
     and has_net
     and has_voucher
     and shown.is_my_vouch == (saved?.voucher_id == reader_id)
+    and shown.is_filled_in_by_me == (saved?.writer_id == reader_id)
 }
 
 // They add up to the handicap. A harder hole gets as many as an easier one, or one more.

@@ -196,6 +196,7 @@ fn square(db: State, viewer: Viewer, hole: Hole, play: Play, prize: Int) -> Squa
     net: play.net(),
     voucher: voucher_id.map(id => account.name_of(db, id)),
     is_my_vouch: voucher_id == viewer.id,
+    is_filled_in_by_me: play.score?.writer_id == viewer.id,
     skins: prize,
   }
 }

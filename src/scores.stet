@@ -59,7 +59,8 @@ export mutation vouch(
   claim succeeds
     == (is_playing(old db, id, user.id)
       and golfer_id != user.id
-      and are_saved(old db, id, golfer_id, seen.value))
+      and are_saved(old db, id, golfer_id, seen.value)
+      and wrote_none(old db, id, golfer_id, seen.value, user.id))
   claim if succeeds { approves_just(old db, db, id, golfer_id, seen.value) }
   claim state.only_approves(old db, db, id, golfer_id, user.id)
 
@@ -67,6 +68,7 @@ export mutation vouch(
   for done, shown in seen.value {
     invariant state.only_approves(old db, db, id, golfer_id, user.id)
     invariant are_saved(old db, id, golfer_id, seen.value[..done])
+    invariant wrote_none(old db, id, golfer_id, seen.value[..done], user.id)
     invariant approves_just(old db, db, id, golfer_id, seen.value[..done])
 
     saved = partner.score(db, golfer_id, shown.hole)
@@ -76,6 +78,7 @@ export mutation vouch(
       )
     }
 
+    partner.check_not_writer(saved, shown.hole)
     if saved?.voucher_id is not none { continue }  // Another partner got there first.
     approved = Score { mark: shown.mark, voucher_id: user.id, writer_id: saved?.writer_id }
     db.scores.put((id, golfer_id, shown.hole), Private(id, approved))
@@ -102,6 +105,10 @@ export mutation take_back_vouch(
 export mutation pick_up_rest(user: User, edit db: State, id: Text, golfer_id: Text) {
   organizer = access.permit(db, user, id, :run_play)
   _ = organizer.golfer(db, golfer_id)
+  if organizer.golfers(db).all(it => it.is_me or it.id == golfer_id) {
+    fail calls.invalid("Nobody else could vouch for that. Finish the round instead.")
+  }
+
   for hole in organizer.round.course.hardest_first {
     invariant state.only_picks_up(old db, db, id, user.id)
 
@@ -120,6 +127,18 @@ spec fn is_playing(db: State, round_id: Str, user_id: Str) -> Bool {
 
 spec fn are_saved(db: State, round_id: Str, golfer_id: Str, marks: [HoleMark]) -> Bool {
   every it in marks { db.score_at((round_id, golfer_id, it.hole))?.mark == it.mark }
+}
+
+spec fn wrote_none(
+  db: State,
+  round_id: Str,
+  golfer_id: Str,
+  marks: [HoleMark],
+  user_id: Str,
+) -> Bool {
+  every it in marks {
+    db.score_at((round_id, golfer_id, it.hole))?.writer_id != user_id
+  }
 }
 
 // Whether each of `marks` is approved, and the rest of that golfer's card is as it was.

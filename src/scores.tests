@@ -81,7 +81,38 @@ test "an organizer who plays can't both pick up for a rival and vouch for that" 
   })
 }
 
+test "in a round of two, an organizer only vouches for the pick-ups that their rival enters"
+    with scenarios {
+  play(() => {
+    game = organized_by_ann()
+    (id, ann) = (game.id, game.ann.client)
+    ann.send(Server.rounds.back_to_setup(id))
+    ann.send(Server.golfers.remove(id, game.cy.id))
+    ann.send(Server.rounds.tee_off(id))
+    expect answer(ann, Server.scores.pick_up_rest(id, game.bo.id))
+      == "Nobody else could vouch for that. Finish the round instead."
+
+    game.bo.client.send(Server.scores.enter(id, 1, Seen.of(none), :picked_up))
+    pick_up: List<HoleMark> = [HoleMark { hole: 1, mark: :picked_up }]
+    expect answer(ann, Server.scores.vouch(id, game.bo.id, Seen.of(pick_up))) == "accepted"
+  })
+}
+
 // ## Through the page
+
+test "an organizer's pick-ups are offered to the other partners" with scenarios, test_tabs {
+  play(() => {
+    game = organized_by_ann()
+    game.cy.client.send(game.entering(3, 4))
+    game.ann.client.send(Server.scores.pick_up_rest(game.id, game.cy.id))
+    expect game.ann.client.open_tab("/").texts(css(".badge")) == ["1 to vouch for"]
+
+    (ann, bo) = (game.open(game.ann), game.open(game.bo))
+    expect ann.texts(css(".marks li")) == ["Hole 3: 4"] and not ann.is_visible("Vouch for cy")
+    expect bo.texts(css(".marks li")) == ["Hole 1: X", "Hole 2: X", "Hole 3: 4"]
+    expect bo.is_visible("Vouch for cy")
+  })
+}
 
 test "a score is entered, vouched for, and edited, which removes its approval"
     with scenarios, test_tabs {
