@@ -212,3 +212,18 @@ test "with no signal at all, a golfer is told that their score wasn't saved"
     expect tab.has_text(css("body"), "The server can't be reached")
   })
 }
+
+test "a correction is saved even if the tap before it never got through" with scenarios, test_tabs {
+  play(() => {
+    game = teed_off()
+    tab = game.open(game.ann)
+    tab.set_network(:offline)
+    tab.click("Score 5")
+    wait(25s)
+    tab.click("Score 4")
+    wait(10s)  // The page gives up on the 5.
+    tab.set_network(:ok)
+    wait(30s)
+    expect game.scorecard().cards[0].squares[0].strokes() == 4
+  })
+}
