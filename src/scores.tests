@@ -1,3 +1,4 @@
+import random
 import test_tabs { css }
 import server/scenarios { anonymous, wait }
 import ./account { joined, signed_in }
@@ -225,5 +226,28 @@ test "a correction is saved even if the tap before it never got through" with sc
     tab.set_network(:ok)
     wait(30s)
     expect game.scorecard().cards[0].squares[0].strokes() == 4
+  })
+}
+
+// The page tries a tap for 30 seconds, so any of the earlier ones may or may not have been saved.
+test "whatever became of a golfer's earlier taps, the last one stands if the signal returns" (
+  seed: u32,
+) with scenarios, test_tabs {
+  set_time_limit(2m)
+  play(() => {
+    game = teed_off()
+    tab = game.open(game.ann)
+    var rng = random.new(seed), last = 0
+    for _ in 0..2 + rng.below(4) {
+      tab.set_network(if rng.below(4) == 0 { :ok } else { :offline })
+      wait(7s * rng.below(5))
+      last = 3 + rng.below(3)
+      tab.click("Score {last}")
+    }
+
+    wait(5s * rng.below(4))
+    tab.set_network(:ok)
+    wait(45s)
+    expect game.scorecard().cards[0].squares[0].strokes() == last
   })
 }
