@@ -133,7 +133,7 @@ fn start_playing(organizer: TestClient, partner: TestClient, id: Str) {
     HoleMark { hole: 2, mark: :holed(5) },
   ]
   for it in marks {
-    partner.send(Server.scores.enter(id, it.hole, Seen.of(none), it.mark))
+    partner.send(Server.scores.enter(id, it.hole, Seen.of([none]), it.mark))
   }
 
   organizer.send(Server.scores.vouch(id, partner_id, Seen.of(marks)))

@@ -70,7 +70,7 @@ pub fn Game.entering(
   strokes: Strokes,
   over: Strokes? = none,
 ) -> ExportCall<()> {
-  Server.scores.enter(@id, hole, Seen.of(over.map(it => Mark.holed(it))), Mark.holed(strokes))
+  Server.scores.enter(@id, hole, Seen.of([over.map(it => Mark.holed(it))]), Mark.holed(strokes))
 }
 
 pub fn Game.vouching(self, golfer: Player, hole: HoleNumber, strokes: Strokes) -> ExportCall<()> {

@@ -215,7 +215,7 @@ fn send(user: User, edit db: State, round: PlainRound, who: Person, request: Req
     :reopen => rounds.reopen(user, edit db, id)
     :delete => rounds.delete(user, edit db, id)
     :enter(hole, mark) =>
-      scores.enter(user, edit db, id, hole, Seen.of(round.marks.get((who, hole))), mark)
+      scores.enter(user, edit db, id, hole, Seen.of([round.marks.get((who, hole))]), mark)
     :vouch(golfer, hole) => {
       shown: List<HoleMark> = [
         HoleMark { hole, mark: round.marks.get((golfer, hole)) else :picked_up },

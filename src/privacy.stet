@@ -199,7 +199,7 @@ pub type Write =
   | remove(Text)
   | drop_out
   | decline(Text)
-  | enter(HoleNumber, Seen<Mark?>, Mark?)
+  | enter(HoleNumber, Seen<List<Mark?>>, Mark?)
   | vouch(Text, Seen<List<HoleMark>>)
   | take_back_vouch(Text, HoleNumber)
   | pick_up_rest(Text)

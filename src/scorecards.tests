@@ -134,7 +134,7 @@ test "the card has each score, stroke, win and total" with scenarios, test_tabs 
     game.play_hole(1, 4, 6, 5)  // net 4, 6, 4
     game.play_hole(2, 4, 3, 7)  // net 4, 2, 5
     game.ann.client.send(game.entering(4, 8))
-    game.cy.client.send(Server.scores.enter(game.id, 3, Seen.of(none), :picked_up))
+    game.cy.client.send(Server.scores.enter(game.id, 3, Seen.of([none]), :picked_up))
 
     tab = game.open(game.bo)
     expect tab.texts(css("th.hole small")).join(" ") == "Par 4 #3 Par 3 #1 Par 5 #4 Par 4 #2"

@@ -7,14 +7,15 @@ import ../share/score { HoleMark, Mark, Score }
 import ./access
 import ./state { State }
 
-// Sets the user's own score, or erases it if `mark` is none. `seen` is the one that it replaces, so
-// a request that arrives late can't undo a newer one.
+// Sets the user's own score, or erases it if `mark` is none. `seen` has those that it may replace,
+// so a request that arrives late can't undo a newer one. There are several if earlier taps are
+// still on their way, since any of those may be lost.
 export mutation enter(
   user: User,
   edit db: State,
   id: Text,
   hole: HoleNumber,
-  seen: Seen<Mark?>,
+  seen: Seen<List<Mark?>>,
   mark: Mark?,
 ) {
   claim if succeeds { db.score_at((id, user.id, hole))?.mark == mark }
@@ -27,9 +28,13 @@ export mutation enter(
   claim if is_playing(old db, id, user.id)
       and (old db).rounds.row(id) is some(round)
       and round.course.has_hole(hole)
-      and seen.value == (old db).score_at((id, user.id, hole))?.mark {
+      and seen.value.has((old db).score_at((id, user.id, hole))?.mark) {
     succeeds
   }
+
+  // A score that they haven't seen is never replaced.
+  claim seen.value.has((old db).score_at((id, user.id, hole))?.mark)
+    or db.score_at((id, user.id, hole)) == (old db).score_at((id, user.id, hole))
 
   golfer = access.permit(db, user, id, :keep_score)
   if not golfer.round.course.has_hole(hole) {
@@ -38,10 +43,10 @@ export mutation enter(
 
   saved = golfer.score(db, user.id, hole)?.mark
   if mark == saved { return }  // It isn't an edit, so any approval stays.
-  seen.check_unchanged(
-    saved,
-    message: "Your score on hole {hole} has just changed. Check it, and try again.",
-  )
+  if not seen.value.has(saved) {
+    fail calls.invalid("Your score on hole {hole} has just changed. Check it, and try again.")
+  }
+
   match mark {
     some(entered) => db.scores.put((id, user.id, hole), Private(id, Score { mark: entered }))
     none => db.scores.remove((id, user.id, hole))

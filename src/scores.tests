@@ -93,7 +93,7 @@ test "in a round of two, an organizer only vouches for the pick-ups that their r
     expect answer(ann, Server.scores.pick_up_rest(id, game.bo.id))
       == "Nobody else could vouch for that. Finish the round instead."
 
-    game.bo.client.send(Server.scores.enter(id, 1, Seen.of(none), :picked_up))
+    game.bo.client.send(Server.scores.enter(id, 1, Seen.of([none]), :picked_up))
     pick_up: List<HoleMark> = [HoleMark { hole: 1, mark: :picked_up }]
     expect answer(ann, Server.scores.vouch(id, game.bo.id, Seen.of(pick_up))) == "accepted"
   })
@@ -249,5 +249,19 @@ test "whatever became of a golfer's earlier taps, the last one stands if the sig
     tab.set_network(:ok)
     wait(45s)
     expect game.scorecard().cards[0].squares[0].strokes() == last
+  })
+}
+
+test "a score that changes while the question is open isn't replaced" with scenarios, test_tabs {
+  play(() => {
+    game = teed_off()
+    game.play_hole(1, 3, 5, 5)
+    tab = game.open(game.ann)
+    for button in ["Go to hole 1", "Score 6"] { tab.click(button) }
+    game.ann.client.send(game.entering(1, 2, over: 3))
+    wait(2s)
+    tab.click("Change it")
+    expect tab.has_text(css("body"), "Your score on hole 1 has just changed.")
+    expect game.scorecard().cards[0].squares[0].strokes() == 2
   })
 }

@@ -9,10 +9,10 @@ const usual_most = 10
 
 pub view ScorePad(round_id: Text, par: Int, square: Square) {
   // The signal on a course is often poor, so a tap shows at once, and is saved in the background.
-  live saving = Server.scores.enter.pending.last_where(
+  live saving = Server.scores.enter.pending.filter(
     call => call.args.id == round_id and call.args.hole == square.hole
   )
-  live shown = if @saving is some(call) { call.args.mark } else { square.mark }
+  live shown = if @saving.last() is some(call) { call.args.mark } else { square.mark }
 
   var is_expanded = false
   live shows_all = @is_expanded or (@shown is some(:holed(strokes)) and strokes > usual_most)
@@ -21,21 +21,23 @@ pub view ScorePad(round_id: Text, par: Int, square: Square) {
   action enter(mark: Mark?) {
     skip if running
 
-    if mark == @shown { return }
-    if @saving is none and square.voucher is some(voucher) {
+    if @saving.is_empty() and mark == square.mark { return }
+    var seen = @saving.map(call => call.args.mark)
+    seen.push(square.mark)
+    if @saving.is_empty() and square.voucher is some(voucher) {
       question = "Change your score on hole {square.hole}?"
       detail = "{voucher} has vouched for it. A new score needs vouching for again."
       if not await dialog.confirm(question, detail: detail, accept: "Change it") { return }
     }
 
-    // allow(unchecked-edit): Only the golfer changes this score, and a tap means to replace it.
-    Server.scores.enter(round_id, square.hole, Seen.of(@shown), mark)
+    // allow(unchecked-edit): The score is the golfer's own, and a tap means to replace it.
+    Server.scores.enter(round_id, square.hole, Seen.of(seen), mark)
   }
 
   <div class="pad" role="group" aria-label="Your score">
     <p>
       <b>
-        if @saving is none { "Your score" } else { "Saving…" }
+        if @saving.is_empty() { "Your score" } else { "Saving…" }
       </b>
       <span class="muted allowance">
         if square.deduction == 0 {
