@@ -29,6 +29,31 @@ test "an organizer sets up a course, and is told of a slip in it" with scenarios
   })
 }
 
+test "a course that's half entered is still there after a reload, or a look at another screen"
+    with scenarios, test_tabs {
+  play(() => {
+    olga = joined("olga")
+    id = olga.send(Server.rounds.create(heath()))
+    tab = match each(0..3) {
+      0 => olga.open_tab("/new")
+      1 => olga.open_tab("/rounds/{id}/again")
+      else => olga.open_tab("/rounds/{id}/course")
+    }
+
+    entries = [("Course", "Links"), ("Holes, hardest first", "4 1 2 3"), ("Par for hole 4", "5")]
+    for (field, text) in entries { tab.type(field, text) }
+    wait(2s)
+    if each(true, false) {
+      tab.reload()
+    } else {
+      tab.click("Season")
+      tab.back()
+    }
+
+    for (field, text) in entries { expect tab.value(field) == text }
+  })
+}
+
 test "an organizer drags a hole to make it the hardest" with scenarios, test_tabs {
   play(() => {
     olga = joined("olga")
