@@ -43,6 +43,7 @@ The brief is silent on these, so each has an answer that the owner may want to c
 
 ## Other rules
 - A course is a run of holes numbered within 1 to 18, such as 10 to 18, and is played in order of number. Par is only for show.
+- A course that's half entered stays on that device, for that account, until it's saved or canceled.
 - A score is 1 to 20 strokes, or "picked up". A pick-up needs vouching too, and never wins. If everyone picks up, the hole is tied.
 - The organizer can only mark someone as gone home if another golfer is there to vouch for it.
 - A score after deductions can be zero or less.

@@ -54,6 +54,22 @@ test "a course that's half entered is still there after a reload, or a look at a
   })
 }
 
+test "a course that was saved or canceled doesn't come back as a draft" with scenarios, test_tabs {
+  play(() => {
+    tab = joined("olga").open_tab("/new")
+    tab.type("Course", "Heath")
+    tab.type("Holes, hardest first", "2 1")
+    wait(2s)
+    for button in ["Create round", "Edit course"] { tab.click(button) }
+    tab.type("Course", "Links")
+    wait(2s)
+    for button in ["Cancel", "Edit course"] { tab.click(button) }
+    expect tab.value("Course") == "Heath"
+    tab.visit("/new")
+    expect tab.value("Course") == ""
+  })
+}
+
 test "an organizer drags a hole to make it the hardest" with scenarios, test_tabs {
   play(() => {
     olga = joined("olga")

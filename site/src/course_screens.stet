@@ -1,4 +1,5 @@
 // The screens where an organizer enters a round's course and date, or corrects them.
+import drafts
 import editing { Draft }
 import locale
 import router
@@ -41,6 +42,7 @@ view NewRoundForm(earlier: Details?) {
     }
   >
     <CourseFields draft={edit @draft}/>
+    <drafts.Autosave name="course"/>
     <footer><button class="primary">"Create round"</button></footer>
   </form>
 }
@@ -72,8 +74,17 @@ view CourseScreen(id: Text) at "/rounds/{id}/course" in Shell {
     }
   >
     <CourseFields draft={edit @draft}/>
+    <drafts.Autosave name="course"/>
     <footer>
-      <button type="button" on.click={router.push("/rounds/{id}")}>"Cancel"</button>
+      <button
+        type="button"
+        on.click={
+          form.reset()
+          router.push("/rounds/{id}")
+        }
+      >
+        "Cancel"
+      </button>
       <button class="primary">"Save"</button>
     </footer>
   </form>
