@@ -123,3 +123,18 @@ test "an outsider who is sent the round's own address can ask to play" with scen
     expect tab.is_visible("Skins at Heath")
   })
 }
+
+test "asking again doesn't change the handicap under the organizer's thumb"
+    with scenarios, test_tabs {
+  play(() => {
+    (olga, bo) = (joined("olga"), joined("bo"))
+    id = olga.send(Server.rounds.create(heath()))
+    bo.send(Server.invitations.ask(id, 5))
+    tab = olga.open_tab("/rounds/{id}")
+    expect tab.value("bo's handicap") == "5"
+    bo.send(Server.invitations.ask(id, 54))
+    wait(2s)
+    tab.click("Add bo")
+    expect tab.texts(css(".golfers small")) == ["Handicap 5"]
+  })
+}
