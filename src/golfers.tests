@@ -1,3 +1,4 @@
+import random
 import test_tabs { css }
 import server/scenarios { wait }
 import ./account { joined }
@@ -136,5 +137,44 @@ test "asking again doesn't change the handicap under the organizer's thumb"
     wait(2s)
     tab.click("Add bo")
     expect tab.texts(css(".golfers small")) == ["Handicap 5"]
+  })
+}
+
+test "each golfer is added at the handicap that the organizer read or typed, whatever others do" (
+  seed: u32,
+) with scenarios, test_tabs {
+  set_time_limit(2m)
+  play(() => {
+    // Olga knows Ann from Ann's own round, and Bo has asked to play.
+    (olga, ann, bo) = (joined("olga"), joined("ann"), joined("bo"))
+    (id, anns) = (olga.send(Server.rounds.create(heath())), ann.send(Server.rounds.create(heath())))
+    ann_id = ann.send(Server.rounds.overview(anns)).my_id
+    ann.send(Server.golfers.add(anns, ann_id, 1))
+    bo.send(Server.invitations.ask(id, 2))
+    _ = let_in(ann, anns, olga, 3)
+
+    tab = olga.open_tab("/rounds/{id}")
+    names = ["ann", "bo", "olga"]
+    var rng = random.new(seed), meant = [1, 2, 3]
+    for _ in 0..4 {
+      (who, handicap) = (rng.below(3), Handicap(rng.below(55)))
+      if rng.below(3) == 0 {
+        tab.type("{names[who]}'s handicap", "{handicap}")
+        meant[who] = handicap
+      } else if ann.send(Server.golfers.roster(anns)).golfers
+            .first_where(it => it.name == names[who])
+          is some(regular) {
+        _ = ann.send(
+          Server.golfers.set_handicap(anns, regular.id, Edit.of(regular.handicap, handicap))
+        )
+      } else {
+        bo.send(Server.invitations.ask(id, handicap))
+      }
+
+      wait(2s)
+    }
+
+    for name in names { tab.click("Add {name}") }
+    expect tab.texts(css(".golfers small")) == meant.map(it => "Handicap {it}")
   })
 }
