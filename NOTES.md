@@ -49,6 +49,7 @@ The brief is silent on these, so each has an answer that the owner may want to c
 - A score after deductions can be zero or less.
 - Entering the same score again keeps its approval. Editing an earlier hole reopens it and every hole after it, until it's vouched for again.
 - An organizer can add someone who has asked to play, or who is a golfer in another round that the organizer is in. A golfer can drop out during setup.
+- The handicap that's suggested beside Add is the one they asked for, or else theirs in the latest-dated round that the organizer is in. It doesn't change while its row is showing, but a regular who asks to play gets a new row.
 - The organizer can finish a round early, as for rain, and its undecided skins go to nobody. A finished round can be reopened.
 - People can change their own name, and it changes on their earlier scorecards too. Names needn't be unique.
 - The first screen lists every unfinished round, and the six latest finished ones.

@@ -177,6 +177,9 @@ view Candidate(
   note: Str,
   children: view() = view() {},
 ) {
+  // Other people can change the suggestion, so this keeps the one that the organizer has read.
+  var suggested = handicap
+
   <li tabindex="-1">
     <Avatar name={name}/>
     <div>{name} <small>{note}</small></div>
@@ -189,7 +192,7 @@ view Candidate(
         aria-label="{name}'s handicap"
         placeholder="Handicap"
         inputmode="numeric"
-        value={handicap}
+        value={@suggested}
         required
       />
       <button aria-label="Add {name}">"Add"</button>
