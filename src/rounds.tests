@@ -1,5 +1,6 @@
 import test_tabs { css }
 import server/scenarios { wait }
+import ./account
 import ./account { joined }
 import ./fixtures { answer, heath, not_in_round, only_organizer, player, teed_off }
 import ./golfers
@@ -171,6 +172,18 @@ test "a round is finished as the organizer saw it, and is then locked until reop
     game.olga.send(Server.rounds.reopen(game.id))
     expect game.skins() == "1 0 0, 0 carried, 3 to play"
     expect answer(game.bo.client, take_back) == "accepted"
+  })
+}
+
+test "a round isn't finished if a skin has just passed to the winner's namesake" with scenarios {
+  play(() => {
+    game = teed_off()
+    _ = game.bo.client.send(Server.account.rename(Edit.of("bo", "ann")))
+    game.play_hole(1, 3, 5, 6)
+    stale = game.finishing()
+    game.bo.client.send(game.entering(1, 2, over: 5))
+    game.cy.client.send(game.vouching(game.bo, 1, 2))
+    expect answer(game.olga, stale) == "The skins have just changed. Check them before you finish."
   })
 }
 
