@@ -146,3 +146,12 @@ spec fn ties_carry(holes: [PlayedHole]) -> Bool {
     }
   }
 }
+
+// Finishing a round only compares its holes' results, so those have to settle whose each skin is.
+pub proof fn results_say_who_won(a: Scorecard, b: Scorecard, in_a: Size, in_b: Size, at: Size) {
+  require awards_by_the_rules(a) and a.cards.all_distinct(card => card.id)
+  require awards_by_the_rules(b) and b.cards.all_distinct(card => card.id)
+  require a.holes == b.holes and at < a.holes.size
+  require in_a < a.cards.size and in_b < b.cards.size and a.cards[in_a].id == b.cards[in_b].id
+  claim a.cards[in_a].squares[at].skins == b.cards[in_b].squares[at].skins
+}
