@@ -39,7 +39,7 @@ Of the scorecard that's sent (src/scorecard_claims.stet):
 - It has each of the round's golfers once, with their saved handicap, scores and approvals, and the course's holes in order of number.
 - Deductions add up to the handicap. A harder hole gets as many as an easier one, or one more.
 - A hole is decided exactly when there are golfers, and all their scores through that hole are approved.
-- The golfer with the sole lowest net score is named as its winner, and gets its skin and those of the ties just before it. Otherwise it's tied.
+- The golfer with the sole lowest net score is named as its winner, even among namesakes, and gets its skin and those of the ties just before it. Otherwise it's tied.
 - Skins won, carried and still to play add up to the number of holes.
 
 Of the season's table (src/season.stet):

@@ -3,7 +3,10 @@ import fields
 import ./course { HoleNumber, Par }
 import ./score { HoleMark, Mark }
 
-pub type HoleResult = won(winner: Text, skins: Int) | tied | undecided
+// Two golfers may have the same name.
+pub data Winner { id: Text, name: Text }
+
+pub type HoleResult = won(winner: Winner, skins: Int) | tied | undecided
 
 // The hardest hole's `difficulty` is 1.
 pub data PlayedHole { key number: HoleNumber, par: Par, difficulty: Int, result: HoleResult }

@@ -108,9 +108,9 @@ spec fn is_vouched_through(cards: [Card], last: Int) -> Bool {
 // Whoever is alone in having the lowest net score is named, and only their square has the skins.
 spec fn goes_to_the_lowest(shown: HoleResult, cards: [Card], at: Int) -> Bool {
   (every card in cards { 0 <= at < card.squares.size }) and match shown {
-    :won(name, count) => any winner in 0..cards.size {
+    :won(named, count) => any winner in 0..cards.size {
       is_sole_lowest(cards, winner, at)
-        and cards[winner].name == name
+        and named == Winner { id: cards[winner].id, name: cards[winner].name }
         and every golfer in 0..cards.size {
           cards[golfer].squares[at].skins == if golfer == winner { count } else { 0 }
         }

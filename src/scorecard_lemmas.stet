@@ -62,8 +62,8 @@ spec fn shows_outcomes(holes: [PlayedHole], cards: [Card], outcomes: [Outcome]) 
   holes.size == outcomes.size and every at in 0..holes.size {
     match outcomes[at] {
       :won(golfer, count) => golfer < cards.size
-        and holes[at].result is :won(name, shown)
-        and name == cards[golfer].name
+        and holes[at].result is :won(named, shown)
+        and named == Winner { id: cards[golfer].id, name: cards[golfer].name }
         and shown == count
       :tied => holes[at].result is :tied
       :undecided => holes[at].result is :undecided

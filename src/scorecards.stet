@@ -6,7 +6,7 @@ import server/backend { User }
 import ../share/course { Course, Hole }
 import ../share/handicap { Handicap, spread }
 import ../share/score { Score }
-import ../share/scorecard { Card, HoleResult, PlayedHole, Scorecard, Square }
+import ../share/scorecard { Card, HoleResult, PlayedHole, Scorecard, Square, Winner }
 import ./access { Entrant, Viewer }
 import ./account
 import ./privacy { differ_only_in_secrets }
@@ -153,7 +153,8 @@ fn played_holes(route: [RankedHole], outcomes: [Outcome], golfers: [Entrant]) ->
 
 fn with_name(outcome: Outcome, golfers: [Entrant]) -> HoleResult {
   match outcome {
-    :won(golfer, count) => :won(golfers[golfer].name, count)
+    :won(golfer, count) =>
+      :won(Winner { id: golfers[golfer].id, name: golfers[golfer].name }, count)
     :tied => :tied
     :undecided => :undecided
   }

@@ -87,7 +87,7 @@ view HolePicker(scorecard: Scorecard, current: Int, on.pick: Int) {
 view Verdict(hole: PlayedHole) {
   match hole.result {
     :won(winner, skins) => <p class="verdict won">
-      <Icon name={icons.trophy}/>"{winner} wins {skins_text(skins)}"
+      <Icon name={icons.trophy}/>"{winner.name} wins {skins_text(skins)}"
     </p>
     :tied => <p class="verdict tied"><Icon name={icons.arrow_right}/>"Tied, so the skins carry"</p>
     :undecided => {}

@@ -38,8 +38,8 @@ view Coin(hole: PlayedHole, is_taken: Bool) {
       :won(winner, skins) => <span
         class="coin won"
         role="img"
-        aria-label="{winner} won {skins}"
-        data-tip="{winner} won {skins_text(skins)}"
+        aria-label="{winner.name} won {skins}"
+        data-tip="{winner.name} won {skins_text(skins)}"
       >
         {skins}
       </span>
