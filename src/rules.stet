@@ -262,12 +262,19 @@ pub spec fn only_unapproves(before: State, after: State, round_id: Str) -> Bool 
   }
 }
 
-// Whether all that differs is that some of a round's blanks are now unapproved pick-ups.
-pub spec fn only_picks_up(before: State, after: State, round_id: Str, writer_id: Str) -> Bool {
+// Whether all that differs is that some of one golfer's blanks are now unapproved pick-ups.
+pub spec fn only_picks_up(
+  before: State,
+  after: State,
+  round_id: Str,
+  golfer_id: Str,
+  writer_id: Str,
+) -> Bool {
   every key: (Text, Text, Int) {
     (was, now) = (before.scores.row(key), after.scores.row(key))
     identical(was, now)
       or (key.0 == round_id
+        and key.1 == golfer_id
         and was is none
         and opened(now) == Score { mark: :picked_up, writer_id })
   }

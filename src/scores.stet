@@ -101,6 +101,9 @@ export mutation take_back_vouch(
   claim succeeds
     == (is_playing(old db, id, user.id) and (old db).score_at(key)?.voucher_id == user.id)
   claim if succeeds { db.score_at(key)?.voucher_id is none }
+  claim every other: (Text, Text, Int) {
+    other == key or db.score_at(other) == (old db).score_at(other)
+  }
 
   saved = access.score_vouched_by(db, user, id, golfer_id, hole)
   db.scores.put((id, golfer_id, hole), Private(id, Score { ..saved, voucher_id: none }))
@@ -108,6 +111,8 @@ export mutation take_back_vouch(
 
 // Fills the blanks of a golfer who has gone home, which would otherwise hold up every later hole.
 export mutation pick_up_rest(user: User, edit db: State, id: Text, golfer_id: Text) {
+  claim state.only_picks_up(old db, db, id, golfer_id, user.id)
+
   organizer = access.permit(db, user, id, :run_play)
   _ = organizer.golfer(db, golfer_id)
   if organizer.golfers(db).all(it => it.is_me or it.id == golfer_id) {
@@ -115,7 +120,7 @@ export mutation pick_up_rest(user: User, edit db: State, id: Text, golfer_id: Te
   }
 
   for hole in organizer.round.course.hardest_first {
-    invariant state.only_picks_up(old db, db, id, user.id)
+    invariant state.only_picks_up(old db, db, id, golfer_id, user.id)
 
     key = (id, golfer_id, Int(hole.number))
     if not db.scores.has(key) {
