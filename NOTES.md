@@ -36,7 +36,7 @@ The brief is silent on these, so each has an answer that the owner may want to c
 
 ### Fair terms
 - A round begins in setup, and moves one stage at a time between setup, play and finished, in either direction. It's only deleted in setup.
-- The course, the golfers and the handicaps only change while a round is being set up.
+- The course, the date, the golfers and the handicaps only change while a round is being set up.
 - Taking a round back to setup removes every approval, so no skin changes hands unnoticed.
 - A round in play has at least two golfers.
 - No score is lost by removing its golfer, its hole or its round. Each is refused while it has a score.

@@ -21,7 +21,7 @@ Of every mutation (src/rules.stet):
 - Only a golfer in the round vouches, and in their own name.
 - An approval only goes when its voucher takes it back, its golfer edits or erases the score, or the organizer takes the round back to setup. It's never replaced by another partner's.
 - Only you enter or erase your score, except that the organizer can mark a blank as picked up.
-- Scores only change in play. The course, golfers and handicaps only change in setup.
+- Scores only change in play. The course, date, golfers and handicaps only change in setup.
 - A round begins in setup, moves one stage at a time, and is only deleted in setup.
 - Only the organizer changes a round, its golfers or their handicaps, except that a golfer can drop out.
 - It takes two golfers to tee off, and nobody asks to play in another's name.

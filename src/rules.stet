@@ -38,7 +38,8 @@ pub State is saved_state.Stored {
     )
     proved require kept_requests
 
-    kept_courses = tx.keeps_rule("a course only changes in setup", courses_are_fixed(before, after))
+    kept_courses =
+      tx.keeps_rule("a course or a date only changes in setup", courses_are_fixed(before, after))
     proved require kept_courses
 
     kept_field = tx.keeps_rule("a round tees off with two golfers", starts_with_two(before, after))
@@ -142,7 +143,7 @@ fn requests_are_genuine(before: State, after: State, user_id: Str) -> Bool {
 
 fn courses_are_fixed(before: State, after: State) -> Bool {
   after.rounds.all_changes(before.rounds, (_, was, now) => {
-    was is none or was?.stage == :setup or was?.course == now?.course
+    was is none or was?.stage == :setup or (was?.course == now?.course and was?.day == now?.day)
   })
 }
 

@@ -118,12 +118,17 @@ test "you ask for yourself, and the organizer answers" {
   expect verdict("ann", :setup, db => db.requests.remove(("r", "di"))) == rule
 }
 
-test "a course only changes in setup" {
+test "a course or a date only changes in setup" {
   stage = each(Stage.all)
-  var reordered = sample_round(stage)
-  reordered.course.hardest_first.reverse()
-  expected = if stage == :setup { "allowed" } else { "a course only changes in setup" }
-  expect verdict("olga", stage, db => db.rounds.put("r", reordered)) == expected
+  var changed = sample_round(stage)
+  if each(true, false) {
+    changed.course.hardest_first.reverse()
+  } else {
+    changed.day = changed.day.with_day(2)
+  }
+
+  expected = if stage == :setup { "allowed" } else { "a course or a date only changes in setup" }
+  expect verdict("olga", stage, db => db.rounds.put("r", changed)) == expected
 }
 
 test "a round tees off with two golfers" {
