@@ -32,8 +32,9 @@ Of all the saved rows (src/invariants.stet). No mutation can break these, and a 
 - Each private row's owner is the round in its key.
 
 Of keeping score (src/scores.stet):
-- A golfer in play whose screen is up to date can enter or erase their score on any hole of the course. Just that score changes, to what they sent.
-- Another golfer's vouch is accepted in play exactly when the scores that they saw are still the saved ones, and they wrote none of them. It approves those and no others. Whoever vouched can take that back in play.
+- A golfer in play whose screen is up to date can enter or erase their score on any hole of the course. Just that score changes, to what they sent. A saved score is only replaced if the request names it as one that they saw.
+- Another golfer's vouch is accepted in play exactly when the scores that they saw are still the saved ones, and they wrote none of them. It approves those and no others. Whoever vouched can take that back in play, which changes no other score.
+- Marking a golfer as gone home changes no score but their blanks in that round, which can only become unapproved pick-ups.
 
 Of the scorecard that's sent (src/scorecard_claims.stet):
 - It has each of the round's golfers once, with their saved handicap, scores and approvals, and the course's holes in order of number.
@@ -42,14 +43,16 @@ Of the scorecard that's sent (src/scorecard_claims.stet):
 - The golfer with the sole lowest net score is named as its winner, even among namesakes, and gets its skin and those of the ties just before it. Otherwise it's tied.
 - Skins won, carried and still to play add up to the number of holes.
 
+Of requests to play (src/access.stet): the function that lists them gives none to anyone but the organizer.
+
 Of the season's table (src/season.stet):
 - It counts each finished round of its year that you played in or organized, once, and no other.
 - Each golfer in those rounds has one row, whose skins, rounds, wins and best hole agree with the rounds' scorecards.
 
 Of outsiders, including staff and admins (src/privacy.stet):
-- The golfers, handicaps and scores of a round that you aren't in make no difference to any reply or refusal from the six queries that read rounds.
+- The golfers, handicaps and scores of a round that you aren't in make no difference to any reply or refusal from the six queries that read rounds, or from asking to play.
 - Each of the fifteen mutations that change an existing round refuses you just as if it didn't exist.
-- This covers only the exports that privacy.stet names. It leaves out creating a round, asking to play, the accounts' exports, and how long a reply takes.
+- This covers only the exports that privacy.stet names. It leaves out creating a round, the accounts' exports, and how long a reply takes. It doesn't count people's names as secret, or a round's course, date, stage and organizer, so keeping those from outsiders is only tested.
 
 ## What's checked or tested
 - Checked by the compiler: apart from the rules, only `access.find_viewer` can open a private row, and no change skips its proof.

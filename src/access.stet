@@ -196,6 +196,8 @@ pub fn Viewer.score(self, db: State, golfer_id: Str, hole: Int) -> Score? {
 
 // Those who have asked to play. Only the organizer sees them.
 pub fn Viewer.requests(self, db: State) -> List<Entrant> {
+  claim @round.organizer_id == @id or result.is_empty()
+
   if not @is_organizer() { return [] }
   @entrants(db, rows_under(db.requests, @round_id))
 }

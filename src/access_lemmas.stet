@@ -14,6 +14,7 @@ pub proof fn same_entrants(a: State, b: State, viewer: Viewer) {
   }
 
   unfold Viewer.golfers
+  unfold Viewer.requests
   id = viewer.round_id
   same_members_sorted(rows_under(a.golfers, id), rows_under(b.golfers, id), (x, y) => x.0 < y.0)
   same_members_sorted(rows_under(a.requests, id), rows_under(b.requests, id), (x, y) => x.0 < y.0)

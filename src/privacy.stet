@@ -186,6 +186,22 @@ proof fn same_results(a: State, b: State, user_id: Str, own: [access.Viewer]) {
 
 // ## Mutations
 
+pub fn asking_keeps_secrets(
+  edit a: State,
+  edit b: State,
+  user: User,
+  id: Text,
+  handicap: Handicap,
+) -> ProofOnly<Bool> fails nothing {
+  proved require differ_only_in_secrets(a, b, user.id)
+  claim result
+
+  proof { access.same_viewer(a, b, user, id) }
+  first = reply(() => invitations.ask(user, edit a, id, handicap))
+  second = reply(() => invitations.ask(user, edit b, id, handicap))
+  proof_only(identical(first, second))
+}
+
 // Every mutation that takes a round's id, apart from asking to play.
 pub type Write =
   | update(Edit<Details>)
