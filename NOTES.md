@@ -3,11 +3,20 @@
 ## Open questions
 The brief is silent on these, so each has an answer that the owner may want to change.
 
+These four let one person harm others, so they need an answer before a release:
+- **Should you have to agree to be in a round?** You don't. Anyone who has been in a round with you can add you to theirs and tee off, and then you can't leave or hide it. So they can fill your first screen, put made-up results in your season, and set the handicaps that are suggested to you. Instead, an added golfer could have to accept.
+- **Should a loser be able to void decided holes?** They can, by taking back a vouch on the first hole or editing their own score there, which reopens every skin. Another partner can vouch again, but a round of two has none. Undo could end once a hole is decided, though the brief itself allows the edit.
+- **Should the organizer be able to undo a result?** They can, at any later date, by reopening a round and taking it back to setup. Finishing it again leaves everyone's season with no skins from it, and no record of why. Instead, reopening could need a second golfer.
+- **How many rounds may one account create?** There's no limit, and anyone can join. One account with tens of thousands can slow everyone's saves to a second. A cap on rounds, or joining by invitation only, would stop that.
+
+The rest:
 - **What if the last hole is tied?** Its skins stay carried, and nobody wins them. There's no playoff, and they don't roll into another round.
 - **Who is a playing partner?** Any other golfer in the round. There are no foursomes within a round.
 - **Who is the organizer?** Whoever sets up a round organizes that one, and anyone with an account can.
 - **Is a handicap halved for nine holes, or played off the lowest?** Neither. It's the number of strokes to deduct in this round, from 0 to 54. There are no plus handicaps.
-- **Should the organizer be able to undo a result?** They can, by reopening a round and taking it back to setup, which removes every approval. They can't remove just one approval, unless they gave it.
+- **Can a round start on the 10th and go on to the 1st?** No. Skins carry in order of hole number, whatever order the holes were played in.
+- **How is a no-show taken out once they're marked as gone home?** Only by erasing those pick-ups themselves, in play. Until then they can't be removed, nor the round deleted. The organizer could be allowed to erase their own marks.
+- **How does an organizer know who is asking to play?** Only by a name, which anyone with the link can copy. The link's id is also in the server's log. A request could show its email address.
 
 ## Rules that always hold
 

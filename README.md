@@ -57,7 +57,7 @@ Of outsiders, including staff and admins (src/privacy.stet):
 ## What's checked or tested
 - Checked by the compiler: apart from the rules, only `access.find_viewer` can open a private row, and no change skips its proof.
 - Checked on every save, and not proved: only staff can set someone else's name.
-- Only tested: every screen, the summaries in the lists of rounds, which year the season opens on, reading a typed order of holes, and accounts. So are stale screens, races, lost replies and crashes.
+- Only tested: every screen, the summaries in the lists of rounds, which year the season opens on, reading a typed order of holes, and accounts. So are the other checks for stale screens, and races, lost replies and crashes.
 - Also only tested: whom an organizer may add, and that a round's other mutations accept a fair request and save what it asks. src/model.tests compares those with a plain model.
 - src/access.tests looks for leaks in every export, including any that's added later.
 
