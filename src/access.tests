@@ -4,6 +4,7 @@ import server/request_search
 import server/scenarios { TestClient, anonymous }
 import server/two_worlds
 import ../share/score { HoleMark, Mark }
+import ./account
 import ./account { joined, signed_in }
 import ./fixtures { heath, let_in, teed_off }
 import ./golfers
@@ -40,8 +41,14 @@ test "only staff can tell what a member's email address is" with scenarios {
       () => admin.post_call(Server.people.invite("Ann", "amy@example.com", :member)),
     )
 
-    start_playing(admin, bo, admin.send(Server.rounds.create(heath())))
-    _ = bo.send(Server.rounds.create(heath()))
+    admins = admin.send(Server.rounds.create(heath()))
+    start_playing(admin, bo, admins)
+    admin.send(Server.rounds.back_to_setup(admins))
+    admin.send(Server.rounds.tee_off(admins))
+    _ = bo.send(Server.account.rename(Edit.of("bo", "bo")))
+    id = bo.send(Server.rounds.create(heath()))
+    saved = bo.send(Server.rounds.overview(id)).details
+    _ = bo.send(Server.rounds.update(id, Edit.of(saved, saved)))
   })
 }
 
