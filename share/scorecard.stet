@@ -41,8 +41,7 @@ pub fn Square.strokes(self) -> Int? {
   if @mark is some(:holed(strokes)) { strokes } else { none }
 }
 
-// The scores that have been entered, and still need a partner, but for any that the reader filled
-// in.
+// The scores that still need a partner. It leaves out any that the reader filled in.
 pub fn Card.unvouched(self) -> List<HoleMark> {
   waiting = @squares.filter(square => square.voucher is none and not square.is_filled_in_by_me)
   waiting.filter_map(square => some(HoleMark { hole: square.hole, mark: try square.mark }))
