@@ -10,6 +10,8 @@ A golf scorecard for skins, written in Stet. An organizer enters a course's hole
 
 It starts with no settings and no data. Its tests and `stet run --watch` need Node 22.15 or later, and a few tests need Chromium.
 
+You can't create a round while you organize 20 or more unfinished rounds, or 1,000 or more in all.
+
 Anyone can join, with a code that's mailed to them, unless share/joining.stet says otherwise. Staff can invite members and disable them. Admins give roles, and can demote or disable each other. There's no offline mode: a score that can't be sent for 30 seconds isn't saved, and the page says so.
 
 ## What's proved

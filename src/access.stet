@@ -286,6 +286,22 @@ table wrong_time(action: Action, stage: Stage) -> Str? {
   _                        | :finished => "This round is finished."
 }
 
+const max_rounds = 1000
+const max_unfinished_rounds = 20
+
+// Anyone can join, so without these limits one account could slow the server for everyone.
+pub fn check_may_create(db: State, user: User) {
+  if db.rounds.count_by(it => it.organizer, user.id) >= max_rounds {
+    fail calls.invalid("You've reached the limit of {max_rounds.with_commas()} rounds for one organizer.")
+  }
+
+  if db.rounds.count_by(it => it.unfinished, user.id) >= max_unfinished_rounds {
+    fail calls.invalid(
+      "You've reached the limit of {max_unfinished_rounds} unfinished rounds. Finish or delete some first."
+    )
+  }
+}
+
 // Returns the user as a viewer if they may vouch for this golfer.
 pub fn partner_of(db: State, user: User, round_id: Str, golfer_id: Str) -> Viewer {
   partner = permit(db, user, round_id, :keep_score)

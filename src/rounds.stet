@@ -56,6 +56,7 @@ export query overview(user: User, db: State, id: Text) -> Overview {
 
 // Returns the new round's id.
 export mutation create(user: User, edit db: State, edit tx: Tx, details: Details) -> Text {
+  access.check_may_create(db, user)
   id = tx.new_id()
   db.rounds.insert(id, Round {
     organizer_id: user.id,

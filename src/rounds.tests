@@ -1,4 +1,7 @@
+import tasks
 import test_tabs { css }
+import server/backend { fake_user }
+import server/saved_state
 import server/scenarios { wait }
 import ./account
 import ./account { joined }
@@ -271,4 +274,57 @@ test "playing again copies the course, and offers the same golfers" with scenari
     expect tab.texts(css(".hole-order li")) == ["2", "4", "1", "3"]
     expect tab.texts(css(".golfers small")) == ["Handicap 2", "Handicap 5"]
   })
+}
+
+// ## The limits on creating rounds
+
+const too_many_unfinished =
+  "You've reached the limit of 20 unfinished rounds. Finish or delete some first."
+
+test "an organizer with 20 unfinished rounds can reopen another, but not create one"
+    with scenarios, test_tabs {
+  play(() => {
+    game = teed_off()
+    for _ in 1..20 { _ = game.rematch("2027-03-13") }
+    create = Server.rounds.create(heath())
+    expect answer(game.olga, create) == too_many_unfinished
+    expect game.ann.client.send(Server.home.rounds()).size == 20
+    expect answer(game.ann.client, create) == "accepted"
+
+    game.olga.send(game.finishing())
+    expect answer(game.olga, create) == "accepted"
+    expect answer(game.olga, Server.rounds.reopen(game.id)) == "accepted"
+    tab = game.olga.open_tab("/rounds/{game.id}/again")
+    tab.click("Create round")
+    expect tab.is_visible(too_many_unfinished)
+  })
+}
+
+test "of three requests that race for the 20th round, one gets it" with scenarios {
+  play(() => {
+    (olga, create) = (joined("olga"), Server.rounds.create(heath()))
+    for _ in 0..19 { _ = olga.send(create) }
+    simulate(only: [], () => { _ = tasks.map_index(3, _ => olga.post_call(create)) })
+    expect olga.send(Server.home.rounds()).size == 20
+  })
+}
+
+test "an organizer's 1,000th round is their last, until they delete one" {
+  var db = State {}, tx = saved_state.fake_tx("olga", Moment.epoch())
+  (olga, details) = (fake_user("olga"), heath())
+  finished = Round {
+    organizer_id: "olga",
+    day: details.day,
+    course: course_of(details),
+    stage: :finished,
+  }
+
+  for i in 0..999 { db.rounds.insert("r{i}", finished) }
+
+  last = create(olga, edit db, edit tx, details)
+  expect create(olga, edit db, edit tx, details) fails calls.CallError(e)
+    and e.message == "You've reached the limit of 1,000 rounds for one organizer."
+  expect create(fake_user("ann"), edit db, edit tx, details) succeeds
+  delete(olga, edit db, last)
+  expect create(olga, edit db, edit tx, details) succeeds
 }

@@ -23,6 +23,12 @@ pub State is saved_state.Stored {
     )
     proved require kept_rounds
 
+    kept_limits = tx.keeps_rule(
+      "a new round is within its organizer's limits",
+      rounds_are_limited(before, after),
+    )
+    proved require kept_limits
+
     kept_stages = tx.keeps_rule("a round moves one stage at a time", stages_follow(before, after))
     proved require kept_stages
 
@@ -108,6 +114,18 @@ pub State is saved_state.Stored {
 fn only_own_rounds(before: State, after: State, user_id: Str) -> Bool {
   after.rounds.all_old_rows(before.rounds, round => round.organizer_id == user_id)
     and after.rounds.all_new_values(before.rounds, round => round.organizer_id, id => id == user_id)
+}
+
+// Only a new round is tested, so one that's beyond the limits keeps working.
+fn rounds_are_limited(before: State, after: State) -> Bool {
+  after.rounds.all_new_values(
+    before.rounds,
+    round => round.organizer_id,
+    id => {
+      after.rounds.count_by(it => it.organizer, id) <= 1000
+        and after.rounds.count_by(it => it.unfinished, id) <= 20
+    },
+  )
 }
 
 fn stages_follow(before: State, after: State) -> Bool {

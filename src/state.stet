@@ -21,10 +21,14 @@ pub type UserName = Text
 
 pub data Round { organizer_id: Text, day: time.Date, course: Course, stage: Stage = :setup }
 
-pub data RoundIndexes { organizer: store.Index<Text> }
+// Both go by the organizer's id.
+pub data RoundIndexes { organizer: store.Index<Text>, unfinished: store.Index<Text> }
 
 pub RoundIndexes is store.Indexes<Text, Round> {
-  fn add_keys(edit self, _id: Text, round: Round) { @organizer.add(round.organizer_id) }
+  fn add_keys(edit self, _id: Text, round: Round) {
+    @organizer.add(round.organizer_id)
+    if round.stage != :finished { @unfinished.add(round.organizer_id) }
+  }
 }
 
 // A place in a round, which someone has or has asked for. Its key is the round's id and theirs.

@@ -70,6 +70,20 @@ test "only its organizer changes a round" {
   expect verdict("ann", :in_play, db => db.rounds.put("r", sample_round(:finished))) == rule
 }
 
+test "a new round is within its organizer's limits" {
+  (stage, limit) = each((Stage.in_play, 20), (Stage.finished, 1000))
+  var before = sample_state(stage)
+  for i in 2..limit { before.rounds.insert("r{i}", sample_round(stage)) }
+  expect verdict_from(before, "olga", db => db.rounds.put("new", sample_round(:setup))) == "allowed"
+  before.rounds.insert("last", sample_round(stage))
+  expect verdict_from(before, "olga", db => db.rounds.put("new", sample_round(:setup)))
+    == "a new round is within its organizer's limits"
+
+  before.rounds.insert("beyond", sample_round(:finished))
+  expect verdict_from(before, "olga", db => db.rounds.put("beyond", sample_round(:in_play)))
+    == "allowed"
+}
+
 test "a round moves one stage at a time" {
   stages: List<Stage?> = [none, :setup, :in_play, :finished]
   var refused = List<Text>()
