@@ -95,6 +95,15 @@ pub fn Game.skins(self) -> Text {
   "{won}, {shown.carried} carried, {shown.to_play} to play"
 }
 
+// Ann's, Bo's and Cy's cards, with an X for a pick-up and a dash for a blank.
+pub fn Game.cards(self) -> List<Text> {
+  @scorecard().cards.map(card => card.squares.map(square => match square.mark {
+    some(:holed(strokes)) => "{strokes}"
+    some(:picked_up) => "X"
+    none => "-"
+  }).join(" "))
+}
+
 pub fn Game.open(self, golfer: Player) -> BrowserTab { golfer.client.open_tab("/rounds/{@id}") }
 
 pub fn Game.finishing(self) -> ExportCall<()> {

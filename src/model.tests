@@ -102,6 +102,9 @@ fn PlainRound.apply(edit self, who: Person, request: Request) {
     :back_to_setup => {
       @stage = :setup
       @vouchers.clear()
+      for key, writer in @writers {
+        if writer != key.0 { _ = @marks.swap_remove(key) }
+      }
     }
     :finish => @stage = :finished
     :delete => @stage = none

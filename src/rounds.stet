@@ -12,7 +12,7 @@ import ../share/stage { Stage }
 import ./access
 import ./account
 import ./scorecards { scorecard_for }
-import ./state { Round, State }
+import ./state { Round, State, is_reset }
 
 // What an organizer fills in. `order` has the holes' numbers, hardest first. `pars` has a par for
 // each hole from 1 to 18, whether or not it's played.
@@ -87,16 +87,27 @@ export mutation tee_off(user: User, edit db: State, id: Text) {
   db.rounds.put(id, Round { ..organizer.round, stage: :in_play })
 }
 
-// The scores stay, but they were vouched for under terms that may now change.
+// The golfers' own scores stay, but they were vouched for under terms that may now change. The
+// pick-ups that the organizer marked for others go, so that a no-show can be taken out.
 export mutation back_to_setup(user: User, edit db: State, id: Text) {
+  claim if succeeds {
+    every key: (Text, Text, Int) {
+      if key.0 == id { is_reset(old db, db, key, user.id) }
+    }
+  }
+
   organizer = access.permit(db, user, id, :run_play)
   keys = db.scores.all().under(id).keys()
   for done, (_, golfer_id, hole) in keys {
-    invariant state.only_unapproves(old db, db, id)
-    invariant every i in 0..done { db.score_at(keys[i])?.voucher_id is none }
+    invariant state.only_resets(old db, db, id, user.id)
+    invariant every i in 0..done { is_reset(old db, db, keys[i], user.id) }
 
     saved = organizer.score(db, golfer_id, hole) else continue
-    db.scores.put((id, golfer_id, hole), Private(id, Score { ..saved, voucher_id: none }))
+    if saved.writer_id == user.id and golfer_id != user.id {
+      db.scores.remove((id, golfer_id, hole))
+    } else {
+      db.scores.put((id, golfer_id, hole), Private(id, Score { ..saved, voucher_id: none }))
+    }
   }
 
   db.rounds.put(id, Round { ..organizer.round, stage: :setup })

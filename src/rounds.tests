@@ -132,7 +132,7 @@ test "the terms are fixed while a round is in play" with scenarios {
   })
 }
 
-test "going back to setup keeps every score, and removes every approval" with scenarios {
+test "going back to setup keeps the golfers' scores, and removes every approval" with scenarios {
   play(() => {
     game = teed_off()
     (id, olga) = (game.id, game.olga)
@@ -155,6 +155,30 @@ test "going back to setup keeps every score, and removes every approval" with sc
     expect game.scorecard().cards.all(card => card.unvouched().size == 1)
     game.play_hole(1, 4, 5, 6)  // net 4, 3, 5
     expect game.skins() == "0 1 0, 0 carried, 3 to play"
+  })
+}
+
+test "going back to setup erases the organizer's pick-ups, so a no-show can be removed"
+    with scenarios, test_tabs {
+  play(() => {
+    game = teed_off()
+    (id, olga) = (game.id, game.olga)
+    game.bo.client.send(Server.scores.enter(id, 1, Seen.of([none]), :picked_up))
+    for golfer in [game.bo, game.cy] { olga.send(Server.scores.pick_up_rest(id, golfer.id)) }
+    desk = olga.open_tab("/rounds/{id}")
+    for button in ["More", "Back to setup"] { desk.click(button) }
+    expect desk.has_text(css("dialog"), "you marked on other golfers' cards will be erased.")
+    desk.click("Go back")
+
+    expect game.cards() == ["- - - -", "X - - -", "- - - -"]
+    expect answer(olga, Server.golfers.remove(id, game.cy.id)) == "accepted"
+    expect answer(olga, Server.golfers.remove(id, game.bo.id))
+      == "A golfer can't leave the round until they've erased their scores."
+    expect answer(olga, Server.rounds.delete(id))
+      == "This round has scores, so it can't be deleted."
+    shortened = Edit.of(olga.send(Server.rounds.overview(id)).details, heath("2 3 4"))
+    expect answer(olga, Server.rounds.update(id, shortened))
+      == "Hole 1 has scores, so it can't be left out."
   })
 }
 

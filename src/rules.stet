@@ -179,13 +179,15 @@ fn opened<T: Copy>(stored: Private<T>?) -> T? {
   row.read(private_rows.read_as(row.owner))
 }
 
-// The organizer may also mark a blank hole as picked up.
+// The organizer may also mark a blank hole as picked up, and erase that by going back to setup.
 fn only_own_marks(before: State, after: State, user_id: Str) -> Bool {
   after.scores.all_changes(before.scores, ((round_id, golfer_id, _), was, now) => {
     is_organizer = before.rounds.get(round_id)?.organizer_id == user_id
+    is_going_back = is_organizer and after.rounds.get(round_id)?.stage == :setup
     golfer_id == user_id
       or opened(was)?.mark == opened(now)?.mark
       or (is_organizer and was is none and opened(now)?.mark == :picked_up)
+      or (is_going_back and opened(was)?.writer_id == user_id and now is none)
   })
 }
 
@@ -269,16 +271,28 @@ pub spec fn only_approves(
   }
 }
 
-// Whether all that differs is that some of a round's scores have lost their approval.
-pub spec fn only_unapproves(before: State, after: State, round_id: Str) -> Bool {
+// Whether all that differs is that some of a round's scores have been reset.
+pub spec fn only_resets(before: State, after: State, round_id: Str, organizer_id: Str) -> Bool {
   every key: (Text, Text, Int) {
-    (was, now) = (before.scores.row(key), after.scores.row(key))
-    identical(was, now)
-      or (key.0 == round_id
-        and opened(now)?.mark == opened(was)?.mark
-        and opened(now)?.writer_id == opened(was)?.writer_id
-        and opened(now)?.voucher_id is none)
+    identical(before.scores.row(key), after.scores.row(key))
+      or (key.0 == round_id and is_reset(before, after, key, organizer_id))
   }
+}
+
+// What the organizer wrote on another golfer's card has gone, and any other score has only lost its
+// approval.
+pub spec fn is_reset(
+  before: State,
+  after: State,
+  key: (Text, Text, Int),
+  organizer_id: Str,
+) -> Bool {
+  was = before.score_at(key) else return after.scores.row(key) is none
+  if was.writer_id == organizer_id and key.1 != organizer_id {
+    return after.scores.row(key) is none
+  }
+
+  after.score_at(key) == Score { ..was, voucher_id: none }
 }
 
 // Whether all that differs is that some of one golfer's blanks are now unapproved pick-ups.

@@ -99,6 +99,19 @@ test "in a round of two, an organizer only vouches for the pick-ups that their r
   })
 }
 
+test "going back to setup keeps the pick-ups that an organizer marked on their own card"
+    with scenarios {
+  play(() => {
+    game = organized_by_ann()
+    for golfer in [game.ann, game.cy] {
+      game.ann.client.send(Server.scores.pick_up_rest(game.id, golfer.id))
+    }
+
+    game.ann.client.send(Server.rounds.back_to_setup(game.id))
+    expect game.cards() == ["X X X", "- - -", "- - -"]
+  })
+}
+
 // ## Through the page
 
 test "an organizer's pick-ups are offered to the other partners" with scenarios, test_tabs {

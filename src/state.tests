@@ -175,6 +175,22 @@ test "all that an organizer can write on someone's card is a pick-up, in a blank
   expect on_anns_card("olga", 2, pick_up) == rule
 }
 
+test "an organizer only erases their own marks, and only by going back to setup" {
+  key = ("r", "cy", 1)
+  goes_back = each(true, false)
+  writer_id: Text? = each(some("olga"), none)
+  var before = sample_state(:in_play)
+  before.scores.insert(key, picked_up_by(writer_id))
+  erased = verdict_from(before, "olga", db => {
+    db.scores.remove(key)
+    db.scores.put(("r", "ann", 1), scored(4, if goes_back { none } else { "bo" }))
+    if goes_back { db.rounds.put("r", sample_round(:setup)) }
+  })
+
+  expect erased
+    == if goes_back and writer_id == "olga" { "allowed" } else { "only you enter your score" }
+}
+
 test "nobody vouches for their own score" {
   expect on_anns_card("bo", 2, scored(4, "bo")) == "allowed"
   expect on_anns_card("ann", 2, scored(4, "ann")) == "nobody vouches for their own score"

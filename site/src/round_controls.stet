@@ -63,7 +63,7 @@ fn delete_round(id: Text) {
 }
 
 fn return_to_setup(id: Text) {
-  detail = "You can then change the course, golfers and handicaps. Scores are kept, but each will need vouching for again."
+  detail = "You can then change the course, golfers and handicaps. The pick-ups that you marked on other golfers' cards will be erased. What golfers entered themselves is kept, but will need vouching for again."
   if await dialog.confirm(
     "Go back to setup?",
     detail: detail,
