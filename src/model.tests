@@ -109,11 +109,8 @@ fn PlainRound.apply(edit self, who: Person, request: Request) {
     :finish => @stage = :finished
     :delete => @stage = none
     :enter(hole, mark) => {
-      if mark != @marks.get((who, hole)) {
-        _ = @vouchers.swap_remove((who, hole))
-        @writers[(who, hole)] = who
-      }
-
+      if mark != @marks.get((who, hole)) { _ = @vouchers.swap_remove((who, hole)) }
+      @writers[(who, hole)] = who
       if mark is some(entered) {
         @marks[(who, hole)] = entered
       } else {

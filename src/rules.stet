@@ -197,11 +197,12 @@ fn never_own_vouch(before: State, after: State) -> Bool {
   })
 }
 
+// A golfer may take over what the organizer marked for them, by entering it too.
 fn writers_are_recorded(before: State, after: State, user_id: Str) -> Bool {
   after.scores.all_changes(before.scores, ((_, golfer_id, _), was, now) => {
     score = opened(now) else return true
-    if opened(was)?.mark == score.mark { return opened(was)?.writer_id == score.writer_id }
-    (score.writer_id else golfer_id) == user_id
+    if opened(was)?.mark != score.mark { return (score.writer_id else golfer_id) == user_id }
+    opened(was)?.writer_id == score.writer_id or (golfer_id == user_id and score.writer_id is none)
   })
 }
 

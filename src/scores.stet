@@ -19,6 +19,7 @@ export mutation enter(
   mark: Mark?,
 ) {
   claim if succeeds { db.score_at((id, user.id, hole))?.mark == mark }
+  claim if succeeds { db.score_at((id, user.id, hole))?.writer_id is none }
   claim every key: (Text, Text, Int) {
     (key.0 == id and key.1 == user.id and key.2 == hole)
       or db.score_at(key) == (old db).score_at(key)
@@ -32,18 +33,30 @@ export mutation enter(
     succeeds
   }
 
-  // A score that they haven't seen is never replaced.
+  // A score that they haven't seen is never replaced, and keeps its approval.
   claim seen.value.has((old db).score_at((id, user.id, hole))?.mark)
     or db.score_at((id, user.id, hole)) == (old db).score_at((id, user.id, hole))
+    or ((old db).score_at((id, user.id, hole)) is some(was)
+      and db.score_at((id, user.id, hole)) == Score { ..was, writer_id: none })
 
   golfer = access.permit(db, user, id, :keep_score)
   if not golfer.round.course.has_hole(hole) {
     fail calls.invalid("Hole {hole} isn't part of this round.")
   }
 
-  saved = golfer.score(db, user.id, hole)?.mark
-  if mark == saved { return }  // It isn't an edit, so any approval stays.
-  if not seen.value.has(saved) {
+  saved = golfer.score(db, user.id, hole)
+  if mark == saved?.mark {
+    // It isn't an edit, so any approval stays. But if the organizer marked it, it's now the
+    // golfer's own, so that going back to setup won't erase it.
+    if saved is some(score) and score.writer_id is not none {
+      if score.voucher_id == user.id { panic("nobody vouches for their own score") }
+      db.scores.put((id, user.id, hole), Private(id, Score { ..score, writer_id: none }))
+    }
+
+    return
+  }
+
+  if not seen.value.has(saved?.mark) {
     fail calls.invalid("Your score on hole {hole} has just changed. Check it, and try again.")
   }
 

@@ -128,6 +128,22 @@ test "an organizer's pick-ups are offered to the other partners" with scenarios,
   })
 }
 
+test "a pick-up that a golfer enters over the organizer's is their own, and outlasts setup"
+    with scenarios, test_tabs {
+  play(() => {
+    game = teed_off()
+    game.olga.send(Server.scores.pick_up_rest(game.id, game.cy.id))
+    game.open(game.bo).click("Vouch for 4 scores from cy")
+    game.open(game.cy).click("I picked up")
+
+    // This one left Cy's phone before the organizer's marks reached it.
+    game.cy.client.send(Server.scores.enter(game.id, 3, Seen.of([none]), :picked_up))
+    expect game.scorecard().cards[2].squares.all(it => it.voucher == "bo")
+    game.olga.send(Server.rounds.back_to_setup(game.id))
+    expect game.cards()[2] == "X - X -"
+  })
+}
+
 test "a score is entered, vouched for, and edited, which removes its approval"
     with scenarios, test_tabs {
   play(() => {

@@ -203,6 +203,10 @@ test "a score says who wrote it" {
   expect verdict("cy", :in_play, db => db.scores.put(key, picked_up_by("olga"))) == rule
   expect verdict("olga", :in_play, db => db.scores.put(key, picked_up_by(none))) == rule
   expect over_olgas_pick_up("olga", picked_up_by(none)) == rule
+  expect over_olgas_pick_up("cy", picked_up_by(none)) == "allowed"
+  expect verdict("olga", :in_play, db => {
+    db.scores.put(("r", "ann", 2), Private("r", Score { mark: :holed(4), writer_id: "olga" }))
+  }) == rule
 }
 
 test "nobody vouches for a score that they wrote" {

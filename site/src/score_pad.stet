@@ -21,10 +21,11 @@ pub view ScorePad(round_id: Text, par: Int, square: Square) {
   action enter(mark: Mark?) {
     skip if running
 
-    if @saving.is_empty() and mark == square.mark { return }
+    // A pick-up that's already there may be the organizer's, and entering it makes it the golfer's.
+    if @saving.is_empty() and mark == square.mark and mark != :picked_up { return }
     var seen = @saving.map(call => call.args.mark)
     seen.push(square.mark)
-    if @saving.is_empty() and square.voucher is some(voucher) {
+    if @saving.is_empty() and mark != square.mark and square.voucher is some(voucher) {
       question = "Change your score on hole {square.hole}?"
       detail = "{voucher} has vouched for it. A new score needs vouching for again."
       if not await dialog.confirm(question, detail: detail, accept: "Change it") { return }
