@@ -229,8 +229,15 @@ fn latest_of(rosters: [List<Entrant>], left_out: [Entrant]) -> List<Entrant> {
 
 // ## What a round's link shows
 
-pub type InvitationStatus = may_ask | asked | belongs | too_late
-pub data Invitation { course_name: Text, day: time.Date, organizer: Text, status: InvitationStatus }
+pub type InvitationStatus = may_ask | asked | invited(Handicap) | belongs | too_late
+
+pub data Invitation {
+  key round_id: Text,
+  course_name: Text,
+  day: time.Date,
+  organizer: Text,
+  status: InvitationStatus,
+}
 
 pub fn invitation(db: State, user: User, round_id: Str) -> Invitation {
   round = db.rounds.get(round_id)
@@ -239,6 +246,8 @@ pub fn invitation(db: State, user: User, round_id: Str) -> Invitation {
     :belongs
   } else if round.stage != :setup {
     :too_late
+  } else if offered_handicap(db, user, round_id) is some(handicap) {
+    :invited(handicap)
   } else if db.requests.has((round_id, user.id)) {
     :asked
   } else {
@@ -246,7 +255,16 @@ pub fn invitation(db: State, user: User, round_id: Str) -> Invitation {
   }
 
   organizer = account.name_of(db, round.organizer_id)
-  Invitation { course_name: round.course.name, day: round.day, organizer, status }
+  Invitation { round_id, course_name: round.course.name, day: round.day, organizer, status }
+}
+
+// It's none unless the user is invited to that round.
+pub fn offered_handicap(db: State, user: User, round_id: Str) -> Handicap? {
+  claim result == db.offer_to(round_id, user.id)
+
+  stored = try db.invitations.get((round_id, user.id))
+  stored.read(private_rows.read_as(round_id))?.handicap
+    else panic("a round owns the rows under its id")
 }
 
 // ## What a viewer may do
@@ -292,7 +310,9 @@ const max_unfinished_rounds = 20
 // Anyone can join, so without these limits one account could slow the server for everyone.
 pub fn check_may_create(db: State, user: User) {
   if db.rounds.count_by(it => it.organizer, user.id) >= max_rounds {
-    fail calls.invalid("You've reached the limit of {max_rounds.with_commas()} rounds for one organizer.")
+    fail calls.invalid(
+      "You've reached the limit of {max_rounds.with_commas()} rounds for one organizer."
+    )
   }
 
   if db.rounds.count_by(it => it.unfinished, user.id) >= max_unfinished_rounds {
@@ -337,4 +357,9 @@ pub fn check_may_add(db: State, user: User, organizer: Viewer, person_id: Str) {
   if person_id != user.id and not known.any(person => person.id == person_id) {
     fail calls.forbidden("They haven't asked to play. Send them the round's link.")
   }
+}
+
+// Anyone else has to accept an invitation first.
+pub fn has_agreed(db: State, organizer: Viewer, person_id: Str) -> Bool {
+  person_id == organizer.id or db.requests.has((organizer.round_id, person_id))
 }

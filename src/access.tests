@@ -6,7 +6,7 @@ import server/two_worlds
 import ../share/score { HoleMark, Mark }
 import ./account
 import ./account { joined, signed_in }
-import ./fixtures { heath, let_in, teed_off }
+import ./fixtures { Game, accepting, heath, let_in, teed_off }
 import ./golfers
 import ./invitations
 import ./main { play }
@@ -79,12 +79,29 @@ test "someone who has only asked to play can't tell who else is in a round" with
     _ = worlds.secretly(
       owner: game.olga,
       outsiders: [mal, admin, anonymous()],
-      () => game.olga.post_call(Server.golfers.add(id, game.ann.id, 17)),
+      () => fill(game, id),
     )
-
     start_playing(admin, mal, admin.send(Server.rounds.create(heath())))
     start_playing(mal, admin, mal.send(Server.rounds.create(heath())))
   })
+}
+
+test "nor can someone who is invited, until they accept" with scenarios {
+  set_time_limit(5m)
+  two_worlds.run(play, except: ["POST /_calls/invitations/accept"], scene: worlds => {
+    game = teed_off()
+    id = game.olga.send(Server.rounds.create(heath()))
+    game.olga.send(Server.golfers.add(id, game.cy.id, 5))
+    _ = worlds.secretly(owner: game.olga, outsiders: [game.cy.client], () => fill(game, id))
+    start_playing(game.cy.client, game.olga, game.cy.client.send(Server.rounds.create(heath())))
+  })
+}
+
+// Makes Ann a golfer in that round, and invites Bo.
+fn fill(game: Game, id: Str) -> scenarios.Reply {
+  game.olga.send(Server.golfers.add(id, game.ann.id, 17))
+  game.ann.client.send(accepting(game.ann.client, id))
+  game.olga.post_call(Server.golfers.add(id, game.bo.id, 18))
 }
 
 // This sends thousands of generated requests. A panic or a 500 means that a refusal is missing.
@@ -147,4 +164,16 @@ fn start_playing(organizer: TestClient, partner: TestClient, id: Str) {
   organizer.send(Server.scores.take_back_vouch(id, partner_id, 2))
   organizer.send(Server.rounds.finish(id, Seen.of(organizer.send(Server.scorecards.get(id)).holes)))
   organizer.send(Server.rounds.reopen(id))
+  invite(organizer, partner, partner_id, organizer.send(Server.rounds.create(heath())))
+}
+
+// This answers an invitation in each way, and leaves one open.
+fn invite(organizer: TestClient, regular: TestClient, regular_id: Str, id: Str) {
+  add = Server.golfers.add(id, regular_id, 9)
+  organizer.send(add)
+  regular.send(accepting(regular, id))
+  regular.send(Server.golfers.drop_out(id))
+  organizer.send(add)
+  regular.send(Server.invitations.turn_down(id))
+  organizer.send(add)
 }

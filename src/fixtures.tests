@@ -40,6 +40,11 @@ pub fn let_in(organizer: TestClient, id: Str, person: TestClient, handicap: Hand
   person_id
 }
 
+// An Accept from the screen that someone has now.
+pub fn accepting(person: TestClient, id: Str) -> ExportCall<()> {
+  Server.invitations.accept(id, Seen.of(person.send(Server.invitations.open(id))))
+}
+
 pub const only_organizer = "Only the round's organizer can do that."
 
 pub data Player { client: TestClient, id: Text }
@@ -97,11 +102,15 @@ pub fn Game.skins(self) -> Text {
 
 // Ann's, Bo's and Cy's cards, with an X for a pick-up and a dash for a blank.
 pub fn Game.cards(self) -> List<Text> {
-  @scorecard().cards.map(card => card.squares.map(square => match square.mark {
-    some(:holed(strokes)) => "{strokes}"
-    some(:picked_up) => "X"
-    none => "-"
-  }).join(" "))
+  @scorecard().cards.map(
+    card => card.squares
+      .map(square => match square.mark {
+        some(:holed(strokes)) => "{strokes}"
+        some(:picked_up) => "X"
+        none => "-"
+      })
+      .join(" ")
+  )
 }
 
 pub fn Game.open(self, golfer: Player) -> BrowserTab { golfer.client.open_tab("/rounds/{@id}") }
@@ -117,5 +126,6 @@ pub fn Game.rematch(self, day: Str) -> Game {
     @olga.send(Server.golfers.add(id, regular.id, regular.handicap))
   }
 
+  for golfer in [@ann, @bo, @cy] { golfer.client.send(accepting(golfer.client, id)) }
   Game { ..self, id }
 }

@@ -18,12 +18,18 @@ export query roster(user: User, db: State, id: Text) -> Roster {
   }
 }
 
+// A regular who hasn't asked to play is only invited.
 export mutation add(user: User, edit db: State, id: Text, golfer_id: Text, handicap: Handicap) {
   organizer = access.permit(db, user, id, :set_terms)
   if db.golfers.has((id, golfer_id)) { fail calls.invalid("They're already in this round.") }
+  if db.invitations.has((id, golfer_id)) { fail calls.invalid("They're already invited.") }
   access.check_may_add(db, user, organizer, golfer_id)
-  db.requests.remove((id, golfer_id))
-  db.golfers.insert((id, golfer_id), Private(id, Entry { handicap }))
+  if access.has_agreed(db, organizer, golfer_id) {
+    db.requests.remove((id, golfer_id))
+    db.golfers.insert((id, golfer_id), Private(id, Entry { handicap }))
+  } else {
+    db.invitations.insert((id, golfer_id), Private(id, Entry { handicap }))
+  }
 }
 
 export mutation set_handicap(

@@ -2,7 +2,7 @@ import random
 import test_tabs { css }
 import server/scenarios { wait }
 import ./account { joined }
-import ./fixtures { answer, heath, let_in, not_in_round, only_organizer }
+import ./fixtures { accepting, answer, heath, let_in, not_in_round, only_organizer }
 import ./home
 import ./invitations
 import ./main { play }
@@ -32,7 +32,8 @@ test "asking to play doesn't let anyone in, and only the organizer can" with sce
   })
 }
 
-test "an organizer can add a regular, at their latest handicap, but not a stranger" with scenarios {
+test "an organizer can invite a regular, at their latest handicap, but not a stranger"
+    with scenarios {
   play(() => {
     (olga, ann, mal) = (joined("olga"), joined("ann"), joined("mal"))
     ann_id = let_in(olga, olga.send(Server.rounds.create(heath(day: "2027-02-27"))), ann, 11)
@@ -42,6 +43,7 @@ test "an organizer can add a regular, at their latest handicap, but not a strang
     expect olga.send(Server.golfers.roster(id)).regulars.map(it => "{it.name} {it.handicap}")
       == ["ann 11"]
     olga.send(Server.golfers.add(id, ann_id, 11))
+    ann.send(accepting(ann, id))
     expect olga.send(Server.golfers.roster(id)).regulars.is_empty()
 
     elsewhere = mal.send(Server.rounds.create(heath()))
@@ -174,7 +176,9 @@ test "each golfer is added at the handicap that the organizer read or typed, wha
       wait(2s)
     }
 
-    for name in names { tab.click("Add {name}") }
+    for button in ["Invite ann", "Add bo", "Add olga"] { tab.click(button) }
+    ann.send(accepting(ann, id))
+    wait(2s)
     expect tab.texts(css(".golfers small")) == meant.map(it => "Handicap {it}")
   })
 }

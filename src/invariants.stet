@@ -5,6 +5,7 @@ part of state
 pub spec fn State.is_valid(self) -> Bool {
   @has_right_owners()
     and @has_round_for_each_entry()
+    and @has_invitations_only_in_setup()
     and @has_place_for_each_score()
     and @has_no_approval_in_setup()
 }
@@ -18,6 +19,9 @@ pub spec fn State.has_right_owners(self) -> Bool {
     and (every key: (Text, Text) {
       if @requests.row(key) is some(row) { row.owner == key.0 }
     })
+    and (every key: (Text, Text) {
+      if @invitations.row(key) is some(row) { row.owner == key.0 }
+    })
     and (every key: (Text, Text, Int) {
       if @scores.row(key) is some(row) { row.owner == key.0 }
     })
@@ -26,6 +30,12 @@ pub spec fn State.has_right_owners(self) -> Bool {
 spec fn State.has_round_for_each_entry(self) -> Bool {
   every key: (Text, Text) {
     if @rounds.row(key.0) is none { @golfers.row(key) is none and @requests.row(key) is none }
+  }
+}
+
+spec fn State.has_invitations_only_in_setup(self) -> Bool {
+  every key: (Text, Text) {
+    if @invitations.row(key) is not none { @rounds.row(key.0)?.stage == :setup }
   }
 }
 
@@ -53,12 +63,21 @@ pub spec fn State.handicap_of(self, round_id: Str, golfer_id: Str) -> Handicap? 
   opened(@golfers.row((round_id, golfer_id)))?.handicap
 }
 
+// It's none for someone who isn't invited to that round.
+pub spec fn State.offer_to(self, round_id: Str, person_id: Str) -> Handicap? {
+  opened(@invitations.row((round_id, person_id)))?.handicap
+}
+
 // ## The tests of a change
 
 fn rounds_own_their_rows(before: State, after: State) -> Bool {
   after.golfers.all_changes(before.golfers, (key, _, now) => now is none or now?.owner == key.0)
     and after.requests.all_changes(
       before.requests,
+      (key, _, now) => now is none or now?.owner == key.0,
+    )
+    and after.invitations.all_changes(
+      before.invitations,
       (key, _, now) => now is none or now?.owner == key.0,
     )
     and after.scores.all_changes(before.scores, (key, _, now) => now is none or now?.owner == key.0)
@@ -73,6 +92,15 @@ fn no_entry_is_stranded(before: State, after: State) -> Bool {
     and after.rounds.all_changes(before.rounds, (id, _, now) => {
       now is not none
         or (after.golfers.count_under(id) == 0 and after.requests.count_under(id) == 0)
+    })
+}
+
+fn invitations_are_in_setup(before: State, after: State) -> Bool {
+  after.invitations.all_changes(before.invitations, (key, _, now) => {
+    now is none or after.rounds.get(key.0)?.stage == :setup
+  })
+    and after.rounds.all_changes(before.rounds, (id, _, now) => {
+      now?.stage == :setup or after.invitations.count_under(id) == 0
     })
 }
 

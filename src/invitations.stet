@@ -1,5 +1,6 @@
-// A round's link lets someone ask to play. It doesn't let them in, so it's safe to pass around.
-import calls
+// A round's link lets someone ask to play, or answer their invitation. It doesn't let anyone else
+// in, so it's safe to pass around.
+import calls { Seen }
 import server/backend { User }
 import server/private_rows { Private }
 import ../share/handicap { Handicap }
@@ -12,11 +13,41 @@ export mutation ask(user: User, edit db: State, id: Text, handicap: Handicap) {
   match access.invitation(db, user, id).status {
     :belongs => fail calls.invalid("You're already in this round.")
     :too_late => fail calls.invalid("This round has already teed off.")
+    :invited(_) =>
+      fail calls.invalid("You've been invited to this round, so accept or decline that.")
     :may_ask | :asked => db.requests.put((id, user.id), Private(id, Entry { handicap }))
   }
 }
 
+// The organizer's no to a request.
 export mutation decline(user: User, edit db: State, id: Text, person_id: Text) {
   _ = access.permit(db, user, id, :set_terms)
   db.requests.remove((id, person_id))
+}
+
+export mutation accept(user: User, edit db: State, id: Text, seen: Seen<Invitation>) {
+  claim if succeeds {
+    (old db).offer_to(id, user.id) is some(handicap)
+      and seen.value.status == :invited(handicap)
+      and db.handicap_of(id, user.id) == handicap
+  }
+
+  invitation = access.invitation(db, user, id)
+  :invited(handicap) =
+    invitation.status else fail calls.invalid("That invitation is no longer open.")
+  seen.check_unchanged(
+    invitation,
+    message: "The invitation has just changed. Check it before you accept.",
+  )
+  db.invitations.remove((id, user.id))
+  db.golfers.insert((id, user.id), Private(id, Entry { handicap }))
+}
+
+// The user's no to an invitation. It's refused if they've accepted on another screen.
+export mutation turn_down(user: User, edit db: State, id: Text) {
+  if access.invitation(db, user, id).status is not :invited(_) {
+    fail calls.invalid("That invitation is no longer open.")
+  }
+
+  db.invitations.remove((id, user.id))
 }

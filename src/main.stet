@@ -18,9 +18,11 @@ import ./privacy  // so that its claims are proved
 import ./routes
 import ./state { database }
 
-// Only the rules, and someone who belongs in a round, can look inside its private rows.
+// Only the rules, and someone who belongs in a round, can look inside its private rows. Someone who
+// is invited can see their own invitation.
 claim never uses private_rows.read_as except [
   access.find_viewer,
+  access.offered_handicap,
   state.State.rules,
   state.State.invariants,
 ]

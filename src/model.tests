@@ -24,6 +24,8 @@ type Request =
   | ask
   | decline(Person)
   | add(Person, Handicap)
+  | accept
+  | turn_down
   | set_handicap(Person, Handicap)
   | remove(Person)
   | drop_out
@@ -48,6 +50,7 @@ data PlainRound {
   stage: Stage? = :setup,  // none once it's deleted
   handicaps: Map<Person, Handicap> = Map(),
   asking: Set<Person> = Set(),
+  invited: Map<Person, Handicap> = Map(),
   marks: Map<(Person, HoleNumber), Mark> = Map(),
   writers: Map<(Person, HoleNumber), Person> = Map(),
   vouchers: Map<(Person, HoleNumber), Person> = Map(),
@@ -62,12 +65,14 @@ fn PlainRound.allows(self, who: Person, request: Request, club: [PlainRound]) ->
     (who == @organizer and @stage == :setup, who == @organizer and @stage == :in_play)
   plays = @handicaps.has(who) and @stage == :in_play
   match request {
-    :ask => @stage == :setup and not @has(who)
+    :ask => @stage == :setup and not @has(who) and not @invited.has(who)
+    :accept | :turn_down => @invited.has(who)
     :decline(_) => sets_up
     :add(person, _) => {
       is_regular = club.any(other => other.has(who) and other.handicaps.has(person))
       sets_up
         and not @handicaps.has(person)
+        and not @invited.has(person)
         and (person == who or @asking.has(person) or is_regular)
     }
     :set_handicap(person, _) => sets_up and @handicaps.has(person)
@@ -91,14 +96,25 @@ fn PlainRound.apply(edit self, who: Person, request: Request) {
   match request {
     :ask => @asking.add(who)
     :decline(person) => { _ = @asking.swap_remove(person) }
+    :add(person, handicap) if person != who and not @asking.has(person) =>
+      @invited[person] = handicap
     :add(person, handicap) | :set_handicap(person, handicap) => {
       _ = @asking.swap_remove(person)
       @handicaps[person] = handicap
     }
+    :accept => {
+      @handicaps[who] = @invited[who]
+      _ = @invited.swap_remove(who)
+    }
+    :turn_down => { _ = @invited.swap_remove(who) }
     :remove(person) => { _ = @handicaps.swap_remove(person) }
     :drop_out => { _ = @handicaps.swap_remove(who) }
     :set_course(holes) => @hardest_first = holes
-    :tee_off | :reopen => @stage = :in_play
+    :tee_off => {
+      @stage = :in_play
+      @invited.clear()
+    }
+    :reopen => @stage = :in_play
     :back_to_setup => {
       @stage = :setup
       @vouchers.clear()
@@ -107,7 +123,10 @@ fn PlainRound.apply(edit self, who: Person, request: Request) {
       }
     }
     :finish => @stage = :finished
-    :delete => @stage = none
+    :delete => {
+      @stage = none
+      @invited.clear()
+    }
     :enter(hole, mark) => {
       if mark != @marks.get((who, hole)) { _ = @vouchers.swap_remove((who, hole)) }
       @writers[(who, hole)] = who
@@ -195,6 +214,8 @@ fn send(user: User, edit db: State, round: PlainRound, who: Person, request: Req
     :ask => invitations.ask(user, edit db, id, 9)
     :decline(person) => invitations.decline(user, edit db, id, person.name)
     :add(person, handicap) => golfers.add(user, edit db, id, person.name, handicap)
+    :accept => invitations.accept(user, edit db, id, Seen.of(invitations.open(user, db, id)))
+    :turn_down => invitations.turn_down(user, edit db, id)
     :set_handicap(person, handicap) => {
       change: Edit<Handicap> = Edit.of(round.handicaps.get(person) else 0, handicap)
       _ = golfers.set_handicap(user, edit db, id, person.name, change)
@@ -282,7 +303,7 @@ fn any_request(edit rng: random.Rng) -> Request {
   courses: List<List<HoleNumber>> = [[1], [3, 2], [1, 3, 2], [3, 4, 1, 2]]
   person = pick(edit rng, Person.all)
   (hole, handicap) = (HoleNumber(1 + rng.below(4)), Handicap(rng.below(6)))
-  match rng.below(24) {
+  match rng.below(31) {
     0..=2 => :ask
     3..=8 => :add(person, handicap)
     9 => :decline(person)
@@ -298,6 +319,8 @@ fn any_request(edit rng: random.Rng) -> Request {
     20 => :enter(hole, none)
     21 => :vouch(person, hole)
     22 => :take_back(person, hole)
+    23..=28 => :accept
+    29 => :turn_down
     else => :pick_up_rest(person)
   }
 }

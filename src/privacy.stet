@@ -8,7 +8,7 @@ import ../share/course { HoleNumber }
 import ../share/handicap { Handicap }
 import ../share/score { HoleMark, Mark, Score }
 import ../share/scorecard { PlayedHole }
-import ./access { belongs_in }
+import ./access { Invitation, belongs_in }
 import ./golfers
 import ./home
 import ./invitations
@@ -18,8 +18,8 @@ import ./scores
 import ./season
 import ./state { Entry, State }
 
-// `a` and `b` may differ in any way in the golfers, handicaps, scores and other people's requests
-// of the rounds that the user doesn't belong in.
+// `a` and `b` may differ in any way in the golfers, handicaps, scores, and other people's requests
+// and invitations, of the rounds that the user doesn't belong in.
 pub spec fn differ_only_in_secrets(a: State, b: State, user_id: Str) -> Bool {
   identical(a.names, b.names)
     and identical(a.rounds, b.rounds)
@@ -27,6 +27,7 @@ pub spec fn differ_only_in_secrets(a: State, b: State, user_id: Str) -> Bool {
       if key.1 == user_id or belongs_in(a, user_id, key.0) {
         identical(a.golfers.row(key), b.golfers.row(key))
           and identical(a.requests.row(key), b.requests.row(key))
+          and identical(a.invitations.row(key), b.invitations.row(key))
       }
     })
     and every key: (Text, Text, Int) {
@@ -202,7 +203,31 @@ pub fn asking_keeps_secrets(
   proof_only(identical(first, second))
 }
 
-// Every mutation that takes a round's id, apart from asking to play.
+// It's an Accept if there's a `seen`, and otherwise a Decline.
+fn answer_invitation(user: User, edit db: State, id: Text, seen: Seen<Invitation>?) {
+  match seen {
+    some(shown) => invitations.accept(user, edit db, id, shown)
+    none => invitations.turn_down(user, edit db, id)
+  }
+}
+
+pub fn answering_keeps_secrets(
+  edit a: State,
+  edit b: State,
+  user: User,
+  id: Text,
+  seen: Seen<Invitation>?,
+) -> ProofOnly<Bool> fails nothing {
+  proved require differ_only_in_secrets(a, b, user.id)
+  claim result
+
+  proof { access.same_viewer(a, b, user, id) }
+  first = reply(() => answer_invitation(user, edit a, id, seen))
+  second = reply(() => answer_invitation(user, edit b, id, seen))
+  proof_only(identical(first, second))
+}
+
+// Every mutation that takes a round's id, apart from asking to play and answering an invitation.
 pub type Write =
   | update(Edit<Details>)
   | tee_off

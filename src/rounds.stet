@@ -84,6 +84,7 @@ export mutation update(user: User, edit db: State, id: Text, change: Edit<Detail
 export mutation tee_off(user: User, edit db: State, id: Text) {
   organizer = access.permit(db, user, id, :set_terms)
   if db.golfers.count_under(id) < 2 { fail calls.invalid("Add at least two golfers first.") }
+  _ = db.invitations.remove_range(:under(id))
   db.rounds.put(id, Round { ..organizer.round, stage: :in_play })
 }
 
@@ -136,5 +137,6 @@ export mutation delete(user: User, edit db: State, id: Text) {
 
   _ = db.golfers.remove_range(:under(id))
   _ = db.requests.remove_range(:under(id))
+  _ = db.invitations.remove_range(:under(id))
   db.rounds.remove(id)
 }

@@ -5,7 +5,7 @@ import server/saved_state
 import server/scenarios { wait }
 import ./account
 import ./account { joined }
-import ./fixtures { answer, heath, not_in_round, only_organizer, player, teed_off }
+import ./fixtures { accepting, answer, heath, not_in_round, only_organizer, player, teed_off }
 import ./golfers
 import ./home
 import ./invitations
@@ -294,7 +294,9 @@ test "playing again copies the course, and offers the same golfers" with scenari
     tab = game.open(game.bo)
     tab.click("Play again")
     expect tab.value("Course") == "Heath" and tab.value("Par for hole 3") == "5"
-    for button in ["Create round", "Add bo", "Add cy"] { tab.click(button) }
+    for button in ["Create round", "Add bo", "Invite cy"] { tab.click(button) }
+    game.cy.client.send(accepting(game.cy.client, tab.address().cut_last('/').1 else ""))
+    wait(2s)
     expect tab.texts(css(".hole-order li")) == ["2", "4", "1", "3"]
     expect tab.texts(css(".golfers small")) == ["Handicap 2", "Handicap 5"]
   })

@@ -9,7 +9,7 @@ pub State is saved_state.Stored {
 
   fn rules(before: State, after: State, edit tx: saved_state.Tx) {
     // A new table won't compile until it's listed here.
-    State { names, rounds: _, golfers: _, requests: _, scores: _ } = after
+    State { names, rounds: _, golfers: _, requests: _, invitations: _, scores: _ } = after
 
     only_own_name = names.all_changes(before.names, (member_id, _, _) => member_id == tx.user_id)
     tx.guard_rule(
@@ -43,6 +43,18 @@ pub State is saved_state.Stored {
       requests_are_genuine(before, after, tx.user_id),
     )
     proved require kept_requests
+
+    kept_invitations = tx.keeps_rule(
+      "the organizer invites you, and either of you can end that",
+      invitations_are_genuine(before, after, tx.user_id),
+    )
+    proved require kept_invitations
+
+    kept_consent = tx.keeps_rule(
+      "nobody becomes a golfer without agreeing",
+      golfers_have_agreed(before, after, tx.user_id),
+    )
+    proved require kept_consent
 
     kept_courses =
       tx.keeps_rule("a course or a date only changes in setup", courses_are_fixed(before, after))
@@ -100,13 +112,18 @@ pub State is saved_state.Stored {
     checks.guard_rule("a private row belongs to its round", is_owned)
     has_rounds = no_entry_is_stranded(before, after)
     checks.guard_rule("no golfer or request outlives its round", has_rounds)
+    is_open = invitations_are_in_setup(before, after)
+    checks.guard_rule("an invitation only stands while its round is in setup", is_open)
     is_placed = no_score_is_stranded(before, after)
     checks.guard_rule("a score keeps its golfer, hole and round", is_placed)
     is_unapproved = setup_has_no_approvals(before, after)
     checks.guard_rule("a round in setup has no approvals", is_unapproved)
 
     // Those tests are enough, so rows that pass them at a start are valid.
-    prove if checks.have_passed() { is_owned and has_rounds and is_placed and is_unapproved }
+    prove if checks.have_passed() {
+      is_owned and has_rounds and is_open and is_placed and is_unapproved
+    }
+
     proved require if before.is_valid() and checks.have_passed() { after.is_valid() }
   }
 }
@@ -143,12 +160,29 @@ table may_move(was: Stage?, now: Stage?) -> Bool {
   _               | _                               => false
 }
 
-// A golfer may also take themselves out.
+// A golfer may also take themselves out, or put themselves in just as they were invited.
 fn golfers_follow_setup(before: State, after: State, user_id: Str) -> Bool {
-  after.golfers.all_changes(before.golfers, ((round_id, golfer_id), _, entry) => {
+  after.golfers.all_changes(before.golfers, ((round_id, golfer_id), was, entry) => {
     round = before.rounds.get(round_id) else return false
     is_dropping_out = golfer_id == user_id and entry is none
-    round.stage == :setup and (round.organizer_id == user_id or is_dropping_out)
+    is_accepting = golfer_id == user_id
+      and was is none
+      and opened(entry) == opened(before.invitations.get((round_id, golfer_id)))
+    round.stage == :setup and (round.organizer_id == user_id or is_dropping_out or is_accepting)
+  })
+}
+
+// Either they put themselves in, or they had asked to play.
+fn golfers_have_agreed(before: State, after: State, user_id: Str) -> Bool {
+  after.golfers.all_changes(before.golfers, (key, was, now) => {
+    was is not none or now is none or key.1 == user_id or before.requests.has(key)
+  })
+}
+
+fn invitations_are_genuine(before: State, after: State, user_id: Str) -> Bool {
+  after.invitations.all_changes(before.invitations, ((round_id, person_id), _, invitation) => {
+    before.rounds.get(round_id)?.organizer_id == user_id
+      or (invitation is none and person_id == user_id)
   })
 }
 

@@ -2,7 +2,7 @@ import random
 import test_tabs { css }
 import server/scenarios { anonymous, wait }
 import ./account { joined, signed_in }
-import ./fixtures { Game, answer, heath, not_in_round, teed_off }
+import ./fixtures { Game, accepting, answer, heath, not_in_round, teed_off }
 import ./golfers
 import ./main { play }
 import ./rounds
@@ -58,6 +58,7 @@ fn organized_by_ann() -> Game {
     ann.send(Server.golfers.add(id, golfer.id, 0))
   }
 
+  for golfer in [earlier.bo, earlier.cy] { golfer.client.send(accepting(golfer.client, id)) }
   ann.send(Server.rounds.tee_off(id))
   Game { ..earlier, id, olga: ann }
 }

@@ -31,7 +31,8 @@ pub RoundIndexes is store.Indexes<Text, Round> {
   }
 }
 
-// A place in a round, which someone has or has asked for. Its key is the round's id and theirs.
+// A place in a round, which someone has, has asked for or is invited to. Its key is the round's id
+// and theirs.
 pub data Entry { handicap: Handicap }
 
 pub data GolferIndexes { person: store.Index<Text> }
@@ -48,6 +49,8 @@ pub type State {
   pub golfers: store.Table<(Text, Text), Private<Entry>, store.InMemory, GolferIndexes> =
     store.Table(),
   pub requests: store.Table<(Text, Text), Private<Entry>> = store.Table(),
+  pub invitations: store.Table<(Text, Text), Private<Entry>, store.InMemory, GolferIndexes> =
+    store.Table(),
 
   // By round, golfer and hole number.
   pub scores: store.Table<(Text, Text, Int), Private<Score>> = store.Table(),

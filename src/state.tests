@@ -132,6 +132,43 @@ test "you ask for yourself, and the organizer answers" {
   expect verdict("ann", :setup, db => db.requests.remove(("r", "di"))) == rule
 }
 
+// The verdict on an edit in setup, when Ed is invited off 9.
+fn with_ed_invited(user_id: Str, make_edit: fn(edit State)) -> Text {
+  var before = sample_state(:setup)
+  before.invitations.insert(("r", "ed"), entry(9))
+  verdict_from(before, user_id, make_edit)
+}
+
+test "nobody becomes a golfer without agreeing" {
+  rule = "nobody becomes a golfer without agreeing"
+  expect with_ed_invited("olga", db => db.golfers.put(("r", each("di", "olga")), entry(9)))
+    == "allowed"
+  expect with_ed_invited("olga", db => db.golfers.put(("r", each("ed", "flo")), entry(9))) == rule
+}
+
+test "someone who is invited only puts themselves in, at the handicap that was offered" {
+  rule = "only the organizer picks golfers and handicaps, and only in setup"
+  expect with_ed_invited("ed", db => db.golfers.put(("r", "ed"), entry(9))) == "allowed"
+  expect with_ed_invited("ed", db => db.golfers.put(("r", "ed"), entry(20))) == rule
+  expect with_ed_invited("ann", db => db.golfers.put(("r", "ed"), entry(9))) == rule
+}
+
+test "the organizer invites you, and either of you can end that" {
+  rule = "the organizer invites you, and either of you can end that"
+  expect with_ed_invited("olga", db => db.invitations.put(("r", "flo"), entry(9))) == "allowed"
+  expect with_ed_invited(each("olga", "ed"), db => db.invitations.remove(("r", "ed"))) == "allowed"
+  expect with_ed_invited("flo", db => db.invitations.put(("r", "flo"), entry(9))) == rule
+  expect with_ed_invited("ed", db => db.invitations.put(("r", "ed"), entry(20))) == rule
+  expect with_ed_invited("ann", db => db.invitations.remove(("r", "ed"))) == rule
+}
+
+test "an invitation only stands while its round is in setup" {
+  rule = "an invitation only stands while its round is in setup"
+  expect with_ed_invited("olga", db => db.rounds.put("r", sample_round(:in_play))) == rule
+  expect with_ed_invited("olga", db => delete_round(edit db)) == rule
+  expect verdict("olga", :in_play, db => db.invitations.put(("r", "ed"), entry(9))) == rule
+}
+
 test "a course or a date only changes in setup" {
   stage = each(Stage.all)
   var changed = sample_round(stage)
@@ -306,6 +343,7 @@ test "a private row belongs to its round" {
   rule = "a private row belongs to its round"
   expect verdict("olga", :setup, db => db.golfers.put(("r", "ann"), entry(9, "other"))) == rule
   expect verdict("di", :setup, db => db.requests.put(("r", "di"), entry(9, "di"))) == rule
+  expect verdict("olga", :setup, db => db.invitations.put(("r", "ed"), entry(9, "ed"))) == rule
   expect on_anns_card("ann", 2, Private("ann", Score { mark: :holed(3) })) == rule
 
   // To the other rules, a score that has only changed its owner hasn't changed.

@@ -1,6 +1,8 @@
 // What a round's link opens.
+import calls
 import icons { Icon }
 import locale
+import ../../src/access { Invitation }
 import ../../src/invitations
 import ./layout { Field, Shell }
 
@@ -27,11 +29,38 @@ view InvitationScreen(id: Text) at "/join/{id}" in Shell {
       :asked => <p class="alert" role="status">
         "You've asked to play. Now {@invitation.organizer} has to let you in."
       </p>
+      :invited(_) => <Offer invitation={@invitation}/>
       :too_late => <p class="alert warning">"This round has already teed off."</p>
       :belongs => {
         <p role="status">"You're in."</p>
         <a class="button primary" href="/rounds/{id}">"Go to the round"</a>
       }
     }
+  </div>
+}
+
+// The handicap that the reader is invited at, and the buttons that answer.
+view Offer(invitation: Invitation) {
+  live decision = calls.deciding_on(invitation)
+  live which = "{invitation.course_name}, {locale.date(invitation.day)}"
+
+  if invitation.status is :invited(handicap) {
+    <p class="offer">"You're invited, with a handicap of " <b>{handicap}</b> "."</p>
+  }
+  <div class="row">
+    <button
+      class="primary"
+      aria-label="Accept {@which}"
+      on.click={await Server.invitations.accept(invitation.round_id, @decision.seen)}
+    >
+      "Accept"
+    </button>
+    <button
+      class="ghost"
+      aria-label="Decline {@which}"
+      on.click={await Server.invitations.turn_down(invitation.round_id)}
+    >
+      "Decline"
+    </button>
   </div>
 }

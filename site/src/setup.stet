@@ -160,6 +160,7 @@ view Candidates(round: Overview, roster: Roster) {
           name={person.name}
           handicap={person.handicap}
           note="From your other rounds"
+          verb={if person.is_me { "Add" } else { "Invite" }}
         />
       }
     </ul>
@@ -175,6 +176,7 @@ view Candidate(
   name: Text,
   handicap: Int?,
   note: Str,
+  verb: Str = "Add",
   children: view() = view() {},
 ) {
   // Other people can change the suggestion, so this keeps the one that the organizer has read.
@@ -195,7 +197,7 @@ view Candidate(
         value={@suggested}
         required
       />
-      <button aria-label="Add {name}">"Add"</button>
+      <button aria-label="{verb} {name}">{verb}</button>
     </form>
   </li>
 }

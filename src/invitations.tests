@@ -1,0 +1,87 @@
+import tasks
+import test_tabs { css }
+import server/scenarios { wait }
+import ./access
+import ./fixtures { Game, Player, accepting, answer, heath, not_in_round, teed_off }
+import ./golfers
+import ./home
+import ./main { play }
+import ./rounds
+import ./scorecards
+
+const not_open = "That invitation is no longer open."
+
+// Olga sets up another round, and invites these golfers off 9. Returns its id.
+fn inviting(game: Game, golfers: [Player], day: Str = "2027-03-13") -> Text {
+  id = game.olga.send(Server.rounds.create(heath(day: day)))
+  for golfer in golfers { game.olga.send(Server.golfers.add(id, golfer.id, 9)) }
+  id
+}
+
+fn listed(people: [access.Entrant]) -> List<Text> { people.map(it => "{it.name} {it.handicap}") }
+
+test "a regular is only invited, and is no golfer until they accept" with scenarios, test_tabs {
+  play(() => {
+    game = teed_off()
+    (ann, cy) = (game.ann.client, game.cy.client)
+    id = cy.send(Server.rounds.create(heath(day: "2027-03-13")))
+    cy.send(Server.golfers.add(id, game.cy.id, 5))
+    cy.send(Server.golfers.add(id, game.ann.id, 54))
+    expect listed(cy.send(Server.golfers.roster(id)).golfers) == ["cy 5"]
+    expect answer(cy, Server.rounds.tee_off(id)) == "Add at least two golfers first."
+    expect answer(cy, Server.golfers.add(id, game.ann.id, 9)) == "They're already invited."
+
+    expect answer(ann, Server.rounds.overview(id)) == not_in_round
+    expect answer(ann, Server.golfers.roster(id)) == not_in_round
+    expect answer(ann, Server.scorecards.get(id)) == not_in_round
+    expect answer(ann, Server.invitations.ask(id, 0))
+      == "You've been invited to this round, so accept or decline that."
+    expect ann.send(Server.home.rounds()).map(it => it.id) == [game.id]
+    second = cy.send(Server.rounds.create(heath(day: "2027-03-20")))
+    expect listed(cy.send(Server.golfers.roster(second)).regulars) == ["ann 0", "bo 2", "cy 5"]
+
+    tab = ann.open_tab("/join/{id}")
+    expect tab.texts(css("hgroup > *"))
+      == ["Skins at Heath", "Saturday, March 13, 2027 · Organized by cy"]
+    expect tab.texts(css(".offer")) == ["You're invited, with a handicap of 54."]
+    for button in ["Accept Heath, Mar 13, 2027", "Go to the round"] { tab.click(button) }
+    expect tab.texts(css(".golfers small")) == ["Handicap 54", "Handicap 5"]
+    expect answer(cy, Server.rounds.tee_off(id)) == "accepted"
+  })
+}
+
+test "an invitation isn't accepted on other terms than those that were shown" with scenarios {
+  play(() => {
+    game = teed_off()
+    (id, ann) = (inviting(game, [game.ann]), game.ann.client)
+    stale = accepting(ann, id)
+    expect answer(game.bo.client, stale) == not_open
+    if each(true, false) {
+      ann.send(Server.invitations.turn_down(id))
+      game.olga.send(Server.golfers.add(id, game.ann.id, 54))
+    } else {
+      saved = game.olga.send(Server.rounds.overview(id)).details
+      _ = game.olga.send(Server.rounds.update(id, calls.Edit.of(saved, heath(day: "2027-04-03"))))
+    }
+
+    expect answer(ann, stale) == "The invitation has just changed. Check it before you accept."
+    ann.send(accepting(ann, id))
+    expect answer(ann, Server.invitations.turn_down(id)) == not_open
+  })
+}
+
+test "an Accept that races teeing off either gets in or is refused" with scenarios {
+  play(() => {
+    game = teed_off()
+    (id, cy) = (inviting(game, [game.ann, game.bo, game.cy]), game.cy.client)
+    for golfer in [game.ann, game.bo] { golfer.client.send(accepting(golfer.client, id)) }
+    accept = accepting(cy, id)
+    answers = simulate(only: [], () => tasks.map_index(2, i => {
+      if i == 0 { answer(game.olga, Server.rounds.tee_off(id)) } else { answer(cy, accept) }
+    }))
+
+    status = cy.send(Server.invitations.open(id)).status
+    expect (answers[1], status) == ("accepted", :belongs)
+      or (answers[1], status) == (not_open, :too_late)
+  })
+}
