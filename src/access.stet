@@ -13,7 +13,7 @@ import ../share/score { Score }
 import ../share/stage { Stage }
 import ./account
 import ./privacy { differ_only_in_secrets }
-import ./state { Entry, Round, State }
+import ./state { Entry, GolferIndexes, Round, State }
 
 // Someone who belongs in a round. Only this module can make one, so no export can skip the test.
 pub check Viewer {
@@ -65,7 +65,7 @@ pub fn own_rounds(db: State, user: User) -> List<Viewer> {
 
   claim result.all_distinct(viewer => viewer.round_id)
 
-  places = places_of(db, user.id)
+  places = places_of(db.golfers, user.id)
   ids = own_round_ids(db, user.id, places)
   prove every id: Text {
     if belongs_in(db, user.id, id) { ids.has(id) }
@@ -114,15 +114,18 @@ fn own_round_ids(db: State, user_id: Str, places: [(Text, Text)]) -> List<Text> 
   organized + played.filter(id => db.rounds.get(id)?.organizer_id != user_id)
 }
 
-// The keys of someone's rows in `db.golfers`.
-fn places_of(db: State, user_id: Str) -> List<(Text, Text)> {
+// The keys of someone's rows in `db.golfers` or `db.invitations`.
+fn places_of(
+  entries: store.Table<(Text, Text), Private<Entry>, store.InMemory, GolferIndexes>,
+  user_id: Str,
+) -> List<(Text, Text)> {
   claim every key: (Text, Text) {
-    result.has(key) == (key.1 == user_id and db.golfers.row(key) is not none)
+    result.has(key) == (key.1 == user_id and entries.row(key) is not none)
   }
 
   claim result.strictly_sorted((x, y) => x < y)
 
-  db.golfers.all_with_key(it => it.person, user_id).keys()
+  entries.all_with_key(it => it.person, user_id).keys()
 }
 
 pub fn Viewer.is_organizer(self) -> Bool { @round.organizer_id == @id }
@@ -256,6 +259,15 @@ pub fn invitation(db: State, user: User, round_id: Str) -> Invitation {
 
   organizer = account.name_of(db, round.organizer_id)
   Invitation { round_id, course_name: round.course.name, day: round.day, organizer, status }
+}
+
+// Those that the user hasn't answered, with the earliest date first.
+pub fn own_invitations(db: State, user: User) -> List<Invitation> {
+  invitations_at(db, user, places_of(db.invitations, user.id)).sorted_by(it => it.day)
+}
+
+fn invitations_at(db: State, user: User, places: [(Text, Text)]) -> List<Invitation> {
+  places.map(key => invitation(db, user, key.0) catch _ { panic("no invitation outlives its round") })
 }
 
 // It's none unless the user is invited to that round.

@@ -89,7 +89,7 @@ test "someone who has only asked to play can't tell who else is in a round" with
 test "nor can someone who is invited, until they accept" with scenarios {
   set_time_limit(5m)
   two_worlds.run(play, except: ["POST /_calls/invitations/accept"], scene: worlds => {
-    game = teed_off()
+    (game, _) = (teed_off(), invited("mal"))
     id = game.olga.send(Server.rounds.create(heath()))
     game.olga.send(Server.golfers.add(id, game.cy.id, 5))
     _ = worlds.secretly(owner: game.olga, outsiders: [game.cy.client], () => fill(game, id))

@@ -27,8 +27,8 @@ pub proof fn same_rounds(a: State, b: State, user: User) {
   }
 
   unfold own_rounds
-  same_members_sorted(places_of(a, user.id), places_of(b, user.id), (x, y) => x < y)
-  if own_round_ids(a, user.id, places_of(a, user.id)) returns ids { same_viewers(a, b, user, ids) }
+  same_members_sorted(places_of(a.golfers, user.id), places_of(b.golfers, user.id), (x, y) => x < y)
+  if own_round_ids(a, user.id, places_of(a.golfers, user.id)) returns ids { same_viewers(a, b, user, ids) }
 }
 
 proof fn same_viewers(a: State, b: State, user: User, ids: [Text]) {

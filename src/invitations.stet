@@ -9,6 +9,8 @@ import ./state { Entry, State }
 
 export query open(user: User, db: State, id: Text) -> Invitation { access.invitation(db, user, id) }
 
+export query waiting(user: User, db: State) -> List<Invitation> { access.own_invitations(db, user) }
+
 export mutation ask(user: User, edit db: State, id: Text, handicap: Handicap) {
   match access.invitation(db, user, id).status {
     :belongs => fail calls.invalid("You're already in this round.")

@@ -85,3 +85,26 @@ test "an Accept that races teeing off either gets in or is refused" with scenari
       or (answers[1], status) == (not_open, :too_late)
   })
 }
+
+test "invitations wait on the first screen, below a golfer's own rounds" with scenarios, test_tabs {
+  play(() => {
+    game = teed_off()
+    ids = ["2027-03-20", "2027-03-13", "2027-03-27"].map(day => inviting(game, [game.ann], day))
+    expect game.bo.client.open_tab("/").texts(css("main h2")) == ["In play"]
+    tab = game.ann.client.open_tab("/")
+    expect tab.texts(css("main h2")) == ["In play", "Invitations"]
+    expect tab.texts(css("article hgroup p"))
+      == [13, 20, 27].map(day => "Mar {day}, 2027 · Organized by olga")
+    expect tab.texts(css("article h3, .offer"))[..2]
+      == ["Heath", "You're invited, with a handicap of 9."]
+
+    for button in ["Accept Heath, Mar 20, 2027", "Decline Heath, Mar 13, 2027"] {
+      tab.click(button)
+    }
+
+    game.olga.send(Server.rounds.delete(ids[2]))
+    wait(2s)
+    expect tab.texts(css("main h2")) == ["In play", "Coming up"]
+    expect tab.texts(css(".date b")) == ["6", "20"]
+  })
+}

@@ -190,6 +190,10 @@ fn PlainRound.card_for(self, reader: Person) -> Text {
   "{won}; {ending.carried} carried, {ending.to_play} to play"
 }
 
+fn plain_invitations(club: [PlainRound], reader: Person) -> List<Text> {
+  club.filter_map(it => some("{it.id} {try it.invited.get(reader)}")).sorted()
+}
+
 fn plain_season(club: [PlainRound], reader: Person, year: Int) -> List<Text> {
   counted = club.filter(it => it.has(reader) and it.stage == :finished and it.year == year)
   Person.all.filter_map(golfer => {
@@ -260,6 +264,16 @@ fn real_card(db: State, id: Text, reader: Person) -> Text {
   shown = scorecards.get(fake_user(reader.name), db, id) catch _ { return "refused" }
   won = shown.cards.map(it => "{it.name} {it.skins}").join(", ")
   "{won}; {shown.carried} carried, {shown.to_play} to play"
+}
+
+fn real_invitations(db: State, reader: Person) -> List<Text> {
+  invitations.waiting(fake_user(reader.name), db)
+    .map(it => if it.status is :invited(handicap) {
+      "{it.round_id} {handicap}"
+    } else {
+      "not open"
+    })
+    .sorted()
 }
 
 fn real_season(db: State, reader: Person, year: Int) -> List<Text> {
@@ -349,6 +363,7 @@ test "requests, skins and seasons agree with a plain model" (seed: u32) {
 
     (round, reader) = (club.model[at], pick(edit rng, Person.all))
     expect real_card(club.db, round.id, reader) == round.card_for(reader)
+    expect real_invitations(club.db, reader) == plain_invitations(club.model, reader)
     expect real_season(club.db, reader, round.year) == plain_season(club.model, reader, round.year)
   }
 }

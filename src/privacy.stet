@@ -103,6 +103,15 @@ pub fn invitation_keeps_secrets(a: State, b: State, user: User, id: Text) -> Pro
   proof_only(identical(first, second))
 }
 
+pub fn waiting_keeps_secrets(a: State, b: State, user: User) -> ProofOnly<Bool> fails nothing {
+  proved require differ_only_in_secrets(a, b, user.id)
+  claim result
+
+  first = reply(() => invitations.waiting(user, a))
+  second = reply(() => invitations.waiting(user, b))
+  proof_only(identical(first, second))
+}
+
 pub fn roster_keeps_secrets(a: State, b: State, user: User, id: Text) -> ProofOnly<Bool>
     fails nothing {
   proved require differ_only_in_secrets(a, b, user.id)

@@ -1,11 +1,16 @@
 // The first screen lists a person's rounds.
 import icons { Icon }
+import locale
+import ../../src/access { Invitation }
 import ../../src/home
+import ../../src/invitations
+import ./invitation_screen { Offer }
 import ./layout { Shell }
 import ./round_list { RoundList }
 
 view HomeScreen() at "/" in Shell {
   live rounds = await Server.home.rounds()
+  live waiting = await Server.invitations.waiting()
 
   <header>
     <h1>"Your rounds"</h1>
@@ -21,4 +26,21 @@ view HomeScreen() at "/" in Shell {
   <RoundList title="In play" rounds={@rounds.filter(it => it.stage == :in_play)}/>
   <RoundList title="Coming up" rounds={@rounds.filter(it => it.stage == :setup).reversed()}/>
   <RoundList title="Recent results" rounds={@rounds.filter(it => it.stage == :finished)}/>
+  <InvitationList waiting={@waiting}/>
+}
+
+view InvitationList(waiting: List<Invitation>) {
+  if waiting.is_empty() { return }
+  <h2>"Invitations"</h2>
+  <div class="columns">
+    for invitation in waiting {
+      <article class="card stack">
+        <hgroup>
+          <h3>{invitation.course_name}</h3>
+          <p>"{locale.date(invitation.day)} · Organized by {invitation.organizer}"</p>
+        </hgroup>
+        <Offer invitation={invitation}/>
+      </article>
+    }
+  </div>
 }

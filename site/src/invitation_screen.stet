@@ -40,7 +40,7 @@ view InvitationScreen(id: Text) at "/join/{id}" in Shell {
 }
 
 // The handicap that the reader is invited at, and the buttons that answer.
-view Offer(invitation: Invitation) {
+pub view Offer(invitation: Invitation) {
   live decision = calls.deciding_on(invitation)
   live which = "{invitation.course_name}, {locale.date(invitation.day)}"
 
