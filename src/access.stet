@@ -205,11 +205,20 @@ pub fn Viewer.requests(self, db: State) -> List<Entrant> {
   @entrants(db, rows_under(db.requests, @round_id))
 }
 
+// Those who haven't answered an invitation. Only the organizer sees them.
+pub fn Viewer.invited(self, db: State) -> List<Entrant> {
+  claim @round.organizer_id == @id or result.is_empty()
+
+  if not @is_organizer() { return [] }
+  @entrants(db, rows_under(db.invitations, @round_id))
+}
+
 // Those whom the organizer has been in another round with, each with their latest handicap there.
-// It leaves out anyone who is already in this round, or has asked to be.
+// It leaves out anyone who is already in this round, has asked to be, or is invited.
 pub fn regulars(db: State, user: User, viewer: Viewer) -> List<Entrant> {
   if not viewer.is_organizer() or viewer.round.stage != :setup { return [] }
-  latest_of(golfers_in(db, own_rounds(db, user)), viewer.golfers(db) + viewer.requests(db))
+  left_out = viewer.golfers(db) + viewer.requests(db) + viewer.invited(db)
+  latest_of(golfers_in(db, own_rounds(db, user)), left_out)
 }
 
 fn golfers_in(db: State, viewers: [Viewer]) -> List<List<Entrant>> {

@@ -167,7 +167,7 @@ fn start_playing(organizer: TestClient, partner: TestClient, id: Str) {
   invite(organizer, partner, partner_id, organizer.send(Server.rounds.create(heath())))
 }
 
-// This answers an invitation in each way, and leaves one open.
+// This ends an invitation in each way, and leaves one open.
 fn invite(organizer: TestClient, regular: TestClient, regular_id: Str, id: Str) {
   add = Server.golfers.add(id, regular_id, 9)
   organizer.send(add)
@@ -175,5 +175,7 @@ fn invite(organizer: TestClient, regular: TestClient, regular_id: Str, id: Str) 
   regular.send(Server.golfers.drop_out(id))
   organizer.send(add)
   regular.send(Server.invitations.turn_down(id))
+  organizer.send(add)
+  organizer.send(Server.invitations.withdraw(id, regular_id))
   organizer.send(add)
 }

@@ -13,11 +13,15 @@ pub proof fn same_entrants(a: State, b: State, viewer: Viewer) {
     first == second
   }
 
+  claim if viewer.invited(a) returns first and viewer.invited(b) returns second { first == second }
+
   unfold Viewer.golfers
   unfold Viewer.requests
+  unfold Viewer.invited
   id = viewer.round_id
   same_members_sorted(rows_under(a.golfers, id), rows_under(b.golfers, id), (x, y) => x.0 < y.0)
   same_members_sorted(rows_under(a.requests, id), rows_under(b.requests, id), (x, y) => x.0 < y.0)
+  same_members_sorted(rows_under(a.invitations, id), rows_under(b.invitations, id), (x, y) => x.0 < y.0)
 }
 
 pub proof fn same_rounds(a: State, b: State, user: User) {

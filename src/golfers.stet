@@ -6,13 +6,19 @@ import ../share/handicap { Handicap }
 import ./access { Entrant, Viewer }
 import ./state { Entry, State }
 
-// Only the organizer is sent `requests` and `regulars`, who are the people that they can add.
-pub data Roster { golfers: List<Entrant>, requests: List<Entrant>, regulars: List<Entrant> }
+// Only the organizer is sent `invited`, and `requests` and `regulars`, whom they can add.
+pub data Roster {
+  golfers: List<Entrant>,
+  invited: List<Entrant>,
+  requests: List<Entrant>,
+  regulars: List<Entrant>,
+}
 
 export query roster(user: User, db: State, id: Text) -> Roster {
   viewer = access.viewer_of(db, user, id)
   Roster {
     golfers: viewer.golfers(db),
+    invited: viewer.invited(db),
     requests: viewer.requests(db),
     regulars: access.regulars(db, user, viewer),
   }

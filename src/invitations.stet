@@ -7,6 +7,8 @@ import ../share/handicap { Handicap }
 import ./access { Invitation }
 import ./state { Entry, State }
 
+const not_open = "That invitation is no longer open."
+
 export query open(user: User, db: State, id: Text) -> Invitation { access.invitation(db, user, id) }
 
 export query waiting(user: User, db: State) -> List<Invitation> { access.own_invitations(db, user) }
@@ -35,8 +37,7 @@ export mutation accept(user: User, edit db: State, id: Text, seen: Seen<Invitati
   }
 
   invitation = access.invitation(db, user, id)
-  :invited(handicap) =
-    invitation.status else fail calls.invalid("That invitation is no longer open.")
+  :invited(handicap) = invitation.status else fail calls.invalid(not_open)
   seen.check_unchanged(
     invitation,
     message: "The invitation has just changed. Check it before you accept.",
@@ -47,9 +48,14 @@ export mutation accept(user: User, edit db: State, id: Text, seen: Seen<Invitati
 
 // The user's no to an invitation. It's refused if they've accepted on another screen.
 export mutation turn_down(user: User, edit db: State, id: Text) {
-  if access.invitation(db, user, id).status is not :invited(_) {
-    fail calls.invalid("That invitation is no longer open.")
-  }
+  if access.invitation(db, user, id).status is not :invited(_) { fail calls.invalid(not_open) }
 
   db.invitations.remove((id, user.id))
+}
+
+// It's refused if they've just accepted, so that the organizer doesn't take them to be out.
+export mutation withdraw(user: User, edit db: State, id: Text, person_id: Text) {
+  _ = access.permit(db, user, id, :set_terms)
+  if not db.invitations.has((id, person_id)) { fail calls.invalid(not_open) }
+  db.invitations.remove((id, person_id))
 }

@@ -2,14 +2,12 @@ import tasks
 import test_tabs { css }
 import server/scenarios { wait }
 import ./access
-import ./fixtures { Game, Player, accepting, answer, heath, not_in_round, teed_off }
+import ./fixtures { Game, Player, accepting, answer, heath, not_in_round, only_organizer, teed_off }
 import ./golfers
 import ./home
 import ./main { play }
 import ./rounds
 import ./scorecards
-
-const not_open = "That invitation is no longer open."
 
 // Olga sets up another round, and invites these golfers off 9. Returns its id.
 fn inviting(game: Game, golfers: [Player], day: Str = "2027-03-13") -> Text {
@@ -106,5 +104,43 @@ test "invitations wait on the first screen, below a golfer's own rounds" with sc
     wait(2s)
     expect tab.texts(css("main h2")) == ["In play", "Coming up"]
     expect tab.texts(css(".date b")) == ["6", "20"]
+  })
+}
+
+test "an invitation that's declined or withdrawn can't be accepted, but asking still works"
+    with scenarios, test_tabs {
+  play(() => {
+    game = teed_off()
+    (id, ann, bo) = (inviting(game, [game.ann, game.bo]), game.ann.client, game.bo.client)
+    (anns, bos) = (accepting(ann, id), accepting(bo, id))
+    desk = game.olga.open_tab("/rounds/{id}")
+    expect desk.texts(css(".invited small")) == List.filled(2, "Handicap 9 · No answer yet")
+    expect desk.is_visible("Invite cy") and not desk.is_visible("Invite bo")
+
+    phone = ann.open_tab("/join/{id}")
+    phone.click("Decline Heath, Mar 13, 2027")
+    wait(2s)
+    desk.click("Withdraw bo's invitation")
+    expect desk.count(css(".invited li")) == 0 and desk.is_visible("Invite bo")
+    expect answer(ann, anns) == "That invitation is no longer open."
+    expect answer(bo, bos) == "That invitation is no longer open."
+
+    phone.type("Your handicap", "12")
+    phone.click("Ask to play")
+    wait(2s)
+    desk.click("Add ann")
+    expect listed(ann.send(Server.golfers.roster(id)).golfers) == ["ann 12"]
+  })
+}
+
+test "only the organizer sees who is invited, or withdraws an invitation" with scenarios {
+  play(() => {
+    game = teed_off()
+    (id, ann) = (inviting(game, [game.ann, game.bo]), game.ann.client)
+    ann.send(accepting(ann, id))
+    expect listed(game.olga.send(Server.golfers.roster(id)).invited) == ["bo 9"]
+    expect ann.send(Server.golfers.roster(id)).invited.is_empty()
+    expect answer(ann, Server.invitations.withdraw(id, game.bo.id)) == only_organizer
+    expect answer(game.olga, Server.invitations.withdraw(id, game.ann.id)) == not_open
   })
 }

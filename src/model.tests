@@ -26,6 +26,7 @@ type Request =
   | add(Person, Handicap)
   | accept
   | turn_down
+  | withdraw(Person)
   | set_handicap(Person, Handicap)
   | remove(Person)
   | drop_out
@@ -68,6 +69,7 @@ fn PlainRound.allows(self, who: Person, request: Request, club: [PlainRound]) ->
     :ask => @stage == :setup and not @has(who) and not @invited.has(who)
     :accept | :turn_down => @invited.has(who)
     :decline(_) => sets_up
+    :withdraw(person) => sets_up and @invited.has(person)
     :add(person, _) => {
       is_regular = club.any(other => other.has(who) and other.handicaps.has(person))
       sets_up
@@ -107,6 +109,7 @@ fn PlainRound.apply(edit self, who: Person, request: Request) {
       _ = @invited.swap_remove(who)
     }
     :turn_down => { _ = @invited.swap_remove(who) }
+    :withdraw(person) => { _ = @invited.swap_remove(person) }
     :remove(person) => { _ = @handicaps.swap_remove(person) }
     :drop_out => { _ = @handicaps.swap_remove(who) }
     :set_course(holes) => @hardest_first = holes
@@ -220,6 +223,7 @@ fn send(user: User, edit db: State, round: PlainRound, who: Person, request: Req
     :add(person, handicap) => golfers.add(user, edit db, id, person.name, handicap)
     :accept => invitations.accept(user, edit db, id, Seen.of(invitations.open(user, db, id)))
     :turn_down => invitations.turn_down(user, edit db, id)
+    :withdraw(person) => invitations.withdraw(user, edit db, id, person.name)
     :set_handicap(person, handicap) => {
       change: Edit<Handicap> = Edit.of(round.handicaps.get(person) else 0, handicap)
       _ = golfers.set_handicap(user, edit db, id, person.name, change)
@@ -317,7 +321,7 @@ fn any_request(edit rng: random.Rng) -> Request {
   courses: List<List<HoleNumber>> = [[1], [3, 2], [1, 3, 2], [3, 4, 1, 2]]
   person = pick(edit rng, Person.all)
   (hole, handicap) = (HoleNumber(1 + rng.below(4)), Handicap(rng.below(6)))
-  match rng.below(31) {
+  match rng.below(32) {
     0..=2 => :ask
     3..=8 => :add(person, handicap)
     9 => :decline(person)
@@ -335,6 +339,7 @@ fn any_request(edit rng: random.Rng) -> Request {
     22 => :take_back(person, hole)
     23..=28 => :accept
     29 => :turn_down
+    30 => :withdraw(person)
     else => :pick_up_rest(person)
   }
 }

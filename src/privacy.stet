@@ -249,6 +249,7 @@ pub type Write =
   | remove(Text)
   | drop_out
   | decline(Text)
+  | withdraw(Text)
   | enter(HoleNumber, Seen<List<Mark?>>, Mark?)
   | vouch(Text, Seen<List<HoleMark>>)
   | take_back_vouch(Text, HoleNumber)
@@ -267,6 +268,7 @@ fn send(user: User, edit db: State, id: Text, write: Write) {
     :remove(who) => golfers.remove(user, edit db, id, who)
     :drop_out => golfers.drop_out(user, edit db, id)
     :decline(who) => invitations.decline(user, edit db, id, who)
+    :withdraw(who) => invitations.withdraw(user, edit db, id, who)
     :enter(hole, seen, mark) => scores.enter(user, edit db, id, hole, seen, mark)
     :vouch(who, seen) => scores.vouch(user, edit db, id, who, seen)
     :take_back_vouch(who, hole) => scores.take_back_vouch(user, edit db, id, who, hole)

@@ -23,6 +23,7 @@ pub view Setup(round: Overview, roster: Roster) {
           for golfer in roster.golfers { <GolferRow round={round} golfer={golfer}/> }
         </ul>
       </div>
+      <Invited round_id={round.id} people={roster.invited}/>
       if round.is_organizer { <Candidates round={round} roster={roster}/> }
     </div>
     <div class="stack">
@@ -117,6 +118,28 @@ view HandicapEditor(round_id: Text, golfer: Entrant, on.close) {
     <button>"Save"</button>
     <button type="button" class="ghost" on.click={on.close()}>"Cancel"</button>
   </form>
+}
+
+view Invited(round_id: Text, people: List<Entrant>) {
+  if people.is_empty() { return }
+  <div class="card stack">
+    <h2>"Invited"</h2>
+    <ul class="list invited">
+      for person in people {
+        <li tabindex="-1">
+          <Avatar name={person.name}/>
+          <div>{person.name} <small>"Handicap {person.handicap} · No answer yet"</small></div>
+          <button
+            class="ghost small"
+            aria-label="Withdraw {person.name}'s invitation"
+            on.click={await Server.invitations.withdraw(round_id, person.id)}
+          >
+            "Withdraw"
+          </button>
+        </li>
+      }
+    </ul>
+  </div>
 }
 
 // The people that the organizer can add.
