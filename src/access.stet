@@ -276,7 +276,9 @@ pub fn own_invitations(db: State, user: User) -> List<Invitation> {
 }
 
 fn invitations_at(db: State, user: User, places: [(Text, Text)]) -> List<Invitation> {
-  places.map(key => invitation(db, user, key.0) catch _ { panic("no invitation outlives its round") })
+  places.map(key => invitation(db, user, key.0) catch _ {
+    panic("no invitation outlives its round")
+  })
 }
 
 // It's none unless the user is invited to that round.

@@ -6,7 +6,7 @@ import server/two_worlds
 import ../share/score { HoleMark, Mark }
 import ./account
 import ./account { joined, signed_in }
-import ./fixtures { Game, accepting, heath, let_in, teed_off }
+import ./fixtures { Game, accepting, heath, let_in, teed_off, teeing_off }
 import ./golfers
 import ./invitations
 import ./main { play }
@@ -44,7 +44,7 @@ test "only staff can tell what a member's email address is" with scenarios {
     admins = admin.send(Server.rounds.create(heath()))
     start_playing(admin, bo, admins)
     admin.send(Server.rounds.back_to_setup(admins))
-    admin.send(Server.rounds.tee_off(admins))
+    admin.send(teeing_off(admins))
     _ = bo.send(Server.account.rename(Edit.of("bo", "bo")))
     id = bo.send(Server.rounds.create(heath()))
     saved = bo.send(Server.rounds.overview(id)).details
@@ -135,6 +135,8 @@ fn set_up_users(name: Str) -> Customer {
   hopeful_id = copy user.send(Server.golfers.roster(planned)).requests[0].id
   user.send(Server.invitations.decline(planned, hopeful_id))
   hopeful.send(Server.invitations.ask(planned, 20))
+  user_id = user.send(Server.rounds.overview(planned)).my_id
+  partner.send(Server.golfers.add(partner.send(Server.rounds.create(details)), user_id, 3))
   Customer {
     people: [user, partner, hopeful],
     staff: [copy admin, copy clerk],  // They may see every user's account.
@@ -150,7 +152,7 @@ fn start_playing(organizer: TestClient, partner: TestClient, id: Str) {
   partner_id = let_in(organizer, id, partner, 9)
   _ = organizer.send(Server.golfers.set_handicap(id, partner_id, Edit.of(9, 8)))
   organizer.send(Server.invitations.decline(id, partner_id))
-  organizer.send(Server.rounds.tee_off(id))
+  organizer.send(teeing_off(id))
 
   marks: List<HoleMark> = [
     HoleMark { hole: 1, mark: :holed(4) },

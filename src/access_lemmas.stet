@@ -21,7 +21,11 @@ pub proof fn same_entrants(a: State, b: State, viewer: Viewer) {
   id = viewer.round_id
   same_members_sorted(rows_under(a.golfers, id), rows_under(b.golfers, id), (x, y) => x.0 < y.0)
   same_members_sorted(rows_under(a.requests, id), rows_under(b.requests, id), (x, y) => x.0 < y.0)
-  same_members_sorted(rows_under(a.invitations, id), rows_under(b.invitations, id), (x, y) => x.0 < y.0)
+  same_members_sorted(
+    rows_under(a.invitations, id),
+    rows_under(b.invitations, id),
+    (x, y) => x.0 < y.0,
+  )
 }
 
 pub proof fn same_rounds(a: State, b: State, user: User) {
@@ -32,7 +36,9 @@ pub proof fn same_rounds(a: State, b: State, user: User) {
 
   unfold own_rounds
   same_members_sorted(places_of(a.golfers, user.id), places_of(b.golfers, user.id), (x, y) => x < y)
-  if own_round_ids(a, user.id, places_of(a.golfers, user.id)) returns ids { same_viewers(a, b, user, ids) }
+  if own_round_ids(a, user.id, places_of(a.golfers, user.id)) returns ids {
+    same_viewers(a, b, user, ids)
+  }
 }
 
 proof fn same_viewers(a: State, b: State, user: User, ids: [Text]) {

@@ -45,6 +45,11 @@ pub fn accepting(person: TestClient, id: Str) -> ExportCall<()> {
   Server.invitations.accept(id, Seen.of(person.send(Server.invitations.open(id))))
 }
 
+// `left_out` has the ids of those who are still invited.
+pub fn teeing_off(id: Str, left_out: List<Text> = []) -> ExportCall<()> {
+  Server.rounds.tee_off(id, Seen.of(left_out))
+}
+
 pub const only_organizer = "Only the round's organizer can do that."
 
 pub data Player { client: TestClient, id: Text }
@@ -60,7 +65,7 @@ pub fn teed_off() -> Game {
   olga = joined("olga")
   id = olga.send(Server.rounds.create(heath("2 4 1 3")))
   (cy, ann, bo) = (player(olga, id, "cy", 5), player(olga, id, "ann", 0), player(olga, id, "bo", 2))
-  olga.send(Server.rounds.tee_off(id))
+  olga.send(teeing_off(id))
   Game { id, olga, ann, bo, cy }
 }
 

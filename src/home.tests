@@ -1,10 +1,9 @@
 import test_tabs { css, open_tab }
 import server/scenarios { wait }
 import ./account { join_by_form, joined }
-import ./fixtures { heath, teed_off }
+import ./fixtures { heath, teed_off, teeing_off }
 import ./invitations
 import ./main { play }
-import ./rounds
 
 test "a newcomer has no rounds, and signing out clears every tab" with scenarios, test_tabs {
   play(() => {
@@ -46,7 +45,7 @@ test "the soonest round comes first, and then the six latest results" with scena
     for day in ["2027-03-20", "2027-03-13", "2027-03-27"] { _ = game.rematch(day) }
     for day in [3, 1, 7, 5, 2, 6, 4] {
       past = game.rematch("2027-02-0{day}")
-      game.olga.send(Server.rounds.tee_off(past.id))
+      game.olga.send(teeing_off(past.id))
       game.olga.send(past.finishing())
     }
 

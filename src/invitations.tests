@@ -2,12 +2,16 @@ import tasks
 import test_tabs { css }
 import server/scenarios { wait }
 import ./access
-import ./fixtures { Game, Player, accepting, answer, heath, not_in_round, only_organizer, teed_off }
+import ./fixtures {
+  Game, Player, accepting, answer, heath, not_in_round, only_organizer, teed_off, teeing_off,
+}
 import ./golfers
 import ./home
 import ./main { play }
 import ./rounds
 import ./scorecards
+
+const changed = "The invitations have just changed. Check them before you tee off."
 
 // Olga sets up another round, and invites these golfers off 9. Returns its id.
 fn inviting(game: Game, golfers: [Player], day: Str = "2027-03-13") -> Text {
@@ -26,7 +30,9 @@ test "a regular is only invited, and is no golfer until they accept" with scenar
     cy.send(Server.golfers.add(id, game.cy.id, 5))
     cy.send(Server.golfers.add(id, game.ann.id, 54))
     expect listed(cy.send(Server.golfers.roster(id)).golfers) == ["cy 5"]
-    expect answer(cy, Server.rounds.tee_off(id)) == "Add at least two golfers first."
+    desk = cy.open_tab("/rounds/{id}")
+    desk.click("Tee off")
+    expect desk.has_text(css("body"), "Add at least two golfers first.")
     expect answer(cy, Server.golfers.add(id, game.ann.id, 9)) == "They're already invited."
 
     expect answer(ann, Server.rounds.overview(id)) == not_in_round
@@ -44,7 +50,7 @@ test "a regular is only invited, and is no golfer until they accept" with scenar
     expect tab.texts(css(".offer")) == ["You're invited, with a handicap of 54."]
     for button in ["Accept Heath, Mar 13, 2027", "Go to the round"] { tab.click(button) }
     expect tab.texts(css(".golfers small")) == ["Handicap 54", "Handicap 5"]
-    expect answer(cy, Server.rounds.tee_off(id)) == "accepted"
+    expect answer(cy, teeing_off(id)) == "accepted"
   })
 }
 
@@ -68,19 +74,19 @@ test "an invitation isn't accepted on other terms than those that were shown" wi
   })
 }
 
-test "an Accept that races teeing off either gets in or is refused" with scenarios {
+test "of an Accept and a Tee off that race, just one goes through" with scenarios {
   play(() => {
     game = teed_off()
     (id, cy) = (inviting(game, [game.ann, game.bo, game.cy]), game.cy.client)
     for golfer in [game.ann, game.bo] { golfer.client.send(accepting(golfer.client, id)) }
-    accept = accepting(cy, id)
+    (tee_off, accept) = (teeing_off(id, left_out: [game.cy.id]), accepting(cy, id))
     answers = simulate(only: [], () => tasks.map_index(2, i => {
-      if i == 0 { answer(game.olga, Server.rounds.tee_off(id)) } else { answer(cy, accept) }
+      if i == 0 { answer(game.olga, tee_off) } else { answer(cy, accept) }
     }))
 
     status = cy.send(Server.invitations.open(id)).status
-    expect (answers[1], status) == ("accepted", :belongs)
-      or (answers[1], status) == (not_open, :too_late)
+    expect (status == :belongs and answers == [changed, "accepted"])
+      or (status == :too_late and answers == ["accepted", not_open])
   })
 }
 
@@ -142,5 +148,30 @@ test "only the organizer sees who is invited, or withdraws an invitation" with s
     expect ann.send(Server.golfers.roster(id)).invited.is_empty()
     expect answer(ann, Server.invitations.withdraw(id, game.bo.id)) == only_organizer
     expect answer(game.olga, Server.invitations.withdraw(id, game.ann.id)) == not_open
+  })
+}
+
+test "teeing off names who would be left out, and cancels their invitation for good"
+    with scenarios, test_tabs {
+  play(() => {
+    game = teed_off()
+    (id, olga, cy) = (inviting(game, [game.ann, game.bo, game.cy]), game.olga, game.cy.client)
+    for golfer in [game.ann, game.bo] { golfer.client.send(accepting(golfer.client, id)) }
+    stale = accepting(cy, id)
+    expect answer(olga, teeing_off(id)) == changed
+
+    desk = olga.open_tab("/rounds/{id}")
+    for button in ["Tee off", "Cancel"] { desk.click(button) }
+    expect cy.send(Server.invitations.waiting()).size == 1
+    desk.click("Tee off")
+    expect desk.is_visible("Tee off without cy?")
+    desk.click("Tee off anyway")
+    expect desk.is_visible("Finish round") and cy.send(Server.invitations.waiting()).is_empty()
+    expect answer(cy, stale) == not_open
+
+    olga.send(Server.rounds.back_to_setup(id))
+    expect answer(cy, stale) == not_open
+    olga.send(Server.golfers.add(id, game.cy.id, 5))
+    expect cy.send(Server.invitations.open(id)).status == :invited(5)
   })
 }

@@ -235,7 +235,10 @@ fn send(user: User, edit db: State, round: PlainRound, who: Person, request: Req
       order = holes.map(it => "{it}").join(" ")
       _ = rounds.update(user, edit db, id, Edit.of(saved, rounds.Details { ..saved, order }))
     }
-    :tee_off => rounds.tee_off(user, edit db, id)
+    :tee_off => {
+      left_out: List<Text> = Person.all.filter(it => round.invited.has(it)).map(it => "{it.name}")
+      rounds.tee_off(user, edit db, id, Seen.of(left_out))
+    }
     :back_to_setup => rounds.back_to_setup(user, edit db, id)
     :finish => {
       seen = Seen.of(scorecards.get(user, db, id).holes)

@@ -239,7 +239,7 @@ pub fn answering_keeps_secrets(
 // Every mutation that takes a round's id, apart from asking to play and answering an invitation.
 pub type Write =
   | update(Edit<Details>)
-  | tee_off
+  | tee_off(Seen<List<Text>>)
   | back_to_setup
   | finish(Seen<List<PlayedHole>>)
   | reopen
@@ -258,7 +258,7 @@ pub type Write =
 fn send(user: User, edit db: State, id: Text, write: Write) {
   match write {
     :update(change) => { _ = rounds.update(user, edit db, id, change) }
-    :tee_off => rounds.tee_off(user, edit db, id)
+    :tee_off(left_out) => rounds.tee_off(user, edit db, id, left_out)
     :back_to_setup => rounds.back_to_setup(user, edit db, id)
     :finish(seen) => rounds.finish(user, edit db, id, seen)
     :reopen => rounds.reopen(user, edit db, id)

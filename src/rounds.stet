@@ -81,9 +81,14 @@ export mutation update(user: User, edit db: State, id: Text, change: Edit<Detail
   details_of(round)
 }
 
-export mutation tee_off(user: User, edit db: State, id: Text) {
+// `left_out` has the ids of those whose invitations the organizer means to cancel.
+export mutation tee_off(user: User, edit db: State, id: Text, left_out: Seen<List<Text>>) {
   organizer = access.permit(db, user, id, :set_terms)
   if db.golfers.count_under(id) < 2 { fail calls.invalid("Add at least two golfers first.") }
+  left_out.check_unchanged(
+    organizer.invited(db).map(it => it.id),
+    message: "The invitations have just changed. Check them before you tee off.",
+  )
   _ = db.invitations.remove_range(:under(id))
   db.rounds.put(id, Round { ..organizer.round, stage: :in_play })
 }

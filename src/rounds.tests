@@ -5,7 +5,9 @@ import server/saved_state
 import server/scenarios { wait }
 import ./account
 import ./account { joined }
-import ./fixtures { accepting, answer, heath, not_in_round, only_organizer, player, teed_off }
+import ./fixtures {
+  accepting, answer, heath, not_in_round, only_organizer, player, teed_off, teeing_off,
+}
 import ./golfers
 import ./home
 import ./invitations
@@ -111,11 +113,11 @@ test "it takes two golfers to tee off, even on a date that has passed" with scen
     olga = joined("olga")
     id = olga.send(Server.rounds.create(heath(day: "2026-05-02")))
     ann = player(olga, id, "ann", 0)
-    expect answer(olga, Server.rounds.tee_off(id)) == "Add at least two golfers first."
+    expect answer(olga, teeing_off(id)) == "Add at least two golfers first."
     _ = player(olga, id, "bo", 0)
-    expect answer(ann.client, Server.rounds.tee_off(id)) == only_organizer
+    expect answer(ann.client, teeing_off(id)) == only_organizer
     expect answer(ann.client, Server.rounds.delete(id)) == only_organizer
-    expect answer(olga, Server.rounds.tee_off(id)) == "accepted"
+    expect answer(olga, teeing_off(id)) == "accepted"
   })
 }
 
@@ -151,7 +153,7 @@ test "going back to setup keeps the golfers' scores, and removes every approval"
       == "A golfer can't leave the round until they've erased their scores."
 
     _ = olga.send(Server.golfers.set_handicap(id, game.bo.id, Edit.of(2, 8)))
-    olga.send(Server.rounds.tee_off(id))
+    olga.send(teeing_off(id))
     expect game.scorecard().cards.all(card => card.unvouched().size == 1)
     game.play_hole(1, 4, 5, 6)  // net 4, 3, 5
     expect game.skins() == "0 1 0, 0 carried, 3 to play"

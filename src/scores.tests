@@ -2,7 +2,7 @@ import random
 import test_tabs { css }
 import server/scenarios { anonymous, wait }
 import ./account { joined, signed_in }
-import ./fixtures { Game, accepting, answer, heath, not_in_round, teed_off }
+import ./fixtures { Game, accepting, answer, heath, not_in_round, teed_off, teeing_off }
 import ./golfers
 import ./main { play }
 import ./rounds
@@ -59,7 +59,7 @@ fn organized_by_ann() -> Game {
   }
 
   for golfer in [earlier.bo, earlier.cy] { golfer.client.send(accepting(golfer.client, id)) }
-  ann.send(Server.rounds.tee_off(id))
+  ann.send(teeing_off(id))
   Game { ..earlier, id, olga: ann }
 }
 
@@ -90,7 +90,7 @@ test "in a round of two, an organizer only vouches for the pick-ups that their r
     (id, ann) = (game.id, game.ann.client)
     ann.send(Server.rounds.back_to_setup(id))
     ann.send(Server.golfers.remove(id, game.cy.id))
-    ann.send(Server.rounds.tee_off(id))
+    ann.send(teeing_off(id))
     expect answer(ann, Server.scores.pick_up_rest(id, game.bo.id))
       == "Nobody else could vouch for that. Finish the round instead."
 

@@ -3,14 +3,14 @@ import test_tabs { BrowserTab, css }
 import server/scenarios { TestClient }
 import ./account
 import ./account { joined }
-import ./fixtures { Game, teed_off }
+import ./fixtures { Game, teed_off, teeing_off }
 import ./golfers
 import ./main { play }
 import ./rounds
 
 fn next_game(game: Game, day: Str) -> Game {
   next = game.rematch(day)
-  next.olga.send(Server.rounds.tee_off(next.id))
+  next.olga.send(teeing_off(next.id))
   next
 }
 
@@ -68,7 +68,7 @@ test "namesakes have their own totals, and nobody's season has a round that they
     first.play_hole(1, 3, 5, 5)  // Ann wins one.
     second = first.rematch("2027-03-06")
     second.cy.client.send(Server.golfers.drop_out(second.id))
-    second.olga.send(Server.rounds.tee_off(second.id))
+    second.olga.send(teeing_off(second.id))
     for game in [first, second] { game.olga.send(game.finishing()) }
     _ = first.bo.client.send(Server.account.rename(Edit.of("bo", "ann")))
 

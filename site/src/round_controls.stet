@@ -1,19 +1,21 @@
 // The organizer's buttons, which move a round from stage to stage.
 import calls
 import icons { Icon }
+import locale
 import router
 import widgets/dialog
 import widgets/menus
 import ../../share/scorecard { Card, Scorecard }
+import ../../src/golfers { Roster }
 import ../../src/rounds { Overview }
 import ../../src/scores
 import ./words { skins_text }
 
-pub view RoundControls(round: Overview, scorecard: Scorecard) {
+pub view RoundControls(round: Overview, roster: Roster, scorecard: Scorecard) {
   match round.stage {
     :setup => {
       <button class="ghost" on.click={await delete_round(round.id)}>"Delete round"</button>
-      <button class="primary" on.click={await Server.rounds.tee_off(round.id)}>
+      <button class="primary" on.click={await tee_off(round.id, roster)}>
         <Icon name={icons.flag}/>"Tee off"
       </button>
     }
@@ -53,6 +55,19 @@ view PlayControls(id: Text, scorecard: Scorecard) {
       </menus.MenuItem>
     }
   </menus.Menu>
+}
+
+fn tee_off(id: Text, roster: Roster) {
+  // With too few golfers there's nothing to ask, since the server will refuse.
+  left_out = if roster.golfers.size < 2 { [] } else { copy roster.invited }
+  if not left_out.is_empty() {
+    question = "Tee off without {locale.list(left_out.map(it => it.name))}?"
+    detail = "They haven't answered, and teeing off cancels any unanswered invitation."
+    if not await dialog.confirm(question, detail: detail, accept: "Tee off anyway") { return }
+  }
+
+  // allow(unchecked-edit): The question has just named these people.
+  await Server.rounds.tee_off(id, calls.Seen.of(left_out.map(it => it.id)))
 }
 
 fn delete_round(id: Text) {

@@ -24,7 +24,9 @@ view RoundScreen(id: Text) at "/rounds/{id}" in Shell {
       <p>"{locale.date(@round.details.day)} · Organized by {@round.organizer}"</p>
     </hgroup>
     <div class="row">
-      if @round.is_organizer { <RoundControls round={@round} scorecard={@scorecard}/> }
+      if @round.is_organizer {
+        <RoundControls round={@round} roster={@roster} scorecard={@scorecard}/>
+      }
       if @round.stage == :finished {
         <a class="button primary" href="/rounds/{id}/again">"Play again"</a>
       }
