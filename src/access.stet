@@ -13,7 +13,7 @@ import ../share/score { Score }
 import ../share/stage { Stage }
 import ./account
 import ./privacy { differ_only_in_secrets }
-import ./state { Entry, GolferIndexes, Round, State }
+import ./state { Entry, GolferIndexes, Line, Round, State }
 
 // Someone who belongs in a round. Only this module can make one, so no export can skip the test.
 pub check Viewer {
@@ -197,6 +197,13 @@ pub fn Viewer.score(self, db: State, golfer_id: Str, hole: Int) -> Score? {
   stored.read(@reader) else panic("a round owns the rows under its id")
 }
 
+pub fn Viewer.line(self, db: State, number: Int) -> Line? {
+  claim result == db.line_at((@round_id, number))
+
+  stored = try db.history.get((@round_id, number))
+  stored.read(@reader) else panic("a round owns the rows under its id")
+}
+
 // Those who have asked to play. Only the organizer sees them.
 pub fn Viewer.requests(self, db: State) -> List<Entrant> {
   claim @round.organizer_id == @id or result.is_empty()
@@ -364,10 +371,9 @@ pub fn Viewer.check_not_writer(self, score: Score?, hole: Int) {
   }
 }
 
-// Returns a score whose approval the user may take back.
-pub fn score_vouched_by(db: State, user: User, round_id: Str, golfer_id: Str, hole: Int) -> Score {
-  partner = permit(db, user, round_id, :keep_score)
-  if partner.score(db, golfer_id, hole) is some(score) and score.voucher_id == user.id {
+// Returns a score whose approval this partner may take back.
+pub fn Viewer.score_vouched_for(self, db: State, golfer_id: Str, hole: Int) -> Score {
+  if @score(db, golfer_id, hole) is some(score) and score.voucher_id == @id {
     return score
   }
 

@@ -68,6 +68,8 @@ pub spec fn State.offer_to(self, round_id: Str, person_id: Str) -> Handicap? {
   opened(@invitations.row((round_id, person_id)))?.handicap
 }
 
+pub spec fn State.line_at(self, key: (Text, Int)) -> Line? { opened(@history.row(key)) }
+
 // ## The tests of a change
 
 fn rounds_own_their_rows(before: State, after: State) -> Bool {

@@ -9,8 +9,10 @@ import ../share/course { HoleNumber }
 import ../share/handicap { Handicap }
 import ../share/score { HoleMark, Mark }
 import ../share/stage { Stage }
+import ../share/undoing { Undoing }
 import ./fixtures { heath }
 import ./golfers
+import ./history
 import ./invitations
 import ./rounds
 import ./scorecards
@@ -55,7 +57,10 @@ data PlainRound {
   marks: Map<(Person, HoleNumber), Mark> = Map(),
   writers: Map<(Person, HoleNumber), Person> = Map(),
   vouchers: Map<(Person, HoleNumber), Person> = Map(),
+  lines: List<PlainLine> = [],  // newest first
 }
+
+data PlainLine { author: Text, undoing: Undoing, stood: Text }
 
 fn PlainRound.has(self, person: Person) -> Bool {
   @stage is not none and (person == @organizer or @handicaps.has(person))
@@ -92,6 +97,24 @@ fn PlainRound.allows(self, who: Person, request: Request, club: [PlainRound]) ->
     :pick_up_rest(golfer) =>
       runs and @handicaps.has(golfer) and @field().any(it => it != who and it != golfer)
   }
+}
+
+// A line is added if the request leaves more holes undecided, or reopens the round.
+fn PlainRound.apply_and_record(edit self, who: Person, request: Request) {
+  before = copy self
+  @apply(who, request)
+  is_undone =
+    @result().to_play - @hardest_first.size > before.result().to_play - before.hardest_first.size
+  if not is_undone and request != :reopen { return }
+  undoing: Undoing = match request {
+    :enter(hole, mark) => :changed_score(hole, before.marks[(who, hole)], mark)
+    :take_back(golfer, hole) => :took_back_vouch(golfer.name, hole)
+    :back_to_setup => :went_back_to_setup
+    :reopen => :reopened
+    else => panic("nothing else undoes a result")
+  }
+
+  @lines.insert(0, PlainLine { author: who.name, undoing, stood: before.skins_won() })
 }
 
 fn PlainRound.apply(edit self, who: Person, request: Request) {
@@ -186,11 +209,15 @@ fn Result.prizes(self, golfer: Person) -> List<Int> {
   @wins.filter(it => it.golfer == golfer).map(it => it.skins)
 }
 
+fn PlainRound.skins_won(self) -> Text {
+  ending = @result()
+  @field().map(it => "{it.name} {ending.prizes(it).sum()}").join(", ")
+}
+
 fn PlainRound.card_for(self, reader: Person) -> Text {
   if not @has(reader) { return "refused" }
   ending = @result()
-  won = @field().map(it => "{it.name} {ending.prizes(it).sum()}").join(", ")
-  "{won}; {ending.carried} carried, {ending.to_play} to play"
+  "{@skins_won()}; {ending.carried} carried, {ending.to_play} to play"
 }
 
 fn plain_invitations(club: [PlainRound], reader: Person) -> List<Text> {
@@ -216,7 +243,7 @@ fn plain_season(club: [PlainRound], reader: Person, year: Int) -> List<Text> {
 
 // It's sent as if from a screen that's up to date.
 fn send(user: User, edit db: State, round: PlainRound, who: Person, request: Request) {
-  id = round.id
+  (id, now) = (round.id, Moment.epoch())
   match request {
     :ask => invitations.ask(user, edit db, id, 9)
     :decline(person) => invitations.decline(user, edit db, id, person.name)
@@ -239,22 +266,22 @@ fn send(user: User, edit db: State, round: PlainRound, who: Person, request: Req
       left_out: List<Text> = Person.all.filter(it => round.invited.has(it)).map(it => "{it.name}")
       rounds.tee_off(user, edit db, id, Seen.of(left_out))
     }
-    :back_to_setup => rounds.back_to_setup(user, edit db, id)
+    :back_to_setup => rounds.back_to_setup(user, now, edit db, id)
     :finish => {
       seen = Seen.of(scorecards.get(user, db, id).holes)
       rounds.finish(user, edit db, id, seen)
     }
-    :reopen => rounds.reopen(user, edit db, id)
+    :reopen => rounds.reopen(user, now, edit db, id)
     :delete => rounds.delete(user, edit db, id)
     :enter(hole, mark) =>
-      scores.enter(user, edit db, id, hole, Seen.of([round.marks.get((who, hole))]), mark)
+      scores.enter(user, now, edit db, id, hole, Seen.of([round.marks.get((who, hole))]), mark)
     :vouch(golfer, hole) => {
       shown: List<HoleMark> = [
         HoleMark { hole, mark: round.marks.get((golfer, hole)) else :picked_up },
       ]
       scores.vouch(user, edit db, id, golfer.name, Seen.of(shown))
     }
-    :take_back(golfer, hole) => scores.take_back_vouch(user, edit db, id, golfer.name, hole)
+    :take_back(golfer, hole) => scores.take_back_vouch(user, now, edit db, id, golfer.name, hole)
     :pick_up_rest(golfer) => scores.pick_up_rest(user, edit db, id, golfer.name)
   }
 }
@@ -281,6 +308,21 @@ fn real_invitations(db: State, reader: Person) -> List<Text> {
       "not open"
     })
     .sorted()
+}
+
+// It's none if the reader is refused.
+fn real_history(db: State, id: Text, reader: Person) -> List<PlainLine>? {
+  var lines = List<PlainLine>(), asked = 1
+  loop {
+    shown = history.page(fake_user(reader.name), db, id, asked) catch _ { return none }
+    for line in shown.lines {
+      stood = line.stood.map(it => "{it.name} {it.skins}").join(", ")
+      lines.push(PlainLine { author: line.author, undoing: line.undoing, stood })
+    }
+
+    if asked == shown.page_count { return lines }
+    asked += 1
+  }
 }
 
 fn real_season(db: State, reader: Person, year: Int) -> List<Text> {
@@ -311,7 +353,7 @@ fn Club.ask_both(edit self, at: Int, who: Person, request: Request) {
   is_allowed = @model[at].allows(who, request, @model)
   was_accepted = is_accepted(edit @db, @model[at], who, request)
   expect (who, request, was_accepted) == (who, request, is_allowed)
-  if is_allowed { @model[at].apply(who, request) }
+  if is_allowed { @model[at].apply_and_record(who, request) }
 }
 
 fn pick<T: Copy>(edit rng: random.Rng, choices: [T]) -> T { choices[rng.below(choices.size)] }
@@ -371,6 +413,8 @@ test "requests, skins and seasons agree with a plain model" (seed: u32) {
 
     (round, reader) = (club.model[at], pick(edit rng, Person.all))
     expect real_card(club.db, round.id, reader) == round.card_for(reader)
+    expect real_history(club.db, round.id, reader)
+      == if round.has(reader) { some(round.lines) } else { none }
     expect real_invitations(club.db, reader) == plain_invitations(club.model, reader)
     expect real_season(club.db, reader, round.year) == plain_season(club.model, reader, round.year)
   }

@@ -1,8 +1,8 @@
-// Proves that no reply tells anyone about the golfers, handicaps or scores of a round that they
-// aren't in. Nothing calls this code. A new query that reads a round needs a function here, and a
-// new mutation needs a case of `Write`.
+// Proves that no reply tells anyone about the golfers, handicaps, scores or history of a round
+// that they aren't in. Nothing calls this code. A new query that reads a round needs a function
+// here, and a new mutation needs a case of `Write`.
 import calls { Edit, Seen }
-import server/backend { User }
+import server/backend { Now, User }
 import server/private_rows { Private }
 import ../share/course { HoleNumber }
 import ../share/handicap { Handicap }
@@ -10,6 +10,7 @@ import ../share/score { HoleMark, Mark, Score }
 import ../share/scorecard { PlayedHole }
 import ./access { Invitation, belongs_in }
 import ./golfers
+import ./history
 import ./home
 import ./invitations
 import ./rounds { Details }
@@ -18,8 +19,8 @@ import ./scores
 import ./season
 import ./state { Entry, State }
 
-// `a` and `b` may differ in any way in the golfers, handicaps, scores, and other people's requests
-// and invitations, of the rounds that the user doesn't belong in.
+// `a` and `b` may differ in any way in the golfers, handicaps, scores, history, and other people's
+// requests and invitations, of the rounds that the user doesn't belong in.
 pub spec fn differ_only_in_secrets(a: State, b: State, user_id: Str) -> Bool {
   identical(a.names, b.names)
     and identical(a.rounds, b.rounds)
@@ -29,6 +30,9 @@ pub spec fn differ_only_in_secrets(a: State, b: State, user_id: Str) -> Bool {
           and identical(a.requests.row(key), b.requests.row(key))
           and identical(a.invitations.row(key), b.invitations.row(key))
       }
+    })
+    and (every key: (Text, Int) {
+      if belongs_in(a, user_id, key.0) { identical(a.history.row(key), b.history.row(key)) }
     })
     and every key: (Text, Text, Int) {
       if belongs_in(a, user_id, key.0) { identical(a.scores.row(key), b.scores.row(key)) }
@@ -127,6 +131,17 @@ pub fn roster_keeps_secrets(a: State, b: State, user: User, id: Text) -> ProofOn
     }
   }
 
+  proof_only(identical(first, second))
+}
+
+pub fn history_keeps_secrets(a: State, b: State, user: User, id: Text, page: Int) -> ProofOnly<Bool>
+    fails nothing {
+  proved require differ_only_in_secrets(a, b, user.id)
+  claim result
+
+  first = reply(() => history.page(user, a, id, page))
+  second = reply(() => history.page(user, b, id, page))
+  proof { access.same_viewer(a, b, user, id) }
   proof_only(identical(first, second))
 }
 
@@ -255,13 +270,13 @@ pub type Write =
   | take_back_vouch(Text, HoleNumber)
   | pick_up_rest(Text)
 
-fn send(user: User, edit db: State, id: Text, write: Write) {
+fn send(user: User, now: Now, edit db: State, id: Text, write: Write) {
   match write {
     :update(change) => { _ = rounds.update(user, edit db, id, change) }
     :tee_off(left_out) => rounds.tee_off(user, edit db, id, left_out)
-    :back_to_setup => rounds.back_to_setup(user, edit db, id)
+    :back_to_setup => rounds.back_to_setup(user, now, edit db, id)
     :finish(seen) => rounds.finish(user, edit db, id, seen)
-    :reopen => rounds.reopen(user, edit db, id)
+    :reopen => rounds.reopen(user, now, edit db, id)
     :delete => rounds.delete(user, edit db, id)
     :add(who, handicap) => golfers.add(user, edit db, id, who, handicap)
     :set_handicap(who, change) => { _ = golfers.set_handicap(user, edit db, id, who, change) }
@@ -269,15 +284,15 @@ fn send(user: User, edit db: State, id: Text, write: Write) {
     :drop_out => golfers.drop_out(user, edit db, id)
     :decline(who) => invitations.decline(user, edit db, id, who)
     :withdraw(who) => invitations.withdraw(user, edit db, id, who)
-    :enter(hole, seen, mark) => scores.enter(user, edit db, id, hole, seen, mark)
+    :enter(hole, seen, mark) => scores.enter(user, now, edit db, id, hole, seen, mark)
     :vouch(who, seen) => scores.vouch(user, edit db, id, who, seen)
-    :take_back_vouch(who, hole) => scores.take_back_vouch(user, edit db, id, who, hole)
+    :take_back_vouch(who, hole) => scores.take_back_vouch(user, now, edit db, id, who, hole)
     :pick_up_rest(who) => scores.pick_up_rest(user, edit db, id, who)
   }
 }
 
 // An outsider's write gets the refusal that it would if there were no rounds at all.
-pub fn writes_keep_secrets(edit db: State, user: User, id: Text, write: Write) -> ProofOnly<Bool>
+pub fn writes_keep_secrets(edit db: State, user: User, now: Now, id: Text, write: Write) -> ProofOnly<Bool>
     fails nothing {
   proved require not belongs_in(db, user.id, id)
   claim result
@@ -285,8 +300,8 @@ pub fn writes_keep_secrets(edit db: State, user: User, id: Text, write: Write) -
   var empty = State {}
 
   // allow(lost-edit): only the reply matters
-  expected = reply(() => send(user, edit empty, id, write))
-  answer = reply(() => send(user, edit db, id, write))
+  expected = reply(() => send(user, now, edit empty, id, write))
+  answer = reply(() => send(user, now, edit db, id, write))
   proof {
     unfold scores.vouch
     unfold scores.enter

@@ -1,7 +1,7 @@
 // Setting a round up, and moving it from stage to stage.
 import calls { Edit, Seen }
 import time
-import server/backend { Tx, User }
+import server/backend { Now, Tx, User }
 import server/private_rows { Private }
 import ../share/course {
   Course, CourseName, Hole, Par, max_holes, read_order, usual_par, write_order,
@@ -11,6 +11,7 @@ import ../share/scorecard { PlayedHole }
 import ../share/stage { Stage }
 import ./access
 import ./account
+import ./history
 import ./scorecards { scorecard_for }
 import ./state { Round, State, is_reset }
 
@@ -95,7 +96,7 @@ export mutation tee_off(user: User, edit db: State, id: Text, left_out: Seen<Lis
 
 // The golfers' own scores stay, but they were vouched for under terms that may now change. The
 // pick-ups that the organizer marked for others go, so that a no-show can be taken out.
-export mutation back_to_setup(user: User, edit db: State, id: Text) {
+export mutation back_to_setup(user: User, now: Now, edit db: State, id: Text) {
   claim if succeeds {
     every key: (Text, Text, Int) {
       if key.0 == id { is_reset(old db, db, key, user.id) }
@@ -103,6 +104,7 @@ export mutation back_to_setup(user: User, edit db: State, id: Text) {
   }
 
   organizer = access.permit(db, user, id, :run_play)
+  history.record(edit db, organizer, now, :went_back_to_setup)
   keys = db.scores.all().under(id).keys()
   for done, (_, golfer_id, hole) in keys {
     invariant state.only_resets(old db, db, id, user.id)
@@ -129,8 +131,9 @@ export mutation finish(user: User, edit db: State, id: Text, seen: Seen<List<Pla
   db.rounds.put(id, Round { ..organizer.round, stage: :finished })
 }
 
-export mutation reopen(user: User, edit db: State, id: Text) {
+export mutation reopen(user: User, now: Now, edit db: State, id: Text) {
   organizer = access.permit(db, user, id, :reopen)
+  history.record(edit db, organizer, now, :reopened)
   db.rounds.put(id, Round { ..organizer.round, stage: :in_play })
 }
 
@@ -143,5 +146,6 @@ export mutation delete(user: User, edit db: State, id: Text) {
   _ = db.golfers.remove_range(:under(id))
   _ = db.requests.remove_range(:under(id))
   _ = db.invitations.remove_range(:under(id))
+  _ = db.history.remove_range(:under(id))
   db.rounds.remove(id)
 }

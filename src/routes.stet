@@ -4,6 +4,7 @@ import server/http
 import ./account
 import ./account_mail
 import ./golfers
+import ./history
 import ./home
 import ./invitations
 import ./people
@@ -25,6 +26,7 @@ pub fn config() -> http.Config {
 pub fn add(edit router: backend.Router) {
   account.add_routes(edit router)
   golfers.add_routes(edit router)
+  history.add_routes(edit router)
   home.add_routes(edit router)
   invitations.add_routes(edit router)
   people.add_routes(edit router)

@@ -1,10 +1,11 @@
 // Entering scores, and vouching for them.
 import calls { Seen }
-import server/backend { User }
+import server/backend { Now, User }
 import server/private_rows { Private }
 import ../share/course { HoleNumber }
 import ../share/score { HoleMark, Mark, Score }
 import ./access
+import ./history
 import ./state { State }
 
 // Sets the user's own score, or erases it if `mark` is none. `seen` has those that it may replace,
@@ -12,6 +13,7 @@ import ./state { State }
 // still on their way, since any of those may be lost.
 export mutation enter(
   user: User,
+  now: Now,
   edit db: State,
   id: Text,
   hole: HoleNumber,
@@ -60,6 +62,11 @@ export mutation enter(
     fail calls.invalid("Your score on hole {hole} has just changed. Check it, and try again.")
   }
 
+  // Only an approved score can be part of a decided hole, so most taps skip the scorecard.
+  if saved is some(was) and was.voucher_id is not none {
+    history.record(edit db, golfer, now, :changed_score(hole, was.mark, mark))
+  }
+
   match mark {
     some(entered) => db.scores.put((id, user.id, hole), Private(id, Score { mark: entered }))
     none => db.scores.remove((id, user.id, hole))
@@ -105,6 +112,7 @@ export mutation vouch(
 
 export mutation take_back_vouch(
   user: User,
+  now: Now,
   edit db: State,
   id: Text,
   golfer_id: Text,
@@ -118,7 +126,9 @@ export mutation take_back_vouch(
     other == key or db.score_at(other) == (old db).score_at(other)
   }
 
-  saved = access.score_vouched_by(db, user, id, golfer_id, hole)
+  partner = access.permit(db, user, id, :keep_score)
+  saved = partner.score_vouched_for(db, golfer_id, hole)
+  history.record(edit db, partner, now, :took_back_vouch(golfer_id, hole))
   db.scores.put((id, golfer_id, hole), Private(id, Score { ..saved, voucher_id: none }))
 }
 

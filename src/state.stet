@@ -13,6 +13,7 @@ import ../share/course { Course }
 import ../share/handicap { Handicap }
 import ../share/score { Score }
 import ../share/stage { Stage }
+import ../share/undoing { Undoing }
 import ./roles { Role }
 
 // A form shows the message that follows each `where`.
@@ -41,6 +42,11 @@ pub GolferIndexes is store.Indexes<(Text, Text), Private<Entry>> {
   fn add_keys(edit self, key: (Text, Text), _entry: Private<Entry>) { @person.add(key.1) }
 }
 
+pub data SkinCount { golfer_id: Text, skins: Int }
+
+// A line of a round's history. `stood` has each golfer's skins just before.
+pub data Line { author_id: Text, at: Moment, undoing: Undoing, stood: List<SkinCount> }
+
 // The owner of each private row is its round.
 pub type State {
   // By user id. Show these to others, and not email addresses.
@@ -54,6 +60,9 @@ pub type State {
 
   // By round, golfer and hole number.
   pub scores: store.Table<(Text, Text, Int), Private<Score>> = store.Table(),
+
+  // By round and line number, which counts up from 0.
+  pub history: store.Table<(Text, Int), Private<Line>> = store.Table(),
 }
 
 pub State is store.Tables

@@ -1,0 +1,76 @@
+// A round's history, which has a line for each time that a result was undone.
+import server/backend { User }
+import server/private_rows { Private }
+import ../share/scorecard { PlayedHole }
+import ../share/undoing { Undoing }
+import ./access { Viewer }
+import ./account
+import ./scorecards { scorecard_for }
+import ./state { Line, SkinCount, State }
+
+// Adds a line if `undoing` will undo a result. Call it first, while the skins still stand.
+pub fn record(edit db: State, author: Viewer, at: Moment, undoing: Undoing) {
+  scorecard = scorecard_for(db, author)
+  if not undoes_a_result(undoing, scorecard.holes) { return }
+
+  id = author.round_id
+  stood = scorecard.cards.map(card => SkinCount { golfer_id: card.id, skins: card.skins })
+  line = Line { author_id: author.id, at, undoing, stood }
+  db.history.insert((id, db.history.count_under(id)), Private(id, line))
+}
+
+fn undoes_a_result(undoing: Undoing, holes: [PlayedHole]) -> Bool {
+  match undoing {
+    :changed_score(hole, _, _) | :took_back_vouch(_, hole) =>
+      holes.any(it => it.number == hole and it.result is not :undecided)
+    :went_back_to_setup => holes.any(it => it.result is not :undecided)
+    :reopened => true
+  }
+}
+
+// ## Reading it
+
+pub data ShownSkins { golfer_id: Text, name: Text, skins: Int }
+
+pub data ShownLine {
+  key number: Int,
+  author: Text,
+  at: Moment,
+  undoing: Undoing,
+  stood: List<ShownSkins>,
+}
+
+// The first page has the newest lines.
+pub data HistoryPage { lines: List<ShownLine>, number: Size, page_count: Size }
+
+// Each open screen runs its queries again after every save, so this reads few lines however many
+// there are.
+const lines_per_page = 10
+
+// Returns the page that's asked for, or else the nearest one.
+export query page(user: User, db: State, id: Text, asked: Int) -> HistoryPage {
+  viewer = access.viewer_of(db, user, id)
+  count = db.history.count_under(id)
+  page_count = max(1, count.ceil_div(lines_per_page))
+  number = asked.clamp(1, page_count)
+  left = count - (number - 1) * lines_per_page
+  lines = List.filled_by(min(left, lines_per_page), i => shown_line(db, viewer, left - 1 - i))
+  HistoryPage { lines, number, page_count }
+}
+
+fn shown_line(db: State, viewer: Viewer, number: Int) -> ShownLine {
+  line = viewer.line(db, number) else panic("a round's lines are numbered with no gaps")
+  stood = line.stood.map(it => ShownSkins {
+    golfer_id: it.golfer_id,
+    name: account.name_of(db, it.golfer_id),
+    skins: it.skins,
+  })
+
+  ShownLine {
+    number,
+    author: account.name_of(db, line.author_id),
+    at: line.at,
+    undoing: line.undoing,
+    stood,
+  }
+}

@@ -1,0 +1,104 @@
+import calls { Seen }
+import tasks
+import server/scenarios { kill, start }
+import ./account { signed_in }
+import ./fixtures { Game, answer, not_in_round, teed_off, teeing_off }
+import ./main { play }
+import ./rounds
+import ./scores
+
+// Ann has all four skins.
+fn played_out() -> Game {
+  game = teed_off()
+  for hole in 1..=4 { game.play_hole(hole, 3, 7, 8) }
+  game
+}
+
+fn lines(game: Game) -> List<(Text, Undoing, Text)> {
+  game.olga.send(Server.history.page(game.id, 1)).lines.map(line => {
+    (line.author, line.undoing, line.stood.map(it => "{it.name} {it.skins}").join(", "))
+  })
+}
+
+test "an Undo or an edit adds a line only if it undoes a decided hole" with scenarios {
+  play(() => {
+    game = played_out()
+    (ann, bo, cy) = (game.ann.client, game.bo.client, game.cy.client)
+    expect lines(game).is_empty()
+    bo.send(Server.scores.take_back_vouch(game.id, game.ann.id, 1))
+    expect game.skins() == "0 0 0, 0 carried, 4 to play"
+    expect lines(game) == [("bo", :took_back_vouch(game.ann.id, 1), "ann 4, bo 0, cy 0")]
+
+    bo.send(game.entering(3, 6, over: 7))
+    cy.send(game.vouching(game.ann, 1, 3))
+    expect game.skins() == "2 0 0, 0 carried, 2 to play"
+    ann.send(game.entering(1, 3, over: 3))
+    expect lines(game).size == 1
+
+    bo.send(game.entering(2, 4, over: 7))
+    cy.send(game.vouching(game.bo, 2, 4))
+    expect game.skins() == "1 0 0, 1 carried, 2 to play"
+    expect lines(game) == [
+      ("bo", :changed_score(2, :holed(7), :holed(4)), "ann 2, bo 0, cy 0"),
+      ("bo", :took_back_vouch(game.ann.id, 1), "ann 4, bo 0, cy 0"),
+    ]
+  })
+}
+
+test "an organizer who wipes a finished result leaves lines that outlast a restart" with scenarios {
+  play(() => {
+    game = played_out()
+    (id, olga) = (game.id, game.olga)
+    olga.send(game.finishing())
+    olga.send(Server.rounds.reopen(id))
+    olga.send(Server.rounds.back_to_setup(id))
+    olga.send(teeing_off(id))
+    olga.send(game.finishing())
+    expect game.skins() == "0 0 0, 0 carried, 4 to play"
+
+    kill()
+    start([])
+    expect lines(game) == [
+      ("olga", :went_back_to_setup, "ann 4, bo 0, cy 0"),
+      ("olga", :reopened, "ann 4, bo 0, cy 0"),
+    ]
+    expect answer(signed_in("admin"), Server.history.page(id, 1)) == not_in_round
+  })
+}
+
+test "going back to setup adds no line if no hole was decided" with scenarios {
+  play(() => {
+    game = teed_off()
+    game.play_hole(2, 3, 7, 8)
+    game.olga.send(Server.scores.pick_up_rest(game.id, game.cy.id))
+    game.olga.send(Server.rounds.back_to_setup(game.id))
+    expect lines(game).is_empty()
+  })
+}
+
+test "of three people who undo the same hole at once, the first gets the line" with scenarios {
+  play(() => {
+    game = played_out()
+    simulate(only: [], () => {
+      _ = tasks.map_index(3, i => match i {
+        0 => game.bo.client.post_call(Server.scores.take_back_vouch(game.id, game.ann.id, 1))
+        1 => game.cy.client.post_call(game.entering(1, 2, over: 8))
+        else => game.olga.post_call(Server.rounds.back_to_setup(game.id))
+      })
+    })
+
+    expect lines(game).map(it => it.2) == ["ann 4, bo 0, cy 0"]
+  })
+}
+
+test "an erasure has one line, even if the server crashes or its disk fails" with scenarios {
+  play(() => {
+    game = teed_off()
+    game.play_hole(1, 3, 7, 8)
+    erase = Server.scores.enter(game.id, 1, Seen.of([some(:holed(7))]), none)
+    same_call = game.bo.client.with_header("idempotency-key", "erasure")
+    _ = simulate(() => same_call.post_call(erase))
+    same_call.send(erase)
+    expect lines(game) == [("bo", :changed_score(1, :holed(7), none), "ann 1, bo 0, cy 0")]
+  })
+}
