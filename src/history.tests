@@ -1,6 +1,8 @@
-import calls { Seen }
+import calls { Edit, Seen }
 import tasks
-import server/scenarios { kill, start }
+import test_tabs { css }
+import server/scenarios { kill, start, wait }
+import ./account
 import ./account { signed_in }
 import ./fixtures { Game, answer, not_in_round, teed_off, teeing_off }
 import ./main { play }
@@ -100,5 +102,60 @@ test "an erasure has one line, even if the server crashes or its disk fails" wit
     _ = simulate(() => same_call.post_call(erase))
     same_call.send(erase)
     expect lines(game) == [("bo", :changed_score(1, :holed(7), none), "ann 1, bo 0, cy 0")]
+  })
+}
+
+// ## Through the page
+
+test "each line says who did what and when, at every stage" with scenarios, test_tabs {
+  play(() => {
+    game = played_out()
+    (id, olga, bo, cy) = (game.id, game.olga, game.bo.client, game.cy.client)
+    expect not game.open(game.ann).is_visible("History")
+    olga.send(game.finishing())
+    olga.send(Server.rounds.reopen(id))
+    wait(2h)
+    cy.send(Server.scores.enter(id, 4, Seen.of([some(:holed(8))]), none))
+    bo.send(Server.scores.enter(id, 3, Seen.of([some(:holed(7))]), :picked_up))
+    bo.send(Server.scores.take_back_vouch(id, game.ann.id, 2))
+    olga.send(Server.rounds.back_to_setup(id))
+    _ = cy.send(Server.account.rename(Edit.of("cy", "cyril")))
+
+    stage = each(0..3)
+    if stage >= 1 { olga.send(teeing_off(id)) }
+    if stage == 2 { olga.send(game.finishing()) }
+    tab = game.open(game.ann)
+    expect tab.texts(css(".deed")) == [
+      "olga took the round back to setup",
+      "bo took back their vouch for ann on hole 2",
+      "bo changed their score on hole 3 from 7 to a pick-up",
+      "cyril erased their score on hole 4, which was 8",
+      "olga reopened the round",
+    ]
+    expect tab.texts(css(".stood"))
+      == [1, 2, 3, 4, 4].map(won => "Skins before: ann {won}, bo 0, cyril 0")
+    expect tab.texts(css(".when"))[3..] == ["Mar 1, 2027, 11:00 AM", "Mar 1, 2027, 9:00 AM"]
+  })
+}
+
+test "a long history comes after the scorecard, ten lines at a time" with scenarios, test_tabs {
+  play(() => {
+    game = teed_off()
+    game.play_hole(1, 3, 7, 8)
+    game.cy.client.send(game.entering(1, 9, over: 8))
+    game.ann.client.send(game.vouching(game.cy, 1, 9))
+    for _ in 0..20 {
+      game.bo.client.send(Server.scores.take_back_vouch(game.id, game.ann.id, 1))
+      game.bo.client.send(game.vouching(game.ann, 1, 3))
+    }
+
+    tab = game.open(game.ann)
+    expect tab.texts(css("main h2")).reversed()[..2] == ["History", "Scorecard"]
+    expect tab.count(css(".deed")) == 10
+    tab.click("Page 3")
+    expect tab.texts(css(".deed")) == ["cy changed their score on hole 1 from 8 to 9"]
+    for (asked, given) in [(Int.min_value(), 1), (Int.max_value(), 3)] {
+      expect game.olga.send(Server.history.page(game.id, asked)).number == given
+    }
   })
 }

@@ -2,8 +2,10 @@
 import locale
 import ../../share/scorecard { Scorecard }
 import ../../src/golfers
+import ../../src/history
 import ../../src/rounds { Overview }
 import ../../src/scorecards
+import ./history_list { HistoryList }
 import ./hole_panel { HolePanel }
 import ./layout { Shell }
 import ./round_controls { RoundControls }
@@ -12,10 +14,11 @@ import ./setup { Setup }
 import ./standings { Leaderboard, SkinsBanner }
 import ./vouching { VouchList }
 
-view RoundScreen(id: Text) at "/rounds/{id}" in Shell {
+view RoundScreen(id: Text, edit history_page: Int = 1) at "/rounds/{id}" in Shell {
   live round = await Server.rounds.overview(id)
   live roster = await Server.golfers.roster(id)
   live scorecard = await Server.scorecards.get(id)
+  live lines = await Server.history.page(id, @history_page)
 
   <title>{@round.details.course_name}</title>
   <header>
@@ -37,6 +40,7 @@ view RoundScreen(id: Text) at "/rounds/{id}" in Shell {
   } else {
     <Match round={@round} scorecard={@scorecard}/>
   }
+  <HistoryList page={@lines} on.turn={@history_page = value}/>
 }
 
 // A round that has teed off.
