@@ -47,13 +47,16 @@ test "an Undo or an edit adds a line only if it undoes a decided hole" with scen
   })
 }
 
-test "an organizer who wipes a finished result leaves lines that outlast a restart" with scenarios {
+test "an organizer who wipes a finished result leaves lines and a mark that outlast a restart"
+    with scenarios, test_tabs {
   play(() => {
     game = played_out()
     (id, olga) = (game.id, game.olga)
     olga.send(game.finishing())
+    expect game.bo.client.open_tab("/").count(css(".badge")) == 0
     olga.send(Server.rounds.reopen(id))
     olga.send(Server.rounds.back_to_setup(id))
+    expect game.bo.client.open_tab("/").texts(css(".badge")) == ["Reopened"]
     olga.send(teeing_off(id))
     olga.send(game.finishing())
     expect game.skins() == "0 0 0, 0 carried, 4 to play"
@@ -64,6 +67,7 @@ test "an organizer who wipes a finished result leaves lines that outlast a resta
       ("olga", :went_back_to_setup, "ann 4, bo 0, cy 0"),
       ("olga", :reopened, "ann 4, bo 0, cy 0"),
     ]
+    expect game.ann.client.open_tab("/season").texts(css(".tile .badge")) == ["Reopened"]
     expect answer(signed_in("admin"), Server.history.page(id, 1)) == not_in_round
   })
 }

@@ -12,6 +12,7 @@ pub data Summary {
   course_name: Text,
   day: time.Date,
   stage: Stage,
+  was_reopened: Bool,
   golfer_count: Int,
   leaders: List<Text>,
   leading_skins: Int,
@@ -46,6 +47,7 @@ fn summary_of(viewer: Viewer, scorecard: Scorecard, requests: Int) -> Summary {
     course_name: viewer.round.course.name,
     day: viewer.round.day,
     stage: viewer.round.stage,
+    was_reopened: viewer.round.was_reopened,
     golfer_count: scorecard.cards.size,
     leaders: leaders.map(card => card.name),
     leading_skins: leaders.first()?.skins else 0,

@@ -134,7 +134,7 @@ export mutation finish(user: User, edit db: State, id: Text, seen: Seen<List<Pla
 export mutation reopen(user: User, now: Now, edit db: State, id: Text) {
   organizer = access.permit(db, user, id, :reopen)
   history.record(edit db, organizer, now, :reopened)
-  db.rounds.put(id, Round { ..organizer.round, stage: :in_play })
+  db.rounds.put(id, Round { ..organizer.round, stage: :in_play, was_reopened: true })
 }
 
 export mutation delete(user: User, edit db: State, id: Text) {

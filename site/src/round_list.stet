@@ -29,6 +29,7 @@ view RoundTile(round: Summary) {
         if round.stage == :setup and round.requests > 0 {
           <span class="badge primary">"{round.requests} asking to play"</span>
         }
+        if round.was_reopened { <span class="badge warning">"Reopened"</span> }
       </div>
     </div>
   </a>
