@@ -109,6 +109,18 @@ test "an erasure has one line, even if the server crashes or its disk fails" wit
   })
 }
 
+test "a round that has a history but no scores can be deleted" with scenarios {
+  play(() => {
+    game = teed_off()
+    game.olga.send(game.finishing())
+    game.olga.send(Server.rounds.reopen(game.id))
+    game.olga.send(Server.rounds.back_to_setup(game.id))
+    expect lines(game) == [("olga", :reopened, "ann 0, bo 0, cy 0")]
+    game.olga.send(Server.rounds.delete(game.id))
+    expect answer(game.olga, Server.history.page(game.id, 1)) == not_in_round
+  })
+}
+
 // ## Through the page
 
 test "each line says who did what and when, at every stage" with scenarios, test_tabs {

@@ -5,6 +5,7 @@ part of state
 pub spec fn State.is_valid(self) -> Bool {
   @has_right_owners()
     and @has_round_for_each_entry()
+    and @has_round_for_each_line()
     and @has_invitations_only_in_setup()
     and @has_place_for_each_score()
     and @has_no_approval_in_setup()
@@ -22,6 +23,9 @@ pub spec fn State.has_right_owners(self) -> Bool {
     and (every key: (Text, Text) {
       if @invitations.row(key) is some(row) { row.owner == key.0 }
     })
+    and (every key: (Text, Int) {
+      if @history.row(key) is some(row) { row.owner == key.0 }
+    })
     and (every key: (Text, Text, Int) {
       if @scores.row(key) is some(row) { row.owner == key.0 }
     })
@@ -30,6 +34,12 @@ pub spec fn State.has_right_owners(self) -> Bool {
 spec fn State.has_round_for_each_entry(self) -> Bool {
   every key: (Text, Text) {
     if @rounds.row(key.0) is none { @golfers.row(key) is none and @requests.row(key) is none }
+  }
+}
+
+spec fn State.has_round_for_each_line(self) -> Bool {
+  every key: (Text, Int) {
+    if @rounds.row(key.0) is none { @history.row(key) is none }
   }
 }
 
@@ -82,6 +92,10 @@ fn rounds_own_their_rows(before: State, after: State) -> Bool {
       before.invitations,
       (key, _, now) => now is none or now?.owner == key.0,
     )
+    and after.history.all_changes(
+      before.history,
+      (key, _, now) => now is none or now?.owner == key.0,
+    )
     and after.scores.all_changes(before.scores, (key, _, now) => now is none or now?.owner == key.0)
 }
 
@@ -94,6 +108,13 @@ fn no_entry_is_stranded(before: State, after: State) -> Bool {
     and after.rounds.all_changes(before.rounds, (id, _, now) => {
       now is not none
         or (after.golfers.count_under(id) == 0 and after.requests.count_under(id) == 0)
+    })
+}
+
+fn no_line_is_stranded(before: State, after: State) -> Bool {
+  after.history.all_changes(before.history, (key, _, now) => now is none or after.rounds.has(key.0))
+    and after.rounds.all_changes(before.rounds, (id, _, now) => {
+      now is not none or after.history.count_under(id) == 0
     })
 }
 

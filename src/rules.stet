@@ -9,7 +9,8 @@ pub State is saved_state.Stored {
 
   fn rules(before: State, after: State, edit tx: saved_state.Tx) {
     // A new table won't compile until it's listed here.
-    State { names, rounds: _, golfers: _, requests: _, invitations: _, scores: _, history: _ } = after
+    State { names, rounds: _, golfers: _, requests: _, invitations: _, scores: _, history: _ } =
+      after
 
     only_own_name = names.all_changes(before.names, (member_id, _, _) => member_id == tx.user_id)
     tx.guard_rule(
@@ -100,6 +101,22 @@ pub State is saved_state.Stored {
     kept_timing = tx.keeps_rule("scores only change in play", scores_change_in_play(before, after))
     proved require kept_timing
 
+    kept_record = tx.keeps_rule(
+      "no result is undone without a line that says who did it",
+      undoings_are_recorded(before, after, tx.user_id),
+    )
+    proved require kept_record
+
+    kept_lines = tx.keeps_rule(
+      "a line is added last, in its author's name, and stays",
+      lines_last(before, after, tx.user_id),
+    )
+    proved require kept_lines
+
+    kept_reopenings =
+      tx.keeps_rule("a round is marked once it's reopened", reopenings_are_marked(before, after))
+    proved require kept_reopenings
+
     // No mutation leaves rows that the invariants would have to refuse.
     if not tx.skips_proof {
       proved require if before.is_valid() { after.is_valid() }
@@ -112,6 +129,8 @@ pub State is saved_state.Stored {
     checks.guard_rule("a private row belongs to its round", is_owned)
     has_rounds = no_entry_is_stranded(before, after)
     checks.guard_rule("no golfer or request outlives its round", has_rounds)
+    is_filed = no_line_is_stranded(before, after)
+    checks.guard_rule("no line outlives its round", is_filed)
     is_open = invitations_are_in_setup(before, after)
     checks.guard_rule("an invitation only stands while its round is in setup", is_open)
     is_placed = no_score_is_stranded(before, after)
@@ -121,7 +140,7 @@ pub State is saved_state.Stored {
 
     // Those tests are enough, so rows that pass them at a start are valid.
     prove if checks.have_passed() {
-      is_owned and has_rounds and is_open and is_placed and is_unapproved
+      is_owned and has_rounds and is_filed and is_open and is_placed and is_unapproved
     }
 
     proved require if before.is_valid() and checks.have_passed() { after.is_valid() }
@@ -279,6 +298,79 @@ fn approvals_stand(before: State, after: State, user_id: Str) -> Bool {
 fn scores_change_in_play(before: State, after: State) -> Bool {
   after.scores.all_changes(before.scores, ((round_id, _, _), _, _) => {
     before.rounds.get(round_id)?.stage == :in_play
+  })
+}
+
+// ## History
+
+// A return to setup is tested once, as a change to its round, and not for each approval that goes.
+fn undoings_are_recorded(before: State, after: State, user_id: Str) -> Bool {
+  after.rounds.all_changes(before.rounds, (id, was, now) => {
+    round = was else return true
+    is_reopened = round.stage == :finished and now?.stage != :finished
+    is_wiped = round.stage == :in_play
+      and now?.stage == :setup
+      and round.course.hardest_first.any(hole => before.is_decided(id, hole.number))
+    not (is_reopened or is_wiped) or adds_a_line(before, after, id, user_id)
+  })
+    and after.scores.all_changes(before.scores, ((id, _, hole), was, now) => {
+      loses_approval = opened(was)?.voucher_id is not none and opened(now)?.voucher_id is none
+      not loses_approval
+        or after.rounds.get(id)?.stage == :setup
+        or adds_a_line(before, after, id, user_id)
+        or not before.is_decided(id, hole)
+    })
+}
+
+fn adds_a_line(before: State, after: State, round_id: Str, user_id: Str) -> Bool {
+  number = before.history.count_under(round_id)
+  not before.history.has((round_id, number))
+    and opened(after.history.get((round_id, number)))?.author_id == user_id
+}
+
+// This doesn't use the scorecard, so that it's a check on the mutations that do.
+fn State.is_decided(self, round_id: Str, number: Int) -> Bool {
+  claim result == @has_decided(round_id, number)
+
+  round = @rounds.get(round_id) else return false
+  places = @golfers.all().under(round_id).keys()
+  round.course.has_hole(number)
+    and not places.is_empty()
+    and round.course.hardest_first.all(hole => {
+      hole.number > number
+        or places.all(
+          key => opened(@scores.get((round_id, key.1, hole.number)))?.voucher_id is not none
+        )
+    })
+}
+
+// Whether that hole has golfers, and all their scores through it are approved.
+pub spec fn State.has_decided(self, round_id: Str, number: Int) -> Bool {
+  @rounds.row(round_id) is some(round)
+    and round.course.has_hole(number)
+    and (any id: Text { @golfers.row((round_id, id)) is not none })
+    and every hole in round.course.hardest_first {
+      every id: Text {
+        if hole.number <= number and @golfers.row((round_id, id)) is not none {
+          @score_at((round_id, id, hole.number))?.voucher_id is not none
+        }
+      }
+    }
+}
+
+// So one change adds at most one line to a round. Its lines only go when it does.
+fn lines_last(before: State, after: State, user_id: Str) -> Bool {
+  after.history.all_changes(before.history, ((round_id, number), was, now) => {
+    if was is not none { return now is none and not after.rounds.has(round_id) }
+    number == before.history.count_under(round_id) and opened(now)?.author_id == user_id
+  })
+}
+
+fn reopenings_are_marked(before: State, after: State) -> Bool {
+  after.rounds.all_changes(before.rounds, (_, was, now) => {
+    round = now else return true
+    is_reopened = was?.stage == :finished and round.stage != :finished
+    round.was_reopened == (is_reopened or was?.was_reopened == true)
   })
 }
 

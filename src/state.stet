@@ -20,7 +20,13 @@ import ./roles { Role }
 pub type UserName = Text
   where not it.is_blank() and it.char_count() <= 100, "Enter a name of up to 100 characters."
 
-pub data Round { organizer_id: Text, day: time.Date, course: Course, stage: Stage = :setup, was_reopened: Bool = false }
+pub data Round {
+  organizer_id: Text,
+  day: time.Date,
+  course: Course,
+  stage: Stage = :setup,
+  was_reopened: Bool = false,
+}
 
 // Both go by the organizer's id.
 pub data RoundIndexes { organizer: store.Index<Text>, unfinished: store.Index<Text> }

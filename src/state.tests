@@ -80,8 +80,7 @@ test "a new round is within its organizer's limits" {
     == "a new round is within its organizer's limits"
 
   before.rounds.insert("beyond", sample_round(:finished))
-  expect verdict_from(before, "olga", db => db.rounds.put("beyond", sample_round(:in_play)))
-    == "allowed"
+  expect verdict_from(before, "olga", db => reopen(edit db, "beyond")) == "allowed"
 }
 
 test "a round moves one stage at a time" {
@@ -348,4 +347,74 @@ test "a private row belongs to its round" {
 
   // To the other rules, a score that has only changed its owner hasn't changed.
   expect on_anns_card("mal", 2, Private("other", Score { mark: :holed(4) })) == rule
+}
+
+// ## History
+
+fn line_by(author_id: Str, owner: Str = "r") -> Private<Line> {
+  Private(owner, Line { author_id, at: Moment.epoch(), undoing: :reopened, stood: [] })
+}
+
+fn reopen(edit db: State, id: Str = "r", is_marked: Bool = true) {
+  db.rounds.put(id, Round { ..sample_round(:in_play), was_reopened: is_marked })
+  db.history.put((id, 0), line_by("olga", owner: id))
+}
+
+const undoing_is_recorded = "no result is undone without a line that says who did it"
+
+test "a decided hole isn't undone without a line" {
+  var before = sample_state(:in_play)
+  for id in ["bo", "cy"] { before.scores.insert(("r", id, 1), scored(4, "ann")) }
+  (who, author_id) = (each("ann", "bo", "olga"), each("nobody", "ann", "bo", "olga"))
+  undone = verdict_from(before, who, db => {
+    db.scores.put(("r", "ann", 1), scored(if who == "ann" { 3 } else { 4 }))
+    if who == "olga" {
+      for id in ["bo", "cy"] { db.scores.put(("r", id, 1), scored(4)) }
+      db.rounds.put("r", sample_round(:setup))
+    }
+
+    if author_id != "nobody" { db.history.put(("r", 0), line_by(author_id)) }
+  })
+
+  expect undone == if author_id == who { "allowed" } else { undoing_is_recorded }
+}
+
+test "a round isn't reopened without a line" {
+  expect verdict("olga", :finished, db => reopen(edit db)) == "allowed"
+  expect verdict("olga", :finished, db => {
+    reopen(edit db)
+    db.history.remove(("r", 0))
+  }) == undoing_is_recorded
+}
+
+test "a round is marked once it's reopened" {
+  rule = "a round is marked once it's reopened"
+  expect verdict("olga", :finished, db => reopen(edit db, is_marked: false)) == rule
+  var before = sample_state(:in_play)
+  reopen(edit before)
+  expect verdict_from(before, "olga", db => db.rounds.put("r", sample_round(:finished))) == rule
+}
+
+test "a line is added last, in its author's name, and stays" {
+  (rule, who) = ("a line is added last, in its author's name, and stays", each("bo", "olga"))
+  var before = sample_state(:in_play)
+  before.history.insert(("r", 0), line_by("bo"))
+  expect verdict_from(before, who, db => db.history.put(("r", 1), line_by(who))) == "allowed"
+  expect verdict_from(before, who, db => db.history.put(("r", 1), line_by("cy"))) == rule
+  expect verdict_from(before, who, db => db.history.put(("r", 2), line_by(who))) == rule
+  expect verdict_from(before, who, db => db.history.put(("r", 0), line_by("olga"))) == rule
+  expect verdict_from(before, who, db => db.history.remove(("r", 0))) == rule
+}
+
+test "a line goes with its round, and belongs to it" {
+  var before = State {}
+  before.rounds.insert("r", sample_round(:setup))
+  before.history.insert(("r", 0), line_by("olga"))
+  expect verdict_from(before, "olga", db => db.rounds.remove("r")) == "no line outlives its round"
+  expect verdict_from(before, "olga", db => db.history.put(("r", 1), line_by("olga", owner: "x")))
+    == "a private row belongs to its round"
+  expect verdict_from(before, "olga", db => {
+    db.rounds.remove("r")
+    db.history.remove(("r", 0))
+  }) == "allowed"
 }
