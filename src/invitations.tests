@@ -97,9 +97,9 @@ test "invitations wait on the first screen, below a golfer's own rounds" with sc
     expect game.bo.client.open_tab("/").texts(css("main h2")) == ["In play"]
     tab = game.ann.client.open_tab("/")
     expect tab.texts(css("main h2")) == ["In play", "Invitations"]
-    expect tab.texts(css("article hgroup p"))
+    expect tab.texts(css(".invitation hgroup p"))
       == [13, 20, 27].map(day => "Mar {day}, 2027 · Organized by olga")
-    expect tab.texts(css("article h3, .offer"))[..2]
+    expect tab.texts(css(".invitation h3, .offer"))[..2]
       == ["Heath", "You're invited, with a handicap of 9."]
 
     for button in ["Accept Heath, Mar 20, 2027", "Decline Heath, Mar 13, 2027"] {

@@ -34,13 +34,13 @@ view InvitationList(waiting: List<Invitation>) {
   <h2>"Invitations"</h2>
   <div class="columns">
     for invitation in waiting {
-      <article class="card stack">
+      <div class="card stack invitation">
         <hgroup>
           <h3>{invitation.course_name}</h3>
           <p>"{locale.date(invitation.day)} · Organized by {invitation.organizer}"</p>
         </hgroup>
         <Offer invitation={invitation}/>
-      </article>
+      </div>
     }
   </div>
 }
