@@ -373,9 +373,7 @@ pub fn Viewer.check_not_writer(self, score: Score?, hole: Int) {
 
 // Returns a score whose approval this partner may take back.
 pub fn Viewer.score_vouched_for(self, db: State, golfer_id: Str, hole: Int) -> Score {
-  if @score(db, golfer_id, hole) is some(score) and score.voucher_id == @id {
-    return score
-  }
+  if @score(db, golfer_id, hole) is some(score) and score.voucher_id == @id { return score }
 
   fail calls.forbidden("That score doesn't have your approval.")
 }

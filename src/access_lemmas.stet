@@ -41,6 +41,23 @@ pub proof fn same_rounds(a: State, b: State, user: User) {
   }
 }
 
+pub proof fn same_invitations(a: State, b: State, user: User) {
+  require differ_only_in_secrets(a, b, user.id)
+  claim if own_invitations(a, user) returns first and own_invitations(b, user) returns second {
+    first == second
+  }
+
+  places = places_of(a.invitations, user.id)
+  same_members_sorted(places, places_of(b.invitations, user.id), (x, y) => x < y)
+  prove every key in places {
+    if invitation(a, user, key.0) returns first and invitation(b, user, key.0) returns second {
+      first == second
+    }
+  } by {
+    same_viewer(a, b, user, key.0)
+  }
+}
+
 proof fn same_viewers(a: State, b: State, user: User, ids: [Text]) {
   require differ_only_in_secrets(a, b, user.id)
   claim if find_viewers(a, user, ids) returns first and find_viewers(b, user, ids) returns second {

@@ -10,7 +10,22 @@ import ./state { Line, SkinCount, State }
 
 // Adds a line if `undoing` will undo a result. Call it first, while the skins still stand.
 pub fn record(edit db: State, author: Viewer, at: Moment, undoing: Undoing) {
+  proved require db.rounds.row(author.round_id) == author.round
+  claim identical(db, State { ..old db, history: db.history })
+  claim keeps_record(old db, db, author, at, undoing)
+
   scorecard = scorecard_for(db, author)
+  prove every number: Int {
+    db.has_decided(author.round_id, number)
+      == any hole in scorecard.holes { hole.number == number and hole.result is not :undecided }
+  } by {
+    scorecards.decided_holes_are_shown(db, author, scorecard, number)
+  }
+
+  prove every hole in scorecard.holes {
+    if hole.result is not :undecided { db.has_decided(author.round_id, hole.number) }
+  }
+
   if not undoes_a_result(undoing, scorecard.holes) { return }
 
   id = author.round_id
@@ -72,5 +87,38 @@ fn shown_line(db: State, viewer: Viewer, number: Int) -> ShownLine {
     at: line.at,
     undoing: line.undoing,
     stood,
+  }
+}
+
+// ## What the claims mean
+
+// Whether the history has gained the line that `undoing` calls for, if any, and is otherwise as it
+// was.
+pub spec fn keeps_record(
+  before: State,
+  after: State,
+  author: Viewer,
+  at: Moment,
+  undoing: Undoing,
+) -> Bool {
+  id = author.round_id
+  if not calls_for_a_line(before, id, undoing) { return identical(after.history, before.history) }
+  key = (id, before.history.count_under(id))
+  before.history.row(key) is none
+    and after.history.differs_only_at(before.history, key)
+    and after.history.row(key)?.owner == id
+    and after.line_at(key) is some(line)
+    and line.author_id == author.id
+    and line.at == at
+    and line.undoing == undoing
+    and line.stood == scorecard_for(before, author).cards
+      .map(card => SkinCount { golfer_id: card.id, skins: card.skins })
+}
+
+spec fn calls_for_a_line(db: State, round_id: Str, undoing: Undoing) -> Bool {
+  match undoing {
+    :changed_score(hole, _, _) | :took_back_vouch(_, hole) => db.has_decided(round_id, hole)
+    :went_back_to_setup => any hole: Int { db.has_decided(round_id, hole) }
+    :reopened => true
   }
 }

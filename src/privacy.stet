@@ -17,7 +17,7 @@ import ./rounds { Details }
 import ./scorecards { scorecard_for }
 import ./scores
 import ./season
-import ./state { Entry, State }
+import ./state { Entry, Line, State }
 
 // `a` and `b` may differ in any way in the golfers, handicaps, scores, history, and other people's
 // requests and invitations, of the rounds that the user doesn't belong in.
@@ -46,10 +46,11 @@ pub fn an_outsiders_round_is_secret(
   key: (Text, Text, Int),
   entry: Entry,
   score: Score,
+  line: Line,
 ) -> ProofOnly<Bool> {
   claim result
 
-  (round_id, golfer_id, _) = key
+  (round_id, golfer_id, number) = key
   if golfer_id == user.id or access.find_viewer(db, user, round_id) is not none {
     return proof_only(true)
   }
@@ -58,6 +59,8 @@ pub fn an_outsiders_round_is_secret(
 
   // allow(lost-edit): only the claim reads this copy
   changed.golfers.put((round_id, golfer_id), Private(round_id, entry))
+  changed.invitations.put((round_id, golfer_id), Private(round_id, entry))
+  changed.history.put((round_id, number), Private(round_id, line))
   changed.scores.put(key, Private(round_id, score))
   proof_only(differ_only_in_secrets(db, changed, user.id))
 }
@@ -113,6 +116,7 @@ pub fn waiting_keeps_secrets(a: State, b: State, user: User) -> ProofOnly<Bool> 
 
   first = reply(() => invitations.waiting(user, a))
   second = reply(() => invitations.waiting(user, b))
+  proof { access.same_invitations(a, b, user) }
   proof_only(identical(first, second))
 }
 
@@ -141,7 +145,14 @@ pub fn history_keeps_secrets(a: State, b: State, user: User, id: Text, page: Int
 
   first = reply(() => history.page(user, a, id, page))
   second = reply(() => history.page(user, b, id, page))
-  proof { access.same_viewer(a, b, user, id) }
+
+  // The two histories have the same keys, so they have the same number of lines.
+  (keys_in_a, keys_in_b) = (a.history.keys_in(:under(id)), b.history.keys_in(:under(id)))
+  proof {
+    access.same_viewer(a, b, user, id)
+    if belongs_in(a, user.id, id) { same_members_sorted(keys_in_a, keys_in_b, (x, y) => x < y) }
+  }
+
   proof_only(identical(first, second))
 }
 
@@ -292,8 +303,13 @@ fn send(user: User, now: Now, edit db: State, id: Text, write: Write) {
 }
 
 // An outsider's write gets the refusal that it would if there were no rounds at all.
-pub fn writes_keep_secrets(edit db: State, user: User, now: Now, id: Text, write: Write) -> ProofOnly<Bool>
-    fails nothing {
+pub fn writes_keep_secrets(
+  edit db: State,
+  user: User,
+  now: Now,
+  id: Text,
+  write: Write,
+) -> ProofOnly<Bool> fails nothing {
   proved require not belongs_in(db, user.id, id)
   claim result
 

@@ -9,7 +9,7 @@ import ../share/course {
 import ../share/score { Score }
 import ../share/scorecard { PlayedHole }
 import ../share/stage { Stage }
-import ./access
+import ./access { Viewer }
 import ./account
 import ./history
 import ./scorecards { scorecard_for }
@@ -97,28 +97,43 @@ export mutation tee_off(user: User, edit db: State, id: Text, left_out: Seen<Lis
 // The golfers' own scores stay, but they were vouched for under terms that may now change. The
 // pick-ups that the organizer marked for others go, so that a no-show can be taken out.
 export mutation back_to_setup(user: User, now: Now, edit db: State, id: Text) {
+  claim state.only_resets(old db, db, id, user.id)
   claim if succeeds {
     every key: (Text, Text, Int) {
       if key.0 == id { is_reset(old db, db, key, user.id) }
     }
   }
 
+  claim if succeeds {
+    access.find_viewer(old db, user, id) is some(author)
+      and history.keeps_record(old db, db, author, now, :went_back_to_setup)
+  }
+
   organizer = access.permit(db, user, id, :run_play)
   history.record(edit db, organizer, now, :went_back_to_setup)
+  reset_scores(edit db, organizer)
+  db.rounds.put(id, Round { ..organizer.round, stage: :setup })
+}
+
+fn reset_scores(edit db: State, organizer: Viewer) {
+  claim state.only_resets(old db, db, organizer.round_id, organizer.id)
+  claim every key: (Text, Text, Int) {
+    if key.0 == organizer.round_id { is_reset(old db, db, key, organizer.id) }
+  }
+
+  id = organizer.round_id
   keys = db.scores.all().under(id).keys()
   for done, (_, golfer_id, hole) in keys {
-    invariant state.only_resets(old db, db, id, user.id)
-    invariant every i in 0..done { is_reset(old db, db, keys[i], user.id) }
+    invariant state.only_resets(old db, db, id, organizer.id)
+    invariant every i in 0..done { is_reset(old db, db, keys[i], organizer.id) }
 
     saved = organizer.score(db, golfer_id, hole) else continue
-    if saved.writer_id == user.id and golfer_id != user.id {
+    if saved.writer_id == organizer.id and golfer_id != organizer.id {
       db.scores.remove((id, golfer_id, hole))
     } else {
       db.scores.put((id, golfer_id, hole), Private(id, Score { ..saved, voucher_id: none }))
     }
   }
-
-  db.rounds.put(id, Round { ..organizer.round, stage: :setup })
 }
 
 // `seen` has the results that the organizer means to make final.
@@ -132,6 +147,11 @@ export mutation finish(user: User, edit db: State, id: Text, seen: Seen<List<Pla
 }
 
 export mutation reopen(user: User, now: Now, edit db: State, id: Text) {
+  claim if succeeds {
+    access.find_viewer(old db, user, id) is some(author)
+      and history.keeps_record(old db, db, author, now, :reopened)
+  }
+
   organizer = access.permit(db, user, id, :reopen)
   history.record(edit db, organizer, now, :reopened)
   db.rounds.put(id, Round { ..organizer.round, stage: :in_play, was_reopened: true })

@@ -334,6 +334,15 @@ fn State.is_decided(self, round_id: Str, number: Int) -> Bool {
 
   round = @rounds.get(round_id) else return false
   places = @golfers.all().under(round_id).keys()
+  prove every id: Text {
+    places.has((round_id, id)) == (@golfers.row((round_id, id)) is not none)
+  }
+
+  prove every key in places {
+    key.0 == round_id and @golfers.row((round_id, key.1)) is not none
+  }
+
+  prove if places.first() is some(key) { @golfers.row((round_id, key.1)) is not none }
   round.course.has_hole(number)
     and not places.is_empty()
     and round.course.hardest_first.all(hole => {

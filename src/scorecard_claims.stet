@@ -21,6 +21,9 @@ spec fn has_each_golfer(cards: [Card], db: State, round_id: Str, reader_id: Str)
 spec fn has_each_hole_in_order(holes: [PlayedHole], course: Course) -> Bool {
   holes.size == course.hardest_first.size
     and (every at in 1..holes.size { holes[at - 1].number < holes[at].number })
+    and (every hole in course.hardest_first {
+      any shown in holes { shown.number == hole.number }
+    })
     and every hole in holes {
       course.hardest_first.get(hole.difficulty - 1) == Hole { number: hole.number, par: hole.par }
     }

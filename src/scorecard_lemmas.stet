@@ -116,6 +116,44 @@ proof fn carries_are_shown(holes: [PlayedHole], cards: [Card], outcomes: [Outcom
   claim holes.count(hole => hole.result is :undecided) == outcomes.count(it => it is :undecided)
 }
 
+// ## For history.stet
+
+// The card shows a hole as decided just when the saved rows say that it is.
+pub proof fn decided_holes_are_shown(db: State, viewer: Viewer, shown: Scorecard, number: Int) {
+  require db.rounds.row(viewer.round_id) == viewer.round
+  require has_each_golfer(shown.cards, db, viewer.round_id, viewer.id)
+  require has_each_hole_in_order(shown.holes, viewer.round.course)
+  require every card in shown.cards {
+    has_the_saved_scores(card, shown.holes, db, viewer.round_id, viewer.id)
+  }
+
+  require waits_for_approvals(shown.holes, shown.cards)
+  claim db.has_decided(viewer.round_id, number)
+    == any hole in shown.holes { hole.number == number and hole.result is not :undecided }
+
+  id = viewer.round_id
+  prove (shown.cards.size > 0)
+      == any golfer_id: Text { db.golfers.row((id, golfer_id)) is not none } by {
+    prove if shown.cards.size > 0 { db.golfers.row((id, shown.cards[0].id)) is not none }
+  }
+
+  prove every first in 0..shown.holes.size {
+    every second in first + 1..shown.holes.size {
+      shown.holes[first].number < shown.holes[second].number
+    }
+  }
+
+  prove every at in 0..shown.holes.size {
+    if db.has_decided(id, shown.holes[at].number) { is_vouched_through(shown.cards, at) }
+  }
+
+  prove every at in 0..shown.holes.size {
+    if shown.cards.size > 0 and is_vouched_through(shown.cards, at) {
+      db.has_decided(id, shown.holes[at].number)
+    }
+  }
+}
+
 // ## For privacy.stet
 
 pub proof fn same_scorecard(a: State, b: State, viewer: Viewer) {

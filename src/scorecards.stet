@@ -106,6 +106,10 @@ fn in_playing_order(course: Course) -> List<RankedHole> {
   claim result.size == course.hardest_first.size
   claim has_each_rank(result)
   claim every stop in result { course.hardest_first.get(stop.rank) == stop.hole }
+  claim every hole in course.hardest_first {
+    any stop in result { stop.hole == hole }
+  }
+
   claim every at in 1..result.size { result[at - 1].hole.number < result[at].hole.number }
 
   holes = course.hardest_first

@@ -27,6 +27,12 @@ export mutation enter(
       or db.score_at(key) == (old db).score_at(key)
   }
 
+  // Entering the same score again keeps its approval.
+  claim if (old db).score_at((id, user.id, hole))?.mark == db.score_at((id, user.id, hole))?.mark {
+    (old db).score_at((id, user.id, hole))?.voucher_id
+      == db.score_at((id, user.id, hole))?.voucher_id
+  }
+
   // A golfer whose screen is up to date isn't refused.
   claim if is_playing(old db, id, user.id)
       and (old db).rounds.row(id) is some(round)
@@ -40,6 +46,13 @@ export mutation enter(
     or db.score_at((id, user.id, hole)) == (old db).score_at((id, user.id, hole))
     or ((old db).score_at((id, user.id, hole)) is some(was)
       and db.score_at((id, user.id, hole)) == Score { ..was, writer_id: none })
+
+  claim if succeeds and (old db).score_at((id, user.id, hole)) is some(was) and was.mark != mark {
+    access.find_viewer(old db, user, id) is some(author)
+      and history.keeps_record(old db, db, author, now, :changed_score(hole, was.mark, mark))
+  } else {
+    identical(db.history, (old db).history)
+  }
 
   golfer = access.permit(db, user, id, :keep_score)
   if not golfer.round.course.has_hole(hole) {
@@ -124,6 +137,11 @@ export mutation take_back_vouch(
   claim if succeeds { db.score_at(key)?.voucher_id is none }
   claim every other: (Text, Text, Int) {
     other == key or db.score_at(other) == (old db).score_at(other)
+  }
+
+  claim if succeeds {
+    access.find_viewer(old db, user, id) is some(author)
+      and history.keeps_record(old db, db, author, now, :took_back_vouch(golfer_id, hole))
   }
 
   partner = access.permit(db, user, id, :keep_score)

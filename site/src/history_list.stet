@@ -34,7 +34,8 @@ fn deed_text(line: ShownLine) -> Text {
   match line.undoing {
     :changed_score(hole, was, some(now)) =>
       "changed their score on hole {hole} from {score_text(was)} to {score_text(now)}"
-    :changed_score(hole, was, none) => "erased their score on hole {hole}, which was {score_text(was)}"
+    :changed_score(hole, was, none) =>
+      "erased their score on hole {hole}, which was {score_text(was)}"
     :took_back_vouch(golfer_id, hole) => {
       golfer = line.stood.first_where(it => it.golfer_id == golfer_id)
         else panic("a line has each of the round's golfers")
