@@ -59,6 +59,7 @@ The spec is silent on these, so each has an answer that the owner may want to ch
 - A score is 1 to 20 strokes, or "picked up". A pick-up needs vouching too, and never wins. If everyone picks up, the hole is tied.
 - The organizer can only mark someone as gone home if another golfer is there to vouch for it.
 - A golfer who enters "picked up" over the organizer's mark makes it their own, so going back to setup keeps it. It also keeps those that an organizer marked on their own card, and any saved before scores recorded their writer.
+- A round that an earlier release took back to setup keeps the organizer's pick-ups until it next goes back.
 - A score after deductions can be zero or less.
 - Entering the same score again keeps its approval. Editing an earlier hole reopens it and every hole after it, until it's vouched for again.
 - The organizer, or someone who has asked to play, goes straight in when they're added. A regular, who is a golfer in another round that the organizer is in, is invited at the handicap that was typed. A golfer can drop out during setup.
