@@ -128,6 +128,9 @@ fn set_up_users(name: Str) -> Customer {
   details = Details { ..heath(), course_name: "{name} links" }
   planned = user.send(Server.rounds.create(details))
   _ = let_in(user, planned, partner, 9)
+  user_id = user.send(Server.rounds.overview(planned)).my_id
+  user.send(Server.golfers.add(planned, user_id, 3))
+  add_a_line(user, planned)
   start_playing(user, partner, user.send(Server.rounds.create(details)))
   saved = user.send(Server.rounds.overview(planned)).details
   _ = user.send(Server.rounds.update(planned, Edit.of(saved, Details { ..saved, order: "2 3" })))
@@ -135,7 +138,6 @@ fn set_up_users(name: Str) -> Customer {
   hopeful_id = copy user.send(Server.golfers.roster(planned)).requests[0].id
   user.send(Server.invitations.decline(planned, hopeful_id))
   hopeful.send(Server.invitations.ask(planned, 20))
-  user_id = user.send(Server.rounds.overview(planned)).my_id
   partner.send(Server.golfers.add(partner.send(Server.rounds.create(details)), user_id, 3))
   Customer {
     people: [user, partner, hopeful],
@@ -180,4 +182,12 @@ fn invite(organizer: TestClient, regular: TestClient, regular_id: Str, id: Str) 
   organizer.send(add)
   organizer.send(Server.invitations.withdraw(id, regular_id))
   organizer.send(add)
+}
+
+// This leaves the round in setup, with a history.
+fn add_a_line(organizer: TestClient, id: Str) {
+  organizer.send(teeing_off(id))
+  organizer.send(Server.rounds.finish(id, Seen.of(organizer.send(Server.scorecards.get(id)).holes)))
+  organizer.send(Server.rounds.reopen(id))
+  organizer.send(Server.rounds.back_to_setup(id))
 }
