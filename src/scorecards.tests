@@ -152,3 +152,17 @@ test "the card has each score, stroke, win and total" with scenarios, test_tabs 
     expect tab.texts(css(".verdict")) == ["Tied, so the skins carry"]
   })
 }
+
+test "a finished round doesn't say that a score is yet to come" with scenarios, test_tabs {
+  play(() => {
+    game = teed_off()
+    (tab, statuses) = (game.open(game.ann), css(".hole-scores small"))
+    expect tab.texts(statuses) == ["No score yet", "No score yet", "No score yet · Gets 1 stroke"]
+    game.olga.send(game.finishing())
+    wait(2s)
+    expect tab.texts(statuses) == ["No score", "No score", "No score · Gets 1 stroke"]
+    expect tab.attribute(css("tbody tr:first-child td:nth-child(2) .square"), "data-tip")
+      == "No score"
+    expect not tab.has_text(css("main"), "yet")
+  })
+}

@@ -47,6 +47,7 @@ pub view HolePanel(round_id: Text, scorecard: Scorecard, is_finished: Bool) {
           card={card}
           square={card.squares[@at]}
           is_partner={@my_card is not none and not card.is_me}
+          is_finished={is_finished}
         />
       }
     </ul>

@@ -57,5 +57,5 @@ view Match(round: Overview, scorecard: Scorecard) {
       <Leaderboard scorecard={scorecard}/>
     </div>
   </div>
-  <ScorecardTable scorecard={scorecard}/>
+  <ScorecardTable scorecard={scorecard} is_finished={@is_finished}/>
 }

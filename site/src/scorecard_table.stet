@@ -3,7 +3,7 @@ import extra/data_table { Column }
 import ../../share/scorecard { Card, Scorecard, Square }
 import ./words { mark_text, skins_text, status_text }
 
-pub view ScorecardTable(scorecard: Scorecard) {
+pub view ScorecardTable(scorecard: Scorecard, is_finished: Bool) {
   var sort = ""
   live columns = columns_for(scorecard)
   live on_one_page = data_table.Query { sort: @sort, page_size: max(1, scorecard.cards.size) }
@@ -27,7 +27,7 @@ pub view ScorecardTable(scorecard: Scorecard) {
           <data_table.Header table={@table} index={index} column={column}/>
         }
       }
-      view cell(card, field) { <Cell card={card} field={field}/> }
+      view cell(card, field) { <Cell card={card} field={field} is_finished={is_finished}/> }
     </data_table.Table>
     <p class="legend muted">
       <span><b class="square winner">"3"</b>"Won skins"</span>
@@ -52,7 +52,7 @@ fn columns_for(scorecard: Scorecard) -> List<Column> {
   columns
 }
 
-view Cell(card: Card, field: Text) {
+view Cell(card: Card, field: Text, is_finished: Bool) {
   match field {
     "name" => <span class="golfer">
       {card.name} <small class="muted">"Handicap {card.handicap}"</small>
@@ -61,14 +61,14 @@ view Cell(card: Card, field: Text) {
     "skins" => <b class="total">{card.skins}</b>
     else => {
       if card.squares.first_where(it => "{it.hole}" == field) is some(square) {
-        <ScoreSquare square={square}/>
+        <ScoreSquare square={square} is_finished={is_finished}/>
       }
     }
   }
 }
 
-view ScoreSquare(square: Square) {
-  live status = status_text(square)
+view ScoreSquare(square: Square, is_finished: Bool) {
+  live status = status_text(square, is_finished)
     + if square.skins > 0 { " · Won {skins_text(square.skins)}" } else { "" }
 
   <span class="dots" aria-hidden="true">

@@ -7,7 +7,7 @@ import ../../src/scores
 import ./words { mark_text, status_text }
 
 // One golfer's score on one hole.
-pub view ScoreRow(round_id: Text, card: Card, square: Square, is_partner: Bool) {
+pub view ScoreRow(round_id: Text, card: Card, square: Square, is_partner: Bool, is_finished: Bool) {
   live waiting = card.unvouched().filter(it => it.hole == square.hole)
   live decision = calls.deciding_on(@waiting)
 
@@ -17,7 +17,7 @@ pub view ScoreRow(round_id: Text, card: Card, square: Square, is_partner: Bool) 
     </b>
     <div class="who">
       {card.name}
-      <small>{status_text(square)}</small>
+      <small>{status_text(square, is_finished)}</small>
     </div>
     if is_partner and not @waiting.is_empty() {
       <button

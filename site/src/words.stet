@@ -15,10 +15,11 @@ pub fn mark_text(mark: Mark) -> Text {
 
 pub fn names_text(cards: [Card]) -> Text { locale.list(cards.map(card => card.name)) }
 
-pub fn status_text(square: Square) -> Text {
+pub fn status_text(square: Square, is_finished: Bool) -> Text {
   if square.mark is none {
-    if square.deduction == 0 { return "No score yet" }
-    return "No score yet · Gets {square.deduction.with_noun("stroke", "strokes")}"
+    blank = if is_finished { "No score" } else { "No score yet" }
+    if square.deduction == 0 { return blank }
+    return "{blank} · Gets {square.deduction.with_noun("stroke", "strokes")}"
   }
 
   net = if square.net is some(strokes) { "Net {strokes}" } else { "Picked up" }
