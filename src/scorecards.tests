@@ -1,7 +1,8 @@
-import calls { Seen }
+import calls { Edit, Seen }
 import tasks
 import test_tabs { css }
 import server/scenarios { kill, start, wait }
+import ./account
 import ./account { joined }
 import ./fixtures { Game, heath, player, teed_off }
 import ./main { play }
@@ -164,5 +165,19 @@ test "a finished round doesn't say that a score is yet to come" with scenarios, 
     expect tab.attribute(css("tbody tr:first-child td:nth-child(2) .square"), "data-tip")
       == "No score"
     expect not tab.has_text(css("main"), "yet")
+  })
+}
+
+test "on a phone, the card shows each golfer's skins without scrolling" with scenarios, test_tabs {
+  play(() => {
+    game = teed_off()
+    _ = game.bo.client.send(Server.account.rename(Edit.of("bo", "W".repeat(100))))
+    tab = game.open(game.ann)
+    tab.resize(390, 800)
+    card = tab.bounding_box(css(".scorecard"))
+    expect card.x + card.width <= 390.0
+    expect tab.bounding_boxes(css(".scorecard tr > :last-child"))
+        .map(it => it.x + it.width <= card.x + card.width)
+      == [true; 4]
   })
 }

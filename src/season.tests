@@ -93,3 +93,16 @@ test "the latest year is shown unless another that has a result is asked for" wi
     expect totals(game.olga, 2027) == ["ann 1 2 1 1", "bo 0 2 0 0", "cy 0 2 0 0"]
   })
 }
+
+test "on a phone, the season's table shows every column without scrolling"
+    with scenarios, test_tabs {
+  play(() => {
+    game = teed_off()
+    _ = game.bo.client.send(Server.account.rename(Edit.of("bo", "W".repeat(100))))
+    game.olga.send(game.finishing())
+    tab = game.olga.open_tab("/season")
+    tab.resize(390, 800)
+    expect tab.bounding_boxes(css("th")).map(it => it.x + it.width <= 390.0) == [true; 5]
+    expect not tab.overflows_horizontally(css(".standings"))
+  })
+}

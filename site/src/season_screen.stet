@@ -46,6 +46,6 @@ view StandingsTable(standings: List<Standing>) {
   ]
   live table = data_table.table(standings, it => it.id, @columns, default_sort: "-skins")
 
-  <data_table.Table table={@table} label="Standings" cards={false} class="pin-first"/>
+  <data_table.Table table={@table} label="Standings" cards={false} class="pin-first standings"/>
   if @table.page_count > 1 { <data_table.Footer table={@table}/> }
 }
