@@ -70,3 +70,27 @@ pub fn Scorecard.leaders(self) -> List<Card> {
   most = @cards.map(card => card.skins).max()
   @cards.filter(card => card.skins > 0 and card.skins == most)
 }
+
+// `holder` is a name, or none if several golfers have that score.
+pub data ScoreToBeat { net: Int, holder: Text? }
+
+// The lowest approved net score so far, on the hole at that position.
+pub fn Scorecard.score_to_beat(self, at: Size) -> ScoreToBeat? {
+  claim (result is none) == every card in @cards { card.approved_net(at) is none }
+  claim if result is some(best) {
+    holders = @cards.filter(card => card.approved_net(at) == best.net)
+    not holders.is_empty()
+      and (every card in @cards { (card.approved_net(at) else best.net) >= best.net })
+      and if holders.size == 1 { best.holder == holders[0].name } else { best.holder is none }
+  }
+
+  net = try @cards.filter_map(card => card.approved_net(at)).min()
+  lowest = @cards.filter(card => card.approved_net(at) == net)
+  ScoreToBeat { net, holder: if lowest is [card] { card.name } else { none } }
+}
+
+// It's none for a pick-up too.
+fn Card.approved_net(self, at: Size) -> Int? {
+  square = try @squares.get(at)
+  if square.voucher is none { none } else { square.net }
+}

@@ -181,3 +181,35 @@ test "on a phone, the card shows each golfer's skins without scrolling" with sce
       == [true; 4]
   })
 }
+
+test "an undecided hole shows its lowest approved net score, while the round is in play"
+    with scenarios, test_tabs {
+  play(() => {
+    game = teed_off()
+    _ = game.cy.client.send(Server.account.rename(Edit.of("cy", "bo")))
+    (tab, verdict) = (game.open(game.ann), css(".verdict"))
+    tab.click("Next hole")
+    game.ann.client.send(Server.scores.enter(game.id, 2, Seen.of([none]), :picked_up))
+    game.bo.client.send(game.entering(2, 4))  // net 3
+    game.cy.client.send(game.entering(2, 5))  // net 3
+    game.open(game.bo).click("Vouch for 1 score from ann")
+    wait(2s)
+    expect tab.count(verdict) == 0
+
+    game.ann.client.send(game.vouching(game.bo, 2, 4))
+    wait(2s)
+    expect tab.texts(verdict) == ["Score to beat: net 3 by bo"]
+    game.ann.client.send(game.vouching(game.cy, 2, 5))
+    wait(2s)
+    expect tab.texts(verdict) == ["Score to beat: net 3, tied"]
+    game.cy.client.send(game.entering(2, 1, over: 5))
+    game.ann.client.send(game.vouching(game.cy, 2, 1))
+    wait(2s)
+    expect tab.texts(verdict) == ["Score to beat: net -1 by bo"]
+    expect game.skins() == "0 0 0, 0 carried, 4 to play"
+
+    game.olga.send(game.finishing())
+    wait(2s)
+    expect tab.count(verdict) == 0
+  })
+}

@@ -1,6 +1,6 @@
 // One hole at a time, as it's used on the course.
 import icons { Icon }
-import ../../share/scorecard { PlayedHole, Scorecard }
+import ../../share/scorecard { PlayedHole, ScoreToBeat, Scorecard }
 import ./score_pad { ScorePad }
 import ./vouching { ScoreRow }
 import ./words { mark_text, skins_text }
@@ -51,7 +51,7 @@ pub view HolePanel(round_id: Text, scorecard: Scorecard, is_finished: Bool) {
         />
       }
     </ul>
-    <Verdict hole={@hole}/>
+    <Verdict hole={@hole} to_beat={if is_finished { none } else { scorecard.score_to_beat(@at) }}/>
   </div>
 }
 
@@ -85,14 +85,20 @@ view HolePicker(scorecard: Scorecard, current: Int, on.pick: Int) {
   </div>
 }
 
-view Verdict(hole: PlayedHole) {
+view Verdict(hole: PlayedHole, to_beat: ScoreToBeat?) {
   match hole.result {
     :won(winner, skins) => <p class="verdict won">
       <Icon name={icons.trophy}/>"{winner.name} wins {skins_text(skins)}"
     </p>
     :tied => <p class="verdict tied"><Icon name={icons.arrow_right}/>"Tied, so the skins carry"</p>
-    :undecided => {}
+    :undecided => if to_beat is some(best) {
+      <p class="verdict to-beat">"Score to beat: net {best.net}{holder_text(best)}"</p>
+    }
   }
+}
+
+fn holder_text(best: ScoreToBeat) -> Text {
+  if best.holder is some(name) { " by {name}" } else { ", tied" }
 }
 
 fn difficulty_text(difficulty: Int) -> Text {
