@@ -1,6 +1,7 @@
 // A round's scores and skins, as they're shown. src/scorecards.stet fills one in.
 import fields
 import ./course { HoleNumber, Par }
+import ./lineup { GroupNumber, Lineup }
 import ./score { HoleMark, Mark }
 
 // Two golfers may have the same name.
@@ -34,8 +35,8 @@ pub data Card {
 
 pub Card is fields.Fields
 
-// The holes, and each card's squares, are in the order that they're played.
-pub data Scorecard { holes: List<PlayedHole>, cards: List<Card>, carried: Int, to_play: Int }
+// The holes, and each card's squares, are in order of number.
+pub data Scorecard { holes: List<PlayedHole>, cards: List<Card>, carried: Int, to_play: Int, lineup: Lineup = Lineup {} }
 
 pub fn Square.strokes(self) -> Int? {
   if @mark is some(:holed(strokes)) { strokes } else { none }
@@ -56,6 +57,25 @@ pub fn Scorecard.my_card(self) -> Card? { @cards.first_where(card => card.is_me)
 pub fn Scorecard.to_vouch_for(self) -> List<Card> {
   if @my_card() is none { return [] }
   @cards.filter(card => not card.is_me and not card.unvouched().is_empty())
+}
+
+// `start` is the position of its starting hole.
+pub data Group { key number: GroupNumber, start: Size, cards: List<Card> }
+
+// In order of number.
+pub fn Scorecard.groups(self) -> List<Group> {
+  var groups = Map<GroupNumber, Group>()
+  for card in @cards {
+    number = @lineup.places.get(card.id) else continue
+    groups.get_or_insert(number, Group { number, start: @start_of(number), cards: [] }).cards.push(card)
+  }
+
+  groups.values().sorted_by(it => it.number)
+}
+
+fn Scorecard.start_of(self, group: GroupNumber) -> Size {
+  chosen = @lineup.starting_holes.get(group) else return 0
+  @holes.find_where(hole => hole.number == chosen) else panic("a starting hole is on the course")
 }
 
 // The position of the next hole to be decided.

@@ -9,6 +9,7 @@ import server/backend { User }
 import server/private_rows { Private, Reader }
 import server/store
 import ../share/handicap { Handicap }
+import ../share/lineup { Lineup }
 import ../share/score { Score }
 import ../share/stage { Stage }
 import ./account
@@ -190,6 +191,13 @@ pub fn Viewer.golfer(self, db: State, golfer_id: Str) -> Entrant {
   @entrant(db, golfer_id, stored)
 }
 
+pub fn Viewer.lineup(self, db: State) -> Lineup {
+  claim identical(result, db.lineup_of(@round_id))
+
+  stored = db.lineups.get(@round_id) else return Lineup {}
+  stored.read(@reader) else panic("a round owns the rows under its id")
+}
+
 pub fn Viewer.score(self, db: State, golfer_id: Str, hole: Int) -> Score? {
   claim result == db.score_at((@round_id, golfer_id, hole))
 
@@ -300,7 +308,7 @@ pub fn offered_handicap(db: State, user: User, round_id: Str) -> Handicap? {
 // ## What a viewer may do
 
 pub type Action =
-  | set_terms  // Change the course, the golfers or their handicaps, or tee off.
+  | set_terms  // Change the course, the golfers, their handicaps or their groups, or tee off.
   | run_play   // Finish the round, take it back to setup, or pick up for someone.
   | reopen
   | drop_out

@@ -5,10 +5,12 @@ import time
 import server/scenarios { TestClient }
 import ../share/course { HoleNumber }
 import ../share/handicap { Handicap }
+import ../share/lineup { GroupNumber }
 import ../share/score { HoleMark, Mark, Strokes }
 import ../share/scorecard { Scorecard }
 import ./account { joined }
 import ./golfers
+import ./groups
 import ./invitations
 import ./rounds { Details }
 import ./scorecards
@@ -62,10 +64,15 @@ pub data Game { id: Text, olga: TestClient, ann: Player, bo: Player, cy: Player 
 //     Bo, off 2          0  1  0  1
 //     Cy, off 5          1  2  1  1
 pub fn teed_off() -> Game {
+  game = planned()
+  game.olga.send(teeing_off(game.id))
+  game
+}
+
+fn planned() -> Game {
   olga = joined("olga")
   id = olga.send(Server.rounds.create(heath("2 4 1 3")))
   (cy, ann, bo) = (player(olga, id, "cy", 5), player(olga, id, "ann", 0), player(olga, id, "bo", 2))
-  olga.send(teeing_off(id))
   Game { id, olga, ann, bo, cy }
 }
 
@@ -133,4 +140,31 @@ pub fn Game.rematch(self, day: Str) -> Game {
 
   for golfer in [@ann, @bo, @cy] { golfer.client.send(accepting(golfer.client, id)) }
   Game { ..self, id }
+}
+
+pub data Outing { game: Game, di: Player, ed: Player }
+
+// This is `teed_off`'s round with two more golfers, and still in setup. Group 1 is Ann, Bo and Cy,
+// and starts on hole 1. Group 2 is Di, off 4, and Ed, off 8, and starts on hole 3.
+pub fn planned_outing() -> Outing {
+  game = planned()
+  (id, olga) = (game.id, game.olga)
+  (di, ed) = (player(olga, id, "di", 4), player(olga, id, "ed", 8))
+  for golfer in [game.ann, game.bo, game.cy] { olga.send(game.moving(golfer, 1)) }
+  for golfer in [di, ed] { olga.send(game.moving(golfer, 2)) }
+  olga.send(Server.groups.set_starting_hole(id, 2, 3))
+  Outing { game, di, ed }
+}
+
+pub fn Game.moving(self, golfer: Player, group: GroupNumber?) -> ExportCall<()> {
+  Server.groups.move(@id, golfer.id, group)
+}
+
+// Each group's number, starting hole and golfers.
+pub fn Game.lineup(self) -> List<Text> {
+  shown = @scorecard()
+  shown.groups().map(group => {
+    names = group.cards.map(card => card.name).join(" ")
+    "{group.number} from {shown.holes[group.start].number}: {names}"
+  })
 }

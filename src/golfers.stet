@@ -52,19 +52,24 @@ export mutation set_handicap(
 }
 
 export mutation remove(user: User, edit db: State, id: Text, golfer_id: Text) {
-  _ = access.permit(db, user, id, :set_terms)
-  take_out(edit db, id, golfer_id)
+  organizer = access.permit(db, user, id, :set_terms)
+  take_out(edit db, organizer, golfer_id)
 }
 
 export mutation drop_out(user: User, edit db: State, id: Text) {
-  _ = access.permit(db, user, id, :drop_out)
-  take_out(edit db, id, user.id)
+  golfer = access.permit(db, user, id, :drop_out)
+  take_out(edit db, golfer, user.id)
 }
 
-fn take_out(edit db: State, round_id: Str, golfer_id: Str) {
+fn take_out(edit db: State, viewer: Viewer, golfer_id: Str) {
+  round_id = viewer.round_id
   if db.scores.count_under((round_id, golfer_id)) > 0 {
     fail calls.invalid("A golfer can't leave the round until they've erased their scores.")
   }
 
   db.golfers.remove((round_id, golfer_id))
+  lineup = viewer.lineup(db)
+  if lineup.places.has(golfer_id) {
+    db.lineups.put(round_id, Private(round_id, lineup.moved(golfer_id, none)))
+  }
 }

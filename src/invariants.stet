@@ -9,6 +9,7 @@ pub spec fn State.is_valid(self) -> Bool {
     and @has_invitations_only_in_setup()
     and @has_place_for_each_score()
     and @has_no_approval_in_setup()
+    and @has_no_stranded_group()
 }
 
 pub proof fn new_state_is_valid() { claim State {}.is_valid() }
@@ -22,6 +23,9 @@ pub spec fn State.has_right_owners(self) -> Bool {
     })
     and (every key: (Text, Text) {
       if @invitations.row(key) is some(row) { row.owner == key.0 }
+    })
+    and (every id: Text {
+      if @lineups.row(id) is some(row) { row.owner == id }
     })
     and (every key: (Text, Int) {
       if @history.row(key) is some(row) { row.owner == key.0 }
@@ -65,6 +69,20 @@ spec fn State.has_no_approval_in_setup(self) -> Bool {
   }
 }
 
+spec fn State.has_no_stranded_group(self) -> Bool {
+  every id: Text {
+    if opened(@lineups.row(id)) is some(lineup) {
+      @rounds.row(id) is some(round)
+        and (every golfer_id, _ in lineup.places { @golfers.row((id, golfer_id)) is not none })
+        and every _, hole in lineup.starting_holes { round.course.has_hole(hole) }
+    }
+  }
+}
+
+pub spec fn State.lineup_of(self, round_id: Str) -> Lineup {
+  opened(@lineups.row(round_id)) else Lineup {}
+}
+
 // The score that's saved under a round, a golfer and a hole.
 pub spec fn State.score_at(self, key: (Text, Text, Int)) -> Score? { opened(@scores.row(key)) }
 
@@ -92,6 +110,7 @@ fn rounds_own_their_rows(before: State, after: State) -> Bool {
       before.invitations,
       (key, _, now) => now is none or now?.owner == key.0,
     )
+    and after.lineups.all_changes(before.lineups, (id, _, now) => now is none or now?.owner == id)
     and after.history.all_changes(
       before.history,
       (key, _, now) => now is none or now?.owner == key.0,
@@ -165,4 +184,19 @@ fn State.finds_no_approval_in_setup(self) -> Bool {
 fn State.is_approved_in_setup(self, score_key: (Text, Text, Int)) -> Bool {
   @rounds.get(score_key.0)?.stage == :setup
     and opened(@scores.get(score_key))?.voucher_id is not none
+}
+
+fn no_group_is_stranded(before: State, after: State) -> Bool {
+  after.lineups.all_changes(before.lineups, (id, _, _) => after.has_place_for_groups(id))
+    and after.rounds.all_changes(before.rounds, (id, _, _) => after.has_place_for_groups(id))
+    and after.golfers.all_changes(before.golfers, ((id, _), _, now) => {
+      now is not none or after.has_place_for_groups(id)
+    })
+}
+
+fn State.has_place_for_groups(self, round_id: Str) -> Bool {
+  lineup = opened(@lineups.get(round_id)) else return true
+  @rounds.get(round_id) is some(round)
+    and lineup.places.all((golfer_id, _) => @golfers.has((round_id, golfer_id)))
+    and lineup.starting_holes.all((_, hole) => round.course.has_hole(hole))
 }

@@ -78,6 +78,12 @@ export mutation update(user: User, edit db: State, id: Text, change: Edit<Detail
     }
   }
 
+  var lineup = organizer.lineup(db)
+  if not lineup.starting_holes.is_empty() {
+    lineup.starting_holes.retain((_, hole) => round.course.has_hole(hole))
+    db.lineups.put(id, Private(id, lineup))
+  }
+
   db.rounds.put(id, round)
   details_of(round)
 }
@@ -167,5 +173,6 @@ export mutation delete(user: User, edit db: State, id: Text) {
   _ = db.requests.remove_range(:under(id))
   _ = db.invitations.remove_range(:under(id))
   _ = db.history.remove_range(:under(id))
+  db.lineups.remove(id)
   db.rounds.remove(id)
 }

@@ -4,6 +4,7 @@ import server/http
 import ./account
 import ./account_mail
 import ./golfers
+import ./groups
 import ./history
 import ./home
 import ./invitations
@@ -26,6 +27,7 @@ pub fn config() -> http.Config {
 pub fn add(edit router: backend.Router) {
   account.add_routes(edit router)
   golfers.add_routes(edit router)
+  groups.add_routes(edit router)
   history.add_routes(edit router)
   home.add_routes(edit router)
   invitations.add_routes(edit router)

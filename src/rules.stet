@@ -9,8 +9,16 @@ pub State is saved_state.Stored {
 
   fn rules(before: State, after: State, edit tx: saved_state.Tx) {
     // A new table won't compile until it's listed here.
-    State { names, rounds: _, golfers: _, requests: _, invitations: _, scores: _, history: _ } =
-      after
+    State {
+      names,
+      rounds: _,
+      golfers: _,
+      requests: _,
+      invitations: _,
+      lineups: _,
+      scores: _,
+      history: _,
+    } = after
 
     only_own_name = names.all_changes(before.names, (member_id, _, _) => member_id == tx.user_id)
     tx.guard_rule(
@@ -60,6 +68,12 @@ pub State is saved_state.Stored {
     kept_courses =
       tx.keeps_rule("a course or a date only changes in setup", courses_are_fixed(before, after))
     proved require kept_courses
+
+    kept_groups = tx.keeps_rule(
+      "only the organizer changes the groups, and only in setup",
+      groups_follow_setup(before, after, tx.user_id),
+    )
+    proved require kept_groups
 
     kept_field = tx.keeps_rule("a round tees off with two golfers", starts_with_two(before, after))
     proved require kept_field
@@ -137,10 +151,18 @@ pub State is saved_state.Stored {
     checks.guard_rule("a score keeps its golfer, hole and round", is_placed)
     is_unapproved = setup_has_no_approvals(before, after)
     checks.guard_rule("a round in setup has no approvals", is_unapproved)
+    is_grounded = no_group_is_stranded(before, after)
+    checks.guard_rule("a group keeps its golfers, starting hole and round", is_grounded)
 
     // Those tests are enough, so rows that pass them at a start are valid.
     prove if checks.have_passed() {
-      is_owned and has_rounds and is_filed and is_open and is_placed and is_unapproved
+      is_owned
+        and has_rounds
+        and is_filed
+        and is_open
+        and is_placed
+        and is_unapproved
+        and is_grounded
     }
 
     proved require if before.is_valid() and checks.have_passed() { after.is_valid() }
@@ -215,6 +237,17 @@ fn requests_are_genuine(before: State, after: State, user_id: Str) -> Bool {
 fn courses_are_fixed(before: State, after: State) -> Bool {
   after.rounds.all_changes(before.rounds, (_, was, now) => {
     was is none or was?.stage == :setup or (was?.course == now?.course and was?.day == now?.day)
+  })
+}
+
+// A golfer who drops out also loses their own place.
+fn groups_follow_setup(before: State, after: State, user_id: Str) -> Bool {
+  after.lineups.all_changes(before.lineups, (id, was, now) => {
+    round = before.rounds.get(id) else return false
+    is_dropping_out = not after.golfers.has((id, user_id))
+      and opened(was) is some(lineup)
+      and opened(now) == lineup.moved(user_id, none)
+    round.stage == :setup and (round.organizer_id == user_id or is_dropping_out)
   })
 }
 

@@ -32,10 +32,12 @@ pub fn scorecard_for(db: State, viewer: Viewer) -> Scorecard {
   }
 
   claim awards_by_the_rules(result)
+  claim identical(result.lineup, db.lineup_of(viewer.round_id))
 
   golfers = viewer.golfers(db)
   route = in_playing_order(viewer.round.course)
-  fill_in(db, viewer, golfers, route, saved_scores(db, viewer, golfers, route))
+  played = fill_in(db, viewer, golfers, route, saved_scores(db, viewer, golfers, route))
+  Scorecard { ..played, lineup: viewer.lineup(db) }
 }
 
 // By golfer, and then by hole.

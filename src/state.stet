@@ -11,6 +11,7 @@ import server/saved_state
 import server/store
 import ../share/course { Course }
 import ../share/handicap { Handicap }
+import ../share/lineup { Lineup }
 import ../share/score { Score }
 import ../share/stage { Stage }
 import ../share/undoing { Undoing }
@@ -63,6 +64,9 @@ pub type State {
   pub requests: store.Table<(Text, Text), Private<Entry>> = store.Table(),
   pub invitations: store.Table<(Text, Text), Private<Entry>, store.InMemory, GolferIndexes> =
     store.Table(),
+
+  // By round. One that has no row has no groups.
+  pub lineups: store.Table<Text, Private<Lineup>> = store.Table(),
 
   // By round, golfer and hole number.
   pub scores: store.Table<(Text, Text, Int), Private<Score>> = store.Table(),

@@ -1,6 +1,7 @@
 // These tests break each rule in rules.stet on purpose. The mutations never do, so nothing else
 // would notice if a rule were weakened or removed.
 import ../share/course { Hole }
+import ../share/lineup { GroupNumber }
 import ../share/score { Strokes }
 
 // Olga organizes the round "r", in which Ann, Bo and Cy play. Di has asked to. Ann has a 4 on
@@ -417,4 +418,61 @@ test "a line goes with its round, and belongs to it" {
     db.rounds.remove("r")
     db.history.remove(("r", 0))
   }) == "allowed"
+}
+
+// ## Groups
+
+// Ann and Bo are group 1, which starts on hole 2, and Cy is in `cys_group`.
+fn grouped(cys_group: GroupNumber?, owner: Str = "r") -> Private<Lineup> {
+  var lineup = Lineup {}.moved("ann", 1).moved("bo", 1).moved("cy", cys_group)
+  lineup.starting_holes[1] = 2
+  Private(owner, lineup)
+}
+
+// The verdict on an edit when Ann, Bo and Cy are group 1.
+fn in_one_group(user_id: Str, stage: Stage, make_edit: fn(edit State)) -> Text {
+  var before = sample_state(stage)
+  before.lineups.insert("r", grouped(1))
+  verdict_from(before, user_id, make_edit)
+}
+
+test "only the organizer changes the groups, and only in setup" {
+  rule = "only the organizer changes the groups, and only in setup"
+  expect in_one_group("olga", :setup, db => db.lineups.put("r", grouped(2))) == "allowed"
+  expect in_one_group("cy", :setup, db => db.lineups.put("r", grouped(2))) == rule
+  expect in_one_group("cy", :setup, db => db.lineups.put("r", grouped(none))) == rule
+  expect in_one_group("olga", each(Stage.in_play, Stage.finished), db => db.lineups.remove("r"))
+    == rule
+}
+
+test "a golfer who drops out takes their own place with them, and nothing else" {
+  takes_more = each(true, false)
+  dropped_out = in_one_group("cy", :setup, db => {
+    db.golfers.remove(("r", "cy"))
+    if takes_more { db.lineups.remove("r") } else { db.lineups.put("r", grouped(none)) }
+  })
+
+  expect dropped_out
+    == if takes_more {
+      "only the organizer changes the groups, and only in setup"
+    } else {
+      "allowed"
+    }
+}
+
+test "a group keeps its golfers, starting hole and round" {
+  rule = "a group keeps its golfers, starting hole and round"
+  expect in_one_group("cy", :setup, db => db.golfers.remove(("r", "cy"))) == rule
+  expect verdict("olga", :setup, db => db.lineups.put("r", Private("r", Lineup {}.moved("di", 1))))
+    == rule
+  expect verdict("olga", :setup, db => db.lineups.put("r", grouped(1, owner: "other")))
+    == "a private row belongs to its round"
+
+  var before = State {}, shortened = sample_round(:setup)
+  before.rounds.insert("r", shortened)
+  for id in ["ann", "bo", "cy"] { before.golfers.insert(("r", id), entry(9)) }
+  before.lineups.insert("r", grouped(1))
+  shortened.course = Course { name: "Heath", hardest_first: [Hole { number: 1, par: 3 }] }
+  expect verdict_from(before, "olga", db => db.rounds.put("r", shortened)) == rule
+  expect verdict_from(before, "olga", db => delete_round(edit db)) == rule
 }

@@ -1,0 +1,41 @@
+// A round's groups. They say who plays together, and have no bearing on the skins.
+import json { Json }
+import ./course { HoleNumber }
+
+pub type GroupNumber = u32 where it >= 1, "Groups are numbered from 1."
+
+// A group exists while someone is in it, so a round with no places has no groups.
+pub data Lineup {
+  places: Map<Text, GroupNumber> = Map(),  // by golfer id
+
+  // Just those that were chosen. Any other group starts on the course's first hole.
+  starting_holes: Map<GroupNumber, HoleNumber> = Map(),
+}
+
+// All of it is sent with the scorecard.
+pub Lineup is Json
+
+pub fn Lineup.has_group(self, number: GroupNumber) -> Bool {
+  @places.any((_, group) => group == number)
+}
+
+// Takes the golfer out of their group, and puts them in `group` if there is one.
+pub fn Lineup.moved(self, golfer_id: Str, group: GroupNumber?) -> Lineup {
+  claim every id: Text {
+    result.places.get(id) == if id == golfer_id { group } else { @places.get(id) }
+  }
+
+  // A group that has ended is forgotten, so its number can be used for a new one.
+  claim every number: GroupNumber {
+    result.starting_holes.get(number) == if result.has_group(number) { @starting_holes.get(number) } else { none }
+  }
+
+  var next = copy self
+  match group {
+    some(number) => next.places[golfer_id] = number
+    none => next.places.swap_remove(golfer_id)
+  }
+
+  next.starting_holes = @starting_holes.filter((number, _) => next.has_group(number))
+  next
+}

@@ -1,0 +1,38 @@
+// Putting a round's golfers in groups. Its scorecard shows them.
+import calls
+import server/backend { User }
+import server/private_rows { Private }
+import ../share/course { HoleNumber }
+import ../share/lineup { GroupNumber }
+import ./access
+import ./state { State }
+
+// If `group` is none, the golfer is left without one.
+export mutation move(user: User, edit db: State, id: Text, golfer_id: Text, group: GroupNumber?) {
+  organizer = access.permit(db, user, id, :set_terms)
+  _ = organizer.golfer(db, golfer_id)
+  db.lineups.put(id, Private(id, organizer.lineup(db).moved(golfer_id, group)))
+}
+
+export mutation set_starting_hole(
+  user: User,
+  edit db: State,
+  id: Text,
+  group: GroupNumber,
+  hole: HoleNumber,
+) {
+  organizer = access.permit(db, user, id, :set_terms)
+  var changed = organizer.lineup(db)
+  if not changed.has_group(group) { fail calls.invalid("Nobody is in group {group}.") }
+  if not organizer.round.course.has_hole(hole) {
+    fail calls.invalid("Hole {hole} isn't part of this round.")
+  }
+
+  changed.starting_holes[group] = hole
+  db.lineups.put(id, Private(id, changed))
+}
+
+export mutation clear(user: User, edit db: State, id: Text) {
+  _ = access.permit(db, user, id, :set_terms)
+  db.lineups.remove(id)
+}

@@ -1,0 +1,79 @@
+import calls { Edit }
+import server/scenarios
+import ./account { joined }
+import ./fixtures {
+  Game, answer, heath, not_in_round, only_organizer, planned_outing, player, teeing_off,
+}
+import ./golfers
+import ./main { play }
+import ./rounds
+
+const as_planned: List<Text> = ["1 from 1: ann bo cy", "2 from 3: di ed"]
+
+test "only the organizer changes the groups, and only in setup" with scenarios {
+  play(() => {
+    game = planned_outing().game
+    change = match each(0..3) {
+      0 => game.moving(game.ann, 2)
+      1 => Server.groups.set_starting_hole(game.id, 1, 2)
+      else => Server.groups.clear(game.id)
+    }
+
+    expect answer(game.ann.client, change) == only_organizer
+    expect answer(joined("mal"), change) == not_in_round
+    game.olga.send(teeing_off(game.id))
+    expect answer(game.olga, change) == "That can't be done while the round is in play."
+    game.olga.send(Server.rounds.back_to_setup(game.id))
+    expect game.lineup() == as_planned
+    expect answer(game.olga, change) == "accepted" and game.lineup() != as_planned
+  })
+}
+
+test "a group needs golfers and a starting hole that are in the round" with scenarios {
+  play(() => {
+    game = planned_outing().game
+    expect answer(game.olga, Server.groups.move(game.id, "nobody", 1))
+      == "That golfer isn't in this round."
+    expect answer(game.olga, Server.groups.set_starting_hole(game.id, 1, 5))
+      == "Hole 5 isn't part of this round."
+    expect answer(game.olga, Server.groups.set_starting_hole(game.id, 3, 1))
+      == "Nobody is in group 3."
+    game.olga.send(Server.groups.set_starting_hole(game.id, 1, 3))
+    expect game.lineup() == ["1 from 3: ann bo cy", "2 from 3: di ed"]
+    expect answer(game.olga, Server.rounds.delete(game.id)) == "accepted"
+  })
+}
+
+test "a golfer who leaves loses their place, and a group ends with its last golfer" with scenarios {
+  play(() => {
+    outing = planned_outing()
+    (game, id, olga) = (outing.game, outing.game.id, outing.game.olga)
+    _ = olga.send(Server.golfers.set_handicap(id, game.ann.id, Edit.of(0, 9)))
+    olga.send(Server.golfers.remove(id, outing.di.id))
+    olga.send(game.moving(outing.ed, 2))
+    expect game.lineup() == ["1 from 1: ann bo cy", "2 from 3: ed"]
+
+    outing.ed.client.send(Server.golfers.drop_out(id))
+    _ = fixtures.let_in(olga, id, outing.ed.client, 8)
+    expect game.lineup() == ["1 from 1: ann bo cy"]
+    olga.send(game.moving(outing.ed, 2))
+    expect game.lineup() == ["1 from 1: ann bo cy", "2 from 1: ed"]
+  })
+}
+
+fn change_course(game: Game, order: Str) {
+  saved = game.olga.send(Server.rounds.overview(game.id)).details
+  _ = game.olga.send(Server.rounds.update(game.id, Edit.of(saved, heath(order))))
+}
+
+test "a group whose starting hole is taken off the course starts on its first" with scenarios {
+  play(() => {
+    game = planned_outing().game
+    change_course(game, "4 3 2")
+    expect game.lineup() == ["1 from 2: ann bo cy", "2 from 3: di ed"]
+    for order in ["1 2", "2 4 1 3"] {
+      change_course(game, order)
+      expect game.lineup() == ["1 from 1: ann bo cy", "2 from 1: di ed"]
+    }
+  })
+}
