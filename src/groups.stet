@@ -3,8 +3,8 @@ import calls
 import server/backend { User }
 import server/private_rows { Private }
 import ../share/course { HoleNumber }
-import ../share/lineup { GroupNumber }
-import ./access
+import ../share/lineup { GroupNumber, Lineup }
+import ./access { Entrant }
 import ./state { State }
 
 // If `group` is none, the golfer is left without one.
@@ -30,6 +30,27 @@ export mutation set_starting_hole(
 
   changed.starting_holes[group] = hole
   db.lineups.put(id, Private(id, changed))
+}
+
+export mutation draw(user: User, edit db: State, id: Text) {
+  organizer = access.permit(db, user, id, :set_terms)
+  db.lineups.put(id, Private(id, dealt(organizer.golfers(db))))
+}
+
+const most_drawn = 4
+
+// Deals from the lowest handicap, back and forth. `golfers` are in order of name, which breaks
+// ties.
+fn dealt(golfers: [Entrant]) -> Lineup {
+  group_count = golfers.size.ceil_div(most_drawn)
+  var places = Map<Text, GroupNumber>()
+  for turn, golfer in golfers.sorted_by(it => it.handicap) {
+    step = turn % (2 * group_count)
+    places[golfer.id] =
+      GroupNumber(if step < group_count { step + 1 } else { 2 * group_count - step })
+  }
+
+  Lineup { places }
 }
 
 export mutation clear(user: User, edit db: State, id: Text) {

@@ -1,5 +1,6 @@
 import calls { Edit }
 import server/scenarios
+import ./account
 import ./account { joined }
 import ./fixtures {
   Game, answer, heath, not_in_round, only_organizer, planned_outing, player, teeing_off,
@@ -13,9 +14,10 @@ const as_planned: List<Text> = ["1 from 1: ann bo cy", "2 from 3: di ed"]
 test "only the organizer changes the groups, and only in setup" with scenarios {
   play(() => {
     game = planned_outing().game
-    change = match each(0..3) {
+    change = match each(0..4) {
       0 => game.moving(game.ann, 2)
       1 => Server.groups.set_starting_hole(game.id, 1, 2)
+      2 => Server.groups.draw(game.id)
       else => Server.groups.clear(game.id)
     }
 
@@ -76,4 +78,50 @@ test "a group whose starting hole is taken off the course starts on its first" w
       expect game.lineup() == ["1 from 1: ann bo cy", "2 from 1: di ed"]
     }
   })
+}
+
+// ## Drawing
+
+test "a draw replaces the groups and their starting holes, and breaks a tie by name"
+    with scenarios {
+  play(() => {
+    outing = planned_outing()
+    game = outing.game
+    game.olga.send(Server.groups.draw(game.id))
+    expect game.lineup() == ["1 from 1: ann cy ed", "2 from 1: bo di"]
+
+    _ = game.olga.send(Server.golfers.set_handicap(game.id, outing.di.id, Edit.of(4, 5)))
+    game.olga.send(Server.groups.draw(game.id))
+    expect game.lineup() == ["1 from 1: ann di ed", "2 from 1: bo cy"]
+    _ = game.cy.client.send(Server.account.rename(Edit.of("cy", "Zoe")))
+    game.olga.send(Server.groups.draw(game.id))
+    expect game.lineup() == ["1 from 1: ann ed Zoe", "2 from 1: bo di"]
+  })
+}
+
+// Each drawn group's handicaps, when the golfers are off 1, 2, 3 and so on, up to 54.
+fn drawn_from(count: Size) -> List<List<Int>> {
+  golfers = List.filled_by(count, i => Entrant {
+    id: "{i}",
+    name: "",
+    handicap: min(54, i + 1),
+    is_me: false,
+  })
+
+  places = dealt(golfers.reversed()).places
+  List.filled_by(Set.of(places.values()).size, at => {
+    golfers.filter(it => places[it.id] == at + 1).map(it => Int(it.handicap))
+  })
+}
+
+expect drawn_from(9) == [[1, 6, 7], [2, 5, 8], [3, 4, 9]]
+expect drawn_from(1) == [[1]]
+expect drawn_from(0).is_empty()
+
+test "any field is drawn into the fewest groups of at most four, with nobody alone" {
+  for count in 2..=120 {
+    sizes = drawn_from(count).map(group => group.size)
+    expect sizes.sum() == count and sizes.all(size => 2 <= size <= 4)
+    expect 4 * (sizes.size - 1) < count
+  }
 }
