@@ -19,6 +19,27 @@ pub fn Lineup.has_group(self, number: GroupNumber) -> Bool {
   @places.any((_, group) => group == number)
 }
 
+pub fn Lineup.size_of(self, number: GroupNumber) -> Int {
+  @places.count((_, group) => group == number)
+}
+
+// Whether there are groups, and this golfer is in none of them.
+pub fn Lineup.leaves_out(self, golfer_id: Str) -> Bool {
+  not @places.is_empty() and not @places.has(golfer_id)
+}
+
+// The groups that are too small or too large to play, in order of number.
+pub fn Lineup.misfits(self) -> List<GroupNumber> {
+  claim result.is_empty() == every _, group in @places { 2 <= @size_of(group) <= 5 }
+
+  var numbers = List<GroupNumber>()
+  for _, group in @places {
+    if not numbers.has(group) { numbers.push(group) }
+  }
+
+  numbers.filter(number => not (2 <= @size_of(number) <= 5)).sorted()
+}
+
 // Takes the golfer out of their group, and puts them in `group` if there is one.
 pub fn Lineup.moved(self, golfer_id: Str, group: GroupNumber?) -> Lineup {
   claim every id: Text {

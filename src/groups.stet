@@ -4,7 +4,7 @@ import server/backend { User }
 import server/private_rows { Private }
 import ../share/course { HoleNumber }
 import ../share/lineup { GroupNumber, Lineup }
-import ./access { Entrant }
+import ./access { Entrant, Viewer }
 import ./state { State }
 
 // If `group` is none, the golfer is left without one.
@@ -56,4 +56,30 @@ fn dealt(golfers: [Entrant]) -> Lineup {
 export mutation clear(user: User, edit db: State, id: Text) {
   _ = access.permit(db, user, id, :set_terms)
   db.lineups.remove(id)
+}
+
+// Refuses to let a round tee off until its groups are fit to play, and names all there is to fix.
+pub fn check_ready(db: State, organizer: Viewer) {
+  claim succeeds == db.has_playable_groups(organizer.round_id)
+
+  lineup = organizer.lineup(db)
+  if lineup.places.is_empty() { return }
+  left_out = organizer.golfers(db).filter(it => lineup.leaves_out(it.id))
+  misfits = lineup.misfits()
+  if left_out.is_empty() and misfits.is_empty() { return }
+  fail calls.invalid(fixes_text(lineup, left_out, misfits))
+}
+
+fn fixes_text(lineup: Lineup, left_out: [Entrant], misfits: [GroupNumber]) -> Text {
+  var fixes = List<Text>()
+  if not left_out.is_empty() {
+    fixes.push("Find a group for {left_out.map(it => it.name).join(", ")}.")
+  }
+
+  if not misfits.is_empty() {
+    sizes = misfits.map(number => "group {number} has {lineup.size_of(number)}")
+    fixes.push("A group needs two to five golfers, but {sizes.join(", ")}.")
+  }
+
+  fixes.join(" ")
 }

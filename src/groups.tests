@@ -1,13 +1,17 @@
 import calls { Edit }
+import tasks
 import server/scenarios
 import ./account
 import ./account { joined }
 import ./fixtures {
-  Game, answer, heath, not_in_round, only_organizer, planned_outing, player, teeing_off,
+  Game, Player, accepting, answer, let_in, heath, not_in_round, only_organizer, planned_outing,
+  player, teeing_off,
 }
 import ./golfers
+import ./invitations
 import ./main { play }
 import ./rounds
+import ./scorecards
 
 const as_planned: List<Text> = ["1 from 1: ann bo cy", "2 from 3: di ed"]
 
@@ -56,7 +60,7 @@ test "a golfer who leaves loses their place, and a group ends with its last golf
     expect game.lineup() == ["1 from 1: ann bo cy", "2 from 3: ed"]
 
     outing.ed.client.send(Server.golfers.drop_out(id))
-    _ = fixtures.let_in(olga, id, outing.ed.client, 8)
+    _ = let_in(olga, id, outing.ed.client, 8)
     expect game.lineup() == ["1 from 1: ann bo cy"]
     olga.send(game.moving(outing.ed, 2))
     expect game.lineup() == ["1 from 1: ann bo cy", "2 from 1: ed"]
@@ -124,4 +128,60 @@ test "any field is drawn into the fewest groups of at most four, with nobody alo
     expect sizes.sum() == count and sizes.all(size => 2 <= size <= 4)
     expect 4 * (sizes.size - 1) < count
   }
+}
+
+// ## Teeing off
+
+test "tee off is refused until everyone is in a group of two to five" with scenarios {
+  play(() => {
+    outing = planned_outing()
+    (game, id, olga) = (outing.game, outing.game.id, outing.game.olga)
+    flo = player(olga, olga.send(Server.rounds.create(heath())), "flo", 9)
+    olga.send(Server.golfers.add(id, flo.id, 9))
+    expect answer(flo.client, Server.scorecards.get(id)) == not_in_round
+    expect answer(olga, game.moving(flo, 1)) == "That golfer isn't in this round."
+    flo.client.send(accepting(flo.client, id))
+    expect answer(olga, teeing_off(id)) == "Find a group for flo."
+
+    for golfer in [outing.di, outing.ed, flo] { olga.send(game.moving(golfer, 1)) }
+    expect answer(olga, teeing_off(id)) == "A group needs two to five golfers, but group 1 has 6."
+    olga.send(game.moving(outing.ed, 2))
+    expect answer(olga, teeing_off(id)) == "A group needs two to five golfers, but group 2 has 1."
+    outing.ed.client.send(Server.golfers.drop_out(id))
+    expect answer(olga, teeing_off(id)) == "accepted"
+    expect game.lineup() == ["1 from 1: ann bo cy di flo"]
+  })
+}
+
+test "the refusal names every golfer and group to fix" with scenarios {
+  play(() => {
+    outing = planned_outing()
+    game = outing.game
+    for golfer in [game.ann, game.cy] { game.olga.send(game.moving(golfer, none)) }
+    game.olga.send(game.moving(outing.di, 10))
+    expect answer(game.olga, teeing_off(game.id))
+      == "Find a group for ann, cy. A group needs two to five golfers, but group 1 has 1, group 2 has 1, group 10 has 1."
+  })
+}
+
+test "a tee off that races a move and a drop-out leaves nobody to play alone" with scenarios {
+  play(() => {
+    outing = planned_outing()
+    game = outing.game
+    simulate(only: [], () => {
+      _ = tasks.map_index(3, i => match i {
+        0 => game.olga.post_call(teeing_off(game.id))
+        1 => game.olga.post_call(game.moving(game.cy, 2))
+        else => outing.ed.client.post_call(Server.golfers.drop_out(game.id))
+      })
+    })
+
+    // If Ed left first and Cy hadn't yet joined Di, the round is still in setup.
+    regrouped: List<Text> = ["1 from 1: ann bo", "2 from 3: cy di"]
+    if game.olga.send(Server.rounds.overview(game.id)).stage == :setup {
+      expect game.lineup() == regrouped
+    } else {
+      expect [as_planned, ["1 from 1: ann bo", "2 from 3: cy di ed"], regrouped].has(game.lineup())
+    }
+  })
 }

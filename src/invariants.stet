@@ -10,6 +10,7 @@ pub spec fn State.is_valid(self) -> Bool {
     and @has_place_for_each_score()
     and @has_no_approval_in_setup()
     and @has_no_stranded_group()
+    and @has_playable_groups_after_setup()
 }
 
 pub proof fn new_state_is_valid() { claim State {}.is_valid() }
@@ -77,6 +78,21 @@ spec fn State.has_no_stranded_group(self) -> Bool {
         and every _, hole in lineup.starting_holes { round.course.has_hole(hole) }
     }
   }
+}
+
+spec fn State.has_playable_groups_after_setup(self) -> Bool {
+  every id: Text {
+    if @rounds.row(id) is some(round) and round.stage != :setup { @has_playable_groups(id) }
+  }
+}
+
+// Either there are no groups, or every golfer is in one, of two to five golfers.
+pub spec fn State.has_playable_groups(self, round_id: Str) -> Bool {
+  places = @lineup_of(round_id).places
+  places.is_empty()
+    or ((every id: Text {
+      if @golfers.row((round_id, id)) is not none { places.has(id) }
+    }) and every _, group in places { 2 <= places.count((_, other) => other == group) <= 5 })
 }
 
 pub spec fn State.lineup_of(self, round_id: Str) -> Lineup {
@@ -199,4 +215,24 @@ fn State.has_place_for_groups(self, round_id: Str) -> Bool {
   @rounds.get(round_id) is some(round)
     and lineup.places.all((golfer_id, _) => @golfers.has((round_id, golfer_id)))
     and lineup.starting_holes.all((_, hole) => round.course.has_hole(hole))
+}
+
+fn groups_in_play_are_playable(before: State, after: State) -> Bool {
+  after.lineups.all_changes(before.lineups, (id, _, _) => after.may_keep_groups(id))
+    and after.rounds.all_changes(before.rounds, (id, _, _) => after.may_keep_groups(id))
+    and after.golfers.all_changes(before.golfers, ((id, golfer_id), _, now) => {
+      now is none
+        or (after.rounds.get(id)?.stage else :setup) == :setup
+        or not (opened(after.lineups.get(id)) else Lineup {}).leaves_out(golfer_id)
+    })
+}
+
+fn State.may_keep_groups(self, round_id: Str) -> Bool {
+  claim result
+    == ((@rounds.row(round_id)?.stage else :setup) == :setup or @has_playable_groups(round_id))
+
+  if (@rounds.get(round_id)?.stage else :setup) == :setup { return true }
+  lineup = opened(@lineups.get(round_id)) else return true
+  @golfers.all().under(round_id).keys().all(key => not lineup.leaves_out(key.1))
+    and lineup.places.all((_, group) => 2 <= lineup.size_of(group) <= 5)
 }

@@ -11,6 +11,7 @@ import ../share/scorecard { PlayedHole }
 import ../share/stage { Stage }
 import ./access { Viewer }
 import ./account
+import ./groups
 import ./history
 import ./scorecards { scorecard_for }
 import ./state { Round, State, is_reset }
@@ -92,6 +93,7 @@ export mutation update(user: User, edit db: State, id: Text, change: Edit<Detail
 export mutation tee_off(user: User, edit db: State, id: Text, left_out: Seen<List<Text>>) {
   organizer = access.permit(db, user, id, :set_terms)
   if db.golfers.count_under(id) < 2 { fail calls.invalid("Add at least two golfers first.") }
+  groups.check_ready(db, organizer)
   left_out.check_unchanged(
     organizer.invited(db).map(it => it.id),
     message: "The invitations have just changed. Check them before you tee off.",

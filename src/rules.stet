@@ -153,6 +153,8 @@ pub State is saved_state.Stored {
     checks.guard_rule("a round in setup has no approvals", is_unapproved)
     is_grounded = no_group_is_stranded(before, after)
     checks.guard_rule("a group keeps its golfers, starting hole and round", is_grounded)
+    is_grouped = groups_in_play_are_playable(before, after)
+    checks.guard_rule("in play, any groups have everyone, in twos to fives", is_grouped)
 
     // Those tests are enough, so rows that pass them at a start are valid.
     prove if checks.have_passed() {
@@ -163,6 +165,7 @@ pub State is saved_state.Stored {
         and is_placed
         and is_unapproved
         and is_grounded
+        and is_grouped
     }
 
     proved require if before.is_valid() and checks.have_passed() { after.is_valid() }

@@ -476,3 +476,21 @@ test "a group keeps its golfers, starting hole and round" {
   expect verdict_from(before, "olga", db => db.rounds.put("r", shortened)) == rule
   expect verdict_from(before, "olga", db => delete_round(edit db)) == rule
 }
+
+test "in play, any groups have everyone, in twos to fives" {
+  var before = sample_state(:setup), lineup = Lineup {}
+  groups: List<Int> =
+    each([1, 1, 2, 2, 2, 2], [1, 1, 1, 1, 1, 0], [1, 1, 1, 1, 1, 2], [1, 1, 1, 1, 1, 1])
+  for at, id in ["ann", "bo", "cy", "ed", "flo", "gus"] {
+    before.golfers.put(("r", id), entry(9))
+    lineup = lineup.moved(id, GroupNumber.of(groups[at]))
+  }
+
+  before.lineups.insert("r", Private("r", lineup))
+  expect verdict_from(before, "olga", db => db.rounds.put("r", sample_round(:in_play)))
+    == if groups == [1, 1, 2, 2, 2, 2] {
+      "allowed"
+    } else {
+      "in play, any groups have everyone, in twos to fives"
+    }
+}
