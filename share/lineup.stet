@@ -40,6 +40,13 @@ pub fn Lineup.misfits(self) -> List<GroupNumber> {
   numbers.filter(number => not (2 <= @size_of(number) <= 5)).sorted()
 }
 
+// Whether another golfer may vouch for this one's own scores. Without groups, any other may.
+pub fn Lineup.lets_vouch(self, voucher_id: Str, golfer_id: Str, has_gone_home: fn(Str) -> Bool) -> Bool {
+  own = @places.get(golfer_id)
+  own == @places.get(voucher_id)
+    or @places.all((id, group) => group != own or id == golfer_id or has_gone_home(id))
+}
+
 // Takes the golfer out of their group, and puts them in `group` if there is one.
 pub fn Lineup.moved(self, golfer_id: Str, group: GroupNumber?) -> Lineup {
   claim every id: Text {

@@ -379,6 +379,27 @@ pub fn Viewer.check_not_writer(self, score: Score?, hole: Int) {
   }
 }
 
+// Whether this partner is in the golfer's group, or stands in because the rest of it has gone home.
+pub fn Viewer.is_witness_for(self, db: State, golfer_id: Str) -> Bool {
+  proved require db.rounds.row(@round_id) == @round
+  claim result == db.is_witness(@round_id, @id, golfer_id)
+
+  @lineup(db).lets_vouch(@id, golfer_id, id => {
+    @round.course.hardest_first.any(hole => @is_organizers_pick_up(@score(db, id, hole.number)))
+  })
+}
+
+pub fn Viewer.is_organizers_pick_up(self, score: Score?) -> Bool {
+  score?.mark == :picked_up and score?.writer_id == @round.organizer_id
+}
+
+// From outside its golfer's group, only what the organizer marked can be vouched for.
+pub fn Viewer.check_open_to_all(self, score: Score?, hole: Int) {
+  if not @is_organizers_pick_up(score) {
+    fail calls.forbidden("Only someone in their own group can vouch for hole {hole}.")
+  }
+}
+
 // Returns a score whose approval this partner may take back.
 pub fn Viewer.score_vouched_for(self, db: State, golfer_id: Str, hole: Int) -> Score {
   if @score(db, golfer_id, hole) is some(score) and score.voucher_id == @id { return score }

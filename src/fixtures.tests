@@ -156,6 +156,12 @@ pub fn planned_outing() -> Outing {
   Outing { game, di, ed }
 }
 
+pub fn outing_in_play() -> Outing {
+  outing = planned_outing()
+  outing.game.olga.send(teeing_off(outing.game.id))
+  outing
+}
+
 pub fn Game.moving(self, golfer: Player, group: GroupNumber?) -> ExportCall<()> {
   Server.groups.move(@id, golfer.id, group)
 }

@@ -98,15 +98,18 @@ export mutation vouch(
     == (is_playing(old db, id, user.id)
       and golfer_id != user.id
       and are_saved(old db, id, golfer_id, seen.value)
-      and wrote_none(old db, id, golfer_id, seen.value, user.id))
+      and wrote_none(old db, id, golfer_id, seen.value, user.id)
+      and groups_allow(old db, id, golfer_id, seen.value, user.id))
   claim if succeeds { approves_just(old db, db, id, golfer_id, seen.value) }
   claim state.only_approves(old db, db, id, golfer_id, user.id)
 
   partner = access.partner_of(db, user, id, golfer_id)
+  is_witness = partner.is_witness_for(db, golfer_id)
   for done, shown in seen.value {
     invariant state.only_approves(old db, db, id, golfer_id, user.id)
     invariant are_saved(old db, id, golfer_id, seen.value[..done])
     invariant wrote_none(old db, id, golfer_id, seen.value[..done], user.id)
+    invariant groups_allow(old db, id, golfer_id, seen.value[..done], user.id)
     invariant approves_just(old db, db, id, golfer_id, seen.value[..done])
 
     saved = partner.score(db, golfer_id, shown.hole)
@@ -117,6 +120,7 @@ export mutation vouch(
     }
 
     partner.check_not_writer(saved, shown.hole)
+    if not is_witness { partner.check_open_to_all(saved, shown.hole) }
     if saved?.voucher_id is not none { continue }  // Another partner got there first.
     approved = Score { mark: shown.mark, voucher_id: user.id, writer_id: saved?.writer_id }
     db.scores.put((id, golfer_id, shown.hole), Private(id, approved))
@@ -190,6 +194,17 @@ spec fn wrote_none(
   every it in marks {
     db.score_at((round_id, golfer_id, it.hole))?.writer_id != user_id
   }
+}
+
+spec fn groups_allow(
+  db: State,
+  round_id: Str,
+  golfer_id: Str,
+  marks: [HoleMark],
+  user_id: Str,
+) -> Bool {
+  db.is_witness(round_id, user_id, golfer_id)
+    or every it in marks { db.has_organizers_pick_up((round_id, golfer_id, it.hole)) }
 }
 
 // Whether each of `marks` is approved, and the rest of that golfer's card is as it was.

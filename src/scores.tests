@@ -1,9 +1,14 @@
 import random
+import tasks
 import test_tabs { css }
 import server/scenarios { anonymous, wait }
 import ./account { joined, signed_in }
-import ./fixtures { Game, accepting, answer, heath, not_in_round, teed_off, teeing_off }
+import ./fixtures {
+  Game, accepting, answer, heath, not_in_round, outing_in_play, planned_outing, player, teed_off,
+  teeing_off,
+}
 import ./golfers
+import ./groups
 import ./main { play }
 import ./rounds
 
@@ -110,6 +115,107 @@ test "going back to setup keeps the pick-ups that an organizer marked on their o
 
     game.ann.client.send(Server.rounds.back_to_setup(game.id))
     expect game.cards() == ["X X X", "- - -", "- - -"]
+  })
+}
+
+// ## In groups
+
+fn not_their_group(hole: Int) -> Text {
+  "Only someone in their own group can vouch for hole {hole}."
+}
+
+fn vouching_for_pick_ups(game: Game, golfer_id: Str, holes: [HoleNumber]) -> calls.ExportCall<()> {
+  Server.scores.vouch(game.id, golfer_id, Seen.of(holes.map(hole => HoleMark {
+    hole,
+    mark: :picked_up,
+  })))
+}
+
+test "another group only vouches for the organizer's pick-ups, or for someone who is left alone"
+    with scenarios {
+  play(() => {
+    outing = outing_in_play()
+    (game, di, ed) = (outing.game, outing.di, outing.ed)
+    (id, ann) = (game.id, game.ann.client)
+    di.client.send(game.entering(3, 4))
+    ed.client.send(game.entering(3, 6))
+    di.client.send(game.vouching(ed, 3, 6))
+    expect answer(ann, game.vouching(di, 3, 4)) == not_their_group(3)
+
+    game.olga.send(Server.scores.pick_up_rest(id, ed.id))
+    expect answer(ann, game.vouching(ed, 3, 6)) == not_their_group(3)
+    expect answer(ann, vouching_for_pick_ups(game, ed.id, [1, 2, 4])) == "accepted"
+    expect answer(ann, game.vouching(di, 3, 4)) == "accepted"
+
+    for hole in [HoleNumber(1), 2, 4] {
+      ed.client.send(Server.scores.enter(id, hole, Seen.of([some(Mark.picked_up)]), :holed(6)))
+    }
+
+    di.client.send(game.entering(4, 5))
+    expect game.scorecard().cards[3].squares[2].voucher == "ann"
+    expect answer(ann, game.vouching(di, 4, 5)) == not_their_group(4)
+    expect answer(ann, game.vouching(ed, 4, 6)) == not_their_group(4)
+    expect answer(ann, Server.scores.take_back_vouch(id, di.id, 3)) == "accepted"
+    expect answer(ann, game.vouching(di, 3, 4)) == not_their_group(3)
+
+    ann.send(game.entering(1, 4))
+    game.olga.send(Server.scores.pick_up_rest(id, game.cy.id))
+    expect answer(di.client, vouching_for_pick_ups(game, game.cy.id, [1, 2, 3, 4])) == "accepted"
+    expect answer(di.client, game.vouching(game.ann, 1, 4)) == not_their_group(1)
+  })
+}
+
+test "a golfer's own pick-up is for their group to vouch for, and isn't going home" with scenarios {
+  play(() => {
+    outing = outing_in_play()
+    (game, di, ed) = (outing.game, outing.di, outing.ed)
+    di.client.send(game.entering(3, 4))
+    game.olga.send(Server.scores.pick_up_rest(game.id, ed.id))
+    for hole in 1..=4 {
+      ed.client.send(Server.scores.enter(game.id, hole, Seen.of([none]), :picked_up))
+    }
+
+    expect answer(game.ann.client, vouching_for_pick_ups(game, ed.id, [1])) == not_their_group(1)
+    expect answer(game.ann.client, game.vouching(di, 3, 4)) == not_their_group(3)
+  })
+}
+
+test "a vouch from another group that races a golfer's return never approves their new score"
+    with scenarios {
+  play(() => {
+    outing = outing_in_play()
+    (game, ed) = (outing.game, outing.ed)
+    game.olga.send(Server.scores.pick_up_rest(game.id, ed.id))
+    simulate(only: [], () => {
+      _ = tasks.map_index(3, i => match i {
+        0 => game.ann.client.post_call(vouching_for_pick_ups(game, ed.id, [1]))
+        1 => ed.client.post_call(
+          Server.scores.enter(game.id, 1, Seen.of([some(Mark.picked_up)]), :holed(2))
+        )
+        else => game.bo.client.post_call(game.vouching(ed, 1, 2))
+      })
+    })
+
+    eds = copy game.scorecard().cards[4].squares[0]
+    expect eds.strokes() == 2 and eds.voucher is none
+  })
+}
+
+test "without groups, any of six golfers vouches for any other" with scenarios {
+  play(() => {
+    outing = planned_outing()
+    game = outing.game
+    field = [game.ann, game.bo, game.cy, outing.di, outing.ed, player(game.olga, game.id, "flo", 9)]
+    game.olga.send(Server.groups.clear(game.id))
+    game.olga.send(teeing_off(game.id))
+    expect game.lineup().is_empty()
+    for golfer in field {
+      golfer.client.send(game.entering(1, 4))
+      for other in field {
+        expect (answer(other.client, game.vouching(golfer, 1, 4)) == "accepted")
+          == (other.id != golfer.id)
+      }
+    }
   })
 }
 

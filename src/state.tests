@@ -494,3 +494,26 @@ test "in play, any groups have everyone, in twos to fives" {
       "in play, any groups have everyone, in twos to fives"
     }
 }
+
+test "a vouch comes from the golfer's own group, unless someone has gone home" {
+  rule = "a vouch comes from the golfer's own group, unless someone has gone home"
+  var before = sample_state(:in_play)
+  for id in ["ed", "flo"] { before.golfers.insert(("r", id), entry(9)) }
+  places: List<(Text, GroupNumber)> = [("ann", 1), ("bo", 1), ("cy", 1), ("ed", 2), ("flo", 2)]
+  before.lineups.insert("r", Private("r", Lineup { places: Map.of_pairs(places) }))
+  anns = ("r", "ann", 2)
+  cys = ("r", "cy", 1)
+  expect verdict_from(before, "cy", db => db.scores.put(anns, scored(4, "cy"))) == "allowed"
+  expect verdict_from(before, "ed", db => db.scores.put(anns, scored(4, "ed"))) == rule
+
+  // Bo's own pick-up doesn't mean that he has gone home.
+  before.scores.insert(cys, picked_up_by("olga"))
+  before.scores.insert(("r", "bo", 1), picked_up_by(none))
+  expect verdict_from(before, "ed", db => db.scores.put(cys, picked_up_by("olga", "ed")))
+    == "allowed"
+  expect verdict_from(before, "ed", db => db.scores.put(("r", "bo", 1), picked_up_by(none, "ed")))
+    == rule
+  expect verdict_from(before, "ed", db => db.scores.put(anns, scored(4, "ed"))) == rule
+  before.scores.insert(("r", "bo", 2), picked_up_by("olga"))
+  expect verdict_from(before, "ed", db => db.scores.put(anns, scored(4, "ed"))) == "allowed"
+}
