@@ -41,7 +41,12 @@ pub fn Lineup.misfits(self) -> List<GroupNumber> {
 }
 
 // Whether another golfer may vouch for this one's own scores. Without groups, any other may.
-pub fn Lineup.lets_vouch(self, voucher_id: Str, golfer_id: Str, has_gone_home: fn(Str) -> Bool) -> Bool {
+pub fn Lineup.lets_vouch(
+  self,
+  voucher_id: Str,
+  golfer_id: Str,
+  has_gone_home: fn(Str) -> Bool,
+) -> Bool {
   own = @places.get(golfer_id)
   own == @places.get(voucher_id)
     or @places.all((id, group) => group != own or id == golfer_id or has_gone_home(id))
@@ -55,7 +60,8 @@ pub fn Lineup.moved(self, golfer_id: Str, group: GroupNumber?) -> Lineup {
 
   // A group that has ended is forgotten, so its number can be used for a new one.
   claim every number: GroupNumber {
-    result.starting_holes.get(number) == if result.has_group(number) { @starting_holes.get(number) } else { none }
+    result.starting_holes.get(number)
+      == if result.has_group(number) { @starting_holes.get(number) } else { none }
   }
 
   var next = copy self

@@ -20,7 +20,8 @@ pub data Square {
   net: Int?,
   voucher: Text?,
   is_my_vouch: Bool,
-  is_filled_in_by_me: Bool,  // as the organizer, for a golfer who has gone home
+  is_organizers_pick_up: Bool,  // for a golfer who has gone home
+  is_filled_in_by_me: Bool,     // as the organizer
   skins: Int,
 }
 
@@ -36,15 +37,26 @@ pub data Card {
 pub Card is fields.Fields
 
 // The holes, and each card's squares, are in order of number.
-pub data Scorecard { holes: List<PlayedHole>, cards: List<Card>, carried: Int, to_play: Int, lineup: Lineup = Lineup {} }
+pub data Scorecard {
+  holes: List<PlayedHole>,
+  cards: List<Card>,
+  carried: Int,
+  to_play: Int,
+  lineup: Lineup = Lineup {},
+}
 
 pub fn Square.strokes(self) -> Int? {
   if @mark is some(:holed(strokes)) { strokes } else { none }
 }
 
-// The scores that still need a partner. It leaves out any that the reader filled in.
-pub fn Card.unvouched(self) -> List<HoleMark> {
-  waiting = @squares.filter(square => square.voucher is none and not square.is_filled_in_by_me)
+// The scores that still need a partner. It leaves out any that the reader filled in. A reader who
+// isn't a witness of this golfer's play only gets the organizer's pick-ups.
+pub fn Card.unvouched(self, is_witness: Bool = true) -> List<HoleMark> {
+  waiting = @squares.filter(
+    square => square.voucher is none
+      and not square.is_filled_in_by_me
+      and (is_witness or square.is_organizers_pick_up)
+  )
   waiting.filter_map(square => some(HoleMark { hole: square.hole, mark: try square.mark }))
 }
 
@@ -53,10 +65,23 @@ pub fn Scorecard.won(self) -> Int { @cards.sum(card => card.skins) }
 // It's none for an organizer who isn't playing.
 pub fn Scorecard.my_card(self) -> Card? { @cards.first_where(card => card.is_me) }
 
-// The cards that have a score for the reader to vouch for.
-pub fn Scorecard.to_vouch_for(self) -> List<Card> {
-  if @my_card() is none { return [] }
-  @cards.filter(card => not card.is_me and not card.unvouched().is_empty())
+// Some of one golfer's scores, which the reader may vouch for.
+pub data Waiting { key id: Text, name: Text, marks: List<HoleMark> }
+
+pub fn Scorecard.to_vouch_for(self) -> List<Waiting> {
+  mine = @my_card() else return []
+  gone_home = Set.of(
+    @cards.filter(card => card.squares.any(it => it.is_organizers_pick_up)).map(card => card.id)
+  )
+  var found = List<Waiting>()
+  for card in @cards {
+    if card.is_me { continue }
+    marks =
+      card.unvouched(is_witness: @lineup.lets_vouch(mine.id, card.id, id => gone_home.has(id)))
+    if not marks.is_empty() { found.push(Waiting { id: card.id, name: card.name, marks }) }
+  }
+
+  found
 }
 
 // `start` is the position of its starting hole.
@@ -67,7 +92,8 @@ pub fn Scorecard.groups(self) -> List<Group> {
   var groups = Map<GroupNumber, Group>()
   for card in @cards {
     number = @lineup.places.get(card.id) else continue
-    groups.get_or_insert(number, Group { number, start: @start_of(number), cards: [] }).cards.push(card)
+    groups.get_or_insert(number, Group { number, start: @start_of(number), cards: [] }).cards
+      .push(card)
   }
 
   groups.values().sorted_by(it => it.number)

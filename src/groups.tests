@@ -8,7 +8,6 @@ import ./fixtures {
   player, teeing_off,
 }
 import ./golfers
-import ./invitations
 import ./main { play }
 import ./rounds
 import ./scorecards

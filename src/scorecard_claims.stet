@@ -29,21 +29,14 @@ spec fn has_each_hole_in_order(holes: [PlayedHole], course: Course) -> Bool {
     }
 }
 
-spec fn has_the_saved_scores(
-  card: Card,
-  holes: [PlayedHole],
-  db: State,
-  round_id: Str,
-  reader_id: Str,
-) -> Bool {
+spec fn has_the_saved_scores(card: Card, holes: [PlayedHole], db: State, reader: Viewer) -> Bool {
   card.squares.size == holes.size and every at in 0..holes.size {
-    saved = db.score_at((round_id, card.id, holes[at].number))
-    card.squares[at].hole == holes[at].number
-      and shows_score(card.squares[at], saved, db, reader_id)
+    saved = db.score_at((reader.round_id, card.id, holes[at].number))
+    card.squares[at].hole == holes[at].number and shows_score(card.squares[at], saved, db, reader)
   }
 }
 
-spec fn shows_score(shown: Square, saved: Score?, db: State, reader_id: Str) -> Bool {
+spec fn shows_score(shown: Square, saved: Score?, db: State, reader: Viewer) -> Bool {
   has_voucher = if saved?.voucher_id is some(id) {
     shown.voucher == (db.names.row(id) else "")
   } else {
@@ -59,8 +52,10 @@ spec fn shows_score(shown: Square, saved: Score?, db: State, reader_id: Str) -> 
   shown.mark == saved?.mark
     and has_net
     and has_voucher
-    and shown.is_my_vouch == (saved?.voucher_id == reader_id)
-    and shown.is_filled_in_by_me == (saved?.writer_id == reader_id)
+    and shown.is_my_vouch == (saved?.voucher_id == reader.id)
+    and shown.is_organizers_pick_up
+      == (saved?.mark == :picked_up and saved?.writer_id == reader.round.organizer_id)
+    and shown.is_filled_in_by_me == (saved?.writer_id == reader.id)
 }
 
 // They add up to the handicap. A harder hole gets as many as an easier one, or one more.

@@ -30,7 +30,7 @@ spec fn shows_golfer(
   scores: [Score?],
   holes: [PlayedHole],
   db: State,
-  reader_id: Str,
+  reader: Viewer,
 ) -> Bool {
   card.id == golfer.id
     and card.name == golfer.name
@@ -40,7 +40,7 @@ spec fn shows_golfer(
     and scores.size == holes.size
     and every at in 0..holes.size {
       card.squares[at].hole == holes[at].number
-        and shows_score(card.squares[at], scores[at], db, reader_id)
+        and shows_score(card.squares[at], scores[at], db, reader)
     }
 }
 
@@ -123,9 +123,7 @@ pub proof fn decided_holes_are_shown(db: State, viewer: Viewer, shown: Scorecard
   require db.rounds.row(viewer.round_id) == viewer.round
   require has_each_golfer(shown.cards, db, viewer.round_id, viewer.id)
   require has_each_hole_in_order(shown.holes, viewer.round.course)
-  require every card in shown.cards {
-    has_the_saved_scores(card, shown.holes, db, viewer.round_id, viewer.id)
-  }
+  require every card in shown.cards { has_the_saved_scores(card, shown.holes, db, viewer) }
 
   require waits_for_approvals(shown.holes, shown.cards)
   claim db.has_decided(viewer.round_id, number)

@@ -27,7 +27,7 @@ pub fn scorecard_for(db: State, viewer: Viewer) -> Scorecard {
   claim has_each_golfer(result.cards, db, viewer.round_id, viewer.id)
   claim has_each_hole_in_order(result.holes, viewer.round.course)
   claim every card in result.cards {
-    has_the_saved_scores(card, result.holes, db, viewer.round_id, viewer.id)
+    has_the_saved_scores(card, result.holes, db, viewer)
       and gives_strokes_by_difficulty(card, result.holes)
   }
 
@@ -66,7 +66,7 @@ fn fill_in(
   proved require every own in scores { own.size == route.size }
   claim shows_route(result.holes, route) and result.cards.size == golfers.size
   claim every i in 0..golfers.size {
-    shows_golfer(result.cards[i], golfers[i], scores[i], result.holes, db, viewer.id)
+    shows_golfer(result.cards[i], golfers[i], scores[i], result.holes, db, viewer)
   }
 
   claim awards_by_the_rules(result)
@@ -78,7 +78,7 @@ fn fill_in(
   var cards = List<Card>()
   for golfer, Entrant { id, name, handicap, is_me } in golfers {
     invariant every i in 0..cards.size {
-      i < golfer and shows_golfer(cards[i], golfers[i], scores[i], holes, db, viewer.id)
+      i < golfer and shows_golfer(cards[i], golfers[i], scores[i], holes, db, viewer)
     }
 
     invariant cards.size == golfer
@@ -182,7 +182,7 @@ fn squares_of(
     result[at].hole == route[at].hole.number
       and result[at].deduction == plays[at].deduction
       and result[at].skins == skins.skins_for(golfer, outcomes[at])
-      and shows_score(result[at], plays[at].score, db, viewer.id)
+      and shows_score(result[at], plays[at].score, db, viewer)
   }
 
   var squares = List<Square>()
@@ -203,6 +203,7 @@ fn square(db: State, viewer: Viewer, hole: Hole, play: Play, prize: Int) -> Squa
     net: play.net(),
     voucher: voucher_id.map(id => account.name_of(db, id)),
     is_my_vouch: voucher_id == viewer.id,
+    is_organizers_pick_up: viewer.is_organizers_pick_up(play.score),
     is_filled_in_by_me: play.score?.writer_id == viewer.id,
     skins: prize,
   }

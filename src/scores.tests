@@ -235,6 +235,43 @@ test "an organizer's pick-ups are offered to the other partners" with scenarios,
   })
 }
 
+test "a golfer is offered their own group's scores, and others once someone has gone home"
+    with scenarios, test_tabs {
+  play(() => {
+    outing = outing_in_play()
+    (game, di, ed) = (outing.game, outing.di, outing.ed)
+    for hole in 3..=4 { di.client.send(game.entering(hole, hole + 1)) }
+    (home, ann) = (game.ann.client.open_tab("/"), game.open(game.ann))
+    ann.click("Go to hole 3")
+    expect home.count(css(".badge")) == 0 and not ann.screen().contains("Vouch for")
+    expect answer(game.ann.client, game.vouching(di, 3, 4)) == not_their_group(3)
+    expect ed.client.open_tab("/").texts(css(".badge")) == ["2 to vouch for"]
+    game.open(ed).click("Vouch for 2 scores from di")
+    expect game.scorecard().cards[3].squares.map(it => it.voucher else "") == ["", "", "ed", "ed"]
+
+    di.client.send(game.entering(1, 6))
+    ed.client.send(game.entering(1, 7))
+    game.olga.send(Server.scores.pick_up_rest(game.id, ed.id))
+    wait(2s)
+    expect home.texts(css(".badge")) == ["4 to vouch for"]
+    expect ann.texts(css(".marks li")) == ["Hole 1: 6", "Hole 2: X", "Hole 3: X", "Hole 4: X"]
+    ann.click("Go to hole 1")
+    expect not ann.is_visible("Vouch for ed")
+    for button in ["Vouch for di", "Vouch for 3 scores from ed"] { ann.click(button) }
+    expect not ann.is_visible("Waiting for your word")
+
+    // Once Ed is back, Ann can undo her vouch for Di, but not give it again.
+    for hole in 2..=4 {
+      ed.client.send(Server.scores.enter(game.id, hole, Seen.of([some(Mark.picked_up)]), :holed(6)))
+    }
+
+    wait(2s)
+    ann.click("Undo your vouch for di")
+    expect game.scorecard().cards[3].squares[0].voucher is none
+    expect not ann.screen().contains("Vouch for")
+  })
+}
+
 test "a pick-up that a golfer enters over the organizer's is their own, and outlasts setup"
     with scenarios, test_tabs {
   play(() => {

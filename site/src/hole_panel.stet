@@ -1,11 +1,11 @@
 // One hole at a time, as it's used on the course.
 import icons { Icon }
-import ../../share/scorecard { PlayedHole, ScoreToBeat, Scorecard }
+import ../../share/scorecard { PlayedHole, ScoreToBeat, Scorecard, Waiting }
 import ./score_pad { ScorePad }
 import ./vouching { ScoreRow }
 import ./words { mark_text, skins_text }
 
-pub view HolePanel(round_id: Text, scorecard: Scorecard, is_finished: Bool) {
+pub view HolePanel(round_id: Text, scorecard: Scorecard, offers: List<Waiting>, is_finished: Bool) {
   var chosen = first_to_show(scorecard)
 
   // The course may have been shortened since the hole was chosen.
@@ -46,7 +46,7 @@ pub view HolePanel(round_id: Text, scorecard: Scorecard, is_finished: Bool) {
           round_id={round_id}
           card={card}
           square={card.squares[@at]}
-          is_partner={@my_card is not none and not card.is_me}
+          offers={offers}
           is_finished={is_finished}
         />
       }

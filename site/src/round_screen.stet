@@ -46,14 +46,18 @@ view RoundScreen(id: Text, edit history_page: Int = 1) at "/rounds/{id}" in Shel
 // A round that has teed off.
 view Match(round: Overview, scorecard: Scorecard) {
   live is_finished = round.stage == :finished
+  live offers = if @is_finished { [] } else { scorecard.to_vouch_for() }
 
   <SkinsBanner scorecard={scorecard} is_finished={@is_finished}/>
   <div class="with-sidebar">
-    <HolePanel round_id={round.id} scorecard={scorecard} is_finished={@is_finished}/>
+    <HolePanel
+      round_id={round.id}
+      scorecard={scorecard}
+      offers={@offers}
+      is_finished={@is_finished}
+    />
     <div class="stack">
-      if not @is_finished {
-        <VouchList round_id={round.id} cards={scorecard.to_vouch_for()}/>
-      }
+      <VouchList round_id={round.id} offers={@offers}/>
       <Leaderboard scorecard={scorecard}/>
     </div>
   </div>

@@ -27,7 +27,9 @@ pub view ScorecardTable(scorecard: Scorecard, is_finished: Bool) {
           <data_table.Header table={@table} index={index} column={column}/>
         }
       }
-      view cell(card, field) { <Cell card={card} field={field} is_finished={is_finished}/> }
+      view cell(card, field) {
+        <Cell card={card} field={field} is_finished={is_finished}/>
+      }
     </data_table.Table>
     <p class="legend muted">
       <span><b class="square winner">"3"</b>"Won skins"</span>

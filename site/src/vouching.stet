@@ -2,13 +2,20 @@
 import avatar { Avatar }
 import calls
 import icons { Icon }
-import ../../share/scorecard { Card, Square }
+import ../../share/scorecard { Card, Square, Waiting }
 import ../../src/scores
 import ./words { mark_text, status_text }
 
-// One golfer's score on one hole.
-pub view ScoreRow(round_id: Text, card: Card, square: Square, is_partner: Bool, is_finished: Bool) {
-  live waiting = card.unvouched().filter(it => it.hole == square.hole)
+// One golfer's score on one hole. `offers` has all that the reader may vouch for.
+pub view ScoreRow(
+  round_id: Text,
+  card: Card,
+  square: Square,
+  offers: List<Waiting>,
+  is_finished: Bool,
+) {
+  live waiting =
+    (offers.first_where(it => it.id == card.id)?.marks else []).filter(it => it.hole == square.hole)
   live decision = calls.deciding_on(@waiting)
 
   <li tabindex="-1">
@@ -19,7 +26,7 @@ pub view ScoreRow(round_id: Text, card: Card, square: Square, is_partner: Bool, 
       {card.name}
       <small>{status_text(square, is_finished)}</small>
     </div>
-    if is_partner and not @waiting.is_empty() {
+    if not @waiting.is_empty() {
       <button
         class="primary"
         aria-label="Vouch for {card.name}"
@@ -27,7 +34,7 @@ pub view ScoreRow(round_id: Text, card: Card, square: Square, is_partner: Bool, 
       >
         <Icon name={icons.check}/>"Vouch"
       </button>
-    } else if is_partner and square.is_my_vouch {
+    } else if square.is_my_vouch and not is_finished {
       <button
         class="ghost small"
         aria-label="Undo your vouch for {card.name}"
@@ -40,29 +47,29 @@ pub view ScoreRow(round_id: Text, card: Card, square: Square, is_partner: Bool, 
 }
 
 // Everything that the reader could vouch for, on any hole.
-pub view VouchList(round_id: Text, cards: List<Card>) {
-  if cards.is_empty() { return }
+pub view VouchList(round_id: Text, offers: List<Waiting>) {
+  if offers.is_empty() { return }
   <div class="card stack to-vouch">
     <h2>"Waiting for your word"</h2>
-    for card in cards { <WaitingCard round_id={round_id} card={card}/> }
+    for offer in offers { <WaitingCard round_id={round_id} offer={offer}/> }
   </div>
 }
 
-view WaitingCard(round_id: Text, card: Card) {
-  live waiting = card.unvouched()
+view WaitingCard(round_id: Text, offer: Waiting) {
+  live waiting = offer.marks
   live decision = calls.deciding_on(@waiting)
   live label = "Vouch for {@waiting.size.with_noun("score", "scores")}"
 
   <div class="waiting">
-    <div class="row"><Avatar name={card.name}/><b>{card.name}</b></div>
+    <div class="row"><Avatar name={offer.name}/><b>{offer.name}</b></div>
     <ul class="marks">
       for it in @waiting {
         <li><span class="muted">"Hole {it.hole}: "</span><b>{mark_text(it.mark)}</b></li>
       }
     </ul>
     <button
-      aria-label="{@label} from {card.name}"
-      on.click={await Server.scores.vouch(round_id, card.id, @decision.seen)}
+      aria-label="{@label} from {offer.name}"
+      on.click={await Server.scores.vouch(round_id, offer.id, @decision.seen)}
     >
       <Icon name={icons.check}/>{@label}
     </button>
