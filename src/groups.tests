@@ -1,6 +1,7 @@
 import calls { Edit }
 import tasks
-import server/scenarios
+import test_tabs { css, role }
+import server/scenarios { wait }
 import ./account
 import ./account { joined }
 import ./fixtures {
@@ -182,5 +183,62 @@ test "a tee off that races a move and a drop-out leaves nobody to play alone" wi
     } else {
       expect [as_planned, ["1 from 1: ann bo", "2 from 3: cy di ed"], regrouped].has(game.lineup())
     }
+  })
+}
+
+// ## Through the page
+
+test "an organizer draws, moves, picks a starting hole and clears, while a golfer watches"
+    with scenarios, test_tabs {
+  play(() => {
+    game = planned_outing().game
+    (desk, phone) = (game.olga.open_tab("/rounds/{game.id}"), game.open(game.ann))
+    expect desk.value("Group 2's starting hole") == "3"
+    expect phone.texts(css(".groups small")) == ["ann, bo, and cy", "di and ed"]
+    expect phone.texts(css(".groups span")) == ["Starts on hole 1", "Starts on hole 3"]
+    expect not phone.is_visible("Draw groups") and not phone.is_visible("Group 1: move ann")
+
+    for button in ["Draw groups", "Draw"] { desk.click(button) }
+    expect game.lineup() == ["1 from 1: ann cy ed", "2 from 1: bo di"]
+    for button in [
+      "Group 1: move ed", role(:menuitemradio, "Group 2"), "Group 1: move ann", "New group",
+      "Group 1: move cy", role(:menuitemradio, "No group"),
+    ] {
+      desk.click(button)
+    }
+
+    desk.type("Group 3's starting hole", "Starts on hole 4")
+    expect game.lineup() == ["2 from 1: bo di ed", "3 from 4: ann"]
+    wait(2s)
+    expect phone.texts(css(".groups small")) == ["bo, di, and ed", "ann", "cy"]
+      and phone.is_visible("No group yet")
+    for button in ["No group: move cy", "New group"] { desk.click(button) }
+    expect game.lineup()[0] == "1 from 1: cy"
+
+    for button in ["Clear groups", "Clear"] { desk.click(button) }
+    wait(2s)
+    expect game.lineup().is_empty() and not phone.is_visible("Groups")
+    desk.click("Draw groups")
+    expect game.lineup().size == 2
+  })
+}
+
+test "Tee off says which groups to fix before it asks about invitations" with scenarios, test_tabs {
+  play(() => {
+    outing = planned_outing()
+    (game, olga) = (outing.game, outing.game.olga)
+    flo = player(olga, olga.send(Server.rounds.create(heath())), "flo", 9)
+    olga.send(Server.golfers.add(game.id, flo.id, 9))
+    expect not flo.client.open_tab("/join/{game.id}").screen().contains("Group")
+
+    // The largest number that a group can have still reaches the page.
+    olga.send(game.moving(game.cy, each(none, some(GroupNumber(u32.max_value())))))
+    desk = olga.open_tab("/rounds/{game.id}")
+    desk.click("Tee off")
+    expect desk.has_text(css("body"), answer(olga, teeing_off(game.id)))
+    olga.send(game.moving(game.cy, 2))
+    wait(2s)
+    for button in ["Tee off", "Tee off anyway"] { desk.click(button) }
+    expect desk.is_visible("Finish round")
   })
 }

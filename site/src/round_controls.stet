@@ -5,6 +5,7 @@ import locale
 import router
 import widgets/dialog
 import widgets/menus
+import ../../share/lineup { Lineup }
 import ../../share/scorecard { Card, Scorecard }
 import ../../src/golfers { Roster }
 import ../../src/rounds { Overview }
@@ -15,7 +16,7 @@ pub view RoundControls(round: Overview, roster: Roster, scorecard: Scorecard) {
   match round.stage {
     :setup => {
       <button class="ghost" on.click={await delete_round(round.id)}>"Delete round"</button>
-      <button class="primary" on.click={await tee_off(round.id, roster)}>
+      <button class="primary" on.click={await tee_off(round.id, roster, scorecard.lineup)}>
         <Icon name={icons.flag}/>"Tee off"
       </button>
     }
@@ -57,9 +58,12 @@ view PlayControls(id: Text, scorecard: Scorecard) {
   </menus.Menu>
 }
 
-fn tee_off(id: Text, roster: Roster) {
-  // With too few golfers there's nothing to ask, since the server will refuse.
-  left_out = if roster.golfers.size < 2 { [] } else { copy roster.invited }
+fn tee_off(id: Text, roster: Roster, lineup: Lineup) {
+  // With too few golfers, or groups to fix, there's nothing to ask, since the server will refuse.
+  is_refused = roster.golfers.size < 2
+    or roster.golfers.any(it => lineup.leaves_out(it.id))
+    or not lineup.misfits().is_empty()
+  left_out = if is_refused { [] } else { copy roster.invited }
   if not left_out.is_empty() {
     question = "Tee off without {locale.list(left_out.map(it => it.name))}?"
     detail = "They haven't answered, and teeing off cancels any unanswered invitation."

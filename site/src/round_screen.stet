@@ -36,7 +36,7 @@ view RoundScreen(id: Text, edit history_page: Int = 1) at "/rounds/{id}" in Shel
     </div>
   </header>
   if @round.stage == :setup {
-    <Setup round={@round} roster={@roster}/>
+    <Setup round={@round} roster={@roster} scorecard={@scorecard}/>
   } else {
     <Match round={@round} scorecard={@scorecard}/>
   }

@@ -6,12 +6,16 @@ import icons { Icon }
 import router
 import widgets/dialog
 import widgets/toasts
+import ../../share/scorecard { Scorecard }
 import ../../src/access { Entrant }
 import ../../src/golfers { Roster }
 import ../../src/invitations
 import ../../src/rounds { Overview }
+import ./group_setup { GroupList, GroupMenu }
 
-pub view Setup(round: Overview, roster: Roster) {
+pub view Setup(round: Overview, roster: Roster, scorecard: Scorecard) {
+  live numbers = scorecard.groups().map(it => it.number)
+
   <div class="with-sidebar">
     <div class="stack">
       <div class="card stack">
@@ -20,9 +24,19 @@ pub view Setup(round: Overview, roster: Roster) {
           <p class="muted">"Nobody yet. It takes two to play for skins."</p>
         }
         <ul class="list golfers">
-          for golfer in roster.golfers { <GolferRow round={round} golfer={golfer}/> }
+          for golfer in roster.golfers {
+            <GolferRow round={round} golfer={golfer}>
+              <GroupMenu
+                round_id={round.id}
+                golfer={golfer}
+                group={scorecard.lineup.places.get(golfer.id)}
+                numbers={@numbers}
+              />
+            </GolferRow>
+          }
         </ul>
       </div>
+      <GroupList round={round} scorecard={scorecard}/>
       <Invited round_id={round.id} people={roster.invited}/>
       if round.is_organizer { <Candidates round={round} roster={roster}/> }
     </div>
@@ -44,7 +58,8 @@ pub view Setup(round: Overview, roster: Roster) {
   </div>
 }
 
-view GolferRow(round: Overview, golfer: Entrant) {
+// `children` go first among the organizer's buttons.
+view GolferRow(round: Overview, golfer: Entrant, children: view()) {
   var is_editing = false
 
   <li tabindex="-1">
@@ -53,6 +68,7 @@ view GolferRow(round: Overview, golfer: Entrant) {
     if @is_editing {
       <HandicapEditor round_id={round.id} golfer={golfer} on.close={@is_editing = false}/>
     } else if round.is_organizer {
+      children()
       <button
         class="ghost icon"
         aria-label="Change {golfer.name}'s handicap"
