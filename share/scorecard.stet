@@ -99,6 +99,8 @@ pub fn Scorecard.groups(self) -> List<Group> {
   groups.values().sorted_by(it => it.number)
 }
 
+pub fn Group.is_mine(self) -> Bool { @cards.any(card => card.is_me) }
+
 fn Scorecard.start_of(self, group: GroupNumber) -> Size {
   chosen = @lineup.starting_holes.get(group) else return 0
   @holes.find_where(hole => hole.number == chosen) else panic("a starting hole is on the course")

@@ -235,6 +235,43 @@ test "an organizer's pick-ups are offered to the other partners" with scenarios,
   })
 }
 
+test "a golfer goes round from their group's starting hole" with scenarios, test_tabs {
+  play(() => {
+    outing = outing_in_play()
+    (tab, hole) = (outing.game.open(outing.di), css(".tee-sign h2"))
+    expect tab.texts(hole) == ["Hole 3"] and tab.is_disabled("Previous hole")
+    for button in ["Score 4", "Next hole", "Score 5"] { tab.click(button) }
+    wait(2s)
+    tab.reload()
+    expect tab.texts(hole) == ["Hole 1"]
+    tab.click("Previous hole")
+    expect tab.texts(hole) == ["Hole 4"]
+    for _ in 0..2 { tab.click("Next hole") }
+    expect tab.texts(hole) == ["Hole 2"] and tab.is_disabled("Next hole")
+    expect outing.game.open(outing.game.ann).texts(hole) == ["Hole 1"]
+  })
+}
+
+test "a hole shows your own group, with the others a tap away" with scenarios, test_tabs {
+  play(() => {
+    outing = outing_in_play()
+    game = outing.game
+    for (golfer, strokes) in [(game.ann, 3), (game.cy, 5), (outing.di, 6)] {
+      golfer.client.send(game.entering(1, strokes))
+    }
+
+    (tab, listed) = (game.open(outing.ed), css(".group-name, .gross"))
+    tab.click("Go to hole 1")
+    expect tab.texts(listed) == ["Group 2", "6", "–"]
+    tab.click("Show the other groups")
+    expect tab.texts(listed) == ["Group 2", "6", "–", "Group 1", "3", "–", "5"]
+    tab.click("Hide the other groups")
+    expect tab.texts(listed) == ["Group 2", "6", "–"]
+    expect game.olga.open_tab("/rounds/{game.id}").texts(listed)
+      == ["Group 1", "3", "–", "5", "Group 2", "6", "–"]
+  })
+}
+
 test "a golfer is offered their own group's scores, and others once someone has gone home"
     with scenarios, test_tabs {
   play(() => {
@@ -242,7 +279,8 @@ test "a golfer is offered their own group's scores, and others once someone has 
     (game, di, ed) = (outing.game, outing.di, outing.ed)
     for hole in 3..=4 { di.client.send(game.entering(hole, hole + 1)) }
     (home, ann) = (game.ann.client.open_tab("/"), game.open(game.ann))
-    ann.click("Go to hole 3")
+    for button in ["Go to hole 3", "Show the other groups"] { ann.click(button) }
+    expect ann.is_visible("Net 3 · Not vouched")
     expect home.count(css(".badge")) == 0 and not ann.screen().contains("Vouch for")
     expect answer(game.ann.client, game.vouching(di, 3, 4)) == not_their_group(3)
     expect ed.client.open_tab("/").texts(css(".badge")) == ["2 to vouch for"]

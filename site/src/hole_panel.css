@@ -10,6 +10,8 @@
 .tee-sign p { margin: 0 }
 .tee-sign button { width: 2.9rem; height: 2.9rem; border-radius: 50% }
 
+.group-name { margin: 0 0 -.75rem; color: var(--muted-foreground); font-size: .85rem }
+
 .verdict { display: flex; align-items: center; justify-content: center; gap: .5rem; max-width: none; padding: .6rem; border-radius: var(--radius); font-weight: 600 }
 .verdict.won { background: var(--gold); color: var(--on-gold) }
 .verdict.tied { background: var(--carry); color: var(--on-carry) }

@@ -1,6 +1,6 @@
 // One hole at a time, as it's used on the course.
 import icons { Icon }
-import ../../share/scorecard { PlayedHole, ScoreToBeat, Scorecard, Waiting }
+import ../../share/scorecard { Card, PlayedHole, ScoreToBeat, Scorecard, Waiting }
 import ./score_pad { ScorePad }
 import ./vouching { ScoreRow }
 import ./words { mark_text, skins_text }
@@ -12,6 +12,8 @@ pub view HolePanel(round_id: Text, scorecard: Scorecard, offers: List<Waiting>, 
   live at = min(@chosen, scorecard.holes.size - 1)
   live hole = scorecard.holes[@at]
   live my_card = if is_finished { none } else { scorecard.my_card() }
+  live route = my_route(scorecard)
+  live step = @route.find(@at) else panic("a route has every hole")
 
   <div class="card stack">
     <HolePicker scorecard={scorecard} current={@at} on.pick={@chosen = value}/>
@@ -19,8 +21,8 @@ pub view HolePanel(round_id: Text, scorecard: Scorecard, offers: List<Waiting>, 
       <button
         class="icon"
         aria-label="Previous hole"
-        disabled={@at == 0}
-        on.click={@chosen = max(0, @at - 1)}
+        disabled={@step == 0}
+        on.click={@chosen = @route[max(0, @step - 1)]}
       >
         <Icon name={icons.chevron_left}/>
       </button>
@@ -31,8 +33,8 @@ pub view HolePanel(round_id: Text, scorecard: Scorecard, offers: List<Waiting>, 
       <button
         class="icon"
         aria-label="Next hole"
-        disabled={@at + 1 == scorecard.holes.size}
-        on.click={@chosen = @at + 1}
+        disabled={@step + 1 == @route.size}
+        on.click={@chosen = @route[min(@step + 1, @route.size - 1)]}
       >
         <Icon name={icons.chevron_right}/>
       </button>
@@ -40,25 +42,64 @@ pub view HolePanel(round_id: Text, scorecard: Scorecard, offers: List<Waiting>, 
     if @my_card is some(card) {
       <ScorePad key={@hole.number} round_id={round_id} par={@hole.par} square={card.squares[@at]}/>
     }
-    <ul class="list hole-scores">
-      for card in scorecard.cards key "{@hole.number} {card.id}" {
-        <ScoreRow
-          round_id={round_id}
-          card={card}
-          square={card.squares[@at]}
-          offers={offers}
-          is_finished={is_finished}
-        />
+    <ByGroup scorecard={scorecard}>
+      view rows(cards) {
+        <ul class="list hole-scores">
+          for card in cards key "{@hole.number} {card.id}" {
+            <ScoreRow
+              round_id={round_id}
+              card={card}
+              square={card.squares[@at]}
+              offers={offers}
+              is_finished={is_finished}
+            />
+          }
+        </ul>
       }
-    </ul>
+    </ByGroup>
     <Verdict hole={@hole} to_beat={if is_finished { none } else { scorecard.score_to_beat(@at) }}/>
   </div>
 }
 
+// The reader's own group, with the others a tap away. Someone who is in none sees everyone.
+view ByGroup(scorecard: Scorecard, rows: view(List<Card>)) {
+  var shows_others = false
+  live groups = scorecard.groups()
+  live mine = @groups.first_where(group => group.is_mine())
+
+  if @groups.is_empty() { rows(scorecard.cards) }
+  if @mine is some(group) {
+    <h3 class="group-name">"Group {group.number}"</h3>
+    rows(group.cards)
+    if @groups.size > 1 {
+      <button
+        class="ghost small"
+        aria-expanded={@shows_others}
+        on.click={@shows_others = not @shows_others}
+      >
+        if @shows_others { "Hide the other groups" } else { "Show the other groups" }
+      </button>
+    }
+  }
+  if @shows_others or @mine is none {
+    for group in @groups if not group.is_mine() {
+      <h3 class="group-name">"Group {group.number}"</h3>
+      rows(group.cards)
+    }
+  }
+}
+
+// The positions of the holes, in the order that the reader's group plays them.
+fn my_route(scorecard: Scorecard) -> List<Int> {
+  start = scorecard.groups().first_where(group => group.is_mine())?.start else 0
+  List.filled_by(scorecard.holes.size, step => (start + step) % scorecard.holes.size)
+}
+
 // A golfer starts at their first blank hole, and anyone else at the next one to be decided.
 fn first_to_show(scorecard: Scorecard) -> Int {
-  if scorecard.my_card()?.squares.find_where(square => square.mark is none) is some(at) {
-    return at
+  if scorecard.my_card() is some(card)
+      and my_route(scorecard).first_where(at => card.squares[at].mark is none) is some(blank) {
+    return blank
   }
 
   scorecard.next_to_decide() else 0
