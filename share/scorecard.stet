@@ -101,6 +101,11 @@ pub fn Scorecard.groups(self) -> List<Group> {
 
 pub fn Group.is_mine(self) -> Bool { @cards.any(card => card.is_me) }
 
+// Whether all its scores are approved, on the hole at that position.
+pub fn Group.has_approved(self, at: Size) -> Bool {
+  @cards.all(card => card.squares[at].voucher is not none)
+}
+
 fn Scorecard.start_of(self, group: GroupNumber) -> Size {
   chosen = @lineup.starting_holes.get(group) else return 0
   @holes.find_where(hole => hole.number == chosen) else panic("a starting hole is on the course")

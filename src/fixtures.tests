@@ -97,9 +97,13 @@ pub fn Game.vouching(self, golfer: Player, hole: HoleNumber, strokes: Strokes) -
 
 // Enters everyone's score on a hole, and has the next golfer vouch for each.
 pub fn Game.play_hole(self, hole: HoleNumber, ann: Strokes, bo: Strokes, cy: Strokes) {
-  for (golfer, strokes, partner) in [(@ann, ann, @bo), (@bo, bo, @cy), (@cy, cy, @ann)] {
+  @play_among(hole, [(@ann, ann), (@bo, bo), (@cy, cy)])
+}
+
+pub fn Game.play_among(self, hole: HoleNumber, scores: [(Player, Strokes)]) {
+  for at, (golfer, strokes) in scores {
     golfer.client.send(@entering(hole, strokes))
-    partner.client.send(@vouching(golfer, hole, strokes))
+    scores[(at + 1) % scores.size].0.client.send(@vouching(golfer, hole, strokes))
   }
 }
 

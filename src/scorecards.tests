@@ -4,7 +4,7 @@ import test_tabs { css }
 import server/scenarios { kill, start, wait }
 import ./account
 import ./account { joined }
-import ./fixtures { Game, heath, player, teed_off }
+import ./fixtures { Game, heath, outing_in_play, player, teed_off }
 import ./main { play }
 import ./rounds
 import ./scores
@@ -211,5 +211,29 @@ test "an undecided hole shows its lowest approved net score, while the round is 
     game.olga.send(game.finishing())
     wait(2s)
     expect tab.count(verdict) == 0
+  })
+}
+
+// ## In groups
+
+test "the banner names golfers in your own group, and other groups by number"
+    with scenarios, test_tabs {
+  play(() => {
+    outing = outing_in_play()
+    (game, holdup) = (outing.game, css(".news p"))
+    (ann, di, olga) =
+      (game.open(game.ann), game.open(outing.di), game.olga.open_tab("/rounds/{game.id}"))
+    expect ann.texts(holdup) == ["Waiting for everyone's scores."]
+    for golfer in [game.ann, outing.di, outing.ed] { golfer.client.send(game.entering(1, 4)) }
+    outing.di.client.send(game.vouching(outing.ed, 1, 4))
+    wait(2s)
+    expect ann.texts(holdup) == ["Waiting for a score from bo and cy, and for group 2."]
+    expect di.texts(holdup) == ["Waiting for a partner to vouch for di, and for group 1."]
+    expect olga.texts(holdup) == ["Waiting for groups 1 and 2."]
+
+    outing.ed.client.send(game.vouching(outing.di, 1, 4))
+    wait(2s)
+    expect ann.texts(holdup) == ["Waiting for a score from bo and cy."]
+    expect di.texts(holdup) == ["Waiting for group 1."]
   })
 }

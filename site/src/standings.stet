@@ -1,6 +1,7 @@
 // Where a round's skins are, and who has them.
 import avatar { Avatar }
 import icons { Icon }
+import locale
 import ../../share/scorecard { PlayedHole, Scorecard }
 import ./words { names_text, skins_text }
 
@@ -58,12 +59,35 @@ view Coin(hole: PlayedHole, is_taken: Bool) {
   </li>
 }
 
+// It names golfers in the reader's own group, and other groups by number.
 fn holdup_text(scorecard: Scorecard, at: Size) -> Text {
-  blank = scorecard.cards.filter(card => card.squares[at].mark is none)
-  unapproved = scorecard.cards.filter(card => card.squares[at].voucher is none)
-  if blank.size == scorecard.cards.size { return "Waiting for everyone's scores." }
-  if not blank.is_empty() { return "Waiting for a score from {names_text(blank)}." }
-  "Waiting for a partner to vouch for {names_text(unapproved)}."
+  if scorecard.cards.all(card => card.squares[at].mark is none) {
+    return "Waiting for everyone's scores."
+  }
+
+  groups = scorecard.groups()
+  near = if groups.is_empty() {
+    scorecard.cards
+  } else {
+    groups.first_where(it => it.is_mine())?.cards else []
+  }
+
+  blank = near.filter(card => card.squares[at].mark is none)
+  unapproved = near.filter(card => card.squares[at].voucher is none)
+  behind = groups.filter(it => not it.is_mine() and not it.has_approved(at))
+  var awaited = List<Text>()
+  if not blank.is_empty() {
+    awaited.push("a score from {names_text(blank)}")
+  } else if not unapproved.is_empty() {
+    awaited.push("a partner to vouch for {names_text(unapproved)}")
+  }
+
+  if not behind.is_empty() {
+    noun = if behind.size == 1 { "group" } else { "groups" }
+    awaited.push("{noun} {locale.list(behind.map(it => "{it.number}"))}")
+  }
+
+  "Waiting for {awaited.join(", and for ")}."
 }
 
 fn winners_text(scorecard: Scorecard) -> Text {
