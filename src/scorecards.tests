@@ -1,10 +1,13 @@
 import calls { Edit, Seen }
 import tasks
-import test_tabs { css }
+import test_tabs { BrowserTab, css }
 import server/scenarios { kill, start, wait }
 import ./account
 import ./account { joined }
-import ./fixtures { Game, heath, outing_in_play, player, teed_off }
+import ./fixtures { Game, heath, outing_in_play, player, teed_off, teeing_off }
+import ./groups
+import ./history
+import ./home
 import ./main { play }
 import ./rounds
 import ./scores
@@ -235,5 +238,99 @@ test "the banner names golfers in your own group, and other groups by number"
     wait(2s)
     expect ann.texts(holdup) == ["Waiting for a score from bo and cy."]
     expect di.texts(holdup) == ["Waiting for group 1."]
+  })
+}
+
+// What each hole's panel ends with.
+fn verdicts(tab: BrowserTab) -> List<Text> {
+  List.filled_by(4, at => {
+    tab.click("Go to hole {at + 1}")
+    tab.texts(css(".verdict")).join("")
+  })
+}
+
+test "groups that start on different holes play for the same skins, in order of number"
+    with scenarios, test_tabs {
+  play(() => {
+    outing = outing_in_play()
+    (game, di, ed) = (outing.game, outing.di, outing.ed)
+    game.play_among(3, [(di, 4), (ed, 6)])
+    game.play_among(4, [(di, 5), (ed, 6)])
+    game.play_hole(1, 4, 4, 6)
+    game.play_hole(2, 3, 5, 6)
+    game.ann.client.send(game.entering(3, 2))
+    (tab, headings) = (game.open(game.ann), css("tr.group"))
+    expect game.skins() == "0 0 0 0 0, 0 carried, 4 to play"
+    expect tab.texts(css(".news p")) == ["Waiting for group 2."]
+    expect tab.texts(headings) == [
+      "Group 1 · Starts on hole 1 · 2 holes approved",
+      "Group 2 · Starts on hole 3 · 2 holes approved",
+    ]
+    expect verdicts(tab) == [
+      "Score to beat: net 4, tied",
+      "Score to beat: net 3 by ann",
+      "Score to beat: net 3 by di",
+      "Score to beat: net 4, tied",
+    ]
+
+    game.play_among(1, [(di, 6), (ed, 7)])
+    game.play_among(2, [(di, 5), (ed, 6)])
+    expect game.skins() == "2 0 0 0 0, 0 carried, 2 to play"
+    game.ann.client.send(game.entering(3, 5, over: 2))
+    wait(2s)
+    expect tab.texts(headings) == [
+      "Group 1 · Starts on hole 1 · 2 holes approved",
+      "Group 2 · Starts on hole 3 · 4 holes approved",
+    ]
+    game.play_hole(3, 5, 5, 5)
+    game.play_hole(4, 4, 6, 6)
+    expect game.skins() == "2 0 0 1 0, 1 carried, 0 to play"
+    expect game.olga.send(Server.history.page(game.id, 1)).lines.is_empty()
+
+    wait(2s)
+    for _ in 0..2 { tab.click("Skins") }
+    expect tab.texts(css("td:last-child")) == ["2", "0", "0", "1", "0"]
+    game.olga.send(Server.rounds.back_to_setup(game.id))
+    expect game.olga.send(Server.history.page(game.id, 1)).lines.size == 1
+    expect game.lineup() == ["1 from 1: ann bo cy", "2 from 3: di ed"]
+  })
+}
+
+test "sixteen golfers each vouch for three, and see their own four and everyone's skins on a phone"
+    with scenarios, test_tabs {
+  set_time_limit(2m)
+  play(() => {
+    olga = joined("olga")
+    id = olga.send(Server.rounds.create(heath("1 2 3 4 5 6 7 8 9 10 11 12 13 14 15 16 17 18")))
+    field = List.filled_by(16, i => player(olga, id, "g{i.zero_pad(2)}", i))
+    olga.send(Server.groups.draw(id))
+    olga.send(teeing_off(id))
+    for golfer in field {
+      for hole in 1..=3 {
+        golfer.client.send(Server.scores.enter(id, hole, Seen.of([none]), :holed(5)))
+      }
+    }
+
+    for golfer in field {
+      expect golfer.client.send(Server.scorecards.get(id)).to_vouch_for().map(it => it.marks.size)
+        == [3, 3, 3]
+      expect golfer.client.send(Server.home.rounds())[0].scores_to_vouch == 9
+    }
+
+    tab = field[1].client.open_tab("/rounds/{id}")
+    tab.resize(390, 800)
+    expect tab.texts(css(".waiting .row b")) == ["g06", "g09", "g14"]
+      and tab.count(css(".marks li")) == 9
+    expect tab.count(css(".hole-scores li")) == 4
+    tab.click("Show the other groups")
+    expect tab.count(css(".hole-scores li")) == 16
+
+    expect tab.texts(css(".golfer")).map(it => "{it[..3]}")[..5].join(" ") == "g00 g07 g08 g15 g01"
+    expect tab.texts(css("td:last-child")).join("") == "0".repeat(16)
+    expect tab.bounding_boxes(css("td:last-child, tr.group span"))
+      .all(it => it.x >= 0.0 and it.x + it.width <= 390.0)
+    expect tab.bounding_box(css("thead th:last-child")).x
+      == tab.bounding_boxes(css("td:last-child"))[0].x
+    expect not tab.overflows_horizontally(css("html"))
   })
 }

@@ -4,7 +4,11 @@ th.hole small { display: block; font-size: .65rem; font-weight: 400; line-height
 
 /* Like the names, the skins stay in view while the holes scroll. The second shadow covers the
    table's padding. */
-.scorecard :global(:is(th, td):last-child) { position: sticky; inset-inline-end: 0; z-index: 2; padding-inline: .4rem; background: var(--card); box-shadow: inset 1px 0 var(--border), 1rem 0 var(--card) }
+.scorecard :global(:is(thead th, td):last-child) { position: sticky; inset-inline-end: 0; z-index: 2; padding-inline: .4rem; background: var(--card); box-shadow: inset 1px 0 var(--border), 1rem 0 var(--card) }
+
+tr.group th { position: static; padding-inline: 0; background: var(--muted); font-weight: 400 }
+tr.group span { position: sticky; inset-inline-start: 0; padding-inline: .4rem }
+tr.group b { color: var(--foreground) }
 
 .golfer { display: block; max-width: min(11rem, 28vw); overflow: hidden; text-overflow: ellipsis; font-weight: 600 }
 .golfer small { display: block; font-weight: 400 }

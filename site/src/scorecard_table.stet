@@ -1,6 +1,6 @@
 // The whole round on one card, with a row for each golfer and a column for each hole.
 import extra/data_table { Column }
-import ../../share/scorecard { Card, Scorecard, Square }
+import ../../share/scorecard { Card, Group, PlayedHole, Scorecard, Square }
 import ./words { mark_text, skins_text, status_text }
 
 pub view ScorecardTable(scorecard: Scorecard, is_finished: Bool) {
@@ -15,6 +15,14 @@ pub view ScorecardTable(scorecard: Scorecard, is_finished: Bool) {
     on.query: @sort = value.sort,
   )
 
+  // Rows are sorted within their groups. A round that has none is one section.
+  live groups = scorecard.groups()
+  live sections: List<Group?> = if @groups.is_empty() {
+    [none]
+  } else {
+    @groups.map(it => some(copy it))
+  }
+
   <div class="card stack">
     <h2>"Scorecard"</h2>
     <data_table.Table table={@table} label="Scorecard" cards={false} class="pin-first scorecard">
@@ -27,8 +35,21 @@ pub view ScorecardTable(scorecard: Scorecard, is_finished: Bool) {
           <data_table.Header table={@table} index={index} column={column}/>
         }
       }
-      view cell(card, field) {
-        <Cell card={card} field={field} is_finished={is_finished}/>
+      view body() {
+        for section in @sections key section?.number else 0 {
+          if section is some(group) {
+            <GroupHeading group={group} holes={scorecard.holes} width={@columns.size}/>
+          }
+          for index, row in @table.page
+              if scorecard.lineup.places.get(row.id) == section?.number
+              key row.id {
+            <data_table.TableRow table={@table} index={index} row={row}>
+              view cell(card, field) {
+                <Cell card={card} field={field} is_finished={is_finished}/>
+              }
+            </data_table.TableRow>
+          }
+        }
       }
     </data_table.Table>
     <p class="legend muted">
@@ -39,6 +60,19 @@ pub view ScorecardTable(scorecard: Scorecard, is_finished: Bool) {
       <span>"#1 Hardest hole"</span>
     </p>
   </div>
+}
+
+view GroupHeading(group: Group, holes: List<PlayedHole>, width: Int) {
+  live approved = List.filled_by(holes.size, at => group.has_approved(at)).count(it => it)
+
+  <tr class="group">
+    <th colspan={width}>
+      <span>
+        <b>"Group {group.number}"</b>
+        " · Starts on hole {holes[group.start].number} · {@approved.with_noun("hole", "holes")} approved"
+      </span>
+    </th>
+  </tr>
 }
 
 fn columns_for(scorecard: Scorecard) -> List<Column> {
