@@ -8,6 +8,7 @@ import ./account
 import ./account { joined, signed_in }
 import ./fixtures { Game, accepting, heath, let_in, teed_off, teeing_off }
 import ./golfers
+import ./groups
 import ./invitations
 import ./main { play }
 import ./people { invited }
@@ -97,10 +98,11 @@ test "nor can someone who is invited, until they accept" with scenarios {
   })
 }
 
-// Makes Ann a golfer in that round, and invites Bo.
+// Makes Ann a golfer in that round, in a group, and invites Bo.
 fn fill(game: Game, id: Str) -> scenarios.Reply {
   game.olga.send(Server.golfers.add(id, game.ann.id, 17))
   game.ann.client.send(accepting(game.ann.client, id))
+  game.olga.send(Server.groups.move(id, game.ann.id, 7))
   game.olga.post_call(Server.golfers.add(id, game.bo.id, 18))
 }
 
@@ -130,6 +132,7 @@ fn set_up_users(name: Str) -> Customer {
   _ = let_in(user, planned, partner, 9)
   user_id = user.send(Server.rounds.overview(planned)).my_id
   user.send(Server.golfers.add(planned, user_id, 3))
+  regroup(user, user_id, planned)
   add_a_line(user, planned)
   start_playing(user, partner, user.send(Server.rounds.create(details)))
   saved = user.send(Server.rounds.overview(planned)).details
@@ -154,6 +157,7 @@ fn start_playing(organizer: TestClient, partner: TestClient, id: Str) {
   partner_id = let_in(organizer, id, partner, 9)
   _ = organizer.send(Server.golfers.set_handicap(id, partner_id, Edit.of(9, 8)))
   organizer.send(Server.invitations.decline(id, partner_id))
+  regroup(organizer, partner_id, id)
   organizer.send(teeing_off(id))
 
   marks: List<HoleMark> = [
@@ -169,6 +173,14 @@ fn start_playing(organizer: TestClient, partner: TestClient, id: Str) {
   organizer.send(Server.rounds.finish(id, Seen.of(organizer.send(Server.scorecards.get(id)).holes)))
   organizer.send(Server.rounds.reopen(id))
   invite(organizer, partner, partner_id, organizer.send(Server.rounds.create(heath())))
+}
+
+// This leaves a round of two as one group.
+fn regroup(organizer: TestClient, golfer_id: Str, id: Str) {
+  organizer.send(Server.groups.move(id, golfer_id, 2))
+  organizer.send(Server.groups.clear(id))
+  organizer.send(Server.groups.draw(id))
+  organizer.send(Server.groups.set_starting_hole(id, 1, 2))
 }
 
 // This ends an invitation in each way, and leaves one open.

@@ -1,17 +1,18 @@
-// Four people make random requests in three rounds. Each goes to the real mutation and to a plain
-// model that's written from NOTES.md, and the two have to agree on what's accepted and what's
-// shown.
+// People make random requests in three rounds. Each goes to the real mutation and to a plain model
+// that's written from NOTES.md, and the two have to agree on what's accepted and what's shown.
 import calls { Edit, Seen }
 import random
 import server/backend { User, fake_user }
 import server/saved_state
 import ../share/course { HoleNumber }
 import ../share/handicap { Handicap }
+import ../share/lineup { GroupNumber }
 import ../share/score { HoleMark, Mark }
 import ../share/stage { Stage }
 import ../share/undoing { Undoing }
 import ./fixtures { heath }
 import ./golfers
+import ./groups
 import ./history
 import ./invitations
 import ./rounds
@@ -20,7 +21,7 @@ import ./scores
 import ./season
 import ./state { State }
 
-type Person = ann | bo | cy | di
+type Person = ann | bo | cy | di | ed | flo
 
 type Request =
   | ask
@@ -33,6 +34,10 @@ type Request =
   | remove(Person)
   | drop_out
   | set_course(List<HoleNumber>)
+  | move(Person, GroupNumber?)
+  | set_starting_hole(GroupNumber, HoleNumber)
+  | draw
+  | clear
   | tee_off
   | back_to_setup
   | finish
@@ -54,8 +59,11 @@ data PlainRound {
   handicaps: Map<Person, Handicap> = Map(),
   asking: Set<Person> = Set(),
   invited: Map<Person, Handicap> = Map(),
+  group_of: Map<Person, GroupNumber> = Map(),
+  starts: Map<GroupNumber, HoleNumber> = Map(),
   marks: Map<(Person, HoleNumber), Mark> = Map(),
   writers: Map<(Person, HoleNumber), Person> = Map(),
+  marked: Set<(Person, HoleNumber)> = Set(),  // the organizer's pick-ups
   vouchers: Map<(Person, HoleNumber), Person> = Map(),
   lines: List<PlainLine> = [],  // newest first
 }
@@ -86,17 +94,37 @@ fn PlainRound.allows(self, who: Person, request: Request, club: [PlainRound]) ->
     :remove(person) => sets_up and @marks.all((key, _) => key.0 != person)
     :drop_out => @stage == :setup and @handicaps.has(who) and @marks.all((key, _) => key.0 != who)
     :set_course(holes) => sets_up and @marks.all((key, _) => holes.has(key.1))
-    :tee_off => sets_up and @handicaps.size >= 2
+    :move(person, _) => sets_up and @handicaps.has(person)
+    :set_starting_hole(group, hole) =>
+      sets_up and not @members(group).is_empty() and @hardest_first.has(hole)
+    :draw | :clear => sets_up
+    :tee_off => sets_up
+      and @handicaps.size >= 2
+      and (@group_of.is_empty()
+        or @field().all(it => @group_of.has(it) and 2 <= @members(@group_of[it]).size <= 5))
     :back_to_setup | :finish => runs
     :reopen => who == @organizer and @stage == :finished
     :delete => sets_up and @marks.size == 0
     :enter(hole, _) => plays and @hardest_first.has(hole)
-    :vouch(golfer, hole) =>
-      plays and golfer != who and @marks.has((golfer, hole)) and @writers[(golfer, hole)] != who
+    :vouch(golfer, hole) => plays
+      and golfer != who
+      and @marks.has((golfer, hole))
+      and @writers[(golfer, hole)] != who
+      and @groups_allow(who, golfer, hole)
     :take_back(golfer, hole) => plays and @vouchers.get((golfer, hole)) == who
     :pick_up_rest(golfer) =>
       runs and @handicaps.has(golfer) and @field().any(it => it != who and it != golfer)
   }
+}
+
+fn PlainRound.members(self, group: GroupNumber) -> List<Person> {
+  @field().filter(it => @group_of.get(it) == group)
+}
+
+fn PlainRound.groups_allow(self, who: Person, golfer: Person, hole: HoleNumber) -> Bool {
+  if @group_of.is_empty() or @marked.has((golfer, hole)) { return true }
+  mates = @members(@group_of[golfer]).filter(it => it != golfer)
+  mates.has(who) or mates.all(mate => @hardest_first.any(it => @marked.has((mate, it))))
 }
 
 // A line is added if the request leaves more holes undecided, or reopens the round.
@@ -133,9 +161,20 @@ fn PlainRound.apply(edit self, who: Person, request: Request) {
     }
     :turn_down => { _ = @invited.swap_remove(who) }
     :withdraw(person) => { _ = @invited.swap_remove(person) }
-    :remove(person) => { _ = @handicaps.swap_remove(person) }
-    :drop_out => { _ = @handicaps.swap_remove(who) }
-    :set_course(holes) => @hardest_first = holes
+    :remove(person) => @take_out(person)
+    :drop_out => @take_out(who)
+    :set_course(holes) => {
+      @hardest_first = holes
+      @starts.retain((_, hole) => holes.has(hole))
+    }
+    :move(person, some(group)) => {
+      if @members(group).is_empty() { _ = @starts.swap_remove(group) }
+      @group_of[person] = group
+    }
+    :move(person, none) => { _ = @group_of.swap_remove(person) }
+    :set_starting_hole(group, hole) => @starts[group] = hole
+    :draw => @draw()
+    :clear => @group_of.clear()
     :tee_off => {
       @stage = :in_play
       @invited.clear()
@@ -145,7 +184,9 @@ fn PlainRound.apply(edit self, who: Person, request: Request) {
       @stage = :setup
       @vouchers.clear()
       for key, writer in @writers {
-        if writer != key.0 { _ = @marks.swap_remove(key) }
+        if writer == key.0 { continue }
+        _ = @marks.swap_remove(key)
+        _ = @marked.swap_remove(key)
       }
     }
     :finish => @stage = :finished
@@ -156,6 +197,7 @@ fn PlainRound.apply(edit self, who: Person, request: Request) {
     :enter(hole, mark) => {
       if mark != @marks.get((who, hole)) { _ = @vouchers.swap_remove((who, hole)) }
       @writers[(who, hole)] = who
+      _ = @marked.swap_remove((who, hole))
       if mark is some(entered) {
         @marks[(who, hole)] = entered
       } else {
@@ -168,7 +210,22 @@ fn PlainRound.apply(edit self, who: Person, request: Request) {
       if @marks.has((golfer, hole)) { continue }
       @marks[(golfer, hole)] = :picked_up
       @writers[(golfer, hole)] = who
+      @marked.add((golfer, hole))
     }
+  }
+}
+
+fn PlainRound.take_out(edit self, person: Person) {
+  _ = @handicaps.swap_remove(person)
+  _ = @group_of.swap_remove(person)
+}
+
+// Six golfers never need more than two groups.
+fn PlainRound.draw(edit self) {
+  turns: List<GroupNumber> = if @handicaps.size <= 4 { [1, 1, 1, 1] } else { [1, 2, 2, 1, 1, 2] }
+  @starts.clear()
+  for turn, golfer in @field().sorted_by(it => (@handicaps[it], it.name)) {
+    @group_of[golfer] = turns[turn]
   }
 }
 
@@ -220,6 +277,25 @@ fn PlainRound.card_for(self, reader: Person) -> Text {
   "{@skins_won()}; {ending.carried} carried, {ending.to_play} to play"
 }
 
+// Each golfer's group and its starting hole.
+fn PlainRound.places(self) -> List<Text> {
+  @field().filter_map(golfer => {
+    group = try @group_of.get(golfer)
+    some("{golfer.name} {group} {@starts.get(group) else @hardest_first.sorted()[0]}")
+  })
+}
+
+// Each unapproved score for which the reader's vouch would be accepted.
+fn PlainRound.offers(self, reader: Person) -> List<Text> {
+  @field().flat_map(golfer => {
+    @hardest_first.sorted()
+      .filter(
+        hole => not @vouchers.has((golfer, hole)) and @allows(reader, :vouch(golfer, hole), [])
+      )
+      .map(hole => "{golfer.name} {hole}")
+  })
+}
+
 fn plain_invitations(club: [PlainRound], reader: Person) -> List<Text> {
   club.filter_map(it => some("{it.id} {try it.invited.get(reader)}")).sorted()
 }
@@ -262,6 +338,10 @@ fn send(user: User, edit db: State, round: PlainRound, who: Person, request: Req
       order = holes.map(it => "{it}").join(" ")
       _ = rounds.update(user, edit db, id, Edit.of(saved, rounds.Details { ..saved, order }))
     }
+    :move(person, group) => groups.move(user, edit db, id, person.name, group)
+    :set_starting_hole(group, hole) => groups.set_starting_hole(user, edit db, id, group, hole)
+    :draw => groups.draw(user, edit db, id)
+    :clear => groups.clear(user, edit db, id)
     :tee_off => {
       left_out: List<Text> = Person.all.filter(it => round.invited.has(it)).map(it => "{it.name}")
       rounds.tee_off(user, edit db, id, Seen.of(left_out))
@@ -298,6 +378,19 @@ fn real_card(db: State, id: Text, reader: Person) -> Text {
   shown = scorecards.get(fake_user(reader.name), db, id) catch _ { return "refused" }
   won = shown.cards.map(it => "{it.name} {it.skins}").join(", ")
   "{won}; {shown.carried} carried, {shown.to_play} to play"
+}
+
+fn real_places(db: State, round: PlainRound) -> List<Text> {
+  shown = scorecards.get(fake_user(round.organizer.name), db, round.id)
+  shown.groups()
+    .flat_map(it => it.cards.map(card => "{card.name} {it.number} {shown.holes[it.start].number}"))
+    .sorted()
+}
+
+fn real_offers(db: State, id: Text, reader: Person) -> List<Text> {
+  scorecards.get(fake_user(reader.name), db, id)
+    .to_vouch_for()
+    .flat_map(it => it.marks.map(mark => "{it.name} {mark.hole}"))
 }
 
 fn real_invitations(db: State, reader: Person) -> List<Text> {
@@ -362,9 +455,9 @@ fn any_mark(edit rng: random.Rng) -> Mark {
   pick(edit rng, [Mark.holed(3), :holed(4), :holed(4), :picked_up])
 }
 
-fn any_request(edit rng: random.Rng) -> Request {
+fn any_request(edit rng: random.Rng, people: [Person]) -> Request {
   courses: List<List<HoleNumber>> = [[1], [3, 2], [1, 3, 2], [3, 4, 1, 2]]
-  person = pick(edit rng, Person.all)
+  person = pick(edit rng, people)
   (hole, handicap) = (HoleNumber(1 + rng.below(4)), Handicap(rng.below(6)))
   match rng.below(32) {
     0..=2 => :ask
@@ -402,20 +495,77 @@ fn Club.play_on(edit self, edit rng: random.Rng, at: Int) {
 test "requests, skins and seasons agree with a plain model" (seed: u32) {
   set_time_limit(2m)
   var club = new_club(), rng = random.new(seed)
+  people = Person.all[..4]
   for _ in 0..400 {
-    (at, anyone) = (rng.below(club.model.size), pick(edit rng, Person.all))
+    (at, anyone) = (rng.below(club.model.size), pick(edit rng, people))
     if rng.below(4) == 0 {
       club.play_on(edit rng, at)
     } else {
       who = pick(edit rng, [anyone, club.model[at].organizer])
-      club.ask_both(at, who, any_request(edit rng))
+      club.ask_both(at, who, any_request(edit rng, people))
     }
 
-    (round, reader) = (club.model[at], pick(edit rng, Person.all))
+    (round, reader) = (club.model[at], pick(edit rng, people))
     expect real_card(club.db, round.id, reader) == round.card_for(reader)
     expect real_history(club.db, round.id, reader)
       == if round.has(reader) { some(round.lines) } else { none }
     expect real_invitations(club.db, reader) == plain_invitations(club.model, reader)
     expect real_season(club.db, reader, round.year) == plain_season(club.model, reader, round.year)
+  }
+}
+
+fn any_regrouping(edit rng: random.Rng, people: [Person]) -> Request {
+  (person, group) = (pick(edit rng, people), GroupNumber(1 + rng.below(3)))
+  match rng.below(16) {
+    0..=5 => :move(person, group)
+    6 => :move(person, none)
+    7..=9 => :set_starting_hole(group, HoleNumber(1 + rng.below(4)))
+    10 | 11 => :draw
+    12 => :clear
+    else => :tee_off
+  }
+}
+
+fn any_scoring(edit rng: random.Rng, people: [Person]) -> Request {
+  (person, hole) = (pick(edit rng, people), HoleNumber(1 + rng.below(3)))
+  match rng.below(32) {
+    0..=9 => :enter(hole, any_mark(edit rng))
+    10 | 11 => :enter(hole, none)
+    12..=25 => :vouch(person, hole)
+    26..=28 => :take_back(person, hole)
+    29 | 30 => :pick_up_rest(person)
+    else => :back_to_setup
+  }
+}
+
+// Ann organizes, and all six begin in the round, so that there are enough for several groups.
+test "groups, vouches and what's offered agree with a plain model" (seed: u32) {
+  set_time_limit(2m)
+  var club = new_club(), rng = random.new(seed)
+  for person in Person.all {
+    club.ask_both(0, person, :ask)
+    club.ask_both(0, :ann, :add(person, Handicap(rng.below(4))))
+  }
+
+  for _ in 0..400 {
+    is_in_play = club.model[0].stage == :in_play
+    request = match rng.below(8) {
+      0 => any_request(edit rng, Person.all)
+      1 => any_regrouping(edit rng, Person.all)
+      else => if is_in_play {
+        any_scoring(edit rng, Person.all)
+      } else {
+        any_regrouping(edit rng, Person.all)
+      }
+    }
+
+    who = if rng.below(2) == 0 { Person.ann } else { pick(edit rng, Person.all) }
+    if request != :delete { club.ask_both(0, who, request) }
+    (round, reader) = (club.model[0], pick(edit rng, Person.all))
+    expect real_card(club.db, round.id, reader) == round.card_for(reader)
+    expect real_places(club.db, round) == round.places()
+    if round.stage == :in_play and round.has(reader) {
+      expect real_offers(club.db, round.id, reader) == round.offers(reader)
+    }
   }
 }
