@@ -64,6 +64,8 @@ pub fn Lineup.moved(self, golfer_id: Str, group: GroupNumber?) -> Lineup {
       == if result.has_group(number) { @starting_holes.get(number) } else { none }
   }
 
+  claim every number, hole in result.starting_holes { @starting_holes.get(number) == hole }
+
   var next = copy self
   match group {
     some(number) => next.places[golfer_id] = number

@@ -69,19 +69,33 @@ pub fn Scorecard.my_card(self) -> Card? { @cards.first_where(card => card.is_me)
 pub data Waiting { key id: Text, name: Text, marks: List<HoleMark> }
 
 pub fn Scorecard.to_vouch_for(self) -> List<Waiting> {
+  claim every waiting in result {
+    any card in @cards { @lists_offers(waiting, card) }
+  }
+
+  claim every card in @cards {
+    if any square in card.squares { @offers(card, square) } {
+      any waiting in result { @lists_offers(waiting, card) }
+    }
+  }
+
   mine = @my_card() else return []
   gone_home = Set.of(
     @cards.filter(card => card.squares.any(it => it.is_organizers_pick_up)).map(card => card.id)
   )
-  var found = List<Waiting>()
-  for card in @cards {
-    if card.is_me { continue }
-    marks =
-      card.unvouched(is_witness: @lineup.lets_vouch(mine.id, card.id, id => gone_home.has(id)))
-    if not marks.is_empty() { found.push(Waiting { id: card.id, name: card.name, marks }) }
-  }
+  prove every id: Text { gone_home.has(id) == @shows_gone_home(id) }
+  others = @cards.filter(card => not card.is_me)
+  others.map(card => @waiting_on(card, mine.id, gone_home)).filter(it => not it.marks.is_empty())
+}
 
-  found
+fn Scorecard.waiting_on(self, card: Card, my_id: Str, gone_home: Set<Text>) -> Waiting {
+  proved require @cards.first_where(it => it.is_me)?.id == my_id and not card.is_me
+  proved require every id: Text { gone_home.has(id) == @shows_gone_home(id) }
+  claim @lists_offers(result, card)
+
+  is_witness = @lineup.lets_vouch(my_id, card.id, id => gone_home.has(id))
+  prove is_witness == @shows_witness(my_id, card.id)
+  Waiting { id: card.id, name: card.name, marks: card.unvouched(is_witness: is_witness) }
 }
 
 // `start` is the position of its starting hole.
@@ -146,4 +160,44 @@ pub fn Scorecard.score_to_beat(self, at: Size) -> ScoreToBeat? {
 fn Card.approved_net(self, at: Size) -> Int? {
   square = try @squares.get(at)
   if square.voucher is none { none } else { square.net }
+}
+
+// ## What the claims mean
+
+// Whether the reader is asked to vouch for that score.
+pub spec fn Scorecard.offers(self, card: Card, square: Square) -> Bool {
+  @cards.first_where(it => it.is_me) is some(mine)
+    and not card.is_me
+    and square.mark is not none
+    and square.voucher is none
+    and not square.is_filled_in_by_me
+    and (square.is_organizers_pick_up or @shows_witness(mine.id, card.id))
+}
+
+pub spec fn Scorecard.shows_witness(self, voucher_id: Str, golfer_id: Str) -> Bool {
+  places = @lineup.places
+  places.get(voucher_id) == places.get(golfer_id) or every id, group in places {
+    if id != golfer_id and group == places.get(golfer_id) { @shows_gone_home(id) }
+  }
+}
+
+pub spec fn Scorecard.shows_gone_home(self, golfer_id: Str) -> Bool {
+  any card in @cards {
+    card.id == golfer_id and card.squares.any(it => it.is_organizers_pick_up)
+  }
+}
+
+// Whether `waiting` has just the scores on that card that are offered.
+spec fn Scorecard.lists_offers(self, waiting: Waiting, card: Card) -> Bool {
+  waiting.id == card.id
+    and (every it in waiting.marks {
+      any square in card.squares {
+        square.hole == it.hole and square.mark == it.mark and @offers(card, square)
+      }
+    })
+    and every square in card.squares {
+      if @offers(card, square) {
+        any it in waiting.marks { square.hole == it.hole and square.mark == it.mark }
+      }
+    }
 }

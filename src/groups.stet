@@ -9,6 +9,13 @@ import ./state { State }
 
 // If `group` is none, the golfer is left without one.
 export mutation move(user: User, edit db: State, id: Text, golfer_id: Text, group: GroupNumber?) {
+  claim if succeeds {
+    every other: Text {
+      db.lineup_of(id).places.get(other)
+        == if other == golfer_id { group } else { (old db).lineup_of(id).places.get(other) }
+    }
+  }
+
   organizer = access.permit(db, user, id, :set_terms)
   _ = organizer.golfer(db, golfer_id)
   db.lineups.put(id, Private(id, organizer.lineup(db).moved(golfer_id, group)))
@@ -42,9 +49,15 @@ const most_drawn = 4
 // Deals from the lowest handicap, back and forth. `golfers` are in order of name, which breaks
 // ties.
 fn dealt(golfers: [Entrant]) -> Lineup {
+  claim result.starting_holes.is_empty()
+  claim every id: Text { result.places.has(id) == golfers.any(it => it.id == id) }
+
   group_count = golfers.size.ceil_div(most_drawn)
   var places = Map<Text, GroupNumber>()
-  for turn, golfer in golfers.sorted_by(it => it.handicap) {
+  in_turn = golfers.sorted_by(it => it.handicap)
+  for turn, golfer in in_turn {
+    invariant every id: Text { places.has(id) == in_turn[..turn].any(it => it.id == id) }
+
     step = turn % (2 * group_count)
     places[golfer.id] =
       GroupNumber(if step < group_count { step + 1 } else { 2 * group_count - step })

@@ -202,12 +202,23 @@ fn State.is_approved_in_setup(self, score_key: (Text, Text, Int)) -> Bool {
     and opened(@scores.get(score_key))?.voucher_id is not none
 }
 
+// ## Groups
+// At a start every row is new, so these two tests walk them all, as the one above does.
+
 fn no_group_is_stranded(before: State, after: State) -> Bool {
+  if before.lineups.size() == 0 { return after.finds_no_stranded_group() }
+
   after.lineups.all_changes(before.lineups, (id, _, _) => after.has_place_for_groups(id))
     and after.rounds.all_changes(before.rounds, (id, _, _) => after.has_place_for_groups(id))
     and after.golfers.all_changes(before.golfers, ((id, _), _, now) => {
       now is not none or after.has_place_for_groups(id)
     })
+}
+
+fn State.finds_no_stranded_group(self) -> Bool {
+  claim if result { @has_no_stranded_group() }
+
+  @lineups.all().keys().all(id => @has_place_for_groups(id))
 }
 
 fn State.has_place_for_groups(self, round_id: Str) -> Bool {
@@ -218,6 +229,8 @@ fn State.has_place_for_groups(self, round_id: Str) -> Bool {
 }
 
 fn groups_in_play_are_playable(before: State, after: State) -> Bool {
+  if before.lineups.size() == 0 { return after.finds_playable_groups() }
+
   after.lineups.all_changes(before.lineups, (id, _, _) => after.may_keep_groups(id))
     and after.rounds.all_changes(before.rounds, (id, _, _) => after.may_keep_groups(id))
     and after.golfers.all_changes(before.golfers, ((id, golfer_id), _, now) => {
@@ -225,6 +238,12 @@ fn groups_in_play_are_playable(before: State, after: State) -> Bool {
         or (after.rounds.get(id)?.stage else :setup) == :setup
         or not (opened(after.lineups.get(id)) else Lineup {}).leaves_out(golfer_id)
     })
+}
+
+fn State.finds_playable_groups(self) -> Bool {
+  claim if result { @has_playable_groups_after_setup() }
+
+  @lineups.all().keys().all(id => @may_keep_groups(id))
 }
 
 fn State.may_keep_groups(self, round_id: Str) -> Bool {

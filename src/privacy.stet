@@ -1,15 +1,17 @@
-// Proves that no reply tells anyone about the golfers, handicaps, scores or history of a round
-// that they aren't in. Nothing calls this code. A new query that reads a round needs a function
-// here, and a new mutation needs a case of `Write`.
+// Proves that no reply tells anyone about the golfers, groups, handicaps, scores or history of a
+// round that they aren't in. Nothing calls this code. A new query that reads a round needs a
+// function here, and a new mutation needs a case of `Write`.
 import calls { Edit, Seen }
 import server/backend { Now, User }
 import server/private_rows { Private }
 import ../share/course { HoleNumber }
 import ../share/handicap { Handicap }
+import ../share/lineup { GroupNumber, Lineup }
 import ../share/score { HoleMark, Mark, Score }
 import ../share/scorecard { PlayedHole }
 import ./access { Invitation, belongs_in }
 import ./golfers
+import ./groups
 import ./history
 import ./home
 import ./invitations
@@ -19,8 +21,8 @@ import ./scores
 import ./season
 import ./state { Entry, Line, State }
 
-// `a` and `b` may differ in any way in the golfers, handicaps, scores, history, and other people's
-// requests and invitations, of the rounds that the user doesn't belong in.
+// `a` and `b` may differ in any way in the golfers, groups, handicaps, scores, history, and other
+// people's requests and invitations, of the rounds that the user doesn't belong in.
 pub spec fn differ_only_in_secrets(a: State, b: State, user_id: Str) -> Bool {
   identical(a.names, b.names)
     and identical(a.rounds, b.rounds)
@@ -30,6 +32,9 @@ pub spec fn differ_only_in_secrets(a: State, b: State, user_id: Str) -> Bool {
           and identical(a.requests.row(key), b.requests.row(key))
           and identical(a.invitations.row(key), b.invitations.row(key))
       }
+    })
+    and (every id: Text {
+      if belongs_in(a, user_id, id) { identical(a.lineups.row(id), b.lineups.row(id)) }
     })
     and (every key: (Text, Int) {
       if belongs_in(a, user_id, key.0) { identical(a.history.row(key), b.history.row(key)) }
@@ -45,6 +50,7 @@ pub fn an_outsiders_round_is_secret(
   user: User,
   key: (Text, Text, Int),
   entry: Entry,
+  lineup: Lineup,
   score: Score,
   line: Line,
 ) -> ProofOnly<Bool> {
@@ -60,6 +66,7 @@ pub fn an_outsiders_round_is_secret(
   // allow(lost-edit): only the claim reads this copy
   changed.golfers.put((round_id, golfer_id), Private(round_id, entry))
   changed.invitations.put((round_id, golfer_id), Private(round_id, entry))
+  changed.lineups.put(round_id, Private(round_id, lineup))
   changed.history.put((round_id, number), Private(round_id, line))
   changed.scores.put(key, Private(round_id, score))
   proof_only(differ_only_in_secrets(db, changed, user.id))
@@ -198,7 +205,7 @@ proof fn same_results(a: State, b: State, user_id: Str, own: [access.Viewer]) {
   }
 
   claim if season.results_of(a, own) returns first and season.results_of(b, own) returns second {
-    first == second
+    identical(first, second)
   }
 
   claim if home.summarize(a, own) returns first and home.summarize(b, own) returns second {
@@ -207,7 +214,7 @@ proof fn same_results(a: State, b: State, user_id: Str, own: [access.Viewer]) {
 
   prove every viewer in own {
     if scorecard_for(a, viewer) returns first and scorecard_for(b, viewer) returns second {
-      first == second
+      identical(first, second)
     }
   } by {
     scorecards.same_scorecard(a, b, viewer)
@@ -274,6 +281,10 @@ pub type Write =
   | set_handicap(Text, Edit<Handicap>)
   | remove(Text)
   | drop_out
+  | move(Text, GroupNumber?)
+  | set_starting_hole(GroupNumber, HoleNumber)
+  | draw
+  | clear
   | decline(Text)
   | withdraw(Text)
   | enter(HoleNumber, Seen<List<Mark?>>, Mark?)
@@ -293,6 +304,10 @@ fn send(user: User, now: Now, edit db: State, id: Text, write: Write) {
     :set_handicap(who, change) => { _ = golfers.set_handicap(user, edit db, id, who, change) }
     :remove(who) => golfers.remove(user, edit db, id, who)
     :drop_out => golfers.drop_out(user, edit db, id)
+    :move(who, group) => groups.move(user, edit db, id, who, group)
+    :set_starting_hole(group, hole) => groups.set_starting_hole(user, edit db, id, group, hole)
+    :draw => groups.draw(user, edit db, id)
+    :clear => groups.clear(user, edit db, id)
     :decline(who) => invitations.decline(user, edit db, id, who)
     :withdraw(who) => invitations.withdraw(user, edit db, id, who)
     :enter(hole, seen, mark) => scores.enter(user, now, edit db, id, hole, seen, mark)

@@ -255,9 +255,20 @@ fn groups_follow_setup(before: State, after: State, user_id: Str) -> Bool {
     round = before.rounds.get(id) else return false
     is_dropping_out = not after.golfers.has((id, user_id))
       and opened(was) is some(lineup)
-      and opened(now) == lineup.moved(user_id, none)
+      and opened(now) is some(left)
+      and only_loses_place(lineup, left, user_id)
     round.stage == :setup and (round.organizer_id == user_id or is_dropping_out)
   })
+}
+
+// If that ends their group, its starting hole may go too.
+fn only_loses_place(was: Lineup, now: Lineup, golfer_id: Str) -> Bool {
+  was.places.all((id, group) => id == golfer_id or now.places.get(id) == group)
+    and now.places.all((id, _) => id != golfer_id and was.places.has(id))
+    and was.starting_holes.all(
+      (group, hole) => now.starting_holes.get(group) == hole or not now.has_group(group)
+    )
+    and now.starting_holes.all((group, _) => was.starting_holes.has(group))
 }
 
 fn starts_with_two(before: State, after: State) -> Bool {

@@ -153,3 +153,42 @@ pub proof fn results_say_who_won(a: Scorecard, b: Scorecard, in_a: Size, in_b: S
   require in_a < a.cards.size and in_b < b.cards.size and a.cards[in_a].id == b.cards[in_b].id
   claim a.cards[in_a].squares[at].skins == b.cards[in_b].squares[at].skins
 }
+
+// Groups and starting holes make no difference to the skins, or to anything else on the cards.
+pub proof fn groups_change_no_skins(a: State, b: State, viewer: Viewer) {
+  require identical(b, State { ..a, lineups: b.lineups })
+  claim if scorecard_for(a, viewer) returns first and scorecard_for(b, viewer) returns second {
+    first.holes == second.holes
+      and first.cards == second.cards
+      and first.carried == second.carried
+      and first.to_play == second.to_play
+  }
+
+  unfold scorecard_for
+}
+
+// The card offers a score just when it's unapproved, and `scores.vouch` would accept it in play.
+pub proof fn offers_are_exact(
+  db: State,
+  viewer: Viewer,
+  shown: Scorecard,
+  card: Card,
+  square: Square,
+) {
+  require db.rounds.row(viewer.round_id) == viewer.round
+  require has_each_golfer(shown.cards, db, viewer.round_id, viewer.id)
+  require has_each_hole_in_order(shown.holes, viewer.round.course)
+  require every it in shown.cards { has_the_saved_scores(it, shown.holes, db, viewer) }
+  require identical(shown.lineup, db.lineup_of(viewer.round_id))
+  require every id, _ in shown.lineup.places { db.golfers.row((viewer.round_id, id)) is not none }
+  require shown.cards.has(card) and card.squares.has(square)
+
+  spec key = (viewer.round_id, card.id, Int(square.hole))
+  claim shown.offers(card, square)
+    == (db.golfers.row((viewer.round_id, viewer.id)) is not none
+      and card.id != viewer.id
+      and db.score_at(key) is some(saved)
+      and saved.voucher_id is none
+      and saved.writer_id != viewer.id
+      and (db.is_witness(viewer.round_id, viewer.id, card.id) or db.has_organizers_pick_up(key)))
+}

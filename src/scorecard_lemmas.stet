@@ -158,7 +158,7 @@ pub proof fn same_scorecard(a: State, b: State, viewer: Viewer) {
   require differ_only_in_secrets(a, b, viewer.id)
     and access.belongs_in(a, viewer.id, viewer.round_id)
   claim if scorecard_for(a, viewer) returns first and scorecard_for(b, viewer) returns second {
-    first == second
+    identical(first, second)
   }
 
   unfold scorecard_for
