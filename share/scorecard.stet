@@ -158,6 +158,12 @@ pub fn Scorecard.score_to_beat(self, at: Size) -> ScoreToBeat? {
 
 // It's none for a pick-up too.
 fn Card.approved_net(self, at: Size) -> Int? {
+  claim if at < @squares.size and @squares[at].voucher is not none {
+    result == @squares[at].net
+  } else {
+    result is none
+  }
+
   square = try @squares.get(at)
   if square.voucher is none { none } else { square.net }
 }
