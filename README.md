@@ -1,6 +1,6 @@
 # Saturday Skins
 
-A golf scorecard for skins, written in Stet. An organizer enters a course's holes from hardest to easiest, shares the round's link, and lets golfers in with their handicaps, or invites regulars, who have to accept. On the course, each golfer taps in their own score and a partner vouches for it. Everyone's phone shows who has won what, what the next hole is worth, and who it's waiting for. Anything that undoes a result leaves a line in the round's history. Finished rounds add up to a season. NOTES.md has the rules.
+A golf scorecard for skins, written in Stet. An organizer enters a course's holes from hardest to easiest, shares the round's link, and lets golfers in with their handicaps, or invites regulars, who have to accept. A large field can be drawn into groups, which play for the same skins but vouch among themselves. On the course, each golfer taps in their own score and a partner vouches for it. Everyone's phone shows who has won what, what the next hole is worth, and who it's waiting for. Anything that undoes a result leaves a line in the round's history. Finished rounds add up to a season. NOTES.md has the rules.
 
     stet run --watch    # serves it at http://127.0.0.1:8081, and prints the mail that has a code to join
     stet test           # checks the code and runs its tests
@@ -21,6 +21,8 @@ Of every mutation (src/rules.stet):
 - Nobody vouches for their own score, and editing a score removes its approval.
 - Each score records who wrote it, and they never vouch for it. One with no such record counts as its golfer's, and so does an organizer's pick-up once the golfer enters it too.
 - Only a golfer in the round vouches, and in their own name.
+- In a round with groups, a new approval comes from the golfer's own group, unless it's for a pick-up that the organizer marked, or each of their groupmates has such a pick-up.
+- Only the organizer changes the groups and starting holes, and only in setup, except that a golfer who drops out loses their own place.
 - An approval only goes when its voucher takes it back, its golfer edits or erases the score, or the organizer takes the round back to setup. It's never replaced by another partner's.
 - Only you enter or erase your score, except that the organizer can mark a blank as picked up, and erase their own marks by going back to setup.
 - Scores only change in play. The course, date, golfers and handicaps only change in setup.
@@ -34,25 +36,32 @@ Of every mutation (src/rules.stet):
 
 Of all the saved rows (src/invariants.stet). No mutation can break these, and a release won't start on older data that does:
 - A round in setup has no approvals, and only a round in setup has invitations.
+- In a round that's in play or finished, either there are no groups, or every golfer is in exactly one, of two to five golfers.
+- Everyone in a group is one of the round's golfers, each chosen starting hole is on its course, and no group outlives its round.
 - No score loses its golfer, hole or round, and no golfer, request or line of history outlives its round.
 - Each private row's owner is the round in its key.
 
 Of keeping score (src/scores.stet):
 - A golfer in play whose screen is up to date can enter or erase their score on any hole of the course. Just that score changes, to what they sent. A saved score is only replaced if the request names it as one that they saw.
-- Another golfer's vouch is accepted in play exactly when the scores that they saw are still the saved ones, and they wrote none of them. It approves those and no others. Whoever vouched can take that back in play, which changes no other score.
+- Another golfer's vouch is accepted in play exactly when the scores that they saw are still the saved ones, they wrote none of them, and the rule about groups allows each. It approves those and no others. Whoever vouched can take that back in play, which changes no other score.
 - Marking a golfer as gone home changes no score but their blanks in that round, which can only become unapproved pick-ups.
+
+Of setting up groups (src/groups.stet): a move puts that golfer in the group that was asked for, and moves nobody else. Tee off's check of the groups passes exactly when they're fit to play.
 
 Of undoing a result (src/history.stet, src/scores.stet and src/rounds.stet):
 - An edit, an erasure or an Undo adds a line exactly when its hole was decided, and a return to setup exactly when any hole was. Reopening always adds one, and entering a new or unchanged score never does.
 - That line has who did it, when, what they did, and each golfer's skins on the scorecard just before.
 - Going back to setup erases just what the organizer marked on other golfers' cards. The round's other scores only lose their approval.
 
-Of the scorecard that's sent (src/scorecard_claims.stet):
-- It has each of the round's golfers once, with their saved handicap, scores and approvals, and the course's holes in order of number.
+Of the scorecard that's sent (src/scorecard_claims.stet and share/scorecard.stet):
+- It has each of the round's golfers once, with their saved handicap, scores and approvals, the course's holes in order of number, and the saved groups.
 - Deductions add up to the handicap. A harder hole gets as many as an easier one, or one more.
 - A hole is decided exactly when there are golfers, and all their scores through that hole are approved.
 - The golfer with the sole lowest net score is named as its winner, even among namesakes, and gets its skin and those of the ties just before it. Otherwise it's tied.
 - Skins won, carried and still to play add up to the number of holes.
+- Groups and starting holes make no difference to any hole's result, or anyone's skins.
+- The scores that it lists for you to vouch for are just the unapproved ones for which your vouch would be accepted in play. Turning that list into buttons and a count is only tested.
+- A hole's score to beat is its lowest approved net score, and names its holder unless that's tied.
 
 Of requests and invitations (src/access.stet and src/invitations.stet): the functions that list a round's give none to anyone but the organizer. Accepting makes you a golfer at the handicap that you were shown.
 
@@ -61,21 +70,21 @@ Of the season's table (src/season.stet):
 - Each golfer in those rounds has one row, whose skins, rounds, wins and best hole agree with the rounds' scorecards.
 
 Of outsiders, including staff, admins and those who are only invited (src/privacy.stet):
-- The golfers, handicaps, scores, history and other people's invitations of a round that you aren't in make no difference to any reply or refusal from the eight queries that read rounds, or from asking to play or answering an invitation.
-- Each of the sixteen other mutations that change an existing round refuses you just as if it didn't exist.
+- The golfers, groups, handicaps, scores, history and other people's invitations of a round that you aren't in make no difference to any reply or refusal from the eight queries that read rounds, or from asking to play or answering an invitation.
+- Each of the twenty other mutations that change an existing round refuses you just as if it didn't exist.
 - This covers only the exports that privacy.stet names. It leaves out creating a round, the accounts' exports, and how long a reply takes. It doesn't count people's names as secret, or a round's course, date, stage, organizer and "Reopened" mark, so keeping those from outsiders is only tested.
 
 ## What's checked or tested
 - Checked by the compiler: apart from the rules, only `access.find_viewer` can open a private row, or `access.offered_handicap` your own invitation. No change skips its proof.
 - Checked on every save, and not proved: only staff can set someone else's name.
 - Only tested: every screen, the summaries in the lists of rounds, reading a history back in pages, which year the season opens on, reading a typed order of holes, and accounts. So are the other checks for stale screens, and races, lost replies and crashes.
-- Also only tested: whom an organizer may invite, that no other mutation adds a line, and that a round's other mutations accept a fair request and save what it asks. src/model.tests compares those with a plain model.
+- Also only tested: how a draw deals the golfers out, which hole a group starts on, whom an organizer may invite, that no other mutation adds a line, and that a round's other mutations accept a fair request and save what it asks. src/model.tests compares those with a plain model.
 - src/access.tests looks for leaks in every export, including any that's added later.
 
 ## Finding your way
 Start at src/state.stet for the data, src/rules.stet and src/invariants.stet for its rules, and src/access.stet for who may see and do what. Most other files in src/ export what the screens in site/src/ call, and share/ has what both sides use. You can skip the two files of lemmas. The .tests files open the real page for several people at once.
 
-The page uses Stet's look, data_table and its pagination, sortable, dialog, menus, tabs, toasts, tooltips, avatar and icons. It leaves out combobox for adding golfers, since each needs a handicap beside their name. It leaves out data_table's grid for entering scores, since that's done with a thumb, one hole at a time. A history is a list of sentences in one order, so it only uses data_table's pagination.
+The page uses Stet's look, data_table and its pagination, sortable, dialog, menus, tabs, toasts, tooltips, avatar and icons. It leaves out combobox for adding golfers, since each needs a handicap beside their name. It leaves out data_table's grid for entering scores, since that's done with a thumb, one hole at a time. It leaves out sortable's board for groups, since order within one means nothing, and a menu in each golfer's row saves dragging down a long list on a phone. The scorecard draws its own group headings, since data_table's GroupedTable needs a list that scrolls in a box of fixed height. A history is a list of sentences in one order, so it only uses data_table's pagination.
 
 ## Putting it online
 Stet's pages are experimental.
