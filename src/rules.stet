@@ -507,6 +507,7 @@ pub spec fn only_approves(
     identical(was, now)
       or (key.0 == round_id
         and key.1 == golfer_id
+        and now?.owner == round_id
         and opened(now)?.mark == opened(was)?.mark
         and opened(now)?.writer_id == opened(was)?.writer_id
         and opened(was)?.voucher_id is none
