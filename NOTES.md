@@ -2,17 +2,19 @@
 
 ## Open questions
 The spec is silent on these, so each has an answer that the owner may want to change.
-- **Can someone with a full card count as gone home?** Not today, since there's no blank for the organizer to mark. If they leave a group of two without vouching for their partner, the field waits until they do, or until the organizer goes back to setup and regroups, which removes every approval.
+- **Should holes that are already decided stand when a latecomer is let in?** Not today. A hole is awarded only when everyone's scores through it are approved, so they're all undecided until the latecomer's are, and can then go to someone else. No result may be undone in secret, so this adds a line to the history, though the ticket didn't ask for one.
+- **May a latecomer make a group of six?** Not today, since a group in play has two to five golfers. If every group has five, the only way to let them in is still to go back to setup.
 
 ## Rules that always hold
 
 ### Who may see and do what
 - A visitor can only sign in, create an account or reset a password.
 - Only a round's organizer and golfers see its golfers, groups, handicaps, scores and skins.
-- Someone with a round's link sees its course's name, its date and its organizer, and can ask to play.
+- Someone with a round's link sees its course's name, its date and its organizer, and can ask to play until it's finished.
 - Nobody becomes a golfer in someone else's round without having asked to play in it or accepted its invitation.
 - Someone who is invited also sees the handicap that they're offered, and no more. Until they accept they aren't a golfer, so the round affects neither their season nor their suggested handicap.
 - Only the organizer changes the course, invites golfers or lets them in, sets handicaps, groups and starting holes, and starts or finishes the round. They needn't play.
+- Only the organizer lets anyone into a round in play, and only themselves or someone who has asked. Nobody is let into a finished round.
 - Only the organizer can take someone else out of a round.
 - Each score, handicap, request, invitation and line of history belongs to the round that it's filed under. Deleting a round deletes its golfers' places, its groups, its requests, its invitations and its history.
 - Staff and admins look after accounts, and get no more of a round than anyone else.
@@ -36,14 +38,15 @@ The spec is silent on these, so each has an answer that the owner may want to ch
 
 ### History
 - No decided hole or finished round is undone without a lasting line that says who did it and how the skins stood.
-- A line is added when an edit, an erasure, an Undo or a return to setup makes a decided hole undecided, and when a finished round is reopened. One action adds one line, and nothing else adds any.
+- A line is added when an edit, an erasure, an Undo, a return to setup or letting a latecomer in makes a decided hole undecided, and when a finished round is reopened. One action adds one line, and nothing else adds any.
 - Nobody can change or remove a line, except by deleting its round.
 - The round's organizer and golfers can read its history at every stage, and nobody else can.
 - A round that has been reopened stays marked "Reopened" in the lists of rounds.
 
 ### Fair terms
 - A round begins in setup, and moves one stage at a time between setup, play and finished, in either direction. It's only deleted in setup.
-- The course, the date, the golfers, the handicaps, the groups and the starting holes only change while a round is being set up.
+- The course, the date, the golfers, the handicaps, the groups and the starting holes only change while a round is being set up, except that a latecomer can be let in during play, and put in one of its groups.
+- Letting a latecomer in changes nobody else's scores, approvals, handicap or group.
 - Taking a round back to setup removes every approval, so no skin changes hands unnoticed.
 - A round in play has at least two golfers, and no unanswered invitations.
 - In play, either there are no groups, or every golfer is in exactly one, of two to five golfers.
@@ -83,14 +86,22 @@ The spec is silent on these, so each has an answer that the owner may want to ch
 ### Groups
 - The organizer can put golfers in numbered groups, move them, take one out of their group, or clear the groups. Going back to setup keeps them, and "Play again" doesn't copy them.
 - "Draw groups" replaces any groups with the fewest of at most four. It deals from the lowest handicap, ties by name, back and forth: 1, 2, 3, 3, 2, 1, 1 and so on. Drawing and clearing ask first if there are groups to lose.
-- A golfer who joins has no group, and one who leaves loses their place.
+- A golfer who joins during setup has no group, and one who leaves loses their place.
 - A group ends when its last golfer leaves it. The others keep their numbers, and a new group takes the lowest that's free.
 - A group starts on the course's first hole until the organizer chooses another, which groups may share. The choice is forgotten when the group ends, the groups are drawn, or that hole is taken off the course.
 - If anyone is in a group, Tee off is refused until everyone is, and each group has two to five golfers. The refusal names every golfer and group to fix.
-- Someone counts as gone home while their card has a pick-up that the organizer marked, even if they're the organizer. They can still vouch.
+- Someone counts as gone home while their card has a pick-up that the organizer marked, even if they're the organizer. They can still vouch. Someone who leaves with a full card doesn't count, since they can vouch from home.
 - An approval stays when its exception ends, and its voucher can still undo it.
 - The Vouch buttons, "Waiting for your word" and the first screen's count offer exactly what you may vouch for.
 - Your screen opens on your first blank hole, counting from your group's starting hole and going round from the course's last hole to its first. The arrows follow that order, and stop at its ends.
 - A hole shows your own group, with the others a tap away. An organizer who isn't playing sees them all.
 - The scorecard is arranged by group, with each one's starting hole and the number of holes on which all its scores are approved.
 - The banner names the golfers that it's waiting for in your own group, and other groups by number. Until a hole has a score, it's waiting for "everyone".
+
+### Latecomers
+- A request to play stands until it's answered, through tee off, finishing and reopening. While the round is finished it isn't shown and can't be answered, and the link tells anyone who isn't in the round "This round has finished."
+- In play, the organizer sees the requests on the round's screen, and their count on the first screen. They can decline one, or let that person in with a handicap, or let themselves in. Someone who is declined can ask again.
+- In a round with groups, the organizer picks one that has fewer than five golfers. A latecomer can't start a new group.
+- A latecomer starts with a blank card and their whole handicap, and is then a golfer like any other. They enter "picked up" themselves for any hole that they missed.
+- If letting someone in adds a line to the history, the line names them, and its skins are those of the golfers who were already playing.
+- Inviting, removing a golfer, dropping out, changing a handicap and moving between groups all need setup, for a latecomer too.
