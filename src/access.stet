@@ -271,7 +271,7 @@ pub fn invitation(db: State, user: User, round_id: Str) -> Invitation {
     else fail calls.not_found("That link is wrong, or its round has been deleted.")
   status: InvitationStatus = if find_viewer(db, user, round_id) is not none {
     :belongs
-  } else if round.stage != :setup {
+  } else if round.stage == :finished {
     :too_late
   } else if offered_handicap(db, user, round_id) is some(handicap) {
     :invited(handicap)
@@ -310,6 +310,7 @@ pub fn offered_handicap(db: State, user: User, round_id: Str) -> Handicap? {
 pub type Action =
   | set_terms  // Change the course, the golfers, their handicaps or their groups, or tee off.
   | run_play   // Finish the round, take it back to setup, or pick up for someone.
+  | decline    // Say no to a request to play.
   | reopen
   | drop_out
   | keep_score  // Enter a score, or vouch for one.
@@ -336,6 +337,7 @@ table wrong_person(action: Action, is_organizer: Bool, is_golfer: Bool) -> Str? 
 table wrong_time(action: Action, stage: Stage) -> Str? {
   :set_terms or :drop_out  | :setup    => none
   :keep_score or :run_play | :in_play  => none
+  :decline | :setup or :in_play => none
   :reopen                  | :finished => none
   _                        | :setup    => "That can't be done while the round is being set up."
   _                        | :in_play  => "That can't be done while the round is in play."

@@ -69,7 +69,7 @@ pub fn teed_off() -> Game {
   game
 }
 
-fn planned() -> Game {
+pub fn planned() -> Game {
   olga = joined("olga")
   id = olga.send(Server.rounds.create(heath("2 4 1 3")))
   (cy, ann, bo) = (player(olga, id, "cy", 5), player(olga, id, "ann", 0), player(olga, id, "bo", 2))
@@ -79,6 +79,14 @@ fn planned() -> Game {
 pub fn player(organizer: TestClient, round_id: Str, name: Str, handicap: Handicap) -> Player {
   client = joined(name)
   Player { id: let_in(organizer, round_id, client, handicap), client }
+}
+
+// Has a new user ask to play.
+pub fn Game.asker(self, name: Str, handicap: Handicap = 6) -> Player {
+  client = joined(name)
+  client.send(Server.invitations.ask(@id, handicap))
+  request = @olga.send(Server.golfers.roster(@id)).requests.first_where(it => it.name == name)
+  Player { client, id: request?.id else panic("the organizer sees each request") }
 }
 
 pub fn Game.entering(

@@ -16,7 +16,7 @@ export query waiting(user: User, db: State) -> List<Invitation> { access.own_inv
 export mutation ask(user: User, edit db: State, id: Text, handicap: Handicap) {
   match access.invitation(db, user, id).status {
     :belongs => fail calls.invalid("You're already in this round.")
-    :too_late => fail calls.invalid("This round has already teed off.")
+    :too_late => fail calls.invalid("This round has finished.")
     :invited(_) =>
       fail calls.invalid("You've been invited to this round, so accept or decline that.")
     :may_ask | :asked => db.requests.put((id, user.id), Private(id, Entry { handicap }))
@@ -25,7 +25,7 @@ export mutation ask(user: User, edit db: State, id: Text, handicap: Handicap) {
 
 // The organizer's no to a request.
 export mutation decline(user: User, edit db: State, id: Text, person_id: Text) {
-  _ = access.permit(db, user, id, :set_terms)
+  _ = access.permit(db, user, id, :decline)
   db.requests.remove((id, person_id))
 }
 

@@ -86,7 +86,7 @@ test "of an Accept and a Tee off that race, just one goes through" with scenario
 
     status = cy.send(Server.invitations.open(id)).status
     expect (status == :belongs and answers == [changed, "accepted"])
-      or (status == :too_late and answers == ["accepted", not_open])
+      or (status == :may_ask and answers == ["accepted", not_open])
   })
 }
 

@@ -79,9 +79,9 @@ fn PlainRound.allows(self, who: Person, request: Request, club: [PlainRound]) ->
     (who == @organizer and @stage == :setup, who == @organizer and @stage == :in_play)
   plays = @handicaps.has(who) and @stage == :in_play
   match request {
-    :ask => @stage == :setup and not @has(who) and not @invited.has(who)
+    :ask => @stage is some(:setup | :in_play) and not @has(who) and not @invited.has(who)
     :accept | :turn_down => @invited.has(who)
-    :decline(_) => sets_up
+    :decline(_) => sets_up or runs
     :withdraw(person) => sets_up and @invited.has(person)
     :add(person, _) => {
       is_regular = club.any(other => other.has(who) and other.handicaps.has(person))

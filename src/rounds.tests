@@ -130,7 +130,6 @@ test "the terms are fixed while a round is in play" with scenarios {
     expect answer(game.olga, Server.rounds.update(id, Edit.of(heath(), heath()))) == in_play
     expect answer(game.olga, Server.rounds.delete(id)) == in_play
     expect answer(game.ann.client, Server.golfers.drop_out(id)) == in_play
-    expect answer(joined("di"), Server.invitations.ask(id, 9)) == "This round has already teed off."
   })
 }
 

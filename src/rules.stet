@@ -53,6 +53,10 @@ pub State is saved_state.Stored {
     )
     proved require kept_requests
 
+    kept_closing =
+      tx.keeps_rule("a finished round's requests don't change", requests_wait(before, after))
+    proved require kept_closing
+
     kept_invitations = tx.keeps_rule(
       "the organizer invites you, and either of you can end that",
       invitations_are_genuine(before, after, tx.user_id),
@@ -240,6 +244,12 @@ fn requests_are_genuine(before: State, after: State, user_id: Str) -> Bool {
   after.requests.all_changes(before.requests, ((round_id, person_id), _, request) => {
     person_id == user_id
       or (request is none and before.rounds.get(round_id)?.organizer_id == user_id)
+  })
+}
+
+fn requests_wait(before: State, after: State) -> Bool {
+  after.requests.all_changes(before.requests, ((round_id, _), _, _) => {
+    before.rounds.get(round_id)?.stage != :finished
   })
 }
 

@@ -132,6 +132,13 @@ test "you ask for yourself, and the organizer answers" {
   expect verdict("ann", :setup, db => db.requests.remove(("r", "di"))) == rule
 }
 
+test "a finished round's requests don't change" {
+  stage = each(Stage.all)
+  expected = if stage == :finished { "a finished round's requests don't change" } else { "allowed" }
+  expect verdict("ed", stage, db => db.requests.put(("r", "ed"), entry(9))) == expected
+  expect verdict("olga", stage, db => db.requests.remove(("r", "di"))) == expected
+}
+
 // The verdict on an edit in setup, when Ed is invited off 9.
 fn with_ed_invited(user_id: Str, make_edit: fn(edit State)) -> Text {
   var before = sample_state(:setup)

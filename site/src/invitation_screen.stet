@@ -30,7 +30,7 @@ view InvitationScreen(id: Text) at "/join/{id}" in Shell {
         "You've asked to play. Now {@invitation.organizer} has to let you in."
       </p>
       :invited(_) => <Offer invitation={@invitation}/>
-      :too_late => <p class="alert warning">"This round has already teed off."</p>
+      :too_late => <p class="alert warning">"This round has finished."</p>
       :belongs => {
         <p role="status">"You're in."</p>
         <a class="button primary" href="/rounds/{id}">"Go to the round"</a>

@@ -26,7 +26,7 @@ view RoundTile(round: Summary) {
         if round.stage == :in_play and round.scores_to_vouch > 0 {
           <span class="badge primary">"{round.scores_to_vouch} to vouch for"</span>
         }
-        if round.stage == :setup and round.requests > 0 {
+        if round.stage != :finished and round.requests > 0 {
           <span class="badge primary">"{round.requests} asking to play"</span>
         }
         if round.was_reopened { <span class="badge warning">"Reopened"</span> }
