@@ -7,3 +7,4 @@ pub type Undoing =
   | took_back_vouch(golfer_id: Text, hole: HoleNumber)
   | went_back_to_setup
   | reopened
+  | let_in(golfer_id: Text)  // No hole is decided while a latecomer's card is blank.

@@ -309,7 +309,7 @@ pub fn offered_handicap(db: State, user: User, round_id: Str) -> Handicap? {
 
 pub type Action =
   | set_terms  // Change the course, the golfers, their handicaps or their groups, or tee off.
-  | run_play   // Finish the round, take it back to setup, or pick up for someone.
+  | run_play   // Finish the round, take it back to setup, let someone in or pick up for them.
   | decline    // Say no to a request to play.
   | reopen
   | drop_out
@@ -335,13 +335,13 @@ table wrong_person(action: Action, is_organizer: Bool, is_golfer: Bool) -> Str? 
 }
 
 table wrong_time(action: Action, stage: Stage) -> Str? {
-  :set_terms or :drop_out  | :setup    => none
-  :keep_score or :run_play | :in_play  => none
-  :decline | :setup or :in_play => none
-  :reopen                  | :finished => none
-  _                        | :setup    => "That can't be done while the round is being set up."
-  _                        | :in_play  => "That can't be done while the round is in play."
-  _                        | :finished => "This round is finished."
+  :set_terms or :drop_out  | :setup             => none
+  :keep_score or :run_play | :in_play           => none
+  :decline                 | :setup or :in_play => none
+  :reopen                  | :finished          => none
+  _                        | :setup             => "That can't be done while the round is being set up."
+  _                        | :in_play           => "That can't be done while the round is in play."
+  _                        | :finished          => "This round is finished."
 }
 
 const max_rounds = 1000
@@ -409,12 +409,19 @@ pub fn Viewer.score_vouched_for(self, db: State, golfer_id: Str, hole: Int) -> S
   fail calls.forbidden("That score doesn't have your approval.")
 }
 
+const has_not_asked = "They haven't asked to play. Send them the round's link."
+
 // An organizer can't put a stranger in their round.
 pub fn check_may_add(db: State, user: User, organizer: Viewer, person_id: Str) {
   known = organizer.requests(db) + regulars(db, user, organizer)
   if person_id != user.id and not known.any(person => person.id == person_id) {
-    fail calls.forbidden("They haven't asked to play. Send them the round's link.")
+    fail calls.forbidden(has_not_asked)
   }
+}
+
+// There are no invitations in play, so even a regular has to ask.
+pub fn check_may_let_in(db: State, organizer: Viewer, person_id: Str) {
+  if not has_agreed(db, organizer, person_id) { fail calls.forbidden(has_not_asked) }
 }
 
 // Anyone else has to accept an invitation first.

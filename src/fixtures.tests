@@ -89,6 +89,14 @@ pub fn Game.asker(self, name: Str, handicap: Handicap = 6) -> Player {
   Player { client, id: request?.id else panic("the organizer sees each request") }
 }
 
+pub fn Game.letting_in(self, person: Player, handicap: Handicap) -> ExportCall<()> {
+  Server.golfers.let_in(@id, person.id, handicap)
+}
+
+pub fn Game.organizer(self) -> Player {
+  Player { client: @olga, id: @olga.send(Server.rounds.overview(@id)).my_id }
+}
+
 pub fn Game.entering(
   self,
   hole: HoleNumber,

@@ -1,10 +1,13 @@
 // Who plays in a round, and off what handicap.
 import calls { Edit }
-import server/backend { User }
+import server/backend { Now, User }
 import server/private_rows { Private }
 import ../share/handicap { Handicap }
 import ./access { Entrant, Viewer }
+import ./history
 import ./state { Entry, State }
+
+const already_in = "They're already in this round."
 
 // Only the organizer is sent `invited`, and `requests` and `regulars`, whom they can add.
 pub data Roster {
@@ -27,7 +30,7 @@ export query roster(user: User, db: State, id: Text) -> Roster {
 // A regular who hasn't asked to play is only invited.
 export mutation add(user: User, edit db: State, id: Text, golfer_id: Text, handicap: Handicap) {
   organizer = access.permit(db, user, id, :set_terms)
-  if db.golfers.has((id, golfer_id)) { fail calls.invalid("They're already in this round.") }
+  if db.golfers.has((id, golfer_id)) { fail calls.invalid(already_in) }
   if db.invitations.has((id, golfer_id)) { fail calls.invalid("They're already invited.") }
   access.check_may_add(db, user, organizer, golfer_id)
   if access.has_agreed(db, organizer, golfer_id) {
@@ -36,6 +39,18 @@ export mutation add(user: User, edit db: State, id: Text, golfer_id: Text, handi
   } else {
     db.invitations.insert((id, golfer_id), Private(id, Entry { handicap }))
   }
+}
+
+// Lets a latecomer into a round that's in play.
+export mutation let_in(user: User, now: Now, edit db: State, id: Text, golfer_id: Text, handicap: Handicap) {
+  organizer = access.permit(db, user, id, :run_play)
+  if db.golfers.has((id, golfer_id)) { fail calls.invalid(already_in) }
+  access.check_may_let_in(db, organizer, golfer_id)
+  if organizer.lineup(db).leaves_out(golfer_id) { fail calls.invalid("Pick a group for them.") }
+
+  history.record(edit db, organizer, now, :let_in(golfer_id))
+  db.requests.remove((id, golfer_id))
+  db.golfers.insert((id, golfer_id), Private(id, Entry { handicap }))
 }
 
 export mutation set_handicap(

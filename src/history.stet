@@ -38,7 +38,7 @@ fn undoes_a_result(undoing: Undoing, holes: [PlayedHole]) -> Bool {
   match undoing {
     :changed_score(hole, _, _) | :took_back_vouch(_, hole) =>
       holes.any(it => it.number == hole and it.result is not :undecided)
-    :went_back_to_setup => holes.any(it => it.result is not :undecided)
+    :went_back_to_setup | :let_in(_) => holes.any(it => it.result is not :undecided)
     :reopened => true
   }
 }
@@ -53,6 +53,7 @@ pub data ShownLine {
   at: Moment,
   undoing: Undoing,
   stood: List<ShownSkins>,
+  latecomer: Text?,  // Their name, if the author let someone else in. They aren't in `stood`.
 }
 
 // The first page has the newest lines.
@@ -81,12 +82,19 @@ fn shown_line(db: State, viewer: Viewer, number: Int) -> ShownLine {
     skins: it.skins,
   })
 
+  latecomer = if line.undoing is :let_in(id) and id != line.author_id {
+    some(account.name_of(db, id))
+  } else {
+    none
+  }
+
   ShownLine {
     number,
     author: account.name_of(db, line.author_id),
     at: line.at,
     undoing: line.undoing,
     stood,
+    latecomer,
   }
 }
 
@@ -118,7 +126,7 @@ pub spec fn keeps_record(
 spec fn calls_for_a_line(db: State, round_id: Str, undoing: Undoing) -> Bool {
   match undoing {
     :changed_score(hole, _, _) | :took_back_vouch(_, hole) => db.has_decided(round_id, hole)
-    :went_back_to_setup => any hole: Int { db.has_decided(round_id, hole) }
+    :went_back_to_setup | :let_in(_) => any hole: Int { db.has_decided(round_id, hole) }
     :reopened => true
   }
 }

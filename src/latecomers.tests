@@ -1,13 +1,33 @@
 // Joining a round after it has teed off.
+import calls { ExportCall, Seen }
 import test_tabs { css }
-import server/scenarios { wait }
+import server/scenarios { kill, start, wait }
+import ../share/course { HoleNumber }
+import ../share/score { HoleMark }
 import ./account { joined }
-import ./fixtures { Game, answer, not_in_round, only_organizer, teed_off }
+import ./fixtures {
+  Game, Player, answer, heath, not_in_round, only_organizer, planned, player, teed_off, teeing_off,
+}
 import ./golfers
 import ./invitations
 import ./main { play }
 import ./rounds
 import ./scorecards
+import ./scores
+
+const in_play = "That can't be done while the round is in play."
+const has_not_asked = "They haven't asked to play. Send them the round's link."
+
+// The strokes that someone gets on each hole.
+fn strokes_of(game: Game, golfer: Player) -> List<Int> {
+  card = golfer.client.send(Server.scorecards.get(game.id)).my_card() else return []
+  card.squares.map(it => it.deduction)
+}
+
+fn vouching_for_pick_up(game: Game, golfer: Player, hole: HoleNumber) -> ExportCall<()> {
+  marks: List<HoleMark> = [HoleMark { hole, mark: :picked_up }]
+  Server.scores.vouch(game.id, golfer.id, Seen.of(marks))
+}
 
 fn asking(game: Game) -> List<Text> {
   game.olga.send(Server.golfers.roster(game.id)).requests.map(it => "{it.name} {it.handicap}")
@@ -40,12 +60,119 @@ test "a request waits while its round is finished, and nobody else can ask"
       expect answer(person, Server.invitations.ask(game.id, 9)) == "This round has finished."
     }
 
-    expect answer(game.olga, Server.invitations.decline(game.id, flo.id))
-      == "This round is finished."
+    for call in [
+      game.letting_in(flo, 3),
+      game.letting_in(game.organizer(), 3),
+      Server.invitations.decline(game.id, flo.id),
+    ] {
+      expect answer(game.olga, call) == "This round is finished."
+    }
+
     wait(2s)
     expect home.count(css(".badge")) == 0
 
     game.olga.send(Server.rounds.reopen(game.id))
     expect asking(game) == ["flo 6"]
+    expect answer(game.olga, game.letting_in(flo, 3)) == "accepted"
+  })
+}
+
+test "a latecomer asks, is let in with a blank card, and plays like anyone else"
+    with scenarios, test_tabs {
+  play(() => {
+    game = teed_off()
+    (id, olga, ann) = (game.id, game.olga, game.ann.client)
+    client = joined("flo")
+    phone = client.open_tab("/join/{id}")
+    phone.type("Your handicap", "6")
+    phone.click("Ask to play")
+    expect phone.is_visible("You've asked to play. Now olga has to let you in.")
+    expect answer(client, Server.scorecards.get(id)) == not_in_round
+    expect olga.open_tab("/").texts(css(".badge")) == ["1 asking to play"]
+    expect ann.open_tab("/").count(css(".badge")) == 0
+    expect ann.send(Server.golfers.roster(id)).requests.is_empty()
+
+    flo = Player { client, id: olga.send(Server.golfers.roster(id)).requests[0].id }
+    expect answer(ann, game.letting_in(flo, 3)) == only_organizer
+    expect answer(client, game.letting_in(flo, 3)) == not_in_round
+    olga.send(game.letting_in(flo, 3))
+    expect olga.send(Server.rounds.overview(id)).stage == :in_play and asking(game).is_empty()
+    expect game.cards()[3] == "- - - -" and strokes_of(game, flo) == [1, 1, 0, 1]
+
+    game.play_hole(1, 4, 5, 6)
+    wait(2s)
+    phone.click("Go to the round")
+    expect phone.texts(css(".news p")) == ["Waiting for a score from flo."]
+    client.send(game.entering(1, 4))
+    ann.send(game.vouching(flo, 1, 4))
+    expect game.skins() == "0 0 0 1, 0 carried, 3 to play"
+    ann.send(game.entering(2, 5))
+    expect answer(client, game.vouching(game.ann, 2, 5)) == "accepted"
+  })
+}
+
+test "a request from before tee off stands, but someone who was only invited has to ask"
+    with scenarios {
+  play(() => {
+    game = planned()
+    (id, olga) = (game.id, game.olga)
+    hal = player(olga, olga.send(Server.rounds.create(heath())), "hal", 9)
+    olga.send(Server.golfers.add(id, hal.id, 9))
+    gus = game.asker("gus")
+    expect answer(olga, game.letting_in(gus, 6))
+      == "That can't be done while the round is being set up."
+    olga.send(teeing_off(id, left_out: [hal.id]))
+
+    olga.send(game.letting_in(gus, 6))
+    expect answer(olga, Server.golfers.add(id, hal.id, 9)) == in_play
+    expect answer(olga, game.letting_in(hal, 9)) == has_not_asked
+    hal.client.send(Server.invitations.ask(id, 9))
+    olga.send(Server.invitations.decline(id, hal.id))
+    expect answer(olga, game.letting_in(hal, 9)) == has_not_asked
+    expect game.scorecard().cards.map(it => it.name) == ["ann", "bo", "cy", "gus"]
+    expect answer(hal.client, Server.invitations.ask(id, 9)) == "accepted"
+  })
+}
+
+test "an organizer who isn't playing lets themselves in" with scenarios {
+  play(() => {
+    game = teed_off()
+    game.ann.client.send(game.entering(1, 4))
+    game.olga.send(game.letting_in(game.organizer(), 10))
+    expect strokes_of(game, game.organizer()) == [2, 3, 2, 3]
+    game.olga.send(game.vouching(game.ann, 1, 4))
+    game.olga.send(game.entering(1, 6))
+    expect game.cards() == ["4 - - -", "- - - -", "- - - -", "6 - - -"]
+  })
+}
+
+test "decided holes wait for a latecomer, and the history says how the skins stood"
+    with scenarios, test_tabs {
+  play(() => {
+    game = teed_off()
+    game.play_hole(1, 3, 7, 8)
+    game.play_hole(2, 3, 7, 8)
+    is_organizer = each(false, true)
+    late = if is_organizer { game.organizer() } else { game.asker("flo") }
+    game.olga.send(game.letting_in(late, 3))
+    expect game.skins() == "0 0 0 0, 0 carried, 4 to play"
+
+    // With no hole decided, a second latecomer undoes nothing.
+    gus = game.asker("gus")
+    game.olga.send(game.letting_in(gus, 0))
+    for golfer in [late, gus] {
+      for hole in 1..=2 {
+        golfer.client.send(Server.scores.enter(game.id, hole, Seen.of([none]), :picked_up))
+        game.bo.client.send(vouching_for_pick_up(game, golfer, hole))
+      }
+    }
+
+    expect game.skins() == "2 0 0 0 0, 0 carried, 2 to play"
+    kill()
+    start([])
+    tab = game.open(game.ann)
+    expect tab.texts(css(".deed"))
+      == ["olga let {if is_organizer { "themselves" } else { "flo" }} in as a latecomer"]
+    expect tab.texts(css(".stood")) == ["Skins before: ann 2, bo 0, cy 0"]
   })
 }

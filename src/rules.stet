@@ -42,7 +42,7 @@ pub State is saved_state.Stored {
     proved require kept_stages
 
     kept_golfers = tx.keeps_rule(
-      "only the organizer picks golfers and handicaps, and only in setup",
+      "only the organizer picks golfers and handicaps, and in play only adds a golfer",
       golfers_follow_setup(before, after, tx.user_id),
     )
     proved require kept_golfers
@@ -218,6 +218,8 @@ table may_move(was: Stage?, now: Stage?) -> Bool {
 fn golfers_follow_setup(before: State, after: State, user_id: Str) -> Bool {
   after.golfers.all_changes(before.golfers, ((round_id, golfer_id), was, entry) => {
     round = before.rounds.get(round_id) else return false
+    if round.stage == :in_play { return round.organizer_id == user_id and was is none }
+
     is_dropping_out = golfer_id == user_id and entry is none
     is_accepting = golfer_id == user_id
       and was is none
@@ -421,13 +423,12 @@ fn scores_change_in_play(before: State, after: State) -> Bool {
 // ## History
 
 // A return to setup is tested once, as a change to its round, and not for each approval that goes.
+// A latecomer undoes every decided hole, since they have no approved score.
 fn undoings_are_recorded(before: State, after: State, user_id: Str) -> Bool {
   after.rounds.all_changes(before.rounds, (id, was, now) => {
     round = was else return true
     is_reopened = round.stage == :finished and now?.stage != :finished
-    is_wiped = round.stage == :in_play
-      and now?.stage == :setup
-      and round.course.hardest_first.any(hole => before.is_decided(id, hole.number))
+    is_wiped = round.stage == :in_play and now?.stage == :setup and before.has_a_result(id, round)
     not (is_reopened or is_wiped) or adds_a_line(before, after, id, user_id)
   })
     and after.scores.all_changes(before.scores, ((id, _, hole), was, now) => {
@@ -437,6 +438,17 @@ fn undoings_are_recorded(before: State, after: State, user_id: Str) -> Bool {
         or adds_a_line(before, after, id, user_id)
         or not before.is_decided(id, hole)
     })
+    and after.golfers.all_changes(before.golfers, ((id, _), was, _) => {
+      round = before.rounds.get(id) else return true
+      is_latecomer = was is none and round.stage != :setup
+      not is_latecomer
+        or adds_a_line(before, after, id, user_id)
+        or not before.has_a_result(id, round)
+    })
+}
+
+fn State.has_a_result(self, round_id: Str, round: Round) -> Bool {
+  round.course.hardest_first.any(hole => @is_decided(round_id, hole.number))
 }
 
 fn adds_a_line(before: State, after: State, round_id: Str, user_id: Str) -> Bool {

@@ -111,8 +111,8 @@ test "a round moves one stage at a time" {
   ]
 }
 
-test "only the organizer picks golfers and handicaps, and only in setup" {
-  rule = "only the organizer picks golfers and handicaps, and only in setup"
+test "only the organizer picks golfers and handicaps, and in play only adds a golfer" {
+  rule = "only the organizer picks golfers and handicaps, and in play only adds a golfer"
   expect verdict("olga", :setup, db => db.golfers.put(("r", "ann"), entry(20))) == "allowed"
   expect verdict("cy", :setup, db => db.golfers.remove(("r", "cy"))) == "allowed"
   expect verdict("ann", :setup, db => db.golfers.put(("r", "ann"), entry(20))) == rule
@@ -121,7 +121,10 @@ test "only the organizer picks golfers and handicaps, and only in setup" {
 
   later = each(Stage.in_play, Stage.finished)
   expect verdict("olga", later, db => db.golfers.put(("r", "ann"), entry(20))) == rule
-  expect verdict("cy", later, db => db.golfers.remove(("r", "cy"))) == rule
+  expect verdict(each("cy", "olga"), later, db => db.golfers.remove(("r", "cy"))) == rule
+  expect verdict(each("ann", "di"), later, db => db.golfers.put(("r", "di"), entry(9))) == rule
+  expect verdict("olga", later, db => db.golfers.put(("r", each("di", "olga")), entry(9)))
+    == if later == :in_play { "allowed" } else { rule }
 }
 
 test "you ask for yourself, and the organizer answers" {
@@ -151,10 +154,11 @@ test "nobody becomes a golfer without agreeing" {
   expect with_ed_invited("olga", db => db.golfers.put(("r", each("di", "olga")), entry(9)))
     == "allowed"
   expect with_ed_invited("olga", db => db.golfers.put(("r", each("ed", "flo")), entry(9))) == rule
+  expect verdict("olga", :in_play, db => db.golfers.put(("r", "flo"), entry(9))) == rule
 }
 
 test "someone who is invited only puts themselves in, at the handicap that was offered" {
-  rule = "only the organizer picks golfers and handicaps, and only in setup"
+  rule = "only the organizer picks golfers and handicaps, and in play only adds a golfer"
   expect with_ed_invited("ed", db => db.golfers.put(("r", "ed"), entry(9))) == "allowed"
   expect with_ed_invited("ed", db => db.golfers.put(("r", "ed"), entry(20))) == rule
   expect with_ed_invited("ann", db => db.golfers.put(("r", "ed"), entry(9))) == rule
@@ -385,6 +389,18 @@ test "a decided hole isn't undone without a line" {
   })
 
   expect undone == if author_id == who { "allowed" } else { undoing_is_recorded }
+}
+
+test "a latecomer doesn't undo a decided hole without a line" {
+  var before = sample_state(:in_play)
+  for id in ["bo", "cy"] { before.scores.insert(("r", id, 1), scored(4, "ann")) }
+  has_line = each(true, false)
+  let_in = verdict_from(before, "olga", db => {
+    db.golfers.put(("r", "di"), entry(9))
+    if has_line { db.history.put(("r", 0), line_by("olga")) }
+  })
+
+  expect let_in == if has_line { "allowed" } else { undoing_is_recorded }
 }
 
 test "a round isn't reopened without a line" {

@@ -43,6 +43,7 @@ fn deed_text(line: ShownLine) -> Text {
     }
     :went_back_to_setup => "took the round back to setup"
     :reopened => "reopened the round"
+    :let_in(_) => "let {line.latecomer else "themselves"} in as a latecomer"
   }
 }
 
