@@ -23,6 +23,8 @@ pub fn Lineup.size_of(self, number: GroupNumber) -> Int {
   @places.count((_, group) => group == number)
 }
 
+pub fn Lineup.is_full(self, number: GroupNumber) -> Bool { @size_of(number) >= 5 }
+
 // Whether there are groups, and this golfer is in none of them.
 pub fn Lineup.leaves_out(self, golfer_id: Str) -> Bool {
   not @places.is_empty() and not @places.has(golfer_id)

@@ -89,8 +89,8 @@ pub fn Game.asker(self, name: Str, handicap: Handicap = 6) -> Player {
   Player { client, id: request?.id else panic("the organizer sees each request") }
 }
 
-pub fn Game.letting_in(self, person: Player, handicap: Handicap) -> ExportCall<()> {
-  Server.golfers.let_in(@id, person.id, handicap)
+pub fn Game.letting_in(self, person: Player, handicap: Handicap, group: GroupNumber? = none) -> ExportCall<()> {
+  Server.golfers.let_in(@id, person.id, handicap, group)
 }
 
 pub fn Game.organizer(self) -> Player {

@@ -3,7 +3,9 @@ import calls { Edit }
 import server/backend { Now, User }
 import server/private_rows { Private }
 import ../share/handicap { Handicap }
+import ../share/lineup { GroupNumber }
 import ./access { Entrant, Viewer }
+import ./groups
 import ./history
 import ./state { Entry, State }
 
@@ -41,16 +43,21 @@ export mutation add(user: User, edit db: State, id: Text, golfer_id: Text, handi
   }
 }
 
-// Lets a latecomer into a round that's in play.
-export mutation let_in(user: User, now: Now, edit db: State, id: Text, golfer_id: Text, handicap: Handicap) {
+// Lets a latecomer into a round that's in play. `group` is none if it has no groups.
+export mutation let_in(user: User, now: Now, edit db: State, id: Text, golfer_id: Text, handicap: Handicap, group: GroupNumber?) {
   organizer = access.permit(db, user, id, :run_play)
   if db.golfers.has((id, golfer_id)) { fail calls.invalid(already_in) }
   access.check_may_let_in(db, organizer, golfer_id)
-  if organizer.lineup(db).leaves_out(golfer_id) { fail calls.invalid("Pick a group for them.") }
+  var lineup = organizer.lineup(db)
+  groups.check_has_room(lineup, group)
 
   history.record(edit db, organizer, now, :let_in(golfer_id))
   db.requests.remove((id, golfer_id))
   db.golfers.insert((id, golfer_id), Private(id, Entry { handicap }))
+  if group is some(number) {
+    lineup.places[golfer_id] = number
+    db.lineups.put(id, Private(id, lineup))
+  }
 }
 
 export mutation set_handicap(

@@ -71,6 +71,17 @@ export mutation clear(user: User, edit db: State, id: Text) {
   db.lineups.remove(id)
 }
 
+// Refuses a place for a latecomer that would leave the groups unfit to play.
+pub fn check_has_room(lineup: Lineup, group: GroupNumber?) {
+  number = group else {
+    if lineup.places.is_empty() { return }
+    fail calls.invalid("Pick a group for them.")
+  }
+
+  if not lineup.has_group(number) { fail calls.invalid("Nobody is in group {number}.") }
+  if lineup.is_full(number) { fail calls.invalid("Group {number} already has five golfers.") }
+}
+
 // Refuses to let a round tee off until its groups are fit to play, and names all there is to fix.
 pub fn check_ready(db: State, organizer: Viewer) {
   claim succeeds == db.has_playable_groups(organizer.round_id)

@@ -1,14 +1,17 @@
 // Joining a round after it has teed off.
-import calls { ExportCall, Seen }
+import calls { Edit, ExportCall, Seen }
+import tasks
 import test_tabs { css }
 import server/scenarios { kill, start, wait }
 import ../share/course { HoleNumber }
 import ../share/score { HoleMark }
 import ./account { joined }
 import ./fixtures {
-  Game, Player, answer, heath, not_in_round, only_organizer, planned, player, teed_off, teeing_off,
+  Game, Outing, Player, answer, heath, not_in_round, only_organizer, outing_in_play, planned,
+  player, teed_off, teeing_off,
 }
 import ./golfers
+import ./history
 import ./invitations
 import ./main { play }
 import ./rounds
@@ -174,5 +177,56 @@ test "decided holes wait for a latecomer, and the history says how the skins sto
     expect tab.texts(css(".deed"))
       == ["olga let {if is_organizer { "themselves" } else { "flo" }} in as a latecomer"]
     expect tab.texts(css(".stood")) == ["Skins before: ann 2, bo 0, cy 0"]
+  })
+}
+
+// ## With groups
+
+test "a latecomer joins one of the groups, and anything more needs setup"
+    with scenarios, test_tabs {
+  play(() => {
+    Outing { game, di, ed } = outing_in_play()
+    (id, olga) = (game.id, game.olga)
+    game.play_among(3, [(di, 4), (ed, 6)])
+    (flo, before) = (game.asker("flo"), game.scorecard().cards)
+    expect answer(olga, game.letting_in(flo, 3)) == "Pick a group for them."
+    expect answer(olga, game.letting_in(flo, 3, group: 3)) == "Nobody is in group 3."
+    olga.send(game.letting_in(flo, 3, group: 2))
+    expect game.scorecard().cards[..5] == before
+    expect game.scorecard().cards[3..5].map(it => it.squares[2].voucher else "") == ["ed", "di"]
+    expect olga.send(Server.history.page(id, 1)).lines.is_empty()
+    expect game.open(flo).texts(css(".tee-sign h2")) == ["Hole 3"]
+
+    flo.client.send(Server.scores.enter(id, 3, Seen.of([none]), :picked_up))
+    vouch = vouching_for_pick_up(game, flo, 3)
+    expect answer(game.ann.client, vouch) == "Only someone in their own group can vouch for hole 3."
+    expect answer(di.client, vouch) == "accepted"
+
+    expect answer(olga, game.letting_in(flo, 3, group: 2)) == "They're already in this round."
+    expect answer(olga, Server.golfers.set_handicap(id, flo.id, Edit.of(3, 6))) == in_play
+    expect answer(olga, game.moving(flo, 1)) == in_play
+    expect answer(olga, Server.golfers.remove(id, game.cy.id)) == in_play
+    expect answer(game.cy.client, Server.golfers.drop_out(id)) == in_play
+    olga.send(Server.rounds.back_to_setup(id))
+    expect game.lineup() == ["1 from 1: ann bo cy", "2 from 3: di ed flo"]
+    expect game.scorecard().cards[5].handicap == 3 and game.cards()[5] == "- - X -"
+  })
+}
+
+test "a round without groups doesn't get one from a latecomer" with scenarios {
+  play(() => {
+    game = teed_off()
+    expect answer(game.olga, game.letting_in(game.asker("flo"), 3, group: 1))
+      == "Nobody is in group 1."
+  })
+}
+
+test "of three latecomers who are let into a group of three at once, two get in" with scenarios {
+  play(() => {
+    game = outing_in_play().game
+    let_ins = ["flo", "gus", "hal"].map(name => game.letting_in(game.asker(name), 3, group: 1))
+    answers = simulate(only: [], () => tasks.map_index(3, i => answer(game.olga, let_ins[i])))
+    expect answers.sorted() == ["Group 1 already has five golfers.", "accepted", "accepted"]
+    expect game.scorecard().groups().map(it => it.cards.size) == [5, 2] and asking(game).size == 1
   })
 }

@@ -278,7 +278,7 @@ pub type Write =
   | reopen
   | delete
   | add(Text, Handicap)
-  | let_in(Text, Handicap)
+  | let_in(Text, Handicap, GroupNumber?)
   | set_handicap(Text, Edit<Handicap>)
   | remove(Text)
   | drop_out
@@ -302,7 +302,7 @@ fn send(user: User, now: Now, edit db: State, id: Text, write: Write) {
     :reopen => rounds.reopen(user, now, edit db, id)
     :delete => rounds.delete(user, edit db, id)
     :add(who, handicap) => golfers.add(user, edit db, id, who, handicap)
-    :let_in(who, handicap) => golfers.let_in(user, now, edit db, id, who, handicap)
+    :let_in(who, handicap, group) => golfers.let_in(user, now, edit db, id, who, handicap, group)
     :set_handicap(who, change) => { _ = golfers.set_handicap(user, edit db, id, who, change) }
     :remove(who) => golfers.remove(user, edit db, id, who)
     :drop_out => golfers.drop_out(user, edit db, id)

@@ -74,7 +74,7 @@ pub State is saved_state.Stored {
     proved require kept_courses
 
     kept_groups = tx.keeps_rule(
-      "only the organizer changes the groups, and only in setup",
+      "only the organizer changes the groups, and in play only places a latecomer",
       groups_follow_setup(before, after, tx.user_id),
     )
     proved require kept_groups
@@ -265,12 +265,28 @@ fn courses_are_fixed(before: State, after: State) -> Bool {
 fn groups_follow_setup(before: State, after: State, user_id: Str) -> Bool {
   after.lineups.all_changes(before.lineups, (id, was, now) => {
     round = before.rounds.get(id) else return false
+    if round.stage == :in_play {
+      return round.organizer_id == user_id
+        and opened(was) is some(lineup)
+        and opened(now) is some(grown)
+        and before.only_places_latecomers(id, lineup, grown)
+    }
+
     is_dropping_out = not after.golfers.has((id, user_id))
       and opened(was) is some(lineup)
       and opened(now) is some(left)
       and only_loses_place(lineup, left, user_id)
     round.stage == :setup and (round.organizer_id == user_id or is_dropping_out)
   })
+}
+
+// Those who were playing stay where they were, and anyone else joins one of their groups.
+fn State.only_places_latecomers(self, round_id: Str, was: Lineup, now: Lineup) -> Bool {
+  was.starting_holes == now.starting_holes
+    and was.places.all((id, _) => now.places.has(id))
+    and now.places.all((id, group) => {
+      was.places.get(id) == group or (not @golfers.has((round_id, id)) and was.has_group(group))
+    })
 }
 
 // If that ends their group, its starting hole may go too.

@@ -459,13 +459,53 @@ fn in_one_group(user_id: Str, stage: Stage, make_edit: fn(edit State)) -> Text {
   verdict_from(before, user_id, make_edit)
 }
 
-test "only the organizer changes the groups, and only in setup" {
-  rule = "only the organizer changes the groups, and only in setup"
+test "only the organizer changes the groups, and in play only places a latecomer" {
+  rule = "only the organizer changes the groups, and in play only places a latecomer"
   expect in_one_group("olga", :setup, db => db.lineups.put("r", grouped(2))) == "allowed"
   expect in_one_group("cy", :setup, db => db.lineups.put("r", grouped(2))) == rule
   expect in_one_group("cy", :setup, db => db.lineups.put("r", grouped(none))) == rule
   expect in_one_group("olga", each(Stage.in_play, Stage.finished), db => db.lineups.remove("r"))
     == rule
+}
+
+test "a latecomer joins a group that's playing, and changes nothing else about the groups" {
+  mistake = each(0..5)
+  let_in = in_one_group("olga", :in_play, db => {
+    var lineup = Lineup {}.moved("ann", 1).moved("bo", 1).moved("cy", 1).moved("di", 1)
+    lineup.starting_holes[1] = 2
+    match mistake {
+      1 => lineup.places["di"] = 2
+      2 => lineup.places["cy"] = 2
+      3 => lineup = lineup.moved("cy", none)
+      4 => lineup.starting_holes[1] = 1
+      else => {}
+    }
+
+    db.golfers.put(("r", "di"), entry(9))
+    db.lineups.put("r", Private("r", lineup))
+  })
+
+  expect let_in
+    == if mistake == 0 {
+      "allowed"
+    } else {
+      "only the organizer changes the groups, and in play only places a latecomer"
+    }
+
+  expect in_one_group("olga", :in_play, db => db.golfers.put(("r", "di"), entry(9)))
+    == "in play, any groups have everyone, in twos to fives"
+}
+
+test "a golfer in play isn't moved to another group" {
+  var before = sample_state(:in_play)
+  for id in ["ed", "flo"] { before.golfers.insert(("r", id), entry(9)) }
+  lineup = Lineup {}.moved("ann", 1).moved("bo", 1).moved("cy", 1).moved("ed", 2).moved("flo", 2)
+  before.lineups.insert("r", Private("r", lineup))
+  expect verdict_from(
+    before,
+    "olga",
+    db => db.lineups.put("r", Private("r", lineup.moved("cy", 2))),
+  ) == "only the organizer changes the groups, and in play only places a latecomer"
 }
 
 test "a golfer who drops out takes their own place with them, and nothing else" {
@@ -477,7 +517,7 @@ test "a golfer who drops out takes their own place with them, and nothing else" 
 
   expect dropped_out
     == if takes_more {
-      "only the organizer changes the groups, and only in setup"
+      "only the organizer changes the groups, and in play only places a latecomer"
     } else {
       "allowed"
     }
