@@ -230,3 +230,57 @@ test "of three latecomers who are let into a group of three at once, two get in"
     expect game.scorecard().groups().map(it => it.cards.size) == [5, 2] and asking(game).size == 1
   })
 }
+
+// ## On the organizer's screen
+
+test "the organizer answers requests on the round's screen, and nobody else sees them"
+    with scenarios, test_tabs {
+  play(() => {
+    game = teed_off()
+    (desk, anns) = (game.open(game.organizer()), game.open(game.ann))
+    (flo, _) = (game.asker("flo"), game.asker("gus"))
+    wait(2s)
+    expect desk.count(css(".latecomers li")) == 3 and anns.count(css(".latecomers")) == 0
+    expect desk.count(css(".latecomers select, .latecomers > small")) == 0
+    desk.click("Decline gus")
+
+    flo.client.send(Server.invitations.ask(game.id, 54))
+    game.play_hole(1, 3, 7, 8)
+    wait(2s)
+    expect desk.value("flo's handicap") == "6"
+    expect desk.texts(css(".latecomers > small")) == [
+      "If you let someone in, the holes that are decided will wait for their scores or pick-ups, and could change hands.",
+    ]
+    desk.type("flo's handicap", "3")
+    desk.click("Let flo in")
+    expect game.scorecard().cards.map(it => it.handicap) == [0, 2, 5, 3]
+    expect desk.texts(css(".latecomers small")) == ["Are you playing too?"]
+
+    game.olga.send(game.finishing())
+    wait(2s)
+    expect desk.count(css(".latecomers")) == 0
+  })
+}
+
+test "the organizer picks a group that has room, for a latecomer or for themselves"
+    with scenarios, test_tabs {
+  play(() => {
+    game = outing_in_play().game
+    game.olga.send(game.letting_in(game.asker("flo"), 3, group: 1))
+    _ = game.asker("gus")
+    desk = game.open(game.organizer())
+    desk.click("Let gus in")
+    expect asking(game) == ["gus 6"]
+    desk.type("gus's group", "1")
+    desk.click("Let gus in")
+    expect desk.texts(css(".latecomers option"))
+      == ["Pick a group", "Group 1: full", "Group 2: di and ed"]
+    expect desk.texts(css(".latecomers option[disabled]")) == ["Group 1: full"]
+
+    desk.type("olga's group", "2")
+    desk.type("olga's handicap", "10")
+    desk.click("Let olga in")
+    expect game.lineup() == ["1 from 1: ann bo cy flo gus", "2 from 3: di ed olga"]
+    expect desk.texts(css(".tee-sign h2")) == ["Hole 3"] and desk.count(css(".latecomers")) == 0
+  })
+}

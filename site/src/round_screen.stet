@@ -1,12 +1,14 @@
 // One round. What it shows depends on the round's stage.
 import locale
 import ../../share/scorecard { Scorecard }
+import ../../src/access { Entrant }
 import ../../src/golfers
 import ../../src/history
 import ../../src/rounds { Overview }
 import ../../src/scorecards
 import ./history_list { HistoryList }
 import ./hole_panel { HolePanel }
+import ./latecomers { Latecomers }
 import ./layout { Shell }
 import ./round_controls { RoundControls }
 import ./scorecard_table { ScorecardTable }
@@ -38,19 +40,21 @@ view RoundScreen(id: Text, edit history_page: Int = 1) at "/rounds/{id}" in Shel
   if @round.stage == :setup {
     <Setup round={@round} roster={@roster} scorecard={@scorecard}/>
   } else {
-    <Match round={@round} scorecard={@scorecard}/>
+    <Match round={@round} requests={@roster.requests} scorecard={@scorecard}/>
   }
   <HistoryList page={@lines} on.turn={@history_page = value}/>
 }
 
 // A round that has teed off.
-view Match(round: Overview, scorecard: Scorecard) {
+view Match(round: Overview, requests: List<Entrant>, scorecard: Scorecard) {
   live is_finished = round.stage == :finished
   live offers = if @is_finished { [] } else { scorecard.to_vouch_for() }
 
   <SkinsBanner scorecard={scorecard} is_finished={@is_finished}/>
   <div class="with-sidebar">
+    // It starts over when the organizer lets themselves in, so that it opens on their first hole.
     <HolePanel
+      key={scorecard.my_card()?.id else ""}
       round_id={round.id}
       scorecard={scorecard}
       offers={@offers}
@@ -58,6 +62,9 @@ view Match(round: Overview, scorecard: Scorecard) {
     />
     <div class="stack">
       <VouchList round_id={round.id} offers={@offers}/>
+      if round.is_organizer and not @is_finished {
+        <Latecomers round={round} requests={requests} scorecard={scorecard}/>
+      }
       <Leaderboard scorecard={scorecard}/>
     </div>
   </div>
