@@ -54,7 +54,7 @@ test "only staff can tell what a member's email address is" with scenarios {
 }
 
 test "nobody outside a round can tell what was scored in it" with scenarios {
-  set_time_limit(5m)
+  set_time_limit(20m)
   two_worlds.run(play, worlds => {
     (game, (mal, _), admin) = (teed_off(), invited("mal"), signed_in("admin"))
     _ = worlds.secretly_either(
@@ -64,15 +64,18 @@ test "nobody outside a round can tell what was scored in it" with scenarios {
       () => game.ann.client.post_call(game.entering(1, 9)),
     )
 
-    start_playing(admin, mal, admin.send(Server.rounds.create(heath())))
-    start_playing(mal, admin, mal.send(Server.rounds.create(heath())))
+    for (organizer, partner) in [(admin, mal), (mal, admin)] {
+      id = organizer.send(Server.rounds.create(heath()))
+      start_playing(organizer, partner, id)
+      join_late(organizer, game.bo.client, id)
+    }
   })
 }
 
 // privacy.stet only covers the exports that it names, but this test and the one above find new ones
 // too.
 test "someone who has only asked to play can't tell who else is in a round" with scenarios {
-  set_time_limit(5m)
+  set_time_limit(20m)
   two_worlds.run(play, worlds => {
     (game, (mal, _), admin) = (teed_off(), invited("mal"), signed_in("admin"))
     id = game.olga.send(Server.rounds.create(heath()))
@@ -134,7 +137,9 @@ fn set_up_users(name: Str) -> Customer {
   user.send(Server.golfers.add(planned, user_id, 3))
   regroup(user, user_id, planned)
   add_a_line(user, planned)
-  start_playing(user, partner, user.send(Server.rounds.create(details)))
+  playing = user.send(Server.rounds.create(details))
+  start_playing(user, partner, playing)
+  join_late(user, hopeful, playing)
   saved = user.send(Server.rounds.overview(planned)).details
   _ = user.send(Server.rounds.update(planned, Edit.of(saved, Details { ..saved, order: "2 3" })))
   hopeful.send(Server.invitations.ask(planned, 30))
@@ -173,6 +178,13 @@ fn start_playing(organizer: TestClient, partner: TestClient, id: Str) {
   organizer.send(Server.rounds.finish(id, Seen.of(organizer.send(Server.scorecards.get(id)).holes)))
   organizer.send(Server.rounds.reopen(id))
   invite(organizer, partner, partner_id, organizer.send(Server.rounds.create(heath())))
+}
+
+// The round has to be in play, with a group 1.
+fn join_late(organizer: TestClient, latecomer: TestClient, id: Str) {
+  latecomer.send(Server.invitations.ask(id, 9))
+  latecomer_id = copy organizer.send(Server.golfers.roster(id)).requests[0].id
+  organizer.send(Server.golfers.let_in(id, latecomer_id, 9, 1))
 }
 
 // This leaves a round of two as one group.

@@ -180,6 +180,24 @@ test "decided holes wait for a latecomer, and the history says how the skins sto
   })
 }
 
+test "a latecomer and a Finish that race don't finish on skins that the organizer hasn't seen"
+    with scenarios {
+  play(() => {
+    game = teed_off()
+    game.play_hole(1, 3, 7, 8)
+    racing = [game.letting_in(game.asker("flo"), 3), game.finishing()]
+    answers = simulate(only: [], () => tasks.map_index(2, i => answer(game.olga, racing[i])))
+    lines = game.olga.send(Server.history.page(game.id, 1)).lines
+    if answers[0] == "accepted" {
+      expect answers[1] == "The skins have just changed. Check them before you finish."
+      expect game.skins() == "0 0 0 0, 0 carried, 4 to play" and lines.size == 1
+    } else {
+      expect answers == ["This round is finished.", "accepted"]
+      expect game.skins() == "1 0 0, 0 carried, 3 to play" and lines.is_empty()
+    }
+  })
+}
+
 // ## With groups
 
 test "a latecomer joins one of the groups, and anything more needs setup"

@@ -27,6 +27,7 @@ type Request =
   | ask
   | decline(Person)
   | add(Person, Handicap)
+  | let_in(Person, Handicap, GroupNumber?)
   | accept
   | turn_down
   | withdraw(Person)
@@ -90,6 +91,10 @@ fn PlainRound.allows(self, who: Person, request: Request, club: [PlainRound]) ->
         and not @invited.has(person)
         and (person == who or @asking.has(person) or is_regular)
     }
+    :let_in(person, _, group) => runs
+      and not @handicaps.has(person)
+      and (person == who or @asking.has(person))
+      and if group is some(number) { 1 <= @members(number).size <= 4 } else { @group_of.is_empty() }
     :set_handicap(person, _) => sets_up and @handicaps.has(person)
     :remove(person) => sets_up and @marks.all((key, _) => key.0 != person)
     :drop_out => @stage == :setup and @handicaps.has(who) and @marks.all((key, _) => key.0 != who)
@@ -139,6 +144,7 @@ fn PlainRound.apply_and_record(edit self, who: Person, request: Request) {
     :take_back(golfer, hole) => :took_back_vouch(golfer.name, hole)
     :back_to_setup => :went_back_to_setup
     :reopen => :reopened
+    :let_in(person, _, _) => :let_in(person.name)
     else => panic("nothing else undoes a result")
   }
 
@@ -154,6 +160,11 @@ fn PlainRound.apply(edit self, who: Person, request: Request) {
     :add(person, handicap) | :set_handicap(person, handicap) => {
       _ = @asking.swap_remove(person)
       @handicaps[person] = handicap
+    }
+    :let_in(person, handicap, group) => {
+      _ = @asking.swap_remove(person)
+      @handicaps[person] = handicap
+      if group is some(number) { @group_of[person] = number }
     }
     :accept => {
       @handicaps[who] = @invited[who]
@@ -324,6 +335,8 @@ fn send(user: User, edit db: State, round: PlainRound, who: Person, request: Req
     :ask => invitations.ask(user, edit db, id, 9)
     :decline(person) => invitations.decline(user, edit db, id, person.name)
     :add(person, handicap) => golfers.add(user, edit db, id, person.name, handicap)
+    :let_in(person, handicap, group) =>
+      golfers.let_in(user, now, edit db, id, person.name, handicap, group)
     :accept => invitations.accept(user, edit db, id, Seen.of(invitations.open(user, db, id)))
     :turn_down => invitations.turn_down(user, edit db, id)
     :withdraw(person) => invitations.withdraw(user, edit db, id, person.name)
@@ -459,7 +472,7 @@ fn any_request(edit rng: random.Rng, people: [Person]) -> Request {
   courses: List<List<HoleNumber>> = [[1], [3, 2], [1, 3, 2], [3, 4, 1, 2]]
   person = pick(edit rng, people)
   (hole, handicap) = (HoleNumber(1 + rng.below(4)), Handicap(rng.below(6)))
-  match rng.below(32) {
+  match rng.below(34) {
     0..=2 => :ask
     3..=8 => :add(person, handicap)
     9 => :decline(person)
@@ -478,6 +491,7 @@ fn any_request(edit rng: random.Rng, people: [Person]) -> Request {
     23..=28 => :accept
     29 => :turn_down
     30 => :withdraw(person)
+    31 | 32 => :let_in(person, handicap, GroupNumber.of(rng.below(2)))
     else => :pick_up_rest(person)
   }
 }
@@ -566,6 +580,47 @@ test "groups, vouches and what's offered agree with a plain model" (seed: u32) {
     expect real_places(club.db, round) == round.places()
     if round.stage == :in_play and round.has(reader) {
       expect real_offers(club.db, round.id, reader) == round.offers(reader)
+    }
+  }
+}
+
+// Ann organizes. Two to five of the others tee off, with or without groups, and the rest are late.
+test "latecomers agree with a plain model" (seed: u32) {
+  set_time_limit(2m)
+  var club = new_club(), rng = random.new(seed)
+  for person in Person.all[1..3 + rng.below(4)] {
+    club.ask_both(0, person, :ask)
+    club.ask_both(0, :ann, :add(person, Handicap(rng.below(4))))
+  }
+
+  match rng.below(3) {
+    0 => club.ask_both(0, :ann, :draw)
+    1 => for golfer in club.model[0].field() { club.ask_both(0, :ann, :move(golfer, 1)) }
+    else => {}
+  }
+
+  club.ask_both(0, :ann, :tee_off)
+  for _ in 0..120 {
+    (anyone, person) = (pick(edit rng, Person.all), pick(edit rng, Person.all))
+    who = pick(edit rng, [anyone, :ann, :ann])
+    let_in = Request.let_in(person, Handicap(rng.below(6)), GroupNumber.of(rng.below(3)))
+    match rng.below(16) {
+      0..=2 => club.play_on(edit rng, 0)
+      3..=5 => club.ask_both(0, anyone, :ask)
+      6..=11 => club.ask_both(0, who, let_in)
+      12 => club.ask_both(0, who, :decline(person))
+      13 => club.ask_both(0, who, pick(edit rng, [Request.finish, :reopen, :reopen, :tee_off]))
+      else => club.ask_both(0, anyone, any_scoring(edit rng, Person.all))
+    }
+
+    round = club.model[0]
+    expect real_card(club.db, round.id, person) == round.card_for(person)
+    expect real_places(club.db, round) == round.places()
+    expect real_history(club.db, round.id, :ann) == round.lines
+    expect golfers.roster(fake_user("ann"), club.db, round.id).requests.map(it => it.name)
+      == Person.all.filter(it => round.asking.has(it)).map(it => "{it.name}")
+    if round.stage == :in_play and round.has(person) {
+      expect real_offers(club.db, round.id, person) == round.offers(person)
     }
   }
 }
