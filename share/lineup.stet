@@ -77,3 +77,31 @@ pub fn Lineup.moved(self, golfer_id: Str, group: GroupNumber?) -> Lineup {
   next.starting_holes = @starting_holes.filter((number, _) => next.has_group(number))
   next
 }
+
+// Adds a golfer to that group, and changes nothing else.
+pub fn Lineup.joined_by(self, golfer_id: Str, number: GroupNumber) -> Lineup {
+  claim every id: Text {
+    result.places.get(id) == if id == golfer_id { some(number) } else { @places.get(id) }
+  }
+
+  claim every id, group in result.places {
+    (id == golfer_id and group == number) or @places.get(id) == group
+  }
+
+  claim identical(result.starting_holes, @starting_holes)
+  claim if not @places.has(golfer_id)
+      and 1 <= @size_of(number) <= 4
+      and (every _, group in @places { 2 <= @size_of(group) <= 5 }) {
+    every _, group in result.places { 2 <= result.size_of(group) <= 5 }
+  }
+
+  var next = copy self
+  next.places[golfer_id] = number
+  prove if not @places.has(golfer_id) {
+    every group: GroupNumber {
+      next.size_of(group) == @size_of(group) + if group == number { 1 } else { 0 }
+    }
+  }
+
+  next
+}

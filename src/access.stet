@@ -273,7 +273,7 @@ pub fn invitation(db: State, user: User, round_id: Str) -> Invitation {
     :belongs
   } else if round.stage == :finished {
     :too_late
-  } else if offered_handicap(db, user, round_id) is some(handicap) {
+  } else if round.stage == :setup and offered_handicap(db, user, round_id) is some(handicap) {
     :invited(handicap)
   } else if db.requests.has((round_id, user.id)) {
     :asked

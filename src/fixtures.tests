@@ -89,7 +89,12 @@ pub fn Game.asker(self, name: Str, handicap: Handicap = 6) -> Player {
   Player { client, id: request?.id else panic("the organizer sees each request") }
 }
 
-pub fn Game.letting_in(self, person: Player, handicap: Handicap, group: GroupNumber? = none) -> ExportCall<()> {
+pub fn Game.letting_in(
+  self,
+  person: Player,
+  handicap: Handicap,
+  group: GroupNumber? = none,
+) -> ExportCall<()> {
   Server.golfers.let_in(@id, person.id, handicap, group)
 }
 

@@ -73,13 +73,17 @@ export mutation clear(user: User, edit db: State, id: Text) {
 
 // Refuses a place for a latecomer that would leave the groups unfit to play.
 pub fn check_has_room(lineup: Lineup, group: GroupNumber?) {
+  claim succeeds == has_room(lineup, group)
+
   number = group else {
     if lineup.places.is_empty() { return }
     fail calls.invalid("Pick a group for them.")
   }
 
   if not lineup.has_group(number) { fail calls.invalid("Nobody is in group {number}.") }
-  if lineup.is_full(number) { fail calls.invalid("Group {number} already has five golfers.") }
+  if lineup.is_full(number) {
+    fail calls.invalid("Group {number} already has five golfers.")
+  }
 }
 
 // Refuses to let a round tee off until its groups are fit to play, and names all there is to fix.
@@ -106,4 +110,12 @@ fn fixes_text(lineup: Lineup, left_out: [Entrant], misfits: [GroupNumber]) -> Te
   }
 
   fixes.join(" ")
+}
+
+// ## What the claims mean
+
+// Whether that group is playing and has room for one more, or else the round has no groups.
+pub spec fn has_room(lineup: Lineup, group: GroupNumber?) -> Bool {
+  number = group else return lineup.places.is_empty()
+  1 <= lineup.places.count((_, other) => other == number) <= 4
 }

@@ -124,6 +124,7 @@ export mutation back_to_setup(user: User, now: Now, edit db: State, id: Text) {
 }
 
 fn reset_scores(edit db: State, organizer: Viewer) {
+  claim identical(db, State { ..old db, scores: db.scores })
   claim state.only_resets(old db, db, organizer.round_id, organizer.id)
   claim every key: (Text, Text, Int) {
     if key.0 == organizer.round_id { is_reset(old db, db, key, organizer.id) }

@@ -281,7 +281,7 @@ fn groups_follow_setup(before: State, after: State, user_id: Str) -> Bool {
 }
 
 // Those who were playing stay where they were, and anyone else joins one of their groups.
-fn State.only_places_latecomers(self, round_id: Str, was: Lineup, now: Lineup) -> Bool {
+pub fn State.only_places_latecomers(self, round_id: Str, was: Lineup, now: Lineup) -> Bool {
   was.starting_holes == now.starting_holes
     and was.places.all((id, _) => now.places.has(id))
     and now.places.all((id, group) => {
@@ -464,6 +464,8 @@ fn undoings_are_recorded(before: State, after: State, user_id: Str) -> Bool {
 }
 
 fn State.has_a_result(self, round_id: Str, round: Round) -> Bool {
+  claim result == any hole in round.course.hardest_first { @has_decided(round_id, hole.number) }
+
   round.course.hardest_first.any(hole => @is_decided(round_id, hole.number))
 }
 
@@ -557,7 +559,9 @@ pub spec fn only_approves(
 pub spec fn only_resets(before: State, after: State, round_id: Str, organizer_id: Str) -> Bool {
   every key: (Text, Text, Int) {
     identical(before.scores.row(key), after.scores.row(key))
-      or (key.0 == round_id and is_reset(before, after, key, organizer_id))
+      or (key.0 == round_id
+        and (after.scores.row(key) is none or after.scores.row(key)?.owner == round_id)
+        and is_reset(before, after, key, organizer_id))
   }
 }
 

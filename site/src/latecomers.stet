@@ -81,6 +81,7 @@ view Latecomer(
     children()
     // allow(unchecked-edit): The handicap is only a suggestion, and letting in replaces nothing.
     <form class="row" on.submit={await Server.golfers.let_in(round_id, id, form)}>
+      <input type="hidden" name="group"/>
       if not choices.is_empty() {
         <select name="group" aria-label="{name}'s group" required>
           <option value="">"Pick a group"</option>
@@ -91,7 +92,13 @@ view Latecomer(
       }
       <div class="input">
         <span class="muted">"Handicap"</span>
-        <input name="handicap" aria-label="{name}'s handicap" inputmode="numeric" value={@suggested} required/>
+        <input
+          name="handicap"
+          aria-label="{name}'s handicap"
+          inputmode="numeric"
+          value={@suggested}
+          required
+        />
       </div>
       <button aria-label="Let {name} in">"Let in"</button>
     </form>
