@@ -1,6 +1,6 @@
 # Saturday Skins
 
-A golf scorecard for skins, written in Stet. An organizer enters a course's holes from hardest to easiest, shares the round's link, and lets golfers in with their handicaps, or invites regulars, who have to accept. A large field can be drawn into groups, which play for the same skins but vouch among themselves. On the course, each golfer taps in their own score and a partner vouches for it. Everyone's phone shows who has won what, what the next hole is worth, and who it's waiting for. Anything that undoes a result leaves a line in the round's history. Finished rounds add up to a season. NOTES.md has the rules.
+A golf scorecard for skins, written in Stet. An organizer enters a course's holes from hardest to easiest, shares the round's link, and lets golfers in with their handicaps, or invites regulars, who have to accept. A large field can be drawn into groups, which play for the same skins but vouch among themselves. A latecomer can ask to play after tee off, and be let in. On the course, each golfer taps in their own score and a partner vouches for it. Everyone's phone shows who has won what, what the next hole is worth, and who it's waiting for. Anything that undoes a result leaves a line in the round's history. Finished rounds add up to a season. NOTES.md has the rules.
 
     stet run --watch    # serves it at http://127.0.0.1:8081, and prints the mail that has a code to join
     stet test           # checks the code and runs its tests
@@ -22,17 +22,17 @@ Of every mutation (src/rules.stet):
 - Each score records who wrote it, and they never vouch for it. One with no such record counts as its golfer's, and so does an organizer's pick-up once the golfer enters it too.
 - Only a golfer in the round vouches, and in their own name.
 - In a round with groups, a new approval comes from the golfer's own group, unless it's for a pick-up that the organizer marked, or each of their groupmates has such a pick-up.
-- Only the organizer changes the groups and starting holes, and only in setup, except that a golfer who drops out loses their own place.
+- Only the organizer changes the groups and starting holes, except that a golfer who drops out loses their own place. They only change in setup, except that a latecomer can be put in a group that's playing.
 - An approval only goes when its voucher takes it back, its golfer edits or erases the score, or the organizer takes the round back to setup. It's never replaced by another partner's.
 - Only you enter or erase your score, except that the organizer can mark a blank as picked up, and erase their own marks by going back to setup.
-- Scores only change in play. The course, date, golfers and handicaps only change in setup.
+- Scores only change in play. The course, date, golfers and handicaps only change in setup, except that the organizer can add a golfer in play: themselves, or someone who has asked.
 - A round begins in setup, moves one stage at a time, and is only deleted in setup.
 - Only the organizer changes a round, its golfers or their handicaps, except that a golfer can drop out, or accept an invitation at the handicap that it offers.
 - Nobody becomes a golfer in someone else's round without having asked to play in it or accepted its invitation. Only the organizer invites, and only they or whoever is invited can end an invitation.
 - No decided hole or finished round is undone without a new line in the name of whoever did it. A change adds at most one line to a round, and no line is changed, or removed while its round exists.
 - A round is marked as reopened just when it's first reopened, and stays so.
 - A new round never takes its organizer beyond 20 unfinished rounds, or 1,000 in all.
-- It takes two golfers to tee off, and nobody asks to play in another's name.
+- It takes two golfers to tee off, and nobody asks to play in another's name. No request is made or answered while its round is finished.
 
 Of all the saved rows (src/invariants.stet). No mutation can break these, and a release won't start on older data that does:
 - A round in setup has no approvals, and only a round in setup has invitations.
@@ -48,8 +48,12 @@ Of keeping score (src/scores.stet):
 
 Of setting up groups (src/groups.stet): a move puts that golfer in the group that was asked for, and moves nobody else. Tee off's check of the groups passes exactly when they're fit to play.
 
-Of undoing a result (src/history.stet, src/scores.stet and src/rounds.stet):
-- An edit, an erasure or an Undo adds a line exactly when its hole was decided, and a return to setup exactly when any hole was. Reopening always adds one, and entering a new or unchanged score never does.
+Of letting a latecomer in (src/golfers.stet):
+- It's accepted exactly when the organizer of a round in play lets in themselves or someone who has asked, who isn't yet a golfer, and picks one of its groups that has fewer than five, or none if it has no groups.
+- The latecomer gets that handicap and group and a blank card, and their request goes. The round stays in play, and nobody else's scores, approvals, handicap or group change. Skins can, since decided holes then wait for the latecomer.
+
+Of undoing a result (src/history.stet, src/scores.stet, src/golfers.stet and src/rounds.stet):
+- An edit, an erasure or an Undo adds a line exactly when its hole was decided, and a return to setup or letting a latecomer in exactly when any hole was. Reopening always adds one, and entering a new or unchanged score never does.
 - That line has who did it, when, what they did, and each golfer's skins on the scorecard just before.
 - Going back to setup erases just what the organizer marked on other golfers' cards. The round's other scores only lose their approval.
 
@@ -71,14 +75,14 @@ Of the season's table (src/season.stet):
 
 Of outsiders, including staff, admins and those who are only invited (src/privacy.stet):
 - The golfers, groups, handicaps, scores, history and other people's invitations of a round that you aren't in make no difference to any reply or refusal from the eight queries that read rounds, or from asking to play or answering an invitation.
-- Each of the twenty other mutations that change an existing round refuses you just as if it didn't exist.
+- Each of the 21 other mutations that change an existing round refuses you just as if it didn't exist.
 - This covers only the exports that privacy.stet names. It leaves out creating a round, the accounts' exports, and how long a reply takes. It doesn't count people's names as secret, or a round's course, date, stage, organizer and "Reopened" mark, so keeping those from outsiders is only tested.
 
 ## What's checked or tested
 - Checked by the compiler: apart from the rules, only `access.find_viewer` can open a private row, or `access.offered_handicap` your own invitation. No change skips its proof.
 - Checked on every save, and not proved: only staff can set someone else's name.
 - Only tested: every screen, the summaries in the lists of rounds, reading a history back in pages, which year the season opens on, reading a typed order of holes, and accounts. So are the other checks for stale screens, and races, lost replies and crashes.
-- Also only tested: how a draw deals the golfers out, which hole a group starts on, whom an organizer may invite, that no other mutation adds a line, and that a round's other mutations accept a fair request and save what it asks. src/model.tests compares those with a plain model.
+- Also only tested: how a draw deals the golfers out, which hole a group starts on, whom an organizer may invite, that a request to play is accepted in setup and in play, that no other mutation adds a line, and that a round's other mutations accept a fair request and save what it asks. src/model.tests compares those with a plain model.
 - src/access.tests looks for leaks in every export, including any that's added later.
 
 ## Finding your way
