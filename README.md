@@ -15,11 +15,11 @@ You can't create a round while you organize 20 or more unfinished rounds, or 1,0
 Anyone can join, with a code that's mailed to them, unless share/joining.stet says otherwise. Staff can invite members and disable them. Admins give roles, and can demote or disable each other. There's no offline mode: a score that can't be sent for 30 seconds isn't saved, and the page says so.
 
 ## What's proved
-These are about the server, for calls that don't panic. They take Stet's store and its sign-in on trust.
+These are about what the server saves and sends, for calls that don't panic. What the screens do with that is only tested. The proofs take Stet's store and its sign-in on trust, and count each account as a person, so someone with two accounts in a round could vouch for themselves.
 
-Of every mutation (src/rules.stet):
+Of every mutation, which is any call that saves a change (src/rules.stet):
 - Nobody vouches for their own score, and editing a score removes its approval.
-- Each score records who wrote it, and they never vouch for it. One with no such record counts as its golfer's, and so does an organizer's pick-up once the golfer enters it too.
+- The organizer never vouches for a pick-up that they marked, unless its golfer has since entered it too, or it was saved before scores recorded who wrote them.
 - Only a golfer in the round vouches, and in their own name.
 - In a round with groups, a new approval comes from the golfer's own group, unless it's for a pick-up that the organizer marked, or each of their groupmates has such a pick-up.
 - Only the organizer changes the groups and starting holes, except that a golfer who drops out loses their own place. They only change in setup, except that a latecomer can be put in a group that's playing.
@@ -29,8 +29,8 @@ Of every mutation (src/rules.stet):
 - A round begins in setup, moves one stage at a time, and is only deleted in setup.
 - Only the organizer changes a round, its golfers or their handicaps, except that a golfer can drop out, or accept an invitation at the handicap that it offers.
 - Nobody becomes a golfer in someone else's round without having asked to play in it or accepted its invitation. Only the organizer invites, and only they or whoever is invited can end an invitation.
-- No decided hole or finished round is undone without a new line in the name of whoever did it. A change adds at most one line to a round, and no line is changed, or removed while its round exists.
-- A round is marked as reopened just when it's first reopened, and stays so.
+- No decided hole or finished round is undone without a new line of history, from the account that did it. A change adds at most one line to a round, and no line is changed, or removed while its round exists. But a line shows people's current names, which they can change.
+- Reopening a round marks it "Reopened" for good, and nothing else does.
 - A new round never takes its organizer beyond 20 unfinished rounds, or 1,000 in all.
 - It takes two golfers to tee off, and nobody asks to play in another's name. No request is made or answered while its round is finished.
 
@@ -39,22 +39,23 @@ Of all the saved rows (src/invariants.stet). No mutation can break these, and a 
 - In a round that's in play or finished, either there are no groups, or every golfer is in exactly one, of two to five golfers.
 - Everyone in a group is one of the round's golfers, each chosen starting hole is on its course, and no group outlives its round.
 - No score loses its golfer, hole or round, and no golfer, request or line of history outlives its round.
-- Each private row's owner is the round in its key.
+- Each score, handicap, group, request, invitation and line of history belongs to the round that it's filed under.
 
 Of keeping score (src/scores.stet):
-- A golfer in play whose screen is up to date can enter or erase their score on any hole of the course. Just that score changes, to what they sent. A saved score is only replaced if the request names it as one that they saw.
-- Another golfer's vouch is accepted in play exactly when the scores that they saw are still the saved ones, they wrote none of them, and the rule about groups allows each. It approves those and no others. Whoever vouched can take that back in play, which changes no other score.
+- A golfer in play whose screen is up to date can enter or erase their score on any hole of the course. Just that score changes, to what they sent. A saved score that they haven't seen is never replaced.
+- In play, a golfer's vouch for someone else is accepted exactly when the scores that they saw are still the saved ones, they wrote none of them, and the rule about groups allows each. It approves those and no others. Whoever vouched can take that back in play, which changes no other score.
 - Marking a golfer as gone home changes no score but their blanks in that round, which can only become unapproved pick-ups.
 
-Of setting up groups (src/groups.stet): a move puts that golfer in the group that was asked for, and moves nobody else. Tee off's check of the groups passes exactly when they're fit to play.
+Of setting up groups (src/groups.stet): a move puts that golfer in the group that was asked for, and moves nobody else. Tee off's check of the groups passes exactly when there are none, or everyone is in a group of two to five.
 
 Of letting a latecomer in (src/golfers.stet):
-- It's accepted exactly when the organizer of a round in play lets in themselves or someone who has asked, who isn't yet a golfer, and picks one of its groups that has fewer than five, or none if it has no groups.
-- The latecomer gets that handicap and group and a blank card, and their request goes. The round stays in play, and nobody else's scores, approvals, handicap or group change. Skins can, since decided holes then wait for the latecomer.
+- The organizer of a round in play can let in themselves or someone who has asked, if that person isn't yet a golfer. If the round has groups, they have to pick one that has fewer than five. Any other attempt is refused.
+- The latecomer gets a blank card, and the handicap and group that the organizer chose, and their request goes. The round stays in play, and nobody else's scores, approvals, handicap or group change. Skins can, since decided holes then wait for the latecomer.
 
 Of undoing a result (src/history.stet, src/scores.stet, src/golfers.stet and src/rounds.stet):
-- An edit, an erasure or an Undo adds a line exactly when its hole was decided, and a return to setup or letting a latecomer in exactly when any hole was. Reopening always adds one, and entering a new or unchanged score never does.
-- That line has who did it, when, what they did, and each golfer's skins on the scorecard just before.
+- Editing or erasing a score, or taking back a vouch, adds a line exactly when its hole is decided at that moment. So while a hole that was won is waiting again, as for a latecomer, its scores can be changed with no line.
+- Going back to setup or letting a latecomer in adds a line exactly when any hole is decided. Reopening always adds one, and entering a new or unchanged score never does.
+- Each line has who did it, when, what they did, and each golfer's skins on the scorecard just before.
 - Going back to setup erases just what the organizer marked on other golfers' cards. The round's other scores only lose their approval.
 
 Of the scorecard that's sent (src/scorecard_claims.stet and share/scorecard.stet):
@@ -64,10 +65,12 @@ Of the scorecard that's sent (src/scorecard_claims.stet and share/scorecard.stet
 - The golfer with the sole lowest net score is named as its winner, even among namesakes, and gets its skin and those of the ties just before it. Otherwise it's tied.
 - Skins won, carried and still to play add up to the number of holes.
 - Groups and starting holes make no difference to any hole's result, or anyone's skins.
-- The scores that it lists for you to vouch for are just the unapproved ones for which your vouch would be accepted in play. Turning that list into buttons and a count is only tested.
+- The scores that it offers you to vouch for are exactly the unapproved ones for which the server would accept your vouch in play. The first screen's count of them is only tested.
 - A hole's score to beat is its lowest approved net score, and names its holder unless that's tied.
 
-Of requests and invitations (src/access.stet and src/invitations.stet): the functions that list a round's give none to anyone but the organizer. Accepting makes you a golfer at the handicap that you were shown.
+Of requests and invitations (src/access.stet and src/invitations.stet):
+- The functions that list who has asked and who is invited give nothing to anyone but the organizer. That no reply shows those people to the other golfers is only tested.
+- Accepting an invitation makes you a golfer at the handicap that you were shown.
 
 Of the season's table (src/season.stet):
 - It counts each finished round of its year that you played in or organized, once, and no other.
@@ -76,7 +79,7 @@ Of the season's table (src/season.stet):
 Of outsiders, including staff, admins and those who are only invited (src/privacy.stet):
 - The golfers, groups, handicaps, scores, history and other people's invitations of a round that you aren't in make no difference to any reply or refusal from the eight queries that read rounds, or from asking to play or answering an invitation.
 - Each of the 21 other mutations that change an existing round refuses you just as if it didn't exist.
-- This covers only the exports that privacy.stet names. It leaves out creating a round, the accounts' exports, and how long a reply takes. It doesn't count people's names as secret, or a round's course, date, stage, organizer and "Reopened" mark, so keeping those from outsiders is only tested.
+- This covers only the calls that privacy.stet names. It leaves out the replies to creating a round or changing one that you're in, the calls about accounts, and how long a reply takes. It doesn't count people's names as secret, or a round's course, date, stage, organizer and "Reopened" mark, so keeping those from outsiders is only tested.
 
 ## What's checked or tested
 - Checked by the compiler: apart from the rules, only `access.find_viewer` can open a private row, or `access.offered_handicap` your own invitation. No change skips its proof.
