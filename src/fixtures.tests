@@ -69,6 +69,13 @@ pub fn teed_off() -> Game {
   game
 }
 
+// Ann has won holes 1 and 2 with a 3 on each, to Bo's 7 and Cy's 8. Bo vouched for her.
+pub fn anns_lead() -> Game {
+  game = teed_off()
+  for hole in 1..=2 { game.play_hole(hole, 3, 7, 8) }
+  game
+}
+
 pub fn planned() -> Game {
   olga = joined("olga")
   id = olga.send(Server.rounds.create(heath("2 4 1 3")))

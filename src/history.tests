@@ -4,7 +4,7 @@ import test_tabs { css }
 import server/scenarios { kill, start, wait }
 import ./account
 import ./account { signed_in }
-import ./fixtures { Game, answer, not_in_round, teed_off, teeing_off }
+import ./fixtures { Game, anns_lead, answer, not_in_round, teed_off, teeing_off }
 import ./main { play }
 import ./rounds
 import ./scores
@@ -43,6 +43,52 @@ test "an Undo or an edit adds a line only if it undoes a decided hole" with scen
     expect lines(game) == [
       ("bo", :changed_score(2, :holed(7), :holed(4)), "ann 2, bo 0, cy 0"),
       ("bo", :took_back_vouch(game.ann.id, 1), "ann 4, bo 0, cy 0"),
+    ]
+  })
+}
+
+test "each change to a hole that was won adds a line, even while it waits for a vouch"
+    with scenarios {
+  play(() => {
+    game = anns_lead()
+    (ann, bo, cy) = (game.ann.client, game.bo.client, game.cy.client)
+    bo.send(Server.scores.take_back_vouch(game.id, game.ann.id, 1))
+    bo.send(game.entering(2, 2, over: 7))
+    bo.send(game.entering(2, 3, over: 2))
+    expect lines(game) == [
+      ("bo", :changed_score(2, :holed(2), :holed(3)), "ann 0, bo 0, cy 0"),
+      ("bo", :changed_score(2, :holed(7), :holed(2)), "ann 0, bo 0, cy 0"),
+      ("bo", :took_back_vouch(game.ann.id, 1), "ann 2, bo 0, cy 0"),
+    ]
+
+    bo.send(game.entering(2, 3, over: 3))
+    bo.send(Server.scores.take_back_vouch(game.id, game.ann.id, 2))
+    cy.send(game.entering(3, 6))
+    ann.send(game.vouching(game.cy, 3, 6))
+    cy.send(game.entering(3, 5, over: 6))
+    expect lines(game).size == 3
+  })
+}
+
+test "a change to a hole that was won adds a line while it waits for a latecomer" with scenarios {
+  play(() => {
+    game = anns_lead()
+    flo = game.asker("flo")
+    game.olga.send(game.letting_in(flo, 3))
+    kill()
+    start([])
+    game.bo.client.send(game.entering(2, 2, over: 7))
+    game.cy.client.send(game.vouching(game.bo, 2, 2))
+    for hole in 1..=2 {
+      flo.client.send(Server.scores.enter(game.id, hole, Seen.of([none]), :picked_up))
+    }
+
+    waiting = game.ann.client.send(Server.scorecards.get(game.id)).to_vouch_for()
+    game.ann.client.send(Server.scores.vouch(game.id, flo.id, Seen.of(waiting[0].marks)))
+    expect game.skins() == "1 1 0 0, 0 carried, 2 to play"
+    expect lines(game) == [
+      ("bo", :changed_score(2, :holed(7), :holed(2)), "ann 0, bo 0, cy 0, flo 0"),
+      ("olga", :let_in(flo.id), "ann 2, bo 0, cy 0"),
     ]
   })
 }
