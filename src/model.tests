@@ -66,6 +66,7 @@ data PlainRound {
   writers: Map<(Person, HoleNumber), Person> = Map(),
   marked: Set<(Person, HoleNumber)> = Set(),  // the organizer's pick-ups
   vouchers: Map<(Person, HoleNumber), Person> = Map(),
+  once_decided: Set<HoleNumber> = Set(),
   lines: List<PlainLine> = [],  // newest first
 }
 
@@ -132,13 +133,22 @@ fn PlainRound.groups_allow(self, who: Person, golfer: Person, hole: HoleNumber) 
   mates.has(who) or mates.all(mate => @hardest_first.any(it => @marked.has((mate, it))))
 }
 
-// A line is added if the request leaves more holes undecided, or reopens the round.
+// A line is added if the request leaves more holes undecided, reopens the round, or changes or
+// erases a score on a hole that has ever been decided.
 fn PlainRound.apply_and_record(edit self, who: Person, request: Request) {
   before = copy self
   @apply(who, request)
+  for hole in @hardest_first.sorted()[..@hardest_first.size - @result().to_play] {
+    @once_decided.add(hole)
+  }
+
+  is_rewritten = request is :enter(hole, mark)
+    and before.once_decided.has(hole)
+    and before.marks.get((who, hole)) is some(was)
+    and was != mark
   is_undone =
     @result().to_play - @hardest_first.size > before.result().to_play - before.hardest_first.size
-  if not is_undone and request != :reopen { return }
+  if not is_undone and not is_rewritten and request != :reopen { return }
   undoing: Undoing = match request {
     :enter(hole, mark) => :changed_score(hole, before.marks[(who, hole)], mark)
     :take_back(golfer, hole) => :took_back_vouch(golfer.name, hole)
