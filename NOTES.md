@@ -38,7 +38,8 @@ The spec is silent on these, so each has an answer that the owner may want to ch
 
 ### History
 - No decided hole or finished round is undone without a lasting line that says who did it and how the skins stood.
-- A line is added when an edit, an erasure, an Undo, a return to setup or letting a latecomer in makes a decided hole undecided, and when a finished round is reopened. One action adds one line, and nothing else adds any.
+- Once a hole has been decided, no golfer changes or erases their score on it without a lasting line that gives the old score. That holds while the hole is waiting again, and after a return to setup.
+- A line is also added when an Undo, a return to setup or letting a latecomer in makes a decided hole undecided, and when a finished round is reopened. One action adds one line, and nothing else adds any, such as filling a blank or entering the same score again.
 - Nobody can change or remove a line, except by deleting its round.
 - The round's organizer and golfers can read its history at every stage, and nobody else can.
 - A round that has been reopened stays marked "Reopened" in the lists of rounds.
@@ -77,6 +78,7 @@ The spec is silent on these, so each has an answer that the owner may want to ch
 - The handicap that's suggested beside Add or Invite is the one they asked for, or else theirs in the latest-dated round that the organizer is in. It doesn't change while its row is showing, but a regular who asks to play gets a new row.
 - The organizer can finish a round early, as for rain, and its undecided skins go to nobody. A finished round can be reopened.
 - A line of history says who did what and when, and each golfer's skins just before. It names the hole and golfer where there is one, and a changed score's old and new values. A tied hole counts as decided.
+- A hole that has been decided counts as such for as long as its round lasts, for a latecomer's scores too, and even if it's taken off the course and put back.
 - The history is at the foot of the round's screen, newest first and a page at a time. It has no limit. What was undone before rounds had one has no line, and no "Reopened" mark.
 - People can change their own name, and it changes on their earlier scorecards and in histories too. Names needn't be unique.
 - The first screen lists every unfinished round, and the six latest finished ones.

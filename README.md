@@ -10,6 +10,8 @@ A golf scorecard for skins, written in Stet. An organizer enters a course's hole
 
 It starts with no settings and no data. Its tests and `stet run --watch` need Node 22.15 or later, and a few tests need Chromium.
 
+Once a hole has been decided, each change or erasure of a score on it adds a line to the history, even while the hole is waiting again. Earlier releases didn't record which holes had been decided, so a hole that was already waiting again when you upgraded counts as never decided, until it next is.
+
 You can't create a round while you organize 20 or more unfinished rounds, or 1,000 or more in all.
 
 Anyone can join, with a code that's mailed to them, unless share/joining.stet says otherwise. Staff can invite members and disable them. Admins give roles, and can demote or disable each other. There's no offline mode: a score that can't be sent for 30 seconds isn't saved, and the page says so.
@@ -30,6 +32,7 @@ Of every mutation, which is any call that saves a change (src/rules.stet):
 - Only the organizer changes a round, its golfers or their handicaps, except that a golfer can drop out, or accept an invitation at the handicap that it offers.
 - Nobody becomes a golfer in someone else's round without having asked to play in it or accepted its invitation. Only the organizer invites, and only they or whoever is invited can end an invitation.
 - No decided hole or finished round is undone without a new line of history, from the account that did it. A change adds at most one line to a round, and no line is changed, or removed while its round exists. But a line shows people's current names, which they can change.
+- A golfer who changes or erases their score on a hole that's decided, or that the round's latest line remembers as once decided, adds a line with that hole and the old and new scores. Each new line remembers exactly the holes that were decided just before it, and those that the line before remembered. That these rules together never lose track of a hole is only tested.
 - Reopening a round marks it "Reopened" for good, and nothing else does.
 - A new round never takes its organizer beyond 20 unfinished rounds, or 1,000 in all.
 - It takes two golfers to tee off, and nobody asks to play in another's name. No request is made or answered while its round is finished.
@@ -53,7 +56,7 @@ Of letting a latecomer in (src/golfers.stet):
 - The latecomer gets a blank card, and the handicap and group that the organizer chose, and their request goes. The round stays in play, and nobody else's scores, approvals, handicap or group change. Skins can, since decided holes then wait for the latecomer.
 
 Of undoing a result (src/history.stet, src/scores.stet, src/golfers.stet and src/rounds.stet):
-- Editing or erasing a score, or taking back a vouch, adds a line exactly when its hole is decided at that moment. So while a hole that was won is waiting again, as for a latecomer, its scores can be changed with no line.
+- Editing or erasing a score adds a line exactly when its hole is decided, or is remembered as once decided. Taking back a vouch adds one exactly when its hole is decided at that moment.
 - Going back to setup or letting a latecomer in adds a line exactly when any hole is decided. Reopening always adds one, and entering a new or unchanged score never does.
 - Each line has who did it, when, what they did, and each golfer's skins on the scorecard just before.
 - Going back to setup erases just what the organizer marked on other golfers' cards. The round's other scores only lose their approval.

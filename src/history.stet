@@ -1,46 +1,75 @@
-// A round's history, which has a line for each time that a result was undone.
+// A round's history, which has a line for each time that a result was undone or rewritten.
 import server/backend { User }
 import server/private_rows { Private }
-import ../share/scorecard { PlayedHole }
+import ../share/course { HoleNumber }
 import ../share/undoing { Undoing }
 import ./access { Viewer }
 import ./account
 import ./scorecards { scorecard_for }
 import ./state { Line, SkinCount, State }
 
-// Adds a line if `undoing` will undo a result. Call it first, while the skins still stand.
+// Adds a line if `undoing` will undo a result, or rewrite a hole that had one. Call it first, while
+// the skins still stand.
 pub fn record(edit db: State, author: Viewer, at: Moment, undoing: Undoing) {
   proved require db.rounds.row(author.round_id) == author.round
   claim identical(db, State { ..old db, history: db.history })
   claim keeps_record(old db, db, author, at, undoing)
 
-  scorecard = scorecard_for(db, author)
-  prove every number: Int {
-    db.has_decided(author.round_id, number)
-      == any hole in scorecard.holes { hole.number == number and hole.result is not :undecided }
-  } by {
-    scorecards.decided_holes_are_shown(db, author, scorecard, number)
-  }
-
-  prove every hole in scorecard.holes {
-    if hole.result is not :undecided { db.has_decided(author.round_id, hole.number) }
-  }
-
-  if not undoes_a_result(undoing, scorecard.holes) { return }
+  Standing { decided, stood } = standing(db, author)
+  prove if decided.first() is some(hole) { db.has_decided(author.round_id, hole) }
+  once_decided = union(remembered(db, author), decided)
+  if not needs_a_line(undoing, decided, once_decided) { return }
 
   id = author.round_id
-  stood = scorecard.cards.map(card => SkinCount { golfer_id: card.id, skins: card.skins })
-  line = Line { author_id: author.id, at, undoing, stood }
+  line = Line { author_id: author.id, at, undoing, stood, once_decided }
   db.history.insert((id, db.history.count_under(id)), Private(id, line))
 }
 
-fn undoes_a_result(undoing: Undoing, holes: [PlayedHole]) -> Bool {
+data Standing { decided: List<HoleNumber>, stood: List<SkinCount> }
+
+fn standing(db: State, viewer: Viewer) -> Standing {
+  proved require db.rounds.row(viewer.round_id) == viewer.round
+  claim result.stood == skins_of(db, viewer)
+  claim every number: Int {
+    db.has_decided(viewer.round_id, number) == any hole in result.decided { hole == number }
+  }
+
+  scorecard = scorecard_for(db, viewer)
+  prove every number: Int {
+    db.has_decided(viewer.round_id, number)
+      == any hole in scorecard.holes { hole.number == number and hole.result is not :undecided }
+  } by {
+    scorecards.decided_holes_are_shown(db, viewer, scorecard, number)
+  }
+
+  Standing {
+    decided: scorecard.holes.filter(it => it.result is not :undecided).map(it => it.number),
+    stood: scorecard.cards.map(card => SkinCount { golfer_id: card.id, skins: card.skins }),
+  }
+}
+
+fn union(some_holes: [HoleNumber], others: [HoleNumber]) -> List<HoleNumber> {
+  claim every hole: HoleNumber {
+    result.has(hole) == (some_holes.has(hole) or others.has(hole))
+  }
+
+  some_holes + others.filter(hole => not some_holes.has(hole))
+}
+
+fn needs_a_line(undoing: Undoing, decided: [HoleNumber], once_decided: [HoleNumber]) -> Bool {
   match undoing {
-    :changed_score(hole, _, _) | :took_back_vouch(_, hole) =>
-      holes.any(it => it.number == hole and it.result is not :undecided)
-    :went_back_to_setup | :let_in(_) => holes.any(it => it.result is not :undecided)
+    :changed_score(hole, _, _) => once_decided.has(hole)
+    :took_back_vouch(_, hole) => decided.has(hole)
+    :went_back_to_setup | :let_in(_) => not decided.is_empty()
     :reopened => true
   }
+}
+
+// The holes that had ever been decided when the round's latest line was added.
+pub fn remembered(db: State, viewer: Viewer) -> List<HoleNumber> {
+  claim every hole: HoleNumber { result.has(hole) == db.remembers(viewer.round_id, hole) }
+
+  viewer.line(db, db.history.count_under(viewer.round_id) - 1)?.once_decided else []
 }
 
 // ## Reading it
@@ -119,13 +148,20 @@ pub spec fn keeps_record(
     and line.author_id == author.id
     and line.at == at
     and line.undoing == undoing
-    and line.stood == scorecard_for(before, author).cards
-      .map(card => SkinCount { golfer_id: card.id, skins: card.skins })
+    and (every hole: HoleNumber {
+      line.once_decided.has(hole) == before.has_ever_decided(id, hole)
+    })
+    and line.stood == skins_of(before, author)
+}
+
+spec fn skins_of(db: State, viewer: Viewer) -> [SkinCount] {
+  scorecard_for(db, viewer).cards.map(card => SkinCount { golfer_id: card.id, skins: card.skins })
 }
 
 spec fn calls_for_a_line(db: State, round_id: Str, undoing: Undoing) -> Bool {
   match undoing {
-    :changed_score(hole, _, _) | :took_back_vouch(_, hole) => db.has_decided(round_id, hole)
+    :changed_score(hole, _, _) => db.has_ever_decided(round_id, hole)
+    :took_back_vouch(_, hole) => db.has_decided(round_id, hole)
     :went_back_to_setup | :let_in(_) => any hole: Int { db.has_decided(round_id, hole) }
     :reopened => true
   }

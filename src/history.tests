@@ -22,7 +22,8 @@ fn lines(game: Game) -> List<(Text, Undoing, Text)> {
   })
 }
 
-test "an Undo or an edit adds a line only if it undoes a decided hole" with scenarios {
+test "an Undo or an edit adds a line if its hole is decided, and an edit also if it has been"
+    with scenarios {
   play(() => {
     game = played_out()
     (ann, bo, cy) = (game.ann.client, game.bo.client, game.cy.client)
@@ -35,13 +36,14 @@ test "an Undo or an edit adds a line only if it undoes a decided hole" with scen
     cy.send(game.vouching(game.ann, 1, 3))
     expect game.skins() == "2 0 0, 0 carried, 2 to play"
     ann.send(game.entering(1, 3, over: 3))
-    expect lines(game).size == 1
+    expect lines(game).size == 2
 
     bo.send(game.entering(2, 4, over: 7))
     cy.send(game.vouching(game.bo, 2, 4))
     expect game.skins() == "1 0 0, 1 carried, 2 to play"
     expect lines(game) == [
       ("bo", :changed_score(2, :holed(7), :holed(4)), "ann 2, bo 0, cy 0"),
+      ("bo", :changed_score(3, :holed(7), :holed(6)), "ann 0, bo 0, cy 0"),
       ("bo", :took_back_vouch(game.ann.id, 1), "ann 4, bo 0, cy 0"),
     ]
   })
@@ -128,7 +130,8 @@ test "going back to setup adds no line if no hole was decided" with scenarios {
   })
 }
 
-test "of three people who undo the same hole at once, the first gets the line" with scenarios {
+test "of three people who undo the same hole at once, the first gets a line, and so does an edit"
+    with scenarios {
   play(() => {
     game = played_out()
     simulate(only: [], () => {
@@ -139,7 +142,13 @@ test "of three people who undo the same hole at once, the first gets the line" w
       })
     })
 
-    expect lines(game).map(it => it.2) == ["ann 4, bo 0, cy 0"]
+    // Cy's edit is refused if it comes after the return to setup.
+    is_edited = game.cards()[2] == "2 8 8 8"
+    (shown, edited) = (lines(game), Undoing.changed_score(1, :holed(8), :holed(2)))
+    first = shown[shown.size - 1]
+    expect first.2 == "ann 4, bo 0, cy 0"
+    expect shown[..shown.size - 1]
+      == if is_edited and first.1 != edited { [("cy", edited, "ann 0, bo 0, cy 0")] } else { [] }
   })
 }
 

@@ -137,6 +137,18 @@ pub State is saved_state.Stored {
     )
     proved require kept_lines
 
+    kept_old_scores = tx.keeps_rule(
+      "once a hole has been decided, a change to a score on it has a line with the old score",
+      rewrites_are_recorded(before, after, tx.user_id),
+    )
+    proved require kept_old_scores
+
+    kept_memory = tx.keeps_rule(
+      "a line remembers the holes that have been decided",
+      lines_remember(before, after),
+    )
+    proved require kept_memory
+
     kept_reopenings =
       tx.keeps_rule("a round is marked once it's reopened", reopenings_are_marked(before, after))
     proved require kept_reopenings
@@ -461,6 +473,57 @@ fn undoings_are_recorded(before: State, after: State, user_id: Str) -> Bool {
         or adds_a_line(before, after, id, user_id)
         or not before.has_a_result(id, round)
     })
+}
+
+// The only other way for a score to go is that the organizer takes back their own marks.
+fn rewrites_are_recorded(before: State, after: State, user_id: Str) -> Bool {
+  after.scores.all_changes(before.scores, ((id, golfer_id, hole), was, now) => {
+    old_mark = opened(was)?.mark else return true
+    new_mark = opened(now)?.mark
+    if golfer_id != user_id or new_mark == old_mark { return true }
+
+    has_line = adds_a_line(before, after, id, user_id)
+      and opened(after.history.get((id, before.history.count_under(id)))) is some(line)
+      and line.undoing is :changed_score(number, from, to)
+      and number == hole
+      and from == old_mark
+      and to == new_mark
+    has_line or not before.was_ever_decided(id, hole)
+  })
+}
+
+fn lines_remember(before: State, after: State) -> Bool {
+  after.history.all_changes(before.history, ((id, _), _, now) => {
+    line = opened(now) else return true
+    before.has_ever_decided_just(id, line.once_decided)
+  })
+}
+
+fn State.has_ever_decided_just(self, round_id: Str, holes: [HoleNumber]) -> Bool {
+  claim result == every hole: HoleNumber { holes.has(hole) == @has_ever_decided(round_id, hole) }
+
+  for hole in 1..=max_holes {
+    if holes.has(hole) != @was_ever_decided(round_id, hole) { return false }
+  }
+
+  true
+}
+
+fn State.was_ever_decided(self, round_id: Str, number: Int) -> Bool {
+  claim result == @has_ever_decided(round_id, number)
+
+  @remembers(round_id, number) or @is_decided(round_id, number)
+}
+
+// Whether that hole is decided, or is waiting again.
+pub spec fn State.has_ever_decided(self, round_id: Str, number: Int) -> Bool {
+  @remembers(round_id, number) or @has_decided(round_id, number)
+}
+
+// Whether the round's latest line says that the hole has been decided.
+pub fn State.remembers(self, round_id: Str, number: Int) -> Bool {
+  opened(@history.get((round_id, @history.count_under(round_id) - 1))) is some(line)
+    and line.once_decided.any(hole => hole == number)
 }
 
 fn State.has_a_result(self, round_id: Str, round: Round) -> Bool {

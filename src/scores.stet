@@ -27,10 +27,12 @@ export mutation enter(
       or db.score_at(key) == (old db).score_at(key)
   }
 
-  // Entering the same score again keeps its approval.
+  // Entering the same score again keeps its approval, and an edit removes it.
   claim if (old db).score_at((id, user.id, hole))?.mark == db.score_at((id, user.id, hole))?.mark {
     (old db).score_at((id, user.id, hole))?.voucher_id
       == db.score_at((id, user.id, hole))?.voucher_id
+  } else {
+    db.score_at((id, user.id, hole))?.voucher_id is none
   }
 
   // A golfer whose screen is up to date isn't refused.
@@ -75,8 +77,9 @@ export mutation enter(
     fail calls.invalid("Your score on hole {hole} has just changed. Check it, and try again.")
   }
 
-  // Only an approved score can be part of a decided hole, so most taps skip the scorecard.
-  if saved is some(was) and was.voucher_id is not none {
+  // A hole is only decided now if this score is approved, so most taps skip the scorecard.
+  if saved is some(was)
+      and (was.voucher_id is not none or history.remembered(db, golfer).has(hole)) {
     history.record(edit db, golfer, now, :changed_score(hole, was.mark, mark))
   }
 

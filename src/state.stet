@@ -9,7 +9,7 @@ import server/members
 import server/private_rows { Private }
 import server/saved_state
 import server/store
-import ../share/course { Course }
+import ../share/course { Course, HoleNumber, max_holes }
 import ../share/handicap { Handicap }
 import ../share/lineup { Lineup }
 import ../share/score { Score }
@@ -52,7 +52,16 @@ pub GolferIndexes is store.Indexes<(Text, Text), Private<Entry>> {
 pub data SkinCount { golfer_id: Text, skins: Int }
 
 // A line of a round's history. `stood` has each golfer's skins just before.
-pub data Line { author_id: Text, at: Moment, undoing: Undoing, stood: List<SkinCount> }
+pub data Line {
+  author_id: Text,
+  at: Moment,
+  undoing: Undoing,
+  stood: List<SkinCount>,
+
+  // The holes that had ever been decided by then. It takes a line to undo a decided hole, so the
+  // latest line has all those that are waiting again.
+  once_decided: List<HoleNumber> = [],
+}
 
 // The owner of each private row is its round.
 pub type State {

@@ -2,7 +2,7 @@
 // would notice if a rule were weakened or removed.
 import ../share/course { Hole }
 import ../share/lineup { GroupNumber }
-import ../share/score { Strokes }
+import ../share/score { Mark, Strokes }
 
 // Olga organizes the round "r", in which Ann, Bo and Cy play. Di has asked to. Ann has a 4 on
 // each hole, and once play has begun, Bo has vouched for the first.
@@ -367,6 +367,12 @@ fn line_by(author_id: Str, owner: Str = "r") -> Private<Line> {
   Private(owner, Line { author_id, at: Moment.epoch(), undoing: :reopened, stood: [] })
 }
 
+// Adds a line, which says that hole 1 has been decided.
+fn record(edit db: State, author_id: Str, undoing: Undoing = :reopened) {
+  line = Line { author_id, at: Moment.epoch(), undoing, stood: [], once_decided: [1] }
+  db.history.put(("r", db.history.size()), Private("r", line))
+}
+
 fn reopen(edit db: State, id: Str = "r", is_marked: Bool = true) {
   db.rounds.put(id, Round { ..sample_round(:in_play), was_reopened: is_marked })
   db.history.put((id, 0), line_by("olga", owner: id))
@@ -385,7 +391,9 @@ test "a decided hole isn't undone without a line" {
       db.rounds.put("r", sample_round(:setup))
     }
 
-    if author_id != "nobody" { db.history.put(("r", 0), line_by(author_id)) }
+    if author_id != "nobody" {
+      record(edit db, author_id, :changed_score(1, :holed(4), :holed(3)))
+    }
   })
 
   expect undone == if author_id == who { "allowed" } else { undoing_is_recorded }
@@ -397,10 +405,53 @@ test "a latecomer doesn't undo a decided hole without a line" {
   has_line = each(true, false)
   let_in = verdict_from(before, "olga", db => {
     db.golfers.put(("r", "di"), entry(9))
-    if has_line { db.history.put(("r", 0), line_by("olga")) }
+    if has_line { record(edit db, "olga") }
   })
 
   expect let_in == if has_line { "allowed" } else { undoing_is_recorded }
+}
+
+test "once a hole has been decided, a change to a score on it has a line with the old score" {
+  rule = "once a hole has been decided, a change to a score on it has a line with the old score"
+  var before = sample_state(:in_play)
+  record(edit before, "bo")
+  now: Mark? = each(some(Mark.holed(3)), none)
+  right = Undoing.changed_score(1, :holed(4), now)
+  undoing: Undoing? = each(
+    some(right),
+    none,
+    some(Undoing.reopened),
+    some(Undoing.changed_score(2, :holed(4), now)),
+    some(Undoing.changed_score(1, :holed(5), now)),
+    some(Undoing.changed_score(1, :holed(4), :picked_up)),
+  )
+  changed = verdict_from(before, "ann", db => {
+    if now is none {
+      db.scores.remove(("r", "ann", 1))
+    } else {
+      db.scores.put(("r", "ann", 1), scored(3))
+    }
+
+    if undoing is some(said) { record(edit db, "ann", said) }
+  })
+
+  expect changed == if undoing == right { "allowed" } else { rule }
+  expect verdict_from(before, "ann", db => db.scores.put(("r", "ann", 2), scored(3))) == "allowed"
+}
+
+test "a line remembers the holes that have been decided" {
+  rule = "a line remembers the holes that have been decided"
+  var before = sample_state(:in_play)
+  expect verdict_from(before, "bo", db => record(edit db, "bo")) == rule
+  if each(true, false) {
+    record(edit before, "bo")
+  } else {
+    for id in ["bo", "cy"] { before.scores.insert(("r", id, 1), scored(4, "ann")) }
+  }
+
+  next = ("r", before.history.size())
+  expect verdict_from(before, "bo", db => record(edit db, "bo")) == "allowed"
+  expect verdict_from(before, "bo", db => db.history.put(next, line_by("bo"))) == rule
 }
 
 test "a round isn't reopened without a line" {
