@@ -1,5 +1,5 @@
 // What the scenes share.
-import calls { ExportCall, Seen }
+import calls { Edit, ExportCall, Seen }
 import test_tabs { BrowserTab }
 import time
 import server/scenarios { TestClient }
@@ -205,4 +205,22 @@ pub fn Game.lineup(self) -> List<Text> {
     names = group.cards.map(card => card.name).join(" ")
     "{group.number} from {shown.holes[group.start].number}: {names}"
   })
+}
+
+// Three or more golfers with these names play off 0, and the last wins each hole from the first.
+// The game's `ann`, `bo` and `cy` are the first three.
+pub fn won_by_the_last(names: [Text], order: Str, holes_played: HoleNumber) -> Game {
+  olga = joined("olga")
+  id = olga.send(Server.rounds.create(heath(order)))
+  var scores = List<(Player, Strokes)>()
+  for at, name in names {
+    golfer = player(olga, id, "g{at}", 0)
+    _ = golfer.client.send(Server.account.rename(Edit.of("g{at}", name)))
+    scores.push((golfer, if at == names.size - 1 { 3 } else { 5 }))
+  }
+
+  olga.send(teeing_off(id))
+  game = Game { id, olga, ann: scores[0].0, bo: scores[1].0, cy: scores[2].0 }
+  for hole in 1..=holes_played { game.play_among(hole, scores) }
+  game
 }

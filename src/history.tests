@@ -4,7 +4,7 @@ import test_tabs { css }
 import server/scenarios { kill, start, wait }
 import ./account
 import ./account { signed_in }
-import ./fixtures { Game, anns_lead, answer, not_in_round, teed_off, teeing_off }
+import ./fixtures { Game, anns_lead, answer, not_in_round, teed_off, teeing_off, won_by_the_last }
 import ./main { play }
 import ./rounds
 import ./scores
@@ -227,6 +227,26 @@ test "a long history comes after the scorecard, ten lines at a time" with scenar
     expect tab.texts(css(".deed")) == ["cy changed their score on hole 1 from 8 to 9"]
     for (asked, given) in [(Int.min_value(), 1), (Int.max_value(), 3)] {
       expect game.olga.send(Server.history.page(game.id, asked)).number == given
+    }
+  })
+}
+
+test "a line shows every golfer's skins, on a phone and on a desktop" with scenarios, test_tabs {
+  set_time_limit(2m)
+  play(() => {
+    foursome: List<Text> = ["Ann Baker", "Bob Carter", "Cyrus Davies", "Diane Evans"]
+    names = List.filled_by(each(0, 12), i => "Abel Golfer{i.zero_pad(2)}") + foursome
+    game = won_by_the_last(names, "2 4 1 3", holes_played: 4)
+    game.olga.send(game.finishing())
+    game.olga.send(Server.rounds.reopen(game.id))
+    game.olga.send(Server.rounds.back_to_setup(game.id))
+
+    tab = game.open(game.ann)
+    stood = names.map(name => "{name} {if name == "Diane Evans" { 4 } else { 0 }}").join(", ")
+    for width in [390, 1920] {
+      tab.resize(width, 800)
+      expect tab.texts(css(".stood")) == ["Skins before: {stood}", "Skins before: {stood}"]
+      expect not tab.overflows_horizontally(css("html, .history, .history *"))
     }
   })
 }

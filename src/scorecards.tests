@@ -4,7 +4,7 @@ import test_tabs { BrowserTab, css }
 import server/scenarios { kill, start, wait }
 import ./account
 import ./account { joined }
-import ./fixtures { Game, heath, outing_in_play, player, teed_off, teeing_off }
+import ./fixtures { Game, heath, outing_in_play, player, teed_off, teeing_off, won_by_the_last }
 import ./groups
 import ./history
 import ./home
@@ -182,6 +182,19 @@ test "on a phone, the card shows each golfer's skins without scrolling" with sce
     expect tab.bounding_boxes(css(".scorecard tr > :last-child"))
         .map(it => it.x + it.width <= card.x + card.width)
       == [true; 4]
+  })
+}
+
+test "on a phone, the leaderboard shows every hole that a golfer has won"
+    with scenarios, test_tabs {
+  play(() => {
+    order = "1 2 3 4 5 6 7 8 9 10 11 12 13 14 15 16 17 18"
+    game = won_by_the_last(["Ann Baker", "Bob Carter", "Diane Evans"], order, holes_played: 12)
+    tab = game.open(game.ann)
+    tab.resize(390, 800)
+    expect tab.texts(css(".leaderboard small"))[0]
+      == "Won holes 1, 2, 3, 4, 5, 6, 7, 8, 9, 10, 11, 12"
+    expect not tab.overflows_horizontally(css("html, .leaderboard, .leaderboard *"))
   })
 }
 
