@@ -79,6 +79,7 @@ The spec is silent on these, so each has an answer that the owner may want to ch
 - The organizer can finish a round early, as for rain, and its undecided skins go to nobody. A finished round can be reopened.
 - A line of history says who did what and when, and each golfer's skins just before. It names the hole and golfer where there is one, and a changed score's old and new values. A tied hole counts as decided.
 - A hole that has been decided counts as such for as long as its round lasts, for a latecomer's scores too, and even if it's taken off the course and put back.
+- A line of history and the leaderboard's holes won wrap, so they show in full at any width.
 - The history is at the foot of the round's screen, newest first and a page at a time. It has no limit. What was undone before rounds had one has no line, and no "Reopened" mark.
 - People can change their own name, and it changes on their earlier scorecards and in histories too. Names needn't be unique.
 - The first screen lists every unfinished round, and the six latest finished ones.

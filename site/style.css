@@ -14,8 +14,12 @@
 }
 
 html, body { background: light-dark(#f7f5ee, var(--background)) }
-h1, h2, h3 { overflow-wrap: anywhere }
+h1, h2, h3, p, .list > li > div { overflow-wrap: anywhere }
+.my-name { max-width: 16rem; overflow: hidden; text-overflow: ellipsis }
 .list:empty { display: none }
+
+/* The look would cut a row's small print off after one line, with no way to read the rest. */
+.list small { white-space: normal }
 
 .with-sidebar { display: grid; grid-template-columns: minmax(0, 1fr); gap: 1rem; align-items: start }
 @media (min-width: 56rem) {

@@ -15,4 +15,4 @@
 .verdict { display: flex; align-items: center; justify-content: center; gap: .5rem; max-width: none; padding: .6rem; border-radius: var(--radius); font-weight: 600 }
 .verdict.won { background: var(--gold); color: var(--on-gold) }
 .verdict.tied { background: var(--carry); color: var(--on-carry) }
-.verdict.to-beat { background: var(--muted); overflow-wrap: anywhere }
+.verdict.to-beat { background: var(--muted) }
