@@ -2,7 +2,9 @@ import random
 import test_tabs { css }
 import server/scenarios { wait }
 import ./account { joined }
-import ./fixtures { accepting, answer, heath, let_in, not_in_round, only_organizer }
+import ./fixtures {
+  accepting, answer, heath, let_in, not_in_round, only_organizer, planned, player, teed_off,
+}
 import ./home
 import ./invitations
 import ./main { play }
@@ -180,5 +182,51 @@ test "each golfer is added at the handicap that the organizer read or typed, wha
     ann.send(accepting(ann, id))
     wait(2s)
     expect tab.texts(css(".golfers small")) == meant.map(it => "Handicap {it}")
+  })
+}
+
+// ## Plus handicaps
+
+const no_plus = "There are no plus handicaps. Enter one from 0 to 54."
+
+test "a plus handicap is refused in a request to play, and when its sender is let in"
+    with scenarios, test_tabs {
+  play(() => {
+    game = teed_off()
+    (phone, desk) = (joined("flo").open_tab("/join/{game.id}"), game.open(game.organizer()))
+    for typed in ["+2", " +2", "+0"] {
+      phone.type("Your handicap", typed)
+      phone.click("Ask to play")
+      wait(2s)
+      expect phone.texts(css(".field-error")) == [no_plus] and not desk.is_visible("Let flo in")
+    }
+
+    phone.type("Your handicap", "2")
+    phone.click("Ask to play")
+    wait(2s)
+    expect desk.value("flo's handicap") == "2"
+    desk.type("flo's handicap", "+2")
+    desk.click("Let flo in")
+    expect desk.texts(css(".field-error")) == [no_plus] and game.scorecard().cards.size == 3
+  })
+}
+
+test "a plus handicap is refused in setup, for someone who is added, invited or already in"
+    with scenarios, test_tabs {
+  play(() => {
+    game = planned()
+    _ = game.asker("flo")
+    _ = player(game.olga, game.olga.send(Server.rounds.create(heath())), "gus", 9)
+    (desk, before) = (game.open(game.organizer()), game.olga.send(Server.golfers.roster(game.id)))
+    desk.click("Change bo's handicap")
+    (field, typed, button) = each(
+      ("flo's handicap", "+2", "Add flo"),
+      ("gus's handicap", "+2", "Invite gus"),
+      ("Handicap", "+3", "Save"),
+    )
+    desk.type(field, typed)
+    desk.click(button)
+    expect desk.texts(css(".field-error")) == [no_plus]
+    expect game.olga.send(Server.golfers.roster(game.id)) == before
   })
 }
