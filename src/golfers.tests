@@ -230,3 +230,50 @@ test "a plus handicap is refused in setup, for someone who is added, invited or 
     expect game.olga.send(Server.golfers.roster(game.id)) == before
   })
 }
+
+// A reload puts back what was typed, without any key being pressed.
+test "wherever a handicap is typed, only a plain number from 0 to 54 is saved" (seed: u32)
+    with scenarios, test_tabs {
+  set_time_limit(2m)
+  play(() => {
+    var rng = random.new(seed)
+    place = each(0..4)
+    game = if place == 3 { teed_off() } else { planned() }
+    person = if place == 0 { joined("flo") } else { game.asker("flo").client }
+    tab = if place == 0 { person.open_tab("/join/{game.id}") } else { game.open(game.organizer()) }
+    (field, button) = [
+      ("Your handicap", "Ask to play"),
+      ("flo's handicap", "Add flo"),
+      ("Handicap", "Save"),
+      ("flo's handicap", "Let flo in"),
+    ][place]
+
+    if place == 2 { tab.click("Change bo's handicap") }
+    roster = Server.golfers.roster(game.id)
+    before = game.olga.send(roster)
+    for _ in 0..4 {
+      (number, gap) = (rng.below(70), " ".repeat(rng.below(2)))
+      (typed, refusal) = match rng.below(6) {
+        0 => ("{gap}-{number + 1}", "Enter a handicap from 0 to 54.")
+        1 => ("{gap}{number + 55}", "Enter a handicap from 0 to 54.")
+        2 => ("{number}{gap}+", no_plus)
+        3 => ("+{gap}{number}", no_plus)
+        else => ("{gap}+{number}", no_plus)
+      }
+
+      tab.type(field, typed)
+      if place != 2 and rng.below(3) == 0 { tab.reload() }
+      expect tab.value(field) == typed
+      tab.click(button)
+      expect tab.texts(css(".field-error")) == [refusal] and game.olga.send(roster) == before
+    }
+
+    handicap = rng.below(55)
+    tab.type(field, "{handicap}")
+    tab.click(button)
+    saved = game.olga.send(roster)
+    name = if place == 2 { "bo" } else { "flo" }
+    listed = if place == 0 { saved.requests } else { saved.golfers }
+    expect listed.first_where(it => it.name == name)?.handicap == handicap
+  })
+}
