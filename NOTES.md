@@ -57,7 +57,8 @@ The spec is silent on these, so each has an answer that the owner may want to ch
 - Anyone with an account can set up a round, and is then its organizer.
 - Creating a round is refused while you organize 20 or more unfinished rounds, or 1,000 or more in all. Rounds that you only play in don't count, and nothing else is refused for this.
 - In a round without groups, of any size, a playing partner is any other golfer.
-- A handicap is the number of strokes to deduct in this round, from 0 to 54. It isn't halved for nine holes, or played off the lowest, and there are no plus handicaps.
+- A handicap is the number of strokes to deduct in this round, from 0 to 54. It isn't halved for nine holes, or played off the lowest.
+- There are no plus handicaps. Wherever one is typed with a plus sign, even "+0", it's refused and nothing is saved. One that an earlier release saved without its sign stays.
 - Skins carry in order of hole number, whatever order the holes were played in.
 - If the last hole is tied, its skins stay carried, and nobody wins them. There's no playoff, and they don't roll into another round.
 - A course is a run of holes numbered within 1 to 18, such as 10 to 18. Par is only for show.

@@ -4,7 +4,8 @@ import icons { Icon }
 import locale
 import ../../src/access { Invitation }
 import ../../src/invitations
-import ./layout { Field, Shell }
+import ./handicap_input { HandicapInput }
+import ./layout { Shell }
 
 view InvitationScreen(id: Text) at "/join/{id}" in Shell {
   live invitation = await Server.invitations.open(id)
@@ -19,7 +20,7 @@ view InvitationScreen(id: Text) at "/join/{id}" in Shell {
     match @invitation.status {
       :may_ask => {
         <form on.submit={await Server.invitations.ask(id, form)}>
-          <Field label="Your handicap" name="handicap" inputmode="numeric" required/>
+          <div><label>"Your handicap" <HandicapInput name="handicap"/></label></div>
           <small class="muted">
             "The strokes that you'd deduct in this round. {@invitation.organizer} has the last word."
           </small>

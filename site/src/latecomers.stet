@@ -6,6 +6,7 @@ import ../../src/access { Entrant }
 import ../../src/golfers
 import ../../src/invitations
 import ../../src/rounds { Overview }
+import ./handicap_input { HandicapInput }
 import ./words { names_text }
 
 data GroupChoice { key number: GroupNumber, label: Text, is_full: Bool }
@@ -92,13 +93,7 @@ view Latecomer(
       }
       <div class="input">
         <span class="muted">"Handicap"</span>
-        <input
-          name="handicap"
-          aria-label="{name}'s handicap"
-          inputmode="numeric"
-          value={@suggested}
-          required
-        />
+        <HandicapInput name="handicap" aria-label="{name}'s handicap" value={@suggested}/>
       </div>
       <button aria-label="Let {name} in">"Let in"</button>
     </form>

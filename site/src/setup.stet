@@ -12,6 +12,7 @@ import ../../src/golfers { Roster }
 import ../../src/invitations
 import ../../src/rounds { Overview }
 import ./group_setup { GroupList, GroupMenu }
+import ./handicap_input { HandicapInput }
 
 pub view Setup(round: Overview, roster: Roster, scorecard: Scorecard) {
   live numbers = scorecard.groups().map(it => it.number)
@@ -123,14 +124,7 @@ view HandicapEditor(round_id: Text, golfer: Entrant, on.close) {
       on.close()
     }
   >
-    <input
-      class="handicap"
-      aria-label="Handicap"
-      inputmode="numeric"
-      value={edit @draft}
-      required
-      autofocus
-    />
+    <HandicapInput class="handicap" aria-label="Handicap" value={edit @draft} autofocus/>
     <button>"Save"</button>
     <button type="button" class="ghost" on.click={on.close()}>"Cancel"</button>
   </form>
@@ -227,14 +221,12 @@ view Candidate(
     // allow(unchecked-edit): The handicap is only a suggestion, and adding replaces nothing.
     <form class="row" on.submit={await Server.golfers.add(round_id, id, form)}>
       children()
-      <input
+      <HandicapInput
         class="handicap"
         name="handicap"
         aria-label="{name}'s handicap"
         placeholder="Handicap"
-        inputmode="numeric"
         value={@suggested}
-        required
       />
       <button aria-label="{verb} {name}">{verb}</button>
     </form>
