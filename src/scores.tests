@@ -4,8 +4,8 @@ import test_tabs { css }
 import server/scenarios { anonymous, wait }
 import ./account { joined, signed_in }
 import ./fixtures {
-  Game, accepting, answer, heath, not_in_round, outing_in_play, planned_outing, player, teed_off,
-  teeing_off,
+  Game, accepting, anns_lead, answer, heath, not_in_round, outing_in_play, planned_outing, player,
+  teed_off, teeing_off,
 }
 import ./golfers
 import ./groups
@@ -474,5 +474,66 @@ test "a score that changes while the question is open isn't replaced" with scena
     tab.click("Change it")
     expect tab.has_text(css("body"), "Your score on hole 1 has just changed.")
     expect game.scorecard().cards[0].squares[0].strokes() == 2
+  })
+}
+
+// ## In setup
+
+const in_setup = "That can't be done while the round is being set up."
+
+test "in setup a golfer erases their own scores, each with a line, and can then drop out"
+    with scenarios, test_tabs {
+  play(() => {
+    game = anns_lead()
+    (id, olga, cy) = (game.id, game.olga, game.cy.client)
+    olga.send(Server.rounds.back_to_setup(id))
+    expect answer(cy, Server.golfers.drop_out(id))
+      == "A golfer can't leave the round until they've erased their scores."
+    expect answer(cy, game.entering(1, 4, over: 8)) == in_setup
+    expect answer(cy, game.entering(1, 8, over: 8)) == in_setup
+    expect answer(cy, game.entering(3, 4)) == in_setup
+    expect answer(game.ann.client, game.vouching(game.cy, 1, 8)) == in_setup
+    expect answer(olga, Server.scores.enter(id, 1, Seen.of([some(Mark.holed(8))]), none))
+      == "Only a golfer in this round can do that."
+
+    (tab, desk, listed) = (game.open(game.cy), game.open(game.organizer()), css(".own-scores li"))
+    expect tab.texts(listed) == ["Hole 1: 8 Erase", "Hole 2: 8 Erase"]
+    expect game.open(game.bo).texts(listed) == ["Hole 1: 7 Erase", "Hole 2: 7 Erase"]
+    expect not desk.screen().contains("Erase")
+    for hole in 1..=2 { tab.click("Erase your score on hole {hole}") }
+    expect not tab.is_visible("Your scores")
+    for button in ["Drop out", "Yes, drop out"] { tab.click(button) }
+    expect game.cards() == ["3 3 - -", "7 7 - -"]
+
+    olga.send(teeing_off(id))
+    game.bo.client.send(game.entering(2, 2, over: 7))
+    wait(2s)
+    expect desk.texts(css(".deed")) == [
+      "bo changed their score on hole 2 from 7 to 2",
+      "cy erased their score on hole 2, which was 8",
+      "cy erased their score on hole 1, which was 8",
+      "olga took the round back to setup",
+    ]
+  })
+}
+
+test "an organizer who is the only golfer left erases their score, and can then delete the round"
+    with scenarios, test_tabs {
+  play(() => {
+    olga = joined("olga")
+    id = olga.send(Server.rounds.create(heath("2 4 1 3")))
+    olga.send(Server.golfers.add(id, olga.send(Server.rounds.overview(id)).my_id, 0))
+    bo = player(olga, id, "bo", 2)
+    olga.send(teeing_off(id))
+    olga.send(Server.scores.enter(id, 1, Seen.of([none]), :holed(5)))
+    olga.send(Server.rounds.back_to_setup(id))
+    bo.client.send(Server.golfers.drop_out(id))
+    expect answer(olga, Server.rounds.delete(id))
+      == "This round has scores, so it can't be deleted."
+
+    tab = olga.open_tab("/rounds/{id}")
+    tab.click("Erase your score on hole 1")
+    expect not tab.is_visible("History")
+    expect answer(olga, Server.rounds.delete(id)) == "accepted"
   })
 }
