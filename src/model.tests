@@ -111,7 +111,8 @@ fn PlainRound.allows(self, who: Person, request: Request, club: [PlainRound]) ->
     :back_to_setup | :finish => runs
     :reopen => who == @organizer and @stage == :finished
     :delete => sets_up and @marks.size == 0
-    :enter(hole, _) => plays and @hardest_first.has(hole)
+    :enter(hole, mark) => (plays or (mark is none and @stage == :setup and @handicaps.has(who)))
+      and @hardest_first.has(hole)
     :vouch(golfer, hole) => plays
       and golfer != who
       and @marks.has((golfer, hole))
@@ -516,6 +517,22 @@ fn Club.play_on(edit self, edit rng: random.Rng, at: Int) {
   }
 }
 
+// Whatever has happened, a round is never stuck: its golfers can each erase their scores and leave,
+// and it can then be deleted.
+fn Club.wind_up(edit self, at: Int) {
+  round = copy @model[at]
+  if round.stage is none { return }
+  for request in [Request.reopen, :back_to_setup] { @ask_both(at, round.organizer, request) }
+  for golfer in round.field() {
+    for hole in round.hardest_first { @ask_both(at, golfer, :enter(hole, none)) }
+    @ask_both(at, golfer, :drop_out)
+  }
+
+  expect real_history(@db, round.id, round.organizer) == @model[at].lines
+  @ask_both(at, round.organizer, :delete)
+  expect not @db.rounds.has(round.id)
+}
+
 test "requests, skins and seasons agree with a plain model" (seed: u32) {
   set_time_limit(2m)
   var club = new_club(), rng = random.new(seed)
@@ -536,6 +553,8 @@ test "requests, skins and seasons agree with a plain model" (seed: u32) {
     expect real_invitations(club.db, reader) == plain_invitations(club.model, reader)
     expect real_season(club.db, reader, round.year) == plain_season(club.model, reader, round.year)
   }
+
+  for at in 0..club.model.size { club.wind_up(at) }
 }
 
 fn any_regrouping(edit rng: random.Rng, people: [Person]) -> Request {
@@ -633,4 +652,6 @@ test "latecomers agree with a plain model" (seed: u32) {
       expect real_offers(club.db, round.id, person) == round.offers(person)
     }
   }
+
+  club.wind_up(0)
 }

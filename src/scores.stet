@@ -35,9 +35,10 @@ export mutation enter(
     db.score_at((id, user.id, hole))?.voucher_id is none
   }
 
-  // A golfer whose screen is up to date isn't refused.
-  claim if is_playing(old db, id, user.id)
+  // A golfer whose screen is up to date isn't refused in play, or for erasing a score in setup.
+  claim if (old db).golfers.row((id, user.id)) is not none
       and (old db).rounds.row(id) is some(round)
+      and (round.stage == :in_play or (round.stage == :setup and mark is none))
       and round.course.has_hole(hole)
       and seen.value.has((old db).score_at((id, user.id, hole))?.mark) {
     succeeds
