@@ -20,14 +20,14 @@ The spec is silent on these, so each has an answer that the owner may want to ch
 - Staff and admins look after accounts, and get no more of a round than anyone else.
 
 ### Scores
-- A score that a golfer entered is only ever changed or erased by that golfer.
+- At every stage, a score that a golfer entered is only ever changed or erased by that golfer.
 - Only you write on your card, except that the organizer can mark your blank holes as picked up, in case you've gone home. Going back to setup erases those marks.
 - Nobody vouches for their own score, or for a pick-up that they marked on another card.
 - Only a golfer in the round vouches, and only in their own name.
 - In a round with groups, a vouch is only accepted from the golfer's own group, with two exceptions. Any other golfer may vouch for a pick-up that the organizer marked, and for a golfer whose groupmates have all gone home.
 - Editing a score removes its approval.
 - Otherwise an approval only goes when whoever gave it takes it back, or the organizer takes the round back to setup. One partner's approval never replaces another's.
-- Scores are only entered or vouched for while the round is in play.
+- Scores are only entered, changed or vouched for while the round is in play. A golfer can also erase their own in setup.
 
 ### Skins
 - A golfer's deductions add up to their handicap. They go to the hardest holes first, and no hole gets a second before every hole has one.
@@ -66,6 +66,7 @@ The spec is silent on these, so each has an answer that the owner may want to ch
 - A score is 1 to 20 strokes, or "picked up". A pick-up needs vouching too, and never wins. If everyone picks up, the hole is tied.
 - The organizer can only mark someone as gone home if another golfer is there to vouch for it.
 - A golfer who enters "picked up" over the organizer's mark makes it their own, so going back to setup keeps it. It also keeps those that an organizer marked on their own card, and any saved before scores recorded their writer.
+- In setup, a golfer sees their own scores on the round's screen, and can erase each one, so that they can leave or the round can be deleted. It doesn't ask first.
 - A round that an earlier release took back to setup keeps the organizer's pick-ups until it next goes back.
 - A score after deductions can be zero or less.
 - In any round in play, an undecided hole shows its score to beat: the lowest approved net score so far, and who holds it, or that it's tied. Pick-ups don't count, and it awards nothing.

@@ -27,7 +27,7 @@ Of every mutation, which is any call that saves a change (src/rules.stet):
 - Only the organizer changes the groups and starting holes, except that a golfer who drops out loses their own place. They only change in setup, except that a latecomer can be put in a group that's playing.
 - An approval only goes when its voucher takes it back, its golfer edits or erases the score, or the organizer takes the round back to setup. It's never replaced by another partner's.
 - Only you enter or erase your score, except that the organizer can mark a blank as picked up, and erase their own marks by going back to setup.
-- Scores only change in play. The course, date, golfers and handicaps only change in setup, except that the organizer can add a golfer in play: themselves, or someone who has asked.
+- Scores only change in play, except that a golfer can erase their own in setup. The course, date, golfers and handicaps only change in setup, except that the organizer can add a golfer in play: themselves, or someone who has asked.
 - A round begins in setup, moves one stage at a time, and is only deleted in setup.
 - Only the organizer changes a round, its golfers or their handicaps, except that a golfer can drop out, or accept an invitation at the handicap that it offers.
 - Nobody becomes a golfer in someone else's round without having asked to play in it or accepted its invitation. Only the organizer invites, and only they or whoever is invited can end an invitation.
@@ -45,7 +45,7 @@ Of all the saved rows (src/invariants.stet). No mutation can break these, and a 
 - Each score, handicap, group, request, invitation and line of history belongs to the round that it's filed under.
 
 Of keeping score (src/scores.stet):
-- A golfer in play whose screen is up to date can enter or erase their score on any hole of the course. Just that score changes, to what they sent. A saved score that they haven't seen is never replaced.
+- A golfer in play whose screen is up to date can enter or erase their score on any hole of the course, and in setup can erase it. Just that score changes, to what they sent. A saved score that they haven't seen is never replaced.
 - In play, a golfer's vouch for someone else is accepted exactly when the scores that they saw are still the saved ones, they wrote none of them, and the rule about groups allows each. It approves those and no others. Whoever vouched can take that back in play, which changes no other score.
 - Marking a golfer as gone home changes no score but their blanks in that round, which can only become unapproved pick-ups.
 

@@ -314,6 +314,7 @@ pub type Action =
   | reopen
   | drop_out
   | keep_score  // Enter a score, or vouch for one.
+  | erase_score
 
 // Returns the user as a viewer if they may do this now. Otherwise the page shows why they may not.
 pub fn permit(db: State, user: User, round_id: Str, action: Action) -> Viewer {
@@ -328,16 +329,16 @@ pub fn permit(db: State, user: User, round_id: Str, action: Action) -> Viewer {
 
 // In these two tables, the first row that matches wins.
 table wrong_person(action: Action, is_organizer: Bool, is_golfer: Bool) -> Str? {
-  :drop_out or :keep_score | _     | true  => none
-  :drop_out or :keep_score | _     | false => "Only a golfer in this round can do that."
-  _                        | true  | _     => none
-  _                        | false | _     => "Only the round's organizer can do that."
+  :drop_out or :keep_score or :erase_score | _     | true  => none
+  :drop_out or :keep_score or :erase_score | _     | false => "Only a golfer in this round can do that."
+  _                                        | true  | _     => none
+  _                                        | false | _     => "Only the round's organizer can do that."
 }
 
 table wrong_time(action: Action, stage: Stage) -> Str? {
   :set_terms or :drop_out  | :setup             => none
   :keep_score or :run_play | :in_play           => none
-  :decline                 | :setup or :in_play => none
+  :decline or :erase_score | :setup or :in_play => none
   :reopen                  | :finished          => none
   _                        | :setup             => "That can't be done while the round is being set up."
   _                        | :in_play           => "That can't be done while the round is in play."

@@ -122,7 +122,10 @@ pub State is saved_state.Stored {
     )
     proved require kept_approvals
 
-    kept_timing = tx.keeps_rule("scores only change in play", scores_change_in_play(before, after))
+    kept_timing = tx.keeps_rule(
+      "scores only change in play, but for erasing your own in setup",
+      scores_change_in_play(before, after, tx.user_id),
+    )
     proved require kept_timing
 
     kept_record = tx.keeps_rule(
@@ -442,9 +445,10 @@ fn approvals_stand(before: State, after: State, user_id: Str) -> Bool {
   })
 }
 
-fn scores_change_in_play(before: State, after: State) -> Bool {
-  after.scores.all_changes(before.scores, ((round_id, _, _), _, _) => {
-    before.rounds.get(round_id)?.stage == :in_play
+fn scores_change_in_play(before: State, after: State, user_id: Str) -> Bool {
+  after.scores.all_changes(before.scores, ((round_id, golfer_id, _), _, now) => {
+    stage = before.rounds.get(round_id)?.stage
+    stage == :in_play or (stage == :setup and golfer_id == user_id and now is none)
   })
 }
 

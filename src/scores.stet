@@ -57,7 +57,7 @@ export mutation enter(
     identical(db.history, (old db).history)
   }
 
-  golfer = access.permit(db, user, id, :keep_score)
+  golfer = access.permit(db, user, id, if mark is none { :erase_score } else { :keep_score })
   if not golfer.round.course.has_hole(hole) {
     fail calls.invalid("Hole {hole} isn't part of this round.")
   }

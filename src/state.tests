@@ -303,10 +303,20 @@ test "an approval goes when its score is erased, or its round goes back to setup
   expect reset == "allowed"
 }
 
-test "scores only change in play" {
+test "scores only change in play, but for erasing your own in setup" {
+  rule = "scores only change in play, but for erasing your own in setup"
   stage = each(Stage.setup, Stage.finished)
-  expect on_anns_card("ann", 2, scored(3), stage) == "scores only change in play"
-  expect on_anns_card("bo", 2, scored(4, "bo"), stage) == "scores only change in play"
+  expect on_anns_card("ann", 2, scored(3), stage) == rule
+  expect on_anns_card("bo", 2, scored(4, "bo"), stage) == rule
+  expect verdict("ann", stage, db => db.scores.remove(("r", "ann", 2)))
+    == if stage == :setup { "allowed" } else { rule }
+  expect verdict(each("bo", "olga"), stage, db => db.scores.remove(("r", "ann", 2)))
+    == "only you enter your score"
+
+  // Once a round is in setup, not even the organizer's own marks are theirs to erase.
+  var before = sample_state(:setup)
+  before.scores.insert(("r", "cy", 1), picked_up_by("olga"))
+  expect verdict_from(before, "olga", db => db.scores.remove(("r", "cy", 1))) == rule
 }
 
 test "a round in setup has no approvals" {

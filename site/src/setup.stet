@@ -1,18 +1,21 @@
 // A round before it tees off: who is playing, who would like to, and the course.
 import avatar { Avatar }
 import browser { window }
+import calls { Seen }
 import editing { Draft }
 import icons { Icon }
 import router
 import widgets/dialog
 import widgets/toasts
-import ../../share/scorecard { Scorecard }
+import ../../share/scorecard { Scorecard, Square }
 import ../../src/access { Entrant }
 import ../../src/golfers { Roster }
 import ../../src/invitations
 import ../../src/rounds { Overview }
+import ../../src/scores
 import ./group_setup { GroupList, GroupMenu }
 import ./handicap_input { HandicapInput }
+import ./words { mark_text }
 
 pub view Setup(round: Overview, roster: Roster, scorecard: Scorecard) {
   live numbers = scorecard.groups().map(it => it.number)
@@ -37,6 +40,7 @@ pub view Setup(round: Overview, roster: Roster, scorecard: Scorecard) {
           }
         </ul>
       </div>
+      <OwnScores round_id={round.id} squares={scorecard.my_card()?.squares else []}/>
       <GroupList round={round} scorecard={scorecard}/>
       <Invited round_id={round.id} people={roster.invited}/>
       if round.is_organizer { <Candidates round={round} roster={roster}/> }
@@ -128,6 +132,37 @@ view HandicapEditor(round_id: Text, golfer: Entrant, on.close) {
     <button>"Save"</button>
     <button type="button" class="ghost" on.click={on.close()}>"Cancel"</button>
   </form>
+}
+
+// What the reader scored before the round came back to setup. They can't leave while any is left.
+view OwnScores(round_id: Text, squares: List<Square>) {
+  if squares.all(square => square.mark is none) { return }
+  <div class="card stack">
+    <h2>"Your scores"</h2>
+    <ul class="list own-scores">
+      for square in squares {
+        mark = square.mark else continue
+        <li tabindex="-1">
+          <div><span class="muted">"Hole {square.hole}: "</span><b>{mark_text(mark)}</b></div>
+          <button
+            class="ghost small"
+            aria-label="Erase your score on hole {square.hole}"
+            on.click={await erase(round_id, square)}
+          >
+            "Erase"
+          </button>
+        </li>
+      }
+    </ul>
+    <small class="muted">
+      "They're kept for when the round tees off again. To leave the round, erase them all first."
+    </small>
+  </div>
+}
+
+fn erase(round_id: Text, square: Square) {
+  // allow(unchecked-edit): The score is the golfer's own, and can't change in setup.
+  await Server.scores.enter(round_id, square.hole, Seen.of([square.mark]), none)
 }
 
 view Invited(round_id: Text, people: List<Entrant>) {
