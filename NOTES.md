@@ -25,6 +25,7 @@ The spec is silent on these, so each has an answer that the owner may want to ch
 - Nobody vouches for their own score, or for a pick-up that they marked on another card.
 - Only a golfer in the round vouches, and only in their own name.
 - In a round with groups, a vouch is only accepted from the golfer's own group, with two exceptions. Any other golfer may vouch for a pick-up that the organizer marked, and for a golfer whose groupmates have all gone home.
+- A vouch approves only scores that the voucher was shown.
 - Editing a score removes its approval.
 - Otherwise an approval only goes when whoever gave it takes it back, or the organizer takes the round back to setup. One partner's approval never replaces another's.
 - Scores are only entered, changed or vouched for while the round is in play. A golfer can also erase their own in setup.
@@ -70,6 +71,7 @@ The spec is silent on these, so each has an answer that the owner may want to ch
 - A round that an earlier release took back to setup keeps the organizer's pick-ups until it next goes back.
 - A score after deductions can be zero or less.
 - In any round in play, an undecided hole shows its score to beat: the lowest approved net score so far, and who holds it, or that it's tied. Pick-ups don't count, and it awards nothing.
+- A press of a Vouch button is stopped once if someone else has changed what it offers while it was showing, and a second press goes through. Your own vouch or Undo never stops it, even from another device.
 - Entering the same score again keeps its approval. Editing an earlier hole reopens it and every hole after it, until it's vouched for again.
 - The organizer, or someone who has asked to play, goes straight in when they're added. A regular, who is a golfer in another round that the organizer is in, is invited at the handicap that was typed. A golfer can drop out during setup.
 - A request to play shows a name alone, which anyone with the link can copy. Email addresses stay private.

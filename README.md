@@ -46,7 +46,7 @@ Of all the saved rows (src/invariants.stet). No mutation can break these, and a 
 
 Of keeping score (src/scores.stet):
 - A golfer in play whose screen is up to date can enter or erase their score on any hole of the course, and in setup can erase it. Just that score changes, to what they sent. A saved score that they haven't seen is never replaced.
-- In play, a golfer's vouch for someone else is accepted exactly when the scores that they saw are still the saved ones, they wrote none of them, and the rule about groups allows each. It approves those and no others. Whoever vouched can take that back in play, which changes no other score.
+- In play, a golfer's vouch for someone else is accepted exactly when the scores that they vouch for, as they saw them, are still the saved ones, they wrote none of them, and the rule about groups allows each. It approves those and no others. Whoever vouched can take that back in play, which changes no other score.
 - Marking a golfer as gone home changes no score but their blanks in that round, which can only become unapproved pick-ups.
 
 Of setting up groups (src/groups.stet): a move puts that golfer in the group that was asked for, and moves nobody else. Tee off's check of the groups passes exactly when there are none, or everyone is in a group of two to five.
@@ -87,7 +87,7 @@ Of outsiders, including staff, admins and those who are only invited (src/privac
 ## What's checked or tested
 - Checked by the compiler: apart from the rules, only `access.find_viewer` can open a private row, or `access.offered_handicap` your own invitation. No change skips its proof.
 - Checked on every save, and not proved: only staff can set someone else's name.
-- Only tested: every screen, the summaries in the lists of rounds, reading a history back in pages, which year the season opens on, reading a typed order of holes, and accounts. So are the other checks for stale screens, and races, lost replies and crashes.
+- Only tested: every screen, the summaries in the lists of rounds, reading a history back in pages, which year the season opens on, reading a typed order of holes, and accounts. So are refusing a plus handicap, stopping a vouch when a score changes on the screen, the other checks for stale screens, and races, lost replies and crashes.
 - Also only tested: how a draw deals the golfers out, which hole a group starts on, whom an organizer may invite, that a request to play is accepted in setup and in play, that no other mutation adds a line, and that a round's other mutations accept a fair request and save what it asks. src/model.tests compares those with a plain model.
 - src/access.tests looks for leaks in every export, including any that's added later.
 

@@ -289,7 +289,7 @@ pub type Write =
   | decline(Text)
   | withdraw(Text)
   | enter(HoleNumber, Seen<List<Mark?>>, Mark?)
-  | vouch(Text, Seen<List<HoleMark>>)
+  | vouch(Text, Seen<List<HoleMark>>, List<HoleNumber>?)
   | take_back_vouch(Text, HoleNumber)
   | pick_up_rest(Text)
 
@@ -313,7 +313,7 @@ fn send(user: User, now: Now, edit db: State, id: Text, write: Write) {
     :decline(who) => invitations.decline(user, edit db, id, who)
     :withdraw(who) => invitations.withdraw(user, edit db, id, who)
     :enter(hole, seen, mark) => scores.enter(user, now, edit db, id, hole, seen, mark)
-    :vouch(who, seen) => scores.vouch(user, edit db, id, who, seen)
+    :vouch(who, seen, only) => scores.vouch(user, edit db, id, who, seen, only)
     :take_back_vouch(who, hole) => scores.take_back_vouch(user, now, edit db, id, who, hole)
     :pick_up_rest(who) => scores.pick_up_rest(user, edit db, id, who)
   }

@@ -91,30 +91,34 @@ export mutation enter(
 }
 
 // Approves exactly the scores that the partner was shown. If any has changed, it approves none.
+// If `seen` has more than their button offered, `only` has the holes that it did offer.
 export mutation vouch(
   user: User,
   edit db: State,
   id: Text,
   golfer_id: Text,
   seen: Seen<List<HoleMark>>,
+  only: List<HoleNumber>? = none,
 ) {
+  spec asked = seen.value.filter(it => only is none or only?.has(it.hole) == true)
   claim succeeds
     == (is_playing(old db, id, user.id)
       and golfer_id != user.id
-      and are_saved(old db, id, golfer_id, seen.value)
-      and wrote_none(old db, id, golfer_id, seen.value, user.id)
-      and groups_allow(old db, id, golfer_id, seen.value, user.id))
-  claim if succeeds { approves_just(old db, db, id, golfer_id, seen.value) }
+      and are_saved(old db, id, golfer_id, asked)
+      and wrote_none(old db, id, golfer_id, asked, user.id)
+      and groups_allow(old db, id, golfer_id, asked, user.id))
+  claim if succeeds { approves_just(old db, db, id, golfer_id, asked) }
   claim state.only_approves(old db, db, id, golfer_id, user.id)
 
   partner = access.partner_of(db, user, id, golfer_id)
   is_witness = partner.is_witness_for(db, golfer_id)
-  for done, shown in seen.value {
+  marks = seen.value.filter(it => only is none or only?.has(it.hole) == true)
+  for done, shown in marks {
     invariant state.only_approves(old db, db, id, golfer_id, user.id)
-    invariant are_saved(old db, id, golfer_id, seen.value[..done])
-    invariant wrote_none(old db, id, golfer_id, seen.value[..done], user.id)
-    invariant groups_allow(old db, id, golfer_id, seen.value[..done], user.id)
-    invariant approves_just(old db, db, id, golfer_id, seen.value[..done])
+    invariant are_saved(old db, id, golfer_id, marks[..done])
+    invariant wrote_none(old db, id, golfer_id, marks[..done], user.id)
+    invariant groups_allow(old db, id, golfer_id, marks[..done], user.id)
+    invariant approves_just(old db, db, id, golfer_id, marks[..done])
 
     saved = partner.score(db, golfer_id, shown.hole)
     if saved?.mark != shown.mark {

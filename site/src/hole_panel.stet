@@ -1,11 +1,11 @@
 // One hole at a time, as it's used on the course.
 import icons { Icon }
-import ../../share/scorecard { Card, PlayedHole, ScoreToBeat, Scorecard, Waiting }
+import ../../share/scorecard { Card, PlayedHole, ScoreToBeat, Scorecard }
 import ./score_pad { ScorePad }
-import ./vouching { ScoreRow }
+import ./vouching { Offer, ScoreRow }
 import ./words { mark_text, skins_text }
 
-pub view HolePanel(round_id: Text, scorecard: Scorecard, offers: List<Waiting>, is_finished: Bool) {
+pub view HolePanel(round_id: Text, scorecard: Scorecard, offers: List<Offer>, is_finished: Bool) {
   var chosen = first_to_show(scorecard)
 
   // The course may have been shortened since the hole was chosen.

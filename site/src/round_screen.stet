@@ -14,7 +14,7 @@ import ./round_controls { RoundControls }
 import ./scorecard_table { ScorecardTable }
 import ./setup { Setup }
 import ./standings { Leaderboard, SkinsBanner }
-import ./vouching { VouchList }
+import ./vouching { VouchList, offers_on }
 
 view RoundScreen(id: Text, edit history_page: Int = 1) at "/rounds/{id}" in Shell {
   live round = await Server.rounds.overview(id)
@@ -48,7 +48,7 @@ view RoundScreen(id: Text, edit history_page: Int = 1) at "/rounds/{id}" in Shel
 // A round that has teed off.
 view Match(round: Overview, requests: List<Entrant>, scorecard: Scorecard) {
   live is_finished = round.stage == :finished
-  live offers = if @is_finished { [] } else { scorecard.to_vouch_for() }
+  live offers = if @is_finished { [] } else { offers_on(scorecard) }
 
   <SkinsBanner scorecard={scorecard} is_finished={@is_finished}/>
   <div class="with-sidebar">
