@@ -3,6 +3,7 @@
 import calls { Edit, Seen }
 import random
 import server/backend { User, fake_user }
+import server/private_rows { Private }
 import server/saved_state
 import ../share/course { HoleNumber }
 import ../share/handicap { Handicap }
@@ -19,7 +20,7 @@ import ./rounds
 import ./scorecards
 import ./scores
 import ./season
-import ./state { State }
+import ./state { Line, State }
 
 type Person = ann | bo | cy | di | ed | flo
 
@@ -654,4 +655,29 @@ test "latecomers agree with a plain model" (seed: u32) {
   }
 
   club.wind_up(0)
+}
+
+test "a hole that an earlier release left waiting counts as never decided, until it next is" {
+  var club = new_club(), rng = random.new(1)
+  for person in [Person.bo, :cy] {
+    club.ask_both(0, person, :ask)
+    club.ask_both(0, :ann, :add(person, 0))
+  }
+
+  club.ask_both(0, :ann, :tee_off)
+  club.play_on(edit rng, 0)
+  club.ask_both(0, :cy, :take_back(:bo, 1))
+
+  // That release's line had no `once_decided`.
+  id = copy club.model[0].id
+  undoing = Undoing.took_back_vouch("bo", 1)
+  line = Line { author_id: "cy", at: Moment.epoch(), undoing, stood: [] }
+  club.db.history.put((id, 0), Private(id, line))
+
+  club.ask_both(0, :bo, :enter(1, :holed(9)))
+  expect club.db.history.size() == 1
+  club.ask_both(0, :cy, :vouch(:bo, 1))
+  club.ask_both(0, :cy, :take_back(:bo, 1))
+  club.ask_both(0, :bo, :enter(1, :holed(8)))
+  expect club.db.history.size() == 3
 }
