@@ -1,9 +1,7 @@
 # Notes
 
 ## Open questions
-The spec is silent on these, so each has an answer that the owner may want to change.
-- **Should holes that are already decided stand when a latecomer is let in?** Not today. A hole is awarded only when everyone's scores through it are approved, so they're all undecided until the latecomer's are, and can then go to someone else. No result may be undone in secret, so this adds a line to the history, though the ticket didn't ask for one.
-- **May a latecomer make a group of six?** Not today, since a group in play has two to five golfers. If every group has five, the only way to let them in is still to go back to setup.
+None.
 
 ## Rules that always hold
 
@@ -108,7 +106,8 @@ The spec is silent on these, so each has an answer that the owner may want to ch
 ### Latecomers
 - A request to play stands until it's answered, through tee off, finishing and reopening. While the round is finished it isn't shown and can't be answered, and the link tells anyone who isn't in the round "This round has finished."
 - In play, the organizer sees the requests on the round's screen, and their count on the first screen. They can decline one, or let that person in with a handicap, or let themselves in. Someone who is declined can ask again.
-- In a round with groups, the organizer picks one that has fewer than five golfers. A latecomer can't start a new group.
+- In a round with groups, the organizer picks one that has fewer than five golfers. A latecomer can't start a new group, or make one of six. If every group has five, the only way to let them in is to go back to setup.
 - A latecomer starts with a blank card and their whole handicap, and is then a golfer like any other. They enter "picked up" themselves for any hole that they missed.
+- Holes that were decided wait for a latecomer's approved scores, and can then go to someone else.
 - If letting someone in adds a line to the history, the line names them, and its skins are those of the golfers who were already playing.
 - Inviting, removing a golfer, dropping out, changing a handicap and moving between groups all need setup, for a latecomer too.

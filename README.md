@@ -89,6 +89,7 @@ Of outsiders, including staff, admins and those who are only invited (src/privac
 - Checked on every save, and not proved: only staff can set someone else's name.
 - Only tested: every screen, the summaries in the lists of rounds, reading a history back in pages, which year the season opens on, reading a typed order of holes, and accounts. So are refusing a plus handicap, stopping a vouch when a score changes on the screen, the other checks for stale screens, and races, lost replies and crashes.
 - Also only tested: how a draw deals the golfers out, which hole a group starts on, whom an organizer may invite, that a request to play is accepted in setup and in play, that no other mutation adds a line, and that a round's other mutations accept a fair request and save what it asks. src/model.tests compares those with a plain model.
+- src/model.tests also checks that a round is never stuck, so long as its golfers erase their scores. src/lists.tests checks in Chromium that nothing in a list is cut off, on a phone or a desktop.
 - src/access.tests looks for leaks in every export, including any that's added later.
 
 ## Finding your way
