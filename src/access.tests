@@ -6,7 +6,7 @@ import server/two_worlds
 import ../share/score { HoleMark, Mark }
 import ./account
 import ./account { joined, signed_in }
-import ./fixtures { Game, accepting, heath, let_in, teed_off, teeing_off }
+import ./fixtures { Game, accepting, heath, let_in, marking, teed_off, teeing_off }
 import ./golfers
 import ./groups
 import ./invitations
@@ -169,9 +169,7 @@ fn start_playing(organizer: TestClient, partner: TestClient, id: Str) {
     HoleMark { hole: 1, mark: :holed(4) },
     HoleMark { hole: 2, mark: :holed(5) },
   ]
-  for it in marks {
-    partner.send(Server.scores.enter(id, it.hole, Seen.of([none]), it.mark))
-  }
+  for it in marks { partner.send(marking(id, it.hole, it.mark)) }
 
   organizer.send(Server.scores.vouch(id, partner_id, Seen.of(marks)))
   organizer.send(Server.scores.take_back_vouch(id, partner_id, 2))

@@ -109,17 +109,41 @@ pub fn Game.organizer(self) -> Player {
   Player { client: @olga, id: @olga.send(Server.rounds.overview(@id)).my_id }
 }
 
+// Enters or erases the sender's score, from a screen that shows `over`.
+pub fn marking(id: Str, hole: HoleNumber, mark: Mark?, over: Mark? = none) -> ExportCall<()> {
+  Server.scores.enter(id, hole, Seen.of([over]), mark)
+}
+
 pub fn Game.entering(
   self,
   hole: HoleNumber,
   strokes: Strokes,
   over: Strokes? = none,
 ) -> ExportCall<()> {
-  Server.scores.enter(@id, hole, Seen.of([over.map(it => Mark.holed(it))]), Mark.holed(strokes))
+  marking(@id, hole, :holed(strokes), over: over.map(it => Mark.holed(it)))
+}
+
+pub fn Game.entering_over_pick_up(self, hole: HoleNumber, strokes: Strokes) -> ExportCall<()> {
+  marking(@id, hole, :holed(strokes), over: :picked_up)
+}
+
+pub fn Game.picking_up(self, hole: HoleNumber, over: Strokes? = none) -> ExportCall<()> {
+  marking(@id, hole, :picked_up, over: over.map(it => Mark.holed(it)))
+}
+
+pub fn Game.erasing(self, hole: HoleNumber, strokes: Strokes) -> ExportCall<()> {
+  marking(@id, hole, none, over: :holed(strokes))
 }
 
 pub fn Game.vouching(self, golfer: Player, hole: HoleNumber, strokes: Strokes) -> ExportCall<()> {
-  marks: List<HoleMark> = [HoleMark { hole, mark: :holed(strokes) }]
+  @vouching_for(golfer, [HoleMark { hole, mark: :holed(strokes) }])
+}
+
+pub fn Game.vouching_for_pick_ups(self, golfer: Player, holes: [HoleNumber]) -> ExportCall<()> {
+  @vouching_for(golfer, holes.map(hole => HoleMark { hole, mark: :picked_up }))
+}
+
+pub fn Game.vouching_for(self, golfer: Player, marks: List<HoleMark>) -> ExportCall<()> {
   Server.scores.vouch(@id, golfer.id, Seen.of(marks))
 }
 

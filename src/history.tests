@@ -81,12 +81,10 @@ test "a change to a hole that was won adds a line while it waits for a latecomer
     start([])
     game.bo.client.send(game.entering(2, 2, over: 7))
     game.cy.client.send(game.vouching(game.bo, 2, 2))
-    for hole in 1..=2 {
-      flo.client.send(Server.scores.enter(game.id, hole, Seen.of([none]), :picked_up))
-    }
+    for hole in 1..=2 { flo.client.send(game.picking_up(hole)) }
 
     waiting = game.ann.client.send(Server.scorecards.get(game.id)).to_vouch_for()
-    game.ann.client.send(Server.scores.vouch(game.id, flo.id, Seen.of(waiting[0].marks)))
+    game.ann.client.send(game.vouching_for(flo, waiting[0].marks))
     expect game.skins() == "1 1 0 0, 0 carried, 2 to play"
     expect lines(game) == [
       ("bo", :changed_score(2, :holed(7), :holed(2)), "ann 0, bo 0, cy 0, flo 0"),
@@ -156,7 +154,7 @@ test "an erasure has one line, even if the server crashes or its disk fails" wit
   play(() => {
     game = teed_off()
     game.play_hole(1, 3, 7, 8)
-    erase = Server.scores.enter(game.id, 1, Seen.of([some(:holed(7))]), none)
+    erase = game.erasing(1, 7)
     same_call = game.bo.client.with_header("idempotency-key", "erasure")
     _ = simulate(() => same_call.post_call(erase))
     same_call.send(erase)
@@ -186,8 +184,8 @@ test "each line says who did what and when, at every stage" with scenarios, test
     olga.send(game.finishing())
     olga.send(Server.rounds.reopen(id))
     wait(2h)
-    cy.send(Server.scores.enter(id, 4, Seen.of([some(:holed(8))]), none))
-    bo.send(Server.scores.enter(id, 3, Seen.of([some(:holed(7))]), :picked_up))
+    cy.send(game.erasing(4, 8))
+    bo.send(game.picking_up(3, over: 7))
     bo.send(Server.scores.take_back_vouch(id, game.ann.id, 2))
     olga.send(Server.rounds.back_to_setup(id))
     _ = cy.send(Server.account.rename(Edit.of("cy", "cyril")))

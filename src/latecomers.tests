@@ -3,8 +3,6 @@ import calls { Edit, ExportCall, Seen }
 import tasks
 import test_tabs { css }
 import server/scenarios { kill, start, wait }
-import ../share/course { HoleNumber }
-import ../share/score { HoleMark }
 import ./account { joined }
 import ./fixtures {
   Game, Outing, Player, answer, heath, not_in_round, only_organizer, outing_in_play, planned,
@@ -16,7 +14,6 @@ import ./invitations
 import ./main { play }
 import ./rounds
 import ./scorecards
-import ./scores
 
 const in_play = "That can't be done while the round is in play."
 const has_not_asked = "They haven't asked to play. Send them the round's link."
@@ -25,11 +22,6 @@ const has_not_asked = "They haven't asked to play. Send them the round's link."
 fn strokes_of(game: Game, golfer: Player) -> List<Int> {
   card = golfer.client.send(Server.scorecards.get(game.id)).my_card() else return []
   card.squares.map(it => it.deduction)
-}
-
-fn vouching_for_pick_up(game: Game, golfer: Player, hole: HoleNumber) -> ExportCall<()> {
-  marks: List<HoleMark> = [HoleMark { hole, mark: :picked_up }]
-  Server.scores.vouch(game.id, golfer.id, Seen.of(marks))
 }
 
 fn asking(game: Game) -> List<Text> {
@@ -165,8 +157,8 @@ test "decided holes wait for a latecomer, and the history says how the skins sto
     game.olga.send(game.letting_in(gus, 0))
     for golfer in [late, gus] {
       for hole in 1..=2 {
-        golfer.client.send(Server.scores.enter(game.id, hole, Seen.of([none]), :picked_up))
-        game.bo.client.send(vouching_for_pick_up(game, golfer, hole))
+        golfer.client.send(game.picking_up(hole))
+        game.bo.client.send(game.vouching_for_pick_ups(golfer, [hole]))
       }
     }
 
@@ -215,8 +207,8 @@ test "a latecomer joins one of the groups, and anything more needs setup"
     expect olga.send(Server.history.page(id, 1)).lines.is_empty()
     expect game.open(flo).texts(css(".tee-sign h2")) == ["Hole 3"]
 
-    flo.client.send(Server.scores.enter(id, 3, Seen.of([none]), :picked_up))
-    vouch = vouching_for_pick_up(game, flo, 3)
+    flo.client.send(game.picking_up(3))
+    vouch = game.vouching_for_pick_ups(flo, [3])
     expect answer(game.ann.client, vouch) == "Only someone in their own group can vouch for hole 3."
     expect answer(di.client, vouch) == "accepted"
 

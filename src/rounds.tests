@@ -164,7 +164,7 @@ test "going back to setup erases the organizer's pick-ups, so a no-show can be r
   play(() => {
     game = teed_off()
     (id, olga) = (game.id, game.olga)
-    game.bo.client.send(Server.scores.enter(id, 1, Seen.of([none]), :picked_up))
+    game.bo.client.send(game.picking_up(1))
     for golfer in [game.bo, game.cy] { olga.send(Server.scores.pick_up_rest(id, golfer.id)) }
     desk = olga.open_tab("/rounds/{id}")
     for button in ["More", "Back to setup"] { desk.click(button) }

@@ -4,13 +4,12 @@ import test_tabs { BrowserTab, css }
 import server/scenarios { kill, start, wait }
 import ./account
 import ./account { joined }
-import ./fixtures { Game, heath, outing_in_play, player, teed_off, teeing_off, won_by_the_last }
+import ./fixtures { heath, marking, outing_in_play, player, teed_off, teeing_off, won_by_the_last }
 import ./groups
 import ./history
 import ./home
 import ./main { play }
 import ./rounds
-import ./scores
 
 test "strokes go to the hardest holes, which are listed in playing order" with scenarios {
   play(() => {
@@ -138,7 +137,7 @@ test "the card has each score, stroke, win and total" with scenarios, test_tabs 
     game.play_hole(1, 4, 6, 5)  // net 4, 6, 4
     game.play_hole(2, 4, 3, 7)  // net 4, 2, 5
     game.ann.client.send(game.entering(4, 8))
-    game.cy.client.send(Server.scores.enter(game.id, 3, Seen.of([none]), :picked_up))
+    game.cy.client.send(game.picking_up(3))
 
     tab = game.open(game.bo)
     expect tab.texts(css("th.hole small")).join(" ") == "Par 4 #3 Par 3 #1 Par 5 #4 Par 4 #2"
@@ -205,7 +204,7 @@ test "an undecided hole shows its lowest approved net score, while the round is 
     _ = game.cy.client.send(Server.account.rename(Edit.of("cy", "bo")))
     (tab, verdict) = (game.open(game.ann), css(".verdict"))
     tab.click("Next hole")
-    game.ann.client.send(Server.scores.enter(game.id, 2, Seen.of([none]), :picked_up))
+    game.ann.client.send(game.picking_up(2))
     game.bo.client.send(game.entering(2, 4))  // net 3
     game.cy.client.send(game.entering(2, 5))  // net 3
     game.open(game.bo).click("Vouch for 1 score from ann")
@@ -319,9 +318,7 @@ test "sixteen golfers each vouch for three, and see their own four and everyone'
     olga.send(Server.groups.draw(id))
     olga.send(teeing_off(id))
     for golfer in field {
-      for hole in 1..=3 {
-        golfer.client.send(Server.scores.enter(id, hole, Seen.of([none]), :holed(5)))
-      }
+      for hole in 1..=3 { golfer.client.send(marking(id, hole, :holed(5))) }
     }
 
     for golfer in field {

@@ -4,8 +4,8 @@ import test_tabs { css }
 import server/scenarios { anonymous, wait }
 import ./account { joined, signed_in }
 import ./fixtures {
-  Game, accepting, anns_lead, answer, heath, not_in_round, outing_in_play, planned_outing, player,
-  teed_off, teeing_off,
+  Game, accepting, anns_lead, answer, heath, marking, not_in_round, outing_in_play, planned_outing,
+  player, teed_off, teeing_off,
 }
 import ./golfers
 import ./groups
@@ -78,8 +78,7 @@ test "an organizer who plays can't both pick up for a rival and vouch for that" 
     bo.send(game.vouching(game.ann, 1, 8))
 
     ann.send(Server.scores.pick_up_rest(game.id, game.cy.id))
-    pick_up: List<HoleMark> = [HoleMark { hole: 1, mark: :picked_up }]
-    vouch = Server.scores.vouch(game.id, game.cy.id, Seen.of(pick_up))
+    vouch = game.vouching_for_pick_ups(game.cy, [1])
     refusal = answer(ann, vouch)
     expect game.skins() == "0 0 0, 0 carried, 3 to play"
     expect refusal == "You marked hole 1 as picked up, so another partner has to vouch for it."
@@ -99,9 +98,8 @@ test "in a round of two, an organizer only vouches for the pick-ups that their r
     expect answer(ann, Server.scores.pick_up_rest(id, game.bo.id))
       == "Nobody else could vouch for that. Finish the round instead."
 
-    game.bo.client.send(Server.scores.enter(id, 1, Seen.of([none]), :picked_up))
-    pick_up: List<HoleMark> = [HoleMark { hole: 1, mark: :picked_up }]
-    expect answer(ann, Server.scores.vouch(id, game.bo.id, Seen.of(pick_up))) == "accepted"
+    game.bo.client.send(game.picking_up(1))
+    expect answer(ann, game.vouching_for_pick_ups(game.bo, [1])) == "accepted"
   })
 }
 
@@ -124,13 +122,6 @@ fn not_their_group(hole: Int) -> Text {
   "Only someone in their own group can vouch for hole {hole}."
 }
 
-fn vouching_for_pick_ups(game: Game, golfer_id: Str, holes: [HoleNumber]) -> calls.ExportCall<()> {
-  Server.scores.vouch(game.id, golfer_id, Seen.of(holes.map(hole => HoleMark {
-    hole,
-    mark: :picked_up,
-  })))
-}
-
 test "another group only vouches for the organizer's pick-ups, or for someone who is left alone"
     with scenarios {
   play(() => {
@@ -144,12 +135,10 @@ test "another group only vouches for the organizer's pick-ups, or for someone wh
 
     game.olga.send(Server.scores.pick_up_rest(id, ed.id))
     expect answer(ann, game.vouching(ed, 3, 6)) == not_their_group(3)
-    expect answer(ann, vouching_for_pick_ups(game, ed.id, [1, 2, 4])) == "accepted"
+    expect answer(ann, game.vouching_for_pick_ups(ed, [1, 2, 4])) == "accepted"
     expect answer(ann, game.vouching(di, 3, 4)) == "accepted"
 
-    for hole in [HoleNumber(1), 2, 4] {
-      ed.client.send(Server.scores.enter(id, hole, Seen.of([some(Mark.picked_up)]), :holed(6)))
-    }
+    for hole in [HoleNumber(1), 2, 4] { ed.client.send(game.entering_over_pick_up(hole, 6)) }
 
     di.client.send(game.entering(4, 5))
     expect game.scorecard().cards[3].squares[2].voucher == "ann"
@@ -160,7 +149,7 @@ test "another group only vouches for the organizer's pick-ups, or for someone wh
 
     ann.send(game.entering(1, 4))
     game.olga.send(Server.scores.pick_up_rest(id, game.cy.id))
-    expect answer(di.client, vouching_for_pick_ups(game, game.cy.id, [1, 2, 3, 4])) == "accepted"
+    expect answer(di.client, game.vouching_for_pick_ups(game.cy, [1, 2, 3, 4])) == "accepted"
     expect answer(di.client, game.vouching(game.ann, 1, 4)) == not_their_group(1)
   })
 }
@@ -171,11 +160,9 @@ test "a golfer's own pick-up is for their group to vouch for, and isn't going ho
     (game, di, ed) = (outing.game, outing.di, outing.ed)
     di.client.send(game.entering(3, 4))
     game.olga.send(Server.scores.pick_up_rest(game.id, ed.id))
-    for hole in 1..=4 {
-      ed.client.send(Server.scores.enter(game.id, hole, Seen.of([none]), :picked_up))
-    }
+    for hole in 1..=4 { ed.client.send(game.picking_up(hole)) }
 
-    expect answer(game.ann.client, vouching_for_pick_ups(game, ed.id, [1])) == not_their_group(1)
+    expect answer(game.ann.client, game.vouching_for_pick_ups(ed, [1])) == not_their_group(1)
     expect answer(game.ann.client, game.vouching(di, 3, 4)) == not_their_group(3)
   })
 }
@@ -188,10 +175,8 @@ test "a vouch from another group that races a golfer's return never approves the
     game.olga.send(Server.scores.pick_up_rest(game.id, ed.id))
     simulate(only: [], () => {
       _ = tasks.map_index(3, i => match i {
-        0 => game.ann.client.post_call(vouching_for_pick_ups(game, ed.id, [1]))
-        1 => ed.client.post_call(
-          Server.scores.enter(game.id, 1, Seen.of([some(Mark.picked_up)]), :holed(2))
-        )
+        0 => game.ann.client.post_call(game.vouching_for_pick_ups(ed, [1]))
+        1 => ed.client.post_call(game.entering_over_pick_up(1, 2))
         else => game.bo.client.post_call(game.vouching(ed, 1, 2))
       })
     })
@@ -299,9 +284,7 @@ test "a golfer is offered their own group's scores, and others once someone has 
     expect not ann.is_visible("Waiting for your word")
 
     // Once Ed is back, Ann can undo her vouch for Di, but not give it again.
-    for hole in 2..=4 {
-      ed.client.send(Server.scores.enter(game.id, hole, Seen.of([some(Mark.picked_up)]), :holed(6)))
-    }
+    for hole in 2..=4 { ed.client.send(game.entering_over_pick_up(hole, 6)) }
 
     wait(2s)
     ann.click("Undo your vouch for di")
@@ -319,7 +302,7 @@ test "a pick-up that a golfer enters over the organizer's is their own, and outl
     game.open(game.cy).click("I picked up")
 
     // This one left Cy's phone before the organizer's marks reached it.
-    game.cy.client.send(Server.scores.enter(game.id, 3, Seen.of([none]), :picked_up))
+    game.cy.client.send(game.picking_up(3))
     expect game.scorecard().cards[2].squares.all(it => it.voucher == "bo")
     game.olga.send(Server.rounds.back_to_setup(game.id))
     expect game.cards()[2] == "X - X -"
@@ -493,8 +476,7 @@ test "in setup a golfer erases their own scores, each with a line, and can then 
     expect answer(cy, game.entering(1, 8, over: 8)) == in_setup
     expect answer(cy, game.entering(3, 4)) == in_setup
     expect answer(game.ann.client, game.vouching(game.cy, 1, 8)) == in_setup
-    expect answer(olga, Server.scores.enter(id, 1, Seen.of([some(Mark.holed(8))]), none))
-      == "Only a golfer in this round can do that."
+    expect answer(olga, game.erasing(1, 8)) == "Only a golfer in this round can do that."
 
     (tab, desk, listed) = (game.open(game.cy), game.open(game.organizer()), css(".own-scores li"))
     expect tab.texts(listed) == ["Hole 1: 8 Erase", "Hole 2: 8 Erase"]
@@ -525,7 +507,7 @@ test "an organizer who is the only golfer left erases their score, and can then 
     olga.send(Server.golfers.add(id, olga.send(Server.rounds.overview(id)).my_id, 0))
     bo = player(olga, id, "bo", 2)
     olga.send(teeing_off(id))
-    olga.send(Server.scores.enter(id, 1, Seen.of([none]), :holed(5)))
+    olga.send(marking(id, 1, :holed(5)))
     olga.send(Server.rounds.back_to_setup(id))
     bo.client.send(Server.golfers.drop_out(id))
     expect answer(olga, Server.rounds.delete(id))
