@@ -6,7 +6,7 @@ import server/two_worlds
 import ../share/score { HoleMark, Mark }
 import ./account
 import ./account { joined, signed_in }
-import ./fixtures { Game, accepting, heath, let_in, marking, teed_off, teeing_off }
+import ./fixtures { Game, accepting, ask_and_add, heath, marking, teed_off, teeing_off }
 import ./golfers
 import ./groups
 import ./invitations
@@ -132,7 +132,7 @@ fn set_up_users(name: Str) -> Customer {
   (partner, hopeful) = (joined("partner-{name}"), joined("hopeful-{name}"))
   details = Details { ..heath(), course_name: "{name} links" }
   planned = user.send(Server.rounds.create(details))
-  _ = let_in(user, planned, partner, 9)
+  _ = ask_and_add(user, planned, partner, 9)
   user_id = user.send(Server.rounds.overview(planned)).my_id
   user.send(Server.golfers.add(planned, user_id, 3))
   regroup(user, user_id, planned)
@@ -159,7 +159,7 @@ fn set_up_users(name: Str) -> Customer {
 // The test copies these calls, which only work in this order.
 fn start_playing(organizer: TestClient, partner: TestClient, id: Str) {
   organizer.send(Server.golfers.add(id, organizer.send(Server.rounds.overview(id)).my_id, 3))
-  partner_id = let_in(organizer, id, partner, 9)
+  partner_id = ask_and_add(organizer, id, partner, 9)
   _ = organizer.send(Server.golfers.set_handicap(id, partner_id, Edit.of(9, 8)))
   organizer.send(Server.invitations.decline(id, partner_id))
   regroup(organizer, partner_id, id)

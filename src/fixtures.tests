@@ -8,8 +8,9 @@ import ../share/handicap { Handicap }
 import ../share/lineup { GroupNumber }
 import ../share/score { HoleMark, Mark, Strokes }
 import ../share/scorecard { Scorecard }
+import ./access { Entrant }
 import ./account { joined }
-import ./golfers
+import ./golfers { Roster }
 import ./groups
 import ./invitations
 import ./rounds { Details }
@@ -32,10 +33,8 @@ pub fn answer<T: Owned>(client: TestClient, call: ExportCall<T>) -> Text {
   "accepted"
 }
 
-pub const not_in_round = "You aren't in that round, or it has been deleted."
-
-// Has someone ask to play, and the organizer let them in. Returns their id.
-pub fn let_in(organizer: TestClient, id: Str, person: TestClient, handicap: Handicap) -> Text {
+// Has someone ask to play in a round that's in setup, and the organizer add them. Returns their id.
+pub fn ask_and_add(organizer: TestClient, id: Str, person: TestClient, handicap: Handicap) -> Text {
   person.send(Server.invitations.ask(id, handicap))
   person_id = copy organizer.send(Server.golfers.roster(id)).requests[0].id
   organizer.send(Server.golfers.add(id, person_id, handicap))
@@ -51,8 +50,6 @@ pub fn accepting(person: TestClient, id: Str) -> ExportCall<()> {
 pub fn teeing_off(id: Str, left_out: List<Text> = []) -> ExportCall<()> {
   Server.rounds.tee_off(id, Seen.of(left_out))
 }
-
-pub const only_organizer = "Only the round's organizer can do that."
 
 pub data Player { client: TestClient, id: Text }
 pub data Game { id: Text, olga: TestClient, ann: Player, bo: Player, cy: Player }
@@ -85,14 +82,14 @@ pub fn planned() -> Game {
 
 pub fn player(organizer: TestClient, round_id: Str, name: Str, handicap: Handicap) -> Player {
   client = joined(name)
-  Player { id: let_in(organizer, round_id, client, handicap), client }
+  Player { id: ask_and_add(organizer, round_id, client, handicap), client }
 }
 
 // Has a new user ask to play.
 pub fn Game.asker(self, name: Str, handicap: Handicap = 6) -> Player {
   client = joined(name)
   client.send(Server.invitations.ask(@id, handicap))
-  request = @olga.send(Server.golfers.roster(@id)).requests.first_where(it => it.name == name)
+  request = @roster().requests.first_where(it => it.name == name)
   Player { client, id: request?.id else panic("the organizer sees each request") }
 }
 
@@ -158,6 +155,11 @@ pub fn Game.play_among(self, hole: HoleNumber, scores: [(Player, Strokes)]) {
     scores[(at + 1) % scores.size].0.client.send(@vouching(golfer, hole, strokes))
   }
 }
+
+pub fn Game.roster(self) -> Roster { @olga.send(Server.golfers.roster(@id)) }
+
+// Each one's name and handicap.
+pub fn listed(people: [Entrant]) -> List<Text> { people.map(it => "{it.name} {it.handicap}") }
 
 pub fn Game.scorecard(self) -> Scorecard { @olga.send(Server.scorecards.get(@id)) }
 
@@ -247,4 +249,29 @@ pub fn won_by_the_last(names: [Text], order: Str, holes_played: HoleNumber) -> G
   game = Game { id, olga, ann: scores[0].0, bo: scores[1].0, cy: scores[2].0 }
   for hole in 1..=holes_played { game.play_among(hole, scores) }
   game
+}
+
+// ## Refusals
+// These are written out again, and not imported, so that a test notices if the words change.
+
+pub const not_in_round = "You aren't in that round, or it has been deleted."
+pub const only_organizer = "Only the round's organizer can do that."
+pub const only_golfer = "Only a golfer in this round can do that."
+pub const not_in_setup = "That can't be done while the round is being set up."
+pub const not_in_play = "That can't be done while the round is in play."
+pub const round_is_finished = "This round is finished."
+pub const too_few_golfers = "Add at least two golfers first."
+pub const has_not_asked = "They haven't asked to play. Send them the round's link."
+pub const already_in_round = "They're already in this round."
+pub const no_such_golfer = "That golfer isn't in this round."
+pub const golfer_has_scores = "A golfer can't leave the round until they've erased their scores."
+pub const round_has_scores = "This round has scores, so it can't be deleted."
+pub const skins_have_changed = "The skins have just changed. Check them before you finish."
+
+pub fn no_such_hole(hole: Int) -> Text { "Hole {hole} isn't part of this round." }
+
+pub fn no_such_group(group: Int) -> Text { "Nobody is in group {group}." }
+
+pub fn not_their_group(hole: Int) -> Text {
+  "Only someone in their own group can vouch for hole {hole}."
 }

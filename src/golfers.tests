@@ -3,7 +3,8 @@ import test_tabs { css }
 import server/scenarios { wait }
 import ./account { joined }
 import ./fixtures {
-  accepting, answer, heath, let_in, not_in_round, only_organizer, planned, player, teed_off,
+  accepting, already_in_round, answer, ask_and_add, has_not_asked, heath, listed, not_in_round,
+  only_organizer, planned, player, teed_off,
 }
 import ./home
 import ./invitations
@@ -14,7 +15,7 @@ test "asking to play doesn't let anyone in, and only the organizer can" with sce
   play(() => {
     (olga, ann, bo) = (joined("olga"), joined("ann"), joined("bo"))
     id = olga.send(Server.rounds.create(heath()))
-    ann_id = let_in(olga, id, ann, 9)
+    ann_id = ask_and_add(olga, id, ann, 9)
     bo.send(Server.invitations.ask(id, 30))
     bo_id = copy olga.send(Server.golfers.roster(id)).requests[0].id
 
@@ -27,7 +28,7 @@ test "asking to play doesn't let anyone in, and only the organizer can" with sce
     expect answer(ann, Server.rounds.update(id, Edit.of(heath(), heath()))) == only_organizer
 
     olga.send(Server.golfers.add(id, bo_id, 24))
-    expect answer(olga, Server.golfers.add(id, bo_id, 30)) == "They're already in this round."
+    expect answer(olga, Server.golfers.add(id, bo_id, 30)) == already_in_round
     expect answer(bo, Server.invitations.ask(id, 30)) == "You're already in this round."
     expect answer(ann, Server.golfers.remove(id, bo_id)) == only_organizer
     expect bo.send(Server.golfers.roster(id)).golfers.map(it => it.handicap) == [9, 24]
@@ -38,19 +39,17 @@ test "an organizer can invite a regular, at their latest handicap, but not a str
     with scenarios {
   play(() => {
     (olga, ann, mal) = (joined("olga"), joined("ann"), joined("mal"))
-    ann_id = let_in(olga, olga.send(Server.rounds.create(heath(day: "2027-02-27"))), ann, 11)
-    _ = let_in(olga, olga.send(Server.rounds.create(heath(day: "2027-02-20"))), ann, 14)
+    ann_id = ask_and_add(olga, olga.send(Server.rounds.create(heath(day: "2027-02-27"))), ann, 11)
+    _ = ask_and_add(olga, olga.send(Server.rounds.create(heath(day: "2027-02-20"))), ann, 14)
 
     id = olga.send(Server.rounds.create(heath()))
-    expect olga.send(Server.golfers.roster(id)).regulars.map(it => "{it.name} {it.handicap}")
-      == ["ann 11"]
+    expect listed(olga.send(Server.golfers.roster(id)).regulars) == ["ann 11"]
     olga.send(Server.golfers.add(id, ann_id, 11))
     ann.send(accepting(ann, id))
     expect olga.send(Server.golfers.roster(id)).regulars.is_empty()
 
     elsewhere = mal.send(Server.rounds.create(heath()))
-    expect answer(mal, Server.golfers.add(elsewhere, ann_id, 0))
-      == "They haven't asked to play. Send them the round's link."
+    expect answer(mal, Server.golfers.add(elsewhere, ann_id, 0)) == has_not_asked
   })
 }
 
@@ -58,7 +57,7 @@ test "a golfer who is removed loses sight of the round" with scenarios {
   play(() => {
     (olga, ann) = (joined("olga"), joined("ann"))
     id = olga.send(Server.rounds.create(heath()))
-    ann_id = let_in(olga, id, ann, 9)
+    ann_id = ask_and_add(olga, id, ann, 9)
     expect ann.send(Server.home.rounds()).size == 1
     olga.send(Server.golfers.remove(id, ann_id))
     expect answer(ann, Server.golfers.roster(id)) == not_in_round
@@ -103,7 +102,7 @@ test "an organizer corrects a handicap, removes a golfer and declines another"
   play(() => {
     (olga, bo) = (joined("olga"), joined("bo"))
     id = olga.send(Server.rounds.create(heath()))
-    _ = let_in(olga, id, joined("ann"), 9)
+    _ = ask_and_add(olga, id, joined("ann"), 9)
     bo.send(Server.invitations.ask(id, 30))
 
     tab = olga.open_tab("/rounds/{id}")
@@ -155,7 +154,7 @@ test "each golfer is added at the handicap that the organizer read or typed, wha
     ann_id = ann.send(Server.rounds.overview(anns)).my_id
     ann.send(Server.golfers.add(anns, ann_id, 1))
     bo.send(Server.invitations.ask(id, 2))
-    _ = let_in(ann, anns, olga, 3)
+    _ = ask_and_add(ann, anns, olga, 3)
 
     tab = olga.open_tab("/rounds/{id}")
     names = ["ann", "bo", "olga"]
@@ -217,7 +216,7 @@ test "a plus handicap is refused in setup, for someone who is added, invited or 
     game = planned()
     _ = game.asker("flo")
     _ = player(game.olga, game.olga.send(Server.rounds.create(heath())), "gus", 9)
-    (desk, before) = (game.open(game.organizer()), game.olga.send(Server.golfers.roster(game.id)))
+    (desk, before) = (game.open(game.organizer()), game.roster())
     desk.click("Change bo's handicap")
     (field, typed, button) = each(
       ("flo's handicap", "+2", "Add flo"),
@@ -227,7 +226,7 @@ test "a plus handicap is refused in setup, for someone who is added, invited or 
     desk.type(field, typed)
     desk.click(button)
     expect desk.texts(css(".field-error")) == [no_plus]
-    expect game.olga.send(Server.golfers.roster(game.id)) == before
+    expect game.roster() == before
   })
 }
 
@@ -249,8 +248,7 @@ test "wherever a handicap is typed, only a plain number from 0 to 54 is saved" (
     ][place]
 
     if place == 2 { tab.click("Change bo's handicap") }
-    roster = Server.golfers.roster(game.id)
-    before = game.olga.send(roster)
+    before = game.roster()
     for _ in 0..4 {
       (number, gap) = (rng.below(70), " ".repeat(rng.below(2)))
       (typed, refusal) = match rng.below(6) {
@@ -265,15 +263,15 @@ test "wherever a handicap is typed, only a plain number from 0 to 54 is saved" (
       if place != 2 and rng.below(3) == 0 { tab.reload() }
       expect tab.value(field) == typed
       tab.click(button)
-      expect tab.texts(css(".field-error")) == [refusal] and game.olga.send(roster) == before
+      expect tab.texts(css(".field-error")) == [refusal] and game.roster() == before
     }
 
     handicap = rng.below(55)
     tab.type(field, "{handicap}")
     tab.click(button)
-    saved = game.olga.send(roster)
+    saved = game.roster()
     name = if place == 2 { "bo" } else { "flo" }
-    listed = if place == 0 { saved.requests } else { saved.golfers }
-    expect listed.first_where(it => it.name == name)?.handicap == handicap
+    people = if place == 0 { saved.requests } else { saved.golfers }
+    expect people.first_where(it => it.name == name)?.handicap == handicap
   })
 }

@@ -5,8 +5,8 @@ import server/scenarios { wait }
 import ./account
 import ./account { joined }
 import ./fixtures {
-  Game, Player, accepting, answer, let_in, heath, not_in_round, only_organizer, planned_outing,
-  player, teeing_off,
+  Game, accepting, answer, ask_and_add, heath, no_such_golfer, no_such_group, no_such_hole,
+  not_in_play, not_in_round, only_organizer, planned_outing, player, teeing_off,
 }
 import ./golfers
 import ./main { play }
@@ -28,7 +28,7 @@ test "only the organizer changes the groups, and only in setup" with scenarios {
     expect answer(game.ann.client, change) == only_organizer
     expect answer(joined("mal"), change) == not_in_round
     game.olga.send(teeing_off(game.id))
-    expect answer(game.olga, change) == "That can't be done while the round is in play."
+    expect answer(game.olga, change) == not_in_play
     game.olga.send(Server.rounds.back_to_setup(game.id))
     expect game.lineup() == as_planned
     expect answer(game.olga, change) == "accepted" and game.lineup() != as_planned
@@ -38,12 +38,9 @@ test "only the organizer changes the groups, and only in setup" with scenarios {
 test "a group needs golfers and a starting hole that are in the round" with scenarios {
   play(() => {
     game = planned_outing().game
-    expect answer(game.olga, Server.groups.move(game.id, "nobody", 1))
-      == "That golfer isn't in this round."
-    expect answer(game.olga, Server.groups.set_starting_hole(game.id, 1, 5))
-      == "Hole 5 isn't part of this round."
-    expect answer(game.olga, Server.groups.set_starting_hole(game.id, 3, 1))
-      == "Nobody is in group 3."
+    expect answer(game.olga, Server.groups.move(game.id, "nobody", 1)) == no_such_golfer
+    expect answer(game.olga, Server.groups.set_starting_hole(game.id, 1, 5)) == no_such_hole(5)
+    expect answer(game.olga, Server.groups.set_starting_hole(game.id, 3, 1)) == no_such_group(3)
     game.olga.send(Server.groups.set_starting_hole(game.id, 1, 3))
     expect game.lineup() == ["1 from 3: ann bo cy", "2 from 3: di ed"]
     expect answer(game.olga, Server.rounds.delete(game.id)) == "accepted"
@@ -60,7 +57,7 @@ test "a golfer who leaves loses their place, and a group ends with its last golf
     expect game.lineup() == ["1 from 1: ann bo cy", "2 from 3: ed"]
 
     outing.ed.client.send(Server.golfers.drop_out(id))
-    _ = let_in(olga, id, outing.ed.client, 8)
+    _ = ask_and_add(olga, id, outing.ed.client, 8)
     expect game.lineup() == ["1 from 1: ann bo cy"]
     olga.send(game.moving(outing.ed, 2))
     expect game.lineup() == ["1 from 1: ann bo cy", "2 from 1: ed"]
@@ -139,7 +136,7 @@ test "tee off is refused until everyone is in a group of two to five" with scena
     flo = player(olga, olga.send(Server.rounds.create(heath())), "flo", 9)
     olga.send(Server.golfers.add(id, flo.id, 9))
     expect answer(flo.client, Server.scorecards.get(id)) == not_in_round
-    expect answer(olga, game.moving(flo, 1)) == "That golfer isn't in this round."
+    expect answer(olga, game.moving(flo, 1)) == no_such_golfer
     flo.client.send(accepting(flo.client, id))
     expect answer(olga, teeing_off(id)) == "Find a group for flo."
 

@@ -1,9 +1,9 @@
 import tasks
 import test_tabs { css }
 import server/scenarios { wait }
-import ./access
 import ./fixtures {
-  Game, Player, accepting, answer, heath, not_in_round, only_organizer, teed_off, teeing_off,
+  Game, Player, accepting, answer, heath, listed, not_in_round, only_organizer, teed_off,
+  teeing_off, too_few_golfers,
 }
 import ./golfers
 import ./home
@@ -20,8 +20,6 @@ fn inviting(game: Game, golfers: [Player], day: Str = "2027-03-13") -> Text {
   id
 }
 
-fn listed(people: [access.Entrant]) -> List<Text> { people.map(it => "{it.name} {it.handicap}") }
-
 test "a regular is only invited, and is no golfer until they accept" with scenarios, test_tabs {
   play(() => {
     game = teed_off()
@@ -32,7 +30,7 @@ test "a regular is only invited, and is no golfer until they accept" with scenar
     expect listed(cy.send(Server.golfers.roster(id)).golfers) == ["cy 5"]
     desk = cy.open_tab("/rounds/{id}")
     desk.click("Tee off")
-    expect desk.has_text(css("body"), "Add at least two golfers first.")
+    expect desk.has_text(css("body"), too_few_golfers)
     expect answer(cy, Server.golfers.add(id, game.ann.id, 9)) == "They're already invited."
 
     expect answer(ann, Server.rounds.overview(id)) == not_in_round

@@ -5,8 +5,9 @@ import test_tabs { css }
 import server/scenarios { kill, start, wait }
 import ./account { joined }
 import ./fixtures {
-  Game, Outing, Player, answer, heath, not_in_round, only_organizer, outing_in_play, planned,
-  player, teed_off, teeing_off,
+  Game, Outing, Player, already_in_round, anns_lead, answer, has_not_asked, heath, listed,
+  no_such_group, not_in_play, not_in_round, not_in_setup, not_their_group, only_organizer,
+  outing_in_play, planned, player, round_is_finished, skins_have_changed, teed_off, teeing_off,
 }
 import ./golfers
 import ./history
@@ -15,17 +16,10 @@ import ./main { play }
 import ./rounds
 import ./scorecards
 
-const in_play = "That can't be done while the round is in play."
-const has_not_asked = "They haven't asked to play. Send them the round's link."
-
 // The strokes that someone gets on each hole.
 fn strokes_of(game: Game, golfer: Player) -> List<Int> {
   card = golfer.client.send(Server.scorecards.get(game.id)).my_card() else return []
   card.squares.map(it => it.deduction)
-}
-
-fn asking(game: Game) -> List<Text> {
-  game.olga.send(Server.golfers.roster(game.id)).requests.map(it => "{it.name} {it.handicap}")
 }
 
 test "the organizer can decline a request in play, and its sender can ask again" with scenarios {
@@ -35,10 +29,10 @@ test "the organizer can decline a request in play, and its sender can ask again"
     decline = Server.invitations.decline(game.id, flo.id)
     expect answer(game.ann.client, decline) == only_organizer
     game.olga.send(decline)
-    expect asking(game).is_empty()
+    expect game.roster().requests.is_empty()
     expect answer(flo.client, Server.scorecards.get(game.id)) == not_in_round
     flo.client.send(Server.invitations.ask(game.id, 7))
-    expect asking(game) == ["flo 7"]
+    expect listed(game.roster().requests) == ["flo 7"]
   })
 }
 
@@ -60,14 +54,14 @@ test "a request waits while its round is finished, and nobody else can ask"
       game.letting_in(game.organizer(), 3),
       Server.invitations.decline(game.id, flo.id),
     ] {
-      expect answer(game.olga, call) == "This round is finished."
+      expect answer(game.olga, call) == round_is_finished
     }
 
     wait(2s)
     expect home.count(css(".badge")) == 0
 
     game.olga.send(Server.rounds.reopen(game.id))
-    expect asking(game) == ["flo 6"]
+    expect listed(game.roster().requests) == ["flo 6"]
     expect answer(game.olga, game.letting_in(flo, 3)) == "accepted"
   })
 }
@@ -87,11 +81,12 @@ test "a latecomer asks, is let in with a blank card, and plays like anyone else"
     expect ann.open_tab("/").count(css(".badge")) == 0
     expect ann.send(Server.golfers.roster(id)).requests.is_empty()
 
-    flo = Player { client, id: olga.send(Server.golfers.roster(id)).requests[0].id }
+    flo = Player { client, id: game.roster().requests[0].id }
     expect answer(ann, game.letting_in(flo, 3)) == only_organizer
     expect answer(client, game.letting_in(flo, 3)) == not_in_round
     olga.send(game.letting_in(flo, 3))
-    expect olga.send(Server.rounds.overview(id)).stage == :in_play and asking(game).is_empty()
+    expect olga.send(Server.rounds.overview(id)).stage == :in_play
+      and game.roster().requests.is_empty()
     expect game.cards()[3] == "- - - -" and strokes_of(game, flo) == [1, 1, 0, 1]
 
     game.play_hole(1, 4, 5, 6)
@@ -114,12 +109,11 @@ test "a request from before tee off stands, but someone who was only invited has
     hal = player(olga, olga.send(Server.rounds.create(heath())), "hal", 9)
     olga.send(Server.golfers.add(id, hal.id, 9))
     gus = game.asker("gus")
-    expect answer(olga, game.letting_in(gus, 6))
-      == "That can't be done while the round is being set up."
+    expect answer(olga, game.letting_in(gus, 6)) == not_in_setup
     olga.send(teeing_off(id, left_out: [hal.id]))
 
     olga.send(game.letting_in(gus, 6))
-    expect answer(olga, Server.golfers.add(id, hal.id, 9)) == in_play
+    expect answer(olga, Server.golfers.add(id, hal.id, 9)) == not_in_play
     expect answer(olga, game.letting_in(hal, 9)) == has_not_asked
     hal.client.send(Server.invitations.ask(id, 9))
     olga.send(Server.invitations.decline(id, hal.id))
@@ -144,9 +138,7 @@ test "an organizer who isn't playing lets themselves in" with scenarios {
 test "decided holes wait for a latecomer, and the history says how the skins stood"
     with scenarios, test_tabs {
   play(() => {
-    game = teed_off()
-    game.play_hole(1, 3, 7, 8)
-    game.play_hole(2, 3, 7, 8)
+    game = anns_lead()
     is_organizer = each(false, true)
     late = if is_organizer { game.organizer() } else { game.asker("flo") }
     game.olga.send(game.letting_in(late, 3))
@@ -181,10 +173,10 @@ test "a latecomer and a Finish that race don't finish on skins that the organize
     answers = simulate(only: [], () => tasks.map_index(2, i => answer(game.olga, racing[i])))
     lines = game.olga.send(Server.history.page(game.id, 1)).lines
     if answers[0] == "accepted" {
-      expect answers[1] == "The skins have just changed. Check them before you finish."
+      expect answers[1] == skins_have_changed
       expect game.skins() == "0 0 0 0, 0 carried, 4 to play" and lines.size == 1
     } else {
-      expect answers == ["This round is finished.", "accepted"]
+      expect answers == [round_is_finished, "accepted"]
       expect game.skins() == "1 0 0, 0 carried, 3 to play" and lines.is_empty()
     }
   })
@@ -200,7 +192,7 @@ test "a latecomer joins one of the groups, and anything more needs setup"
     game.play_among(3, [(di, 4), (ed, 6)])
     (flo, before) = (game.asker("flo"), game.scorecard().cards)
     expect answer(olga, game.letting_in(flo, 3)) == "Pick a group for them."
-    expect answer(olga, game.letting_in(flo, 3, group: 3)) == "Nobody is in group 3."
+    expect answer(olga, game.letting_in(flo, 3, group: 3)) == no_such_group(3)
     olga.send(game.letting_in(flo, 3, group: 2))
     expect game.scorecard().cards[..5] == before
     expect game.scorecard().cards[3..5].map(it => it.squares[2].voucher else "") == ["ed", "di"]
@@ -209,14 +201,14 @@ test "a latecomer joins one of the groups, and anything more needs setup"
 
     flo.client.send(game.picking_up(3))
     vouch = game.vouching_for_pick_ups(flo, [3])
-    expect answer(game.ann.client, vouch) == "Only someone in their own group can vouch for hole 3."
+    expect answer(game.ann.client, vouch) == not_their_group(3)
     expect answer(di.client, vouch) == "accepted"
 
-    expect answer(olga, game.letting_in(flo, 3, group: 2)) == "They're already in this round."
-    expect answer(olga, Server.golfers.set_handicap(id, flo.id, Edit.of(3, 6))) == in_play
-    expect answer(olga, game.moving(flo, 1)) == in_play
-    expect answer(olga, Server.golfers.remove(id, game.cy.id)) == in_play
-    expect answer(game.cy.client, Server.golfers.drop_out(id)) == in_play
+    expect answer(olga, game.letting_in(flo, 3, group: 2)) == already_in_round
+    expect answer(olga, Server.golfers.set_handicap(id, flo.id, Edit.of(3, 6))) == not_in_play
+    expect answer(olga, game.moving(flo, 1)) == not_in_play
+    expect answer(olga, Server.golfers.remove(id, game.cy.id)) == not_in_play
+    expect answer(game.cy.client, Server.golfers.drop_out(id)) == not_in_play
     olga.send(Server.rounds.back_to_setup(id))
     expect game.lineup() == ["1 from 1: ann bo cy", "2 from 3: di ed flo"]
     expect game.scorecard().cards[5].handicap == 3 and game.cards()[5] == "- - X -"
@@ -226,8 +218,7 @@ test "a latecomer joins one of the groups, and anything more needs setup"
 test "a round without groups doesn't get one from a latecomer" with scenarios {
   play(() => {
     game = teed_off()
-    expect answer(game.olga, game.letting_in(game.asker("flo"), 3, group: 1))
-      == "Nobody is in group 1."
+    expect answer(game.olga, game.letting_in(game.asker("flo"), 3, group: 1)) == no_such_group(1)
   })
 }
 
@@ -237,7 +228,8 @@ test "of three latecomers who are let into a group of three at once, two get in"
     let_ins = ["flo", "gus", "hal"].map(name => game.letting_in(game.asker(name), 3, group: 1))
     answers = simulate(only: [], () => tasks.map_index(3, i => answer(game.olga, let_ins[i])))
     expect answers.sorted() == ["Group 1 already has five golfers.", "accepted", "accepted"]
-    expect game.scorecard().groups().map(it => it.cards.size) == [5, 2] and asking(game).size == 1
+    expect game.scorecard().groups().map(it => it.cards.size) == [5, 2]
+      and game.roster().requests.size == 1
   })
 }
 
@@ -280,7 +272,7 @@ test "the organizer picks a group that has room, for a latecomer or for themselv
     _ = game.asker("gus")
     desk = game.open(game.organizer())
     desk.click("Let gus in")
-    expect asking(game) == ["gus 6"]
+    expect listed(game.roster().requests) == ["gus 6"]
     desk.type("gus's group", "1")
     desk.click("Let gus in")
     expect desk.texts(css(".latecomers option"))

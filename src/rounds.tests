@@ -6,7 +6,9 @@ import server/scenarios { wait }
 import ./account
 import ./account { joined }
 import ./fixtures {
-  accepting, answer, heath, not_in_round, only_organizer, player, teed_off, teeing_off,
+  accepting, answer, golfer_has_scores, heath, no_such_golfer, not_in_play, not_in_round,
+  not_in_setup, only_organizer, player, round_has_scores, round_is_finished, skins_have_changed,
+  teed_off, teeing_off, too_few_golfers,
 }
 import ./golfers
 import ./home
@@ -113,7 +115,7 @@ test "it takes two golfers to tee off, even on a date that has passed" with scen
     olga = joined("olga")
     id = olga.send(Server.rounds.create(heath(day: "2026-05-02")))
     ann = player(olga, id, "ann", 0)
-    expect answer(olga, teeing_off(id)) == "Add at least two golfers first."
+    expect answer(olga, teeing_off(id)) == too_few_golfers
     _ = player(olga, id, "bo", 0)
     expect answer(ann.client, teeing_off(id)) == only_organizer
     expect answer(ann.client, Server.rounds.delete(id)) == only_organizer
@@ -124,12 +126,13 @@ test "it takes two golfers to tee off, even on a date that has passed" with scen
 test "the terms are fixed while a round is in play" with scenarios {
   play(() => {
     game = teed_off()
-    (id, in_play) = (game.id, "That can't be done while the round is in play.")
-    expect answer(game.olga, Server.golfers.set_handicap(id, game.ann.id, Edit.of(0, 9))) == in_play
-    expect answer(game.olga, Server.golfers.remove(id, game.ann.id)) == in_play
-    expect answer(game.olga, Server.rounds.update(id, Edit.of(heath(), heath()))) == in_play
-    expect answer(game.olga, Server.rounds.delete(id)) == in_play
-    expect answer(game.ann.client, Server.golfers.drop_out(id)) == in_play
+    id = game.id
+    expect answer(game.olga, Server.golfers.set_handicap(id, game.ann.id, Edit.of(0, 9)))
+      == not_in_play
+    expect answer(game.olga, Server.golfers.remove(id, game.ann.id)) == not_in_play
+    expect answer(game.olga, Server.rounds.update(id, Edit.of(heath(), heath()))) == not_in_play
+    expect answer(game.olga, Server.rounds.delete(id)) == not_in_play
+    expect answer(game.ann.client, Server.golfers.drop_out(id)) == not_in_play
   })
 }
 
@@ -140,16 +143,13 @@ test "going back to setup keeps the golfers' scores, and removes every approval"
     game.play_hole(1, 4, 5, 6)
     expect answer(game.bo.client, Server.rounds.back_to_setup(id)) == only_organizer
     olga.send(Server.rounds.back_to_setup(id))
-    expect answer(game.bo.client, game.vouching(game.ann, 1, 4))
-      == "That can't be done while the round is being set up."
+    expect answer(game.bo.client, game.vouching(game.ann, 1, 4)) == not_in_setup
 
     shortened = Edit.of(olga.send(Server.rounds.overview(id)).details, heath("2 3 4"))
     expect answer(olga, Server.rounds.update(id, shortened))
       == "Hole 1 has scores, so it can't be left out."
-    expect answer(olga, Server.rounds.delete(id))
-      == "This round has scores, so it can't be deleted."
-    expect answer(olga, Server.golfers.remove(id, game.ann.id))
-      == "A golfer can't leave the round until they've erased their scores."
+    expect answer(olga, Server.rounds.delete(id)) == round_has_scores
+    expect answer(olga, Server.golfers.remove(id, game.ann.id)) == golfer_has_scores
 
     _ = olga.send(Server.golfers.set_handicap(id, game.bo.id, Edit.of(2, 8)))
     olga.send(teeing_off(id))
@@ -173,10 +173,8 @@ test "going back to setup erases the organizer's pick-ups, so a no-show can be r
 
     expect game.cards() == ["- - - -", "X - - -", "- - - -"]
     expect answer(olga, Server.golfers.remove(id, game.cy.id)) == "accepted"
-    expect answer(olga, Server.golfers.remove(id, game.bo.id))
-      == "A golfer can't leave the round until they've erased their scores."
-    expect answer(olga, Server.rounds.delete(id))
-      == "This round has scores, so it can't be deleted."
+    expect answer(olga, Server.golfers.remove(id, game.bo.id)) == golfer_has_scores
+    expect answer(olga, Server.rounds.delete(id)) == round_has_scores
     shortened = Edit.of(olga.send(Server.rounds.overview(id)).details, heath("2 3 4"))
     expect answer(olga, Server.rounds.update(id, shortened))
       == "Hole 1 has scores, so it can't be left out."
@@ -189,13 +187,13 @@ test "a round is finished as the organizer saw it, and is then locked until reop
     game = teed_off()
     stale = game.finishing()
     game.play_hole(1, 4, 5, 6)
-    expect answer(game.olga, stale) == "The skins have just changed. Check them before you finish."
+    expect answer(game.olga, stale) == skins_have_changed
     expect answer(game.ann.client, game.finishing()) == only_organizer
     game.olga.send(game.finishing())
 
     take_back = Server.scores.take_back_vouch(game.id, game.ann.id, 1)
-    expect answer(game.bo.client, take_back) == "This round is finished."
-    expect answer(game.bo.client, game.entering(1, 2, over: 5)) == "This round is finished."
+    expect answer(game.bo.client, take_back) == round_is_finished
+    expect answer(game.bo.client, game.entering(1, 2, over: 5)) == round_is_finished
     expect answer(game.bo.client, Server.rounds.reopen(game.id)) == only_organizer
     game.olga.send(Server.rounds.reopen(game.id))
     expect game.skins() == "1 0 0, 0 carried, 3 to play"
@@ -211,7 +209,7 @@ test "a round isn't finished if a skin has just passed to the winner's namesake"
     stale = game.finishing()
     game.bo.client.send(game.entering(1, 2, over: 5))
     game.cy.client.send(game.vouching(game.bo, 1, 2))
-    expect answer(game.olga, stale) == "The skins have just changed. Check them before you finish."
+    expect answer(game.olga, stale) == skins_have_changed
   })
 }
 
@@ -225,8 +223,7 @@ test "play goes on without a golfer who has gone home, once that's vouched for"
     game.bo.client.send(game.vouching(game.ann, 2, 3))
     game.ann.client.send(game.vouching(game.bo, 2, 5))
     expect answer(game.bo.client, Server.scores.pick_up_rest(game.id, game.cy.id)) == only_organizer
-    expect answer(game.olga, Server.scores.pick_up_rest(game.id, "nobody"))
-      == "That golfer isn't in this round."
+    expect answer(game.olga, Server.scores.pick_up_rest(game.id, "nobody")) == no_such_golfer
 
     desk = game.olga.open_tab("/rounds/{game.id}")
     for button in ["More", "cy has gone home", "Mark as picked up"] { desk.click(button) }

@@ -4,8 +4,9 @@ import test_tabs { css }
 import server/scenarios { anonymous, wait }
 import ./account { joined, signed_in }
 import ./fixtures {
-  Game, accepting, anns_lead, answer, heath, marking, not_in_round, outing_in_play, planned_outing,
-  player, teed_off, teeing_off,
+  Game, accepting, anns_lead, answer, golfer_has_scores, heath, marking, no_such_hole, not_in_round,
+  not_in_setup, not_their_group, only_golfer, outing_in_play, planned_outing, player,
+  round_has_scores, teed_off, teeing_off,
 }
 import ./golfers
 import ./groups
@@ -18,7 +19,7 @@ test "only another golfer in the round can vouch, and only they can take it back
     game.ann.client.send(game.entering(1, 4))
     vouch = game.vouching(game.ann, 1, 4)
     expect answer(game.ann.client, vouch) == "You can't vouch for your own score. Ask a partner."
-    expect answer(game.olga, vouch) == "Only a golfer in this round can do that."
+    expect answer(game.olga, vouch) == only_golfer
     expect answer(joined("mal"), vouch) == not_in_round
     expect answer(signed_in("admin"), vouch) == not_in_round
     expect anonymous().send(vouch) fails e and e.kind is :signed_out
@@ -48,8 +49,8 @@ test "nobody vouches for, or overwrites, a score that they haven't seen" with sc
 test "a score needs a golfer and a hole that are in the round" with scenarios {
   play(() => {
     game = teed_off()
-    expect answer(game.ann.client, game.entering(5, 4)) == "Hole 5 isn't part of this round."
-    expect answer(game.olga, game.entering(1, 4)) == "Only a golfer in this round can do that."
+    expect answer(game.ann.client, game.entering(5, 4)) == no_such_hole(5)
+    expect answer(game.olga, game.entering(1, 4)) == only_golfer
     expect answer(joined("mal"), game.entering(1, 4)) == not_in_round
   })
 }
@@ -117,10 +118,6 @@ test "going back to setup keeps the pick-ups that an organizer marked on their o
 }
 
 // ## In groups
-
-fn not_their_group(hole: Int) -> Text {
-  "Only someone in their own group can vouch for hole {hole}."
-}
 
 test "another group only vouches for the organizer's pick-ups, or for someone who is left alone"
     with scenarios {
@@ -462,21 +459,18 @@ test "a score that changes while the question is open isn't replaced" with scena
 
 // ## In setup
 
-const in_setup = "That can't be done while the round is being set up."
-
 test "in setup a golfer erases their own scores, each with a line, and can then drop out"
     with scenarios, test_tabs {
   play(() => {
     game = anns_lead()
     (id, olga, cy) = (game.id, game.olga, game.cy.client)
     olga.send(Server.rounds.back_to_setup(id))
-    expect answer(cy, Server.golfers.drop_out(id))
-      == "A golfer can't leave the round until they've erased their scores."
-    expect answer(cy, game.entering(1, 4, over: 8)) == in_setup
-    expect answer(cy, game.entering(1, 8, over: 8)) == in_setup
-    expect answer(cy, game.entering(3, 4)) == in_setup
-    expect answer(game.ann.client, game.vouching(game.cy, 1, 8)) == in_setup
-    expect answer(olga, game.erasing(1, 8)) == "Only a golfer in this round can do that."
+    expect answer(cy, Server.golfers.drop_out(id)) == golfer_has_scores
+    expect answer(cy, game.entering(1, 4, over: 8)) == not_in_setup
+    expect answer(cy, game.entering(1, 8, over: 8)) == not_in_setup
+    expect answer(cy, game.entering(3, 4)) == not_in_setup
+    expect answer(game.ann.client, game.vouching(game.cy, 1, 8)) == not_in_setup
+    expect answer(olga, game.erasing(1, 8)) == only_golfer
 
     (tab, desk, listed) = (game.open(game.cy), game.open(game.organizer()), css(".own-scores li"))
     expect tab.texts(listed) == ["Hole 1: 8 Erase", "Hole 2: 8 Erase"]
@@ -510,8 +504,7 @@ test "an organizer who is the only golfer left erases their score, and can then 
     olga.send(marking(id, 1, :holed(5)))
     olga.send(Server.rounds.back_to_setup(id))
     bo.client.send(Server.golfers.drop_out(id))
-    expect answer(olga, Server.rounds.delete(id))
-      == "This round has scores, so it can't be deleted."
+    expect answer(olga, Server.rounds.delete(id)) == round_has_scores
 
     tab = olga.open_tab("/rounds/{id}")
     tab.click("Erase your score on hole 1")
