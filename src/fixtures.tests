@@ -73,6 +73,20 @@ pub fn anns_lead() -> Game {
   game
 }
 
+// Ann organizes this round as well as playing in it, and everyone is off 0.
+pub fn organized_by_ann() -> Game {
+  earlier = teed_off()
+  ann = earlier.ann.client
+  id = ann.send(Server.rounds.create(heath()))
+  for golfer in [earlier.ann, earlier.bo, earlier.cy] {
+    ann.send(Server.golfers.add(id, golfer.id, 0))
+  }
+
+  for golfer in [earlier.bo, earlier.cy] { golfer.client.send(accepting(golfer.client, id)) }
+  ann.send(teeing_off(id))
+  Game { ..earlier, id, olga: ann }
+}
+
 pub fn planned() -> Game {
   olga = joined("olga")
   id = olga.send(Server.rounds.create(heath("2 4 1 3")))

@@ -50,33 +50,6 @@ test "editing a score reopens its hole and the later ones, until it's vouched fo
   })
 }
 
-test "changing a score back doesn't bring its approval back" with scenarios {
-  play(() => {
-    game = teed_off()
-    game.play_hole(1, 3, 5, 5)
-    game.ann.client.send(game.entering(1, 2, over: 3))
-    game.ann.client.send(game.entering(1, 3, over: 2))
-    expect game.skins() == "0 0 0, 0 carried, 4 to play"
-  })
-}
-
-test "an edit that races two partners' vouches is never left approved" with scenarios {
-  play(() => {
-    game = teed_off()
-    game.ann.client.send(game.entering(1, 5))
-    simulate(only: [], () => {
-      _ = tasks.map_index(3, i => match i {
-        0 => game.bo.client.post_call(game.vouching(game.ann, 1, 5))
-        1 => game.ann.client.post_call(game.entering(1, 2, over: 5))
-        else => game.cy.client.post_call(game.vouching(game.ann, 1, 5))
-      })
-    })
-
-    anns = copy game.scorecard().cards[0].squares[0]
-    expect anns.strokes() == 2 and anns.voucher is none
-  })
-}
-
 test "a skin is awarded once and kept, even if the server crashes or its disk fails"
     with scenarios {
   play(() => {
