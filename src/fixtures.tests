@@ -199,6 +199,12 @@ pub fn Game.cards(self) -> List<Text> {
 
 pub fn Game.open(self, golfer: Player) -> BrowserTab { golfer.client.open_tab("/rounds/{@id}") }
 
+// `order` has the holes, hardest first.
+pub fn Game.change_course(self, order: Str) {
+  saved = @olga.send(Server.rounds.overview(@id)).details
+  _ = @olga.send(Server.rounds.update(@id, Edit.of(saved, heath(order))))
+}
+
 pub fn Game.finishing(self) -> ExportCall<()> {
   Server.rounds.finish(@id, Seen.of(@scorecard().holes))
 }

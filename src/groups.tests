@@ -5,8 +5,8 @@ import server/scenarios { wait }
 import ./account
 import ./account { joined }
 import ./fixtures {
-  Game, accepting, answer, ask_and_add, heath, no_such_golfer, no_such_group, no_such_hole,
-  not_in_play, not_in_round, only_organizer, planned_outing, player, teeing_off,
+  accepting, answer, ask_and_add, heath, no_such_golfer, no_such_group, no_such_hole, not_in_play,
+  not_in_round, only_organizer, planned_outing, player, teeing_off,
 }
 import ./golfers
 import ./main { play }
@@ -64,18 +64,13 @@ test "a golfer who leaves loses their place, and a group ends with its last golf
   })
 }
 
-fn change_course(game: Game, order: Str) {
-  saved = game.olga.send(Server.rounds.overview(game.id)).details
-  _ = game.olga.send(Server.rounds.update(game.id, Edit.of(saved, heath(order))))
-}
-
 test "a group whose starting hole is taken off the course starts on its first" with scenarios {
   play(() => {
     game = planned_outing().game
-    change_course(game, "4 3 2")
+    game.change_course("4 3 2")
     expect game.lineup() == ["1 from 2: ann bo cy", "2 from 3: di ed"]
     for order in ["1 2", "2 4 1 3"] {
-      change_course(game, order)
+      game.change_course(order)
       expect game.lineup() == ["1 from 1: ann bo cy", "2 from 1: di ed"]
     }
   })

@@ -93,6 +93,45 @@ test "a change to a hole that was won adds a line while it waits for a latecomer
   })
 }
 
+test "a hole that was won still counts as such after it's taken off the course and put back"
+    with scenarios {
+  play(() => {
+    game = anns_lead()
+    game.olga.send(Server.rounds.back_to_setup(game.id))
+    for (golfer, strokes) in [(game.ann, 3), (game.bo, 7), (game.cy, 8)] {
+      golfer.client.send(game.erasing(1, strokes))
+    }
+
+    expect lines(game).size == 4
+    for order in ["2 4 3", "2 4 1 3"] { game.change_course(order) }
+    game.olga.send(teeing_off(game.id))
+    game.bo.client.send(game.entering(1, 5))
+    expect lines(game).size == 4
+    game.bo.client.send(game.entering(1, 4, over: 5))
+    expect lines(game).size == 5
+    expect lines(game)[0] == ("bo", :changed_score(1, :holed(5), :holed(4)), "ann 0, bo 0, cy 0")
+  })
+}
+
+test "a latecomer's own change adds a line only on a hole that had been decided" with scenarios {
+  play(() => {
+    game = anns_lead()
+    flo = game.asker("flo")
+    game.olga.send(game.letting_in(flo, 3))
+    expect lines(game).size == 1
+    for call in [game.entering(1, 6), game.entering(3, 6), game.entering(3, 5, over: 6)] {
+      flo.client.send(call)
+    }
+
+    expect lines(game).size == 1
+    flo.client.send(game.entering(1, 5, over: 6))
+    expect lines(game) == [
+      ("flo", :changed_score(1, :holed(6), :holed(5)), "ann 0, bo 0, cy 0, flo 0"),
+      ("olga", :let_in(flo.id), "ann 2, bo 0, cy 0"),
+    ]
+  })
+}
+
 test "an organizer who wipes a finished result leaves lines and a mark that outlast a restart"
     with scenarios, test_tabs {
   play(() => {

@@ -3,6 +3,7 @@ import calls { Edit, ExportCall, Seen }
 import tasks
 import test_tabs { css }
 import server/scenarios { kill, start, wait }
+import ../share/lineup { GroupNumber }
 import ./account { joined }
 import ./fixtures {
   Game, Outing, Player, already_in_round, anns_lead, answer, has_not_asked, heath, listed,
@@ -284,5 +285,25 @@ test "the organizer picks a group that has room, for a latecomer or for themselv
     desk.click("Let olga in")
     expect game.lineup() == ["1 from 1: ann bo cy flo gus", "2 from 3: di ed olga"]
     expect desk.texts(css(".tee-sign h2")) == ["Hole 3"] and desk.count(css(".latecomers")) == 0
+  })
+}
+
+test "when every group is full, a latecomer can only be added in setup" with scenarios, test_tabs {
+  play(() => {
+    game = outing_in_play().game
+    for (name, group) in [("flo", 1), ("gus", 1), ("hal", 2), ("ivy", 2), ("jo", 2)] {
+      game.olga.send(game.letting_in(game.asker(name), 3, group: GroupNumber(group)))
+    }
+
+    kit = game.asker("kit")
+    expect game.open(game.organizer()).texts(css(".latecomers li:first-child option"))
+      == ["Pick a group", "Group 1: full", "Group 2: full"]
+    expect answer(game.olga, game.letting_in(kit, 6, group: 2))
+      == "Group 2 already has five golfers."
+    expect answer(game.olga, game.letting_in(kit, 6, group: 3)) == no_such_group(3)
+
+    game.olga.send(Server.rounds.back_to_setup(game.id))
+    game.olga.send(Server.golfers.add(game.id, kit.id, 6))
+    expect answer(game.olga, teeing_off(game.id)) == "Find a group for kit."
   })
 }

@@ -257,6 +257,33 @@ test "a golfer's screen follows the organizer through every stage" with scenario
   })
 }
 
+test "a round in which every hole is tied finishes with no winner" with scenarios, test_tabs {
+  play(() => {
+    game = teed_off()
+    for at, bos in [4, 5, 4, 5] { game.play_hole(at + 1, 4, bos, 9) }
+    desk = game.open(game.organizer())
+    desk.click("Finish round")
+    expect desk.is_visible("Its scores will be locked, and count toward the season.")
+    desk.click("Finish")
+    expect desk.texts(css(".news h2")) == ["Nobody won a skin"]
+    expect desk.texts(css(".purse div > *")) == ["Won", "0", "Carried", "4", "Unplayed", "0"]
+  })
+}
+
+test "two golfers who share the lead tie when the round ends early" with scenarios, test_tabs {
+  play(() => {
+    game = teed_off()
+    game.play_hole(1, 3, 7, 8)
+    game.play_hole(2, 7, 3, 8)
+    expect game.olga.open_tab("/").texts(css(".progress-text")) == ["ann and bo lead with 1 skin"]
+    game.olga.send(game.finishing())
+    expect game.open(game.ann).texts(css(".news > *")) == [
+      "ann and bo tie with 1 skin each",
+      "The round ended early, and its undecided skins go to nobody.",
+    ]
+  })
+}
+
 test "a round isn't finished if its skins change while the question is open"
     with scenarios, test_tabs {
   play(() => {

@@ -4,7 +4,10 @@ import test_tabs { BrowserTab, css }
 import server/scenarios { kill, start, wait }
 import ./account
 import ./account { joined }
-import ./fixtures { heath, marking, outing_in_play, player, teed_off, teeing_off, won_by_the_last }
+import ./fixtures {
+  heath, marking, outing_in_play, planned, player, teed_off, teeing_off, won_by_the_last,
+}
+import ./golfers
 import ./groups
 import ./history
 import ./home
@@ -126,6 +129,19 @@ test "the card has each score, stroke, win and total" with scenarios, test_tabs 
     expect tab.texts(css(".verdict")) == ["bo wins 2 skins"]
     tab.click("Previous hole")
     expect tab.texts(css(".verdict")) == ["Tied, so the skins carry"]
+  })
+}
+
+test "five or more strokes on a hole are shown as a number" with scenarios, test_tabs {
+  play(() => {
+    game = planned()
+    _ = game.olga.send(Server.golfers.set_handicap(game.id, game.cy.id, Edit.of(5, 18)))
+    game.olga.send(teeing_off(game.id))
+
+    tab = game.open(game.cy)
+    expect tab.texts(css("td .dots"))[8..] == ["••••", "5•", "••••", "5•"]
+    expect tab.texts(css(".tee-sign :is(h2, p)")) == ["Hole 1", "Par 4 · 3rd hardest"]
+    expect tab.is_visible("We'll take off 4 strokes")
   })
 }
 

@@ -229,6 +229,22 @@ test "in setup a golfer erases their own scores, each with a line, and can then 
   })
 }
 
+test "in setup a pick-up is listed as an X, and its erasure says what it was"
+    with scenarios, test_tabs {
+  play(() => {
+    game = teed_off()
+    game.play_among(1, [(game.ann, 3), (game.bo, 7)])
+    game.cy.client.send(game.picking_up(1))
+    game.ann.client.send(game.vouching_for_pick_ups(game.cy, [1]))
+    game.olga.send(Server.rounds.back_to_setup(game.id))
+
+    tab = game.open(game.cy)
+    expect tab.is_visible("Your scores") and tab.texts(css(".own-scores li div")) == ["Hole 1: X"]
+    tab.click("Erase your score on hole 1")
+    expect tab.texts(css(".deed"))[0] == "cy erased their score on hole 1, which was a pick-up"
+  })
+}
+
 test "an organizer who is the only golfer left erases their score, and can then delete the round"
     with scenarios, test_tabs {
   play(() => {
