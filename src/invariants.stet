@@ -95,25 +95,6 @@ pub spec fn State.has_playable_groups(self, round_id: Str) -> Bool {
     }) and every _, group in places { 2 <= places.count((_, other) => other == group) <= 5 })
 }
 
-pub spec fn State.lineup_of(self, round_id: Str) -> Lineup {
-  opened(@lineups.row(round_id)) else Lineup {}
-}
-
-// The score that's saved under a round, a golfer and a hole.
-pub spec fn State.score_at(self, key: (Text, Text, Int)) -> Score? { opened(@scores.row(key)) }
-
-// It's none for someone who isn't a golfer in that round.
-pub spec fn State.handicap_of(self, round_id: Str, golfer_id: Str) -> Handicap? {
-  opened(@golfers.row((round_id, golfer_id)))?.handicap
-}
-
-// It's none for someone who isn't invited to that round.
-pub spec fn State.offer_to(self, round_id: Str, person_id: Str) -> Handicap? {
-  opened(@invitations.row((round_id, person_id)))?.handicap
-}
-
-pub spec fn State.line_at(self, key: (Text, Int)) -> Line? { opened(@history.row(key)) }
-
 // ## The tests of a change
 
 fn rounds_own_their_rows(before: State, after: State) -> Bool {

@@ -14,7 +14,7 @@ import ./account
 import ./groups
 import ./history
 import ./scorecards { scorecard_for }
-import ./state { Round, State, is_reset }
+import ./state { Round, State }
 
 // What an organizer fills in. `order` has the holes' numbers, hardest first. `pars` has a par for
 // each hole from 1 to 18, whether or not it's played.
@@ -105,7 +105,7 @@ export mutation tee_off(user: User, edit db: State, id: Text, left_out: Seen<Lis
 // The golfers' own scores stay, but they were vouched for under terms that may now change. The
 // pick-ups that the organizer marked for others go, so that a no-show can be taken out.
 export mutation back_to_setup(user: User, now: Now, edit db: State, id: Text) {
-  claim state.only_resets(old db, db, id, user.id)
+  claim only_resets(old db, db, id, user.id)
   claim if succeeds {
     every key: (Text, Text, Int) {
       if key.0 == id { is_reset(old db, db, key, user.id) }
@@ -125,7 +125,7 @@ export mutation back_to_setup(user: User, now: Now, edit db: State, id: Text) {
 
 fn reset_scores(edit db: State, organizer: Viewer) {
   claim identical(db, State { ..old db, scores: db.scores })
-  claim state.only_resets(old db, db, organizer.round_id, organizer.id)
+  claim only_resets(old db, db, organizer.round_id, organizer.id)
   claim every key: (Text, Text, Int) {
     if key.0 == organizer.round_id { is_reset(old db, db, key, organizer.id) }
   }
@@ -133,7 +133,7 @@ fn reset_scores(edit db: State, organizer: Viewer) {
   id = organizer.round_id
   keys = db.scores.all().under(id).keys()
   for done, (_, golfer_id, hole) in keys {
-    invariant state.only_resets(old db, db, id, organizer.id)
+    invariant only_resets(old db, db, id, organizer.id)
     invariant every i in 0..done { is_reset(old db, db, keys[i], organizer.id) }
 
     saved = organizer.score(db, golfer_id, hole) else continue
@@ -178,4 +178,32 @@ export mutation delete(user: User, edit db: State, id: Text) {
   _ = db.history.remove_range(:under(id))
   db.lineups.remove(id)
   db.rounds.remove(id)
+}
+
+// ## What the claims mean
+
+// Whether all that differs is that some of a round's scores have been reset.
+spec fn only_resets(before: State, after: State, round_id: Str, organizer_id: Str) -> Bool {
+  every key: (Text, Text, Int) {
+    identical(before.scores.row(key), after.scores.row(key))
+      or (key.0 == round_id
+        and (after.scores.row(key) is none or after.scores.row(key)?.owner == round_id)
+        and is_reset(before, after, key, organizer_id))
+  }
+}
+
+// What the organizer wrote on another golfer's card has gone, and any other score has only lost its
+// approval.
+spec fn is_reset(
+  before: State,
+  after: State,
+  key: (Text, Text, Int),
+  organizer_id: Str,
+) -> Bool {
+  was = before.score_at(key) else return after.scores.row(key) is none
+  if was.writer_id == organizer_id and key.1 != organizer_id {
+    return after.scores.row(key) is none
+  }
+
+  after.score_at(key) == Score { ..was, voucher_id: none }
 }

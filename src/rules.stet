@@ -323,11 +323,6 @@ fn starts_with_two(before: State, after: State) -> Bool {
 
 // ## Scores
 
-fn opened<T: Copy>(stored: Private<T>?) -> T? {
-  row = try stored
-  row.read(private_rows.read_as(row.owner))
-}
-
 // The organizer may also mark a blank hole as picked up, and erase that by going back to setup.
 fn only_own_marks(before: State, after: State, user_id: Str) -> Bool {
   after.scores.all_changes(before.scores, ((round_id, golfer_id, _), was, now) => {
@@ -595,73 +590,4 @@ fn reopenings_are_marked(before: State, after: State) -> Bool {
     is_reopened = was?.stage == :finished and round.stage != :finished
     round.was_reopened == (is_reopened or was?.was_reopened == true)
   })
-}
-
-// ## For the proofs
-// A loop that edits scores says what it has done so far with one of these.
-
-// Whether all that differs is that `voucher_id` has approved some of one golfer's unapproved
-// scores.
-pub spec fn only_approves(
-  before: State,
-  after: State,
-  round_id: Str,
-  golfer_id: Str,
-  voucher_id: Str,
-) -> Bool {
-  every key: (Text, Text, Int) {
-    (was, now) = (before.scores.row(key), after.scores.row(key))
-    identical(was, now)
-      or (key.0 == round_id
-        and key.1 == golfer_id
-        and now?.owner == round_id
-        and opened(now)?.mark == opened(was)?.mark
-        and opened(now)?.writer_id == opened(was)?.writer_id
-        and opened(was)?.voucher_id is none
-        and opened(now)?.voucher_id == voucher_id)
-  }
-}
-
-// Whether all that differs is that some of a round's scores have been reset.
-pub spec fn only_resets(before: State, after: State, round_id: Str, organizer_id: Str) -> Bool {
-  every key: (Text, Text, Int) {
-    identical(before.scores.row(key), after.scores.row(key))
-      or (key.0 == round_id
-        and (after.scores.row(key) is none or after.scores.row(key)?.owner == round_id)
-        and is_reset(before, after, key, organizer_id))
-  }
-}
-
-// What the organizer wrote on another golfer's card has gone, and any other score has only lost its
-// approval.
-pub spec fn is_reset(
-  before: State,
-  after: State,
-  key: (Text, Text, Int),
-  organizer_id: Str,
-) -> Bool {
-  was = before.score_at(key) else return after.scores.row(key) is none
-  if was.writer_id == organizer_id and key.1 != organizer_id {
-    return after.scores.row(key) is none
-  }
-
-  after.score_at(key) == Score { ..was, voucher_id: none }
-}
-
-// Whether all that differs is that some of one golfer's blanks are now unapproved pick-ups.
-pub spec fn only_picks_up(
-  before: State,
-  after: State,
-  round_id: Str,
-  golfer_id: Str,
-  writer_id: Str,
-) -> Bool {
-  every key: (Text, Text, Int) {
-    (was, now) = (before.scores.row(key), after.scores.row(key))
-    identical(was, now)
-      or (key.0 == round_id
-        and key.1 == golfer_id
-        and was is none
-        and opened(now) == Score { mark: :picked_up, writer_id })
-  }
 }

@@ -108,13 +108,13 @@ export mutation vouch(
       and wrote_none(old db, id, golfer_id, asked, user.id)
       and groups_allow(old db, id, golfer_id, asked, user.id))
   claim if succeeds { approves_just(old db, db, id, golfer_id, asked) }
-  claim state.only_approves(old db, db, id, golfer_id, user.id)
+  claim only_approves(old db, db, id, golfer_id, user.id)
 
   partner = access.partner_of(db, user, id, golfer_id)
   is_witness = partner.is_witness_for(db, golfer_id)
   marks = seen.value.filter(it => only is none or only?.has(it.hole) == true)
   for done, shown in marks {
-    invariant state.only_approves(old db, db, id, golfer_id, user.id)
+    invariant only_approves(old db, db, id, golfer_id, user.id)
     invariant are_saved(old db, id, golfer_id, marks[..done])
     invariant wrote_none(old db, id, golfer_id, marks[..done], user.id)
     invariant groups_allow(old db, id, golfer_id, marks[..done], user.id)
@@ -164,7 +164,7 @@ export mutation take_back_vouch(
 
 // Fills the blanks of a golfer who has gone home, which would otherwise hold up every later hole.
 export mutation pick_up_rest(user: User, edit db: State, id: Text, golfer_id: Text) {
-  claim state.only_picks_up(old db, db, id, golfer_id, user.id)
+  claim only_picks_up(old db, db, id, golfer_id, user.id)
 
   organizer = access.permit(db, user, id, :run_play)
   _ = organizer.golfer(db, golfer_id)
@@ -173,7 +173,7 @@ export mutation pick_up_rest(user: User, edit db: State, id: Text, golfer_id: Te
   }
 
   for hole in organizer.round.course.hardest_first {
-    invariant state.only_picks_up(old db, db, id, golfer_id, user.id)
+    invariant only_picks_up(old db, db, id, golfer_id, user.id)
 
     key = (id, golfer_id, Int(hole.number))
     if not db.scores.has(key) {
@@ -230,5 +230,45 @@ spec fn approves_just(
     } else {
       after.score_at(key) == before.score_at(key)
     }
+  }
+}
+
+// Whether all that differs is that `voucher_id` has approved some of one golfer's unapproved
+// scores.
+spec fn only_approves(
+  before: State,
+  after: State,
+  round_id: Str,
+  golfer_id: Str,
+  voucher_id: Str,
+) -> Bool {
+  every key: (Text, Text, Int) {
+    (was, now) = (before.scores.row(key), after.scores.row(key))
+    identical(was, now)
+      or (key.0 == round_id
+        and key.1 == golfer_id
+        and now?.owner == round_id
+        and after.score_at(key)?.mark == before.score_at(key)?.mark
+        and after.score_at(key)?.writer_id == before.score_at(key)?.writer_id
+        and before.score_at(key)?.voucher_id is none
+        and after.score_at(key)?.voucher_id == voucher_id)
+  }
+}
+
+// Whether all that differs is that some of one golfer's blanks are now unapproved pick-ups.
+spec fn only_picks_up(
+  before: State,
+  after: State,
+  round_id: Str,
+  golfer_id: Str,
+  writer_id: Str,
+) -> Bool {
+  every key: (Text, Text, Int) {
+    (was, now) = (before.scores.row(key), after.scores.row(key))
+    identical(was, now)
+      or (key.0 == round_id
+        and key.1 == golfer_id
+        and was is none
+        and after.score_at(key) == Score { mark: :picked_up, writer_id })
   }
 }
