@@ -1,8 +1,14 @@
 // What the server saves. Rows are held in memory, and each change is synced to a log on disk before
-// the reply is sent. rules.stet has the rules that every change follows, and invariants.stet says
+// the reply is sent. rules.stet lists the rules that every change follows, and invariants.stet says
 // what's true of all the rows.
 part invariants
 part rules
+part rules/golfers
+part rules/groups
+part rules/history
+part rules/rounds
+part rules/scores
+part rules/vouching
 
 import time
 import server/members
