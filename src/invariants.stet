@@ -163,7 +163,7 @@ fn State.has_place_for(self, score_key: (Text, Text, Int)) -> Bool {
 
 fn setup_has_no_approvals(before: State, after: State) -> Bool {
   // At a start every score is new, and the proof can only follow a plain walk of them.
-  if before.scores.size() == 0 { return after.finds_no_approval_in_setup() }
+  if before.scores.size() == 0 { return after.has_no_approval_in_setup_at_run_time() }
 
   after.scores.all_changes(before.scores, (key, _, _) => not after.is_approved_in_setup(key))
     and after.rounds.all_changes(before.rounds, (id, _, now) => {
@@ -172,7 +172,7 @@ fn setup_has_no_approvals(before: State, after: State) -> Bool {
     })
 }
 
-fn State.finds_no_approval_in_setup(self) -> Bool {
+fn State.has_no_approval_in_setup_at_run_time(self) -> Bool {
   claim if result { @has_no_approval_in_setup() }
 
   @scores.all().keys().all(key => not @is_approved_in_setup(key))
@@ -187,7 +187,7 @@ fn State.is_approved_in_setup(self, score_key: (Text, Text, Int)) -> Bool {
 // At a start every row is new, so these two tests walk them all, as the one above does.
 
 fn no_group_is_stranded(before: State, after: State) -> Bool {
-  if before.lineups.size() == 0 { return after.finds_no_stranded_group() }
+  if before.lineups.size() == 0 { return after.has_no_stranded_group_at_run_time() }
 
   after.lineups.all_changes(before.lineups, (id, _, _) => after.has_place_for_groups(id))
     and after.rounds.all_changes(before.rounds, (id, _, _) => after.has_place_for_groups(id))
@@ -196,7 +196,7 @@ fn no_group_is_stranded(before: State, after: State) -> Bool {
     })
 }
 
-fn State.finds_no_stranded_group(self) -> Bool {
+fn State.has_no_stranded_group_at_run_time(self) -> Bool {
   claim if result { @has_no_stranded_group() }
 
   @lineups.all().keys().all(id => @has_place_for_groups(id))
@@ -210,7 +210,7 @@ fn State.has_place_for_groups(self, round_id: Str) -> Bool {
 }
 
 fn groups_in_play_are_playable(before: State, after: State) -> Bool {
-  if before.lineups.size() == 0 { return after.finds_playable_groups() }
+  if before.lineups.size() == 0 { return after.has_playable_groups_after_setup_at_run_time() }
 
   after.lineups.all_changes(before.lineups, (id, _, _) => after.may_keep_groups(id))
     and after.rounds.all_changes(before.rounds, (id, _, _) => after.may_keep_groups(id))
@@ -221,7 +221,7 @@ fn groups_in_play_are_playable(before: State, after: State) -> Bool {
     })
 }
 
-fn State.finds_playable_groups(self) -> Bool {
+fn State.has_playable_groups_after_setup_at_run_time(self) -> Bool {
   claim if result { @has_playable_groups_after_setup() }
 
   @lineups.all().keys().all(id => @may_keep_groups(id))

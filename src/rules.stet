@@ -1,6 +1,9 @@
 // The rules that every change follows, whichever mutation made it. If one is broken, nothing is
 // saved. Each `proved require` has the prover show that no mutation can break its rule.
 // This file lists them, and rules/ has each subject's checks.
+//
+// A spec function can't run, so one that a check needs has a twin, whose name ends in
+// `_at_run_time`. Each twin is written separately, and a claim ties it to its spec.
 part of state
 
 pub State is saved_state.Stored {

@@ -15,7 +15,7 @@ fn undoings_are_recorded(before: State, after: State, user_id: Str) -> Bool {
       not loses_approval
         or after.rounds.get(id)?.stage == :setup
         or adds_a_line(before, after, id, user_id)
-        or not before.is_decided(id, hole)
+        or not before.has_decided_at_run_time(id, hole)
     })
     and after.golfers.all_changes(before.golfers, ((id, _), was, _) => {
       round = before.rounds.get(id) else return true
@@ -47,14 +47,14 @@ fn rewrites_are_recorded(before: State, after: State, user_id: Str) -> Bool {
       and number == hole
       and from == old_mark
       and to == new_mark
-    has_line or not before.was_ever_decided(id, hole)
+    has_line or not before.has_ever_decided_at_run_time(id, hole)
   })
 }
 
 fn lines_remember(before: State, after: State) -> Bool {
   after.history.all_changes(before.history, ((id, _), _, now) => {
     line = opened(now) else return true
-    before.has_ever_decided_just(id, line.once_decided)
+    before.holes_ever_decided_are(id, line.once_decided)
   })
 }
 
@@ -81,7 +81,7 @@ pub spec fn State.has_decided(self, round_id: Str, number: Int) -> Bool {
 }
 
 // This doesn't use the scorecard, so that it's a check on the mutations that do.
-fn State.is_decided(self, round_id: Str, number: Int) -> Bool {
+fn State.has_decided_at_run_time(self, round_id: Str, number: Int) -> Bool {
   claim result == @has_decided(round_id, number)
 
   round = @rounds.get(round_id) else return false
@@ -108,7 +108,7 @@ fn State.is_decided(self, round_id: Str, number: Int) -> Bool {
 fn State.has_a_result(self, round_id: Str, round: Round) -> Bool {
   claim result == any hole in round.course.hardest_first { @has_decided(round_id, hole.number) }
 
-  round.course.hardest_first.any(hole => @is_decided(round_id, hole.number))
+  round.course.hardest_first.any(hole => @has_decided_at_run_time(round_id, hole.number))
 }
 
 // ## Which holes have ever been decided
@@ -118,10 +118,10 @@ pub spec fn State.has_ever_decided(self, round_id: Str, number: Int) -> Bool {
   @remembers(round_id, number) or @has_decided(round_id, number)
 }
 
-fn State.was_ever_decided(self, round_id: Str, number: Int) -> Bool {
+fn State.has_ever_decided_at_run_time(self, round_id: Str, number: Int) -> Bool {
   claim result == @has_ever_decided(round_id, number)
 
-  @remembers(round_id, number) or @is_decided(round_id, number)
+  @remembers(round_id, number) or @has_decided_at_run_time(round_id, number)
 }
 
 // Whether the round's latest line says that the hole has been decided.
@@ -130,11 +130,12 @@ pub fn State.remembers(self, round_id: Str, number: Int) -> Bool {
     and line.once_decided.any(hole => hole == number)
 }
 
-fn State.has_ever_decided_just(self, round_id: Str, holes: [HoleNumber]) -> Bool {
+// Whether `holes` has each hole that has ever been decided, and no other.
+fn State.holes_ever_decided_are(self, round_id: Str, holes: [HoleNumber]) -> Bool {
   claim result == every hole: HoleNumber { holes.has(hole) == @has_ever_decided(round_id, hole) }
 
   for hole in 1..=max_holes {
-    if holes.has(hole) != @was_ever_decided(round_id, hole) { return false }
+    if holes.has(hole) != @has_ever_decided_at_run_time(round_id, hole) { return false }
   }
 
   true

@@ -60,12 +60,15 @@ fn State.groups_let_vouch(self, voucher_id: Str, key: (Text, Text, Int)) -> Bool
   (round_id, golfer_id, _) = key
   lineup = opened(@lineups.get(round_id)) else return true
   own = lineup.places.get(golfer_id)
-  if own == lineup.places.get(voucher_id) or @finds_organizers_pick_up(key) { return true }
+  if own == lineup.places.get(voucher_id) or @has_organizers_pick_up_at_run_time(key) {
+    return true
+  }
+
   holes = @rounds.get(round_id)?.course.hardest_first else []
   lineup.places.all((id, group) => {
     id == golfer_id
       or group != own
-      or holes.any(hole => @finds_organizers_pick_up((round_id, id, hole.number)))
+      or holes.any(hole => @has_organizers_pick_up_at_run_time((round_id, id, hole.number)))
   })
 }
 
@@ -90,7 +93,7 @@ pub spec fn State.has_organizers_pick_up(self, key: (Text, Text, Int)) -> Bool {
     and @score_at(key)?.writer_id == round.organizer_id
 }
 
-fn State.finds_organizers_pick_up(self, key: (Text, Text, Int)) -> Bool {
+fn State.has_organizers_pick_up_at_run_time(self, key: (Text, Text, Int)) -> Bool {
   claim result == @has_organizers_pick_up(key)
 
   opened(@scores.get(key)) is some(score)
