@@ -4,7 +4,7 @@ import server/backend { Now, User }
 import server/private_rows { Private }
 import ../share/course { HoleNumber }
 import ../share/score { HoleMark, Mark, Score }
-import ./access
+import ./access { Viewer }
 import ./history
 import ./state { State }
 
@@ -20,39 +20,42 @@ export mutation enter(
   seen: Seen<List<Mark?>>,
   mark: Mark?,
 ) {
-  claim if succeeds { db.score_at((id, user.id, hole))?.mark == mark }
-  claim if succeeds { db.score_at((id, user.id, hole))?.writer_id is none }
-  claim every key: (Text, Text, Int) {
-    (key.0 == id and key.1 == user.id and key.2 == hole)
-      or db.score_at(key) == (old db).score_at(key)
+  spec key = (id, user.id, Int(hole))
+  spec was = (old db).score_at(key)
+  spec has_seen_it = seen.value.has(was?.mark)
+
+  // The score becomes what they sent, as their own, and no other changes.
+  claim if succeeds { db.score_at(key)?.mark == mark }
+  claim if succeeds { db.score_at(key)?.writer_id is none }
+  claim every other: (Text, Text, Int) {
+    other == key or db.score_at(other) == (old db).score_at(other)
   }
 
   // Entering the same score again keeps its approval, and an edit removes it.
-  claim if (old db).score_at((id, user.id, hole))?.mark == db.score_at((id, user.id, hole))?.mark {
-    (old db).score_at((id, user.id, hole))?.voucher_id
-      == db.score_at((id, user.id, hole))?.voucher_id
+  claim if db.score_at(key)?.mark == was?.mark {
+    db.score_at(key)?.voucher_id == was?.voucher_id
   } else {
-    db.score_at((id, user.id, hole))?.voucher_id is none
+    db.score_at(key)?.voucher_id is none
   }
 
   // A golfer whose screen is up to date isn't refused in play, or for erasing a score in setup.
-  claim if (old db).golfers.row((id, user.id)) is not none
+  claim if has_seen_it
+      and (old db).golfers.row((id, user.id)) is not none
       and (old db).rounds.row(id) is some(round)
       and (round.stage == :in_play or (round.stage == :setup and mark is none))
-      and round.course.has_hole(hole)
-      and seen.value.has((old db).score_at((id, user.id, hole))?.mark) {
+      and round.course.has_hole(hole) {
     succeeds
   }
 
   // A score that they haven't seen is never replaced, and keeps its approval.
-  claim seen.value.has((old db).score_at((id, user.id, hole))?.mark)
-    or db.score_at((id, user.id, hole)) == (old db).score_at((id, user.id, hole))
-    or ((old db).score_at((id, user.id, hole)) is some(was)
-      and db.score_at((id, user.id, hole)) == Score { ..was, writer_id: none })
+  claim has_seen_it
+    or db.score_at(key) == was
+    or (was is some(score) and db.score_at(key) == Score { ..score, writer_id: none })
 
-  claim if succeeds and (old db).score_at((id, user.id, hole)) is some(was) and was.mark != mark {
+  // Only an edit or an erasure can add a line to the history.
+  claim if succeeds and was is some(score) and score.mark != mark {
     access.find_viewer(old db, user, id) is some(author)
-      and history.keeps_record(old db, db, author, now, :changed_score(hole, was.mark, mark))
+      and history.keeps_record(old db, db, author, now, :changed_score(hole, score.mark, mark))
   } else {
     identical(db.history, (old db).history)
   }
@@ -64,13 +67,7 @@ export mutation enter(
 
   saved = golfer.score(db, user.id, hole)
   if mark == saved?.mark {
-    // It isn't an edit, so any approval stays. But if the organizer marked it, it's now the
-    // golfer's own, so that going back to setup won't erase it.
-    if saved is some(score) and score.writer_id is not none {
-      if score.voucher_id == user.id { panic("nobody vouches for their own score") }
-      db.scores.put((id, user.id, hole), Private(id, Score { ..score, writer_id: none }))
-    }
-
+    if saved is some(score) { take_over(edit db, golfer, hole, score) }
     return
   }
 
@@ -79,9 +76,9 @@ export mutation enter(
   }
 
   // A hole is only decided now if this score is approved, so most taps skip the scorecard.
-  if saved is some(was)
-      and (was.voucher_id is not none or history.remembered(db, golfer).has(hole)) {
-    history.record(edit db, golfer, now, :changed_score(hole, was.mark, mark))
+  if saved is some(score)
+      and (score.voucher_id is not none or history.remembered(db, golfer).has(hole)) {
+    history.record(edit db, golfer, now, :changed_score(hole, score.mark, mark))
   }
 
   match mark {
@@ -90,8 +87,21 @@ export mutation enter(
   }
 }
 
+// A golfer who enters the pick-up that the organizer marked for them makes it their own, so that
+// going back to setup won't erase it. That isn't an edit, so any approval stays.
+fn take_over(edit db: State, golfer: Viewer, hole: HoleNumber, score: Score) {
+  if score.writer_id is none { return }
+  if score.voucher_id == golfer.id { panic("nobody vouches for their own score") }
+  id = golfer.round_id
+  db.scores.put((id, golfer.id, hole), Private(id, Score { ..score, writer_id: none }))
+}
+
 // Approves exactly the scores that the partner was shown. If any has changed, it approves none.
-// If `seen` has more than their button offered, `only` has the holes that it did offer.
+//
+// The page stops a press if what's in `seen` has changed on the screen. So that the partner's own
+// vouch or Undo doesn't count as a change, `seen` also has the scores that they've already vouched
+// for. `only` then has the holes that their button listed. Without it, a late request could approve
+// a score again after they had taken that vouch back.
 export mutation vouch(
   user: User,
   edit db: State,
