@@ -49,33 +49,31 @@ pub fn Square.strokes(self) -> Int? {
   if @mark is some(:holed(strokes)) { strokes } else { none }
 }
 
-// The scores that still need a partner. It leaves out any that the reader filled in. A reader who
-// isn't a witness of this golfer's play only gets the organizer's pick-ups.
-pub fn Card.unvouched(self, is_witness: Bool = true) -> List<HoleMark> {
-  waiting = @squares.filter(
-    square => square.voucher is none
-      and not square.is_filled_in_by_me
-      and (is_witness or square.is_organizers_pick_up)
-  )
-  waiting.filter_map(square => some(HoleMark { hole: square.hole, mark: try square.mark }))
-}
-
 pub fn Scorecard.won(self) -> Int { @cards.sum(card => card.skins) }
 
 // It's none for an organizer who isn't playing.
 pub fn Scorecard.my_card(self) -> Card? { @cards.first_where(card => card.is_me) }
 
-// Some of one golfer's scores, which the reader may vouch for.
-pub data Waiting { key id: Text, name: Text, marks: List<HoleMark> }
+// Those of one golfer's scores that the reader may vouch for.
+pub data Vouchable {
+  key id: Text,
+  name: Text,
+  waiting: List<HoleMark>,  // Nobody has vouched for these.
 
-pub fn Scorecard.to_vouch_for(self) -> List<Waiting> {
-  claim every waiting in result {
-    any card in @cards { @lists_offers(waiting, card) }
+  // Those that are waiting, and those that the reader has vouched for. The page stops a press if
+  // this has changed, and the reader's own vouch or Undo doesn't change it.
+  watched: List<HoleMark>,
+}
+
+// A golfer stays listed once the reader has vouched for all their scores, with none waiting.
+pub fn Scorecard.to_vouch_for(self) -> List<Vouchable> {
+  claim every listed in result {
+    any card in @cards { @lists_offers(listed, card) }
   }
 
   claim every card in @cards {
     if any square in card.squares { @offers(card, square) } {
-      any waiting in result { @lists_offers(waiting, card) }
+      any listed in result { @lists_offers(listed, card) }
     }
   }
 
@@ -84,18 +82,35 @@ pub fn Scorecard.to_vouch_for(self) -> List<Waiting> {
     @cards.filter(card => card.squares.any(it => it.is_organizers_pick_up)).map(card => card.id)
   )
   prove every id: Text { gone_home.has(id) == @shows_gone_home(id) }
-  others = @cards.filter(card => not card.is_me)
-  others.map(card => @waiting_on(card, mine.id, gone_home)).filter(it => not it.marks.is_empty())
+  @cards.filter_map(card => if card.is_me { none } else { @vouchable_on(card, mine.id, gone_home) })
 }
 
-fn Scorecard.waiting_on(self, card: Card, my_id: Str, gone_home: Set<Text>) -> Waiting {
+fn Scorecard.vouchable_on(self, card: Card, my_id: Str, gone_home: Set<Text>) -> Vouchable? {
   proved require @cards.first_where(it => it.is_me)?.id == my_id and not card.is_me
   proved require every id: Text { gone_home.has(id) == @shows_gone_home(id) }
-  claim @lists_offers(result, card)
+  claim if result is some(listed) {
+    @lists_offers(listed, card)
+  } else {
+    every square in card.squares { not @offers(card, square) }
+  }
 
   is_witness = @lineup.lets_vouch(my_id, card.id, id => gone_home.has(id))
   prove is_witness == @shows_witness(my_id, card.id)
-  Waiting { id: card.id, name: card.name, marks: card.unvouched(is_witness: is_witness) }
+  watched = card.marks_for_reader(is_witness, with_own_vouches: true)
+  if watched.is_empty() { return none }
+  waiting = card.marks_for_reader(is_witness, with_own_vouches: false)
+  Vouchable { id: card.id, name: card.name, waiting, watched }
+}
+
+// The scores that need a partner, apart from any that the reader filled in. A reader who isn't a
+// witness of this golfer's play only gets the organizer's pick-ups.
+fn Card.marks_for_reader(self, is_witness: Bool, with_own_vouches: Bool) -> List<HoleMark> {
+  @squares.filter_map(square => {
+    is_wanted = (square.voucher is none or (with_own_vouches and square.is_my_vouch))
+      and not square.is_filled_in_by_me
+      and (is_witness or square.is_organizers_pick_up)
+    if is_wanted { some(HoleMark { hole: square.hole, mark: try square.mark }) } else { none }
+  })
 }
 
 // `start` is the position of its starting hole.
@@ -193,17 +208,17 @@ pub spec fn Scorecard.shows_gone_home(self, golfer_id: Str) -> Bool {
   }
 }
 
-// Whether `waiting` has just the scores on that card that are offered.
-spec fn Scorecard.lists_offers(self, waiting: Waiting, card: Card) -> Bool {
-  waiting.id == card.id
-    and (every it in waiting.marks {
+// Whether `listed.waiting` has just the scores on that card that are offered.
+spec fn Scorecard.lists_offers(self, listed: Vouchable, card: Card) -> Bool {
+  listed.id == card.id
+    and (every it in listed.waiting {
       any square in card.squares {
         square.hole == it.hole and square.mark == it.mark and @offers(card, square)
       }
     })
     and every square in card.squares {
       if @offers(card, square) {
-        any it in waiting.marks { square.hole == it.hole and square.mark == it.mark }
+        any it in listed.waiting { square.hole == it.hole and square.mark == it.mark }
       }
     }
 }

@@ -83,8 +83,8 @@ test "a change to a hole that was won adds a line while it waits for a latecomer
     game.cy.client.send(game.vouching(game.bo, 2, 2))
     for hole in 1..=2 { flo.client.send(game.picking_up(hole)) }
 
-    waiting = game.ann.client.send(Server.scorecards.get(game.id)).to_vouch_for()
-    game.ann.client.send(game.vouching_for(flo, waiting[0].marks))
+    to_vouch = game.ann.client.send(Server.scorecards.get(game.id)).to_vouch_for()
+    game.ann.client.send(game.vouching_for(flo, to_vouch.flat_map(it => it.waiting)))
     expect game.skins() == "1 1 0 0, 0 carried, 2 to play"
     expect lines(game) == [
       ("bo", :changed_score(2, :holed(7), :holed(2)), "ann 0, bo 0, cy 0, flo 0"),

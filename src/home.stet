@@ -52,7 +52,7 @@ fn summary_of(viewer: Viewer, scorecard: Scorecard, requests: Int) -> Summary {
     leaders: leaders.map(card => card.name),
     leading_skins: leaders.first()?.skins else 0,
     my_skins: scorecard.my_card()?.skins,
-    scores_to_vouch: scorecard.to_vouch_for().sum(it => it.marks.size),
+    scores_to_vouch: scorecard.to_vouch_for().sum(it => it.waiting.size),
     requests,
   }
 }

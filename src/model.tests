@@ -415,7 +415,7 @@ fn real_places(db: State, round: PlainRound) -> List<Text> {
 fn real_offers(db: State, id: Text, reader: Person) -> List<Text> {
   scorecards.get(fake_user(reader.name), db, id)
     .to_vouch_for()
-    .flat_map(it => it.marks.map(mark => "{it.name} {mark.hole}"))
+    .flat_map(it => it.waiting.map(mark => "{it.name} {mark.hole}"))
 }
 
 fn real_invitations(db: State, reader: Person) -> List<Text> {

@@ -194,12 +194,7 @@ spec fn only_resets(before: State, after: State, round_id: Str, organizer_id: St
 
 // What the organizer wrote on another golfer's card has gone, and any other score has only lost its
 // approval.
-spec fn is_reset(
-  before: State,
-  after: State,
-  key: (Text, Text, Int),
-  organizer_id: Str,
-) -> Bool {
+spec fn is_reset(before: State, after: State, key: (Text, Text, Int), organizer_id: Str) -> Bool {
   was = before.score_at(key) else return after.scores.row(key) is none
   if was.writer_id == organizer_id and key.1 != organizer_id {
     return after.scores.row(key) is none

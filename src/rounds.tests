@@ -153,7 +153,9 @@ test "going back to setup keeps the golfers' scores, and removes every approval"
 
     _ = olga.send(Server.golfers.set_handicap(id, game.bo.id, Edit.of(2, 8)))
     olga.send(teeing_off(id))
-    expect game.scorecard().cards.all(card => card.unvouched().size == 1)
+    expect game.cards() == ["4 - - -", "5 - - -", "6 - - -"]
+    squares = game.scorecard().cards.flat_map(card => card.squares)
+    expect squares.all(it => it.voucher is none and not it.is_filled_in_by_me)
     game.play_hole(1, 4, 5, 6)  // net 4, 3, 5
     expect game.skins() == "0 1 0, 0 carried, 3 to play"
   })

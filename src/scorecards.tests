@@ -311,7 +311,7 @@ test "sixteen golfers each vouch for three, and see their own four and everyone'
     }
 
     for golfer in field {
-      expect golfer.client.send(Server.scorecards.get(id)).to_vouch_for().map(it => it.marks.size)
+      expect golfer.client.send(Server.scorecards.get(id)).to_vouch_for().map(it => it.waiting.size)
         == [3, 3, 3]
       expect golfer.client.send(Server.home.rounds())[0].scores_to_vouch == 9
     }

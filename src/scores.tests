@@ -8,7 +8,6 @@ import ./fixtures {
   only_golfer, organized_by_ann, outing_in_play, player, round_has_scores, teed_off, teeing_off,
 }
 import ./golfers
-import ./groups
 import ./main { play }
 import ./rounds
 

@@ -1,11 +1,16 @@
 // One hole at a time, as it's used on the course.
 import icons { Icon }
-import ../../share/scorecard { Card, PlayedHole, ScoreToBeat, Scorecard }
+import ../../share/scorecard { Card, PlayedHole, ScoreToBeat, Scorecard, Vouchable }
 import ./score_pad { ScorePad }
-import ./vouching { Offer, ScoreRow }
+import ./vouching { ScoreRow }
 import ./words { mark_text, skins_text }
 
-pub view HolePanel(round_id: Text, scorecard: Scorecard, offers: List<Offer>, is_finished: Bool) {
+pub view HolePanel(
+  round_id: Text,
+  scorecard: Scorecard,
+  to_vouch: List<Vouchable>,
+  is_finished: Bool,
+) {
   var chosen = first_to_show(scorecard)
 
   // The course may have been shortened since the hole was chosen.
@@ -50,7 +55,7 @@ pub view HolePanel(round_id: Text, scorecard: Scorecard, offers: List<Offer>, is
               round_id={round_id}
               card={card}
               square={card.squares[@at]}
-              offers={offers}
+              to_vouch={to_vouch}
               is_finished={is_finished}
             />
           }

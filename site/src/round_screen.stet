@@ -14,7 +14,7 @@ import ./round_controls { RoundControls }
 import ./scorecard_table { ScorecardTable }
 import ./setup { Setup }
 import ./standings { Leaderboard, SkinsBanner }
-import ./vouching { VouchList, offers_on }
+import ./vouching { VouchList }
 
 view RoundScreen(id: Text, edit history_page: Int = 1) at "/rounds/{id}" in Shell {
   live round = await Server.rounds.overview(id)
@@ -48,7 +48,7 @@ view RoundScreen(id: Text, edit history_page: Int = 1) at "/rounds/{id}" in Shel
 // A round that has teed off.
 view Match(round: Overview, requests: List<Entrant>, scorecard: Scorecard) {
   live is_finished = round.stage == :finished
-  live offers = if @is_finished { [] } else { offers_on(scorecard) }
+  live to_vouch = if @is_finished { [] } else { scorecard.to_vouch_for() }
 
   <SkinsBanner scorecard={scorecard} is_finished={@is_finished}/>
   <div class="with-sidebar">
@@ -57,11 +57,11 @@ view Match(round: Overview, requests: List<Entrant>, scorecard: Scorecard) {
       key={scorecard.my_card()?.id else ""}
       round_id={round.id}
       scorecard={scorecard}
-      offers={@offers}
+      to_vouch={@to_vouch}
       is_finished={@is_finished}
     />
     <div class="stack">
-      <VouchList round_id={round.id} offers={@offers}/>
+      <VouchList round_id={round.id} to_vouch={@to_vouch}/>
       if round.is_organizer and not @is_finished {
         <Latecomers round={round} requests={requests} scorecard={scorecard}/>
       }
