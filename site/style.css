@@ -21,6 +21,12 @@ h1, h2, h3, p, .list > li > div { overflow-wrap: anywhere }
 /* The look would cut a row's small print off after one line, with no way to read the rest. */
 .list small { white-space: normal }
 
+/* On a narrow screen, a row's controls go below its name. */
+.wrapping > li { flex-wrap: wrap; align-items: center }
+.wrapping > li > div { flex: 1 1 9rem }
+.handicap-form { flex: 0 1 auto; margin-inline-start: auto }
+.handicap-form input { flex: none; width: 6.5rem }
+
 .with-sidebar { display: grid; grid-template-columns: minmax(0, 1fr); gap: 1rem; align-items: start }
 @media (min-width: 56rem) {
   .with-sidebar { grid-template-columns: minmax(0, 1fr) 23rem }

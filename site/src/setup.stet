@@ -13,6 +13,7 @@ import ../../src/golfers { Roster }
 import ../../src/invitations
 import ../../src/rounds { Overview }
 import ../../src/scores
+import ./add_golfers { AddGolfers }
 import ./group_setup { GroupList, GroupMenu }
 import ./handicap_input { HandicapInput }
 import ./words { mark_text }
@@ -27,7 +28,7 @@ pub view Setup(round: Overview, roster: Roster, scorecard: Scorecard) {
         if roster.golfers.is_empty() {
           <p class="muted">"Nobody yet. It takes two to play for skins."</p>
         }
-        <ul class="list golfers">
+        <ul class="list wrapping golfers">
           for golfer in roster.golfers {
             <GolferRow round={round} golfer={golfer}>
               <GroupMenu
@@ -43,7 +44,7 @@ pub view Setup(round: Overview, roster: Roster, scorecard: Scorecard) {
       <OwnScores round_id={round.id} squares={scorecard.my_card()?.squares else []}/>
       <GroupList round={round} scorecard={scorecard}/>
       <Invited round_id={round.id} people={roster.invited}/>
-      if round.is_organizer { <Candidates round={round} roster={roster}/> }
+      if round.is_organizer { <AddGolfers round={round} roster={roster}/> }
     </div>
     <div class="stack">
       <ShareLink round_id={round.id}/>
@@ -120,7 +121,7 @@ view HandicapEditor(round_id: Text, golfer: Entrant, on.close) {
   var draft = Draft.of(golfer.handicap)
 
   <form
-    class="row"
+    class="row handicap-form"
     edits={edit @draft}
     key={golfer.id}
     on.submit={
@@ -128,7 +129,7 @@ view HandicapEditor(round_id: Text, golfer: Entrant, on.close) {
       on.close()
     }
   >
-    <HandicapInput class="handicap" aria-label="Handicap" value={edit @draft} autofocus/>
+    <HandicapInput aria-label="Handicap" value={edit @draft} autofocus/>
     <button>"Save"</button>
     <button type="button" class="ghost" on.click={on.close()}>"Cancel"</button>
   </form>
@@ -139,7 +140,7 @@ view OwnScores(round_id: Text, squares: List<Square>) {
   if squares.all(square => square.mark is none) { return }
   <div class="card stack">
     <h2>"Your scores"</h2>
-    <ul class="list own-scores">
+    <ul class="list wrapping own-scores">
       for square in squares {
         mark = square.mark else continue
         <li tabindex="-1">
@@ -169,7 +170,7 @@ view Invited(round_id: Text, people: List<Entrant>) {
   if people.is_empty() { return }
   <div class="card stack">
     <h2>"Invited"</h2>
-    <ul class="list invited">
+    <ul class="list wrapping invited">
       for person in people {
         <li tabindex="-1">
           <Avatar name={person.name}/>
@@ -185,87 +186,6 @@ view Invited(round_id: Text, people: List<Entrant>) {
       }
     </ul>
   </div>
-}
-
-// The people that the organizer can add.
-view Candidates(round: Overview, roster: Roster) {
-  live is_listed = (roster.golfers + roster.regulars).any(person => person.is_me)
-
-  <div class="card stack">
-    <h2>"Add golfers"</h2>
-    <ul class="list">
-      for person in roster.requests {
-        <Candidate
-          round_id={round.id}
-          id={person.id}
-          name={person.name}
-          handicap={person.handicap}
-          note="Asked to play"
-        >
-          <button
-            type="button"
-            class="ghost"
-            aria-label="Decline {person.name}"
-            on.click={await Server.invitations.decline(round.id, person.id)}
-          >
-            "Decline"
-          </button>
-        </Candidate>
-      }
-      if not @is_listed {
-        <Candidate
-          round_id={round.id}
-          id={round.my_id}
-          name={round.organizer}
-          handicap={none}
-          note="Are you playing too?"
-        />
-      }
-      for person in roster.regulars {
-        <Candidate
-          round_id={round.id}
-          id={person.id}
-          name={person.name}
-          handicap={person.handicap}
-          note="From your other rounds"
-          verb={if person.is_me { "Add" } else { "Invite" }}
-        />
-      }
-    </ul>
-    <small class="muted">
-      "Check each handicap before you add them. Anyone who asks to play shows up here."
-    </small>
-  </div>
-}
-
-view Candidate(
-  round_id: Text,
-  id: Text,
-  name: Text,
-  handicap: Int?,
-  note: Str,
-  verb: Str = "Add",
-  children: view() = view() {},
-) {
-  // Other people can change the suggestion, so this keeps the one that the organizer has read.
-  var suggested = handicap
-
-  <li tabindex="-1">
-    <Avatar name={name}/>
-    <div>{name} <small>{note}</small></div>
-    // allow(unchecked-edit): The handicap is only a suggestion, and adding replaces nothing.
-    <form class="row" on.submit={await Server.golfers.add(round_id, id, form)}>
-      children()
-      <HandicapInput
-        class="handicap"
-        name="handicap"
-        aria-label="{name}'s handicap"
-        placeholder="Handicap"
-        value={@suggested}
-      />
-      <button aria-label="{verb} {name}">{verb}</button>
-    </form>
-  </li>
 }
 
 view ShareLink(round_id: Text) {
