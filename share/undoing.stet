@@ -1,4 +1,5 @@
-// The ways in which a result can be undone. A round's history has a line for each time that one is.
+// What a line of a round's history says that its author did. Most of these undo a result, but a
+// changed score also has a line if its hole was once decided, and is already waiting again.
 import ./course { HoleNumber }
 import ./score { Mark }
 

@@ -14,7 +14,7 @@ import ../share/score { Score }
 import ../share/stage { Stage }
 import ./account
 import ./privacy { differ_only_in_secrets }
-import ./state { Entry, GolferIndexes, Line, Round, State }
+import ./state { Entry, EntryIndexes, Line, Round, State }
 
 // Someone who belongs in a round. Only this module can make one, so no export can skip the test.
 pub check Viewer {
@@ -117,7 +117,7 @@ fn own_round_ids(db: State, user_id: Str, places: [(Text, Text)]) -> List<Text> 
 
 // The keys of someone's rows in `db.golfers` or `db.invitations`.
 fn places_of(
-  entries: store.Table<(Text, Text), Private<Entry>, store.InMemory, GolferIndexes>,
+  entries: store.Table<(Text, Text), Private<Entry>, store.InMemory, EntryIndexes>,
   user_id: Str,
 ) -> List<(Text, Text)> {
   claim every key: (Text, Text) {
@@ -256,20 +256,21 @@ fn latest_of(rosters: [List<Entrant>], left_out: [Entrant]) -> List<Entrant> {
 
 // ## What a round's link shows
 
-pub type InvitationStatus = may_ask | asked | invited(Handicap) | belongs | too_late
+pub type LinkStatus = may_ask | asked | invited(Handicap) | belongs | too_late
 
-pub data Invitation {
+// What one person sees at a round's link, whether or not they're invited.
+pub data RoundLink {
   key round_id: Text,
   course_name: Text,
   day: time.Date,
   organizer: Text,
-  status: InvitationStatus,
+  status: LinkStatus,
 }
 
-pub fn invitation(db: State, user: User, round_id: Str) -> Invitation {
+pub fn round_link(db: State, user: User, round_id: Str) -> RoundLink {
   round = db.rounds.get(round_id)
     else fail calls.not_found("That link is wrong, or its round has been deleted.")
-  status: InvitationStatus = if find_viewer(db, user, round_id) is not none {
+  status: LinkStatus = if find_viewer(db, user, round_id) is not none {
     :belongs
   } else if round.stage == :finished {
     :too_late
@@ -282,16 +283,16 @@ pub fn invitation(db: State, user: User, round_id: Str) -> Invitation {
   }
 
   organizer = account.name_of(db, round.organizer_id)
-  Invitation { round_id, course_name: round.course.name, day: round.day, organizer, status }
+  RoundLink { round_id, course_name: round.course.name, day: round.day, organizer, status }
 }
 
 // Those that the user hasn't answered, with the earliest date first.
-pub fn own_invitations(db: State, user: User) -> List<Invitation> {
+pub fn own_invitations(db: State, user: User) -> List<RoundLink> {
   invitations_at(db, user, places_of(db.invitations, user.id)).sorted_by(it => it.day)
 }
 
-fn invitations_at(db: State, user: User, places: [(Text, Text)]) -> List<Invitation> {
-  places.map(key => invitation(db, user, key.0) catch _ {
+fn invitations_at(db: State, user: User, places: [(Text, Text)]) -> List<RoundLink> {
+  places.map(key => round_link(db, user, key.0) catch _ {
     panic("no invitation outlives its round")
   })
 }

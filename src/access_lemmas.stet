@@ -50,7 +50,7 @@ pub proof fn same_invitations(a: State, b: State, user: User) {
   places = places_of(a.invitations, user.id)
   same_members_sorted(places, places_of(b.invitations, user.id), (x, y) => x < y)
   prove every key in places {
-    if invitation(a, user, key.0) returns first and invitation(b, user, key.0) returns second {
+    if round_link(a, user, key.0) returns first and round_link(b, user, key.0) returns second {
       first == second
     }
   } by {

@@ -15,7 +15,7 @@ pub fn record(edit db: State, author: Viewer, at: Moment, undoing: Undoing) {
   claim identical(db, State { ..old db, history: db.history })
   claim keeps_record(old db, db, author, at, undoing)
 
-  Standing { decided, stood } = standing(db, author)
+  ResultsSoFar { decided, stood } = results_so_far(db, author)
   prove if decided.first() is some(hole) { db.has_decided(author.round_id, hole) }
   once_decided = union(remembered(db, author), decided)
   if not needs_a_line(undoing, decided, once_decided) { return }
@@ -25,9 +25,9 @@ pub fn record(edit db: State, author: Viewer, at: Moment, undoing: Undoing) {
   db.history.insert((id, db.history.count_under(id)), Private(id, line))
 }
 
-data Standing { decided: List<HoleNumber>, stood: List<SkinCount> }
+data ResultsSoFar { decided: List<HoleNumber>, stood: List<SkinCount> }
 
-fn standing(db: State, viewer: Viewer) -> Standing {
+fn results_so_far(db: State, viewer: Viewer) -> ResultsSoFar {
   proved require db.rounds.row(viewer.round_id) == viewer.round
   claim result.stood == skins_of(db, viewer)
   claim every number: Int {
@@ -42,7 +42,7 @@ fn standing(db: State, viewer: Viewer) -> Standing {
     scorecards.decided_holes_are_shown(db, viewer, scorecard, number)
   }
 
-  Standing {
+  ResultsSoFar {
     decided: scorecard.holes.filter(it => it.result is not :undecided).map(it => it.number),
     stood: scorecard.cards.map(card => SkinCount { golfer_id: card.id, skins: card.skins }),
   }

@@ -4,17 +4,17 @@ import calls { Seen }
 import server/backend { User }
 import server/private_rows { Private }
 import ../share/handicap { Handicap }
-import ./access { Invitation }
+import ./access { RoundLink }
 import ./state { Entry, State }
 
 const not_open = "That invitation is no longer open."
 
-export query open(user: User, db: State, id: Text) -> Invitation { access.invitation(db, user, id) }
+export query open(user: User, db: State, id: Text) -> RoundLink { access.round_link(db, user, id) }
 
-export query waiting(user: User, db: State) -> List<Invitation> { access.own_invitations(db, user) }
+export query waiting(user: User, db: State) -> List<RoundLink> { access.own_invitations(db, user) }
 
 export mutation ask(user: User, edit db: State, id: Text, handicap: Handicap) {
-  match access.invitation(db, user, id).status {
+  match access.round_link(db, user, id).status {
     :belongs => fail calls.invalid("You're already in this round.")
     :too_late => fail calls.invalid("This round has finished.")
     :invited(_) =>
@@ -29,17 +29,17 @@ export mutation decline(user: User, edit db: State, id: Text, person_id: Text) {
   db.requests.remove((id, person_id))
 }
 
-export mutation accept(user: User, edit db: State, id: Text, seen: Seen<Invitation>) {
+export mutation accept(user: User, edit db: State, id: Text, seen: Seen<RoundLink>) {
   claim if succeeds {
     (old db).offer_to(id, user.id) is some(handicap)
       and seen.value.status == :invited(handicap)
       and db.handicap_of(id, user.id) == handicap
   }
 
-  invitation = access.invitation(db, user, id)
-  :invited(handicap) = invitation.status else fail calls.invalid(not_open)
+  link = access.round_link(db, user, id)
+  :invited(handicap) = link.status else fail calls.invalid(not_open)
   seen.check_unchanged(
-    invitation,
+    link,
     message: "The invitation has just changed. Check it before you accept.",
   )
   db.invitations.remove((id, user.id))
@@ -48,7 +48,7 @@ export mutation accept(user: User, edit db: State, id: Text, seen: Seen<Invitati
 
 // The user's no to an invitation. It's refused if they've accepted on another screen.
 export mutation turn_down(user: User, edit db: State, id: Text) {
-  if access.invitation(db, user, id).status is not :invited(_) { fail calls.invalid(not_open) }
+  if access.round_link(db, user, id).status is not :invited(_) { fail calls.invalid(not_open) }
 
   db.invitations.remove((id, user.id))
 }

@@ -9,7 +9,7 @@ import ../share/handicap { Handicap }
 import ../share/lineup { GroupNumber, Lineup }
 import ../share/score { HoleMark, Mark, Score }
 import ../share/scorecard { PlayedHole }
-import ./access { Invitation, belongs_in }
+import ./access { RoundLink, belongs_in }
 import ./golfers
 import ./groups
 import ./history
@@ -106,7 +106,7 @@ pub fn overview_keeps_secrets(a: State, b: State, user: User, id: Text) -> Proof
   proof_only(identical(first, second))
 }
 
-pub fn invitation_keeps_secrets(a: State, b: State, user: User, id: Text) -> ProofOnly<Bool>
+pub fn link_keeps_secrets(a: State, b: State, user: User, id: Text) -> ProofOnly<Bool>
     fails nothing {
   proved require differ_only_in_secrets(a, b, user.id)
   claim result
@@ -246,7 +246,7 @@ pub fn asking_keeps_secrets(
 }
 
 // It's an Accept if there's a `seen`, and otherwise a Decline.
-fn answer_invitation(user: User, edit db: State, id: Text, seen: Seen<Invitation>?) {
+fn answer_invitation(user: User, edit db: State, id: Text, seen: Seen<RoundLink>?) {
   match seen {
     some(shown) => invitations.accept(user, edit db, id, shown)
     none => invitations.turn_down(user, edit db, id)
@@ -258,7 +258,7 @@ pub fn answering_keeps_secrets(
   edit b: State,
   user: User,
   id: Text,
-  seen: Seen<Invitation>?,
+  seen: Seen<RoundLink>?,
 ) -> ProofOnly<Bool> fails nothing {
   proved require differ_only_in_secrets(a, b, user.id)
   claim result

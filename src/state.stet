@@ -49,9 +49,10 @@ pub RoundIndexes is store.Indexes<Text, Round> {
 // and theirs.
 pub data Entry { handicap: Handicap }
 
-pub data GolferIndexes { person: store.Index<Text> }
+// Finds someone's places among the golfers, or among the invitations.
+pub data EntryIndexes { person: store.Index<Text> }
 
-pub GolferIndexes is store.Indexes<(Text, Text), Private<Entry>> {
+pub EntryIndexes is store.Indexes<(Text, Text), Private<Entry>> {
   fn add_keys(edit self, key: (Text, Text), _entry: Private<Entry>) { @person.add(key.1) }
 }
 
@@ -74,10 +75,10 @@ pub type State {
   // By user id. Show these to others, and not email addresses.
   pub names: store.Table<Text, UserName> = store.Table(),
   pub rounds: store.Table<Text, Round, store.InMemory, RoundIndexes> = store.Table(),
-  pub golfers: store.Table<(Text, Text), Private<Entry>, store.InMemory, GolferIndexes> =
+  pub golfers: store.Table<(Text, Text), Private<Entry>, store.InMemory, EntryIndexes> =
     store.Table(),
   pub requests: store.Table<(Text, Text), Private<Entry>> = store.Table(),
-  pub invitations: store.Table<(Text, Text), Private<Entry>, store.InMemory, GolferIndexes> =
+  pub invitations: store.Table<(Text, Text), Private<Entry>, store.InMemory, EntryIndexes> =
     store.Table(),
 
   // By round. One that has no row has no groups.

@@ -6,8 +6,8 @@ import site
 import ./account_screen
 import ./course_screens
 import ./home_screen
-import ./invitation_screen
 import ./layout { VisitorLayout }
+import ./link_screen
 import ./people_screen
 import ./reset_screens
 import ./round_screen

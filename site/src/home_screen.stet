@@ -1,11 +1,11 @@
 // The first screen lists a person's rounds.
 import icons { Icon }
 import locale
-import ../../src/access { Invitation }
+import ../../src/access { RoundLink }
 import ../../src/home
 import ../../src/invitations
-import ./invitation_screen { Offer }
 import ./layout { Shell }
+import ./link_screen { AnswerInvitation }
 import ./round_list { RoundList }
 
 view HomeScreen() at "/" in Shell {
@@ -29,17 +29,17 @@ view HomeScreen() at "/" in Shell {
   <InvitationList waiting={@waiting}/>
 }
 
-view InvitationList(waiting: List<Invitation>) {
+view InvitationList(waiting: List<RoundLink>) {
   if waiting.is_empty() { return }
   <h2>"Invitations"</h2>
   <div class="columns">
-    for invitation in waiting {
+    for link in waiting {
       <div class="card stack invitation">
         <hgroup>
-          <h3>{invitation.course_name}</h3>
-          <p>"{locale.date(invitation.day)} · Organized by {invitation.organizer}"</p>
+          <h3>{link.course_name}</h3>
+          <p>"{locale.date(link.day)} · Organized by {link.organizer}"</p>
         </hgroup>
-        <Offer invitation={invitation}/>
+        <AnswerInvitation link={link}/>
       </div>
     }
   </div>

@@ -2,35 +2,35 @@
 import calls
 import icons { Icon }
 import locale
-import ../../src/access { Invitation }
+import ../../src/access { RoundLink }
 import ../../src/invitations
 import ./handicap_input { HandicapInput }
 import ./layout { Shell }
 
-view InvitationScreen(id: Text) at "/join/{id}" in Shell {
-  live invitation = await Server.invitations.open(id)
+view LinkScreen(id: Text) at "/join/{id}" in Shell {
+  live link = await Server.invitations.open(id)
 
-  <title>"Skins at {@invitation.course_name}"</title>
+  <title>"Skins at {@link.course_name}"</title>
   <div class="card stack lone-card">
     <Icon name={icons.land_plot} class="emblem"/>
     <hgroup>
-      <h1>"Skins at {@invitation.course_name}"</h1>
-      <p>"{locale.date(@invitation.day, :full)} · Organized by {@invitation.organizer}"</p>
+      <h1>"Skins at {@link.course_name}"</h1>
+      <p>"{locale.date(@link.day, :full)} · Organized by {@link.organizer}"</p>
     </hgroup>
-    match @invitation.status {
+    match @link.status {
       :may_ask => {
         <form on.submit={await Server.invitations.ask(id, form)}>
           <div><label>"Your handicap" <HandicapInput name="handicap"/></label></div>
           <small class="muted">
-            "The strokes that you'd deduct in this round. {@invitation.organizer} has the last word."
+            "The strokes that you'd deduct in this round. {@link.organizer} has the last word."
           </small>
           <button class="primary">"Ask to play"</button>
         </form>
       }
       :asked => <p class="alert" role="status">
-        "You've asked to play. Now {@invitation.organizer} has to let you in."
+        "You've asked to play. Now {@link.organizer} has to let you in."
       </p>
-      :invited(_) => <Offer invitation={@invitation}/>
+      :invited(_) => <AnswerInvitation link={@link}/>
       :too_late => <p class="alert warning">"This round has finished."</p>
       :belongs => {
         <p role="status">"You're in."</p>
@@ -41,25 +41,25 @@ view InvitationScreen(id: Text) at "/join/{id}" in Shell {
 }
 
 // The handicap that the reader is invited at, and the buttons that answer.
-pub view Offer(invitation: Invitation) {
-  live decision = calls.deciding_on(invitation)
-  live which = "{invitation.course_name}, {locale.date(invitation.day)}"
+pub view AnswerInvitation(link: RoundLink) {
+  live decision = calls.deciding_on(link)
+  live which = "{link.course_name}, {locale.date(link.day)}"
 
-  if invitation.status is :invited(handicap) {
+  if link.status is :invited(handicap) {
     <p class="offer">"You're invited, with a handicap of " <b>{handicap}</b> "."</p>
   }
   <div class="row">
     <button
       class="primary"
       aria-label="Accept {@which}"
-      on.click={await Server.invitations.accept(invitation.round_id, @decision.seen)}
+      on.click={await Server.invitations.accept(link.round_id, @decision.seen)}
     >
       "Accept"
     </button>
     <button
       class="ghost"
       aria-label="Decline {@which}"
-      on.click={await Server.invitations.turn_down(invitation.round_id)}
+      on.click={await Server.invitations.turn_down(link.round_id)}
     >
       "Decline"
     </button>
