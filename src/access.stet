@@ -3,7 +3,6 @@
 part access_lemmas
 
 import calls
-import time
 import unicode
 import server/backend { User }
 import server/private_rows { Private, Reader }
@@ -14,7 +13,10 @@ import ../share/score { Score }
 import ../share/stage { Stage }
 import ./account
 import ./privacy { differ_only_in_secrets }
+import ./regulars
 import ./state { Entry, EntryIndexes, Line, Round, State }
+
+// ## Who belongs in a round
 
 // Someone who belongs in a round. Only this module can make one, so no export can skip the test.
 pub check Viewer {
@@ -164,7 +166,9 @@ fn Viewer.entrants(self, db: State, rows: [((Text, Text), Private<Entry>)]) -> L
   rows.map(((key, stored)) => @entrant(db, key.1, stored))
 }
 
-fn by_name(people: [Entrant]) -> List<Entrant> { people.sorted_by(it => unicode.lower(it.name)) }
+pub fn by_name(people: [Entrant]) -> List<Entrant> {
+  people.sorted_by(it => unicode.lower(it.name))
+}
 
 fn rows_under<By: store.Indexes<(Text, Text), Private<Entry>>>(
   entries: store.Table<(Text, Text), Private<Entry>, store.InMemory, By>,
@@ -228,73 +232,30 @@ pub fn Viewer.invited(self, db: State) -> List<Entrant> {
   @entrants(db, rows_under(db.invitations, @round_id))
 }
 
-// Those whom the organizer has been in another round with, each with their latest handicap there.
-// It leaves out anyone who is already in this round, has asked to be, or is invited.
-pub fn regulars(db: State, user: User, viewer: Viewer) -> List<Entrant> {
-  if not viewer.is_organizer() or viewer.round.stage != :setup { return [] }
-  left_out = viewer.golfers(db) + viewer.requests(db) + viewer.invited(db)
-  latest_of(golfers_in(db, own_rounds(db, user)), left_out)
-}
+// Only someone who could add or invite them does.
+pub fn Viewer.sees_regulars(self) -> Bool { @is_organizer() and @round.stage == :setup }
 
-fn golfers_in(db: State, viewers: [Viewer]) -> List<List<Entrant>> {
-  viewers.map(it => it.golfers(db))
-}
-
-// `rosters` has each round's golfers, with the latest round first.
-fn latest_of(rosters: [List<Entrant>], left_out: [Entrant]) -> List<Entrant> {
-  var latest = Map<Text, Entrant>()
-  left_out_ids = Set.of(left_out.map(it => it.id))
-  for roster in rosters {
-    for golfer in roster {
-      if left_out_ids.has(golfer.id) or latest.has(golfer.id) { continue }
-      latest[golfer.id] = golfer
-    }
-  }
-
-  by_name(latest.values())
-}
-
-// ## What a round's link shows
+// ## What someone with a round's link may see and do
 
 pub type LinkStatus = may_ask | asked | invited(Handicap) | belongs | too_late
 
-// What one person sees at a round's link, whether or not they're invited.
-pub data RoundLink {
-  key round_id: Text,
-  course_name: Text,
-  day: time.Date,
-  organizer: Text,
-  status: LinkStatus,
-}
-
-pub fn round_link(db: State, user: User, round_id: Str) -> RoundLink {
-  round = db.rounds.get(round_id)
-    else fail calls.not_found("That link is wrong, or its round has been deleted.")
-  status: LinkStatus = if find_viewer(db, user, round_id) is not none {
+// `stage` is that round's.
+pub fn link_status(db: State, user: User, round_id: Str, stage: Stage) -> LinkStatus {
+  if find_viewer(db, user, round_id) is not none {
     :belongs
-  } else if round.stage == :finished {
+  } else if stage == :finished {
     :too_late
-  } else if round.stage == :setup and offered_handicap(db, user, round_id) is some(handicap) {
+  } else if stage == :setup and offered_handicap(db, user, round_id) is some(handicap) {
     :invited(handicap)
   } else if db.requests.has((round_id, user.id)) {
     :asked
   } else {
     :may_ask
   }
-
-  organizer = account.name_of(db, round.organizer_id)
-  RoundLink { round_id, course_name: round.course.name, day: round.day, organizer, status }
 }
 
-// Those that the user hasn't answered, with the earliest date first.
-pub fn own_invitations(db: State, user: User) -> List<RoundLink> {
-  invitations_at(db, user, places_of(db.invitations, user.id)).sorted_by(it => it.day)
-}
-
-fn invitations_at(db: State, user: User, places: [(Text, Text)]) -> List<RoundLink> {
-  places.map(key => round_link(db, user, key.0) catch _ {
-    panic("no invitation outlives its round")
-  })
+pub fn own_invitation_keys(db: State, user: User) -> List<(Text, Text)> {
+  places_of(db.invitations, user.id)
 }
 
 // It's none unless the user is invited to that round.
@@ -306,7 +267,7 @@ pub fn offered_handicap(db: State, user: User, round_id: Str) -> Handicap? {
     else panic("a round owns the rows under its id")
 }
 
-// ## What a viewer may do
+// ## Who may change a round, and when
 
 pub type Action =
   | set_terms  // Change the course, the golfers, their handicaps or their groups, or tee off.
@@ -346,6 +307,8 @@ table wrong_time(action: Action, stage: Stage) -> Str? {
   _                        | :finished          => "This round is finished."
 }
 
+// ## Who may create a round
+
 const max_rounds = 1000
 const max_unfinished_rounds = 20
 
@@ -363,6 +326,8 @@ pub fn check_may_create(db: State, user: User) {
     )
   }
 }
+
+// ## Who may vouch
 
 // Returns the user as a viewer if they may vouch for this golfer.
 pub fn partner_of(db: State, user: User, round_id: Str, golfer_id: Str) -> Viewer {
@@ -411,11 +376,13 @@ pub fn Viewer.score_vouched_for(self, db: State, golfer_id: Str, hole: Int) -> S
   fail calls.forbidden("That score doesn't have your approval.")
 }
 
+// ## Whom an organizer may add
+
 const has_not_asked = "They haven't asked to play. Send them the round's link."
 
 // An organizer can't put a stranger in their round.
 pub fn check_may_add(db: State, user: User, organizer: Viewer, person_id: Str) {
-  known = organizer.requests(db) + regulars(db, user, organizer)
+  known = organizer.requests(db) + regulars.list(db, user, organizer)
   if person_id != user.id and not known.any(person => person.id == person_id) {
     fail calls.forbidden(has_not_asked)
   }

@@ -41,21 +41,15 @@ pub proof fn same_rounds(a: State, b: State, user: User) {
   }
 }
 
-pub proof fn same_invitations(a: State, b: State, user: User) {
+pub proof fn same_invitation_keys(a: State, b: State, user: User) {
   require differ_only_in_secrets(a, b, user.id)
-  claim if own_invitations(a, user) returns first and own_invitations(b, user) returns second {
-    first == second
-  }
+  claim own_invitation_keys(a, user) == own_invitation_keys(b, user)
 
-  places = places_of(a.invitations, user.id)
-  same_members_sorted(places, places_of(b.invitations, user.id), (x, y) => x < y)
-  prove every key in places {
-    if round_link(a, user, key.0) returns first and round_link(b, user, key.0) returns second {
-      first == second
-    }
-  } by {
-    same_viewer(a, b, user, key.0)
-  }
+  same_members_sorted(
+    places_of(a.invitations, user.id),
+    places_of(b.invitations, user.id),
+    (x, y) => x < y,
+  )
 }
 
 proof fn same_viewers(a: State, b: State, user: User, ids: [Text]) {
@@ -69,33 +63,5 @@ proof fn same_viewers(a: State, b: State, user: User, ids: [Text]) {
     identical(find_viewer(a, user, id), find_viewer(b, user, id))
   } by {
     same_viewer(a, b, user, id)
-  }
-}
-
-pub proof fn same_regulars(a: State, b: State, user: User, viewer: Viewer) {
-  require differ_only_in_secrets(a, b, user.id) and belongs_in(a, user.id, viewer.round_id)
-  require viewer.id == user.id
-  claim if regulars(a, user, viewer) returns first and regulars(b, user, viewer) returns second {
-    first == second
-  }
-
-  same_entrants(a, b, viewer)
-  same_rounds(a, b, user)
-  if own_rounds(a, user) returns own { same_golfers_in(a, b, own) }
-}
-
-proof fn same_golfers_in(a: State, b: State, own: [Viewer]) {
-  require every viewer in own {
-    differ_only_in_secrets(a, b, viewer.id) and belongs_in(a, viewer.id, viewer.round_id)
-  }
-
-  claim if golfers_in(a, own) returns first and golfers_in(b, own) returns second {
-    first == second
-  }
-
-  prove every viewer in own {
-    if viewer.golfers(a) returns first and viewer.golfers(b) returns second { first == second }
-  } by {
-    same_entrants(a, b, viewer)
   }
 }

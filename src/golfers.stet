@@ -7,6 +7,7 @@ import ../share/lineup { GroupNumber }
 import ./access { Entrant, Viewer }
 import ./groups
 import ./history
+import ./regulars
 import ./state { Entry, State }
 
 const already_in = "They're already in this round."
@@ -25,7 +26,7 @@ export query roster(user: User, db: State, id: Text) -> Roster {
     golfers: viewer.golfers(db),
     invited: viewer.invited(db),
     requests: viewer.requests(db),
-    regulars: access.regulars(db, user, viewer),
+    regulars: regulars.list(db, user, viewer),
   }
 }
 

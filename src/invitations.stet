@@ -4,17 +4,18 @@ import calls { Seen }
 import server/backend { User }
 import server/private_rows { Private }
 import ../share/handicap { Handicap }
-import ./access { RoundLink }
+import ./access
+import ./links { RoundLink }
 import ./state { Entry, State }
 
 const not_open = "That invitation is no longer open."
 
-export query open(user: User, db: State, id: Text) -> RoundLink { access.round_link(db, user, id) }
+export query open(user: User, db: State, id: Text) -> RoundLink { links.round_link(db, user, id) }
 
-export query waiting(user: User, db: State) -> List<RoundLink> { access.own_invitations(db, user) }
+export query waiting(user: User, db: State) -> List<RoundLink> { links.own_invitations(db, user) }
 
 export mutation ask(user: User, edit db: State, id: Text, handicap: Handicap) {
-  match access.round_link(db, user, id).status {
+  match links.round_link(db, user, id).status {
     :belongs => fail calls.invalid("You're already in this round.")
     :too_late => fail calls.invalid("This round has finished.")
     :invited(_) =>
@@ -36,7 +37,7 @@ export mutation accept(user: User, edit db: State, id: Text, seen: Seen<RoundLin
       and db.handicap_of(id, user.id) == handicap
   }
 
-  link = access.round_link(db, user, id)
+  link = links.round_link(db, user, id)
   :invited(handicap) = link.status else fail calls.invalid(not_open)
   seen.check_unchanged(
     link,
@@ -48,7 +49,7 @@ export mutation accept(user: User, edit db: State, id: Text, seen: Seen<RoundLin
 
 // The user's no to an invitation. It's refused if they've accepted on another screen.
 export mutation turn_down(user: User, edit db: State, id: Text) {
-  if access.round_link(db, user, id).status is not :invited(_) { fail calls.invalid(not_open) }
+  if links.round_link(db, user, id).status is not :invited(_) { fail calls.invalid(not_open) }
 
   db.invitations.remove((id, user.id))
 }

@@ -9,12 +9,14 @@ import ../share/handicap { Handicap }
 import ../share/lineup { GroupNumber, Lineup }
 import ../share/score { HoleMark, Mark, Score }
 import ../share/scorecard { PlayedHole }
-import ./access { RoundLink, belongs_in }
+import ./access { belongs_in }
 import ./golfers
 import ./groups
 import ./history
 import ./home
 import ./invitations
+import ./links { RoundLink }
+import ./regulars
 import ./rounds { Details }
 import ./scorecards { scorecard_for }
 import ./scores
@@ -123,7 +125,7 @@ pub fn waiting_keeps_secrets(a: State, b: State, user: User) -> ProofOnly<Bool> 
 
   first = reply(() => invitations.waiting(user, a))
   second = reply(() => invitations.waiting(user, b))
-  proof { access.same_invitations(a, b, user) }
+  proof { links.same_invitations(a, b, user) }
   proof_only(identical(first, second))
 }
 
@@ -138,7 +140,7 @@ pub fn roster_keeps_secrets(a: State, b: State, user: User, id: Text) -> ProofOn
     access.same_viewer(a, b, user, id)
     if access.find_viewer(a, user, id) is some(viewer) {
       access.same_entrants(a, b, viewer)
-      access.same_regulars(a, b, user, viewer)
+      regulars.same_regulars(a, b, user, viewer)
     }
   }
 

@@ -1,9 +1,9 @@
 // The first screen lists a person's rounds.
 import icons { Icon }
 import locale
-import ../../src/access { RoundLink }
 import ../../src/home
 import ../../src/invitations
+import ../../src/links { RoundLink }
 import ./layout { Shell }
 import ./link_screen { AnswerInvitation }
 import ./round_list { RoundList }

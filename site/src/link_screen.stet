@@ -2,8 +2,8 @@
 import calls
 import icons { Icon }
 import locale
-import ../../src/access { RoundLink }
 import ../../src/invitations
+import ../../src/links { RoundLink }
 import ./handicap_input { HandicapInput }
 import ./layout { Shell }
 
