@@ -272,7 +272,7 @@ pub fn offered_handicap(db: State, user: User, round_id: Str) -> Handicap? {
 pub type Action =
   | set_terms  // Change the course, the golfers, their handicaps or their groups, or tee off.
   | run_play   // Finish the round, take it back to setup, let someone in or pick up for them.
-  | decline    // Say no to a request to play.
+  | decline_request
   | reopen
   | drop_out
   | keep_score  // Enter a score, or vouch for one.
@@ -298,13 +298,13 @@ table wrong_person(action: Action, is_organizer: Bool, is_golfer: Bool) -> Str? 
 }
 
 table wrong_time(action: Action, stage: Stage) -> Str? {
-  :set_terms or :drop_out  | :setup             => none
-  :keep_score or :run_play | :in_play           => none
-  :decline or :erase_score | :setup or :in_play => none
-  :reopen                  | :finished          => none
-  _                        | :setup             => "That can't be done while the round is being set up."
-  _                        | :in_play           => "That can't be done while the round is in play."
-  _                        | :finished          => "This round is finished."
+  :set_terms or :drop_out          | :setup             => none
+  :keep_score or :run_play         | :in_play           => none
+  :decline_request or :erase_score | :setup or :in_play => none
+  :reopen                          | :finished          => none
+  _                                | :setup             => "That can't be done while the round is being set up."
+  _                                | :in_play           => "That can't be done while the round is in play."
+  _                                | :finished          => "This round is finished."
 }
 
 // ## Who may create a round

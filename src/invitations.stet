@@ -1,5 +1,7 @@
-// A round's link lets someone ask to play, or answer their invitation. It doesn't let anyone else
-// in, so it's safe to pass around.
+// Opening a round's link, and answering or withdrawing an invitation. The link also lets someone
+// ask to play, in requests.stet. It doesn't let anyone else in, so it's safe to pass around.
+part requests
+
 import calls { Seen }
 import server/backend { User }
 import server/private_rows { Private }
@@ -13,22 +15,6 @@ const not_open = "That invitation is no longer open."
 export query open(user: User, db: State, id: Text) -> RoundLink { links.round_link(db, user, id) }
 
 export query waiting(user: User, db: State) -> List<RoundLink> { links.own_invitations(db, user) }
-
-export mutation ask(user: User, edit db: State, id: Text, handicap: Handicap) {
-  match links.round_link(db, user, id).status {
-    :belongs => fail calls.invalid("You're already in this round.")
-    :too_late => fail calls.invalid("This round has finished.")
-    :invited(_) =>
-      fail calls.invalid("You've been invited to this round, so accept or decline that.")
-    :may_ask | :asked => db.requests.put((id, user.id), Private(id, Entry { handicap }))
-  }
-}
-
-// The organizer's no to a request.
-export mutation decline(user: User, edit db: State, id: Text, person_id: Text) {
-  _ = access.permit(db, user, id, :decline)
-  db.requests.remove((id, person_id))
-}
 
 export mutation accept(user: User, edit db: State, id: Text, seen: Seen<RoundLink>) {
   claim if succeeds {
@@ -47,7 +33,7 @@ export mutation accept(user: User, edit db: State, id: Text, seen: Seen<RoundLin
   db.golfers.insert((id, user.id), Private(id, Entry { handicap }))
 }
 
-// The user's no to an invitation. It's refused if they've accepted on another screen.
+// What an invitation's Decline button calls. It's refused if they've accepted on another screen.
 export mutation turn_down(user: User, edit db: State, id: Text) {
   if links.round_link(db, user, id).status is not :invited(_) { fail calls.invalid(not_open) }
 

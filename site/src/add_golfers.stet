@@ -1,7 +1,7 @@
 // Where the organizer adds or invites golfers, in setup.
 import ../../src/golfers { Roster }
 import ../../src/rounds { Overview }
-import ./candidates { Candidate, CandidateList, DeclineButton }
+import ./candidates { Candidate, CandidateList, DeclineRequest }
 import ./handicap_input { HandicapInput }
 
 pub view AddGolfers(round: Overview, roster: Roster) {
@@ -29,7 +29,7 @@ view AddForm(round_id: Text, candidate: Candidate) {
     class="row handicap-form"
     on.submit={await Server.golfers.add(round_id, candidate.id, form)}
   >
-    <DeclineButton class="ghost" round_id={round_id} candidate={candidate}/>
+    <DeclineRequest class="ghost" round_id={round_id} candidate={candidate}/>
     <HandicapInput
       name="handicap"
       aria-label="{candidate.name}'s handicap"

@@ -63,7 +63,7 @@ view CandidateRow(candidate: Candidate, controls: view(Candidate)) {
 }
 
 // It draws nothing for someone who hasn't asked to play.
-pub view DeclineButton(round_id: Text, candidate: Candidate, ...button) {
+pub view DeclineRequest(round_id: Text, candidate: Candidate, ...button) {
   if candidate.reason != :asked { return }
   <button
     type="button"

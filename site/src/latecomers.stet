@@ -4,7 +4,7 @@ import ../../share/scorecard { Scorecard }
 import ../../src/access { Entrant }
 import ../../src/golfers
 import ../../src/rounds { Overview }
-import ./candidates { Candidate, CandidateList, DeclineButton }
+import ./candidates { Candidate, CandidateList, DeclineRequest }
 import ./handicap_input { HandicapInput }
 import ./words { names_text }
 
@@ -19,7 +19,7 @@ pub view Latecomers(round: Overview, requests: List<Entrant>, scorecard: Scoreca
     <h2>"Latecomers"</h2>
     <CandidateList round={round} requests={requests} is_playing={@is_playing}>
       view controls(candidate) {
-        <DeclineButton class="ghost small" round_id={round.id} candidate={candidate}/>
+        <DeclineRequest class="ghost small" round_id={round.id} candidate={candidate}/>
         <LetInForm round_id={round.id} candidate={candidate} choices={@choices}/>
       }
     </CandidateList>
