@@ -43,15 +43,15 @@ None.
 ### Rounds
 - Anyone with an account can set up a round, and is then its organizer.
 - Rounds that you only play in don't count toward the limits on creating one, and nothing else is refused for those limits.
-- A course is a run of holes numbered within 1 to 18, such as 10 to 18. Par is only for show. A course that's half entered stays on that device, for that account, until it's saved or canceled.
+- A course is a run of holes with no gaps, such as 10 to 18. Par is only for show. A course that's half entered stays on that device, for that account, until it's saved or canceled.
 - A round's date is a label. It may be in the past, and nothing opens or closes by it.
 - The organizer can finish a round early, as for rain, and its undecided skins go to nobody. So do those that a tied last hole carries, since there's no playoff and nothing rolls into another round.
 - The first screen lists every unfinished round, and the six latest finished ones.
 - Your season is the finished rounds of one calendar year that you played in or organized, so two people's tables can differ.
 
 ### Golfers
-- A handicap is the number of strokes to deduct in this round, from 0 to 54. It isn't halved for nine holes, or played off the lowest. One that's typed with a plus sign, even "+0", is refused.
-- People can change their own name, and it changes on their earlier scorecards too. Names needn't be unique, and a request to play shows a name alone, since email addresses stay private.
+- A handicap is the number of strokes to deduct in this round. It isn't halved for nine holes, or played off the lowest. One that's typed with a plus sign, even "+0", is refused.
+- People can change their own name, and it changes on their earlier scorecards too. Other golfers never see their email address.
 - In setup, the organizer, or someone who has asked to play, goes straight in when they're added. A regular, who is a golfer in another round that the organizer is in, is invited at the handicap that was typed.
 - The handicap that's suggested beside Add, Invite or Let in is the one they asked for, or else a regular's in the latest-dated round that the organizer is in. It doesn't change while its row is showing, but a regular who asks to play gets a new row.
 - A request to play stands until it's answered, and someone who is declined can ask again. The organizer sees the requests on the round's screen, and their count on the first screen. While the round is finished they aren't shown and can't be answered, and the link tells anyone who isn't in it "This round has finished."
@@ -63,7 +63,7 @@ None.
 - In a round with groups, the organizer picks one for a latecomer that has one to four golfers. If every group has five, the only way to let them in is to go back to setup.
 
 ### Scores and vouching
-- A score is 1 to 20 strokes, or "picked up", and after deductions it can be zero or less. A pick-up needs vouching too, and never wins. If everyone picks up, the hole is tied.
+- A score is a number of strokes, or "picked up", and after deductions it can be zero or less. A pick-up needs vouching too, and never wins. If everyone picks up, the hole is tied.
 - Entering the same score again keeps its approval. In a round without groups, of any size, any other golfer may give one.
 - The organizer can only mark someone as gone home if another golfer is there to vouch for it. They count as gone home while their card has such a mark, even if they're the organizer, and can still vouch. Someone who leaves with a full card doesn't count, since they can vouch from home.
 - A golfer who enters "picked up" over the organizer's mark makes it their own, so going back to setup keeps it. It also keeps those that an organizer marked on their own card, and any saved before scores recorded their writer.
